@@ -1,0 +1,107 @@
+// Points and straight pieces in whole micrometers, so that whether two pieces meet has an exact
+// answer.
+
+// 100 m either way, which keeps every product below within an Int.
+pub type Micrometers = Int where -100_000_000 <= it <= 100_000_000
+type Span = Int where -200_000_000 <= it <= 200_000_000
+
+// x runs to the right and y runs down the page, as in SVG.
+pub data Point { x: Micrometers, y: Micrometers }
+
+// A piece holds its end but not its start. So the pieces of a line have no point in common, and
+// nor do a branch and the stem that it starts on.
+pub data Piece { from: Point, to: Point }
+
+// Whether the point that's s/n of the way along `a` is also t/n of the way along `b`.
+pub spec fn meet_at(a: Piece, b: Piece, s: Int, t: Int, n: Int) -> Bool {
+  0 < s <= n
+    and 0 < t <= n
+    and (n - s) * a.from.x + s * a.to.x == (n - t) * b.from.x + t * b.to.x
+    and (n - s) * a.from.y + s * a.to.y == (n - t) * b.from.y + t * b.to.y
+}
+
+// Fractions are enough, since pieces with whole ends that meet at all meet at a fraction.
+pub spec fn never_meet(a: Piece, b: Piece) -> Bool {
+  every s: Int, t: Int, n: Int { not meet_at(a, b, s, t, n) }
+}
+
+// Looks for a straight line that has `a` on one side and `b` on the other.
+pub fn are_apart(a: Piece, b: Piece) -> Bool {
+  claim if result { never_meet(a, b) }
+
+  are_split_by_axes_of(a, a, b) or are_split_by_axes_of(b, a, b)
+}
+
+fn are_split_by_axes_of(axes: Piece, a: Piece, b: Piece) -> Bool {
+  claim if result { never_meet(a, b) }
+
+  x = axes.to.x - axes.from.x
+  y = axes.to.y - axes.from.y
+  are_split(a, b, x, y)
+    or are_split(a, b, -x, -y)
+    or are_split(a, b, -y, x)
+    or are_split(a, b, y, -x)
+}
+
+// Whether one piece lies wholly beyond the other, in the direction (x, y).
+fn are_split(a: Piece, b: Piece, x: Span, y: Span) -> Bool {
+  claim if result { never_meet(a, b) }
+
+  a_from = x * a.from.x + y * a.from.y
+  a_to = x * a.to.x + y * a.to.y
+  b_from = x * b.from.x + y * b.from.y
+  b_to = x * b.to.x + y * b.to.y
+  a_top = max(a_from, a_to)
+  b_top = max(b_from, b_to)
+  is_b_beyond = a_top <= b_from and a_top < b_to
+  is_a_beyond = b_top <= a_from and b_top < a_to
+  prove every s: Int, t: Int, n: Int {
+    if is_b_beyond { not meet_at(a, b, s, t, n) }
+  } by {
+    beyond_is_apart(a, b, x, y, a_top, s, t, n)
+  }
+
+  prove every s: Int, t: Int, n: Int {
+    if is_a_beyond { not meet_at(a, b, s, t, n) }
+  } by {
+    beyond_is_apart(b, a, x, y, b_top, t, s, n)
+  }
+
+  is_b_beyond or is_a_beyond
+}
+
+spec fn height(point: Point, x: Int, y: Int) -> Int { x * point.x + y * point.y }
+
+// Every point of `a` is at most `level` high, and every point of `b` is higher.
+proof fn beyond_is_apart(a: Piece, b: Piece, x: Int, y: Int, level: Int, s: Int, t: Int, n: Int) {
+  claim if height(a.from, x, y) <= level
+      and height(a.to, x, y) <= level
+      and height(b.from, x, y) >= level
+      and height(b.to, x, y) > level {
+    not meet_at(a, b, s, t, n)
+  }
+
+  if meet_at(a, b, s, t, n) {
+    multiply_both_sides((n - s) * a.from.x + s * a.to.x, (n - t) * b.from.x + t * b.to.x, x)
+    multiply_both_sides((n - s) * a.from.y + s * a.to.y, (n - t) * b.from.y + t * b.to.y, y)
+    prove (n - s) * height(a.from, x, y) + s * height(a.to, x, y)
+      == (n - t) * height(b.from, x, y) + t * height(b.to, x, y)
+    mixes_differ(
+      height(a.from, x, y),
+      height(a.to, x, y),
+      height(b.from, x, y),
+      height(b.to, x, y),
+      level,
+      s,
+      t,
+      n,
+    )
+  }
+}
+
+proof fn mixes_differ(a0: Int, a1: Int, b0: Int, b1: Int, level: Int, s: Int, t: Int, n: Int) {
+  require 0 < s <= n, 0 < t <= n
+  claim if a0 <= level and a1 <= level and b0 >= level and b1 > level {
+    (n - s) * a0 + s * a1 < (n - t) * b0 + t * b1
+  }
+}
