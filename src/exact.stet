@@ -12,6 +12,17 @@ pub data Point { x: Micrometers, y: Micrometers }
 // nor do a branch and the stem that it starts on.
 pub data Piece { from: Point, to: Point }
 
+// Over 0 if `after` bends clockwise from this piece as seen on the page, and under 0 if it bends
+// counterclockwise.
+pub fn Piece.cross(self, after: Piece) -> Int {
+  (@to.x - @from.x) * (after.to.y - after.from.y) - (@to.y - @from.y) * (after.to.x - after.from.x)
+}
+
+// Over 0 if the two point the same general way.
+pub fn Piece.dot(self, after: Piece) -> Int {
+  (@to.x - @from.x) * (after.to.x - after.from.x) + (@to.y - @from.y) * (after.to.y - after.from.y)
+}
+
 // Whether the point that's s/n of the way along `a` is also t/n of the way along `b`.
 pub spec fn meet_at(a: Piece, b: Piece, s: Int, t: Int, n: Int) -> Bool {
   0 < s <= n
