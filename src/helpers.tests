@@ -1,4 +1,10 @@
 import ./exact { Point }
 import ./line { Line }
+import ./page { Page }
 
 pub fn line_through(points: [(Int, Int)]) -> Line { Line(points.map(((x, y)) => Point { x, y })) }
+
+// A page of 100 by 140 mm with its root at the lower left, and these members of the page file.
+pub fn page_with(members: Str) -> Page {
+  page.read(`{"width": 100, "height": 140, "root": [14, 126], ` + members + "}")
+}

@@ -1,0 +1,66 @@
+// The page file: what the calligrapher has already put on the page, and what she wants around it.
+// All lengths are in millimeters.
+import json { Json }
+import math { tau }
+import vectors { vec2 }
+import ./plane { Vec, direction }
+
+// Geometry is exact to a micrometer within 100 m, so these keep well inside both ends of that.
+pub type Position = F64 where -10_000.0 <= it <= 10_000.0, "must be from -10000 to 10000"
+pub type Length = F64 where 0.1 <= it <= 10_000.0, "must be from 0.1 to 10000"
+pub type Distance = F64 where 0.0 <= it <= 10_000.0, "must be from 0 to 10000"
+pub type CurlSize = F64 where 2.0 <= it <= 10_000.0, "must be from 2 to 10000"
+
+pub type Corners = List<(Position, Position)> where it.size >= 3, "needs at least 3 corners"
+
+pub type Block =
+  | rect(x: Position, y: Position, width: Length, height: Length)
+  | circle(x: Position, y: Position, radius: Length)
+  | polygon(Corners)
+
+pub data Page {
+  width: Length,
+  height: Length,
+  root: (Position, Position),
+  blocked: List<Block>,
+  border: Distance = 8.0,         // left bare along the paper's edge
+  text_gap: Length = 2.5,         // left bare around each blocked area
+  gap: Length = 0.8,              // left bare between the parts of the vine
+  largest_curl: CurlSize = 38.0,  // across
+  smallest_curl: CurlSize = 9.0,
+  stem_width: Length = 1.3,  // at its thickest
+} where smallest_curl <= largest_curl, "has a smallest_curl that's above its largest_curl"
+
+pub Page is Json
+
+// Unknown names are refused, since a misspelled one would be ignored without a word.
+pub fn read(source: [u8]) -> Page { json.decode_strict<Page>(source) }
+
+pub fn Page.root_position(self) -> Vec { vec2(@root.0, @root.1) }
+
+pub fn Page.block_outlines(self) -> List<List<Vec>> { @blocked.map(block => block.outline()) }
+
+pub fn Page.edge(self) -> List<Vec> { Block.rect(0.0, 0.0, @width, @height).outline() }
+
+const circle_sides = 96
+
+// A closed outline, whose last point is its first. A circle's goes around the outside of it.
+fn Block.outline(self) -> List<Vec> {
+  var corners: List<Vec> = match self {
+    :rect(x, y, width, height) => [
+      vec2(x, y),
+      vec2(x + width, y),
+      vec2(x + width, y + height),
+      vec2(x, y + height),
+    ]
+    :circle(x, y, radius) => {
+      step = tau / F64(circle_sides)
+      to_corner = radius / (step / 2.0).cos()
+      List.filled_by(circle_sides, i => vec2(x, y) + direction(F64(i) * step) * to_corner)
+    }
+    :polygon(points) => points.map(((x, y)) => vec2(x, y))
+  }
+
+  corners.push(corners[0])
+  corners
+}

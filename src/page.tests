@@ -1,0 +1,34 @@
+import ./helpers { page_with }
+
+fn refusal(members: Str) -> Text {
+  _ = page_with(members) catch e { return "{e}" }
+  "accepted"
+}
+
+test "each kind of block becomes a closed outline" {
+  outlines = page_with(
+    `"blocked": [{"rect": [1, 2, 3, 4]}, {"polygon": [[0, 0], [5, 0], [0, 5.5]]}]`
+  ).block_outlines()
+  corners = outlines.map(outline => outline.map(corner => "{corner.x},{corner.y}").join(" "))
+  expect corners == ["1,2 4,2 4,6 1,6 1,2", "0,0 5,0 0,5.5 0,0"]
+}
+
+test "a circle's outline holds the whole circle, and little more" {
+  outline = page_with(`"blocked": [{"circle": [50, 60, 20]}]`).block_outlines()[0]
+  for degrees in 0..360 {
+    toward = direction(F64(degrees).to_radians())
+    expect plane.surrounds(outline, vec2(50.0, 60.0) + toward * 19.9999)
+    expect not plane.surrounds(outline, vec2(50.0, 60.0) + toward * 20.02)
+  }
+}
+
+test "a mistake in the page is named" {
+  expect refusal(`"blocked": [{"rect": [1, 2, -3, 4]}]`)
+    == `"blocked[0].rect[2]": must be from 0.1 to 10000`
+  expect refusal(`"blocked": [{"polygon": [[0, 0], [5, 0]]}]`)
+    == `"blocked[0].polygon": needs at least 3 corners`
+  expect refusal(`"blocked": [], "gap": "NaN"`) == `"gap": must be from 0.1 to 10000`
+  expect refusal(`"blocked": [], "gaps": 1`) == "line 1: gaps isn't allowed here. Did you mean gap?"
+  expect refusal(`"blocked": [], "largest_curl": 5`).contains("above its largest_curl")
+  expect refusal(`"gap": 1`) == `"blocked": is needed`
+}
