@@ -1,0 +1,100 @@
+// Keeps track of what's on the page, to answer whether there's room for something more.
+import vectors { vec2 }
+import ./page { Page }
+import ./plane { Segment, Vec }
+
+// Nothing else may come within `reach` of the segment.
+data Mark { segment: Segment, reach: F64 }
+
+// Marks are numbered in the order that they were made. Both ends are included.
+pub data MarkRange { first: Int, last: Int }
+
+const no_marks = MarkRange { first: 0, last: -1 }
+
+// The page is cut into square cells, and each lists the marks that reach into it.
+pub type Room {
+  low: Vec,
+  high: Vec,
+  cell_size: F64,
+  columns: Int,
+  rows: Int,
+  cells: List<List<Int>>,
+  marks: List<Mark>,
+}
+
+const most_cells_across = 1000.0
+
+// A room that holds just the page's border and the outlines of its blocked areas. The inside of
+// one counts as clear, but nothing that's joined to the root can get there.
+pub fn Room.new(page: Page) -> Room {
+  size = vec2<F64>(page.width, page.height)
+  cell_size = max(page.largest_curl / 8.0, max(size.x, size.y) / most_cells_across)
+  columns = (size.x / cell_size).to_int_clamped(0, 1000) + 1
+  rows = (size.y / cell_size).to_int_clamped(0, 1000) + 1
+  low = vec2<F64>(page.border, page.border)
+  cells = List.filled(columns * rows, List<Int>())
+  var room = Room { low, high: size - low, cell_size, columns, rows, cells, marks: [] }
+  for outline in page.block_outlines() {
+    for side in plane.segments(outline) { room.mark(side, page.text_gap) }
+  }
+
+  room
+}
+
+pub fn Room.next_mark(self) -> Int { @marks.size }
+
+pub fn Room.mark(edit self, segment: Segment, reach: F64) {
+  (left, top, right, bottom) = @cells_around(segment, reach)
+  for row in top..=bottom {
+    for column in left..=right {
+      // A long slanting side passes through few of the cells in its box.
+      middle = vec2(F64(column) + 0.5, F64(row) + 0.5) * @cell_size
+      if segment.distance(Segment.dot(middle)) < reach + @cell_size {
+        @cells[row * @columns + column].push(@marks.size)
+      }
+    }
+  }
+
+  @marks.push(Mark { segment, reach })
+}
+
+// Whether the segment, widened by `radius` all around, is inside the border and out of every
+// mark's reach. `except` is for the stem that it grows from.
+pub fn Room.is_clear(self, segment: Segment, radius: F64, except: MarkRange = no_marks) -> Bool {
+  low = segment.from.min(segment.to)
+  high = segment.from.max(segment.to)
+  is_inside = @low.x <= low.x - radius
+    and @low.y <= low.y - radius
+    and high.x + radius <= @high.x
+    and high.y + radius <= @high.y
+  if not is_inside { return false }
+
+  (left, top, right, bottom) = @cells_around(segment, radius)
+  for row in top..=bottom {
+    for column in left..=right {
+      for number in @cells[row * @columns + column] {
+        if except.first <= number <= except.last { continue }
+        mark = @marks[number]
+        if mark.segment.distance(segment) < mark.reach + radius { return false }
+      }
+    }
+  }
+
+  true
+}
+
+pub fn Room.holds_disc(self, center: Vec, radius: F64) -> Bool {
+  @is_clear(Segment.dot(center), radius)
+}
+
+// The first column and row, and then the last. What's off the page has no cells of its own.
+fn Room.cells_around(self, segment: Segment, radius: F64) -> (Int, Int, Int, Int) {
+  low = (segment.from.min(segment.to) - vec2(radius, radius)) / @cell_size
+  high = (segment.from.max(segment.to) + vec2(radius, radius)) / @cell_size
+  (
+    low.x.to_int_clamped(0, @columns - 1),
+    low.y.to_int_clamped(0, @rows - 1),
+    high.x.to_int_clamped(0, @columns - 1),
+    high.y.to_int_clamped(0, @rows - 1),
+  )
+}

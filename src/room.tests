@@ -1,0 +1,35 @@
+import random
+import ./helpers { page_with }
+
+test "a disc keeps the text's gap and the border" {
+  room = Room(page_with(`"blocked": [{"rect": [40, 40, 30, 60]}], "text_gap": 2, "border": 10`))
+  expect room.holds_disc(vec2(24.0, 70.0), 14.0)
+  expect not room.holds_disc(vec2(24.1, 70.0), 14.0)
+  expect not room.holds_disc(vec2(23.9, 70.0), 14.0)
+}
+
+test "a stem may be let off the marks that it grows from, and no others" {
+  var room = Room(page_with(`"blocked": []`))
+  at = Segment.dot(vec2(50.0, 50.0))
+  room.mark(at, 1.0)
+  expect not room.is_clear(at, 1.0) and room.is_clear(at, 1.0, MarkRange { first: 0, last: 0 })
+  room.mark(at, 1.0)
+  expect not room.is_clear(at, 1.0, MarkRange { first: 0, last: 0 })
+}
+
+test "the cells give the same answers as trying every mark" (seed: u32) {
+  var rng = random.new(seed), room = Room(page_with(`"blocked": [], "border": 0`))
+  var marks = List<Mark>()
+  for _ in 0..12 {
+    from = vec2(rng.float() * 140.0 - 20.0, rng.float() * 180.0 - 20.0)
+    to = from + plane.direction(rng.float() * 7.0) * rng.float() * 60.0
+    segment = Segment { from, to }
+    radius = rng.float() * 8.0
+    is_on_page =
+      [from, to].all(end => radius <= end.x <= 100.0 - radius and radius <= end.y <= 140.0 - radius)
+    is_free = marks.all(mark => mark.segment.distance(segment) >= mark.reach + radius)
+    expect room.is_clear(segment, radius) == (is_on_page and is_free)
+    room.mark(segment, radius)
+    marks.push(Mark { segment, reach: radius })
+  }
+}
