@@ -9,7 +9,7 @@ data Mark { segment: Segment, reach: F64 }
 // Marks are numbered in the order that they were made. Both ends are included.
 pub data MarkRange { first: Int, last: Int }
 
-const no_marks = MarkRange { first: 0, last: -1 }
+pub const no_marks = MarkRange { first: 0, last: -1 }
 
 // The page is cut into square cells, and each lists the marks that reach into it.
 pub type Room {

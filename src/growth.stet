@@ -1,0 +1,214 @@
+// Grows the vine. Roomy spots are filled first: each curl looks around itself for a spot of some
+// size that a stem can reach, and settles for less only when no curl can do better.
+import math { tau }
+import random
+import ./line { Line }
+import ./page { Page }
+import ./plane { Segment, Vec, direction }
+import ./room { MarkRange, Room }
+import ./scroll { Approach, Spot, Start }
+import ./vine { Curl, Fork, Turn, Vine }
+
+// What drawing and growing need to know of a curl, beside its center line.
+pub data Shoot {
+  spot: Spot,
+  turns: F64,
+  widths: List<F64>,  // at each point of the stem
+  last_fork: Int,     // Branches leave from the outside of the spiral, up to this point.
+  first_mark: Int,    // The room's mark for the stem's first piece. The others follow it.
+}
+
+pub type Plant {
+  pub readonly vine: Vine,
+  pub readonly shoots: List<Shoot>,  // one for each of the vine's curls
+  pub readonly room: Room,
+}
+
+pub table Stunted | message: LogLine {
+  root_in_text    | "the root is inside a blocked area"
+  root_crowded    | "the root is off the page, in its border, or too near a blocked area"
+  no_room         | "there's no room for a curl near the root"
+}
+
+pub fn grow(page: Page, edit rng: random.Rng) -> Plant {
+  root = page.root_position()
+  outlines = page.block_outlines()
+  if outlines.any(outline => plane.surrounds(outline, root)) { fail Stunted.root_in_text }
+
+  fences = (outlines + [page.edge()]).map(outline => Line(outline.map(plane.to_point)))
+  var plant = Plant { vine: Vine(plane.to_point(root), fences), shoots: [], room: Room(page) }
+  if not plant.room.holds_disc(root, page.stem_width / 2.0) { fail Stunted.root_crowded }
+
+  var searches = Heap<Search>()
+  for range in Range.all {
+    searches.push(
+      Search { parent: none, range, radius: page.largest_curl / 2.0 },
+      Search.comes_before,
+    )
+  }
+
+  while searches.pop(Search.comes_before) is some(search) {
+    if search.parent is none and not plant.shoots.is_empty() { continue }
+    if plant.add_curl(page, search, edit rng) {
+      // Not every curl aims as high, or an open page would fill with equal ones.
+      radius = max(page.largest_curl * (1.0 - 0.25 * rng.float()), page.smallest_curl) / 2.0
+      for range in Range.all {
+        searches.push(Search { parent: plant.shoots.size - 1, range, radius }, Search.comes_before)
+      }
+
+      searches.push(search, Search.comes_before)
+    } else if search.radius > page.smallest_curl / 2.0 {
+      radius = max(search.radius * 0.94, page.smallest_curl / 2.0)
+      searches.push(Search { ..search, radius }, Search.comes_before)
+    }
+  }
+
+  if plant.shoots.is_empty() { fail Stunted.no_room }
+  plant
+}
+
+// How far from its parent a spot may be, in its own radii, and how much that's liked. A long stem
+// gets past a narrow place, but leaves a hole, so it has to reach a much better spot.
+table Range | nearest: F64 | farthest: F64 | step: F64 | appeal: F64 {
+  near      | 0.0          | 0.7           | 0.1       | 1.0
+  far       | 0.8          | 5.0           | 0.3       | 0.55
+}
+
+// A search around a curl, or around the root, for a spot of one size.
+data Search { parent: Int?, range: Range, radius: F64 }
+
+fn Search.comes_before(self, other: Search) -> Bool {
+  @radius * @range.appeal > other.radius * other.range.appeal
+}
+
+// A place where a stem could set off.
+data Outlet { start: Start, fork: Fork? }
+
+// Adds a curl in the nearest free spot that a stem can reach, if there is one.
+fn Plant.add_curl(edit self, page: Page, search: Search, edit rng: random.Rng) -> Bool {
+  around = if search.parent is some(parent) {
+    @shoots[parent].spot
+  } else {
+    Spot { center: page.root_position(), radius: 0.0 }
+  }
+
+  outlets = if search.parent is some(parent) { @outlets_of(parent) } else { root_outlets(page) }
+
+  // A spiral falls away from its spot's rim, so a child can sit a little inside that.
+  touching = 0.8 * around.radius + search.radius
+  var slack = search.range.nearest
+  while slack <= search.range.farthest {
+    for center in ring(
+      around.center,
+      touching + slack * (search.radius + 0.2 * around.radius),
+      search.radius,
+      edit rng,
+    ) {
+      if @room.holds_disc(center, search.radius)
+          and @join(page, outlets, Spot { center, radius: search.radius }) {
+        return true
+      }
+    }
+
+    slack += search.range.step
+  }
+
+  false
+}
+
+// Places on a circle, in a random order, that are close enough together to find a spot of this
+// radius.
+fn ring(center: Vec, distance: F64, spot_radius: F64, edit rng: random.Rng) -> List<Vec> {
+  count = (tau * distance / (0.12 * spot_radius)).to_int_clamped(24, 240)
+  phase = rng.float()
+  var places =
+    List.filled_by(count, i => center + direction((F64(i) + phase) * tau / F64(count)) * distance)
+  rng.shuffle(edit places)
+  places
+}
+
+fn root_outlets(page: Page) -> List<Outlet> {
+  List.filled_by(72, i => {
+    heading = direction(F64(i / 2) * tau / 36.0)
+    Outlet { start: Start { at: page.root_position(), heading, turn: Turn.all[i % 2] }, fork: none }
+  })
+}
+
+fn Plant.outlets_of(self, parent: Int) -> List<Outlet> {
+  curl = @vine.curls[parent]
+  var outlets = List<Outlet>()
+  for point in 2..=@shoots[parent].last_fork {
+    at = plane.from_point(curl.stem.points[point])
+    before = (at - plane.from_point(curl.stem.points[point - 1])).normalize_or_zero()
+    after = (plane.from_point(curl.stem.points[point + 1]) - at).normalize_or_zero()
+    start = Start { at, heading: (before + after).normalize_or_zero(), turn: curl.turn.opposite() }
+    outlets.push(Outlet { start, fork: Fork { parent, point } })
+  }
+
+  outlets
+}
+
+// Joins a free spot to the vine by the most graceful arc that has a clear way there.
+fn Plant.join(edit self, page: Page, outlets: [Outlet], spot: Spot) -> Bool {
+  width = min(page.stem_width * (2.0 * spot.radius / page.largest_curl).sqrt(), spot.radius / 6.0)
+  center_line = Spot { ..spot, radius: spot.radius - width / 2.0 }
+  var ways =
+    outlets.filter_map(outlet => (try scroll.approach(outlet.start, center_line), outlet.fork))
+  ways.sort_by(((arc, _)) => (arc.radius / (1.7 * spot.radius)).ln().abs())
+  for (arc, fork) in ways {
+    if @has_clear_way(arc, fork, width) and @add_stem(page, arc, fork, width) { return true }
+  }
+
+  false
+}
+
+// A branch starts on its parent, and takes about this many pieces to draw clear of it.
+const parting_pieces = 16
+
+fn Plant.has_clear_way(self, arc: Approach, fork: Fork?, width: F64) -> Bool {
+  parting = if fork is some(place) { @marks_around(place, parting_pieces) } else { room.no_marks }
+  plane.segments(arc.points()).all(piece => @room.is_clear(piece, width / 2.0, parting))
+}
+
+// The room's marks for this many pieces of a stem, on each side of one of its points.
+pub fn Plant.marks_around(self, place: Fork, pieces: Int) -> MarkRange {
+  shoot = @shoots[place.parent]
+  MarkRange {
+    first: shoot.first_mark + max(place.point - pieces, 0),
+    last: shoot.first_mark + min(place.point + pieces, shoot.widths.size - 1) - 1,
+  }
+}
+
+fn Plant.add_stem(edit self, page: Page, arc: Approach, fork: Fork?, width: F64) -> Bool {
+  turns = (1.0 + 0.075 * arc.spot.radius / width).clamp(1.2, 2.2)
+  lead_in = arc.points()
+  spiral = arc.spiral(turns)
+  points = lead_in + spiral
+  if not @vine.add(Curl { stem: Line(points.map(plane.to_point)), turn: arc.start.turn, fork }) {
+    return false
+  }
+
+  // A branch starts no thicker than its parent is there, and swells to its own width.
+  first_width = if fork is some(place) {
+    min(@shoots[place.parent].widths[place.point], width)
+  } else {
+    width
+  }
+
+  swelling = List.filled_by(
+    lead_in.size,
+    i => first_width + (width - first_width) * F64(i) / F64(lead_in.size - 1),
+  )
+  tapering =
+    List.filled_by(spiral.size, i => width * (1.0 - 0.55 * (F64(i + 1) / F64(spiral.size)).powi(2)))
+  widths = swelling + tapering
+
+  last_fork = lead_in.size + (F64(spiral.size) * 0.85 / turns).to_int_clamped(0, spiral.size - 2)
+  first_mark = @room.next_mark()
+  for i, piece in plane.segments(points) {
+    @room.mark(piece, max(widths[i], widths[i + 1]) / 2.0 + page.gap)
+  }
+
+  @shoots.push(Shoot { spot: arc.spot, turns, widths, last_fork, first_mark })
+  true
+}

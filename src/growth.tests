@@ -1,0 +1,43 @@
+import vectors { vec2 }
+import ./helpers { page_with }
+
+fn grown(page: Page, seed: Int = 1) -> Plant {
+  var rng = random.new(seed)
+  grow(page, edit rng)
+}
+
+const column = `"blocked": [{"rect": [32, 30, 36, 76]}]`
+
+test "the vine goes all the way around a column of text" {
+  plant = grown(page_with(column), each(1..=4))
+  for (x, y) in [(18.0, 18.0), (82.0, 18.0), (82.0, 70.0), (82.0, 122.0), (18.0, 70.0)] {
+    expect plant.shoots.any(shoot => (shoot.spot.center - vec2(x, y)).length() < 18.0)
+  }
+}
+
+test "curls are as large as their spots allow, within the page's sizes" {
+  plant = grown(page_with(column + `, "largest_curl": 24, "smallest_curl": 8`))
+  sizes = plant.shoots.map(
+    shoot => 2.0 * shoot.spot.radius + (shoot.widths.max() else panic("no widths"))
+  )
+  expect sizes.all(size => 7.999 <= size <= 24.001)
+  expect sizes.any(size => size > 20.0) and sizes.any(size => size < 10.0)
+}
+
+test "a roomy place that's walled off stays bare" {
+  plant = grown(page_with(`"blocked": [{"rect": [-5, 70, 110, 0.1]}]`))
+  expect plant.shoots.size > 4
+  expect plant.vine.curls.all(curl => curl.stem.points.all(point => point.y > 70_000))
+}
+
+test "a stem gets through a gate that's too narrow for a curl" {
+  wall = `"blocked": [{"rect": [0, 70, 44, 4]}, {"rect": [56, 70, 44, 4]}]`
+  expect grown(page_with(wall), each(1..=4)).shoots.any(shoot => shoot.spot.center.y < 40.0)
+}
+
+test "a root with nowhere to go is reported" {
+  expect grown(page_with(`"blocked": [{"circle": [20, 120, 15]}]`)) fails :root_in_text
+  expect grown(page_with(`"blocked": [{"rect": [16, 0, 50, 140]}]`)) fails :root_crowded
+  expect grown(page_with(`"blocked": [], "border": 15`)) fails :root_crowded
+  expect grown(page_with(`"blocked": [{"rect": [18, 0, 90, 140]}]`)) fails :no_room
+}
