@@ -8,8 +8,15 @@ import ./plane { Vec, direction }
 // Geometry is exact to a micrometer within 100 m, so these keep well inside both ends of that.
 pub type Position = F64 where -10_000.0 <= it <= 10_000.0, "must be from -10000 to 10000"
 pub type Length = F64 where 0.1 <= it <= 10_000.0, "must be from 0.1 to 10000"
-pub type Distance = F64 where 0.0 <= it <= 10_000.0, "must be from 0 to 10000"
 pub type CurlSize = F64 where 2.0 <= it <= 10_000.0, "must be from 2 to 10000"
+
+pub type Color = Text where is_hex_color(it), "must be a color such as #3f7a4a"
+
+fn is_hex_color(text: Str) -> Bool {
+  digits = text.strip_prefix("#") else return false
+  (digits.size == 3 or digits.size == 6)
+    and digits.bytes.all(digit => digit.to_digit(16) is not none)
+}
 
 pub type Corners = List<(Position, Position)> where it.size >= 3, "needs at least 3 corners"
 
@@ -23,12 +30,14 @@ pub data Page {
   height: Length,
   root: (Position, Position),
   blocked: List<Block>,
-  border: Distance = 8.0,         // left bare along the paper's edge
+  border: Length = 8.0,           // left bare along the paper's edge
   text_gap: Length = 2.5,         // left bare around each blocked area
   gap: Length = 0.8,              // left bare between the parts of the vine
   largest_curl: CurlSize = 38.0,  // across
   smallest_curl: CurlSize = 9.0,
   stem_width: Length = 1.3,  // at its thickest
+  stem_color: Color = "#7d8f45",
+  paper_color: Color? = none,
 } where smallest_curl <= largest_curl, "has a smallest_curl that's above its largest_curl"
 
 pub Page is Json
@@ -37,6 +46,11 @@ pub Page is Json
 pub fn read(source: [u8]) -> Page { json.decode_strict<Page>(source) }
 
 pub fn Page.root_position(self) -> Vec { vec2(@root.0, @root.1) }
+
+// The pen line lies outside the shape that it outlines, so it's kept thinner than any gap.
+pub fn Page.pen_width(self) -> F64 {
+  min(@stem_width / 7.0, min(@gap, min(@text_gap, @border)) / 4.0)
+}
 
 pub fn Page.block_outlines(self) -> List<List<Vec>> { @blocked.map(block => block.outline()) }
 

@@ -30,5 +30,7 @@ test "a mistake in the page is named" {
   expect refusal(`"blocked": [], "gap": "NaN"`) == `"gap": must be from 0.1 to 10000`
   expect refusal(`"blocked": [], "gaps": 1`) == "line 1: gaps isn't allowed here. Did you mean gap?"
   expect refusal(`"blocked": [], "largest_curl": 5`).contains("above its largest_curl")
+  expect refusal(`"blocked": [], "stem_color": "green"`)
+    == `"stem_color": must be a color such as #3f7a4a`
   expect refusal(`"gap": 1`) == `"blocked": is needed`
 }

@@ -18,15 +18,16 @@ test "a stem may be let off the marks that it grows from, and no others" {
 }
 
 test "the cells give the same answers as trying every mark" (seed: u32) {
-  var rng = random.new(seed), room = Room(page_with(`"blocked": [], "border": 0`))
+  var rng = random.new(seed), room = Room(page_with(`"blocked": [], "border": 1`))
   var marks = List<Mark>()
   for _ in 0..12 {
     from = vec2(rng.float() * 140.0 - 20.0, rng.float() * 180.0 - 20.0)
     to = from + plane.direction(rng.float() * 7.0) * rng.float() * 60.0
     segment = Segment { from, to }
     radius = rng.float() * 8.0
-    is_on_page =
-      [from, to].all(end => radius <= end.x <= 100.0 - radius and radius <= end.y <= 140.0 - radius)
+    is_on_page = [from, to].all(
+      end => 1.0 + radius <= end.x <= 99.0 - radius and 1.0 + radius <= end.y <= 139.0 - radius
+    )
     is_free = marks.all(mark => mark.segment.distance(segment) >= mark.reach + radius)
     expect room.is_clear(segment, radius) == (is_on_page and is_free)
     room.mark(segment, radius)
