@@ -32,11 +32,9 @@ pub table Stunted | message: LogLine {
 
 pub fn grow(page: Page, edit rng: random.Rng) -> Plant {
   root = page.root_position()
-  outlines = page.block_outlines()
-  if outlines.any(outline => plane.surrounds(outline, root)) { fail Stunted.root_in_text }
-
-  fences = (outlines + [page.edge()]).map(outline => Line(outline.map(plane.to_point)))
+  fences = (page.block_outlines() + [page.edge()]).map(outline => Line(outline.map(plane.to_point)))
   var plant = Plant { vine: Vine(plane.to_point(root), fences), shoots: [], room: Room(page) }
+  if plant.room.is_blocked(root) { fail Stunted.root_in_text }
   if not plant.room.holds_disc(root, page.stem_width / 2.0) { fail Stunted.root_crowded }
 
   var searches = Heap<Search>()
@@ -167,6 +165,9 @@ const parting_pieces = 16
 
 fn Plant.has_clear_way(self, arc: Approach, fork: Fork?, width: F64) -> Bool {
   parting = if fork is some(place) { @marks_around(place, parting_pieces) } else { room.no_marks }
+
+  // Most arcs are blocked, and their middle usually shows it at little cost.
+  if not @room.is_clear(Segment.dot(arc.middle()), width / 2.0, parting) { return false }
   plane.segments(arc.points()).all(piece => @room.is_clear(piece, width / 2.0, parting))
 }
 

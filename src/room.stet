@@ -20,12 +20,12 @@ pub type Room {
   rows: Int,
   cells: List<List<Int>>,
   marks: List<Mark>,
+  blocks: List<List<Vec>>,
 }
 
 const most_cells_across = 1000.0
 
-// A room that holds just the page's border and the outlines of its blocked areas. The inside of
-// one counts as clear, but nothing that's joined to the root can get there.
+// A room that holds just the page's border and its blocked areas.
 pub fn Room.new(page: Page) -> Room {
   size = vec2<F64>(page.width, page.height)
   cell_size = max(page.largest_curl / 8.0, max(size.x, size.y) / most_cells_across)
@@ -33,8 +33,9 @@ pub fn Room.new(page: Page) -> Room {
   rows = (size.y / cell_size).to_int_clamped(0, 1000) + 1
   low = vec2<F64>(page.border, page.border)
   cells = List.filled(columns * rows, List<Int>())
-  var room = Room { low, high: size - low, cell_size, columns, rows, cells, marks: [] }
-  for outline in page.block_outlines() {
+  blocks = page.block_outlines()
+  var room = Room { low, high: size - low, cell_size, columns, rows, cells, marks: [], blocks }
+  for outline in blocks {
     for side in plane.segments(outline) { room.mark(side, page.text_gap) }
   }
 
@@ -59,7 +60,8 @@ pub fn Room.mark(edit self, segment: Segment, reach: F64) {
 }
 
 // Whether the segment, widened by `radius` all around, is inside the border and out of every
-// mark's reach. `except` is for the stem that it grows from.
+// mark's reach. `except` is for the stem that it grows from. Only the outline of a blocked area is
+// marked, which is enough for whatever is joined to the vine.
 pub fn Room.is_clear(self, segment: Segment, radius: F64, except: MarkRange = no_marks) -> Bool {
   low = segment.from.min(segment.to)
   high = segment.from.max(segment.to)
@@ -75,7 +77,12 @@ pub fn Room.is_clear(self, segment: Segment, radius: F64, except: MarkRange = no
       for number in @cells[row * @columns + column] {
         if except.first <= number <= except.last { continue }
         mark = @marks[number]
-        if mark.segment.distance(segment) < mark.reach + radius { return false }
+        limit = mark.reach + radius
+        beyond = (mark.segment.from.min(mark.segment.to) - high).max(
+          low - mark.segment.from.max(mark.segment.to)
+        )
+        if beyond.x >= limit or beyond.y >= limit { continue }  // Their boxes are far enough apart.
+        if mark.segment.distance(segment) < limit { return false }
       }
     }
   }
@@ -84,7 +91,11 @@ pub fn Room.is_clear(self, segment: Segment, radius: F64, except: MarkRange = no
 }
 
 pub fn Room.holds_disc(self, center: Vec, radius: F64) -> Bool {
-  @is_clear(Segment.dot(center), radius)
+  @is_clear(Segment.dot(center), radius) and not @is_blocked(center)
+}
+
+pub fn Room.is_blocked(self, point: Vec) -> Bool {
+  @blocks.any(outline => plane.surrounds(outline, point))
 }
 
 // The first column and row, and then the last. What's off the page has no cells of its own.

@@ -6,6 +6,7 @@ test "a disc keeps the text's gap and the border" {
   expect room.holds_disc(vec2(24.0, 70.0), 14.0)
   expect not room.holds_disc(vec2(24.1, 70.0), 14.0)
   expect not room.holds_disc(vec2(23.9, 70.0), 14.0)
+  expect not room.holds_disc(vec2(55.0, 70.0), 1.0)
 }
 
 test "a stem may be let off the marks that it grows from, and no others" {

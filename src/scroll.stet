@@ -35,6 +35,10 @@ pub fn approach(start: Start, spot: Spot) -> Approach? {
   Approach { start, spot, center, radius, sweep }
 }
 
+pub fn Approach.middle(self) -> Vec {
+  @center + (@start.at - @center).rotate(direction(F64(@start.turn.sign) * @sweep / 2.0))
+}
+
 // The arc's points, from the start to the spot's rim.
 pub fn Approach.points(self) -> List<Vec> {
   count = step_count(@sweep, @radius)
