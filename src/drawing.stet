@@ -1,11 +1,13 @@
 // The finished design as plain shapes. Both pictures are made from one Drawing.
 import math { pi }
 import random
+import ./flowers
 import ./growth
 import ./page { Page }
 import ./plane { Vec, direction }
+import ./shape { Figure }
 
-pub data Drawing { stems: List<List<Vec>> }
+pub data Drawing { stems: List<List<Vec>>, flowers: List<Figure> }
 
 pub fn design(page: Page, seed: Int) -> Drawing {
   var rng = random.new(seed)
@@ -15,7 +17,8 @@ pub fn design(page: Page, seed: Int) -> Drawing {
     stems.push(ribbon(curl.stem.points.map(plane.from_point), plant.shoots[i].widths))
   }
 
-  Drawing { stems }
+  var room = copy plant.room
+  Drawing { stems, flowers: flowers.bloom(page, plant, edit room, edit rng) }
 }
 
 // The closed outline of a line that has these widths at its points, with round ends. No part of it

@@ -204,7 +204,8 @@ fn Plant.add_stem(edit self, page: Page, arc: Approach, fork: Fork?, width: F64)
     List.filled_by(spiral.size, i => width * (1.0 - 0.55 * (F64(i + 1) / F64(spiral.size)).powi(2)))
   widths = swelling + tapering
 
-  last_fork = lead_in.size + (F64(spiral.size) * 0.85 / turns).to_int_clamped(0, spiral.size - 2)
+  last_fork = lead_in.size
+    + (F64(spiral.size) * scroll.outer_turns / turns).to_int_clamped(0, spiral.size - 2)
   first_mark = @room.next_mark()
   for i, piece in plane.segments(points) {
     @room.mark(piece, max(widths[i], widths[i + 1]) / 2.0 + page.gap)

@@ -24,7 +24,7 @@ data Failure { exit_code: u8, message: Text }
 fn run(options: Options) {
   source = io.read(options.page.path()) catch e { fail Failure { exit_code: 2, message: "{e}" } }
   layout = page.read(source) catch e {
-    fail Failure { exit_code: 2, message: "in the page file, {e}" }
+    fail Failure { exit_code: 2, message: "in the page file, {e.message}" }
   }
 
   design = drawing.design(layout, options.seed) catch e {

@@ -4,6 +4,7 @@ import json { Json }
 import math { tau }
 import vectors { vec2 }
 import ./plane { Vec, direction }
+import ./shape { Shape }
 
 // Geometry is exact to a micrometer within 100 m, so these keep well inside both ends of that.
 pub type Position = F64 where -10_000.0 <= it <= 10_000.0, "must be from -10000 to 10000"
@@ -25,6 +26,25 @@ pub type Block =
   | circle(x: Position, y: Position, radius: Length)
   | polygon(Corners)
 
+pub type PetalCount = Int where 1 <= it <= 100
+
+// `petal` is a stock shape's name or path data.
+pub data Flower {
+  petal: Text,
+  petals: PetalCount = 5,
+  color: Color = "#c8473f",
+  heart_color: Color = "#e9b93c",
+}
+
+pub fn Flower.petal_shape(self) -> Shape {
+  shape.read(@petal) catch _ { panic("`read` tried each shape") }
+}
+
+const default_flowers: List<Flower> = [
+  Flower { petal: "round" },
+  Flower { petal: "pointed", petals: 6, color: "#4a72b8" },
+]
+
 pub data Page {
   width: Length,
   height: Length,
@@ -38,12 +58,23 @@ pub data Page {
   stem_width: Length = 1.3,  // at its thickest
   stem_color: Color = "#7d8f45",
   paper_color: Color? = none,
+  flowers: List<Flower> = default_flowers,
 } where smallest_curl <= largest_curl, "has a smallest_curl that's above its largest_curl"
 
 pub Page is Json
 
+pub data BadPage { message: Text }
+
 // Unknown names are refused, since a misspelled one would be ignored without a word.
-pub fn read(source: [u8]) -> Page { json.decode_strict<Page>(source) }
+pub fn read(source: [u8]) -> Page {
+  page = json.decode_strict<Page>(source) catch e { fail BadPage { message: "{e}" } }
+  for i, flower in page.flowers { try_shape(flower.petal, "flowers[{i}].petal") }
+  page
+}
+
+fn try_shape(text: Str, place: Str) {
+  _ = shape.read(text) catch e { fail BadPage { message: "\"{place}\": {e.reason}" } }
+}
 
 pub fn Page.root_position(self) -> Vec { vec2(@root.0, @root.1) }
 

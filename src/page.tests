@@ -1,7 +1,7 @@
 import ./helpers { page_with }
 
 fn refusal(members: Str) -> Text {
-  _ = page_with(members) catch e { return "{e}" }
+  _ = page_with(members) catch e { return e.message }
   "accepted"
 }
 
@@ -32,5 +32,7 @@ test "a mistake in the page is named" {
   expect refusal(`"blocked": [], "largest_curl": 5`).contains("above its largest_curl")
   expect refusal(`"blocked": [], "stem_color": "green"`)
     == `"stem_color": must be a color such as #3f7a4a`
+  expect refusal(`"blocked": [], "flowers": [{"petal": "M0 0 H1"}]`)
+    == `"flowers[0].petal": its outline encloses nothing`
   expect refusal(`"gap": 1`) == `"blocked": is needed`
 }

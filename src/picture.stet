@@ -3,6 +3,7 @@ import markup
 import ./drawing { Drawing }
 import ./page { Page }
 import ./plane { Vec }
+import ./shape { Figure }
 
 pub table Style | pen: Str {
   outline       | "#000"
@@ -33,10 +34,26 @@ pub fn svg(page: Page, drawing: Drawing, style: Style, shows_guides: Bool) -> Te
     {stems}</g>
     <g id='stems' fill='{style.fill(page.stem_color)}'>
     {stems}</g>
-    </svg>
+    {layer("flowers", drawing.flowers, page, style)}</svg>
 
     """
   picture.xml()
+}
+
+fn layer(name: Literal, figures: [Figure], page: Page, style: Style) -> Html {
+  var paths = List<Html>()
+  for figure in figures {
+    paths.push(
+      "<path d='{path_through(figure.shape.outline)}Z' fill='{style.fill(figure.color)}'/>\n"
+    )
+    for vein in figure.shape.veins {
+      paths.push(
+        "<path d='{path_through(vein)}' fill='none' stroke-width='{number(0.6 * page.pen_width())}'/>\n"
+      )
+    }
+  }
+
+  "<g id='{name}' stroke='{style.pen}' stroke-width='{number(page.pen_width())}'>\n{paths}</g>\n"
 }
 
 // The blocked areas in pale blue, for lining the tracing up with the writing.
@@ -45,7 +62,9 @@ fn guides_of(page: Page) -> Html {
   "<g id='guides' fill='none' stroke='#8fbfe0' stroke-width='{number(page.pen_width())}'>\n{blocks}</g>\n"
 }
 
-fn polygon(outline: [Vec]) -> Html { "<path d='M{outline.map(pair).join(" ")}Z'/>\n" }
+fn polygon(outline: [Vec]) -> Html { "<path d='{path_through(outline)}Z'/>\n" }
+
+fn path_through(points: [Vec]) -> Text { "M" + points.map(pair).join(" ") }
 
 fn pair(point: Vec) -> Text { "{number(point.x)},{number(point.y)}" }
 

@@ -63,6 +63,9 @@ pub fn Approach.spiral(self, turns: F64) -> List<Vec> {
   })
 }
 
+// Branches leave a spiral only within this much of its first turn, where it faces outward.
+pub const outer_turns = 0.85
+
 // How much of the spot's radius the spiral has left, as `progress` goes from 0 to 1. It's level at
 // first, so that the spiral takes up the arc's heading and stays round for its first half turn.
 pub fn spiral_radius(progress: F64) -> F64 { 1.0 - 0.9 * progress.pow(1.6) }

@@ -6,6 +6,8 @@ import ./plane { Vec }
 // The outline is closed, and begins where the shape is attached. Veins are lines drawn on it.
 pub data Shape { outline: List<Vec>, veins: List<List<Vec>> }
 
+pub data Figure { shape: Shape, color: Text }
+
 table Stock | path: Str {
   laurel    | "M0 0 C16-24 56-25 74-12 Q88-3 100 6 C80 8 72 22 44 21 C24 20 8 12 0 0 M0 0 Q40-5 80 0"
   ivy       | "M0 0 C-14-12-10-34 6-40 Q22-46 34-54 C42-42 42-32 40-22 C60-24 74-8 88 0 C74 8 60 24 40 22 C42 32 42 42 34 54 Q22 46 6 40 C-10 34-14 12 0 0 M0 0 H62 M4 0 Q18-14 25-36 M4 0 Q18 14 25 36"
