@@ -3,11 +3,13 @@ import math { pi }
 import random
 import ./flowers
 import ./growth
+import ./leaves
 import ./page { Page }
 import ./plane { Vec, direction }
 import ./shape { Figure }
 
-pub data Drawing { stems: List<List<Vec>>, flowers: List<Figure> }
+// `stems` has the leaves' stalks too.
+pub data Drawing { stems: List<List<Vec>>, leaves: List<Figure>, flowers: List<Figure> }
 
 pub fn design(page: Page, seed: Int) -> Drawing {
   var rng = random.new(seed)
@@ -18,7 +20,13 @@ pub fn design(page: Page, seed: Int) -> Drawing {
   }
 
   var room = copy plant.room
-  Drawing { stems, flowers: flowers.bloom(page, plant, edit room, edit rng) }
+  blooms = flowers.bloom(page, plant, edit room, edit rng)
+  foliage = leaves.fill(page, plant, edit room, edit rng)
+  for leaf in foliage {
+    stems.push(ribbon(leaf.stalk, List.filled(leaf.stalk.size, leaf.stalk_width)))
+  }
+
+  Drawing { stems, leaves: foliage.map(leaf => leaf.blade), flowers: blooms }
 }
 
 // The closed outline of a line that has these widths at its points, with round ends. No part of it

@@ -133,17 +133,24 @@ fn root_outlets(page: Page) -> List<Outlet> {
 }
 
 fn Plant.outlets_of(self, parent: Int) -> List<Outlet> {
-  curl = @vine.curls[parent]
+  turn = @vine.curls[parent].turn.opposite()
   var outlets = List<Outlet>()
   for point in 2..=@shoots[parent].last_fork {
-    at = plane.from_point(curl.stem.points[point])
-    before = (at - plane.from_point(curl.stem.points[point - 1])).normalize_or_zero()
-    after = (plane.from_point(curl.stem.points[point + 1]) - at).normalize_or_zero()
-    start = Start { at, heading: (before + after).normalize_or_zero(), turn: curl.turn.opposite() }
-    outlets.push(Outlet { start, fork: Fork { parent, point } })
+    fork = Fork { parent, point }
+    (at, heading) = @course_at(fork)
+    outlets.push(Outlet { start: Start { at, heading, turn }, fork })
   }
 
   outlets
+}
+
+// The position and heading of a stem, at any point but its first and last.
+pub fn Plant.course_at(self, place: Fork) -> (Vec, Vec) {
+  points = @vine.curls[place.parent].stem.points
+  at = plane.from_point(points[place.point])
+  before = (at - plane.from_point(points[place.point - 1])).normalize_or_zero()
+  after = (plane.from_point(points[place.point + 1]) - at).normalize_or_zero()
+  (at, (before + after).normalize_or_zero())
 }
 
 // Joins a free spot to the vine by the most graceful arc that has a clear way there.
@@ -160,23 +167,23 @@ fn Plant.join(edit self, page: Page, outlets: [Outlet], spot: Spot) -> Bool {
   false
 }
 
-// A branch starts on its parent, and takes about this many pieces to draw clear of it.
-const parting_pieces = 16
-
 fn Plant.has_clear_way(self, arc: Approach, fork: Fork?, width: F64) -> Bool {
-  parting = if fork is some(place) { @marks_around(place, parting_pieces) } else { room.no_marks }
+  parting = if fork is some(place) { @marks_around(place) } else { room.no_marks }
 
   // Most arcs are blocked, and their middle usually shows it at little cost.
   if not @room.is_clear(Segment.dot(arc.middle()), width / 2.0, parting) { return false }
   plane.segments(arc.points()).all(piece => @room.is_clear(piece, width / 2.0, parting))
 }
 
-// The room's marks for this many pieces of a stem, on each side of one of its points.
-pub fn Plant.marks_around(self, place: Fork, pieces: Int) -> MarkRange {
+// A branch or a stalk starts on a stem, and takes about this many of its pieces to draw clear.
+const parting_pieces = 16
+
+// The room's marks that something growing from this place needn't keep its gap from.
+pub fn Plant.marks_around(self, place: Fork) -> MarkRange {
   shoot = @shoots[place.parent]
   MarkRange {
-    first: shoot.first_mark + max(place.point - pieces, 0),
-    last: shoot.first_mark + min(place.point + pieces, shoot.widths.size - 1) - 1,
+    first: shoot.first_mark + max(place.point - parting_pieces, 0),
+    last: shoot.first_mark + min(place.point + parting_pieces, shoot.widths.size - 1) - 1,
   }
 }
 

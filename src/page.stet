@@ -36,13 +36,25 @@ pub data Flower {
   heart_color: Color = "#e9b93c",
 }
 
-pub fn Flower.petal_shape(self) -> Shape {
-  shape.read(@petal) catch _ { panic("`read` tried each shape") }
-}
+pub fn Flower.petal_shape(self) -> Shape { known_shape(@petal) }
 
 const default_flowers: List<Flower> = [
   Flower { petal: "round" },
   Flower { petal: "pointed", petals: 6, color: "#4a72b8" },
+]
+
+// `shape` is a stock shape's name or path data.
+pub data LeafKind { shape: Text, color: Color = "#3f7a4a" }
+
+pub fn LeafKind.leaf_shape(self) -> Shape { known_shape(@shape) }
+
+fn known_shape(text: Str) -> Shape {
+  shape.read(text) catch _ { panic("`read` tried each shape") }
+}
+
+const default_leaves: List<LeafKind> = [
+  LeafKind { shape: "ivy" },
+  LeafKind { shape: "laurel", color: "#8fb35a" },
 ]
 
 pub data Page {
@@ -58,6 +70,8 @@ pub data Page {
   stem_width: Length = 1.3,  // at its thickest
   stem_color: Color = "#7d8f45",
   paper_color: Color? = none,
+  leaf_length: Length = 11.0,  // of the largest leaves
+  leaves: List<LeafKind> = default_leaves,
   flowers: List<Flower> = default_flowers,
 } where smallest_curl <= largest_curl, "has a smallest_curl that's above its largest_curl"
 
@@ -68,6 +82,7 @@ pub data BadPage { message: Text }
 // Unknown names are refused, since a misspelled one would be ignored without a word.
 pub fn read(source: [u8]) -> Page {
   page = json.decode_strict<Page>(source) catch e { fail BadPage { message: "{e}" } }
+  for i, leaf in page.leaves { try_shape(leaf.shape, "leaves[{i}].shape") }
   for i, flower in page.flowers { try_shape(flower.petal, "flowers[{i}].petal") }
   page
 }

@@ -34,7 +34,7 @@ pub fn svg(page: Page, drawing: Drawing, style: Style, shows_guides: Bool) -> Te
     {stems}</g>
     <g id='stems' fill='{style.fill(page.stem_color)}'>
     {stems}</g>
-    {layer("flowers", drawing.flowers, page, style)}</svg>
+    {layer("leaves", drawing.leaves, page, style)}{layer("flowers", drawing.flowers, page, style)}</svg>
 
     """
   picture.xml()

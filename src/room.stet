@@ -98,6 +98,11 @@ pub fn Room.is_blocked(self, point: Vec) -> Bool {
   @blocks.any(outline => plane.surrounds(outline, point))
 }
 
+// For a closed outline that's clear, and so crosses no block.
+pub fn Room.has_block_inside(self, outline: [Vec]) -> Bool {
+  @blocks.any(block => plane.surrounds(outline, block[0]))
+}
+
 // The first column and row, and then the last. What's off the page has no cells of its own.
 fn Room.cells_around(self, segment: Segment, radius: F64) -> (Int, Int, Int, Int) {
   low = (segment.from.min(segment.to) - vec2(radius, radius)) / @cell_size

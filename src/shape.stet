@@ -1,7 +1,7 @@
 // The shape of a leaf or a petal, which is one of those below or one that the calligrapher drew.
 import vectors { vec2 }
 import ./path_data
-import ./plane { Vec }
+import ./plane { Segment, Vec }
 
 // The outline is closed, and begins where the shape is attached. Veins are lines drawn on it.
 pub data Shape { outline: List<Vec>, veins: List<List<Vec>> }
@@ -57,6 +57,10 @@ const no_area = "its outline encloses nothing"
 pub fn Shape.placed(self, base: Vec, axis: Vec, is_mirrored: Bool = false) -> Shape {
   across = if is_mirrored { -axis.perpendicular() } else { axis.perpendicular() }
   @moved(point => base + axis * point.x + across * point.y)
+}
+
+pub fn Shape.segments(self) -> List<Segment> {
+  plane.segments(@outline) + @veins.flat_map(vein => plane.segments(vein))
 }
 
 fn Shape.moved(self, move: fn(Vec) -> Vec) -> Shape {

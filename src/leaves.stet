@@ -1,0 +1,132 @@
+// Tucks leaves into the pockets that the curls have left, the largest leaves first.
+import random
+import ./growth { Plant }
+import ./line { Line }
+import ./page { LeafKind, Page }
+import ./plane { Segment, Vec, direction }
+import ./room { Room }
+import ./shape { Figure, Shape }
+import ./vine { Fork }
+
+// The stalk's center line runs from a point of a stem to the base of the blade.
+pub data Leaf { stalk: List<Vec>, stalk_width: F64, blade: Figure }
+
+// Each is tried in this order. Sizes are shares of the page's leaf length, and stalks of the
+// leaf's.
+const sizes = [1.0, 0.86, 0.74, 0.63, 0.53, 0.44]
+const stalks = [0.12, 0.35, 0.7]
+
+// Angles from the stem's heading, in radians. Leaves lean the way that their stem grows.
+const stalk_angle = 0.55
+const leaf_angles = [0.95, 0.6, 1.35]
+
+// `probe` is a few points of the outline, which rule out most places at little cost.
+data Kind { shape: Shape, probe: Shape, color: Text }
+
+// One side of one point of a stem. `side` is 1 for the right as the stem grows, and -1 for the
+// left.
+data Site { place: Fork, at: Vec, heading: Vec, side: F64, stem_width: F64 }
+
+pub fn fill(page: Page, plant: Plant, edit room: Room, edit rng: random.Rng) -> List<Leaf> {
+  kinds = page.leaves.map(kind_of)
+  if kinds.is_empty() { return [] }
+
+  var leaves = List<Leaf>(), sites = sites_of(plant, page.leaf_length / 12.0)
+  for size in sizes {
+    for stalk in stalks {
+      length = size * page.leaf_length
+      stalk_length = stalk * length + page.gap + page.stem_width
+      rng.shuffle(edit sites)
+      for site in sites {
+        kind = kinds[rng.below(kinds.size)]
+        leaf = fit_leaf(page, plant, room, site, kind, length, stalk_length) else continue
+        mark_leaf(edit room, leaf, page.gap)
+        leaves.push(leaf)
+      }
+    }
+  }
+
+  leaves
+}
+
+fn kind_of(choice: LeafKind) -> Kind {
+  shape = choice.leaf_shape()
+  samples = List.filled_by(6, i => shape.outline[i * shape.outline.size / 6])
+  Kind { shape, probe: Shape { outline: samples, veins: [] }, color: choice.color }
+}
+
+// Both sides of every stem, at points that are at least `spacing` apart.
+fn sites_of(plant: Plant, spacing: F64) -> List<Site> {
+  var sites = List<Site>()
+  for parent, curl in plant.vine.curls {
+    var last = plane.from_point(curl.stem.points[0])
+    for point in 1..curl.stem.points.size - 1 {
+      place = Fork { parent, point }
+      (at, heading) = plant.course_at(place)
+      if (at - last).length() < spacing { continue }
+
+      last = at
+      stem_width = plant.shoots[parent].widths[point]
+      for side in [1.0, -1.0] { sites.push(Site { place, at, heading, side, stem_width }) }
+    }
+  }
+
+  sites
+}
+
+fn fit_leaf(
+  page: Page,
+  plant: Plant,
+  room: Room,
+  site: Site,
+  kind: Kind,
+  length: F64,
+  stalk_length: F64,
+) -> Leaf? {
+  for angle in leaf_angles {
+    start_heading = site.heading.rotate(direction(site.side * stalk_angle))
+    heading = site.heading.rotate(direction(site.side * angle))
+    elbow = site.at + start_heading * (stalk_length / 2.0)
+    base = elbow + heading * (stalk_length / 2.0)
+    probe = kind.probe.placed(base, heading * length, site.side < 0.0)
+    if not probe.outline.all(point => room.is_clear(Segment.dot(point), 0.0)) { continue }
+
+    stalk = List.filled_by(7, i => {
+      t = F64(i) / 6.0
+      site.at.mix(elbow, t).mix(elbow.mix(base, t), t)
+    })
+
+    blade = Figure {
+      shape: kind.shape.placed(base, heading * length, site.side < 0.0),
+      color: kind.color,
+    }
+
+    leaf = Leaf {
+      stalk,
+      stalk_width: min(0.35 * page.stem_width, min(site.stem_width, length / 16.0)),
+      blade,
+    }
+
+    if has_room(leaf, site, plant, room) { return leaf }
+  }
+
+  none
+}
+
+fn has_room(leaf: Leaf, site: Site, plant: Plant, room: Room) -> Bool {
+  blade = leaf.blade.shape
+  own_stem = plant.marks_around(site.place)
+  plane.segments(leaf.stalk).all(piece => room.is_clear(piece, leaf.stalk_width / 2.0, own_stem))
+    and blade.segments().all(piece => room.is_clear(piece, 0.0))
+    // The stalk was let off the gap to its own stem, but it still mustn't cross it.
+    and Line(leaf.stalk.map(plane.to_point)).misses(plant.vine.curls[site.place.parent].stem)
+    // Clear lines could still go all the way around something, or lie wholly inside the text.
+    and not plane.surrounds(blade.outline, site.at)
+    and not room.has_block_inside(blade.outline)
+    and not blade.veins.any(vein => room.is_blocked(vein[0]))
+}
+
+fn mark_leaf(edit room: Room, leaf: Leaf, gap: F64) {
+  for piece in plane.segments(leaf.stalk) { room.mark(piece, leaf.stalk_width / 2.0 + gap) }
+  for piece in leaf.blade.shape.segments() { room.mark(piece, gap) }
+}
