@@ -16,8 +16,11 @@ pub fn bloom(page: Page, plant: Plant, edit room: Room, edit rng: random.Rng) ->
     radius = eye_radius(shoot)
     center = shoot.spot.center
     room.mark(Segment.dot(center), radius + page.gap)
-    if radius < 1.6 * page.stem_width {
-      figures.push(Figure { shape: disc(center, radius), color: flower.color })
+    if radius < 2.2 * page.stem_width {
+      figures.push(Figure {
+        shape: disc(center, min(radius, 0.26 * shoot.spot.radius)),
+        color: flower.color,
+      })
     } else {
       figures.append(blossom(flower, center, radius, rng.float() * tau))
     }
@@ -30,7 +33,7 @@ pub fn bloom(page: Page, plant: Plant, edit room: Room, edit rng: random.Rng) ->
 // inside the outer turn, which is where other stems branch off.
 fn eye_radius(shoot: Shoot) -> F64 {
   outer_turn = scroll.spiral_radius(scroll.outer_turns / shoot.turns)
-  shoot.spot.radius * (outer_turn - 0.2).clamp(0.24, 0.52)
+  shoot.spot.radius * (outer_turn - 0.22).clamp(0.24, 0.48)
 }
 
 // Petals around a heart, and in a large flower a second ring between them.

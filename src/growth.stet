@@ -93,16 +93,16 @@ fn Plant.add_curl(edit self, page: Page, search: Search, edit rng: random.Rng) -
   outlets = if search.parent is some(parent) { @outlets_of(parent) } else { root_outlets(page) }
 
   // A spiral falls away from its spot's rim, so a child can sit a little inside that.
-  touching = 0.8 * around.radius + search.radius
+  extra_gap = max(page.curl_gap - page.gap, 0.0)
+  touching = 0.8 * around.radius
+    + search.radius
+    + if search.parent is none { 0.0 } else { page.gap + extra_gap }
   var slack = search.range.nearest
   while slack <= search.range.farthest {
-    for center in ring(
-      around.center,
-      touching + slack * (search.radius + 0.2 * around.radius),
-      search.radius,
-      edit rng,
-    ) {
+    distance = touching + slack * (search.radius + 0.2 * around.radius)
+    for center in ring(around.center, distance, search.radius, edit rng) {
       if @room.holds_disc(center, search.radius)
+          and @room.has_elbow_room(center, search.radius, extra_gap)
           and @join(page, outlets, Spot { center, radius: search.radius }) {
         return true
       }
@@ -187,8 +187,13 @@ pub fn Plant.marks_around(self, place: Fork) -> MarkRange {
   }
 }
 
+// A thin stem can wind more often in its spot. One that ends in a flower winds less, to leave room.
+fn turns_for(page: Page, radius_in_widths: F64) -> F64 {
+  (1.0 + 0.075 * radius_in_widths).clamp(1.2, if page.flowers.is_empty() { 2.2 } else { 1.7 })
+}
+
 fn Plant.add_stem(edit self, page: Page, arc: Approach, fork: Fork?, width: F64) -> Bool {
-  turns = (1.0 + 0.075 * arc.spot.radius / width).clamp(1.2, 2.2)
+  turns = turns_for(page, arc.spot.radius / width)
   lead_in = arc.points()
   spiral = arc.spiral(turns)
   points = lead_in + spiral

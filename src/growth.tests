@@ -24,6 +24,17 @@ test "curls are as large as their spots allow, within the page's sizes" {
   expect sizes.any(size => size > 20.0) and sizes.any(size => size < 10.0)
 }
 
+test "curls keep room for leaves between them" {
+  plant = grown(page_with(column + `, "curl_gap": 5`))
+  for i, shoot in plant.shoots {
+    for curl in plant.vine.curls[..i] {
+      expect curl.stem.points.all(
+        point => (plane.from_point(point) - shoot.spot.center).length() > shoot.spot.radius + 5.0
+      )
+    }
+  }
+}
+
 test "a roomy place that's walled off stays bare" {
   plant = grown(page_with(`"blocked": [{"rect": [-5, 70, 110, 0.1]}]`))
   expect plant.shoots.size > 4

@@ -65,9 +65,10 @@ pub data Page {
   border: Length = 8.0,           // left bare along the paper's edge
   text_gap: Length = 2.5,         // left bare around each blocked area
   gap: Length = 0.8,              // left bare between the parts of the vine
+  curl_gap: Length = 3.5,         // left for leaves between a new curl and the stems around it
   largest_curl: CurlSize = 38.0,  // across
-  smallest_curl: CurlSize = 9.0,
-  stem_width: Length = 1.3,  // at its thickest
+  smallest_curl: CurlSize = 10.0,
+  stem_width: Length = 1.2,  // at its thickest
   stem_color: Color = "#7d8f45",
   paper_color: Color? = none,
   leaf_length: Length = 11.0,  // of the largest leaves

@@ -21,6 +21,7 @@ pub type Room {
   cells: List<List<Int>>,
   marks: List<Mark>,
   blocks: List<List<Vec>>,
+  block_marks: Int = 0,  // how many of the marks, from the first, are the blocks' sides
 }
 
 const most_cells_across = 1000.0
@@ -39,6 +40,7 @@ pub fn Room.new(page: Page) -> Room {
     for side in plane.segments(outline) { room.mark(side, page.text_gap) }
   }
 
+  room.block_marks = room.marks.size
   room
 }
 
@@ -69,8 +71,20 @@ pub fn Room.is_clear(self, segment: Segment, radius: F64, except: MarkRange = no
     and @low.y <= low.y - radius
     and high.x + radius <= @high.x
     and high.y + radius <= @high.y
-  if not is_inside { return false }
+  is_inside and @is_out_of_reach(segment, radius, except)
+}
 
+// Whether a disc leaves this much more than the usual gap to the vine. Blocks don't count.
+pub fn Room.has_elbow_room(self, center: Vec, radius: F64, extra: F64) -> Bool {
+  @is_out_of_reach(Segment.dot(center), radius + extra, MarkRange {
+    first: 0,
+    last: @block_marks - 1,
+  })
+}
+
+fn Room.is_out_of_reach(self, segment: Segment, radius: F64, except: MarkRange) -> Bool {
+  low = segment.from.min(segment.to)
+  high = segment.from.max(segment.to)
   (left, top, right, bottom) = @cells_around(segment, radius)
   for row in top..=bottom {
     for column in left..=right {
