@@ -11,37 +11,36 @@ import ./vine { Fork }
 // The stalk's center line runs from a point of a stem to the base of the blade.
 pub data Leaf { stalk: List<Vec>, stalk_width: F64, blade: Figure }
 
-// Each is tried in this order. Sizes are shares of the page's leaf length, and stalks of the
-// leaf's.
-const sizes = [1.0, 0.86, 0.74, 0.63, 0.53, 0.44]
-const stalks = [0.12, 0.35, 0.7]
+// Each is tried in this order, and is a share of the leaf's full length.
+const sizes = [1.0, 0.86, 0.74, 0.63, 0.53]
+const stalks = [0.15, 0.4, 0.75]
 
 // Angles from the stem's heading, in radians. Leaves lean the way that their stem grows.
 const stalk_angle = 0.55
 const leaf_angles = [0.95, 0.6, 1.35]
 
 // `probe` is a few points of the outline, which rule out most places at little cost.
-data Kind { shape: Shape, probe: Shape, color: Text }
+data Kind { shape: Shape, probe: Shape, color: Text, length: F64, uses: Int = 0 }
 
 // One side of one point of a stem. `side` is 1 for the right as the stem grows, and -1 for the
 // left.
 data Site { place: Fork, at: Vec, heading: Vec, side: F64, stem_width: F64 }
 
 pub fn fill(page: Page, plant: Plant, edit room: Room, edit rng: random.Rng) -> List<Leaf> {
-  kinds = page.leaves.map(kind_of)
-  if kinds.is_empty() { return [] }
-
-  var leaves = List<Leaf>(), sites = sites_of(plant, page.leaf_length / 12.0)
+  var leaves = List<Leaf>()
+  var kinds = kinds_of(page)
+  var sites = sites_of(plant, page.leaf_length / 12.0)
   for size in sizes {
     for stalk in stalks {
-      length = size * page.leaf_length
-      stalk_length = stalk * length + page.gap + page.stem_width
+      stalk_length = stalk * size * page.leaf_length + page.gap + page.stem_width
       rng.shuffle(edit sites)
       for site in sites {
-        kind = kinds[rng.below(kinds.size)]
-        leaf = fit_leaf(page, plant, room, site, kind, length, stalk_length) else continue
+        edit kind = kinds[next_kind(kinds, edit rng) else return []]
+        leaf =
+          fit_leaf(page, plant, room, site, kind, size * kind.length, stalk_length) else continue
         mark_leaf(edit room, leaf, page.gap)
         leaves.push(leaf)
+        kind.uses += 1
       }
     }
   }
@@ -49,10 +48,22 @@ pub fn fill(page: Page, plant: Plant, edit room: Room, edit rng: random.Rng) -> 
   leaves
 }
 
-fn kind_of(choice: LeafKind) -> Kind {
-  shape = choice.leaf_shape()
-  samples = List.filled_by(6, i => shape.outline[i * shape.outline.size / 6])
-  Kind { shape, probe: Shape { outline: samples, veins: [] }, color: choice.color }
+// The slenderest kind has the page's leaf length. Broader ones are shorter, so that they weigh
+// about the same in the picture, and stand a chance of fitting.
+fn kinds_of(page: Page) -> List<Kind> {
+  least_area = page.leaves.map(choice => choice.leaf_shape().area()).min() else return []
+  page.leaves.map(choice => {
+    shape = choice.leaf_shape()
+    samples = List.filled_by(6, i => shape.outline[i * shape.outline.size / 6])
+    length = page.leaf_length * (least_area / shape.area()).pow(0.4)
+    Kind { shape, probe: Shape { outline: samples, veins: [] }, color: choice.color, length }
+  })
+}
+
+// Usually the kind that's been used least, since the one that fits most easily would take over.
+fn next_kind(kinds: [Kind], edit rng: random.Rng) -> Int? {
+  rarest = try kinds.find_min_by(kind => kind.uses)
+  if rng.chance(0.75) { rarest } else { rng.below(kinds.size) }
 }
 
 // Both sides of every stem, at points that are at least `spacing` apart.

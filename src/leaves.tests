@@ -18,12 +18,20 @@ fn length_of(leaf: Leaf) -> F64 {
 const column = `"blocked": [{"rect": [45, 0, 55, 140]}]`
 
 test "every leaf hangs from a stem by its stalk, and the largest come first" {
-  (plant, leaves) = in_leaf(column)
+  (plant, leaves) = in_leaf(column + `, "leaves": [{"shape": "laurel"}]`)
   expect leaves.size > 20 and (length_of(leaves[0]) - 11.0).abs() < 1e-6
   for i, leaf in leaves {
     expect plant.vine.curls.any(curl => curl.stem.points.has(plane.to_point(leaf.stalk[0])))
     expect (leaf.stalk[leaf.stalk.size - 1] - leaf.blade.shape.outline[0]).length() < 1e-6
     expect i == 0 or length_of(leaf) < length_of(leaves[i - 1]) + 1e-6
+  }
+}
+
+test "a broad leaf gets its share beside a slender one" {
+  kinds = `, "leaves": [{"shape": "laurel", "color": "#111"}, {"shape": "ivy", "color": "#222"}]`
+  leaves = in_leaf(column + kinds).1
+  for color in ["#111", "#222"] {
+    expect leaves.count(leaf => leaf.blade.color == color) > leaves.size / 5
   }
 }
 

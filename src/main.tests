@@ -24,7 +24,7 @@ test "both pictures show the same vine, at the page's true size" with scenarios 
     expect run_command("card --outline o --color c") == CommandResult {}
     expect paths_in(saved("o")).size > 4 and paths_in(saved("o")) == paths_in(saved("c"))
     expect saved("o").contains("width='70mm' height='60mm' viewBox='0 0 70 60'")
-    expect saved("c").contains("#7d8f45")
+    expect saved("c").contains("#8a6a35")
     for color in saved("o").split('#').list()[1..] {
       expect color.starts_with("000'") or color.starts_with("fff'")
     }

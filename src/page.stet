@@ -44,7 +44,7 @@ const default_flowers: List<Flower> = [
 ]
 
 // `shape` is a stock shape's name or path data.
-pub data LeafKind { shape: Text, color: Color = "#3f7a4a" }
+pub data LeafKind { shape: Text, color: Color = "#3f8050" }
 
 pub fn LeafKind.leaf_shape(self) -> Shape { known_shape(@shape) }
 
@@ -54,7 +54,7 @@ fn known_shape(text: Str) -> Shape {
 
 const default_leaves: List<LeafKind> = [
   LeafKind { shape: "ivy" },
-  LeafKind { shape: "laurel", color: "#8fb35a" },
+  LeafKind { shape: "laurel", color: "#9dbd62" },
 ]
 
 pub data Page {
@@ -69,7 +69,7 @@ pub data Page {
   largest_curl: CurlSize = 38.0,  // across
   smallest_curl: CurlSize = 10.0,
   stem_width: Length = 1.2,  // at its thickest
-  stem_color: Color = "#7d8f45",
+  stem_color: Color = "#8a6a35",
   paper_color: Color? = none,
   leaf_length: Length = 11.0,  // of the largest leaves
   leaves: List<LeafKind> = default_leaves,

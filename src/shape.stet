@@ -41,12 +41,12 @@ pub fn read(text: Str) -> Shape {
   if outline[outline.size - 1] != base { outline.push(base) }
   tip = outline.max_by(point => (point - base).length()) else panic("an outline has points")
   axis = tip - base
-  area = plane.segments(outline).sum(side => (side.from - base).cross(side.to - base)) / 2.0
-  if not (area.abs() > 1e-6 * axis.length_squared() and axis.length() > 1e-9) {
+  drawn = Shape { outline, veins: lines[1..] }
+  if not (drawn.area() > 1e-6 * axis.length_squared() and axis.length() > 1e-9) {
     fail BadShape { reason: no_area }
   }
 
-  Shape { outline, veins: lines[1..] }.moved(
+  drawn.moved(
     point => vec2(axis.dot(point - base), axis.cross(point - base)) / axis.length_squared()
   )
 }
@@ -57,6 +57,13 @@ const no_area = "its outline encloses nothing"
 pub fn Shape.placed(self, base: Vec, axis: Vec, is_mirrored: Bool = false) -> Shape {
   across = if is_mirrored { -axis.perpendicular() } else { axis.perpendicular() }
   @moved(point => base + axis * point.x + across * point.y)
+}
+
+// The areas of the triangles that fan out from the base. Where the outline doubles back, as a
+// figure of eight does, they're all added, so that they can't cancel out.
+pub fn Shape.area(self) -> F64 {
+  base = @outline[0]
+  plane.segments(@outline).sum(side => (side.from - base).cross(side.to - base).abs()) / 2.0
 }
 
 pub fn Shape.segments(self) -> List<Segment> {
