@@ -49,8 +49,9 @@ fn blossom(flower: Flower, center: Vec, radius: F64, angle: F64) -> List<Figure>
   ring + inner + [heart]
 }
 
-fn petals(flower: Flower, center: Vec, length: F64, angle: F64) -> List<Figure> {
+fn petals(flower: Flower, center: Vec, radius: F64, angle: F64) -> List<Figure> {
   petal = flower.petal_shape()
+  length = radius / petal.reach()
   List.filled_by(flower.petals, i => {
     axis = direction(angle + F64(i) * tau / F64(flower.petals)) * length
     Figure { shape: petal.placed(center, axis), color: flower.color }

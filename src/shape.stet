@@ -66,6 +66,12 @@ pub fn Shape.area(self) -> F64 {
   plane.segments(@outline).sum(side => (side.from - base).cross(side.to - base).abs()) / 2.0
 }
 
+// How far the shape gets from its base. A vein, such as a stamen, may go past the tip.
+pub fn Shape.reach(self) -> F64 {
+  points = @outline + @veins.flat_map(vein => copy vein)
+  points.map(point => (point - points[0]).length()).max() else panic("an outline has points")
+}
+
 pub fn Shape.segments(self) -> List<Segment> {
   plane.segments(@outline) + @veins.flat_map(vein => plane.segments(vein))
 }
