@@ -40,7 +40,7 @@ pub fn grow(page: Page, edit rng: random.Rng) -> Plant {
   var searches = Heap<Search>()
   for range in Range.all {
     searches.push(
-      Search { parent: none, range, radius: page.largest_curl / 2.0 },
+      Search { parent: none, range, radius: page.widest_curl() / 2.0 },
       Search.comes_before,
     )
   }
@@ -49,7 +49,7 @@ pub fn grow(page: Page, edit rng: random.Rng) -> Plant {
     if search.parent is none and not plant.shoots.is_empty() { continue }
     if plant.add_curl(page, search, edit rng) {
       // Not every curl aims as high, or an open page would fill with equal ones.
-      radius = max(page.largest_curl * (1.0 - 0.25 * rng.float()), page.smallest_curl) / 2.0
+      radius = max(page.widest_curl() * (1.0 - 0.25 * rng.float()), page.smallest_curl) / 2.0
       for range in Range.all {
         searches.push(Search { parent: plant.shoots.size - 1, range, radius }, Search.comes_before)
       }
@@ -155,7 +155,7 @@ pub fn Plant.course_at(self, place: Fork) -> (Vec, Vec) {
 
 // Joins a free spot to the vine by the most graceful arc that has a clear way there.
 fn Plant.join(edit self, page: Page, outlets: [Outlet], spot: Spot) -> Bool {
-  width = min(page.stem_width * (2.0 * spot.radius / page.largest_curl).sqrt(), spot.radius / 6.0)
+  width = min(page.stem_width * (2.0 * spot.radius / page.widest_curl()).sqrt(), spot.radius / 6.0)
   center_line = Spot { ..spot, radius: spot.radius - width / 2.0 }
   var ways =
     outlets.filter_map(outlet => (try scroll.approach(outlet.start, center_line), outlet.fork))

@@ -35,6 +35,11 @@ test "curls keep room for leaves between them" {
   }
 }
 
+test "a largest curl that's far wider than the page doesn't thin the stems" {
+  plant = grown(page_with(column + `, "largest_curl": 10000`))
+  expect plant.shoots[0].widths[0] > 0.5
+}
+
 test "a roomy place that's walled off stays bare" {
   plant = grown(page_with(`"blocked": [{"rect": [-5, 70, 110, 0.1]}]`))
   expect plant.shoots.size > 4

@@ -94,6 +94,11 @@ fn try_shape(text: Str, place: Str) {
 
 pub fn Page.root_position(self) -> Vec { vec2(@root.0, @root.1) }
 
+// The largest curl to look for, which is no wider than the page. It gets the thickest stem.
+pub fn Page.widest_curl(self) -> F64 {
+  max(min(@largest_curl, min(@width, @height) - 2.0 * @border), @smallest_curl)
+}
+
 // The pen line lies outside the shape that it outlines, so it's kept thinner than any gap.
 pub fn Page.pen_width(self) -> F64 {
   min(@stem_width / 7.0, min(@gap, min(@text_gap, @border)) / 4.0)

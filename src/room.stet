@@ -29,7 +29,8 @@ const most_cells_across = 1000.0
 // A room that holds just the page's border and its blocked areas.
 pub fn Room.new(page: Page) -> Room {
   size = vec2<F64>(page.width, page.height)
-  cell_size = max(page.largest_curl / 8.0, max(size.x, size.y) / most_cells_across)
+  cell_size =
+    max(min(page.widest_curl() / 8.0, page.smallest_curl), max(size.x, size.y) / most_cells_across)
   columns = (size.x / cell_size).to_int_clamped(0, 1000) + 1
   rows = (size.y / cell_size).to_int_clamped(0, 1000) + 1
   low = vec2<F64>(page.border, page.border)
