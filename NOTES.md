@@ -2,6 +2,8 @@
 
 ## Open questions about the spec
 - "A root position" doesn't say which way the vine sets off. The program chooses.
+- May the vine grow out of a blocked area, such as an initial? Here it may not: the root has to be
+  as clear of the text and the border as any stem, or the page is refused.
 - The spec keeps stems out of the text, and is silent about leaves and flowers. They're kept out too.
 
 ## Rules that must always hold
@@ -14,3 +16,17 @@
 6. The outline that I trace and the color picture show the same vine, and I get it again whenever I
    give the same page and seed.
 7. My page file is never overwritten.
+
+## Other rules
+- Lengths are from 0.1 mm to 10 m, curls at least 2 mm, and positions within 10 m, which keeps the
+  micrometer geometry exact. A flower has 1 to 100 petals.
+- A member that the page file doesn't know is refused.
+- A polygon that crosses itself blocks all that it winds around.
+- A stem reaches a spot by one circular arc, at most about three times as long as the curl is wide.
+  So it passes a short narrow place, but not a long or crooked one.
+- Smaller curls have thinner stems, and one that's too small for a flower ends in a berry.
+- A flower covers the end of its own stem. One over 12 mm wide has two rings of petals.
+- Leaves shrink to about half their length to fit. Broad kinds are shorter than slender ones, and
+  the kinds are used about equally where they fit.
+- Gaps are measured to a shape's edge. The pen line around it takes up to a quarter of a gap.
+- The outline is saved first. If the color picture then can't be saved, the new outline stays.
