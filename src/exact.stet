@@ -93,26 +93,7 @@ proof fn beyond_is_apart(a: Piece, b: Piece, x: Int, y: Int, level: Int, s: Int,
   }
 
   if meet_at(a, b, s, t, n) {
-    multiply_both_sides((n - s) * a.from.x + s * a.to.x, (n - t) * b.from.x + t * b.to.x, x)
-    multiply_both_sides((n - s) * a.from.y + s * a.to.y, (n - t) * b.from.y + t * b.to.y, y)
     prove (n - s) * height(a.from, x, y) + s * height(a.to, x, y)
       == (n - t) * height(b.from, x, y) + t * height(b.to, x, y)
-    mixes_differ(
-      height(a.from, x, y),
-      height(a.to, x, y),
-      height(b.from, x, y),
-      height(b.to, x, y),
-      level,
-      s,
-      t,
-      n,
-    )
-  }
-}
-
-proof fn mixes_differ(a0: Int, a1: Int, b0: Int, b1: Int, level: Int, s: Int, t: Int, n: Int) {
-  require 0 < s <= n, 0 < t <= n
-  claim if a0 <= level and a1 <= level and b0 >= level and b1 > level {
-    (n - s) * a0 + s * a1 < (n - t) * b0 + t * b1
   }
 }

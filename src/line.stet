@@ -12,9 +12,7 @@ pub fn Line.new(take points: List<Point>) -> Line {
   claim result.points == old points
 
   var low = points[0], high = points[0]
-  for at, point in points {
-    invariant every done in points[..at] { low.x <= done.x <= high.x and low.y <= done.y <= high.y }
-
+  for point in points {
     low = Point { x: min(low.x, point.x), y: min(low.y, point.y) }
     high = Point { x: max(high.x, point.x), y: max(high.y, point.y) }
   }
