@@ -22,7 +22,7 @@
   micrometer geometry exact. A flower has 1 to 100 petals.
 - A member that the page file doesn't know is refused.
 - A polygon that crosses itself blocks all that it winds around.
-- A stem reaches a spot by one circular arc, at most about three times as long as the curl is wide.
+- A stem reaches a spot by one circular arc, at most a few times as long as the curl is wide.
   So it passes a short narrow place, but not a long or crooked one.
 - Smaller curls have thinner stems, and one that's too small for a flower ends in a berry.
 - A flower covers the end of its own stem. One over 12 mm wide has two rings of petals.

@@ -60,17 +60,17 @@ Each stem has a center line of short straight pieces, in whole micrometers. A se
 curls, and each is checked as it's added and passed over if it fails. It's proved that whatever
 passes that check (src/vine.stet) keeps these rules:
 
-- No center line crosses or touches itself or another, but for a branch's starting on its parent.
-- No center line, after its start, touches any of the outlines that the vine was given.
+- Leaving aside the point that each starts from, no center line crosses or touches itself, another,
+  or any of the outlines that the vine was given.
 - The first curl starts at the root. Every other has one parent, an earlier curl, starts on it within
-  14 degrees of its heading, and bends the opposite way all along.
+  15 degrees of its heading, and bends the opposite way all along.
 
 The rest is only tested:
 
 - That those outlines are the blocked areas and the page's edge, and that the root is outside the text.
 - The pictures themselves. On generated pages, a test reads the SVG back and checks that nothing is in
-  the text or the border, that each stem at its full width meets just one earlier stem, and that no
-  leaf or flower lies on anything but its own stem.
+  the text or the border, that each stem at its full width meets just one earlier stem, that a leaf
+  meets only its own stalk, and that no petal meets a second stem.
 - That the vine fills the margins, that both pictures show the same vine, that a seed repeats, and
   that the page file isn't overwritten.
 - Reading the page file and the shapes.

@@ -23,6 +23,7 @@ pub fn Line.new(take points: List<Point>) -> Line {
 // The piece that ends at point number `end`.
 pub fn Line.piece(self, end: Int) -> Piece {
   require 1 <= end < @points.size
+  claim result.from == @points[end - 1] and result.to == @points[end]
 
   Piece { from: @points[end - 1], to: @points[end] }
 }

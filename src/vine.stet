@@ -49,7 +49,7 @@ spec fn area(a: Point, b: Point, c: Point) -> Int {
   (b.x - a.x) * (c.y - b.y) - (b.y - a.y) * (c.x - b.x)
 }
 
-// Whether a line from a through b to c changes its heading by at most 14 degrees at b.
+// Whether a line from a through b to c changes its heading by at most about 14 degrees at b.
 spec fn is_smooth(a: Point, b: Point, c: Point) -> Bool {
   ahead = (b.x - a.x) * (c.x - b.x) + (b.y - a.y) * (c.y - b.y)
   ahead > 0 and -ahead <= 4 * area(a, b, c) <= ahead
