@@ -81,6 +81,21 @@ fn are_split(a: Piece, b: Piece, x: Span, y: Span) -> Bool {
   is_b_beyond or is_a_beyond
 }
 
+// Pieces never meet if one is wholly to the left of the other, or wholly above it.
+pub proof fn boxed_off_is_apart(a: Piece, b: Piece) {
+  claim if is_left_of(a, b) or is_left_of(b, a) or is_above(a, b) or is_above(b, a) {
+    never_meet(a, b)
+  }
+
+  // Each is a split along one of the page's axes.
+  prove if is_left_of(a, b) or is_left_of(b, a) { are_split(a, b, 1, 0) }
+  prove if is_above(a, b) or is_above(b, a) { are_split(a, b, 0, 1) }
+}
+
+pub spec fn is_left_of(a: Piece, b: Piece) -> Bool { max(a.from.x, a.to.x) < min(b.from.x, b.to.x) }
+
+pub spec fn is_above(a: Piece, b: Piece) -> Bool { max(a.from.y, a.to.y) < min(b.from.y, b.to.y) }
+
 spec fn height(point: Point, x: Int, y: Int) -> Int { x * point.x + y * point.y }
 
 // Every point of `a` is at most `level` high, and every point of `b` is higher.

@@ -60,5 +60,15 @@ pub fn Line.misses_itself(self) -> Bool {
 fn Line.is_boxed_off_from(self, other: Line) -> Bool {
   claim if result { never_touch(self, other) }
 
-  @high.x < other.low.x or other.high.x < @low.x or @high.y < other.low.y or other.high.y < @low.y
+  is_boxed_off =
+    @high.x < other.low.x or other.high.x < @low.x or @high.y < other.low.y or other.high.y < @low.y
+
+  // Without this step, the proof takes a long search.
+  prove every i in 1..@points.size, j in 1..other.points.size {
+    if is_boxed_off { never_meet(@piece(i), other.piece(j)) }
+  } by {
+    exact.boxed_off_is_apart(@piece(i), other.piece(j))
+  }
+
+  is_boxed_off
 }
