@@ -89,7 +89,6 @@ pub proof fn boxed_off_is_apart(a: Piece, b: Piece) {
 
   // Each is a split along one of the page's axes.
   prove if is_left_of(a, b) or is_left_of(b, a) { are_split(a, b, 1, 0) }
-  prove if is_above(a, b) or is_above(b, a) { are_split(a, b, 0, 1) }
 }
 
 pub spec fn is_left_of(a: Piece, b: Piece) -> Bool { max(a.from.x, a.to.x) < min(b.from.x, b.to.x) }
