@@ -87,8 +87,11 @@ pub proof fn boxed_off_is_apart(a: Piece, b: Piece) {
     never_meet(a, b)
   }
 
-  // Each is a split along one of the page's axes.
+  // One is a split across the page.
   prove if is_left_of(a, b) or is_left_of(b, a) { are_split(a, b, 1, 0) }
+
+  // The other is a split down it.
+  prove if is_above(a, b) or is_above(b, a) { are_split(a, b, 0, 1) }
 }
 
 pub spec fn is_left_of(a: Piece, b: Piece) -> Bool { max(a.from.x, a.to.x) < min(b.from.x, b.to.x) }
