@@ -61,6 +61,18 @@ test "neither the page nor one picture is overwritten by another" with scenarios
   })
 }
 
+test "a root inside the text is refused, and nothing is saved" with scenarios {
+  with_tool(() => {
+    write_file(
+      "page.json",
+      `{"width": 148, "height": 210, "root": [50, 50], "blocked": [{"rect": [40, 40, 76, 100]}]}`,
+    )
+    expect run_command("page.json --outline outline.svg --color color.svg")
+      == refusal(1, "the root is inside a blocked area")
+    expect read_file("outline.svg") is none and read_file("color.svg") is none
+  })
+}
+
 test "each kind of failure has its exit code" with scenarios {
   with_tool(() => {
     write_file("inside", card.replace("[12, 48]", "[40, 40]"))

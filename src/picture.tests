@@ -48,13 +48,16 @@ fn Trace.holds(self, point: Xy) -> Bool {
   @is_closed and crossings % 2 == 1
 }
 
+// Whether the boxes around the two are more than `gap` apart.
+fn Trace.is_far_from(self, other: Trace, gap: F64) -> Bool {
+  @high.x + gap < other.low.x
+    or other.high.x + gap < @low.x
+    or @high.y + gap < other.low.y
+    or other.high.y + gap < @low.y
+}
+
 fn Trace.overlaps(self, other: Trace) -> Bool {
-  if @high.x < other.low.x
-      or other.high.x < @low.x
-      or @high.y < other.low.y
-      or other.high.y < @low.y {
-    return false
-  }
+  if @is_far_from(other, 0.0) { return false }
 
   for i in 1..@points.size {
     (a, b) = (@points[i - 1], @points[i])
@@ -68,6 +71,75 @@ fn Trace.overlaps(self, other: Trace) -> Bool {
   }
 
   @holds(other.points[0]) or other.holds(@points[0])
+}
+
+fn Xy.distance(self, other: Xy) -> F64 {
+  ((@x - other.x) * (@x - other.x) + (@y - other.y) * (@y - other.y)).sqrt()
+}
+
+fn Xy.distance_to_side(self, a: Xy, b: Xy) -> F64 {
+  (x, y) = (b.x - a.x, b.y - a.y)
+  if x == 0.0 and y == 0.0 { return @distance(a) }
+  share = (((@x - a.x) * x + (@y - a.y) * y) / (x * x + y * y)).clamp(0.0, 1.0)
+  @distance(Xy { x: a.x + share * x, y: a.y + share * y })
+}
+
+fn Trace.passes_near(self, point: Xy, gap: F64) -> Bool {
+  @low.x - gap <= point.x <= @high.x + gap
+    and @low.y - gap <= point.y <= @high.y + gap
+    and any i in 1..@points.size { point.distance_to_side(@points[i - 1], @points[i]) < gap }
+}
+
+// Paths that don't overlap are nearest at a corner of one of them.
+fn Trace.keeps_gap(self, other: Trace, gap: F64) -> Bool {
+  @is_far_from(other, gap)
+    or not (@overlaps(other)
+      or @points.any(point => other.passes_near(point, gap))
+      or other.points.any(point => @passes_near(point, gap)))
+}
+
+fn Trace.middle(self) -> Xy {
+  Xy { x: (@low.x + @high.x) / 2.0, y: (@low.y + @high.y) / 2.0 }
+}
+
+fn Trace.is_disc(self) -> Bool {
+  radius = (@high.x - @low.x) / 2.0
+  @is_closed and @points.all(point => (point.distance(@middle()) - radius).abs() < 0.003)
+}
+
+// A flower is its petals and then a round heart, and a berry is a disc alone.
+data Bloom { parts: List<Trace>, center: Xy, radius: F64 }
+
+fn blooms_in(picture: Str) -> List<Bloom> {
+  var blooms = List<Bloom>(), parts = List<Trace>()
+  for part in layer_in(picture, "flowers") {
+    parts.push(part)
+    if not part.is_disc() { continue }
+
+    center = part.middle()
+    distances = parts.flat_map(trace => trace.points.map(point => point.distance(center)))
+    radius = distances.max() else panic("a disc has points")
+    blooms.push(Bloom { parts: replace(edit parts, []), center, radius })
+  }
+
+  expect parts.is_empty()
+  blooms
+}
+
+// Each curl ends in one flower or berry, which keeps the gap from all but that curl's stem. The
+// curls' stems come before the stalks, and in the same order as their flowers.
+fn check_blooms(picture: Str, gap: F64) {
+  stems = layer_in(picture, "stems")
+  leaves = layer_in(picture, "leaves")
+  blooms = blooms_in(picture)
+  expect blooms.size == stems.size - leaves.count(trace => trace.is_closed)
+  for i, bloom in blooms {
+    tip = stems[i].points[stems[i].points.size / 2 - 3]  // An outline goes out and comes back.
+    expect tip.distance(bloom.center) < bloom.radius
+
+    others = stems[..i] + stems[i + 1..] + leaves + blooms[..i].flat_map(other => copy other.parts)
+    expect bloom.parts.all(part => others.all(other => part.keeps_gap(other, gap)))
+  }
 }
 
 // The page is 90 mm square, and has its root at (10, 80). Returns how many paths the stems have.
@@ -152,6 +224,35 @@ test "the rules hold around a notched text, and on an empty page" {
 test "the rules hold for a petal whose vein is far longer than itself" {
   flowers = `, "flowers": [{"petal": "M0 0 L5 -3 L10 0 L5 3 Z M0 0 H60"}]`
   expect check_picture([notched_text()], flowers, 1) > 3
+}
+
+// Pages whose small curls can grow inside large ones, or whose gap is wide for their curls. The
+// columns are the least that fills each well: its curls, and the radius of its largest flower.
+table Crowded | members: Str | curls: Int | flower_radius: F64 {
+  bold_a3     | `"width": 297, "height": 420, "root": [148, 406], "blocked": [{"rect": [45, 50, 160, 250]}], "largest_curl": 100` | 70 | 22.0
+  bold_a4     | `"width": 210, "height": 297, "root": [14, 283], "blocked": [{"rect": [30, 35, 125, 180]}], "largest_curl": 70, "smallest_curl": 5` | 68 | 16.0
+  no_text     | `"width": 150, "height": 100, "root": [60, 29], "blocked": [], "largest_curl": 66, "smallest_curl": 4` | 30 | 15.0
+  fine_a6     | `"width": 105, "height": 148, "root": [14, 134], "blocked": [{"rect": [20, 15, 65, 40]}], "largest_curl": 70, "gap": 0.2, "curl_gap": 0.2, "stem_width": 0.5` | 20 | 16.0
+  dense_a5    | `"width": 148, "height": 210, "root": [14, 196], "blocked": [{"rect": [40, 40, 76, 100]}], "curl_gap": 0.1, "smallest_curl": 4` | 105 | 8.5
+  loose_a5    | `"width": 148, "height": 210, "root": [14, 196], "blocked": [{"rect": [40, 40, 76, 100]}], "gap": 3, "largest_curl": 16` | 21 | 2.6
+}
+
+test "flowers keep their gap on crowded pages, which stay full and have large flowers" {
+  set_time_limit(120s)
+  crowded = each(Crowded.all)
+  layout = page.read(`{` + crowded.members + "}")
+  picture = svg(layout, drawing.design(layout, 1), :outline, false)
+  blooms = blooms_in(picture)
+  expect blooms.size >= crowded.curls and blooms.any(bloom => bloom.radius >= crowded.flower_radius)
+  check_blooms(picture, layout.gap)
+}
+
+test "the ruler measures a gap from a corner to a side" {
+  wall = trace_of([Xy { x: 0, y: -9 }, Xy { x: 0, y: 9 }], false)
+  wedge = trace_of([Xy { x: 5, y: -1 }, Xy { x: 2, y: 0 }, Xy { x: 5, y: 1 }], false)
+  expect wall.keeps_gap(wedge, 2.0) and wedge.keeps_gap(wall, 2.0)
+  expect not wall.keeps_gap(wedge, 2.001) and not wedge.keeps_gap(wall, 2.001)
+  expect not wall.keeps_gap(trace_of([Xy { x: -5, y: 0 }, Xy { x: 5, y: 0 }], false), 0.1)
 }
 
 test "the ruler sees shapes that cross or nest, and passes those that are apart" {
