@@ -180,6 +180,7 @@ fn check_picture(blocks: [List<Xy>], settings: Str, seed: Int) -> Int {
   }
 
   for part in flowers { expect stems.count(stem => stem.overlaps(part)) <= 1 }
+  if not layout.flowers.is_empty() { check_blooms(picture, layout.gap) }
   stems.size
 }
 
@@ -219,6 +220,35 @@ test "the rules hold around a notched text, and on an empty page" {
   settings = each(Settings.all).members
   expect check_picture([notched_text()], settings, 1) > 3
   expect check_picture([], settings, 1) > 3
+}
+
+type Tenths = Int where 1 <= it <= 80
+type SmallestCurl = Int where 5 <= it <= 16
+type Shortfall = Int where 0 <= it <= 80
+
+// The largest curl is drawn as how far it falls short of the page, so that it's often large.
+data Sizes {
+  smallest_curl: SmallestCurl,
+  shortfall: Shortfall,
+  gap: Tenths,
+  curl_gap: Tenths,
+  stem_width: Tenths,
+}
+
+fn Sizes.members(self) -> Text {
+  sizes = [
+    ("smallest_curl", F64(@smallest_curl)),
+    ("largest_curl", F64(max(82 - @shortfall, @smallest_curl))),
+    ("gap", F64(@gap) / 10.0),
+    ("curl_gap", F64(@curl_gap) / 10.0),
+    ("stem_width", F64(@stem_width) / 10.0),
+  ]
+  sizes.map(((name, size)) => ", \"{name}\": {size}").join("")
+}
+
+test "the rules hold whatever the sizes and gaps" (sizes: Sizes, has_text: Bool, seed: u8) {
+  set_time_limit(120s)
+  _ = check_picture(if has_text { [notched_text()] } else { [] }, sizes.members(), seed)
 }
 
 test "the rules hold for a petal whose vein is far longer than itself" {
