@@ -5,7 +5,6 @@ import ./growth { Plant, Shoot }
 import ./page { Flower, Page }
 import ./plane { Segment, Vec, direction }
 import ./room { Room }
-import ./scroll
 import ./shape { Figure, Shape }
 
 // With no kinds of flower, the curls stay as bare tendrils.
@@ -13,10 +12,10 @@ pub fn bloom(page: Page, plant: Plant, edit room: Room, edit rng: random.Rng) ->
   var figures = List<Figure>()
   for shoot in plant.shoots {
     flower = rng.choice(page.flowers) else break
-    radius = eye_radius(shoot)
+    radius = open_radius(shoot, room)
     center = shoot.spot.center
-    room.mark(Segment.dot(center), radius + page.gap)
-    if radius < 2.2 * page.stem_width {
+    room.mark(Segment.dot(center), radius + plane.rounding + page.gap)
+    if shoot.eye.full < 2.2 * page.stem_width {
       figures.push(Figure {
         shape: disc(center, min(radius, 0.26 * shoot.spot.radius)),
         color: flower.color,
@@ -29,11 +28,16 @@ pub fn bloom(page: Page, plant: Plant, edit room: Room, edit rng: random.Rng) ->
   figures
 }
 
-// The room in the middle of a spiral. A flower there covers the end of its own stem, and stays
-// inside the outer turn, which is where other stems branch off.
-fn eye_radius(shoot: Shoot) -> F64 {
-  outer_turn = scroll.spiral_radius(scroll.outer_turns / shoot.turns)
-  shoot.spot.radius * (outer_turn - 0.22).clamp(0.24, 0.48)
+// As much of the curl's eye as keeps its gap from everything but the curl's own stem.
+fn open_radius(shoot: Shoot, room: Room) -> F64 {
+  center = Segment.dot(shoot.spot.center)
+  var radius = shoot.eye.full
+  while radius > shoot.eye.kept {
+    if room.is_clear(center, radius + plane.rounding, shoot.marks()) { return radius }
+    radius *= 0.97
+  }
+
+  shoot.eye.kept
 }
 
 // Petals around a heart, and in a large flower a second ring between them.

@@ -12,11 +12,15 @@ import ./vine { Curl, Fork, Turn, Vine }
 // What drawing and growing need to know of a curl, beside its center line.
 pub data Shoot {
   spot: Spot,
-  turns: F64,
   widths: List<F64>,  // at each point of the stem
   last_fork: Int,     // Branches leave from the outside of the spiral, up to this point.
   first_mark: Int,    // The room's mark for the stem's first piece. The others follow it.
+  eye: Eye,
 }
+
+// The room for a flower in the middle of a spiral, as radii. `kept` is set aside when the curl is
+// added, and the flower opens as far toward `full` as the finished vine allows.
+pub data Eye { kept: F64, full: F64 }
 
 pub type Plant {
   pub readonly vine: Vine,
@@ -187,10 +191,27 @@ pub fn Plant.marks_around(self, place: Fork) -> MarkRange {
   }
 }
 
+// The room's marks for a curl that ends in a flower: its stem's pieces, and then its eye.
+pub fn Shoot.marks(self) -> MarkRange {
+  MarkRange { first: @first_mark, last: @first_mark + @widths.size - 1 }
+}
+
 // A thin stem can wind more often in its spot. One that ends in a flower winds less, to leave room.
 fn turns_for(page: Page, radius_in_widths: F64) -> F64 {
   (1.0 + 0.075 * radius_in_widths).clamp(1.2, if page.flowers.is_empty() { 2.2 } else { 1.7 })
 }
+
+// A flower covers the end of its own stem, and stays inside the outer turn, which is where other
+// stems branch off. Keeping all of its room and a wide gap too would leave them no place to start.
+fn eye_of(spot: Spot, turns: F64, branch_clearance: F64) -> Eye {
+  outer_turn = scroll.spiral_radius(scroll.outer_turns / turns)
+  full = spot.radius * (outer_turn - 0.22).clamp(0.24, 0.48)
+  inside_branches = spot.radius * outer_turn - branch_clearance
+  Eye { kept: inside_branches.clamp(smallest_berry * spot.radius, full), full }
+}
+
+// This share of its spot's radius just covers the end of the stem.
+const smallest_berry = 0.15
 
 fn Plant.add_stem(edit self, page: Page, arc: Approach, fork: Fork?, width: F64) -> Bool {
   turns = turns_for(page, arc.spot.radius / width)
@@ -223,6 +244,12 @@ fn Plant.add_stem(edit self, page: Page, arc: Approach, fork: Fork?, width: F64)
     @room.mark(piece, max(widths[i], widths[i + 1]) / 2.0 + page.gap)
   }
 
-  @shoots.push(Shoot { spot: arc.spot, turns, widths, last_fork, first_mark })
+  // The eye is in the spot, so it's clear of all that came before. This keeps later stems off it.
+  eye = eye_of(arc.spot, turns, page.gap + width / 2.0)
+  if not page.flowers.is_empty() {
+    @room.mark(Segment.dot(arc.spot.center), eye.kept + plane.rounding + page.gap)
+  }
+
+  @shoots.push(Shoot { spot: arc.spot, widths, last_fork, first_mark, eye })
   true
 }

@@ -35,6 +35,11 @@ test "curls keep room for leaves between them" {
   }
 }
 
+test "keeping a wide gap around the flowers doesn't stop the vine from branching" {
+  members = column + `, "gap": 3.5, "largest_curl": 16`
+  expect [1, 2, 3, 4].all(seed => grown(page_with(members), seed).shoots.size > 2)
+}
+
 test "a largest curl that's far wider than the page doesn't thin the stems" {
   plant = grown(page_with(column + `, "largest_curl": 10000`))
   expect plant.shoots[0].widths[0] > 0.5

@@ -22,6 +22,9 @@ fn to_micrometers(millimeters: F64) -> exact.Micrometers {
 
 pub fn from_point(point: Point) -> Vec { vec2(F64(point.x), F64(point.y)) / 1000.0 }
 
+// The most that a gap loses when points are rounded, for a center line and again for the SVG.
+pub const rounding = 0.003
+
 // Its ends may be the same point.
 pub data Segment { from: Vec, to: Vec }
 
