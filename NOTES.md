@@ -1,10 +1,7 @@
 # Notes
 
 ## Open questions about the spec
-- "A root position" doesn't say which way the vine sets off. The program chooses.
-- May the vine grow out of a blocked area, such as an initial? Here it may not: the root has to be
-  as clear of the text and the border as any stem, or the page is refused.
-- The spec keeps stems out of the text, and is silent about leaves and flowers. They're kept out too.
+None.
 
 ## Rules that must always hold
 1. Stems never cross each other, and no stem crosses itself.
@@ -16,8 +13,13 @@
 6. The outline that I trace and the color picture show the same vine, and I get it again whenever I
    give the same page and seed.
 7. My page file is never overwritten.
+8. No flower or berry lies on, or comes within `gap` of, anything but its own curl's stem, whatever
+   sizes and gaps I choose.
 
 ## Other rules
+- The program chooses which way the vine sets off from the root.
+- The root has to be as clear of the text and the border as any stem, or the page is refused. So the
+  vine can't grow out of a blocked area, such as an initial.
 - Lengths are from 0.1 mm to 10 m, curls at least 2 mm, and positions within 10 m, which keeps the
   micrometer geometry exact. A flower has 1 to 100 petals.
 - A member that the page file doesn't know is refused.
@@ -26,6 +28,8 @@
   So it passes a short narrow place, but not a long or crooked one.
 - Smaller curls have thinner stems, and one that's too small for a flower ends in a berry.
 - A flower covers the end of its own stem. One over 12 mm wide has two rings of petals.
+- A flower's size goes with its curl's. Where `gap` is wide for the curl, a flower or berry is drawn
+  smaller if it has to be, to let a branch start beside it.
 - Leaves shrink to about half their length to fit. Broad kinds are shorter than slender ones, and
   the kinds are used about equally where they fit.
 - Gaps are measured to a shape's edge. The pen line around it takes up to a quarter of a gap.

@@ -69,8 +69,10 @@ The rest is only tested:
 
 - That those outlines are the blocked areas and the page's edge, and that the root is outside the text.
 - The pictures themselves. On generated pages, a test reads the SVG back and checks that nothing is in
-  the text or the border, that each stem at its full width meets just one earlier stem, that a leaf
-  meets only its own stalk, and that no petal meets a second stem.
-- That the vine fills the margins, that both pictures show the same vine, that a seed repeats, and
-  that the page file isn't overwritten.
+  the text or the border, that each stem at its full width meets just one earlier stem, and that a leaf
+  meets only its own stalk. It also checks that each curl ends in a flower or berry, whose edge is at
+  least `gap` from every other stem, stalk, leaf, flower and berry. The pages vary in their blocked
+  areas, curl sizes, gaps and stem width.
+- That the vine fills the margins, that large curls have large flowers, that both pictures show the
+  same vine, that a seed repeats, and that the page file isn't overwritten.
 - Reading the page file and the shapes.
