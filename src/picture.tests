@@ -1,19 +1,5 @@
-// Checks the rules on the SVG itself, as the calligrapher would with a ruler. The geometry here is
-// slow and plain, and shares nothing with the program's.
-data Xy { x: F64, y: F64 }
-
-// A path of the picture, with the box around it.
-data Trace { points: List<Xy>, is_closed: Bool, low: Xy, high: Xy }
-
-fn trace_of(points: List<Xy>, is_closed: Bool) -> Trace {
-  var low = points[0], high = points[0]
-  for point in points {
-    low = Xy { x: min(low.x, point.x), y: min(low.y, point.y) }
-    high = Xy { x: max(high.x, point.x), y: max(high.y, point.y) }
-  }
-
-  Trace { points, is_closed, low, high }
-}
+// Checks the rules on the SVG itself.
+import ./ruler { Trace, Xy, corners_at, polygon_of, trace_of }
 
 fn layer_in(picture: Str, name: Str) -> List<Trace> {
   group = picture.split_text("<g id='{name}'").list()[1].cut_text("</g>").0
@@ -31,80 +17,10 @@ fn layer_in(picture: Str, name: Str) -> List<Trace> {
   })
 }
 
-fn is_left_of(a: Xy, b: Xy, point: Xy) -> Bool {
-  (b.x - a.x) * (point.y - a.y) < (b.y - a.y) * (point.x - a.x)
-}
-
-fn Trace.holds(self, point: Xy) -> Bool {
-  var crossings = 0
-  for i in 1..@points.size {
-    (a, b) = (@points[i - 1], @points[i])
-    if (a.y > point.y) != (b.y > point.y)
-        and point.x < a.x + (b.x - a.x) * (point.y - a.y) / (b.y - a.y) {
-      crossings += 1
-    }
-  }
-
-  @is_closed and crossings % 2 == 1
-}
-
-// Whether the boxes around the two are more than `gap` apart.
-fn Trace.is_far_from(self, other: Trace, gap: F64) -> Bool {
-  @high.x + gap < other.low.x
-    or other.high.x + gap < @low.x
-    or @high.y + gap < other.low.y
-    or other.high.y + gap < @low.y
-}
-
-fn Trace.overlaps(self, other: Trace) -> Bool {
-  if @is_far_from(other, 0.0) { return false }
-
-  for i in 1..@points.size {
-    (a, b) = (@points[i - 1], @points[i])
-    for j in 1..other.points.size {
-      (c, d) = (other.points[j - 1], other.points[j])
-      if max(a.x, b.x) < min(c.x, d.x) or max(c.x, d.x) < min(a.x, b.x) { continue }
-      if is_left_of(a, b, c) != is_left_of(a, b, d) and is_left_of(c, d, a) != is_left_of(c, d, b) {
-        return true
-      }
-    }
-  }
-
-  @holds(other.points[0]) or other.holds(@points[0])
-}
-
-fn Xy.distance(self, other: Xy) -> F64 {
-  ((@x - other.x) * (@x - other.x) + (@y - other.y) * (@y - other.y)).sqrt()
-}
-
-fn Xy.distance_to_side(self, a: Xy, b: Xy) -> F64 {
-  (x, y) = (b.x - a.x, b.y - a.y)
-  if x == 0.0 and y == 0.0 { return @distance(a) }
-  share = (((@x - a.x) * x + (@y - a.y) * y) / (x * x + y * y)).clamp(0.0, 1.0)
-  @distance(Xy { x: a.x + share * x, y: a.y + share * y })
-}
-
-fn Trace.passes_near(self, point: Xy, gap: F64) -> Bool {
-  @low.x - gap <= point.x <= @high.x + gap
-    and @low.y - gap <= point.y <= @high.y + gap
-    and any i in 1..@points.size { point.distance_to_side(@points[i - 1], @points[i]) < gap }
-}
-
-// Paths that don't overlap are nearest at a corner of one of them.
-fn Trace.keeps_gap(self, other: Trace, gap: F64) -> Bool {
-  @is_far_from(other, gap)
-    or not (@overlaps(other)
-      or @points.any(point => other.passes_near(point, gap))
-      or other.points.any(point => @passes_near(point, gap)))
-}
-
-fn Trace.middle(self) -> Xy {
-  Xy { x: (@low.x + @high.x) / 2.0, y: (@low.y + @high.y) / 2.0 }
-}
-
-fn Trace.is_disc(self) -> Bool {
-  radius = (@high.x - @low.x) / 2.0
-  @is_closed and @points.all(point => (point.distance(@middle()) - radius).abs() < 0.003)
+fn is_disc(trace: Trace) -> Bool {
+  radius = (trace.high.x - trace.low.x) / 2.0
+  trace.is_closed
+    and trace.points.all(point => (point.distance(trace.middle()) - radius).abs() < 0.003)
 }
 
 // A flower is its petals and then a round heart, and a berry is a disc alone.
@@ -114,7 +30,7 @@ fn blooms_in(picture: Str) -> List<Bloom> {
   var blooms = List<Bloom>(), parts = List<Trace>()
   for part in layer_in(picture, "flowers") {
     parts.push(part)
-    if not part.is_disc() { continue }
+    if not is_disc(part) { continue }
 
     center = part.middle()
     distances = parts.flat_map(trace => trace.points.map(point => point.distance(center)))
@@ -159,7 +75,7 @@ fn check_picture(blocks: [List<Xy>], settings: Str, seed: Int) -> Int {
   flowers = layer_in(picture, "flowers")
 
   // Nothing is in the text, or in the border.
-  texts = blocks.map(block => trace_of(block + [block[0]], true))
+  texts = blocks.map(block => polygon_of(block))
   for trace in stems + leaves + flowers {
     expect min(trace.low.x, trace.low.y) >= 3.998 and max(trace.high.x, trace.high.y) <= 86.002
     expect not texts.any(text => text.overlaps(trace))
@@ -211,9 +127,7 @@ test "the rules hold around any blocks" (triangles: [Triangle; 3], settings: Set
 }
 
 fn notched_text() -> List<Xy> {
-  [(36, 24), (66, 24), (66, 40), (50, 40), (50, 44), (66, 44), (66, 60), (36, 60)].map(
-    ((x, y)) => Xy { x: F64(x), y: F64(y) }
-  )
+  corners_at([(36, 24), (66, 24), (66, 40), (50, 40), (50, 44), (66, 44), (66, 60), (36, 60)])
 }
 
 test "the rules hold around a notched text, and on an empty page" {
@@ -275,22 +189,4 @@ test "flowers keep their gap on crowded pages, which stay full and have large fl
   blooms = blooms_in(picture)
   expect blooms.size >= crowded.curls and blooms.any(bloom => bloom.radius >= crowded.flower_radius)
   check_blooms(picture, layout.gap)
-}
-
-test "the ruler measures a gap from a corner to a side" {
-  wall = trace_of([Xy { x: 0, y: -9 }, Xy { x: 0, y: 9 }], false)
-  wedge = trace_of([Xy { x: 5, y: -1 }, Xy { x: 2, y: 0 }, Xy { x: 5, y: 1 }], false)
-  expect wall.keeps_gap(wedge, 2.0) and wedge.keeps_gap(wall, 2.0)
-  expect not wall.keeps_gap(wedge, 2.001) and not wedge.keeps_gap(wall, 2.001)
-  expect not wall.keeps_gap(trace_of([Xy { x: -5, y: 0 }, Xy { x: 5, y: 0 }], false), 0.1)
-}
-
-test "the ruler sees shapes that cross or nest, and passes those that are apart" {
-  square = trace_of(
-    [(0, 0), (4, 0), (4, 4), (0, 4), (0, 0)].map(((x, y)) => Xy { x: F64(x), y: F64(y) }),
-    true,
-  )
-  expect square.overlaps(trace_of([Xy { x: -1, y: 2 }, Xy { x: 5, y: 3 }], false))
-  expect square.overlaps(trace_of([Xy { x: 1, y: 2 }, Xy { x: 2, y: 3 }], false))
-  expect not square.overlaps(trace_of([Xy { x: 3, y: 6 }, Xy { x: 6, y: 3 }], false))
 }
