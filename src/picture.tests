@@ -1,62 +1,6 @@
-// Checks the rules on the SVG itself.
-import ./ruler { Trace, Xy, corners_at, polygon_of, trace_of }
-
-fn layer_in(picture: Str, name: Str) -> List<Trace> {
-  group = picture.split_text("<g id='{name}'").list()[1].cut_text("</g>").0
-  group.split_text(" d='M").list()[1..].map(rest => {
-    path = rest.cut('\'').0
-    points = path.trim_suffix("Z").words().map(words => {
-      [x, y] = words.split(',').map(word => word.to_float() else panic("not a number")) else {
-        panic("not a pair")
-      }
-
-      Xy { x, y }
-    })
-
-    trace_of(points, path.ends_with("Z"))
-  })
-}
-
-fn is_disc(trace: Trace) -> Bool {
-  radius = (trace.high.x - trace.low.x) / 2.0
-  trace.is_closed
-    and trace.points.all(point => (point.distance(trace.middle()) - radius).abs() < 0.003)
-}
-
-// A flower is its petals and then a round heart, and a berry is a disc alone.
-data Bloom { parts: List<Trace>, center: Xy, radius: F64 }
-
-fn blooms_in(picture: Str) -> List<Bloom> {
-  var blooms = List<Bloom>(), parts = List<Trace>()
-  for part in layer_in(picture, "flowers") {
-    parts.push(part)
-    if not is_disc(part) { continue }
-
-    center = part.middle()
-    distances = parts.flat_map(trace => trace.points.map(point => point.distance(center)))
-    radius = distances.max() else panic("a disc has points")
-    blooms.push(Bloom { parts: replace(edit parts, []), center, radius })
-  }
-
-  expect parts.is_empty()
-  blooms
-}
-
-// Each curl ends in one flower or berry, which keeps the gap from all but that curl's stem. The
-// curls' stems come before the stalks, and in the same order as their flowers.
-fn check_blooms(picture: Str, gap: F64) {
-  stems = layer_in(picture, "stems")
-  leaves = layer_in(picture, "leaves")
-  blooms = blooms_in(picture)
-  expect blooms.size == stems.size - leaves.count(trace => trace.is_closed)
-  for i, bloom in blooms {
-    tip = stems[i].points[stems[i].points.size / 2 - 3]  // An outline goes out and comes back.
-    expect tip.distance(bloom.center) < bloom.radius
-
-    others = stems[..i] + stems[i + 1..] + leaves + blooms[..i].flat_map(other => copy other.parts)
-    expect bloom.parts.all(part => others.all(other => part.keeps_gap(other, gap)))
-  }
-}
+// The pages that the rules are checked on.
+import ./ruler { Xy, corners_at }
+import ./rules { check_page }
 
 // The page is 90 mm square, and has its root at (10, 80). Returns how many paths the stems have.
 fn check_picture(blocks: [List<Xy>], settings: Str, seed: Int) -> Int {
@@ -69,35 +13,7 @@ fn check_picture(blocks: [List<Xy>], settings: Str, seed: Int) -> Int {
       + settings
       + "}"
   )
-  picture = svg(layout, drawing.design(layout, seed), :outline, false)
-  stems = layer_in(picture, "stems")
-  leaves = layer_in(picture, "leaves")
-  flowers = layer_in(picture, "flowers")
-
-  // Nothing is in the text, or in the border.
-  texts = blocks.map(block => polygon_of(block))
-  for trace in stems + leaves + flowers {
-    expect min(trace.low.x, trace.low.y) >= 3.998 and max(trace.high.x, trace.high.y) <= 86.002
-    expect not texts.any(text => text.overlaps(trace))
-  }
-
-  // The first stem covers the root, and each other stem or stalk meets just one earlier one.
-  expect stems[0].holds(Xy { x: 10, y: 80 })
-  for i in 1..stems.size {
-    expect stems[..i].count(stem => stem.overlaps(stems[i])) == 1
-  }
-
-  // A leaf meets its own stalk and nothing else. A flower meets no stem but its own.
-  blades = leaves.filter(trace => trace.is_closed)
-  for i, blade in blades {
-    expect stems.count(stem => stem.overlaps(blade)) == 1
-    expect not blades[..i].any(other => other.overlaps(blade))
-    expect not flowers.any(part => part.overlaps(blade))
-  }
-
-  for part in flowers { expect stems.count(stem => stem.overlaps(part)) <= 1 }
-  if not layout.flowers.is_empty() { check_blooms(picture, layout.gap) }
-  stems.size
+  check_page(layout, seed).stems.size
 }
 
 table Settings | members: Str {
@@ -181,12 +97,9 @@ table Crowded | members: Str | curls: Int | flower_radius: F64 {
   loose_a5    | `"width": 148, "height": 210, "root": [14, 196], "blocked": [{"rect": [40, 40, 76, 100]}], "gap": 3, "largest_curl": 16` | 21 | 2.6
 }
 
-test "flowers keep their gap on crowded pages, which stay full and have large flowers" {
+test "the rules hold on crowded pages, which stay full and have large flowers" {
   set_time_limit(120s)
   crowded = each(Crowded.all)
-  layout = page.read(`{` + crowded.members + "}")
-  picture = svg(layout, drawing.design(layout, 1), :outline, false)
-  blooms = blooms_in(picture)
+  blooms = check_page(page.read(`{` + crowded.members + "}"), 1).blooms
   expect blooms.size >= crowded.curls and blooms.any(bloom => bloom.radius >= crowded.flower_radius)
-  check_blooms(picture, layout.gap)
 }

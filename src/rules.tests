@@ -1,0 +1,117 @@
+// Checks the rules of NOTES.md on the SVG itself, for any page.
+import ./drawing
+import ./page { Block, Page }
+import ./picture
+import ./ruler { Trace, Xy, polygon_of, trace_of }
+import ./sheet { Sheet, attributes_in, paths_in_layer }
+
+// How far rounding to micrometers can move an edge: once for a center line, and once for the SVG.
+// The flowers' rule allows for none.
+const rounding = 0.0015
+
+// Draws the page, checks every rule, and returns what was drawn.
+pub fn check_page(layout: Page, seed: Int) -> Sheet {
+  design = drawing.design(layout, seed)
+  outline = picture.svg(layout, design, :outline, false)
+  color = picture.svg(layout, design, :color, false)
+  drawn = sheet.read(outline)
+  check_paths(outline, color, drawn)
+  check_pen(layout, [outline, color])
+  check_margins(layout, drawn)
+  check_stems(layout, drawn)
+  check_leaves(layout, drawn)
+  check_blooms(layout, drawn)
+  drawn
+}
+
+// Both pictures have the paths that are measured here, and no others.
+fn check_paths(outline: Str, color: Str, drawn: Sheet) {
+  paths = attributes_in(outline, "d")
+  expect paths == attributes_in(color, "d")
+  expect paths_in_layer(outline, "stem-outlines") == paths_in_layer(outline, "stems")
+  expect paths.size == drawn.stems.size + drawn.traces().size
+}
+
+// The half of a pen line that's outside its shape takes up to a quarter of any gap.
+fn check_pen(layout: Page, pictures: [Text]) {
+  least_gap = min(layout.gap, min(layout.text_gap, layout.border))
+  for svg in pictures {
+    expect attributes_in(svg, "stroke-linejoin") == ["round"]
+    widths = attributes_in(svg, "stroke-width").map(sheet.number)
+    expect widths.all(width => 0.0 < width / 2.0 <= least_gap / 4.0 + rounding)
+  }
+}
+
+// Nothing is in the border, in the text, or within `text_gap` of it.
+fn check_margins(layout: Page, drawn: Sheet) {
+  texts = layout.blocked.map(text_in)
+  border = layout.border - rounding
+  for trace in drawn.traces() {
+    expect min(trace.low.x, trace.low.y) >= border
+    expect trace.high.x <= layout.width - border and trace.high.y <= layout.height - border
+    for (text, radius) in texts {
+      expect trace.keeps_gap(text, radius + layout.text_gap - rounding)
+    }
+  }
+}
+
+// A block is all that's within some radius of a path.
+fn text_in(block: Block) -> (Trace, F64) {
+  match block {
+    :rect(x, y, width, height) => {
+      (right, bottom) = (x + width, y + height)
+      corners: List<Xy> = [
+        Xy { x, y },
+        Xy { x: right, y },
+        Xy { x: right, y: bottom },
+        Xy { x, y: bottom },
+      ]
+      (polygon_of(corners), 0.0)
+    }
+    :circle(x, y, radius) => (trace_of([Xy { x, y }, Xy { x, y }], false), radius)
+    :polygon(corners) => (polygon_of(corners.map(((x, y)) => Xy { x, y })), 0.0)
+  }
+}
+
+// The first stem covers the root. Each other stem or stalk meets one earlier curl, and keeps the
+// gap from all the rest.
+fn check_stems(layout: Page, drawn: Sheet) {
+  stems = drawn.stems
+  expect stems[0].holds(Xy { x: layout.root.0, y: layout.root.1 })
+  for i in 1..stems.size {
+    near = stems[..i].filter(stem => not stem.keeps_gap(stems[i], layout.gap - 2.0 * rounding))
+    expect near.size == 1 and near[0].overlaps(stems[i])
+    expect stems[..drawn.curl_count()].has(near[0])
+  }
+}
+
+// A leaf's base is on its stalk, and it keeps the gap from every other stalk, stem and leaf.
+fn check_leaves(layout: Page, drawn: Sheet) {
+  gap = layout.gap - 2.0 * rounding
+  for i, leaf in drawn.leaves {
+    stalk = drawn.curl_count() + i
+    expect drawn.stems[stalk].holds(leaf.parts[0].points[0])
+    expect keep_gap(leaf.parts, drawn.stems[..stalk], gap)
+    expect keep_gap(leaf.parts, drawn.stems[stalk + 1..], gap)
+    for other in drawn.leaves[..i] { expect keep_gap(leaf.parts, other.parts, gap) }
+  }
+}
+
+// Each curl ends in one flower or berry, which keeps the gap from all but that curl's stem.
+fn check_blooms(layout: Page, drawn: Sheet) {
+  expect drawn.blooms.size == if layout.flowers.is_empty() { 0 } else { drawn.curl_count() }
+  for i, bloom in drawn.blooms {
+    stem = drawn.stems[i]
+    tip = stem.points[stem.points.size / 2 - 3]  // An outline goes out and comes back.
+    expect tip.distance(bloom.center) < bloom.radius
+
+    expect keep_gap(bloom.parts, drawn.stems[..i], layout.gap)
+    expect keep_gap(bloom.parts, drawn.stems[i + 1..], layout.gap)
+    for leaf in drawn.leaves { expect keep_gap(bloom.parts, leaf.parts, layout.gap) }
+    for other in drawn.blooms[..i] { expect keep_gap(bloom.parts, other.parts, layout.gap) }
+  }
+}
+
+fn keep_gap(parts: [Trace], others: [Trace], gap: F64) -> Bool {
+  parts.all(part => others.all(other => part.keeps_gap(other, gap)))
+}

@@ -1,0 +1,82 @@
+// Reads an SVG back into the parts of a vine, knowing only the order that they're drawn in.
+import ./ruler { Trace, Xy, trace_of }
+
+// The curls' stems come first, in the order of their blooms. The stalks follow, in the order of
+// their leaves.
+pub data Sheet { stems: List<Trace>, leaves: List<Leaf>, blooms: List<Bloom> }
+
+// The blade, and then its veins.
+pub data Leaf { parts: List<Trace> }
+
+// A flower is its petals and then a round heart, and a berry is a disc alone.
+pub data Bloom { parts: List<Trace>, center: Xy, radius: F64 }
+
+pub fn read(picture: Str) -> Sheet {
+  Sheet {
+    stems: layer_in(picture, "stems"),
+    leaves: leaves_in(picture),
+    blooms: blooms_in(picture),
+  }
+}
+
+pub fn Sheet.curl_count(self) -> Int { @stems.size - @leaves.size }
+
+pub fn Sheet.traces(self) -> List<Trace> {
+  @stems + @leaves.flat_map(leaf => copy leaf.parts) + @blooms.flat_map(bloom => copy bloom.parts)
+}
+
+// The value of this attribute, for each element that has it.
+pub fn attributes_in(picture: Str, name: Str) -> List<Text> {
+  picture.split_text(" {name}='").list()[1..].map(rest => "{rest.cut('\'').0}")
+}
+
+pub fn paths_in_layer(picture: Str, name: Str) -> List<Text> {
+  attributes_in(picture.split_text("<g id='{name}'").list()[1].cut_text("</g>").0, "d")
+}
+
+pub fn number(word: Str) -> F64 { word.to_float() else panic("not a number") }
+
+fn layer_in(picture: Str, name: Str) -> List<Trace> {
+  paths_in_layer(picture, name).map(path => {
+    points = path.trim_prefix("M").trim_suffix("Z").words().map(pair => {
+      (x, some(y)) = pair.cut(',') else panic("not a pair")
+      Xy { x: number(x), y: number(y) }
+    })
+
+    // The ruler doesn't measure the side that a Z would add.
+    expect not path.ends_with("Z") or points[0] == points[points.size - 1]
+    trace_of(points, path.ends_with("Z"))
+  })
+}
+
+fn leaves_in(picture: Str) -> List<Leaf> {
+  var leaves = List<Leaf>()
+  for part in layer_in(picture, "leaves") {
+    if part.is_closed { leaves.push(Leaf { parts: [] }) }
+    leaves[leaves.size - 1].parts.push(part)
+  }
+
+  leaves
+}
+
+fn is_disc(trace: Trace) -> Bool {
+  radius = (trace.high.x - trace.low.x) / 2.0
+  trace.is_closed
+    and trace.points.all(point => (point.distance(trace.middle()) - radius).abs() < 0.003)
+}
+
+fn blooms_in(picture: Str) -> List<Bloom> {
+  var blooms = List<Bloom>(), parts = List<Trace>()
+  for part in layer_in(picture, "flowers") {
+    parts.push(part)
+    if not is_disc(part) { continue }
+
+    center = part.middle()
+    distances = parts.flat_map(trace => trace.points.map(point => point.distance(center)))
+    radius = distances.max() else panic("a disc has points")
+    blooms.push(Bloom { parts: replace(edit parts, []), center, radius })
+  }
+
+  expect parts.is_empty()
+  blooms
+}
