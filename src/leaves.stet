@@ -128,16 +128,15 @@ fn has_room(leaf: Leaf, site: Site, plant: Plant, room: Room) -> Bool {
   blade = leaf.blade.shape
   own_stem = plant.marks_around(site.place)
   plane.segments(leaf.stalk).all(piece => room.is_clear(piece, leaf.stalk_width / 2.0, own_stem))
-    and blade.segments().all(piece => room.is_clear(piece, 0.0))
+    and blade.footprint().all(piece => room.is_clear(piece, 0.0))
     // The stalk was let off the gap to its own stem, but it still mustn't cross it.
     and Line(leaf.stalk.map(plane.to_point)).misses(plant.vine.curls[site.place.parent].stem)
-    // Clear lines could still go all the way around something, or lie wholly inside the text.
+    // Clear lines could still go all the way around something.
     and not plane.surrounds(blade.outline, site.at)
     and not room.has_block_inside(blade.outline)
-    and not blade.veins.any(vein => room.is_blocked(vein[0]))
 }
 
 fn mark_leaf(edit room: Room, leaf: Leaf, gap: F64) {
   for piece in plane.segments(leaf.stalk) { room.mark(piece, leaf.stalk_width / 2.0 + gap) }
-  for piece in leaf.blade.shape.segments() { room.mark(piece, gap) }
+  for piece in leaf.blade.shape.footprint() { room.mark(piece, gap) }
 }

@@ -1,6 +1,9 @@
 // The pages that the rules are checked on.
+import random
+import ./growth
+import ./random_page
 import ./ruler { Xy, corners_at }
-import ./rules { check_page }
+import ./rules { check_page, check_refusal }
 
 // The page is 90 mm square, and has its root at (10, 80). Returns how many paths the stems have.
 fn check_picture(blocks: [List<Xy>], settings: Str, seed: Int) -> Int {
@@ -86,6 +89,12 @@ test "the rules hold for a petal whose vein is far longer than itself" {
   expect check_picture([notched_text()], flowers, 1) > 3
 }
 
+test "a vein that's drawn apart from its leaf lands on no other leaf, and not in the text" {
+  leaves =
+    `, "gap": 0.1, "text_gap": 0.1, "leaves": [{"shape": "M0 0 L5 -4 L10 0 L5 4 Z M16 0 H17"}]`
+  expect check_picture([notched_text()], leaves, 1) > 30
+}
+
 // Pages whose small curls can grow inside large ones, or whose gap is wide for their curls. The
 // columns are the least that fills each well: its curls, and the radius of its largest flower.
 table Crowded | members: Str | curls: Int | flower_radius: F64 {
@@ -102,4 +111,21 @@ test "the rules hold on crowded pages, which stay full and have large flowers" {
   crowded = each(Crowded.all)
   blooms = check_page(page.read(`{` + crowded.members + "}"), 1).blooms
   expect blooms.size >= crowded.curls and blooms.any(bloom => bloom.radius >= crowded.flower_radius)
+}
+
+test "the rules hold on a page of any size, with any root, blocks and shapes" (seed: u32) {
+  set_time_limit(120s)
+  layout = page.read(random_page.source(seed))
+  _ = check_page(layout, seed) catch reason { check_refusal(layout, reason) }
+}
+
+test "most of those pages grow a vine, so the rules are really tried on them" {
+  var grown = 0
+  for seed in 0..20 {
+    var rng = random.new(seed)
+    plant = growth.grow(page.read(random_page.source(seed)), edit rng) catch _ { continue }
+    if plant.shoots.size >= 3 { grown += 1 }
+  }
+
+  expect grown > 10
 }

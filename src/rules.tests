@@ -1,5 +1,6 @@
 // Checks the rules of NOTES.md on the SVG itself, for any page.
 import ./drawing
+import ./growth { Stunted }
 import ./page { Block, Page }
 import ./picture
 import ./ruler { Trace, Xy, polygon_of, trace_of }
@@ -22,6 +23,28 @@ pub fn check_page(layout: Page, seed: Int) -> Sheet {
   check_leaves(layout, drawn)
   check_blooms(layout, drawn)
   drawn
+}
+
+// A page is refused only for a reason that the ruler can see too.
+pub fn check_refusal(layout: Page, reason: Stunted) {
+  match reason {
+    :root_in_text => expect not is_root_clear_of_text(layout, 0.0)
+    :root_crowded => expect not has_room_at_root(layout, layout.stem_width / 2.0)
+    :no_room => expect not has_room_at_root(layout, 1.5 * layout.smallest_curl)
+  }
+}
+
+fn has_room_at_root(layout: Page, radius: F64) -> Bool {
+  (x, y) = layout.root
+  min(min(x, layout.width - x), min(y, layout.height - y)) >= layout.border + radius
+    and is_root_clear_of_text(layout, layout.text_gap + radius)
+}
+
+// The program blocks off a little more than a circle, by up to a thousandth of its radius.
+fn is_root_clear_of_text(layout: Page, gap: F64) -> Bool {
+  root = Xy { x: layout.root.0, y: layout.root.1 }
+  layout.blocked.map(text_in)
+    .all(((text, radius)) => trace_of([root, root], false).keeps_gap(text, 1.001 * radius + gap))
 }
 
 // Both pictures have the paths that are measured here, and no others.

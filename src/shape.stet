@@ -72,8 +72,10 @@ pub fn Shape.reach(self) -> F64 {
   points.map(point => (point - points[0]).length()).max() else panic("an outline has points")
 }
 
-pub fn Shape.segments(self) -> List<Segment> {
-  plane.segments(@outline) + @veins.flat_map(vein => plane.segments(vein))
+// The lines that the shape needs room for. They tie each vein to the base, or one that's drawn
+// apart from the outline could land wholly inside something else without crossing it.
+pub fn Shape.footprint(self) -> List<Segment> {
+  plane.segments(@outline) + @veins.flat_map(vein => plane.segments([@outline[0]] + vein))
 }
 
 fn Shape.moved(self, move: fn(Vec) -> Vec) -> Shape {
