@@ -180,7 +180,7 @@ fn Plant.has_clear_way(self, arc: Approach, fork: Fork?, width: F64) -> Bool {
 }
 
 // A branch or a stalk starts on a stem, and takes about this many of its pieces to draw clear.
-const parting_pieces = 16
+pub const parting_pieces = 16
 
 // The room's marks that something growing from this place needn't keep its gap from.
 pub fn Plant.marks_around(self, place: Fork) -> MarkRange {

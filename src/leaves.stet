@@ -118,7 +118,9 @@ fn fit_leaf(
       blade,
     }
 
-    if has_room(leaf, site, plant, room) { return leaf }
+    if has_room(leaf, site, plant, room) and parts_for_good(page, leaf, site.place, plant) {
+      return leaf
+    }
   }
 
   none
@@ -134,6 +136,24 @@ fn has_room(leaf: Leaf, site: Site, plant: Plant, room: Room) -> Bool {
     // Clear lines could still go all the way around something.
     and not plane.surrounds(blade.outline, site.at)
     and not room.has_block_inside(blade.outline)
+}
+
+// Inside the tight end of a spiral, a stem can curl back onto a stalk without their center lines
+// crossing. So wherever their pen lines would touch, the stem has to be still drawing away.
+fn parts_for_good(page: Page, leaf: Leaf, fork: Fork, plant: Plant) -> Bool {
+  points = plant.vine.curls[fork.parent].stem.points
+  widths = plant.shoots[fork.parent].widths
+  stalk = plane.segments(leaf.stalk)
+  var last_distance = 0.0
+  for i in fork.point + 1..min(fork.point + growth.parting_pieces, points.size - 1) {
+    piece = Segment { from: plane.from_point(points[i]), to: plane.from_point(points[i + 1]) }
+    distance = stalk.map(part => part.distance(piece)).min() else panic("a stalk has pieces")
+    touching = (widths[i] + leaf.stalk_width) / 2.0 + 2.0 * page.pen_width()
+    if distance < touching and distance <= last_distance { return false }
+    last_distance = distance
+  }
+
+  true
 }
 
 fn mark_leaf(edit room: Room, leaf: Leaf, gap: F64) {

@@ -95,6 +95,11 @@ test "a vein that's drawn apart from its leaf lands on no other leaf, and not in
   expect check_picture([notched_text()], leaves, 1) > 30
 }
 
+test "a stalk in the tight end of a bare spiral doesn't lie on it a second time" {
+  bare = `, "flowers": [], "gap": 0.15, "stem_width": 0.9, "leaf_length": 6, "smallest_curl": 16`
+  expect check_picture([notched_text()], bare, 6) > 30
+}
+
 // Pages whose small curls can grow inside large ones, or whose gap is wide for their curls. The
 // columns are the least that fills each well: its curls, and the radius of its largest flower.
 table Crowded | members: Str | curls: Int | flower_radius: F64 {

@@ -6,6 +6,17 @@ pub fn Xy.distance(self, other: Xy) -> F64 {
   ((@x - other.x) * (@x - other.x) + (@y - other.y) * (@y - other.y)).sqrt()
 }
 
+pub fn Xy.halfway_to(self, other: Xy) -> Xy {
+  Xy { x: (@x + other.x) / 2.0, y: (@y + other.y) / 2.0 }
+}
+
+// How many degrees a line from a through b to c turns at b. Clockwise on the page is over 0.
+pub fn bend(a: Xy, b: Xy, c: Xy) -> F64 {
+  across = (b.x - a.x) * (c.y - b.y) - (b.y - a.y) * (c.x - b.x)
+  ahead = (b.x - a.x) * (c.x - b.x) + (b.y - a.y) * (c.y - b.y)
+  across.atan2(ahead).to_degrees()
+}
+
 data Side { a: Xy, b: Xy }
 
 fn Side.has_on_left(self, point: Xy) -> Bool {
@@ -54,9 +65,7 @@ pub fn trace_of(points: List<Xy>, is_closed: Bool) -> Trace {
 
 pub fn polygon_of(corners: List<Xy>) -> Trace { trace_of(corners + [corners[0]], true) }
 
-pub fn Trace.middle(self) -> Xy {
-  Xy { x: (@low.x + @high.x) / 2.0, y: (@low.y + @high.y) / 2.0 }
-}
+pub fn Trace.middle(self) -> Xy { @low.halfway_to(@high) }
 
 fn Trace.diagonal(self) -> Side { Side { a: @low, b: @high } }
 
@@ -105,6 +114,19 @@ pub fn Trace.keeps_gap(self, other: Trace, gap: F64) -> Bool {
   not @holds(other.points[0]) and not other.holds(@points[0])
 }
 
+// For a closed path.
+pub fn Trace.crosses_itself(self) -> Bool {
+  sides = @sides_near(self, 0.0).filter(side => side.a != side.b)
+  for i, side in sides {
+    // Each side meets its neighbors, and the last one's neighbor is the first.
+    for j in (if i == sides.size - 1 { 1 } else { 0 })..i - 1 {
+      if side.crosses(sides[j]) { return true }
+    }
+  }
+
+  false
+}
+
 pub fn corners_at(pairs: [(Int, Int)]) -> List<Xy> {
   pairs.map(((x, y)) => Xy { x: F64(x), y: F64(y) })
 }
@@ -126,7 +148,14 @@ test "the ruler sees shapes that cross or nest, and passes those that are apart"
   expect not square.overlaps(line_at([(3, 6), (6, 3)]))
 }
 
-test "the ruler fills the middle of a star" {
+test "the ruler measures a bend" {
+  [a, b, c] = corners_at([(0, 0), (5, 0), (7, 2)]) else panic("three corners")
+  expect bend(a, b, c).round() == 45.0 and bend(c, b, a).round() == -45.0
+}
+
+test "the ruler fills the middle of a star, and sees that it crosses itself" {
   star = polygon_of(corners_at([(0, -10), (6, 8), (-9, -3), (9, -3), (-6, 8)]))
   expect star.holds(Xy { x: 0, y: 0 }) and not star.holds(Xy { x: 0, y: 7 })
+  expect star.crosses_itself()
+  expect not polygon_of(corners_at([(0, 0), (4, 0), (2, 1), (4, 4), (0, 4)])).crosses_itself()
 }

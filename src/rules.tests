@@ -3,8 +3,8 @@ import ./drawing
 import ./growth { Stunted }
 import ./page { Block, Page }
 import ./picture
-import ./ruler { Trace, Xy, polygon_of, trace_of }
-import ./sheet { Sheet, attributes_in, paths_in_layer }
+import ./ruler { Trace, Xy, bend, polygon_of, trace_of }
+import ./sheet { Sheet, Stem, attributes_in, paths_in_layer }
 
 // How far rounding to micrometers can move an edge: once for a center line, and once for the SVG.
 // The flowers' rule allows for none.
@@ -96,26 +96,67 @@ fn text_in(block: Block) -> (Trace, F64) {
   }
 }
 
-// The first stem covers the root. Each other stem or stalk meets one earlier curl, and keeps the
-// gap from all the rest.
+// The first stem starts at the root. Each other stem or stalk grows from one earlier curl, and
+// keeps the gap from all the rest.
 fn check_stems(layout: Page, drawn: Sheet) {
   stems = drawn.stems
-  expect stems[0].holds(Xy { x: layout.root.0, y: layout.root.1 })
+  root = Xy { x: layout.root.0, y: layout.root.1 }
+  expect stems[0].outline.holds(root) and stems[0].middle[0].distance(root) <= rounding
+  for stem in stems { expect not stem.outline.crosses_itself() }
+
+  turns = stems[..drawn.curl_count()].map(turn_of)
   for i in 1..stems.size {
-    near = stems[..i].filter(stem => not stem.keeps_gap(stems[i], layout.gap - 2.0 * rounding))
-    expect near.size == 1 and near[0].overlaps(stems[i])
-    expect stems[..drawn.curl_count()].has(near[0])
+    near = List
+      .filled_by(i, j => j)
+      .filter(j => not stems[j].outline.keeps_gap(stems[i].outline, layout.gap - 2.0 * rounding))
+    expect near.size == 1 and near[0] < turns.size
+    parent = stems[near[0]]
+    fork = parent.middle.find_where(point => point.distance(stems[i].middle[0]) <= rounding)
+      else panic("a stem doesn't start on its parent")
+    expect meets_only_at_fork(stems[i], parent, fork)
+
+    // A curl leaves its parent smoothly, and turns against it.
+    if i < turns.size {
+      expect bend(parent.middle[fork - 1], parent.middle[fork], stems[i].middle[1]).abs() <= 15.0
+      expect turns[i] != turns[near[0]]
+    }
   }
+}
+
+// Whether a curl is clockwise. It has to bend that way all along, with no corner, and wind at least
+// once around.
+fn turn_of(curl: Stem) -> Bool {
+  middle = curl.middle
+  bends = List.filled_by(middle.size - 2, i => bend(middle[i], middle[i + 1], middle[i + 2]))
+  expect bends.all(degrees => degrees > 0.0) or bends.all(degrees => degrees < 0.0)
+  expect bends.all(degrees => degrees.abs() < 30.0) and bends.sum().abs() > 360.0
+  bends[0] > 0.0
+}
+
+// The two overlap in one stretch of each, which holds the fork.
+fn meets_only_at_fork(child: Stem, parent: Stem, fork: Int) -> Bool {
+  child.stretch_on(parent) is some((0, _))
+    and parent.stretch_on(child) is some((from, to))
+    and from <= fork <= to
+}
+
+// The points between which this stem overlaps the other, or none unless that's just one stretch.
+fn Stem.stretch_on(self, other: Stem) -> (Int, Int)? {
+  overlaps = @slices.map(slice => slice.overlaps(other.outline))
+  first = try overlaps.find(true)
+  last = try overlaps.find_last_where(is_on => is_on)
+  if overlaps[first..=last].has(false) { none } else { (first, last + 1) }
 }
 
 // A leaf's base is on its stalk, and it keeps the gap from every other stalk, stem and leaf.
 fn check_leaves(layout: Page, drawn: Sheet) {
   gap = layout.gap - 2.0 * rounding
+  stems = drawn.outlines()
   for i, leaf in drawn.leaves {
     stalk = drawn.curl_count() + i
-    expect drawn.stems[stalk].holds(leaf.parts[0].points[0])
-    expect keep_gap(leaf.parts, drawn.stems[..stalk], gap)
-    expect keep_gap(leaf.parts, drawn.stems[stalk + 1..], gap)
+    expect stems[stalk].holds(leaf.parts[0].points[0])
+    expect keep_gap(leaf.parts, stems[..stalk], gap)
+    expect keep_gap(leaf.parts, stems[stalk + 1..], gap)
     for other in drawn.leaves[..i] { expect keep_gap(leaf.parts, other.parts, gap) }
   }
 }
@@ -123,13 +164,13 @@ fn check_leaves(layout: Page, drawn: Sheet) {
 // Each curl ends in one flower or berry, which keeps the gap from all but that curl's stem.
 fn check_blooms(layout: Page, drawn: Sheet) {
   expect drawn.blooms.size == if layout.flowers.is_empty() { 0 } else { drawn.curl_count() }
+  stems = drawn.outlines()
   for i, bloom in drawn.blooms {
-    stem = drawn.stems[i]
-    tip = stem.points[stem.points.size / 2 - 3]  // An outline goes out and comes back.
+    tip = stems[i].points[stems[i].points.size / 2 - 3]  // An outline goes out and comes back.
     expect tip.distance(bloom.center) < bloom.radius
 
-    expect keep_gap(bloom.parts, drawn.stems[..i], layout.gap)
-    expect keep_gap(bloom.parts, drawn.stems[i + 1..], layout.gap)
+    expect keep_gap(bloom.parts, stems[..i], layout.gap)
+    expect keep_gap(bloom.parts, stems[i + 1..], layout.gap)
     for leaf in drawn.leaves { expect keep_gap(bloom.parts, leaf.parts, layout.gap) }
     for other in drawn.blooms[..i] { expect keep_gap(bloom.parts, other.parts, layout.gap) }
   }

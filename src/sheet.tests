@@ -1,9 +1,13 @@
 // Reads an SVG back into the parts of a vine, knowing only the order that they're drawn in.
-import ./ruler { Trace, Xy, trace_of }
+import ./ruler { Trace, Xy, polygon_of, trace_of }
 
 // The curls' stems come first, in the order of their blooms. The stalks follow, in the order of
 // their leaves.
-pub data Sheet { stems: List<Trace>, leaves: List<Leaf>, blooms: List<Bloom> }
+pub data Sheet { stems: List<Stem>, leaves: List<Leaf>, blooms: List<Bloom> }
+
+// `middle` runs between the outline's two edges. `slices` cuts the stem across at each point of
+// that.
+pub data Stem { outline: Trace, middle: List<Xy>, slices: List<Trace> }
 
 // The blade, and then its veins.
 pub data Leaf { parts: List<Trace> }
@@ -13,7 +17,7 @@ pub data Bloom { parts: List<Trace>, center: Xy, radius: F64 }
 
 pub fn read(picture: Str) -> Sheet {
   Sheet {
-    stems: layer_in(picture, "stems"),
+    stems: layer_in(picture, "stems").map(stem_of),
     leaves: leaves_in(picture),
     blooms: blooms_in(picture),
   }
@@ -21,8 +25,12 @@ pub fn read(picture: Str) -> Sheet {
 
 pub fn Sheet.curl_count(self) -> Int { @stems.size - @leaves.size }
 
+pub fn Sheet.outlines(self) -> List<Trace> { @stems.map(stem => copy stem.outline) }
+
 pub fn Sheet.traces(self) -> List<Trace> {
-  @stems + @leaves.flat_map(leaf => copy leaf.parts) + @blooms.flat_map(bloom => copy bloom.parts)
+  @outlines()
+    + @leaves.flat_map(leaf => copy leaf.parts)
+    + @blooms.flat_map(bloom => copy bloom.parts)
 }
 
 // The value of this attribute, for each element that has it.
@@ -47,6 +55,22 @@ fn layer_in(picture: Str, name: Str) -> List<Trace> {
     expect not path.ends_with("Z") or points[0] == points[points.size - 1]
     trace_of(points, path.ends_with("Z"))
   })
+}
+
+// An outline goes out along one edge and comes back along the other, and each of its round ends has
+// five more points.
+fn stem_of(outline: Trace) -> Stem {
+  points = outline.points
+  count = (points.size - 11) / 2
+  out = points[..count]
+  tip = points[count..count + 5]
+  back = points[count + 5..2 * count + 5].reversed()
+  slices = List.filled_by(count - 1, i => {
+    end: List<Xy> = if i == count - 2 { tip } else { [] }
+    polygon_of([out[i], out[i + 1]] + end + [back[i + 1], back[i]])
+  })
+
+  Stem { outline, middle: List.filled_by(count, i => out[i].halfway_to(back[i])), slices }
 }
 
 fn leaves_in(picture: Str) -> List<Leaf> {
