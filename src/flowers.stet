@@ -10,7 +10,7 @@ import ./shape { Figure, Shape }
 // With no kinds of flower, the curls stay as bare tendrils.
 pub fn bloom(page: Page, plant: Plant, edit room: Room, edit rng: random.Rng) -> List<Figure> {
   var figures = List<Figure>()
-  for shoot in plant.shoots {
+  for i, shoot in plant.shoots {
     flower = rng.choice(page.flowers) else break
     radius = open_radius(shoot, room)
     center = shoot.spot.center
@@ -21,7 +21,9 @@ pub fn bloom(page: Page, plant: Plant, edit room: Room, edit rng: random.Rng) ->
         color: flower.color,
       })
     } else {
-      figures.append(blossom(flower, center, radius, rng.float() * tau))
+      points = plant.vine.curls[i].stem.points
+      tip = plane.from_point(points[points.size - 1])
+      figures.append(blossom_over(tip, flower, center, radius, rng.float() * tau))
     }
   }
 
@@ -40,10 +42,27 @@ fn open_radius(shoot: Shoot, room: Room) -> F64 {
   shoot.eye.kept
 }
 
+// Few or thin petals could miss the tip of the stem, and leave the flower floating. Then a petal is
+// turned toward the tip, and if even that misses, the heart reaches out to it.
+fn blossom_over(tip: Vec, flower: Flower, center: Vec, radius: F64, angle: F64) -> List<Figure> {
+  for turned in [angle, plane.angle_of(tip - center)] {
+    figures = blossom(flower, center, radius, turned)
+    if figures.any(figure => plane.surrounds(figure.shape.outline, tip)) { return figures }
+  }
+
+  blossom(flower, center, radius, angle, heart_share: 1.1 * (tip - center).length() / radius)
+}
+
 // Petals around a heart, and in a large flower a second ring between them.
-fn blossom(flower: Flower, center: Vec, radius: F64, angle: F64) -> List<Figure> {
+fn blossom(
+  flower: Flower,
+  center: Vec,
+  radius: F64,
+  angle: F64,
+  heart_share: F64 = 0.24,
+) -> List<Figure> {
   ring = petals(flower, center, radius, angle)
-  heart = Figure { shape: disc(center, 0.24 * radius), color: flower.heart_color }
+  heart = Figure { shape: disc(center, heart_share * radius), color: flower.heart_color }
   inner = if radius > 6.0 {
     petals(flower, center, 0.62 * radius, angle + tau / F64(2 * flower.petals))
   } else {

@@ -100,6 +100,12 @@ test "a stalk in the tight end of a bare spiral doesn't lie on it a second time"
   expect check_picture([notched_text()], bare, 6) > 30
 }
 
+test "a flower with one petal, straight or curved, covers the end of its stem" {
+  petal = each("slender", "M0 0 Q10 -16 20 0 Q10 -8 0 0")
+  flowers = `, "flowers": [{"petals": 1, "petal": "` + petal + `"}]`
+  expect check_picture([], `, "gap": 3, "stem_width": 0.3, "largest_curl": 16` + flowers, 1) > 3
+}
+
 // Pages whose small curls can grow inside large ones, or whose gap is wide for their curls. The
 // columns are the least that fills each well: its curls, and the radius of its largest flower.
 table Crowded | members: Str | curls: Int | flower_radius: F64 {

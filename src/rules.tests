@@ -161,13 +161,14 @@ fn check_leaves(layout: Page, drawn: Sheet) {
   }
 }
 
-// Each curl ends in one flower or berry, which keeps the gap from all but that curl's stem.
+// Each curl ends under one flower or berry, which keeps the gap from all but that curl's stem.
 fn check_blooms(layout: Page, drawn: Sheet) {
   expect drawn.blooms.size == if layout.flowers.is_empty() { 0 } else { drawn.curl_count() }
   stems = drawn.outlines()
   for i, bloom in drawn.blooms {
-    tip = stems[i].points[stems[i].points.size / 2 - 3]  // An outline goes out and comes back.
-    expect tip.distance(bloom.center) < bloom.radius
+    tip = drawn.stems[i].middle.last() else panic("a stem has points")
+    expect stems[i].points[stems[i].points.size / 2 - 3].distance(bloom.center) < bloom.radius
+    expect bloom.parts.any(part => not part.keeps_gap(trace_of([tip, tip], false), rounding))
 
     expect keep_gap(bloom.parts, stems[..i], layout.gap)
     expect keep_gap(bloom.parts, stems[i + 1..], layout.gap)
