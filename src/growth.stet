@@ -2,12 +2,13 @@
 // size that a stem can reach, and settles for less only when no curl can do better.
 import math { tau }
 import random
+import vectors { vec2 }
 import ./line { Line }
 import ./page { Page }
 import ./plane { Segment, Vec, direction }
 import ./room { MarkRange, Room }
 import ./scroll { Approach, Spot, Start }
-import ./vine { Curl, Fork, Turn, Vine }
+import ./vine { Curl, Fork, Ground, Turn, Vine }
 
 // What drawing and growing need to know of a curl, beside its center line.
 pub data Shoot {
@@ -34,10 +35,20 @@ pub table Stunted | message: LogLine {
   no_room         | "there's no room for a curl near the root"
 }
 
+// The page, to the nearest micrometer.
+pub fn ground_of(page: Page) -> Ground {
+  Ground {
+    root: plane.to_point(page.root_position()),
+    far_corner: plane.to_point(vec2(page.width, page.height)),
+    blocks: page.block_outlines().map(outline => Line(outline.map(plane.to_point))),
+  }
+}
+
 pub fn grow(page: Page, edit rng: random.Rng) -> Plant {
+  claim if succeeds { result.vine.ground == ground_of(page) }
+
   root = page.root_position()
-  fences = (page.block_outlines() + [page.edge()]).map(outline => Line(outline.map(plane.to_point)))
-  var plant = Plant { vine: Vine(plane.to_point(root), fences), shoots: [], room: Room(page) }
+  var plant = Plant { vine: Vine(ground_of(page)), shoots: [], room: Room(page) }
   if plant.room.is_blocked(root) { fail Stunted.root_in_text }
   if not plant.room.holds_disc(root, page.stem_width / 2.0) { fail Stunted.root_crowded }
 

@@ -1,5 +1,5 @@
 import vectors { vec2 }
-import ./helpers { page_with }
+import ./helpers { line_through, page_with }
 
 fn grown(page: Page, seed: Int = 1) -> Plant {
   var rng = random.new(seed)
@@ -61,4 +61,13 @@ test "a root with nowhere to go is reported" {
   expect grown(page_with(`"blocked": [{"rect": [16, 0, 50, 140]}]`)) fails :root_crowded
   expect grown(page_with(`"blocked": [], "border": 15`)) fails :root_crowded
   expect grown(page_with(`"blocked": [{"rect": [18, 0, 90, 140]}]`)) fails :no_room
+}
+
+test "the vine is held to the page's own root, size and blocks" {
+  ground = ground_of(page_with(`"blocked": [{"rect": [32, 30, 36.5, 76]}]`))
+  expect (ground.root.x, ground.root.y) == (14_000, 126_000)
+  expect (ground.far_corner.x, ground.far_corner.y) == (100_000, 140_000)
+  corners = [(32_000, 30_000), (68_500, 30_000), (68_500, 106_000), (32_000, 106_000)]
+  expect ground.blocks.size == 1
+  expect ground.blocks[0].points == line_through(corners + [corners[0]]).points
 }

@@ -106,8 +106,6 @@ pub fn Page.pen_width(self) -> F64 {
 
 pub fn Page.block_outlines(self) -> List<List<Vec>> { @blocked.map(block => block.outline()) }
 
-pub fn Page.edge(self) -> List<Vec> { Block.rect(0.0, 0.0, @width, @height).outline() }
-
 const circle_sides = 96
 
 // A closed outline, whose last point is its first. A circle's goes around the outside of it.

@@ -2,6 +2,7 @@
 // `Vine.add` decides, so the search is free to change.
 import ./exact { Piece, Point }
 import ./line { Line, never_touch, never_touches_itself }
+import ./winding { lies_outside }
 
 // As seen on the page. Since y runs down, a clockwise turn increases the angle.
 pub table Turn     | sign: Int {
@@ -19,20 +20,17 @@ pub data Fork { parent: Int, point: Int }
 // The stem is the center line, from the fork (or the root) to the eye of the spiral.
 pub data Curl { stem: Line, turn: Turn, fork: Fork? }
 
-pub type Vine {
-  pub readonly root: Point,
-  pub readonly fences: List<Line>,  // the outlines of the blocked areas and of the page
-  pub readonly curls: List<Curl>,
-}
+// What the vine grows on. The page runs from (0, 0) to `far_corner`.
+pub data Ground { root: Point, far_corner: Point, blocks: List<Line> }
+
+pub type Vine { pub readonly ground: Ground, pub readonly curls: List<Curl> }
   // Stems never cross or touch, but for a branch's starting on its parent.
   claim every i, curl in @curls {
     every j in 0..i { never_touch(curl.stem, @curls[j].stem) }
   }
   claim every curl in @curls { never_touches_itself(curl.stem) }
-  // No stem reaches the edge of the text or of the page.
-  claim every curl in @curls {
-    every fence in @fences { never_touch(curl.stem, fence) }
-  }
+  // No stem is in the text or off the page, or reaches the edge of either.
+  claim every curl in @curls { is_in_margins(curl.stem, @ground) }
   // A curl's `turn` is the way that its stem really bends, all along.
   claim every curl in @curls { winds(curl.stem, curl.turn) }
   // The first curl starts at the root, and each other one branches from an earlier one.
@@ -40,9 +38,18 @@ pub type Vine {
     if curl.fork is some(fork) {
       0 <= fork.parent < i and branches_from(curl, @curls[fork.parent], fork.point)
     } else {
-      i == 0 and curl.stem.points[0] == @root
+      i == 0 and curl.stem.points[0] == @ground.root
     }
   }
+
+spec fn is_in_margins(line: Line, ground: Ground) -> Bool {
+  is_on_page = every point in line.points {
+    0 < point.x < ground.far_corner.x and 0 < point.y < ground.far_corner.y
+  }
+
+  is_on_page
+    and every block in ground.blocks { never_touch(line, block) and lies_outside(line, block) }
+}
 
 // Twice the area of the triangle a, b, c, which is over 0 if they go around it clockwise.
 spec fn area(a: Point, b: Point, c: Point) -> Int {
@@ -69,28 +76,35 @@ spec fn branches_from(child: Curl, parent: Curl, point: Int) -> Bool {
     and is_smooth(parent.stem.points[point - 1], child.stem.points[0], child.stem.points[1])
 }
 
-pub fn Vine.new(root: Point, take fences: List<Line>) -> Vine {
-  claim result.root == root and result.fences == old fences and result.curls.is_empty()
+pub fn Vine.new(take ground: Ground) -> Vine {
+  claim result.ground == old ground and result.curls.is_empty()
 
-  Vine { root, fences, curls: [] }
+  Vine { ground, curls: [] }
 }
 
 // Returns false, and changes nothing, if the curl would break a rule.
 pub fn Vine.add(edit self, curl: Curl) -> Bool {
   claim @curls == if result { old @curls + [curl] } else { old @curls }
-  claim @root == old @root and @fences == old @fences
+  claim @ground == old @ground
 
   is_allowed = @is_attached(curl)
     and bends_one_way(curl)
     and curl.stem.misses_itself()
-    and @fences.all(fence => curl.stem.misses(fence))
+    and @ground.has_room_for(curl.stem)
     and @curls.all(other => curl.stem.misses(other.stem))
   if is_allowed { @curls.push(curl) }
   is_allowed
 }
 
+fn Ground.has_room_for(self, line: Line) -> Bool {
+  claim if result { is_in_margins(line, self) }
+
+  line.points.all(point => 0 < point.x < @far_corner.x and 0 < point.y < @far_corner.y)
+    and @blocks.all(block => winding.keeps_out(line, block))
+}
+
 fn Vine.is_attached(self, curl: Curl) -> Bool {
-  fork = curl.fork else return @curls.is_empty() and curl.stem.points[0] == @root
+  fork = curl.fork else return @curls.is_empty() and curl.stem.points[0] == @ground.root
   parent = @curls.get(fork.parent) else return false
   curl.turn == parent.turn.opposite()
     and 1 <= fork.point < parent.stem.points.size

@@ -1,10 +1,14 @@
 import ./helpers { line_through }
 
+fn bare_vine(blocks: List<Line>, root: Point = Point { x: 100, y: 100 }) -> Vine {
+  Vine(Ground { root, far_corner: Point { x: 500, y: 300 }, blocks })
+}
+
 // One curl sets off to the right and bends down the page. A box lies above it.
 fn vine_with_one_curl() -> Vine {
-  box = line_through([(0, -90), (300, -90), (300, -50), (0, -50), (0, -90)])
-  var vine = Vine(Point { x: 0, y: 0 }, [box])
-  stem = line_through([(0, 0), (100, 0), (200, 20), (250, 100)])
+  box = line_through([(100, 10), (400, 10), (400, 50), (100, 50), (100, 10)])
+  var vine = bare_vine([box])
+  stem = line_through([(100, 100), (200, 100), (300, 120), (350, 200)])
   expect vine.add(Curl { stem, turn: :clockwise, fork: none })
   vine
 }
@@ -15,27 +19,48 @@ fn branch(points: [(Int, Int)], turn: Turn = :counterclockwise, parent: Int = 0)
 
 test "a smooth branch that turns against its parent is added" {
   var vine = vine_with_one_curl()
-  expect vine.add(branch([(100, 0), (200, -5), (250, -30)]))
+  expect vine.add(branch([(200, 100), (300, 95), (350, 70)]))
   expect vine.curls.size == 2
 }
 
 test "a curl that breaks one rule is refused" {
-  good = [(100, 0), (200, -5), (250, -30)]
+  good = [(200, 100), (300, 95), (350, 70)]
   var vine = vine_with_one_curl()
-  expect not vine.add(branch([(100, 0), (200, -5), (250, 0)], :clockwise))  // turns the same way
-  expect not vine.add(branch([(100, 0), (200, -5), (250, 0)]))  // only says that it doesn't
-  expect not vine.add(branch([(100, 0), (200, -30), (210, -40)]))  // leaves at a corner
-  expect not vine.add(branch([(101, 0), (200, -5), (250, -30)]))  // floats
-  expect not vine.add(branch([(100, 0), (200, -5), (250, -60)]))  // enters the box
-  expect not vine.add(branch([(100, 0), (200, 24), (300, 20)]))  // crosses its parent
-  expect not vine.add(branch([(100, 0), (200, -5), (150, -30), (150, 0)]))  // crosses itself
+
+  // turns the same way
+  expect not vine.add(branch([(200, 100), (300, 95), (350, 100)], :clockwise))
+  expect not vine.add(branch([(200, 100), (300, 95), (350, 100)]))  // only says that it doesn't
+  expect not vine.add(branch([(200, 100), (300, 70), (310, 60)]))  // leaves at a corner
+  expect not vine.add(branch([(201, 100), (300, 95), (350, 70)]))  // floats
+  expect not vine.add(branch([(200, 100), (300, 95), (350, 40)]))  // enters the box
+  expect not vine.add(branch([(200, 100), (300, 124), (400, 120)]))  // crosses its parent
+  expect not vine.add(branch([(200, 100), (300, 95), (250, 70), (250, 100)]))  // crosses itself
   expect not vine.add(branch(good, parent: 1))  // is its own parent
   expect not vine.add(Curl { ..branch(good), fork: none })  // has no parent
   expect vine.curls.size == 1
 }
 
 test "the first curl has to start at the root" {
-  var vine = Vine(Point { x: 1, y: 0 }, [])
-  stem = line_through([(0, 0), (100, 0), (200, 20)])
+  var vine = bare_vine([], root: Point { x: 101, y: 100 })
+  stem = line_through([(100, 100), (200, 100), (300, 120)])
   expect not vine.add(Curl { stem, turn: :clockwise, fork: none })
+}
+
+test "a curl that's wholly inside a block is refused, though it crosses no outline" {
+  var vine = bare_vine([line_through([(10, 10), (490, 10), (490, 290), (10, 290), (10, 10)])])
+  stem = line_through([(100, 100), (200, 100), (300, 120)])
+  expect not vine.add(Curl { stem, turn: :clockwise, fork: none })
+}
+
+test "a curl has to stop short of the page's edge" {
+  (end, is_on_page) = each(
+    ((499, 299), true),
+    ((500, 299), false),
+    ((499, 300), false),
+    ((1, 200), true),
+    ((0, 200), false),
+  )
+  var vine = bare_vine([])
+  stem = line_through([(100, 100), (200, 100), end])
+  expect vine.add(Curl { stem, turn: :clockwise, fork: none }) == is_on_page
 }
