@@ -13,7 +13,7 @@ pub data Drawing { stems: List<List<Vec>>, leaves: List<Figure>, flowers: List<F
 
 pub fn design(page: Page, seed: Int) -> Drawing {
   var rng = random.new(seed)
-  plant = growth.grow(page, edit rng)
+  var plant = growth.grow(page, edit rng)
   var stems = List<List<Vec>>()
   for i, curl in plant.vine.curls {
     stems.push(ribbon(curl.stem.points.map(plane.from_point), plant.shoots[i].widths))
@@ -21,9 +21,10 @@ pub fn design(page: Page, seed: Int) -> Drawing {
 
   var room = copy plant.room
   blooms = flowers.bloom(page, plant, edit room, edit rng)
-  foliage = leaves.fill(page, plant, edit room, edit rng)
-  for leaf in foliage {
-    stems.push(ribbon(leaf.stalk, List.filled(leaf.stalk.size, leaf.stalk_width)))
+  foliage = leaves.fill(page, edit plant, edit room, edit rng)
+  for i, stalk in plant.vine.stalks {
+    points = stalk.line.points.map(plane.from_point)
+    stems.push(ribbon(points, List.filled(points.size, foliage[i].stalk_width)))
   }
 
   Drawing { stems, leaves: foliage.map(leaf => leaf.blade), flowers: blooms }

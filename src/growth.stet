@@ -8,7 +8,7 @@ import ./page { Page }
 import ./plane { Segment, Vec, direction }
 import ./room { MarkRange, Room }
 import ./scroll { Approach, Spot, Start }
-import ./vine { Curl, Fork, Ground, Turn, Vine }
+import ./vine { Curl, Fork, Ground, Stalk, Turn, Vine }
 
 // What drawing and growing need to know of a curl, beside its center line.
 pub data Shoot {
@@ -206,6 +206,8 @@ pub fn Plant.marks_around(self, place: Fork) -> MarkRange {
 pub fn Shoot.marks(self) -> MarkRange {
   MarkRange { first: @first_mark, last: @first_mark + @widths.size - 1 }
 }
+
+pub fn Plant.add_stalk(edit self, stalk: Stalk) -> Bool { @vine.add_stalk(stalk) }
 
 // A thin stem can wind more often in its spot. One that ends in a flower winds less, to leave room.
 fn turns_for(page: Page, radius_in_widths: F64) -> F64 {

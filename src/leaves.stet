@@ -6,7 +6,7 @@ import ./page { LeafKind, Page }
 import ./plane { Segment, Vec, direction }
 import ./room { Room }
 import ./shape { Figure, Shape }
-import ./vine { Fork }
+import ./vine { Fork, Stalk }
 
 // The stalk's center line runs from a point of a stem to the base of the blade.
 pub data Leaf { stalk: List<Vec>, stalk_width: F64, blade: Figure }
@@ -26,7 +26,11 @@ data Kind { shape: Shape, probe: Shape, color: Text, length: F64, uses: Int = 0 
 // left.
 data Site { place: Fork, at: Vec, heading: Vec, side: F64, stem_width: F64 }
 
-pub fn fill(page: Page, plant: Plant, edit room: Room, edit rng: random.Rng) -> List<Leaf> {
+// Adds each leaf's stalk to the vine, and returns the leaves in the same order.
+pub fn fill(page: Page, edit plant: Plant, edit room: Room, edit rng: random.Rng) -> List<Leaf> {
+  claim plant.vine.ground == old plant.vine.ground and plant.vine.curls == old plant.vine.curls
+  claim plant.vine.stalks.size == (old plant.vine.stalks).size + result.size
+
   var leaves = List<Leaf>()
   var kinds = kinds_of(page)
   var sites = sites_of(plant, page.leaf_length / 12.0)
@@ -35,9 +39,12 @@ pub fn fill(page: Page, plant: Plant, edit room: Room, edit rng: random.Rng) -> 
       stalk_length = stalk * size * page.leaf_length + page.gap + page.stem_width
       rng.shuffle(edit sites)
       for site in sites {
-        edit kind = kinds[next_kind(kinds, edit rng) else return []]
+        edit kind = kinds[next_kind(kinds, edit rng) else return leaves]
         leaf =
           fit_leaf(page, plant, room, site, kind, size * kind.length, stalk_length) else continue
+        stalk_line = Line(leaf.stalk.map(plane.to_point))
+        if not plant.add_stalk(Stalk { line: stalk_line, fork: site.place }) { continue }
+
         mark_leaf(edit room, leaf, page.gap)
         leaves.push(leaf)
         kind.uses += 1
@@ -131,15 +138,13 @@ fn has_room(leaf: Leaf, site: Site, plant: Plant, room: Room) -> Bool {
   own_stem = plant.marks_around(site.place)
   plane.segments(leaf.stalk).all(piece => room.is_clear(piece, leaf.stalk_width / 2.0, own_stem))
     and blade.footprint().all(piece => room.is_clear(piece, 0.0))
-    // The stalk was let off the gap to its own stem, but it still mustn't cross it.
-    and Line(leaf.stalk.map(plane.to_point)).misses(plant.vine.curls[site.place.parent].stem)
     // Clear lines could still go all the way around something.
     and not plane.surrounds(blade.outline, site.at)
     and not room.has_block_inside(blade.outline)
 }
 
-// Inside the tight end of a spiral, a stem can curl back onto a stalk without their center lines
-// crossing. So wherever their pen lines would touch, the stem has to be still drawing away.
+// A stalk is let off the gap to its own stem, which can curl back onto it in the tight end of a
+// spiral. So wherever their pen lines would touch, the stem has to be still drawing away.
 fn parts_for_good(page: Page, leaf: Leaf, fork: Fork, plant: Plant) -> Bool {
   points = plant.vine.curls[fork.parent].stem.points
   widths = plant.shoots[fork.parent].widths

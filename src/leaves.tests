@@ -4,9 +4,9 @@ import ./helpers { page_with }
 fn in_leaf(members: Str) -> (Plant, List<Leaf>) {
   page = page_with(members)
   var rng = random.new(1)
-  plant = growth.grow(page, edit rng)
+  var plant = growth.grow(page, edit rng)
   var room = copy plant.room
-  leaves = fill(page, plant, edit room, edit rng)
+  leaves = fill(page, edit plant, edit room, edit rng)
   (plant, leaves)
 }
 
@@ -21,6 +21,7 @@ test "every leaf hangs from a stem by its stalk, and the largest come first" {
   (plant, leaves) = in_leaf(column + `, "leaves": [{"shape": "laurel"}]`)
   expect leaves.size > 20 and (length_of(leaves[0]) - 11.0).abs() < 1e-6
   for i, leaf in leaves {
+    expect plant.vine.stalks[i].line.points == leaf.stalk.map(plane.to_point)
     expect plant.vine.curls.any(curl => curl.stem.points.has(plane.to_point(leaf.stalk[0])))
     expect (leaf.stalk[leaf.stalk.size - 1] - leaf.blade.shape.outline[0]).length() < 1e-6
     expect i == 0 or length_of(leaf) < length_of(leaves[i - 1]) + 1e-6

@@ -1,5 +1,5 @@
-// The vine's stems, and the rules that they keep. The search in growth.stet only proposes curls:
-// `Vine.add` decides, so the search is free to change.
+// The vine's stems and stalks, and the rules that they keep. The searches in growth.stet and
+// leaves.stet only propose them: this module decides, so the searches are free to change.
 import ./exact { Piece, Point }
 import ./line { Line, never_touch, never_touches_itself }
 import ./winding { lies_outside }
@@ -20,10 +20,17 @@ pub data Fork { parent: Int, point: Int }
 // The stem is the center line, from the fork (or the root) to the eye of the spiral.
 pub data Curl { stem: Line, turn: Turn, fork: Fork? }
 
+// The center line runs from the fork to the base of a leaf.
+pub data Stalk { line: Line, fork: Fork }
+
 // What the vine grows on. The page runs from (0, 0) to `far_corner`.
 pub data Ground { root: Point, far_corner: Point, blocks: List<Line> }
 
-pub type Vine { pub readonly ground: Ground, pub readonly curls: List<Curl> }
+pub type Vine {
+  pub readonly ground: Ground,
+  pub readonly curls: List<Curl>,
+  pub readonly stalks: List<Stalk>,
+}
   // Stems never cross or touch, but for a branch's starting on its parent.
   claim every i, curl in @curls {
     every j in 0..i { never_touch(curl.stem, @curls[j].stem) }
@@ -41,6 +48,19 @@ pub type Vine { pub readonly ground: Ground, pub readonly curls: List<Curl> }
       i == 0 and curl.stem.points[0] == @ground.root
     }
   }
+  // Each stalk starts on a stem, and then touches no stem, not even that one, and no stalk.
+  claim every stalk in @stalks {
+    0 <= stalk.fork.parent < @curls.size
+      and starts_on(stalk.line, @curls[stalk.fork.parent], stalk.fork.point)
+  }
+  claim every stalk in @stalks {
+    every curl in @curls { never_touch(stalk.line, curl.stem) }
+  }
+  claim every i, stalk in @stalks {
+    every j in 0..i { never_touch(stalk.line, @stalks[j].line) }
+  }
+  claim every stalk in @stalks { never_touches_itself(stalk.line) }
+  claim every stalk in @stalks { is_in_margins(stalk.line, @ground) }
 
 spec fn is_in_margins(line: Line, ground: Ground) -> Bool {
   is_on_page = every point in line.points {
@@ -69,30 +89,51 @@ spec fn winds(stem: Line, turn: Turn) -> Bool {
   }
 }
 
+spec fn starts_on(line: Line, parent: Curl, point: Int) -> Bool {
+  1 <= point < parent.stem.points.size and line.points[0] == parent.stem.points[point]
+}
+
 spec fn branches_from(child: Curl, parent: Curl, point: Int) -> Bool {
   child.turn != parent.turn
-    and 1 <= point < parent.stem.points.size
-    and child.stem.points[0] == parent.stem.points[point]
+    and starts_on(child.stem, parent, point)
     and is_smooth(parent.stem.points[point - 1], child.stem.points[0], child.stem.points[1])
 }
 
 pub fn Vine.new(take ground: Ground) -> Vine {
-  claim result.ground == old ground and result.curls.is_empty()
+  claim result.ground == old ground and result.curls.is_empty() and result.stalks.is_empty()
 
-  Vine { ground, curls: [] }
+  Vine { ground, curls: [], stalks: [] }
 }
 
 // Returns false, and changes nothing, if the curl would break a rule.
 pub fn Vine.add(edit self, curl: Curl) -> Bool {
   claim @curls == if result { old @curls + [curl] } else { old @curls }
-  claim @ground == old @ground
+  claim @ground == old @ground and @stalks == old @stalks
 
   is_allowed = @is_attached(curl)
     and bends_one_way(curl)
     and curl.stem.misses_itself()
     and @ground.has_room_for(curl.stem)
     and @curls.all(other => curl.stem.misses(other.stem))
+    and @stalks.all(stalk => stalk.line.misses(curl.stem))
   if is_allowed { @curls.push(curl) }
+  is_allowed
+}
+
+// Returns false, and changes nothing, if the stalk would break a rule.
+pub fn Vine.add_stalk(edit self, stalk: Stalk) -> Bool {
+  claim @stalks == if result { old @stalks + [stalk] } else { old @stalks }
+  claim @ground == old @ground and @curls == old @curls
+
+  Stalk { line, fork } = stalk
+  parent = @curls.get(fork.parent) else return false
+  is_allowed = 1 <= fork.point < parent.stem.points.size
+    and line.points[0] == parent.stem.points[fork.point]
+    and line.misses_itself()
+    and @ground.has_room_for(line)
+    and @curls.all(curl => line.misses(curl.stem))
+    and @stalks.all(other => line.misses(other.line))
+  if is_allowed { @stalks.push(stalk) }
   is_allowed
 }
 

@@ -64,3 +64,29 @@ test "a curl has to stop short of the page's edge" {
   stem = line_through([(100, 100), (200, 100), end])
   expect vine.add(Curl { stem, turn: :clockwise, fork: none }) == is_on_page
 }
+
+fn stalk(points: [(Int, Int)], point: Int = 1, parent: Int = 0) -> Stalk {
+  Stalk { line: line_through(points), fork: Fork { parent, point } }
+}
+
+test "a stalk that breaks one rule is refused" {
+  var vine = vine_with_one_curl()
+  expect vine.add_stalk(stalk([(200, 100), (230, 130), (250, 180)]))
+  expect not vine.add_stalk(stalk([(201, 100), (230, 70)]))  // floats
+  expect not vine.add_stalk(stalk([(200, 100), (230, 70)], parent: 1))  // has no such parent
+  expect not vine.add_stalk(stalk([(200, 100), (230, 70)], point: 4))  // has no such fork
+  expect not vine.add_stalk(stalk([(200, 100), (230, 50)]))  // touches the box
+  expect not vine.add_stalk(stalk([(200, 100), (200, 300)]))  // reaches the page's edge
+  expect not vine.add_stalk(stalk([(200, 100), (250, 80), (300, 120)]))  // returns to its parent
+  expect not vine.add_stalk(stalk([(200, 100), (230, 70), (240, 80), (205, 80)]))  // crosses itself
+  expect not vine.add_stalk(stalk([(300, 120), (220, 160)], point: 2))  // crosses the first stalk
+  expect vine.stalks.size == 1
+}
+
+test "whichever comes second is refused, of a branch and a stalk that cross" {
+  curl = branch([(200, 100), (300, 95), (350, 70)])
+  across = stalk([(300, 120), (310, 70)], point: 2)
+  var vine = vine_with_one_curl(), other = vine_with_one_curl()
+  expect vine.add(curl) and not vine.add_stalk(across)
+  expect other.add_stalk(across) and not other.add(curl)
+}
