@@ -1,56 +1,50 @@
 // The finished design as plain shapes. Both pictures are made from one Drawing.
-import math { pi }
 import random
+import ./exact { Point }
 import ./flowers
 import ./growth
 import ./leaves
 import ./page { Page }
-import ./plane { Vec, direction }
+import ./ribbon { is_centered_on }
 import ./shape { Figure }
+import ./vine { Vine }
 
-// `stems` has the leaves' stalks too.
-pub data Drawing { stems: List<List<Vec>>, leaves: List<Figure>, flowers: List<Figure> }
+// `stems` and `stalks` are outlines.
+pub type Drawing {
+  pub readonly vine: Vine,
+  pub readonly stems: List<List<Point>>,
+  pub readonly stalks: List<List<Point>>,
+  pub readonly leaves: List<Figure>,
+  pub readonly flowers: List<Figure>,
+}
+  // The outlines are of the vine's own stems and stalks, with none added and none left out.
+  claim @stems.size == @vine.curls.size
+    and every i, curl in @vine.curls { is_centered_on(@stems[i], curl.stem) }
+  claim @stalks.size == @vine.stalks.size
+    and every i, stalk in @vine.stalks { is_centered_on(@stalks[i], stalk.line) }
+  claim @leaves.size == @stalks.size
 
-pub fn design(page: Page, seed: Int) -> Drawing {
-  var rng = random.new(seed)
-  var plant = growth.grow(page, edit rng)
-  var stems = List<List<Vec>>()
-  for i, curl in plant.vine.curls {
-    stems.push(ribbon(curl.stem.points.map(plane.from_point), plant.shoots[i].widths))
+// It uses no port, so nothing but the page and the seed can affect the design.
+pub fn design(page: Page, seed: Int) -> Drawing uses nothing {
+  claim if succeeds {
+    result.vine.ground == growth.ground_of(page) and result.stems.size > 0
   }
 
+  var rng = random.new(seed)
+  var plant = growth.grow(page, edit rng)
   var room = copy plant.room
   blooms = flowers.bloom(page, plant, edit room, edit rng)
   foliage = leaves.fill(page, edit plant, edit room, edit rng)
-  for i, stalk in plant.vine.stalks {
-    points = stalk.line.points.map(plane.from_point)
-    stems.push(ribbon(points, List.filled(points.size, foliage[i].stalk_width)))
-  }
 
-  Drawing { stems, leaves: foliage.map(leaf => leaf.blade), flowers: blooms }
-}
-
-// The closed outline of a line that has these widths at its points, with round ends. No part of it
-// is farther from its point than half the width, which is the room that was kept for it.
-fn ribbon(points: [Vec], widths: [F64]) -> List<Vec> {
-  require points.size >= 2, widths.size == points.size
-
-  last = points.size - 1
-  sideways = List.filled_by(points.size, i => {
-    heading = points[min(i + 1, last)] - points[max(i - 1, 0)]
-    heading.normalize_or_zero().perpendicular() * (widths[i] / 2.0)
+  stems = List.filled_by(
+    plant.vine.curls.size,
+    i => ribbon.around(plant.vine.curls[i].stem, plant.shoots[i].widths),
+  )
+  stalks = List.filled_by(plant.vine.stalks.size, i => {
+    line = plant.vine.stalks[i].line
+    ribbon.around(line, List.filled(line.points.size, foliage[i].stalk_width))
   })
 
-  out = List.filled_by(points.size, i => points[i] - sideways[i])
-  back = List.filled_by(points.size, i => points[last - i] + sideways[last - i])
-  out
-    + round_end(points[last], -sideways[last])
-    + back
-    + round_end(points[0], sideways[0])
-    + [out[0]]
-}
-
-// The points between the two ends of a half circle.
-fn round_end(center: Vec, spoke: Vec) -> List<Vec> {
-  List.filled_by(5, i => center + spoke.rotate(direction(F64(i + 1) * pi / 6.0)))
+  blades = foliage.map(leaf => leaf.blade)
+  Drawing { vine: plant.vine, stems, stalks, leaves: blades, flowers: blooms }
 }

@@ -28,6 +28,7 @@ pub type Plant {
   pub readonly shoots: List<Shoot>,  // one for each of the vine's curls
   pub readonly room: Room,
 }
+  claim @shoots.size == @vine.curls.size
 
 pub table Stunted | message: LogLine {
   root_in_text    | "the root is inside a blocked area"
@@ -46,6 +47,7 @@ pub fn ground_of(page: Page) -> Ground {
 
 pub fn grow(page: Page, edit rng: random.Rng) -> Plant {
   claim if succeeds { result.vine.ground == ground_of(page) }
+  claim if succeeds { result.vine.curls.size > 0 and result.vine.stalks.is_empty() }
 
   root = page.root_position()
   var plant = Plant { vine: Vine(ground_of(page)), shoots: [], room: Room(page) }

@@ -15,7 +15,7 @@ fn Style.fill(self, color: Str) -> Text {
   if self is :outline { "#fff" } else { color }
 }
 
-pub fn svg(page: Page, drawing: Drawing, style: Style, shows_guides: Bool) -> Text {
+pub fn svg(page: Page, drawing: Drawing, style: Style, shows_guides: Bool) -> Text uses nothing {
   width = "{page.width}"
   height = "{page.height}"
   paper: Html = if style is :color and page.paper_color is some(color) {
@@ -27,7 +27,7 @@ pub fn svg(page: Page, drawing: Drawing, style: Style, shows_guides: Bool) -> Te
   guides: Html = if shows_guides { guides_of(page) } else { "" }
 
   // All the stems are outlined first and filled afterward, so that no line runs across a fork.
-  stems = drawing.stems.map(polygon)
+  stems = (drawing.stems + drawing.stalks).map(outline => polygon(outline.map(plane.from_point)))
   picture: Html = """
     <svg xmlns='http://www.w3.org/2000/svg' width='{width}mm' height='{height}mm' viewBox='0 0 {width} {height}' stroke-linejoin='round' stroke-linecap='round'>
     {paper}{guides}<g id='stem-outlines' fill='none' stroke='{style.pen}' stroke-width='{number(2.0 * page.pen_width())}'>

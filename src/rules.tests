@@ -5,6 +5,7 @@ import ./page { Block, Page }
 import ./picture
 import ./ruler { Trace, Xy, bend, polygon_of, trace_of }
 import ./sheet { Sheet, Stem, attributes_in, paths_in_layer }
+import ./vine { Vine }
 
 // How far rounding to micrometers can move an edge: once for a center line, and once for the SVG.
 // The flowers' rule allows for none.
@@ -17,6 +18,7 @@ pub fn check_page(layout: Page, seed: Int) -> Sheet {
   color = picture.svg(layout, design, :color, false)
   drawn = sheet.read(outline)
   check_paths(outline, color, drawn)
+  check_center_lines(design.vine, drawn)
   check_pen(layout, [outline, color])
   check_margins(layout, drawn)
   check_stems(layout, drawn)
@@ -53,6 +55,16 @@ fn check_paths(outline: Str, color: Str, drawn: Sheet) {
   expect paths == attributes_in(color, "d")
   expect paths_in_layer(outline, "stem-outlines") == paths_in_layer(outline, "stems")
   expect paths.size == drawn.stems.size + drawn.traces().size
+}
+
+// The proofs stop at the drawing. This takes them to the SVG, whose stems have the same middles.
+fn check_center_lines(proved: Vine, drawn: Sheet) {
+  lines = proved.curls.map(curl => copy curl.stem) + proved.stalks.map(stalk => copy stalk.line)
+  expect drawn.stems.size == lines.size
+  for i, line in lines {
+    expect drawn.stems[i].middle.map(at => ((at.x * 1000.0).round(), (at.y * 1000.0).round()))
+      == line.points.map(point => (F64(point.x), F64(point.y)))
+  }
 }
 
 // The half of a pen line that's outside its shape takes up to a quarter of any gap.

@@ -1,7 +1,8 @@
 import vectors { vec2 }
+import ./helpers { line_through }
 
 test "a ribbon is as wide as it's asked to be, and has round ends" {
-  outline = ribbon([vec2(0.0, 0.0), vec2(10.0, 0.0)], [4.0, 2.0])
+  outline = around(line_through([(0, 0), (10_000, 0)]), [4.0, 2.0]).map(plane.from_point)
   for (x, y) in [(0.0, 1.9), (0.0, -1.9), (10.0, 0.9), (-1.9, 0.0), (10.9, 0.0)] {
     expect plane.surrounds(outline, vec2(x, y))
   }
