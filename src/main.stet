@@ -21,7 +21,22 @@ Options is cli.Cli {
 
 data Failure { exit_code: u8, message: Text }
 
+// No file is written but by `save`, and never one that's the page file under any name.
+claim never uses files except [io.read, io.is_same_file, save]
+
+claim before save(file, _) {
+  any io.read(page_file, _) returned _ { io.is_same_file(page_file, file) returned false }
+}
+
 fn run(options: Options) {
+  // Both pictures are made from one drawing, which is of the page that was read.
+  claim drawing.design.calls.size <= 1
+  claim before drawing.design(given, seed) { page.read returned given and seed == options.seed }
+  claim before picture.svg(_, drawn, _, _) { drawing.design returned drawn }
+  claim before save_both(_, traced, colored) {
+    picture.svg(style: :outline) returned traced and picture.svg(style: :color) returned colored
+  }
+
   source = io.read(options.page.path()) catch e { fail Failure { exit_code: 2, message: "{e}" } }
   layout = page.read(source) catch e {
     fail Failure { exit_code: 2, message: "in the page file, {e.message}" }
@@ -45,11 +60,18 @@ fn save_both(options: Options, outline: Str, color: Str) {
   require_apart(page_file, outline_file, "--outline would overwrite the page file")
   require_apart(page_file, color_file, "--color would overwrite the page file")
   require_apart(outline_file, color_file, same_outputs)
-  io.save_or_print(outline_file, add => add(outline))
+  save(outline_file, outline)
 
   // Two names for a new file can be seen to be the same only once it exists.
   require_apart(outline_file, color_file, same_outputs)
-  io.save_or_print(color_file, add => add(color))
+  save(color_file, color)
+}
+
+fn save(file: Path, svg: Str) {
+  claim never uses files except [io.save_or_print]
+  claim before io.save_or_print(out, _) { identical(out, file) }
+
+  io.save_or_print(file, add => add(svg))
 }
 
 const same_outputs = "--outline and --color name the same file"
