@@ -5,6 +5,14 @@ fn refusal(members: Str) -> Text {
   "accepted"
 }
 
+// The checks on the SVG take their gaps from the Page, so they wouldn't notice a wrong one.
+test "the gaps are those that were given, or else the ones that README.md lists" {
+  usual = page_with(`"blocked": []`)
+  expect [usual.border, usual.text_gap, usual.gap, usual.curl_gap] == [8.0, 2.5, 0.8, 3.5]
+  given = page_with(`"blocked": [], "border": 4, "text_gap": 3, "gap": 2, "curl_gap": 1`)
+  expect [given.border, given.text_gap, given.gap, given.curl_gap] == [4.0, 3.0, 2.0, 1.0]
+}
+
 test "each kind of block becomes a closed outline" {
   outlines = page_with(
     `"blocked": [{"rect": [1, 2, 3, 4]}, {"polygon": [[0, 0], [5, 0], [0, 5.5]]}]`

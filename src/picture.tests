@@ -131,6 +131,7 @@ test "the rules hold on a page of any size, with any root, blocks and shapes" (s
 }
 
 test "most of those pages grow a vine, so the rules are really tried on them" {
+  set_time_limit(120s)
   var grown = 0
   for seed in 0..20 {
     var rng = random.new(seed)

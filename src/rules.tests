@@ -19,7 +19,7 @@ pub fn check_page(layout: Page, seed: Int) -> Sheet {
   drawn = sheet.read(outline)
   check_paths(outline, color, drawn)
   check_center_lines(design.vine, drawn)
-  check_pen(layout, [outline, color])
+  check_frame(layout, [outline, color])
   check_margins(layout, drawn)
   check_stems(layout, drawn)
   check_leaves(layout, drawn)
@@ -67,10 +67,13 @@ fn check_center_lines(proved: Vine, drawn: Sheet) {
   }
 }
 
-// The half of a pen line that's outside its shape takes up to a quarter of any gap.
-fn check_pen(layout: Page, pictures: [Text]) {
+// The paths are in the page's millimeters, and the half of a pen line that's outside its shape
+// takes up to a quarter of any gap.
+fn check_frame(layout: Page, pictures: [Text]) {
   least_gap = min(layout.gap, min(layout.text_gap, layout.border))
   for svg in pictures {
+    expect attributes_in(svg, "viewBox") == ["0 0 {layout.width} {layout.height}"]
+    expect attributes_in(svg, "transform").is_empty()
     expect attributes_in(svg, "stroke-linejoin") == ["round"]
     widths = attributes_in(svg, "stroke-width").map(sheet.number)
     expect widths.all(width => 0.0 < width / 2.0 <= least_gap / 4.0 + rounding)
