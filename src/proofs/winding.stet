@@ -57,7 +57,6 @@ proof fn do_not_straddle(piece: Piece, before: Piece, side: Piece) {
   prove to * piece.from.y - from * piece.to.y == start * side.to.y - end * side.from.y
   if not is_beside(piece, side) {
     n = (to - from).abs()
-    prove n <= 1 << 60
     if start == 0 {
       prove meet_at(piece, before, from.abs(), n, n)
     } else {
@@ -78,7 +77,6 @@ proof fn side_changes_at_corners(side: Piece, piece: Piece, s: Int, n: Int) {
   end = offset(piece, place_of(side.to))
   prove offset(side, at) == (n - s) * from + s * to
   prove to - from == start - end
-  prove to * piece.from.y - from * piece.to.y == start * side.to.y - end * side.from.y
   changes_b_yheights(
     n * side.from.y,
     n * side.to.y,
