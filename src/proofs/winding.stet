@@ -77,7 +77,7 @@ proof fn side_changes_at_corners(side: Piece, piece: Piece, s: Int, n: Int) {
   end = offset(piece, place_of(side.to))
   prove offset(side, at) == (n - s) * from + s * to
   prove to - from == start - end
-  changes_b_yheights(
+  changes_by_heights(
     n * side.from.y,
     n * side.to.y,
     at.y,
@@ -95,7 +95,7 @@ spec fn sign_of(is_plus: Bool, is_minus: Bool) -> Int {
 
 // The same for a side from a to b and a slide from p to q, given only each end's y and its offset
 // from the other line.
-proof fn changes_b_yheights(
+proof fn changes_by_heights(
   a_y: Int,
   b_y: Int,
   p_y: Int,
