@@ -27,10 +27,15 @@ None.
 - A stem reaches a spot by one circular arc, at most a few times as long as the curl is wide.
   So it passes a short narrow place, but not a long or crooked one.
 - Smaller curls have thinner stems, and one that's too small for a flower ends in a berry.
-- A flower covers the end of its own stem. One over 12 mm wide has two rings of petals.
+- A flower covers the end of its own stem. If its petals would miss that, one is turned toward it, or
+  else the heart is drawn larger. One over 12 mm wide has two rings of petals.
 - A flower's size goes with its curl's. Where `gap` is wide for the curl, a flower or berry is drawn
   smaller if it has to be, to let a branch start beside it.
 - Leaves shrink to about half their length to fit. Broad kinds are shorter than slender ones, and
   the kinds are used about equally where they fit.
+- A vein may be drawn apart from its leaf's outline. Nothing else then comes between it and the
+  leaf's base.
+- A branch or a stalk needn't keep `gap` from its own parent near the fork, but once it has left the
+  parent it doesn't touch it again.
 - Gaps are measured to a shape's edge. The pen line around it takes up to a quarter of a gap.
 - The outline is saved first. If the color picture then can't be saved, the new outline stays.

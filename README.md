@@ -56,23 +56,42 @@ size and any way up. Begin the outline where it's attached: the point farthest f
 tip. Any further subpaths are drawn on it as veins.
 
 ## What's proved, and what's tested
-Each stem has a center line of short straight pieces, in whole micrometers. A search proposes
-curls, and each is checked as it's added and passed over if it fails. It's proved that whatever
-passes that check (src/vine.stet) keeps these rules:
+Each stem and each leaf's stalk has a center line of short straight pieces, in whole micrometers. A
+search proposes them, and each is checked as it's added and passed over if it fails. It's proved
+that whatever passes that check (src/vine.stet) keeps these rules:
 
-- Leaving aside the point that each starts from, no center line crosses or touches itself, another,
-  or any of the outlines that the vine was given.
+- Leaving aside the point that each starts from, no center line crosses or touches itself or another.
+  So a branch or a stalk never comes back to its parent's center line.
+- Every point of a center line is on the page, and outside the outline of every blocked area.
 - The first curl starts at the root. Every other has one parent, an earlier curl, starts on it within
-  15 degrees of its heading, and bends the opposite way all along.
+  15 degrees of its heading, and bends the opposite way all along. Every stalk starts on a curl.
 
-The rest is only tested:
+These are proved too:
 
-- That those outlines are the blocked areas and the page's edge, and that the root is outside the text.
-- The pictures themselves. On generated pages, a test reads the SVG back and checks that nothing is in
-  the text or the border, that each stem at its full width meets just one earlier stem, and that a leaf
-  meets only its own stalk. It also checks that each curl ends in a flower or berry, whose edge is at
-  least `gap` from every other stem, stalk, leaf, flower and berry. The pages vary in their blocked
-  areas, curl sizes, gaps and stem width.
-- That the vine fills the margins, that large curls have large flowers, that both pictures show the
-  same vine, that a seed repeats, and that the page file isn't overwritten.
-- Reading the page file and the shapes.
+- The drawing has one outline for each of those center lines, centered on it, and no other stems or
+  stalks. It has at least one curl, and as many leaves as stalks (src/drawing.stet).
+- Both pictures are made from that one drawing, which is of the page that was read, and depends on
+  nothing but the page and the seed (src/main.stet).
+- A picture is saved only after the system has said that its file isn't the page file, and nothing
+  else is written. Another program could still move a file in between.
+
+The proofs stop at center lines. They start from the root, page size and outlines in micrometers,
+and end before the SVG's text. They say nothing of widths, gaps, or where leaves and flowers lie, nor
+that a page which has room gets a vine. All of that is only tested:
+
+- The pictures themselves. Tests read the SVG back and measure it with separate geometry
+  (src/rules.tests), on crowded pages and on generated ones that vary in their size, root, kinds of
+  block, gaps, curl sizes, stem width, leaves and flowers. They check that:
+  - the stems and stalks have the proved center lines, and both pictures have the same paths;
+  - nothing is in the border, or within `text_gap` of a blocked area;
+  - at its full width, a stem or stalk never crosses itself, lies on its parent only in one stretch
+    at the fork, and keeps `gap` from the other stems and stalks, apart from its own branches;
+  - each curl leaves its parent smoothly, and turns against it;
+  - a leaf is on the end of its stalk, and keeps `gap` from everything else;
+  - each curl ends under a flower or berry, which keeps `gap` from everything else;
+  - a page is refused only if its root is in the text or has little room.
+
+  A flower's gap is measured exactly. The others may be short by up to 0.003 mm, which is rounding.
+- That the vine fills the margins, that large curls have large flowers, that each picture goes to its
+  own file, and that a link to the page file is seen to be the page file.
+- Reading the page file and the shapes, and turning the blocked areas into outlines.
