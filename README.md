@@ -87,8 +87,8 @@ that a page which has room gets a vine. All of that is only tested:
   - at its full width, a stem or stalk never crosses itself, lies on its parent only in one stretch
     at the fork, and keeps `gap` from the other stems and stalks, apart from its own branches;
   - each curl leaves its parent smoothly, and turns against it;
-  - a leaf is on the end of its stalk, and keeps `gap` from everything else;
-  - each curl ends under a flower or berry, which keeps `gap` from everything else;
+  - a leaf is on the end of its stalk, and keeps `gap` from the rest of the vine;
+  - each curl ends under a flower or berry, which keeps `gap` from the rest of the vine;
   - a page is refused only if its root is in the text or has little room.
 
   A flower's gap is measured exactly. The others may be short by up to 0.003 mm, which is rounding.

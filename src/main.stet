@@ -28,9 +28,13 @@ claim before save(file, _) {
   any io.read(page_file, _) returned _ { io.is_same_file(page_file, file) returned false }
 }
 
+// The file that's read is the page file, since there's no other.
+claim before io.read(_, _) { not io.read called }
+
 fn run(options: Options) {
   // Both pictures are made from one drawing, which is of the page that was read.
   claim drawing.design.calls.size <= 1
+  claim before page.read(bytes) { last io.read returned contents and contents == bytes }
   claim before drawing.design(given, seed) { page.read returned given and seed == options.seed }
   claim before picture.svg(_, drawn, _, _) { drawing.design returned drawn }
   claim before save_both(_, traced, colored) {

@@ -163,13 +163,16 @@ fn Stem.stretch_on(self, other: Stem) -> (Int, Int)? {
   if overlaps[first..=last].has(false) { none } else { (first, last + 1) }
 }
 
-// A leaf's base is on its stalk, and it keeps the gap from every other stalk, stem and leaf.
+// A leaf's base is on the end of its stalk, and it keeps the gap from every other stalk, stem and
+// leaf.
 fn check_leaves(layout: Page, drawn: Sheet) {
   gap = layout.gap - 2.0 * rounding
   stems = drawn.outlines()
   for i, leaf in drawn.leaves {
     stalk = drawn.curl_count() + i
-    expect stems[stalk].holds(leaf.parts[0].points[0])
+    base = leaf.parts[0].points[0]
+    end = drawn.stems[stalk].middle.last() else panic("a stalk has points")
+    expect stems[stalk].holds(base) and end.distance(base) <= rounding
     expect keep_gap(leaf.parts, stems[..stalk], gap)
     expect keep_gap(leaf.parts, stems[stalk + 1..], gap)
     for other in drawn.leaves[..i] { expect keep_gap(leaf.parts, other.parts, gap) }
