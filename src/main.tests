@@ -87,3 +87,13 @@ test "each kind of failure has its exit code" with scenarios {
     expect read_file("o") is none and read_file("c") is none
   })
 }
+
+test "a mistyped folder for the color picture leaves the outline as it was" with scenarios {
+  with_tool(() => {
+    expect run_command("card --outline o --color c") == CommandResult {}
+    outline = saved("o")
+    expect run_command("card --outline o --color no/c --seed 2")
+      == refusal(3, `"no/c": no such file or folder`)
+    expect saved("o") == outline
+  })
+}
