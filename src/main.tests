@@ -1,5 +1,5 @@
 // These tests run the real main on a simulated machine.
-import server/scenarios { CommandResult, read_file, run_command, write_file }
+import server/scenarios { CommandResult, main_host, read_file, run_command, write_file }
 
 const card =
   `{"width": 70, "height": 60, "root": [12, 48], "blocked": [{"rect": [35, 30, 25, 20]}]}`
@@ -95,5 +95,47 @@ test "a mistyped folder for the color picture leaves the outline as it was" with
     expect run_command("card --outline o --color no/c --seed 2")
       == refusal(3, `"no/c": no such file or folder`)
     expect saved("o") == outline
+  })
+}
+
+type Obstacle = no_folder | is_folder | denied
+
+test "whichever picture can't be saved, and for whatever reason, neither changes" with scenarios {
+  (obstacle, broken, has_old_pictures) = (each(Obstacle.all), each("o", "c"), each(true, false))
+  with_tool(() => {
+    if has_old_pictures {
+      for name in ["o", "c"] { write_file(name, "old") }
+    }
+
+    main_host().edit_disk(disk => match obstacle {
+      :no_folder => {}
+      :is_folder => disk.write_file("x/y/z", [])
+      :denied => {
+        disk.write_file("x/y", [])
+        disk.denied = ["x/y"]
+      }
+    })
+
+    outputs = if broken == "o" { "--outline x/y --color c" } else { "--outline o --color x/y" }
+    expect run_command("card {outputs}").exit_code == 3
+    for name in ["o", "c"] {
+      expect read_file(name) == if has_old_pictures { "old" } else { none }
+    }
+  })
+}
+
+test "wherever the disk fills up, both pictures are saved or neither is" with scenarios {
+  (eighths, spare) = (each(0..=8), each(0, -1))
+  with_tool(() => {
+    expect run_command("card --outline new_o --color new_c") == CommandResult {}
+    new = [saved("new_o"), saved("new_c")]
+    for name in ["o", "c"] { write_file(name, "old") }
+    free_bytes = max(new.sum(svg => svg.size) * eighths / 8 + spare, 0)
+    main_host().edit_disk(disk => { disk.free_bytes = free_bytes })
+
+    exit_code = run_command("card --outline o --color c").exit_code
+    pictures = [saved("o"), saved("c")]
+    expect (exit_code == 0 and pictures == new) or (exit_code == 3 and pictures == ["old", "old"])
+    if eighths == 8 and spare == 0 { expect exit_code == 0 }
   })
 }
