@@ -38,4 +38,7 @@ None.
 - A branch or a stalk needn't keep `gap` from its own parent near the fork, but once it has left the
   parent it doesn't touch it again.
 - Gaps are measured to a shape's edge. The pen line around it takes up to a quarter of a gap.
-- The outline is saved first. If the color picture then can't be saved, the new outline stays.
+- If either picture can't be written, neither file changes. A color picture that goes to a pipe or a
+  device is sent before the outline.
+- If `--outline` and `--color` name the same new file, the run is refused, and that file is left with
+  the outline.

@@ -1,5 +1,6 @@
 // vine PAGE --outline FILE --color FILE [--seed N] [--guides]
 import cli
+import file_changes { Writer }
 import io
 import system
 import ./drawing
@@ -21,10 +22,20 @@ Options is cli.Cli {
 
 data Failure { exit_code: u8, message: Text }
 
-// No file is written but by `save`, and never one that's the page file under any name.
-claim never uses files except [io.read, io.is_same_file, save]
+// Files are written in just two ways, and neither writes one that's the page file under any name.
+claim never uses files except [
+  io.read,
+  io.is_same_file,
+  save,
+  file_changes.save_by_writer,
+  Writer.add,
+  Writer.sync,
+]
 
-claim before save(file, _) {
+claim before save(file, _) { is_not_page_file(file) }
+claim before file_changes.save_by_writer(file, _, _) { is_not_page_file(file) }
+
+spec fn is_not_page_file(file: Path) -> Bool {
   any io.read(page_file, _) returned _ { io.is_same_file(page_file, file) returned false }
 }
 
@@ -64,18 +75,29 @@ fn save_both(options: Options, outline: Str, color: Str) {
   require_apart(page_file, outline_file, "--outline would overwrite the page file")
   require_apart(page_file, color_file, "--color would overwrite the page file")
   require_apart(outline_file, color_file, same_outputs)
-  save(outline_file, outline)
 
-  // Two names for a new file can be seen to be the same only once it exists.
-  require_apart(outline_file, color_file, same_outputs)
-  save(color_file, color)
+  // The color picture goes to disk first, and takes its file's place last. So whichever picture
+  // can't be written, neither file changes.
+  file_changes.save_by_writer(color_file, (edit draft) => {
+    draft.add(color)
+    draft.sync()
+    save(outline_file, outline)
+
+    // Two names for a new file can be seen to be the same only once it exists.
+    require_apart(outline_file, color_file, same_outputs)
+  }) catch io.Error { reason: :invalid | :not_file | :denied, .. } {
+    // A pipe or a device can't have a draft. A file that can't be written fails here again.
+    save(color_file, color)
+    save(outline_file, outline)
+  }
 }
 
+// It fails with a Failure, which can't be taken for the draft's io.Error.
 fn save(file: Path, svg: Str) {
   claim never uses files except [io.save_or_print]
   claim before io.save_or_print(out, _) { identical(out, file) }
 
-  io.save_or_print(file, add => add(svg))
+  io.save_or_print(file, add => add(svg)) catch e { fail Failure { exit_code: 3, message: "{e}" } }
 }
 
 const same_outputs = "--outline and --color name the same file"
