@@ -4,6 +4,7 @@ import ./growth
 import ./random_page
 import ./ruler { Xy, corners_at }
 import ./rules { check_page, check_refusal }
+import ./sheet { Sheet }
 
 // The page is 90 mm square, and has its root at (10, 80). Returns how many paths the stems have.
 fn check_picture(blocks: [List<Xy>], settings: Str, seed: Int) -> Int {
@@ -104,6 +105,22 @@ test "a flower with one petal, straight or curved, covers the end of its stem" {
   petal = each("slender", "M0 0 Q10 -16 20 0 Q10 -8 0 0")
   flowers = `, "flowers": [{"petals": 1, "petal": "` + petal + `"}]`
   expect check_picture([], `, "gap": 3, "stem_width": 0.3, "largest_curl": 16` + flowers, 1) > 3
+}
+
+// A page of this width, with the thinnest stems and all but one corner blocked.
+fn check_corner(width: Int, members: Str, seed: Int) -> Sheet {
+  layout = page.read(
+    "\{\"width\": {width}, \"height\": {width}, {members}, "
+      + `"root": [2, 2], "border": 1, "gap": 0.2, "curl_gap": 1, "smallest_curl": 2, `
+      + `"largest_curl": 10000, "stem_width": 0.1, `
+      + `"blocked": [{"rect": [16, 0, 1, 17]}, {"rect": [0, 16, 17, 1]}]}`
+  )
+  check_page(layout, seed)
+}
+
+test "a broad leaf that's shrunk to match a hairline one is still on a stalk" {
+  leaves = `"leaves": [{"shape": "ivy"}, {"shape": "M0 0 L50 -0.2 L100 0 L50 0.2 Z"}]`
+  expect check_corner(17, `"leaf_length": 0.2, ` + leaves, 1).leaves.size > 10
 }
 
 // Pages whose small curls can grow inside large ones, or whose gap is wide for their curls. The
