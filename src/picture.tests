@@ -107,20 +107,46 @@ test "a flower with one petal, straight or curved, covers the end of its stem" {
   expect check_picture([], `, "gap": 3, "stem_width": 0.3, "largest_curl": 16` + flowers, 1) > 3
 }
 
-// A page of this width, with the thinnest stems and all but one corner blocked.
-fn check_corner(width: Int, members: Str, seed: Int) -> Sheet {
-  layout = page.read(
-    "\{\"width\": {width}, \"height\": {width}, {members}, "
-      + `"root": [2, 2], "border": 1, "gap": 0.2, "curl_gap": 1, "smallest_curl": 2, `
-      + `"largest_curl": 10000, "stem_width": 0.1, `
-      + `"blocked": [{"rect": [16, 0, 1, 17]}, {"rect": [0, 16, 17, 1]}]}`
-  )
+// The root is at (2, 2), and the curls may be of any size, with the thinnest stems.
+fn check_finest(size: Int, members: Str, seed: Int) -> Sheet {
+  fine = `"border": 1, "gap": 0.2, "stem_width": 0.1, "smallest_curl": 2, "largest_curl": 10000`
+  layout =
+    page.read("\{\"width\": {size}, \"height\": {size}, \"root\": [2, 2], {fine}, {members}}")
   check_page(layout, seed)
 }
 
+// An ivy leaf, and one that's 100 long and this broad.
+fn check_mixed_leaves(leaf_length: F64, breadth: F64, seed: Int) -> Sheet {
+  slender = "M0 0 l50 {-breadth / 2.0} L100 0 l-50 {breadth / 2.0} Z"
+  leaves = "[\{\"shape\": \"ivy\"}, \{\"shape\": \"{slender}\"}]"
+  check_finest(12, "\"blocked\": [], \"leaf_length\": {leaf_length}, \"leaves\": {leaves}", seed)
+}
+
 test "a broad leaf that's shrunk to match a hairline one is still on a stalk" {
-  leaves = `"leaves": [{"shape": "ivy"}, {"shape": "M0 0 L50 -0.2 L100 0 L50 0.2 Z"}]`
-  expect check_corner(17, `"leaf_length": 0.2, ` + leaves, 1).leaves.size > 10
+  expect check_mixed_leaves(0.2, 0.4, 1).leaves.size > 10
+}
+
+type Halvings = Int where 0 <= it <= 16
+
+test "the rules hold for leaves however short or slender" (
+  length: Tenths,
+  halvings: Halvings,
+  seed: u8,
+) {
+  set_time_limit(120s)
+  _ = check_mixed_leaves(F64(length) / 10.0, 50.0 / F64(1 << halvings), seed)
+}
+
+// A curl's stem is thinner the larger that the page would let a curl be. Bars keep the search
+// short.
+test "the rules hold for the smallest curl on the largest page" {
+  set_time_limit(120s)
+  bars = List.filled_by(100, i => {
+    at = 7 + i * 100
+    "\{\"rect\": [{at}, 0, 1, 10000]}, \{\"rect\": [0, {at}, 10000, 1]}"
+  })
+
+  expect check_finest(10_000, "\"blocked\": [{bars.join(", ")}]", 1).curl_count() == 1
 }
 
 // Pages whose small curls can grow inside large ones, or whose gap is wide for their curls. The

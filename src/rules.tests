@@ -117,7 +117,10 @@ fn check_stems(layout: Page, drawn: Sheet) {
   stems = drawn.stems
   root = Xy { x: layout.root.0, y: layout.root.1 }
   expect stems[0].outline.holds(root) and stems[0].middle[0].distance(root) <= rounding
-  for stem in stems { expect not stem.outline.crosses_itself() }
+  for stem in stems {
+    expect not stem.outline.crosses_itself()
+    expect stem.widths.all(width => 0.0 < width <= layout.stem_width + rounding)
+  }
 
   turns = stems[..drawn.curl_count()].map(turn_of)
   for i in 1..stems.size {

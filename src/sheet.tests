@@ -5,9 +5,9 @@ import ./ruler { Trace, Xy, polygon_of, trace_of }
 // their leaves.
 pub data Sheet { stems: List<Stem>, leaves: List<Leaf>, blooms: List<Bloom> }
 
-// `middle` runs between the outline's two edges. `slices` cuts the stem across at each point of
-// that.
-pub data Stem { outline: Trace, middle: List<Xy>, slices: List<Trace> }
+// `middle` runs between the outline's two edges. `widths` measures the stem across at each point of
+// that, and `slices` cuts it there.
+pub data Stem { outline: Trace, middle: List<Xy>, widths: List<F64>, slices: List<Trace> }
 
 // The blade, and then its veins.
 pub data Leaf { parts: List<Trace> }
@@ -70,7 +70,8 @@ fn stem_of(outline: Trace) -> Stem {
     polygon_of([out[i], out[i + 1]] + end + [back[i + 1], back[i]])
   })
 
-  Stem { outline, middle: List.filled_by(count, i => out[i].halfway_to(back[i])), slices }
+  middle = List.filled_by(count, i => out[i].halfway_to(back[i]))
+  Stem { outline, middle, widths: List.filled_by(count, i => out[i].distance(back[i])), slices }
 }
 
 fn leaves_in(picture: Str) -> List<Leaf> {
