@@ -6,6 +6,7 @@ import vectors { vec2 }
 import ./line { Line }
 import ./page { Page }
 import ./plane { Segment, Vec, direction }
+import ./ribbon
 import ./room { MarkRange, Room }
 import ./scroll { Approach, Spot, Start }
 import ./vine { Curl, Fork, Ground, Stalk, Turn, Vine }
@@ -172,7 +173,8 @@ pub fn Plant.course_at(self, place: Fork) -> (Vec, Vec) {
 
 // Joins a free spot to the vine by the most graceful arc that has a clear way there.
 fn Plant.join(edit self, page: Page, outlets: [Outlet], spot: Spot) -> Bool {
-  width = min(page.stem_width * (2.0 * spot.radius / page.widest_curl()).sqrt(), spot.radius / 6.0)
+  in_proportion = page.stem_width * (2.0 * spot.radius / page.widest_curl()).sqrt()
+  width = in_proportion.clamp(ribbon.thinnest, spot.radius / 6.0)
   center_line = Spot { ..spot, radius: spot.radius - width / 2.0 }
   var ways =
     outlets.filter_map(outlet => (try scroll.approach(outlet.start, center_line), outlet.fork))

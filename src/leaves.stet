@@ -4,6 +4,7 @@ import ./growth { Plant }
 import ./line { Line }
 import ./page { LeafKind, Page }
 import ./plane { Segment, Vec, direction }
+import ./ribbon
 import ./room { Room }
 import ./shape { Figure, Shape }
 import ./vine { Fork, Stalk }
@@ -119,12 +120,8 @@ fn fit_leaf(
       color: kind.color,
     }
 
-    leaf = Leaf {
-      stalk,
-      stalk_width: min(0.35 * page.stem_width, min(site.stem_width, length / 16.0)),
-      blade,
-    }
-
+    in_proportion = (length / 16.0).clamp(ribbon.thinnest, 0.35 * page.stem_width)
+    leaf = Leaf { stalk, stalk_width: min(in_proportion, site.stem_width), blade }
     if has_room(leaf, site, plant, room) and parts_for_good(page, leaf, site.place, plant) {
       return leaf
     }

@@ -8,6 +8,10 @@ import ./plane { Vec, direction }
 // How many points a round end has between the two edges.
 const end_points = 5
 
+// A stem or stalk that's this wide keeps its two edges apart when they're rounded to micrometers,
+// even where it tapers.
+pub const thinnest = 0.01
+
 // Each point of the line is exactly halfway between the matching points of the two edges.
 pub spec fn is_centered_on(outline: [Point], line: Line) -> Bool {
   count = line.points.size
