@@ -71,7 +71,7 @@ These are proved too:
 - The drawing has one outline for each of those center lines, centered on it, and no other stems or
   stalks. It has at least one curl, and as many leaves as stalks (src/drawing.stet).
 - Both pictures are made from that one drawing, which is of the page that was read, and depends on
-  nothing but the page and the seed (src/main.stet).
+  nothing but the page and the seed. Each file is saved from its own picture (src/main.stet).
 - A picture is saved only after the system has said that its file isn't the page file, and nothing
   else is written. Another program could still move a file in between.
 
@@ -92,6 +92,7 @@ that a page which has room gets a vine. All of that is only tested:
   - a page is refused only if its root is in the text or has little room.
 
   A flower's gap is measured exactly. The others may be short by up to 0.003 mm, which is rounding.
-- That the vine fills the margins, that large curls have large flowers, that each picture goes to its
-  own file, and that a link to the page file is seen to be the page file.
+- That the vine fills the margins, and that large curls have large flowers.
+- That both pictures are saved whole, that neither file changes if one can't be written, and that a
+  link to the page file is seen to be the page file.
 - Reading the page file and the shapes, and turning the blocked areas into outlines.

@@ -47,9 +47,19 @@ fn run(options: Options) {
   claim drawing.design.calls.size <= 1
   claim before page.read(bytes) { last io.read returned contents and contents == bytes }
   claim before drawing.design(given, seed) { page.read returned given and seed == options.seed }
-  claim before picture.svg(_, drawn, _, _) { drawing.design returned drawn }
-  claim before save_both(_, traced, colored) {
-    picture.svg(style: :outline) returned traced and picture.svg(style: :color) returned colored
+  claim before picture.svg(given, drawn, _, _) {
+    page.read returned given and drawing.design returned drawn
+  }
+
+  // Each file gets its own picture, and nothing else.
+  claim before save(file, svg) {
+    (identical(file, options.outline.path()) and picture.svg(style: :outline) returned svg)
+      or (identical(file, options.color.path()) and picture.svg(style: :color) returned svg)
+  }
+
+  claim before file_changes.save_by_writer(file, _, _) { identical(file, options.color.path()) }
+  claim before Writer.add(_, bytes) {
+    any picture.svg(_, _, style, _) returned svg { style is :color and bytes == svg.bytes }
   }
 
   source = io.read(options.page.path()) catch e { fail Failure { exit_code: 2, message: "{e}" } }
