@@ -61,8 +61,9 @@ search proposes them, and each is checked as it's added and passed over if it fa
 that whatever passes that check (src/vine.stet) keeps these rules:
 
 - Leaving aside the point that each starts from, no center line crosses or touches itself or another.
-  So a branch or a stalk never comes back to its parent's center line.
-- Every point of a center line is on the page, and outside the outline of every blocked area.
+  So a branch or a stalk never comes back to its parent's center line, unless at the root itself.
+- Every point of a center line is on the page, and outside the outline of every blocked area. The
+  root alone could be on an outline.
 - The first curl starts at the root. Every other has one parent, an earlier curl, starts on it within
   15 degrees of its heading, and bends the opposite way all along. Every stalk starts on a curl.
 
@@ -84,6 +85,7 @@ that a page which has room gets a vine. All of that is only tested:
   block, gaps, curl sizes, stem width, leaves and flowers. They check that:
   - the stems and stalks have the proved center lines, and both pictures have the same paths;
   - nothing is in the border, or within `text_gap` of a blocked area;
+  - a stem or stalk has a width all along, of at most `stem_width`;
   - at its full width, a stem or stalk never crosses itself, lies on its parent only in one stretch
     at the fork, and keeps `gap` from the other stems and stalks, apart from its own branches;
   - each curl leaves its parent smoothly, and turns against it;

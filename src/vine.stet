@@ -31,12 +31,12 @@ pub type Vine {
   pub readonly curls: List<Curl>,
   pub readonly stalks: List<Stalk>,
 }
-  // Stems never cross or touch, but for a branch's starting on its parent.
+  // Stems never cross or touch, leaving aside the point that each starts from.
   claim every i, curl in @curls {
     every j in 0..i { never_touch(curl.stem, @curls[j].stem) }
   }
   claim every curl in @curls { never_touches_itself(curl.stem) }
-  // No stem is in the text or off the page, or reaches the edge of either.
+  // No stem is in the text or off the page. Only the root could be on the text's edge.
   claim every curl in @curls { is_in_margins(curl.stem, @ground) }
   // A curl's `turn` is the way that its stem really bends, all along.
   claim every curl in @curls { winds(curl.stem, curl.turn) }
