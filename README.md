@@ -10,8 +10,12 @@ one in color. Both print at the page's true size.
     ./vine examples/letter.json --outline outline.svg --color color.svg --seed 7 --guides
 
 `--seed` grows another vine on the same page. `--guides` also draws the blocked areas in pale blue,
-to line the tracing up with the writing. An A4 page takes about a second, and each square meter of
-margin about half a minute.
+to line the tracing up with the writing. With the default curls, an A4 page takes about a second, and
+each square meter of margin about 40 seconds. A wide range of curls is much slower: an empty A2 page
+with curls from 2 to 400 mm takes a minute and a half.
+
+If the vine stops short of an open margin, try another seed, put the root at the margin's edge or
+end, or keep `gap` under a fifth of the width of the curls that fit there.
 
 The exit code is 1 if no vine can start at the root, 2 for a mistake in the command or the page
 file, and 3 if a picture can't be saved.
