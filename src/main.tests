@@ -61,6 +61,17 @@ test "neither the page nor one picture is overwritten by another" with scenarios
   })
 }
 
+test "one new file for both pictures is refused, and isn't made" with scenarios {
+  color = each("n.svg", "./n.svg")
+  with_tool(() => {
+    write_file("page.json", `{"width": 100, "height": 100, "root": [14, 86], "blocked": []}`)
+    expect run_command("page.json --outline n.svg --color {color}")
+      == refusal(2, "--outline and --color name the same file")
+    expect run_command("n.svg --outline outline.svg --color color.svg")
+      == refusal(2, `"n.svg": no such file or folder`)
+  })
+}
+
 test "a root inside the text is refused, and nothing is saved" with scenarios {
   with_tool(() => {
     write_file(
