@@ -72,6 +72,23 @@ test "one new file for both pictures is refused, and isn't made" with scenarios 
   })
 }
 
+const file_names = ["new", "./new", "NEW", "old", "OLD", "card", "no/new"]
+
+test "whatever the two names, both pictures are saved or no file is touched" with scenarios {
+  (outline, color, ignores_case) = (each(file_names), each(file_names), each(false, true))
+  with_tool(() => {
+    write_file("old", "old")
+    main_host().edit_disk(disk => { disk.ignores_case = ignores_case })
+    before = main_host().edit_disk(disk => copy disk.files)
+    if run_command("card --outline {outline} --color {color}").exit_code == 0 {
+      expect main_host().edit_disk(disk => disk.files.count((_, bytes) => bytes.contains("<svg")))
+        == 2
+    } else {
+      expect main_host().edit_disk(disk => copy disk.files) == before
+    }
+  })
+}
+
 test "a root inside the text is refused, and nothing is saved" with scenarios {
   with_tool(() => {
     write_file(

@@ -16,3 +16,16 @@ for name in soft hard here/page.json; do
     cmp page.json before.json
   done
 done
+
+# However one new file is named twice, the run is refused, makes no file and keeps the links.
+ln -s new to_new
+ln -s to_new to_link
+before=$(ls -AF)
+for outline in new here/new "$PWD/new" to_new to_link; do
+  for color in new here/new "$PWD/new" to_new to_link; do
+    status=0
+    "$PROGRAM" page.json --outline "$outline" --color "$color" 2> message || status=$?
+    [ $status = 2 ] && grep -q 'the same file' message || { echo "$outline and $color weren't refused"; exit 1; }
+    [ "$(ls -AF)" = "$before" ] || { echo "$outline and $color changed the folder"; exit 1; }
+  done
+done
