@@ -29,6 +29,7 @@
 7. My page file is never overwritten.
 8. No flower or berry lies on, or comes within `gap` of, anything but its own curl's stem, whatever
    sizes and gaps I choose.
+9. A run that's refused leaves my files as they were, and makes no new one.
 
 ## Other rules
 - The program chooses which way the vine sets off from the root.
@@ -56,5 +57,5 @@
 - Gaps are measured to a shape's edge. The pen line around it takes up to a quarter of a gap.
 - If either picture can't be written, neither file changes. A color picture that goes to a pipe or a
   device is sent before the outline.
-- If `--outline` and `--color` name the same new file, the run is refused, and that file is left with
-  the outline.
+- If `--outline` and `--color` name the same new file, it's there for a moment before the run is
+  refused.

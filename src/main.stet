@@ -1,6 +1,7 @@
 // vine PAGE --outline FILE --color FILE [--seed N] [--guides]
 import cli
 import file_changes { Writer }
+import file_details
 import io
 import system
 import ./drawing
@@ -30,10 +31,21 @@ claim never uses files except [
   file_changes.save_by_writer,
   Writer.add,
   Writer.sync,
+  remove_new_file,
 ]
 
 claim before save(file, _) { is_not_page_file(file) }
 claim before file_changes.save_by_writer(file, _, _) { is_not_page_file(file) }
+
+// A file is removed only if saving it made two names meet that were apart, so it wasn't there
+// before.
+claim before remove_new_file(file) {
+  is_not_page_file(file)
+    and save(file, _) returned _
+    and any io.is_same_file(first, second) returned true {
+      identical(first, file) and io.is_same_file(first, second) returned false
+    }
+}
 
 spec fn is_not_page_file(file: Path) -> Bool {
   any io.read(page_file, _) returned _ { io.is_same_file(page_file, file) returned false }
@@ -93,8 +105,12 @@ fn save_both(options: Options, outline: Str, color: Str) {
     draft.sync()
     save(outline_file, outline)
 
-    // Two names for a new file can be seen to be the same only once it exists.
-    require_apart(outline_file, color_file, same_outputs)
+    // Two names for a new file can be seen to be the same only once it exists, since links or a
+    // disk that ignores case may join them.
+    if io.is_same_file(outline_file, color_file) {
+      remove_new_file(outline_file)
+      fail Failure { exit_code: 2, message: same_outputs }
+    }
   }) catch io.Error { reason: :invalid | :not_file | :denied, .. } {
     // A pipe or a device can't have a draft. A file that can't be written fails here again.
     save(color_file, color)
@@ -108,6 +124,13 @@ fn save(file: Path, svg: Str) {
   claim before io.save_or_print(out, _) { identical(out, file) }
 
   io.save_or_print(file, add => add(svg)) catch e { fail Failure { exit_code: 3, message: "{e}" } }
+}
+
+// If the name is a link, the save made the file that it leads to, and the link is the user's own.
+fn remove_new_file(file: Path) {
+  file_changes.remove_file(file_details.resolve_link(file)) catch e {
+    fail Failure { exit_code: 3, message: "{e}" }
+  }
 }
 
 const same_outputs = "--outline and --color name the same file"
