@@ -27,6 +27,33 @@ pub fn check_page(layout: Page, seed: Int) -> Sheet {
   drawn
 }
 
+// How much of the room outside the border and the text's gap is farther than `reach` from all
+// that's drawn.
+pub fn bare_share(layout: Page, drawn: Sheet, reach: F64) -> F64 {
+  step = reach / 5.0
+  texts = layout.blocked.map(text_in)
+  traces = drawn.traces()
+  var room = 0, bare = 0
+  for x in places_along(layout.width, layout.border, step) {
+    for y in places_along(layout.height, layout.border, step) {
+      dot = trace_of([Xy { x, y }, Xy { x, y }], false)
+      if texts.all(((text, radius)) => dot.keeps_gap(text, radius + layout.text_gap)) {
+        room += 1
+        if traces.all(trace => dot.keeps_gap(trace, reach)) { bare += 1 }
+      }
+    }
+  }
+
+  F64(bare) / F64(room)
+}
+
+// The middles of equal parts of a side, less its borders, that are at most `step` long.
+fn places_along(side: F64, border: F64, step: F64) -> List<F64> {
+  length = side - 2.0 * border
+  count = (length / step).ceil().to_int() else panic("a side has a length")
+  List.filled_by(count, i => border + (F64(i) + 0.5) * length / F64(count))
+}
+
 // A page is refused only for a reason that the ruler can see too.
 pub fn check_refusal(layout: Page, reason: Stunted) {
   match reason {
