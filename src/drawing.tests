@@ -33,3 +33,47 @@ test "with a wide gap, the vine climbs both sides of the text" {
   text = `"width": 148, "height": 210, "root": [14, 196], "blocked": [{"rect": [40, 40, 76, 100]}]`
   check_full(text + `, "gap": 3, "largest_curl": 16`, each(1..=20))
 }
+
+type Percent = Int where 0 <= it <= 100
+type LargestCurl = Int where 10 <= it <= 60
+
+fn between(low: F64, high: F64, share: Percent) -> F64 { low + (high - low) * F64(share) / 100.0 }
+
+// The page has room for about 20 of the largest curls. The gap is drawn as how far it falls short
+// of a quarter of one, so that it's often wide.
+data EmptyPage {
+  largest_curl: LargestCurl,
+  smaller_by: Percent,
+  narrower_by: Percent,
+  root: (Percent, Percent),
+}
+
+fn EmptyPage.members(self) -> Text {
+  largest = F64(@largest_curl)
+  side = 16.0 + 5.5 * largest
+  lengths = [
+    ("width", side),
+    ("height", side),
+    ("largest_curl", largest),
+    ("smallest_curl", between(largest, max(largest / 2.0, 10.0), @smaller_by)),
+    ("gap", between(largest / 4.0, 0.8, @narrower_by)),
+  ]
+  root = "[{between(8.7, side - 8.7, @root.0)}, {between(8.7, side - 8.7, @root.1)}]"
+  lengths.map(((name, length)) => "\"{name}\": {length}, ").join("")
+    + "\"root\": {root}, \"blocked\": [], \"leaves\": []"
+}
+
+test "the vine fills an empty page for any gap up to a quarter of the largest curl" (
+  empty: EmptyPage,
+  seed: u32,
+) {
+  set_time_limit(120s)
+  check_full(empty.members(), seed)
+}
+
+test "a gap of a quarter of the default curls, or of very large ones, fills an empty page too" {
+  set_time_limit(120s)
+  large = `"width": 2200, "height": 2200, "largest_curl": 400, "smallest_curl": 300, "gap": 100`
+  sizes = each(a4 + `"gap": 9.5`, large + `, "leaves": []`)
+  check_full(sizes + `, "root": [105, 148], "blocked": []`, each(1..=3))
+}
