@@ -5,16 +5,12 @@
    says nothing. From a root in the middle of a margin that has 11 to 16 mm of room, the first curl
    can block one way, and half the margin stays bare. Trying several first curls would be slower,
    and would change the vines of existing seeds.
-2. May a branch start within `gap` of its parent's inner turn? Now it can't, so a `gap` of over about
-   a fifth of the curls' width stunts the vine, even on an empty page. With `largest_curl` 16, an
-   empty A4 page gets about 160 curls at `gap` 3, and under 10 at `gap` 4. Allowing it would let
-   more branches start, closer to their parents than `gap`.
-3. Is it enough that gaps are right to 0.003 mm? Making them exact would change the vines of existing
+2. Is it enough that gaps are right to 0.003 mm? Making them exact would change the vines of existing
    seeds.
-4. Do the two pictures have to match even after a kill or a power cut? One that comes between
+3. Do the two pictures have to match even after a kill or a power cut? One that comes between
    replacing the two files, or a failure to rename the second, leaves a new outline beside the old
    color picture. Ruling that out needs a journal, and the right to write beside the pictures.
-5. Should the pen have a least width, or a setting of its own? It's now at most a quarter of the
+4. Should the pen have a least width, or a setting of its own? It's now at most a quarter of the
    smallest gap, so a `border` of 0.1 gives a 0.025 mm line, which may be too faint to trace.
 
 ## Rules that must always hold
@@ -51,7 +47,8 @@
 - A vein may be drawn apart from its leaf's outline. Nothing else then comes between it and the
   leaf's base.
 - A branch or a stalk needn't keep `gap` from its own parent near the fork, but once it has left the
-  parent it doesn't touch it again.
+  parent it doesn't touch it again. A branch may also start within `gap` of its parent's inner turn,
+  but not of its parent's flower or berry.
 - The turns of one spiral needn't keep `gap` from each other.
 - `leaf_length` is measured on a leaf's outline. A vein that goes past the tip adds to it.
 - Gaps are measured to a shape's edge. The pen line around it takes up to a quarter of a gap.

@@ -180,14 +180,14 @@ fn Plant.join(edit self, page: Page, outlets: [Outlet], spot: Spot) -> Bool {
     outlets.filter_map(outlet => (try scroll.approach(outlet.start, center_line), outlet.fork))
   ways.sort_by(((arc, _)) => (arc.radius / (1.7 * spot.radius)).ln().abs())
   for (arc, fork) in ways {
-    if @has_clear_way(arc, fork, width) and @add_stem(page, arc, fork, width) { return true }
+    if @has_clear_way(page, arc, fork, width) and @add_stem(page, arc, fork, width) { return true }
   }
 
   false
 }
 
-fn Plant.has_clear_way(self, arc: Approach, fork: Fork?, width: F64) -> Bool {
-  parting = if fork is some(place) { @marks_around(place) } else { room.no_marks }
+fn Plant.has_clear_way(self, page: Page, arc: Approach, fork: Fork?, width: F64) -> Bool {
+  parting = if fork is some(place) { @marks_parted_from(page, place) } else { room.no_marks }
 
   // Most arcs are blocked, and their middle usually shows it at little cost.
   if not @room.is_clear(Segment.dot(arc.middle()), width / 2.0, parting) { return false }
@@ -197,13 +197,29 @@ fn Plant.has_clear_way(self, arc: Approach, fork: Fork?, width: F64) -> Bool {
 // A branch or a stalk starts on a stem, and takes about this many of its pieces to draw clear.
 pub const parting_pieces = 16
 
-// The room's marks that something growing from this place needn't keep its gap from.
+// The room's marks that a stalk growing from this place needn't keep its gap from.
 pub fn Plant.marks_around(self, place: Fork) -> MarkRange {
   shoot = @shoots[place.parent]
   MarkRange {
     first: shoot.first_mark + max(place.point - parting_pieces, 0),
     last: shoot.first_mark + min(place.point + parting_pieces, shoot.widths.size - 1) - 1,
   }
+}
+
+// The room's marks that a branch needn't keep its gap from: its parent's stem, from just before the
+// fork to the tip. Past the fork the two bend apart, so a branch can't come back to the inner turn.
+fn Plant.marks_parted_from(self, page: Page, fork: Fork) -> MarkRange {
+  shoot = @shoots[fork.parent]
+  points = @vine.curls[fork.parent].stem.points
+  at = plane.from_point(points[fork.point])
+
+  // On a very large curl, a wide gap spans more than the usual count of pieces.
+  var first = max(fork.point - parting_pieces, 0)
+  while first > 0 and (plane.from_point(points[first]) - at).length() < page.gap + page.stem_width {
+    first -= 1
+  }
+
+  MarkRange { first: shoot.first_mark + first, last: shoot.first_mark + shoot.widths.size - 2 }
 }
 
 // The room's marks for a curl that ends in a flower: its stem's pieces, and then its eye.
