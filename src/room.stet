@@ -87,9 +87,12 @@ fn Room.is_out_of_reach(self, segment: Segment, radius: F64, except: MarkRange) 
   low = segment.from.min(segment.to)
   high = segment.from.max(segment.to)
   (left, top, right, bottom) = @cells_around(segment, radius)
-  for row in top..=bottom {
-    for column in left..=right {
-      for number in @cells[row * @columns + column] {
+
+  // Most answers are no, and the cells in the middle are the likeliest to show it.
+  for i in 0..=bottom - top {
+    row = from_middle(top, bottom, i)
+    for j in 0..=right - left {
+      for number in @cells[row * @columns + from_middle(left, right, j)] {
         if except.first <= number <= except.last { continue }
         mark = @marks[number]
         limit = mark.reach + radius
@@ -103,6 +106,11 @@ fn Room.is_out_of_reach(self, segment: Segment, radius: F64, except: MarkRange) 
   }
 
   true
+}
+
+// The numbers from `first` to `last`, counted outward from the middle one.
+fn from_middle(first: Int, last: Int, count: Int) -> Int {
+  (first + last) / 2 + if count % 2 == 0 { -count / 2 } else { (count + 1) / 2 }
 }
 
 pub fn Room.holds_disc(self, center: Vec, radius: F64) -> Bool {

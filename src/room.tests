@@ -35,3 +35,9 @@ test "the cells give the same answers as trying every mark" (seed: u32) {
     marks.push(Mark { segment, reach: radius })
   }
 }
+
+test "counting from the middle gives each number once" {
+  (first, size) = (each(0..4), each(1..8))
+  numbers = List.filled_by(size, count => from_middle(first, first + size - 1, count))
+  expect numbers.sorted() == List.filled_by(size, i => first + i)
+}
