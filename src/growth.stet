@@ -24,10 +24,13 @@ pub data Shoot {
 // added, and the flower opens as far toward `full` as the finished vine allows.
 pub data Eye { kept: F64, full: F64 }
 
+// `work` stands for the time that it took to grow, and is the same on any machine. It counts each
+// place that was looked at, and each outlet that a free place was tried from.
 pub type Plant {
   pub readonly vine: Vine,
   pub readonly shoots: List<Shoot>,  // one for each of the vine's curls
   pub readonly room: Room,
+  pub readonly work: Int = 0,
 }
   claim @shoots.size == @vine.curls.size
 
@@ -119,11 +122,13 @@ fn Plant.add_curl(edit self, page: Page, search: Search, edit rng: random.Rng) -
   while slack <= search.range.farthest {
     distance = touching + slack * (search.radius + 0.2 * around.radius)
     for center in ring(around.center, distance, search.radius, edit rng) {
-      if @room.holds_disc(center, search.radius)
-          and @room.has_elbow_room(center, search.radius, extra_gap)
-          and @join(page, outlets, Spot { center, radius: search.radius }) {
-        return true
-      }
+      @work += 1
+      is_free = @room.holds_disc(center, search.radius)
+        and @room.has_elbow_room(center, search.radius, extra_gap)
+      if not is_free { continue }
+
+      @work += outlets.size
+      if @join(page, outlets, Spot { center, radius: search.radius }) { return true }
     }
 
     slack += search.range.step

@@ -51,6 +51,14 @@ test "a roomy place that's walled off stays bare" {
   expect plant.vine.curls.all(curl => curl.stem.points.all(point => point.y > 70_000))
 }
 
+test "a page that's partly walled off is little more work than an empty one" {
+  set_time_limit(120s)
+  a4 = `{"width": 210, "height": 297, "root": [14, 283], "blocked": [`
+  wall =
+    each(`{"rect": [104, 0, 1, 297]}`, `{"rect": [0, 60, 210, 1]}`, `{"rect": [40, 0, 1, 297]}`)
+  expect grown(page.read(a4 + wall + "]}")).work < 3 * grown(page.read(a4 + "]}")).work / 2
+}
+
 test "a stem gets through a gate that's too narrow for a curl" {
   wall = `"blocked": [{"rect": [0, 70, 44, 4]}, {"rect": [56, 70, 44, 4]}]`
   expect grown(page_with(wall), each(1..=4)).shoots.any(shoot => shoot.spot.center.y < 40.0)
