@@ -103,6 +103,8 @@ fn Search.comes_before(self, other: Search) -> Bool {
 // A place where a stem could set off.
 data Outlet { start: Start, fork: Fork? }
 
+const most_misses = 8
+
 // Adds a curl in the nearest free spot that a stem can reach, if there is one.
 fn Plant.add_curl(edit self, page: Page, search: Search, edit rng: random.Rng) -> Bool {
   around = if search.parent is some(parent) {
@@ -118,9 +120,14 @@ fn Plant.add_curl(edit self, page: Page, search: Search, edit rng: random.Rng) -
   touching = 0.8 * around.radius
     + search.radius
     + if search.parent is none { 0.0 } else { page.gap + extra_gap }
+
+  // There may be thousands of free spots beyond a wall, so a few on each ring stand for the rest.
+  // All are tried before giving up: for the smallest curl, and before a root is refused.
+  is_thorough = search.parent is none or search.radius <= page.smallest_curl / 2.0
   var slack = search.range.nearest
   while slack <= search.range.farthest {
     distance = touching + slack * (search.radius + 0.2 * around.radius)
+    var misses = 0
     for center in ring(around.center, distance, search.radius, edit rng) {
       @work += 1
       is_free = @room.holds_disc(center, search.radius)
@@ -129,6 +136,8 @@ fn Plant.add_curl(edit self, page: Page, search: Search, edit rng: random.Rng) -
 
       @work += outlets.size
       if @join(page, outlets, Spot { center, radius: search.radius }) { return true }
+      misses += 1
+      if misses == most_misses and not is_thorough { break }
     }
 
     slack += search.range.step
