@@ -14,6 +14,8 @@ import ./vine { Curl, Fork, Ground, Stalk, Turn, Vine }
 // What drawing and growing need to know of a curl, beside its center line.
 pub data Shoot {
   spot: Spot,
+  arc: Approach,
+  width: F64,         // that the stem swells to
   widths: List<F64>,  // at each point of the stem
   last_fork: Int,     // Branches leave from the outside of the spiral, up to this point.
   first_mark: Int,    // The room's mark for the stem's first piece. The others follow it.
@@ -25,7 +27,7 @@ pub data Shoot {
 pub data Eye { kept: F64, full: F64 }
 
 // `work` stands for the time that it took to grow, and is the same on any machine. It counts each
-// place that was looked at, and each outlet that a free place was tried from.
+// place that was looked at, each outlet that a free place was tried from, and any copying.
 pub type Plant {
   pub readonly vine: Vine,
   pub readonly shoots: List<Shoot>,  // one for each of the vine's curls
@@ -58,33 +60,78 @@ pub fn grow(page: Page, edit rng: random.Rng) -> Plant {
   if plant.room.is_blocked(root) { fail Stunted.root_in_text }
   if not plant.room.holds_disc(root, page.stem_width / 2.0) { fail Stunted.root_crowded }
 
-  var searches = Heap<Search>()
-  for range in Range.all {
-    searches.push(
-      Search { parent: none, range, radius: page.widest_curl() / 2.0 },
-      Search.comes_before,
-    )
-  }
-
-  while searches.pop(Search.comes_before) is some(search) {
-    if search.parent is none and not plant.shoots.is_empty() { continue }
-    if plant.add_curl(page, search, edit rng) {
-      // Not every curl aims as high, or an open page would fill with equal ones.
-      radius = max(page.widest_curl() * (1.0 - 0.25 * rng.float()), page.smallest_curl) / 2.0
-      for range in Range.all {
-        searches.push(Search { parent: plant.shoots.size - 1, range, radius }, Search.comes_before)
-      }
-
-      searches.push(search, Search.comes_before)
-    } else if search.radius > page.smallest_curl / 2.0 {
-      radius = max(search.radius * 0.94, page.smallest_curl / 2.0)
-      searches.push(Search { ..search, radius }, Search.comes_before)
-    }
-  }
-
+  var buds = Buds(none, page.widest_curl() / 2.0)
+  plant.spread(page, edit buds, none, edit rng)
   if plant.shoots.is_empty() { fail Stunted.no_room }
   plant
 }
+
+// The searches that are still to be made.
+pub type Buds { searches: Heap<Search> }
+
+// Begins around one curl, or around the root, with spots of up to this radius.
+pub fn Buds.new(parent: Int?, radius: F64) -> Buds {
+  var buds = Buds { searches: Heap() }
+  buds.add(parent, radius, 0)
+  buds
+}
+
+fn Buds.add(edit self, parent: Int?, radius: F64, generation: Int) {
+  for range in Range.all { @push(Search { parent, range, radius, generation }) }
+}
+
+fn Buds.push(edit self, search: Search) { @searches.push(search, Search.comes_before) }
+
+// Whether this curl may yet branch.
+pub fn Buds.are_on(self, curl: Int) -> Bool {
+  @searches.unordered().any(search => search.parent == curl)
+}
+
+// A little growth, to see where it leads. Only this many generations of new curls branch, and to
+// spots of at most `radius`. The next generation keeps its buds for later.
+pub data Probe { generations: Int, radius: F64 }
+
+// Adds curls until no more fit, or until the probe is done.
+pub fn Plant.spread(edit self, page: Page, edit buds: Buds, probe: Probe?, edit rng: random.Rng) {
+  var later = List<Search>()
+  while buds.searches.pop(Search.comes_before) is some(search) {
+    if search.parent is none and not @shoots.is_empty() { continue }
+    if probe is some(limit) and search.generation > limit.generations {
+      later.push(search)
+    } else if @add_curl(page, search, edit rng) {
+      // Not every curl aims as high, or an open page would fill with equal ones.
+      var radius = page.widest_curl() * (1.0 - 0.25 * rng.float()) / 2.0
+      if probe is some(limit) and search.generation < limit.generations {
+        radius = min(radius, limit.radius)
+      }
+
+      buds.add(@shoots.size - 1, max(radius, page.smallest_curl / 2.0), search.generation + 1)
+      buds.push(search)
+    } else if search.radius > page.smallest_curl / 2.0 {
+      buds.push(Search { ..search, radius: max(search.radius * 0.94, page.smallest_curl / 2.0) })
+    }
+  }
+
+  for search in later { buds.push(search) }
+}
+
+// The plant without this curl and all that grows from it. Earlier curls keep their numbers.
+pub fn Plant.cut_back(self, page: Page, cut: Int) -> Plant {
+  var rest = Plant { vine: Vine(@vine.ground), shoots: [], room: Room(page) }
+  var new_numbers = Map<Int, Int>()
+  for i, shoot in @shoots {
+    if i == cut { continue }
+    var fork = @vine.curls[i].fork
+    if edit fork is some(place) { place.parent = new_numbers.get(place.parent) else continue }
+    new_numbers[i] = rest.shoots.size
+    if not rest.add_stem(page, shoot.arc, fork, shoot.width) { panic("a stem that fit still fits") }
+  }
+
+  rest.work = work_per_mark * rest.room.next_mark()
+  rest
+}
+
+const work_per_mark = 20
 
 // How far from its parent a spot may be, in its own radii, and how much that's liked. A long stem
 // gets past a narrow place, but leaves a hole, so it has to reach a much better spot.
@@ -93,8 +140,9 @@ table Range | nearest: F64 | farthest: F64 | step: F64 | appeal: F64 {
   far       | 0.8          | 5.0           | 0.3       | 0.55
 }
 
-// A search around a curl, or around the root, for a spot of one size.
-data Search { parent: Int?, range: Range, radius: F64 }
+// A search around a curl, or around the root, for a spot of one size. `generation` is 0 where the
+// buds began, 1 for a curl that grew from there, and so on.
+data Search { parent: Int?, range: Range, radius: F64, generation: Int }
 
 fn Search.comes_before(self, other: Search) -> Bool {
   @radius * @range.appeal > other.radius * other.range.appeal
@@ -297,6 +345,6 @@ fn Plant.add_stem(edit self, page: Page, arc: Approach, fork: Fork?, width: F64)
     @room.mark(Segment.dot(arc.spot.center), eye.kept + plane.rounding + page.gap)
   }
 
-  @shoots.push(Shoot { spot: arc.spot, widths, last_fork, first_mark, eye })
+  @shoots.push(Shoot { spot: arc.spot, arc, width, widths, last_fork, first_mark, eye })
   true
 }

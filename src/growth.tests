@@ -64,6 +64,37 @@ test "a stem gets through a gate that's too narrow for a curl" {
   expect grown(page_with(wall), each(1..=4)).shoots.any(shoot => shoot.spot.center.y < 40.0)
 }
 
+fn Plant.grows_from(self, curl: Int, ancestor: Int) -> Bool {
+  curl == ancestor or (@vine.curls[curl].fork is some(fork) and @grows_from(fork.parent, ancestor))
+}
+
+test "cutting back takes off one curl and all that grows from it, and leaves the rest as it was" {
+  layout = page_with(column)
+  plant = grown(layout)
+  for cut in 0..plant.shoots.size {
+    kept = List.filled_by(plant.shoots.size, i => i).filter(i => not plant.grows_from(i, cut))
+    rest = plant.cut_back(layout, cut)
+    expect rest.vine.curls.map(curl => copy curl.stem)
+      == kept.map(i => copy plant.vine.curls[i].stem)
+    expect rest.shoots.map(shoot => copy shoot.widths) == kept.map(i => copy plant.shoots[i].widths)
+    expect rest.room.holds_disc(plant.shoots[cut].spot.center, 1.0)
+  }
+}
+
+test "a probe grows a few small curls, and the vine goes on from their buds" {
+  layout = page_with(`"blocked": []`)
+  var plant = grown(layout).cut_back(layout, 0), buds = Buds(none, 6.0), rng = random.new(1)
+  plant.spread(layout, edit buds, Probe { generations: 1, radius: 6.0 }, edit rng)
+  expect plant.shoots.size > 1 and plant.shoots.all(shoot => shoot.spot.radius < 6.0)
+  expect not buds.are_on(0)
+  for i in 1..plant.shoots.size {
+    expect buds.are_on(i) and plant.vine.curls[i].fork?.parent == 0
+  }
+
+  plant.spread(layout, edit buds, none, edit rng)
+  expect plant.shoots.any(shoot => shoot.spot.radius > 12.0) and not buds.are_on(1)
+}
+
 test "a root with nowhere to go is reported" {
   expect grown(page_with(`"blocked": [{"circle": [20, 120, 15]}]`)) fails :root_in_text
   expect grown(page_with(`"blocked": [{"rect": [16, 0, 50, 140]}]`)) fails :root_crowded
