@@ -77,3 +77,13 @@ test "a gap of a quarter of the default curls, or of very large ones, fills an e
   sizes = each(a4 + `"gap": 9.5`, large + `, "leaves": []`)
   check_full(sizes + `, "root": [105, 148], "blocked": []`, each(1..=3))
 }
+
+test "from the middle of a narrow margin, the vine runs both ways" {
+  set_time_limit(120s)
+  check_full(a4 + `"root": [14, 148], "blocked": [{"rect": [22.5, 0, 200, 297]}]`, each(1..=20))
+}
+
+test "from the center of a foot margin, the vine runs both ways" {
+  set_time_limit(120s)
+  check_full(a4 + `"root": [105, 282], "blocked": [{"rect": [0, 0, 210, 272]}]`, each(1..=20))
+}
