@@ -87,3 +87,44 @@ test "from the center of a foot margin, the vine runs both ways" {
   set_time_limit(120s)
   check_full(a4 + `"root": [105, 282], "blocked": [{"rect": [0, 0, 210, 272]}]`, each(1..=20))
 }
+
+type Edge = left | right | head | foot
+
+// A straight margin of an A4 page, with 12 to 60 mm of room, and a root anywhere in it.
+data Margin { edge: Edge, wider_by: Percent, across: Percent, along: Percent }
+
+fn Margin.members(self) -> Text {
+  room = 12.0 + between(0.0, 1.0, @wider_by).powi(3) * 48.0
+  to_text = 8.0 + room + 2.5
+  across = between(8.61, 7.39 + room, @across)
+  along = between(8.61, if @edge is :left | :right { 288.39 } else { 201.39 }, @along)
+  (x, y, left, top) = match @edge {
+    :left => (across, along, to_text, 0.0)
+    :right => (210.0 - across, along, -to_text, 0.0)
+    :head => (along, across, 0.0, to_text)
+    :foot => (along, 297.0 - across, 0.0, -to_text)
+  }
+
+  a4 + "\"root\": [{x}, {y}], \"blocked\": [\{\"rect\": [{left}, {top}, 210, 297]}]"
+}
+
+test "a straight margin is filled from any root" (margin: Margin, seed: u32) {
+  set_time_limit(120s)
+  check_full(margin.members(), seed)
+}
+
+// The first curl is hardest to get past from here.
+test "the narrowest margin is filled from anywhere on its center line" (
+  edge: Edge,
+  along: Percent,
+  seed: u32,
+) {
+  set_time_limit(120s)
+  check_full(Margin { edge, wider_by: 0, across: 50, along }.members(), seed)
+}
+
+test "a narrow margin that opens on a wide one is filled too, wherever the root is" {
+  set_time_limit(120s)
+  root = each("[14, 100]", "[14, 192]", "[150, 283]")
+  check_full(a4 + `"blocked": [{"rect": [22.5, 0, 200, 200]}], "root": ` + root, each(1..=4))
+}
