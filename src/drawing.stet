@@ -5,6 +5,7 @@ import ./flowers
 import ./growth
 import ./leaves
 import ./page { Page }
+import ./pruning
 import ./ribbon { is_centered_on }
 import ./shape { Figure }
 import ./vine { Vine }
@@ -32,6 +33,7 @@ pub fn design(page: Page, seed: Int) -> Drawing uses nothing {
 
   var rng = random.new(seed)
   var plant = growth.grow(page, edit rng)
+  pruning.fill_out(page, edit plant, edit rng)
   var room = copy plant.room
   blooms = flowers.bloom(page, plant, edit room, edit rng)
   foliage = leaves.fill(page, edit plant, edit room, edit rng)

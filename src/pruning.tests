@@ -1,0 +1,32 @@
+import ./helpers { page_with }
+
+// The plant before and after.
+fn filled_out(page: Page, seed: Int) -> (Plant, Plant) {
+  var rng = random.new(seed)
+  first = growth.grow(page, edit rng)
+  var plant = copy first
+  fill_out(page, edit plant, edit rng)
+  (first, plant)
+}
+
+test "a vine that has filled all that's open to it is left alone" {
+  blocks = each("", `{"rect": [32, 30, 36, 76]}`, `{"rect": [0, 70, 100, 0.1]}`)
+  (first, plant) = filled_out(page_with("\"blocked\": [{blocks}]"), each(1..=3))
+  expect plant.vine.curls == first.vine.curls
+}
+
+test "the vine finds its way through a narrow gate, and keeps its large curls" {
+  set_time_limit(120s)
+  page = page_with(`"blocked": [{"rect": [0, 70, 46, 4]}, {"rect": [54, 70, 46, 4]}]`)
+  shoots = filled_out(page, each(1..=20)).1.shoots
+  expect shoots.any(shoot => shoot.spot.center.y < 70.0 and shoot.spot.radius > 14.0)
+  expect shoots.any(shoot => shoot.spot.center.y > 70.0 and shoot.spot.radius > 14.0)
+}
+
+test "where no try can get through, it gives up with a vine that's no barer" {
+  set_time_limit(120s)
+  page = page_with(`"blocked": [{"rect": [0, 30, 46, 60]}, {"rect": [54, 30, 46, 60]}]`)
+  (first, plant) = filled_out(page, each(1..=3))
+  margins = Survey(page)
+  expect 0.1 < bare_share(margins.dead_ends(plant)) <= bare_share(margins.dead_ends(first))
+}
