@@ -128,6 +128,13 @@ fn save(file: Path, svg: Str) {
 
 // If the name is a link, the save made the file that it leads to, and the link is the user's own.
 fn remove_new_file(file: Path) {
+  claim never uses files except [file_details.resolve_link, file_changes.remove_file]
+  claim before file_changes.remove_file(removed, _) {
+    any file_details.resolve_link(name) returned target {
+      identical(name, file) and identical(target, removed)
+    }
+  }
+
   file_changes.remove_file(file_details.resolve_link(file)) catch e {
     fail Failure { exit_code: 3, message: "{e}" }
   }
