@@ -22,14 +22,8 @@ pub fn fill_out(page: Page, edit plant: Plant, edit rng: random.Rng) {
   while work < most_work {
     worth_a_try = dead_ends.filter(end => end.bare_share > tolerated_share)
     end = rng.choice(worth_a_try) else break
-    trial = try_again(
-      page,
-      plant,
-      end.curl,
-      margins,
-      bare_share(dead_ends) - end.bare_share / 2.0,
-      edit rng,
-    )
+    hoped_share = bare_share(dead_ends) - end.bare_share / 2.0
+    trial = try_again(page, plant, end.curl, margins, hoped_share, edit rng)
     work += trial.plant.work + margins.work()
     left = trial.dead_ends else continue
     gain = bare_share(dead_ends) - bare_share(left)
