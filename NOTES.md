@@ -1,17 +1,9 @@
 # Notes
 
 ## Open questions about the spec
-1. Should the vine try again when it leaves much of the margin bare? It now keeps its first try, and
-   says nothing. From a root in the middle of a margin that has 11 to 16 mm of room, the first curl
-   can block one way, and half the margin stays bare. Trying several first curls would be slower,
-   and would change the vines of existing seeds.
-2. Is it enough that gaps are right to 0.003 mm? Making them exact would change the vines of existing
-   seeds.
-3. Do the two pictures have to match even after a kill or a power cut? One that comes between
-   replacing the two files, or a failure to rename the second, leaves a new outline beside the old
-   color picture. Ruling that out needs a journal, and the right to write beside the pictures.
-4. Should the pen have a least width, or a setting of its own? It's now at most a quarter of the
-   smallest gap, so a `border` of 0.1 gives a 0.025 mm line, which may be too faint to trace.
+1. Should the 5% hold for a `gap` that's wider than `smallest_curl`? The vine then spreads over the
+   page, but the gaps themselves count as bare: about 8% of an empty A4 page with `gap` 15 and
+   `largest_curl` 60. I took it that spreading is enough there.
 
 ## Rules that must always hold
 1. Stems never cross each other, and no stem crosses itself.
@@ -26,6 +18,8 @@
 8. No flower or berry lies on, or comes within `gap` of, anything but its own curl's stem, whatever
    sizes and gaps I choose.
 9. A run that's refused leaves my files as they were, and makes no new one.
+10. A margin that has room for curls, and lies open to my root, gets its vine whichever seed I give,
+    within the limits in README.md.
 
 ## Other rules
 - The program chooses which way the vine sets off from the root.
@@ -37,6 +31,8 @@
 - A polygon that crosses itself blocks all that it winds around.
 - A stem reaches a spot by one circular arc, at most a few times as long as the curl is wide.
   So it passes a short narrow place, but not a long or crooked one.
+- The vine tries again only where it leaves over 2% of the open room bare, with room there for a
+  curl. It won't give up large curls to fill a small place, and it stops after a fixed amount of work.
 - Smaller curls have thinner stems, and one that's too small for a flower ends in a berry.
 - A flower covers the end of its own stem. If its petals would miss that, one is turned toward it, or
   else the heart is drawn larger. One over 12 mm wide has two rings of petals.

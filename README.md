@@ -10,15 +10,32 @@ one in color. Both print at the page's true size.
     ./vine examples/letter.json --outline outline.svg --color color.svg --seed 7 --guides
 
 `--seed` grows another vine on the same page. `--guides` also draws the blocked areas in pale blue,
-to line the tracing up with the writing. With the default curls, an A4 page takes about a second, and
-each square meter of margin about 40 seconds. A wide range of curls is much slower: an empty A2 page
-with curls from 2 to 400 mm takes a minute and a half.
-
-If the vine stops short of an open margin, try another seed, put the root at the margin's edge or
-end, or keep `gap` under a fifth of the width of the curls that fit there.
+to line the tracing up with the writing. With the default curls, an A4 page takes about a second, or
+up to two if part of it can't be filled, and each square meter of margin about 25 seconds. A wide
+range of curls is much slower: an empty A2 page with curls from 2 to 400 mm takes 45 seconds.
 
 The exit code is 1 if no vine can start at the root, 2 for a mistake in the command or the page
-file, and 3 if a picture can't be saved.
+file, and 3 if a picture can't be saved. A run that's refused changes no file and leaves no new one.
+A kill, a power cut or a disk fault between replacing the two files can leave a new outline beside
+the old color picture. Running the command again mends that.
+
+The pen line is a seventh of `stem_width`, which makes it 0.17 mm by default. It's also at most a
+quarter of `border`, `text_gap` and `gap`, so a small one thins it: 0.1 gives a 0.025 mm line.
+
+## How much gets filled
+A margin's room is what's outside the border and the text's gap, and a place there is bare if it's
+farther than `smallest_curl` from everything drawn. Where the vine stops short of an open margin, it's
+cut back and tries again. If that doesn't help, the run still exits with 0.
+
+- With the default sizes and gaps, a straight A4 margin with 12 mm of room or more is at most 5%
+  bare, from any root that isn't refused and on any seed.
+- **With less than 12 mm,** the vine may run only one way from a root near the margin's center line,
+  and leave half of it bare. Lower `smallest_curl` to 2 or 3 mm less than the room, or put the root at
+  the margin's edge or end.
+- With the default stem, the vine spreads over an empty page for any `gap` up to a quarter of
+  `largest_curl`. **A wider `gap`** can stunt it, so raise `largest_curl` with it. A `gap` or
+  `curl_gap` that's wider than `smallest_curl` also leaves bare places between the curls.
+- A stem passes a short gate that's too narrow for a curl, but not a long or crooked one.
 
 ## The page file
 It's JSON. Lengths are in millimeters, from the top left corner.
@@ -78,7 +95,8 @@ These are proved too:
 - Both pictures are made from that one drawing, which is of the page that was read, and depends on
   nothing but the page and the seed. Each file is saved from its own picture (src/main.stet).
 - A picture is saved only after the system has said that its file isn't the page file, and nothing
-  else is written. Another program could still move a file in between.
+  else is written. Nothing is removed but a picture that this run has saved. Another program could
+  still move a file in between.
 
 The proofs stop at center lines. They start from the root, page size and outlines in micrometers,
 and end before the SVG's text. They say nothing of widths, gaps, or where leaves and flowers lie, nor
@@ -98,7 +116,11 @@ that a page which has room gets a vine. All of that is only tested:
   - a page is refused only if its root is in the text or has little room.
 
   A flower's gap is measured exactly. The others may be short by up to 0.003 mm, which is rounding.
-- That the vine fills the margins, and that large curls have large flowers.
+- That the vine fills the margins, and that large curls have large flowers. The bare share is
+  measured on the SVG (src/drawing.tests), over many seeds, and on generated margins, roots and gaps.
+  The search is random, so "any seed" rests on those tests.
+- That an A4 page which can't be filled is still quick.
+- That a refused run leaves every file as it was, and no new one, whatever the two names.
 - That both pictures are saved whole, that neither file changes if one can't be written, and that a
   link to the page file is seen to be the page file.
 - Reading the page file and the shapes, and turning the blocked areas into outlines.
