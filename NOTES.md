@@ -1,25 +1,28 @@
 # Notes
 
 ## Open questions about the spec
-1. Should the 5% hold for a `gap` that's wider than `smallest_curl`? The vine then spreads over the
-   page, but the gaps themselves count as bare: about 8% of an empty A4 page with `gap` 15 and
-   `largest_curl` 60. I took it that spreading is enough there.
+None.
 
 ## Rules that must always hold
 1. Stems never cross each other, and no stem crosses itself.
 2. Nothing is drawn in my text or off my page.
-3. Every curl except the first has exactly one parent, and turns against it.
+3. Every curl and runner starts at my root, or has exactly one parent and turns against it. Only
+   the first stem starts at the root, or two runners back to back.
 4. A stem leaves its parent smoothly, and the whole vine hangs together from my root.
 5. A spot that no stem can reach gets leaves or stays bare. Nothing floats there, and no leaf lies on
    anything else.
 6. The outline that I trace and the color picture show the same vine, and I get it again whenever I
    give the same page and seed.
 7. My page file is never overwritten.
-8. No flower or berry lies on, or comes within `gap` of, anything but its own curl's stem, whatever
+8. No flower or berry lies on, or comes within `gap` of, anything but its own stem, whatever
    sizes and gaps I choose.
 9. A run that's refused leaves my files as they were, and makes no new one.
 10. A margin that has room for curls, and lies open to my root, gets its vine whichever seed I give,
     within the limits in README.md.
+11. A runner never crosses or rejoins the vine, and never enters my text or border, whatever sizes I
+    choose.
+12. With runners, a narrow margin that lies open to my root gets its vine, and so does the room beyond
+    it, within the limits in README.md.
 
 ## Other rules
 - The program chooses which way the vine sets off from the root.
@@ -29,8 +32,14 @@
   micrometer geometry exact. A flower has 1 to 100 petals.
 - A member that the page file doesn't know is refused.
 - A polygon that crosses itself blocks all that it winds around.
-- A stem reaches a spot by one circular arc, at most a few times as long as the curl is wide.
-  So it passes a short narrow place, but not a long or crooked one.
+- A curl's stem reaches its spot by one circular arc, at most a few times as long as the curl is
+  wide. So it passes a short narrow place, but a long or crooked one takes a runner.
+- Runners go only where curls would leave the margin bare. A page that curls fill gets the same
+  pictures with runners as without.
+- A runner has no spiral and no corner, bends left and right by turns, and has leaves on both sides.
+  It leads into a curl, or ends in a leaf or berry, or tapers to a point if the page has neither.
+- A runner, or a curl that leaves one, first bends against the way that its parent bends at the fork.
+- A root with room for neither a curl nor 10 mm of runner is refused.
 - The vine tries again only where it leaves over 2% of the open room bare, with room there for a
   curl. It won't give up large curls to fill a small place, and it stops after a fixed amount of work.
 - Smaller curls have thinner stems, and one that's too small for a flower ends in a berry.
@@ -38,8 +47,8 @@
   else the heart is drawn larger. One over 12 mm wide has two rings of petals.
 - A flower's size goes with its curl's. Where `gap` is wide for the curl, a flower or berry is drawn
   smaller if it has to be, to let a branch start beside it.
-- Leaves shrink to about half their length to fit. Broad kinds are shorter than slender ones, and
-  the kinds are used about equally where they fit.
+- Leaves shrink to about half their length to fit, and on a runner to a fifth of `leaf_length`. Broad
+  kinds are shorter than slender ones, and the kinds are used about equally where they fit.
 - A vein may be drawn apart from its leaf's outline. Nothing else then comes between it and the
   leaf's base.
 - A branch or a stalk needn't keep `gap` from its own parent near the fork, but once it has left the
