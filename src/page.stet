@@ -74,6 +74,7 @@ pub data Page {
   leaf_length: Length = 11.0,  // of the largest leaves
   leaves: List<LeafKind> = default_leaves,
   flowers: List<Flower> = default_flowers,
+  runners: Bool = false,  // whether waving stems go where curls can't
 } where smallest_curl <= largest_curl, "has a smallest_curl that's above its largest_curl"
 
 pub Page is Json

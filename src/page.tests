@@ -44,3 +44,11 @@ test "a mistake in the page is named" {
     == `"flowers[0].petal": its outline encloses nothing`
   expect refusal(`"gap": 1`) == `"blocked": is needed`
 }
+
+test "runners are off unless they're asked for, by true and nothing else" {
+  expect not page_with(`"blocked": []`).runners
+  expect not page_with(`"blocked": [], "runners": false`).runners
+  expect page_with(`"blocked": [], "runners": true`).runners
+  wrong = each(`"yes"`, `"true"`, "1", "0", "null", "[]")
+  expect refusal(`"blocked": [], "runners": ` + wrong).contains("runners")
+}

@@ -1,5 +1,7 @@
 // The pages that the rules are checked on.
+import codec
 import random
+import sha256
 import ./growth
 import ./random_page
 import ./ruler { Xy, corners_at }
@@ -183,4 +185,19 @@ test "most of those pages grow a vine, so the rules are really tried on them" {
   }
 
   expect grown > 10
+}
+
+// How each color picture's SHA-256 began, before there were runners.
+table Kept | members: Str | seed: Int | digest: Str {
+  book     | `"width": 210, "height": 297, "root": [190, 280], "blocked": [{"rect": [18, 20, 147, 220]}]` | 1 | "3f685c878036eee7"
+  cut_off  | `"width": 210, "height": 297, "root": [190, 280], "blocked": [{"rect": [16, 16, 150, 90]}, {"rect": [16, 135, 178, 110]}]` | 2 | "ef488e9e7887f9db"
+  column   | `"width": 100, "height": 140, "root": [14, 126], "blocked": [{"rect": [32, 30, 36, 76]}]` | 7 | "19448bcee9092e8e"
+}
+
+test "without runners, a page gets the picture that it always did" {
+  set_time_limit(120s)
+  kept = each(Kept.all)
+  layout = page.read(`{` + kept.members + "}")
+  color = svg(layout, drawing.design(layout, kept.seed), :color, false)
+  expect codec.hex(sha256.sha256(color)).starts_with(kept.digest)
 }
