@@ -19,8 +19,8 @@ pub type Drawing {
   pub readonly flowers: List<Figure>,
 }
   // The outlines are of the vine's own stems and stalks, with none added and none left out.
-  claim @stems.size == @vine.curls.size
-    and every i, curl in @vine.curls { is_centered_on(@stems[i], curl.stem) }
+  claim @stems.size == @vine.stems.size
+    and every i, stem in @vine.stems { is_centered_on(@stems[i], stem.line) }
   claim @stalks.size == @vine.stalks.size
     and every i, stalk in @vine.stalks { is_centered_on(@stalks[i], stalk.line) }
   claim @leaves.size == @stalks.size
@@ -39,8 +39,8 @@ pub fn design(page: Page, seed: Int) -> Drawing uses nothing {
   foliage = leaves.fill(page, edit plant, edit room, edit rng)
 
   stems = List.filled_by(
-    plant.vine.curls.size,
-    i => ribbon.around(plant.vine.curls[i].stem, plant.shoots[i].widths),
+    plant.vine.stems.size,
+    i => ribbon.around(plant.vine.stems[i].line, plant.shoots[i].widths),
   )
   stalks = List.filled_by(plant.vine.stalks.size, i => {
     line = plant.vine.stalks[i].line

@@ -21,7 +21,7 @@ pub fn bloom(page: Page, plant: Plant, edit room: Room, edit rng: random.Rng) ->
         color: flower.color,
       })
     } else {
-      points = plant.vine.curls[i].stem.points
+      points = plant.vine.stems[i].line.points
       tip = plane.from_point(points[points.size - 1])
       figures.append(blossom_over(tip, flower, center, radius, rng.float() * tau))
     }

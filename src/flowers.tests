@@ -13,8 +13,8 @@ test "each curl ends under one flower or berry, which covers no other stem" {
   (plant, figures) =
     in_bloom(`"flowers": [{"petal": "round", "petals": 5, "color": "#f00", "heart_color": "#ff0"}]`)
   expect figures.any(figure => figure.color == "#ff0")
-  for i, curl in plant.vine.curls {
-    points = curl.stem.points.map(plane.from_point)
+  for i, curl in plant.vine.stems {
+    points = curl.line.points.map(plane.from_point)
     expect figures.any(figure => plane.surrounds(figure.shape.outline, points[points.size - 1]))
     for point in points[..=plant.shoots[i].last_fork] {
       expect not figures.any(figure => plane.surrounds(figure.shape.outline, point))

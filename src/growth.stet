@@ -9,7 +9,7 @@ import ./plane { Segment, Vec, direction }
 import ./ribbon
 import ./room { MarkRange, Room }
 import ./scroll { Approach, Spot, Start }
-import ./vine { Curl, Fork, Ground, Stalk, Turn, Vine }
+import ./vine { Stem, Fork, Ground, Stalk, Turn, Vine }
 
 // What drawing and growing need to know of a curl, beside its center line.
 pub data Shoot {
@@ -34,7 +34,7 @@ pub type Plant {
   pub readonly room: Room,
   pub readonly work: Int = 0,
 }
-  claim @shoots.size == @vine.curls.size
+  claim @shoots.size == @vine.stems.size
 
 pub table Stunted | message: LogLine {
   root_in_text    | "the root is inside a blocked area"
@@ -53,7 +53,7 @@ pub fn ground_of(page: Page) -> Ground {
 
 pub fn grow(page: Page, edit rng: random.Rng) -> Plant {
   claim if succeeds { result.vine.ground == ground_of(page) }
-  claim if succeeds { result.vine.curls.size > 0 and result.vine.stalks.is_empty() }
+  claim if succeeds { result.vine.stems.size > 0 and result.vine.stalks.is_empty() }
 
   root = page.root_position()
   var plant = Plant { vine: Vine(ground_of(page)), shoots: [], room: Room(page) }
@@ -121,7 +121,7 @@ pub fn Plant.cut_back(self, page: Page, cut: Int) -> Plant {
   var new_numbers = Map<Int, Int>()
   for i, shoot in @shoots {
     if i == cut { continue }
-    var fork = @vine.curls[i].fork
+    var fork = @vine.stems[i].fork
     if edit fork is some(place) { place.parent = new_numbers.get(place.parent) else continue }
     new_numbers[i] = rest.shoots.size
     if not rest.add_stem(page, shoot.arc, fork, shoot.width) { panic("a stem that fit still fits") }
@@ -213,7 +213,7 @@ fn root_outlets(page: Page) -> List<Outlet> {
 }
 
 fn Plant.outlets_of(self, parent: Int) -> List<Outlet> {
-  turn = @vine.curls[parent].turn.opposite()
+  turn = @vine.stems[parent].turn.opposite()
   var outlets = List<Outlet>()
   for point in 2..=@shoots[parent].last_fork {
     fork = Fork { parent, point }
@@ -226,7 +226,7 @@ fn Plant.outlets_of(self, parent: Int) -> List<Outlet> {
 
 // The position and heading of a stem, at any point but its first and last.
 pub fn Plant.course_at(self, place: Fork) -> (Vec, Vec) {
-  points = @vine.curls[place.parent].stem.points
+  points = @vine.stems[place.parent].line.points
   at = plane.from_point(points[place.point])
   before = (at - plane.from_point(points[place.point - 1])).normalize_or_zero()
   after = (plane.from_point(points[place.point + 1]) - at).normalize_or_zero()
@@ -272,7 +272,7 @@ pub fn Plant.marks_around(self, place: Fork) -> MarkRange {
 // fork to the tip. Past the fork the two bend apart, so a branch can't come back to the inner turn.
 fn Plant.marks_parted_from(self, page: Page, fork: Fork) -> MarkRange {
   shoot = @shoots[fork.parent]
-  points = @vine.curls[fork.parent].stem.points
+  points = @vine.stems[fork.parent].line.points
   at = plane.from_point(points[fork.point])
 
   // On a very large curl, a wide gap spans more than the usual count of pieces.
@@ -313,7 +313,7 @@ fn Plant.add_stem(edit self, page: Page, arc: Approach, fork: Fork?, width: F64)
   lead_in = arc.points()
   spiral = arc.spiral(turns)
   points = lead_in + spiral
-  if not @vine.add(Curl { stem: Line(points.map(plane.to_point)), turn: arc.start.turn, fork }) {
+  if not @vine.add(Stem { line: Line(points.map(plane.to_point)), turn: arc.start.turn, fork }) {
     return false
   }
 

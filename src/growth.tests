@@ -27,8 +27,8 @@ test "curls are as large as their spots allow, within the page's sizes" {
 test "curls keep room for leaves between them" {
   plant = grown(page_with(column + `, "curl_gap": 5`))
   for i, shoot in plant.shoots {
-    for curl in plant.vine.curls[..i] {
-      expect curl.stem.points.all(
+    for curl in plant.vine.stems[..i] {
+      expect curl.line.points.all(
         point => (plane.from_point(point) - shoot.spot.center).length() > shoot.spot.radius + 5.0
       )
     }
@@ -48,7 +48,7 @@ test "a largest curl that's far wider than the page doesn't thin the stems" {
 test "a roomy place that's walled off stays bare" {
   plant = grown(page_with(`"blocked": [{"rect": [-5, 70, 110, 0.1]}]`))
   expect plant.shoots.size > 4
-  expect plant.vine.curls.all(curl => curl.stem.points.all(point => point.y > 70_000))
+  expect plant.vine.stems.all(curl => curl.line.points.all(point => point.y > 70_000))
 }
 
 test "a page that's partly walled off is little more work than an empty one" {
@@ -65,7 +65,7 @@ test "a stem gets through a gate that's too narrow for a curl" {
 }
 
 fn Plant.grows_from(self, curl: Int, ancestor: Int) -> Bool {
-  curl == ancestor or (@vine.curls[curl].fork is some(fork) and @grows_from(fork.parent, ancestor))
+  curl == ancestor or (@vine.stems[curl].fork is some(fork) and @grows_from(fork.parent, ancestor))
 }
 
 test "cutting back takes off one curl and all that grows from it, and leaves the rest as it was" {
@@ -74,8 +74,8 @@ test "cutting back takes off one curl and all that grows from it, and leaves the
   for cut in 0..plant.shoots.size {
     kept = List.filled_by(plant.shoots.size, i => i).filter(i => not plant.grows_from(i, cut))
     rest = plant.cut_back(layout, cut)
-    expect rest.vine.curls.map(curl => copy curl.stem)
-      == kept.map(i => copy plant.vine.curls[i].stem)
+    expect rest.vine.stems.map(curl => copy curl.line)
+      == kept.map(i => copy plant.vine.stems[i].line)
     expect rest.shoots.map(shoot => copy shoot.widths) == kept.map(i => copy plant.shoots[i].widths)
     expect rest.room.holds_disc(plant.shoots[cut].spot.center, 1.0)
   }
@@ -88,7 +88,7 @@ test "a probe grows a few small curls, and the vine goes on from their buds" {
   expect plant.shoots.size > 1 and plant.shoots.all(shoot => shoot.spot.radius < 6.0)
   expect not buds.are_on(0)
   for i in 1..plant.shoots.size {
-    expect buds.are_on(i) and plant.vine.curls[i].fork?.parent == 0
+    expect buds.are_on(i) and plant.vine.stems[i].fork?.parent == 0
   }
 
   plant.spread(layout, edit buds, none, edit rng)

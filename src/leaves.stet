@@ -29,7 +29,7 @@ data Site { place: Fork, at: Vec, heading: Vec, side: F64, stem_width: F64 }
 
 // Adds each leaf's stalk to the vine, and returns the leaves in the same order.
 pub fn fill(page: Page, edit plant: Plant, edit room: Room, edit rng: random.Rng) -> List<Leaf> {
-  claim plant.vine.ground == old plant.vine.ground and plant.vine.curls == old plant.vine.curls
+  claim plant.vine.ground == old plant.vine.ground and plant.vine.stems == old plant.vine.stems
   claim plant.vine.stalks.size == (old plant.vine.stalks).size + result.size
 
   var leaves = List<Leaf>()
@@ -77,9 +77,9 @@ fn next_kind(kinds: [Kind], edit rng: random.Rng) -> Int? {
 // Both sides of every stem, at points that are at least `spacing` apart.
 fn sites_of(plant: Plant, spacing: F64) -> List<Site> {
   var sites = List<Site>()
-  for parent, curl in plant.vine.curls {
-    var last = plane.from_point(curl.stem.points[0])
-    for point in 1..curl.stem.points.size - 1 {
+  for parent, stem in plant.vine.stems {
+    var last = plane.from_point(stem.line.points[0])
+    for point in 1..stem.line.points.size - 1 {
       place = Fork { parent, point }
       (at, heading) = plant.course_at(place)
       if (at - last).length() < spacing { continue }
@@ -143,7 +143,7 @@ fn has_room(leaf: Leaf, site: Site, plant: Plant, room: Room) -> Bool {
 // A stalk is let off the gap to its own stem, which can curl back onto it in the tight end of a
 // spiral. So wherever their pen lines would touch, the stem has to be still drawing away.
 fn parts_for_good(page: Page, leaf: Leaf, fork: Fork, plant: Plant) -> Bool {
-  points = plant.vine.curls[fork.parent].stem.points
+  points = plant.vine.stems[fork.parent].line.points
   widths = plant.shoots[fork.parent].widths
   stalk = plane.segments(leaf.stalk)
   var last_distance = 0.0

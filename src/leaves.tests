@@ -22,7 +22,7 @@ test "every leaf hangs from a stem by its stalk, and the largest come first" {
   expect leaves.size > 20 and (length_of(leaves[0]) - 11.0).abs() < 1e-6
   for i, leaf in leaves {
     expect plant.vine.stalks[i].line.points == leaf.stalk.map(plane.to_point)
-    expect plant.vine.curls.any(curl => curl.stem.points.has(plane.to_point(leaf.stalk[0])))
+    expect plant.vine.stems.any(curl => curl.line.points.has(plane.to_point(leaf.stalk[0])))
     expect (leaf.stalk[leaf.stalk.size - 1] - leaf.blade.shape.outline[0]).length() < 1e-6
     expect i == 0 or length_of(leaf) < length_of(leaves[i - 1]) + 1e-6
   }
@@ -40,7 +40,7 @@ test "a pocket that's too small for a curl gets leaves" {
   // The blocks leave a slot that opens at x = 36, and is 9 mm high inside their gaps.
   blocks = `{"rect": [36, 0, 64, 58]}, {"rect": [36, 72, 64, 68]}`
   (plant, leaves) = in_leaf(`"blocked": [` + blocks + `], "smallest_curl": 16, "leaf_length": 8`)
-  expect plant.vine.curls.all(curl => curl.stem.points.all(point => point.x < 36_000))
+  expect plant.vine.stems.all(curl => curl.line.points.all(point => point.x < 36_000))
   expect leaves.any(leaf => leaf.blade.shape.outline.any(point => point.x > 36.0))
 }
 

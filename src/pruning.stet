@@ -13,9 +13,9 @@ const most_work = 10_000_000
 
 // A try is kept only if it leaves less bare, by enough to be worth any large curls that it loses.
 pub fn fill_out(page: Page, edit plant: Plant, edit rng: random.Rng) {
-  require plant.vine.curls.size > 0 and plant.vine.stalks.is_empty()
+  require plant.vine.stems.size > 0 and plant.vine.stalks.is_empty()
   claim plant.vine.ground == old plant.vine.ground
-  claim plant.vine.curls.size > 0 and plant.vine.stalks.is_empty()
+  claim plant.vine.stems.size > 0 and plant.vine.stalks.is_empty()
 
   margins = Survey(page)
   var dead_ends = margins.dead_ends(plant), work = 0
@@ -53,11 +53,11 @@ fn try_again(
   edit rng: random.Rng,
 ) -> Trial {
   claim result.plant.vine.ground == plant.vine.ground and result.plant.vine.stalks.is_empty()
-  claim if result.dead_ends is not none { result.plant.vine.curls.size > 0 }
+  claim if result.dead_ends is not none { result.plant.vine.stems.size > 0 }
 
   // The way may have been lost a few curls earlier.
   var cut = dead_end, generations = 1
-  while plant.vine.curls[cut].fork is some(fork) and rng.chance(0.5) {
+  while plant.vine.stems[cut].fork is some(fork) and rng.chance(0.5) {
     cut = fork.parent
     generations += 1
   }
@@ -66,7 +66,7 @@ fn try_again(
   smallest = page.smallest_curl / 2.0
   largest = min(1.2 * plant.shoots[cut].spot.radius, page.widest_curl() / 2.0)
   radius = smallest * (largest / smallest).pow(rng.float().powi(2))
-  var regrown = plant.cut_back(page, cut), buds = Buds(plant.vine.curls[cut].fork?.parent, radius)
+  var regrown = plant.cut_back(page, cut), buds = Buds(plant.vine.stems[cut].fork?.parent, radius)
   regrown.spread(page, edit buds, Probe { generations, radius: largest }, edit rng)
   if regrown.shoots.is_empty() { return Trial { plant: regrown, dead_ends: none } }
 

@@ -12,7 +12,7 @@ fn filled_out(page: Page, seed: Int) -> (Plant, Plant) {
 test "a vine that has filled all that's open to it is left alone" {
   blocks = each("", `{"rect": [32, 30, 36, 76]}`, `{"rect": [0, 70, 100, 0.1]}`)
   (first, plant) = filled_out(page_with("\"blocked\": [{blocks}]"), each(1..=3))
-  expect plant.vine.curls == first.vine.curls
+  expect plant.vine.stems == first.vine.stems
 }
 
 test "the vine finds its way through a narrow gate, and keeps its large curls" {

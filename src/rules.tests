@@ -86,7 +86,7 @@ fn check_paths(outline: Str, color: Str, drawn: Sheet) {
 
 // The proofs stop at the drawing. This takes them to the SVG, whose stems have the same middles.
 fn check_center_lines(proved: Vine, drawn: Sheet) {
-  lines = proved.curls.map(curl => copy curl.stem) + proved.stalks.map(stalk => copy stalk.line)
+  lines = proved.stems.map(stem => copy stem.line) + proved.stalks.map(stalk => copy stalk.line)
   expect drawn.stems.size == lines.size
   for i, line in lines {
     expect drawn.stems[i].middle.map(at => ((at.x * 1000.0).round(), (at.y * 1000.0).round()))

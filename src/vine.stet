@@ -14,11 +14,11 @@ pub fn Turn.opposite(self) -> Turn {
   if self is :clockwise { :counterclockwise } else { :clockwise }
 }
 
-// A place on a curl's stem: the curl's number, and the number of one of its points.
+// A place on a stem: the stem's number, and the number of one of its points.
 pub data Fork { parent: Int, point: Int }
 
-// The stem is the center line, from the fork (or the root) to the eye of the spiral.
-pub data Curl { stem: Line, turn: Turn, fork: Fork? }
+// The center line runs from the fork (or the root) to the eye of the spiral.
+pub data Stem { line: Line, turn: Turn, fork: Fork? }
 
 // The center line runs from the fork to the base of a leaf.
 pub data Stalk { line: Line, fork: Fork }
@@ -28,33 +28,33 @@ pub data Ground { root: Point, far_corner: Point, blocks: List<Line> }
 
 pub type Vine {
   pub readonly ground: Ground,
-  pub readonly curls: List<Curl>,
+  pub readonly stems: List<Stem>,
   pub readonly stalks: List<Stalk>,
 }
   // Stems never cross or touch, leaving aside the point that each starts from.
-  claim every i, curl in @curls {
-    every j in 0..i { never_touch(curl.stem, @curls[j].stem) }
+  claim every i, stem in @stems {
+    every j in 0..i { never_touch(stem.line, @stems[j].line) }
   }
-  claim every curl in @curls { never_touches_itself(curl.stem) }
+  claim every stem in @stems { never_touches_itself(stem.line) }
   // No stem is in the text or off the page. Only the root could be on the text's edge.
-  claim every curl in @curls { is_in_margins(curl.stem, @ground) }
+  claim every stem in @stems { is_in_margins(stem.line, @ground) }
   // A curl's `turn` is the way that its stem really bends, all along.
-  claim every curl in @curls { winds(curl.stem, curl.turn) }
+  claim every stem in @stems { winds(stem.line, stem.turn) }
   // The first curl starts at the root, and each other one branches from an earlier one.
-  claim every i, curl in @curls {
-    if curl.fork is some(fork) {
-      0 <= fork.parent < i and branches_from(curl, @curls[fork.parent], fork.point)
+  claim every i, stem in @stems {
+    if stem.fork is some(fork) {
+      0 <= fork.parent < i and branches_from(stem, @stems[fork.parent], fork.point)
     } else {
-      i == 0 and curl.stem.points[0] == @ground.root
+      i == 0 and stem.line.points[0] == @ground.root
     }
   }
   // Each stalk starts on a stem, and then touches no stem, not even that one, and no stalk.
   claim every stalk in @stalks {
-    0 <= stalk.fork.parent < @curls.size
-      and starts_on(stalk.line, @curls[stalk.fork.parent], stalk.fork.point)
+    0 <= stalk.fork.parent < @stems.size
+      and starts_on(stalk.line, @stems[stalk.fork.parent], stalk.fork.point)
   }
   claim every stalk in @stalks {
-    every curl in @curls { never_touch(stalk.line, curl.stem) }
+    every stem in @stems { never_touch(stalk.line, stem.line) }
   }
   claim every i, stalk in @stalks {
     every j in 0..i { never_touch(stalk.line, @stalks[j].line) }
@@ -82,56 +82,56 @@ spec fn is_smooth(a: Point, b: Point, c: Point) -> Bool {
   ahead > 0 and -ahead <= 4 * area(a, b, c) <= ahead
 }
 
-spec fn winds(stem: Line, turn: Turn) -> Bool {
-  stem.points.size >= 3 and every i in 2..stem.points.size {
-    bend = area(stem.points[i - 2], stem.points[i - 1], stem.points[i])
+spec fn winds(line: Line, turn: Turn) -> Bool {
+  line.points.size >= 3 and every i in 2..line.points.size {
+    bend = area(line.points[i - 2], line.points[i - 1], line.points[i])
     if turn is :clockwise { bend > 0 } else { bend < 0 }
   }
 }
 
-spec fn starts_on(line: Line, parent: Curl, point: Int) -> Bool {
-  1 <= point < parent.stem.points.size and line.points[0] == parent.stem.points[point]
+spec fn starts_on(line: Line, parent: Stem, point: Int) -> Bool {
+  1 <= point < parent.line.points.size and line.points[0] == parent.line.points[point]
 }
 
-spec fn branches_from(child: Curl, parent: Curl, point: Int) -> Bool {
+spec fn branches_from(child: Stem, parent: Stem, point: Int) -> Bool {
   child.turn != parent.turn
-    and starts_on(child.stem, parent, point)
-    and is_smooth(parent.stem.points[point - 1], child.stem.points[0], child.stem.points[1])
+    and starts_on(child.line, parent, point)
+    and is_smooth(parent.line.points[point - 1], child.line.points[0], child.line.points[1])
 }
 
 pub fn Vine.new(take ground: Ground) -> Vine {
-  claim result.ground == old ground and result.curls.is_empty() and result.stalks.is_empty()
+  claim result.ground == old ground and result.stems.is_empty() and result.stalks.is_empty()
 
-  Vine { ground, curls: [], stalks: [] }
+  Vine { ground, stems: [], stalks: [] }
 }
 
-// Returns false, and changes nothing, if the curl would break a rule.
-pub fn Vine.add(edit self, curl: Curl) -> Bool {
-  claim @curls == if result { old @curls + [curl] } else { old @curls }
+// Returns false, and changes nothing, if the stem would break a rule.
+pub fn Vine.add(edit self, stem: Stem) -> Bool {
+  claim @stems == if result { old @stems + [stem] } else { old @stems }
   claim @ground == old @ground and @stalks == old @stalks
 
-  is_allowed = @is_attached(curl)
-    and bends_one_way(curl)
-    and curl.stem.misses_itself()
-    and @ground.has_room_for(curl.stem)
-    and @curls.all(other => curl.stem.misses(other.stem))
-    and @stalks.all(stalk => stalk.line.misses(curl.stem))
-  if is_allowed { @curls.push(curl) }
+  is_allowed = @is_attached(stem)
+    and bends_one_way(stem)
+    and stem.line.misses_itself()
+    and @ground.has_room_for(stem.line)
+    and @stems.all(other => stem.line.misses(other.line))
+    and @stalks.all(stalk => stalk.line.misses(stem.line))
+  if is_allowed { @stems.push(stem) }
   is_allowed
 }
 
 // Returns false, and changes nothing, if the stalk would break a rule.
 pub fn Vine.add_stalk(edit self, stalk: Stalk) -> Bool {
   claim @stalks == if result { old @stalks + [stalk] } else { old @stalks }
-  claim @ground == old @ground and @curls == old @curls
+  claim @ground == old @ground and @stems == old @stems
 
   Stalk { line, fork } = stalk
-  parent = @curls.get(fork.parent) else return false
-  is_allowed = 1 <= fork.point < parent.stem.points.size
-    and line.points[0] == parent.stem.points[fork.point]
+  parent = @stems.get(fork.parent) else return false
+  is_allowed = 1 <= fork.point < parent.line.points.size
+    and line.points[0] == parent.line.points[fork.point]
     and line.misses_itself()
     and @ground.has_room_for(line)
-    and @curls.all(curl => line.misses(curl.stem))
+    and @stems.all(stem => line.misses(stem.line))
     and @stalks.all(other => line.misses(other.line))
   if is_allowed { @stalks.push(stalk) }
   is_allowed
@@ -144,12 +144,12 @@ fn Ground.has_room_for(self, line: Line) -> Bool {
     and @blocks.all(block => winding.keeps_out(line, block))
 }
 
-fn Vine.is_attached(self, curl: Curl) -> Bool {
-  fork = curl.fork else return @curls.is_empty() and curl.stem.points[0] == @ground.root
-  parent = @curls.get(fork.parent) else return false
-  curl.turn == parent.turn.opposite()
-    and 1 <= fork.point < parent.stem.points.size
-    and runs_on(parent.stem.piece(fork.point), curl.stem.piece(1))
+fn Vine.is_attached(self, stem: Stem) -> Bool {
+  fork = stem.fork else return @stems.is_empty() and stem.line.points[0] == @ground.root
+  parent = @stems.get(fork.parent) else return false
+  stem.turn == parent.turn.opposite()
+    and 1 <= fork.point < parent.line.points.size
+    and runs_on(parent.line.piece(fork.point), stem.line.piece(1))
 }
 
 fn runs_on(first: Piece, second: Piece) -> Bool {
@@ -157,11 +157,11 @@ fn runs_on(first: Piece, second: Piece) -> Bool {
   second.from == first.to and ahead > 0 and 4 * first.cross(second).abs() <= ahead
 }
 
-fn bends_one_way(curl: Curl) -> Bool {
-  claim result == winds(curl.stem, curl.turn)
+fn bends_one_way(stem: Stem) -> Bool {
+  claim result == winds(stem.line, stem.turn)
 
-  stem = curl.stem
-  stem.points.size >= 3 and every i in 2..stem.points.size {
-    stem.piece(i - 1).cross(stem.piece(i)).sign() == curl.turn.sign
+  line = stem.line
+  line.points.size >= 3 and every i in 2..line.points.size {
+    line.piece(i - 1).cross(line.piece(i)).sign() == stem.turn.sign
   }
 }

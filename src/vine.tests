@@ -9,18 +9,18 @@ fn vine_with_one_curl() -> Vine {
   box = line_through([(100, 10), (400, 10), (400, 50), (100, 50), (100, 10)])
   var vine = bare_vine([box])
   stem = line_through([(100, 100), (200, 100), (300, 120), (350, 200)])
-  expect vine.add(Curl { stem, turn: :clockwise, fork: none })
+  expect vine.add(Stem { line: stem, turn: :clockwise, fork: none })
   vine
 }
 
-fn branch(points: [(Int, Int)], turn: Turn = :counterclockwise, parent: Int = 0) -> Curl {
-  Curl { stem: line_through(points), turn, fork: Fork { parent, point: 1 } }
+fn branch(points: [(Int, Int)], turn: Turn = :counterclockwise, parent: Int = 0) -> Stem {
+  Stem { line: line_through(points), turn, fork: Fork { parent, point: 1 } }
 }
 
 test "a smooth branch that turns against its parent is added" {
   var vine = vine_with_one_curl()
   expect vine.add(branch([(200, 100), (300, 95), (350, 70)]))
-  expect vine.curls.size == 2
+  expect vine.stems.size == 2
 }
 
 test "a curl that breaks one rule is refused" {
@@ -36,20 +36,20 @@ test "a curl that breaks one rule is refused" {
   expect not vine.add(branch([(200, 100), (300, 124), (400, 120)]))  // crosses its parent
   expect not vine.add(branch([(200, 100), (300, 95), (250, 70), (250, 100)]))  // crosses itself
   expect not vine.add(branch(good, parent: 1))  // is its own parent
-  expect not vine.add(Curl { ..branch(good), fork: none })  // has no parent
-  expect vine.curls.size == 1
+  expect not vine.add(Stem { ..branch(good), fork: none })  // has no parent
+  expect vine.stems.size == 1
 }
 
 test "the first curl has to start at the root" {
   var vine = bare_vine([], root: Point { x: 101, y: 100 })
   stem = line_through([(100, 100), (200, 100), (300, 120)])
-  expect not vine.add(Curl { stem, turn: :clockwise, fork: none })
+  expect not vine.add(Stem { line: stem, turn: :clockwise, fork: none })
 }
 
 test "a curl that's wholly inside a block is refused, though it crosses no outline" {
   var vine = bare_vine([line_through([(10, 10), (490, 10), (490, 290), (10, 290), (10, 10)])])
   stem = line_through([(100, 100), (200, 100), (300, 120)])
-  expect not vine.add(Curl { stem, turn: :clockwise, fork: none })
+  expect not vine.add(Stem { line: stem, turn: :clockwise, fork: none })
 }
 
 test "a curl has to stop short of the page's edge" {
@@ -62,7 +62,7 @@ test "a curl has to stop short of the page's edge" {
   )
   var vine = bare_vine([])
   stem = line_through([(100, 100), (200, 100), end])
-  expect vine.add(Curl { stem, turn: :clockwise, fork: none }) == is_on_page
+  expect vine.add(Stem { line: stem, turn: :clockwise, fork: none }) == is_on_page
 }
 
 fn stalk(points: [(Int, Int)], point: Int = 1, parent: Int = 0) -> Stalk {
