@@ -313,9 +313,8 @@ fn Plant.add_stem(edit self, page: Page, arc: Approach, fork: Fork?, width: F64)
   lead_in = arc.points()
   spiral = arc.spiral(turns)
   points = lead_in + spiral
-  if not @vine.add(Stem { line: Line(points.map(plane.to_point)), turn: arc.start.turn, fork }) {
-    return false
-  }
+  line = Line(points.map(plane.to_point))
+  if not @vine.add(Stem { kind: :curl, line, turn: arc.start.turn, fork }) { return false }
 
   // A branch starts no thicker than its parent is there, and swells to its own width.
   first_width = if fork is some(place) {

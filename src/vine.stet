@@ -17,8 +17,12 @@ pub fn Turn.opposite(self) -> Turn {
 // A place on a stem: the stem's number, and the number of one of its points.
 pub data Fork { parent: Int, point: Int }
 
-// The center line runs from the fork (or the root) to the eye of the spiral.
-pub data Stem { line: Line, turn: Turn, fork: Fork? }
+// A curl winds into a spiral, and a runner waves along a margin.
+pub type Kind = curl | runner
+
+// The center line runs from the fork (or the root) to the tip. `turn` is the way that it first
+// bends.
+pub data Stem { kind: Kind, line: Line, turn: Turn, fork: Fork? }
 
 // The center line runs from the fork to the base of a leaf.
 pub data Stalk { line: Line, fork: Fork }
@@ -38,15 +42,22 @@ pub type Vine {
   claim every stem in @stems { never_touches_itself(stem.line) }
   // No stem is in the text or off the page. Only the root could be on the text's edge.
   claim every stem in @stems { is_in_margins(stem.line, @ground) }
-  // A curl's `turn` is the way that its stem really bends, all along.
-  claim every stem in @stems { winds(stem.line, stem.turn) }
-  // The first curl starts at the root, and each other one branches from an earlier one.
+  // A curl's `turn` is the way that it really bends, all along. A runner bends that way first, and
+  // later the other way, and has no corner.
+  claim every stem in @stems {
+    if stem.kind is :curl { winds(stem.line, stem.turn) } else { waves(stem.line, stem.turn) }
+  }
+  // Each stem branches from an earlier one, or starts at the root: first, or behind the first.
   claim every i, stem in @stems {
     if stem.fork is some(fork) {
       0 <= fork.parent < i and branches_from(stem, @stems[fork.parent], fork.point)
     } else {
-      i == 0 and stem.line.points[0] == @ground.root
+      stem.line.points[0] == @ground.root and (i == 0 or are_back_to_back(@stems[0], stem))
     }
+  }
+  // No more than two start at the root.
+  claim every i, stem in @stems {
+    every j in 1..i { stem.fork is not none or @stems[j].fork is not none }
   }
   // Each stalk starts on a stem, and then touches no stem, not even that one, and no stalk.
   claim every stalk in @stalks {
@@ -89,12 +100,36 @@ spec fn winds(line: Line, turn: Turn) -> Bool {
   }
 }
 
+// Whether the line bends this way at one of its points. At its tip, the point before that counts.
+spec fn bends_at(line: Line, point: Int, turn: Turn) -> Bool {
+  at = min(point, line.points.size - 2)
+  if at < 1 { return false }
+  bend = area(line.points[at - 1], line.points[at], line.points[at + 1])
+  if turn is :clockwise { bend > 0 } else { bend < 0 }
+}
+
+spec fn waves(line: Line, turn: Turn) -> Bool {
+  bends_at(line, 1, turn)
+    and (any i in 2..line.points.size { bends_at(line, i, turn.opposite()) })
+    and every i in 2..line.points.size {
+      is_smooth(line.points[i - 2], line.points[i - 1], line.points[i])
+    }
+}
+
+// Two runners that make one smooth line through the point that they start from.
+spec fn are_back_to_back(first: Stem, second: Stem) -> Bool {
+  first.kind is :runner
+    and second.kind is :runner
+    and first.line.points[0] == second.line.points[0]
+    and is_smooth(first.line.points[1], second.line.points[0], second.line.points[1])
+}
+
 spec fn starts_on(line: Line, parent: Stem, point: Int) -> Bool {
   1 <= point < parent.line.points.size and line.points[0] == parent.line.points[point]
 }
 
 spec fn branches_from(child: Stem, parent: Stem, point: Int) -> Bool {
-  child.turn != parent.turn
+  bends_at(parent.line, point, child.turn.opposite())
     and starts_on(child.line, parent, point)
     and is_smooth(parent.line.points[point - 1], child.line.points[0], child.line.points[1])
 }
@@ -111,7 +146,7 @@ pub fn Vine.add(edit self, stem: Stem) -> Bool {
   claim @ground == old @ground and @stalks == old @stalks
 
   is_allowed = @is_attached(stem)
-    and bends_one_way(stem)
+    and (if stem.kind is :curl { bends_one_way(stem) } else { bends_both_ways(stem) })
     and stem.line.misses_itself()
     and @ground.has_room_for(stem.line)
     and @stems.all(other => stem.line.misses(other.line))
@@ -145,14 +180,37 @@ fn Ground.has_room_for(self, line: Line) -> Bool {
 }
 
 fn Vine.is_attached(self, stem: Stem) -> Bool {
-  fork = stem.fork else return @stems.is_empty() and stem.line.points[0] == @ground.root
+  fork = stem.fork else return @may_start_at_root(stem)
   parent = @stems.get(fork.parent) else return false
-  stem.turn == parent.turn.opposite()
-    and 1 <= fork.point < parent.line.points.size
+  1 <= fork.point < parent.line.points.size
+    and turn_at(parent.line, fork.point) == stem.turn.opposite()
     and runs_on(parent.line.piece(fork.point), stem.line.piece(1))
 }
 
+fn Vine.may_start_at_root(self, stem: Stem) -> Bool {
+  claim if result { @stems.is_empty() or are_back_to_back(@stems[0], stem) }
+
+  if stem.line.points[0] != @ground.root { return false }
+  first = @stems.first() else return true
+  first.kind is :runner
+    and stem.kind is :runner
+    and (every i in 1..@stems.size { @stems[i].fork is not none })
+    and runs_on(Piece { from: first.line.points[1], to: first.line.points[0] }, stem.line.piece(1))
+}
+
+// The way that a line bends at one of its points, or just before its tip. None if it's straight.
+fn turn_at(line: Line, point: Int) -> Turn? {
+  claim every turn: Turn { (result == turn) == bends_at(line, point, turn) }
+
+  at = min(point, line.points.size - 2)
+  if at < 1 { return none }
+  bend = line.piece(at).cross(line.piece(at + 1))
+  if bend > 0 { :clockwise } else if bend < 0 { :counterclockwise } else { none }
+}
+
 fn runs_on(first: Piece, second: Piece) -> Bool {
+  claim result == (second.from == first.to and is_smooth(first.from, first.to, second.to))
+
   ahead = first.dot(second)
   second.from == first.to and ahead > 0 and 4 * first.cross(second).abs() <= ahead
 }
@@ -164,4 +222,13 @@ fn bends_one_way(stem: Stem) -> Bool {
   line.points.size >= 3 and every i in 2..line.points.size {
     line.piece(i - 1).cross(line.piece(i)).sign() == stem.turn.sign
   }
+}
+
+fn bends_both_ways(stem: Stem) -> Bool {
+  claim result == waves(stem.line, stem.turn)
+
+  line = stem.line
+  turn_at(line, 1) == stem.turn
+    and (any i in 2..line.points.size { turn_at(line, i) == stem.turn.opposite() })
+    and every i in 2..line.points.size { runs_on(line.piece(i - 1), line.piece(i)) }
 }

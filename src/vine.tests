@@ -9,12 +9,12 @@ fn vine_with_one_curl() -> Vine {
   box = line_through([(100, 10), (400, 10), (400, 50), (100, 50), (100, 10)])
   var vine = bare_vine([box])
   stem = line_through([(100, 100), (200, 100), (300, 120), (350, 200)])
-  expect vine.add(Stem { line: stem, turn: :clockwise, fork: none })
+  expect vine.add(Stem { kind: :curl, line: stem, turn: :clockwise, fork: none })
   vine
 }
 
 fn branch(points: [(Int, Int)], turn: Turn = :counterclockwise, parent: Int = 0) -> Stem {
-  Stem { line: line_through(points), turn, fork: Fork { parent, point: 1 } }
+  Stem { kind: :curl, line: line_through(points), turn, fork: Fork { parent, point: 1 } }
 }
 
 test "a smooth branch that turns against its parent is added" {
@@ -43,13 +43,13 @@ test "a curl that breaks one rule is refused" {
 test "the first curl has to start at the root" {
   var vine = bare_vine([], root: Point { x: 101, y: 100 })
   stem = line_through([(100, 100), (200, 100), (300, 120)])
-  expect not vine.add(Stem { line: stem, turn: :clockwise, fork: none })
+  expect not vine.add(Stem { kind: :curl, line: stem, turn: :clockwise, fork: none })
 }
 
 test "a curl that's wholly inside a block is refused, though it crosses no outline" {
   var vine = bare_vine([line_through([(10, 10), (490, 10), (490, 290), (10, 290), (10, 10)])])
   stem = line_through([(100, 100), (200, 100), (300, 120)])
-  expect not vine.add(Stem { line: stem, turn: :clockwise, fork: none })
+  expect not vine.add(Stem { kind: :curl, line: stem, turn: :clockwise, fork: none })
 }
 
 test "a curl has to stop short of the page's edge" {
@@ -62,7 +62,7 @@ test "a curl has to stop short of the page's edge" {
   )
   var vine = bare_vine([])
   stem = line_through([(100, 100), (200, 100), end])
-  expect vine.add(Stem { line: stem, turn: :clockwise, fork: none }) == is_on_page
+  expect vine.add(Stem { kind: :curl, line: stem, turn: :clockwise, fork: none }) == is_on_page
 }
 
 fn stalk(points: [(Int, Int)], point: Int = 1, parent: Int = 0) -> Stalk {
@@ -89,4 +89,54 @@ test "whichever comes second is refused, of a branch and a stalk that cross" {
   var vine = vine_with_one_curl(), other = vine_with_one_curl()
   expect vine.add(curl) and not vine.add_stalk(across)
   expect other.add_stalk(across) and not other.add(curl)
+}
+
+fn runner(points: [(Int, Int)], turn: Turn, fork: Fork? = none) -> Stem {
+  Stem { kind: :runner, line: line_through(points), turn, fork }
+}
+
+// It sets off to the right, bends down the page at its point 1, and up at its points 2 and 3.
+fn vine_with_one_runner() -> Vine {
+  var vine = bare_vine([])
+  expect vine.add(runner([(100, 100), (150, 100), (200, 110), (250, 110), (300, 100)], :clockwise))
+  vine
+}
+
+test "a runner that breaks one rule is refused" {
+  fork = Fork { parent: 0, point: 1 }
+  var vine = vine_with_one_curl()
+  for points in [
+    [(200, 100), (250, 100), (300, 90), (350, 70)],    // never bends back
+    [(200, 100), (250, 95), (300, 95), (350, 85)],     // first bends as its parent does
+    [(200, 100), (250, 100), (300, 90), (350, 100)],   // has a corner
+    [(200, 100), (250, 80), (300, 50), (350, 30)],     // leaves at a corner
+    [(200, 100), (250, 90), (300, 68), (380, 45)],     // enters the box
+    [(200, 100), (250, 112), (300, 120), (350, 135)],  // rejoins its parent
+  ] {
+    expect not vine.add(runner(points, :counterclockwise, fork))
+  }
+
+  expect vine.add(runner([(200, 100), (250, 100), (300, 90), (350, 90)], :counterclockwise, fork))
+}
+
+test "a branch of a runner turns against the runner's bend at the fork" {
+  down = branch([(250, 110), (290, 115), (320, 130)], :clockwise)
+  up = branch([(250, 110), (290, 101), (320, 80)], :counterclockwise)
+  on = branch([(300, 100), (340, 95), (380, 100)], :clockwise)
+  var vine = vine_with_one_runner()
+  expect not vine.add(Stem { ..up, fork: Fork { parent: 0, point: 3 } })
+  expect vine.add(Stem { ..down, fork: Fork { parent: 0, point: 3 } })
+  expect vine.add(Stem { ..on, fork: Fork { parent: 0, point: 4 } })
+  expect vine.add(branch([(150, 100), (190, 95), (220, 80)], :counterclockwise))
+}
+
+test "just two runners may start at the root, and only back to back" {
+  back = runner([(100, 100), (70, 100), (40, 95), (10, 95)], :clockwise)
+  third = runner([(100, 100), (70, 102), (40, 109), (10, 112)], :counterclockwise)
+  aslant = runner([(100, 100), (70, 110), (40, 115), (10, 125)], :clockwise)
+  curl = Stem { ..branch([(100, 100), (70, 100), (40, 95)], :clockwise), fork: none }
+  var vine = vine_with_one_runner(), other = vine_with_one_runner(), curled = vine_with_one_curl()
+  expect not vine.add(aslant) and not vine.add(curl) and not curled.add(back)
+  expect vine.add(back) and not vine.add(third)
+  expect other.add(third)
 }
