@@ -43,7 +43,7 @@ fn Segment.straddles(self, other: Segment) -> Bool {
   along.cross(@from - other.from) * along.cross(@to - other.from) < 0.0
 }
 
-fn Segment.squared_distance(self, point: Vec) -> F64 {
+pub fn Segment.squared_distance(self, point: Vec) -> F64 {
   along = @to - @from
   offset = point - @from
   progress = offset.dot(along)

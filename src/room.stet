@@ -113,6 +113,24 @@ fn from_middle(first: Int, last: Int, count: Int) -> Int {
   (first + last) / 2 + if count % 2 == 0 { -count / 2 } else { (count + 1) / 2 }
 }
 
+// The radius of the largest clear disc around a point, up to `most`. It's below 0 within a mark's
+// reach, or in the border.
+pub fn Room.clearance(self, point: Vec, most: F64) -> F64 {
+  to_border = (point - @low).min(@high - point)
+  var least = min(most, min(to_border.x, to_border.y))
+  (left, top, right, bottom) = @cells_around(Segment.dot(point), max(least, 0.0))
+  for row in top..=bottom {
+    for column in left..=right {
+      for number in @cells[row * @columns + column] {
+        mark = @marks[number]
+        least = min(least, mark.segment.squared_distance(point).sqrt() - mark.reach)
+      }
+    }
+  }
+
+  least
+}
+
 pub fn Room.holds_disc(self, center: Vec, radius: F64) -> Bool {
   @is_clear(Segment.dot(center), radius) and not @is_blocked(center)
 }

@@ -41,3 +41,11 @@ test "counting from the middle gives each number once" {
   numbers = List.filled_by(size, count => from_middle(first, first + size - 1, count))
   expect numbers.sorted() == List.filled_by(size, i => first + i)
 }
+
+test "a point's clearance is the largest disc that's clear there" (x: u8, y: u8) {
+  room = Room(page_with(`"blocked": [{"rect": [40, 40, 30, 60]}, {"circle": [20, 20, 4]}]`))
+  at = vec2(F64(x) * 0.4, F64(y) * 0.55)
+  radius = room.clearance(at, 12.0)
+  expect radius <= 0.001 or room.is_clear(Segment.dot(at), radius - 0.001)
+  expect radius == 12.0 or not room.is_clear(Segment.dot(at), max(radius, 0.0) + 0.001)
+}

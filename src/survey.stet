@@ -1,8 +1,9 @@
 // Finds all of the margins that lies open to the root, and which parts of that a vine leaves bare.
 import vectors { vec2 }
+import ./grid { Grid }
 import ./growth { Plant, Shoot }
 import ./page { Page }
-import ./plane { Segment, Vec }
+import ./plane { Segment }
 import ./room { Room }
 import ./scroll { Spot }
 
@@ -17,7 +18,7 @@ data Place { cell: Int, from: Int, is_roomy: Bool }
 // For a page whose root is clear of the text and the border.
 pub fn Survey.new(page: Page) -> Survey {
   room = Room(page)
-  grid = Grid(page)
+  grid = Grid(page, page.smallest_curl / 5.0)
   roomy_radius = max((page.smallest_curl - grid.step) / 2.0, 0.0)
   root = grid.cell_at(page.root_position())
   var places: List<Place> = [Place { cell: root, from: 0, is_roomy: false }]
@@ -50,7 +51,7 @@ pub data DeadEnd { curl: Int, bare_share: F64 }
 pub fn Survey.dead_ends(self, plant: Plant) -> List<DeadEnd> {
   require plant.shoots.size > 0
 
-  nearest = @grid.nearest_curls(plant, @reach)
+  nearest = nearest_curls(@grid, plant, @reach)
   count = plant.shoots.size
   var bare = List.filled(count, 0), has_room = List.filled(count, false)
 
@@ -69,49 +70,17 @@ pub fn Survey.dead_ends(self, plant: Plant) -> List<DeadEnd> {
   ends.filter(end => has_room[end.curl])
 }
 
-// Square cells over the page, numbered row by row. The root is at the middle of one.
-data Grid { first_middle: Vec, step: F64, columns: Int, rows: Int }
-
-const most_steps_across = 1000.0
-
-fn Grid.new(page: Page) -> Grid {
-  step = max(page.smallest_curl / 5.0, max(page.width, page.height) / most_steps_across)
-  Grid {
-    first_middle: page.root_position().map(at => at - (at / step).floor() * step),
-    step,
-    columns: (page.width / step).to_int_clamped(0, 1000) + 1,
-    rows: (page.height / step).to_int_clamped(0, 1000) + 1,
-  }
-}
-
-fn Grid.size(self) -> Int { @columns * @rows }
-
-fn Grid.middle(self, cell: Int) -> Vec {
-  @first_middle + vec2(F64(cell % @columns), F64(cell / @columns)) * @step
-}
-
-// The column and row of the nearest cell.
-fn Grid.locate(self, point: Vec) -> (Int, Int) {
-  steps = (point - @first_middle) / @step
-  (steps.x.round().to_int_clamped(0, @columns - 1), steps.y.round().to_int_clamped(0, @rows - 1))
-}
-
-fn Grid.cell_at(self, point: Vec) -> Int {
-  (column, row) = @locate(point)
-  row * @columns + column
-}
-
 // For each cell, the nearest curl that's within `reach` of it.
-fn Grid.nearest_curls(self, plant: Plant, reach: F64) -> List<Int?> {
-  var curls = List<Int?>.filled(@size(), none), distances = List.filled(@size(), reach)
+fn nearest_curls(grid: Grid, plant: Plant, reach: F64) -> List<Int?> {
+  var curls = List<Int?>.filled(grid.size(), none), distances = List.filled(grid.size(), reach)
   for curl, shoot in plant.shoots {
     for disc in discs_on(shoot) {
       corner = vec2(1.0, 1.0) * (disc.radius + reach)
-      (left, top) = @locate(disc.center - corner)
-      (right, bottom) = @locate(disc.center + corner)
+      (left, top) = grid.locate(disc.center - corner)
+      (right, bottom) = grid.locate(disc.center + corner)
       for row in top..=bottom {
-        for cell in row * @columns + left..=row * @columns + right {
-          distance = (@middle(cell) - disc.center).length() - disc.radius
+        for cell in row * grid.columns + left..=row * grid.columns + right {
+          distance = (grid.middle(cell) - disc.center).length() - disc.radius
           if distance < distances[cell] {
             curls[cell] = curl
             distances[cell] = distance

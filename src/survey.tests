@@ -2,7 +2,7 @@ import random
 import ./helpers { page_with }
 
 // The vine is grown below a wall at y = 70, and then surveyed among these other blocks.
-fn dead_ends_among(blocks: Str) -> List<(Vec, F64)> {
+fn dead_ends_among(blocks: Str) -> List<(plane.Vec, F64)> {
   var rng = random.new(1)
   plant = growth.grow(page_with(`"blocked": [{"rect": [0, 0, 100, 70]}]`), edit rng)
   ends = Survey(page_with("\"blocked\": [{blocks}]")).dead_ends(plant)

@@ -1,0 +1,22 @@
+import random
+import ./helpers { page_with }
+
+test "the sweeps give about the same distances as trying every disc" (seed: u32) {
+  var rng = random.new(seed)
+  grid = Grid(page_with(`"blocked": []`), 2.0)
+  discs = List.filled_by(1 + rng.below(12), _ => Spot {
+    center: vec2(rng.float() * 100.0, rng.float() * 140.0),
+    radius: if rng.chance(0.5) { 0.0 } else { rng.float() * 15.0 },
+  })
+
+  for cell, distance in grid.distances(discs) {
+    exact = discs.map(disc => (grid.middle(cell) - disc.center).length() - disc.radius).min()
+      else panic("there are discs")
+    expect exact <= distance
+    expect exact > 15.0 or distance < exact + grid.step
+  }
+}
+
+test "with no discs, every cell is out of reach" {
+  expect Grid(page_with(`"blocked": []`), 2.0).distances([]).all(distance => distance > 1e9)
+}
