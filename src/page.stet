@@ -100,6 +100,15 @@ pub fn Page.widest_curl(self) -> F64 {
   max(min(@largest_curl, min(@width, @height) - 2.0 * @border), @smallest_curl)
 }
 
+// The narrowest margin that's sure to get a runner, which is the scale of a runner's waves too. It
+// holds a stem beside the smallest leaf, or is half a curl if that's less. The floors keep the
+// waves clear of the gap and of rounding, and the search in proportion to the curls and the page.
+pub fn Page.runner_room(self) -> F64 {
+  needed = min(@stem_width + @leaf_length / 5.0 + 2.0 * @gap, @smallest_curl / 2.0)
+  floor = max(max(@gap, 1.0), max(@smallest_curl / 6.0, max(@width, @height) / 250.0))
+  max(needed, floor)
+}
+
 // The pen line lies outside the shape that it outlines, so it's kept thinner than any gap.
 pub fn Page.pen_width(self) -> F64 {
   min(@stem_width / 7.0, min(@gap, min(@text_gap, @border)) / 4.0)

@@ -1,0 +1,149 @@
+// Finds the ways from the root that are wide enough for a runner, and which of them lead to bare
+// room. They make a tree, which keeps to the middle of each margin and prefers the wide ones.
+import ./grid { Grid }
+import ./growth { Plant }
+import ./page { Page }
+import ./plane { Segment, Vec }
+import ./room { Room }
+import ./route { Route }
+import ./scroll { Spot }
+
+// `room` has just the text and the border. A place is bare if it's farther than `reach` from the
+// vine. The first place is the root, and each other comes after the one that it's reached from.
+pub type Ways { grid: Grid, room: Room, runner_room: F64, reach: F64, places: List<Place> }
+
+// `length` is how far the way has come from the root, and `narrow_for` how far since it last had
+// room for a curl.
+data Place { cell: Int, from: Int, cost: F64, length: F64, narrow_for: F64 }
+
+fn Place.is_cheaper(self, other: Place) -> Bool { @cost < other.cost }
+
+// For a page whose root is clear of the text and the border.
+pub fn Ways.new(page: Page) -> Ways {
+  runner_room = page.runner_room()
+  var ways = Ways {
+    grid: Grid(page, runner_room / 5.0),
+    room: Room(page),
+    runner_room,
+    reach: max(page.smallest_curl, 2.0 * runner_room),
+    places: [],
+  }
+
+  ways.explore(ways.grid.cell_at(page.root_position()))
+  ways
+}
+
+// The narrowest margin has a cell with this much clearance, wherever the cells fall in it.
+fn Ways.least_clearance(self) -> F64 { (@runner_room - 1.02 * @grid.step) / 2.0 }
+
+// More clearance than this makes no difference to a runner.
+fn Ways.most_clearance(self) -> F64 { 0.75 * @reach }
+
+const neighbors = [(1, 0), (0, 1), (-1, 0), (0, -1), (1, 1), (-1, 1), (-1, -1), (1, -1)]
+
+fn Ways.explore(edit self, root: Int) {
+  var costs = List.filled(@grid.size(), F64.infinity())
+  var clearances = List<F64?>.filled(@grid.size(), none)
+  var frontier = Heap<Place>()
+  costs[root] = 0.0
+  frontier.push(
+    Place { cell: root, from: 0, cost: 0.0, length: 0.0, narrow_for: @reach },
+    Place.is_cheaper,
+  )
+  while frontier.pop(Place.is_cheaper) is some(place) {
+    if place.cost > costs[place.cell] { continue }
+
+    at = @grid.middle(place.cell)
+    for offset in neighbors {
+      cell = @grid.beside(place.cell, offset) else continue
+      to = @grid.middle(cell)
+      clearance = clearances[cell] else @room.clearance(to, @most_clearance())
+      clearances[cell] = clearance
+      step = (to - at).length()
+      cost = place.cost + step / clearance.powi(2)
+      if not (cost < costs[cell]) { continue }
+
+      // The root may be at a margin's edge, or in its corner.
+      is_open = if (to - @grid.middle(root)).length() < @reach {
+        @room.is_clear(Segment { from: at, to }, 0.0)
+      } else {
+        clearance >= @least_clearance()
+      }
+
+      if not is_open { continue }
+
+      costs[cell] = cost
+      narrow_for = if clearance >= @reach / 2.0 { 0.0 } else { place.narrow_for + step }
+      next = Place { cell, from: @places.size, cost, length: place.length + step, narrow_for }
+      frontier.push(next, Place.is_cheaper)
+    }
+
+    @places.push(place)
+  }
+}
+
+// Roughly what the plant covers: points all along its stems, and the middle of each spiral.
+pub fn Ways.cover_of(self, plant: Plant) -> List<Spot> {
+  plant.vine.stems.flat_map(stem => @dots_along(stem.line.points.map(plane.from_point)))
+    + plant.shoots.map(shoot => Spot { ..shoot.spot, radius: 0.6 * shoot.spot.radius })
+}
+
+pub fn Ways.dots_along(self, points: [Vec]) -> List<Spot> {
+  plane.segments(points).flat_map(piece => {
+    count = ((piece.to - piece.from).length() / @grid.step).to_int_clamped(0, 2000) + 1
+    List.filled_by(count, i => Spot {
+      center: piece.from.mix(piece.to, F64(i + 1) / F64(count)),
+      radius: 0.0,
+    })
+  })
+}
+
+// A narrow margin is bare if its very edge is. A wide one is let off by `slack`, since a corner
+// that the curls miss is a small share of it.
+fn Ways.is_bare(self, place: Place, distance: F64, slack: F64) -> Bool {
+  is_narrow = place.narrow_for > 0.75 * @reach
+  distance > if is_narrow { @reach - @least_clearance() } else { @reach + slack }
+}
+
+// The longest way that leaves the cover and passes bare room. It goes on to the end of that margin,
+// or to where a way from the other side meets it.
+pub fn Ways.longest_route(self, cover: [Spot], slack: F64) -> Route? {
+  distances = @grid.distances(cover)
+
+  // For each place, the last one on the way there that the vine touches, and the first bare one
+  // since.
+  var departures = List.filled(@places.size, 0), first_bare = List<Int?>.filled(@places.size, none)
+  var goal: Int? = none, longest = 0.0
+  for i, place in @places {
+    distance = distances[place.cell]
+    if distance < @runner_room / 2.0 {
+      departures[i] = i
+      continue
+    }
+
+    departures[i] = departures[place.from]
+    first_bare[i] = first_bare[place.from]
+    if first_bare[i] is none and @is_bare(place, distance, slack) { first_bare[i] = i }
+    length = place.length - @places[departures[i]].length
+    if first_bare[i] is not none and length > longest { (goal, longest) = (i, length) }
+  }
+
+  end = try goal
+  @route_to(end, departures[end], try first_bare[end])
+}
+
+fn Ways.route_to(self, goal: Int, departure: Int, first_bare: Int) -> Route {
+  var path: List<Int> = [goal], at = goal
+  while at > 0 and @places[at].length > @places[departure].length - 2.0 * @reach {
+    at = @places[at].from
+    path.push(at)
+  }
+
+  path.reverse()
+  points = path.map(place => @grid.middle(@places[place].cell))
+  Route {
+    stations: route.stations_along(points, @room, @grid.step, @most_clearance()),
+    departure: path.count(place => place < departure),
+    first_bare: path.count(place => place < first_bare),
+  }
+}
