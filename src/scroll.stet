@@ -14,7 +14,7 @@ pub data Start { at: Vec, heading: Vec, turn: Turn }
 pub data Approach { start: Start, spot: Spot, center: Vec, radius: F64, sweep: F64 }
 
 // A longer arc would bend back toward its parent, and a flatter one would look ruled.
-const widest_sweep = pi * 0.85
+pub const widest_sweep = pi * 0.85
 const flattest_arc = 14.0
 
 // Only one circle leaves the start along its heading and wraps the spot. Returns none if there's no
@@ -40,13 +40,15 @@ pub fn Approach.middle(self) -> Vec {
 }
 
 // The arc's points, from the start to the spot's rim.
-pub fn Approach.points(self) -> List<Vec> {
-  count = step_count(@sweep, @radius)
-  step = direction(F64(@start.turn.sign) * @sweep / F64(count))
-  var points: List<Vec> = [@start.at], spoke = @start.at - @center
+pub fn Approach.points(self) -> List<Vec> { arc_points(@start, @center, @radius, @sweep) }
+
+pub fn arc_points(start: Start, center: Vec, radius: F64, sweep: F64) -> List<Vec> {
+  count = step_count(sweep, radius)
+  step = direction(F64(start.turn.sign) * sweep / F64(count))
+  var points: List<Vec> = [start.at], spoke = start.at - center
   for _ in 0..count {
     spoke = spoke.rotate(step)
-    points.push(@center + spoke)
+    points.push(center + spoke)
   }
 
   points
