@@ -1,10 +1,11 @@
-// Ends each curl in a flower, or in a berry if its eye is too small for one.
+// Ends each curl in a flower, or in a berry if its eye is too small for one, and draws the berries
+// that runners end in.
 import math { tau }
 import random
-import ./growth { Plant, Shoot }
+import ./growth { Curl, Plant }
 import ./page { Flower, Page }
 import ./plane { Segment, Vec, direction }
-import ./room { Room }
+import ./room { MarkRange, Room }
 import ./shape { Figure, Shape }
 
 // With no kinds of flower, the curls stay as bare tendrils.
@@ -12,12 +13,20 @@ pub fn bloom(page: Page, plant: Plant, edit room: Room, edit rng: random.Rng) ->
   var figures = List<Figure>()
   for i, shoot in plant.shoots {
     flower = rng.choice(page.flowers) else break
-    radius = open_radius(shoot, room)
-    center = shoot.spot.center
+    :curl(curl) = shoot.form else {
+      if shoot.form is :runner(runner) and runner.ending is :berry(radius) {
+        figures.push(Figure { shape: disc(runner.tip(), radius), color: flower.color })
+      }
+
+      continue
+    }
+
+    radius = open_radius(curl, shoot.marks(), room)
+    center = curl.spot.center
     room.mark(Segment.dot(center), radius + plane.rounding + page.gap)
-    if shoot.eye.full < 2.2 * page.stem_width {
+    if curl.eye.full < 2.2 * page.stem_width {
       figures.push(Figure {
-        shape: disc(center, min(radius, 0.26 * shoot.spot.radius)),
+        shape: disc(center, min(radius, 0.26 * curl.spot.radius)),
         color: flower.color,
       })
     } else {
@@ -31,15 +40,15 @@ pub fn bloom(page: Page, plant: Plant, edit room: Room, edit rng: random.Rng) ->
 }
 
 // As much of the curl's eye as keeps its gap from everything but the curl's own stem.
-fn open_radius(shoot: Shoot, room: Room) -> F64 {
-  center = Segment.dot(shoot.spot.center)
-  var radius = shoot.eye.full
-  while radius > shoot.eye.kept {
-    if room.is_clear(center, radius + plane.rounding, shoot.marks()) { return radius }
+fn open_radius(curl: Curl, own_marks: MarkRange, room: Room) -> F64 {
+  center = Segment.dot(curl.spot.center)
+  var radius = curl.eye.full
+  while radius > curl.eye.kept {
+    if room.is_clear(center, radius + plane.rounding, own_marks) { return radius }
     radius *= 0.97
   }
 
-  shoot.eye.kept
+  curl.eye.kept
 }
 
 // Few or thin petals could miss the tip of the stem, and leave the flower floating. Then a petal is

@@ -16,7 +16,7 @@ test "each curl ends under one flower or berry, which covers no other stem" {
   for i, curl in plant.vine.stems {
     points = curl.line.points.map(plane.from_point)
     expect figures.any(figure => plane.surrounds(figure.shape.outline, points[points.size - 1]))
-    for point in points[..=plant.shoots[i].last_fork] {
+    for point in points[..=plant.curl(i).last_fork] {
       expect not figures.any(figure => plane.surrounds(figure.shape.outline, point))
     }
   }

@@ -8,17 +8,25 @@ import ./page { Page }
 import ./plane { Segment, Vec, direction }
 import ./ribbon
 import ./room { MarkRange, Room }
+import ./runner { Runner, Span }
 import ./scroll { Approach, Spot, Start }
 import ./vine { Stem, Fork, Ground, Stalk, Turn, Vine }
+import ./wave { Launch }
 
-// What drawing and growing need to know of a curl, beside its center line.
+// What drawing and growing need to know of a stem, beside its center line.
 pub data Shoot {
+  form: Form,
+  widths: List<F64>,  // at each point of the stem
+  first_mark: Int,    // The room's mark for the stem's first piece. The others follow it.
+}
+
+pub type Form = curl(Curl) | runner(Runner)
+
+pub data Curl {
   spot: Spot,
   arc: Approach,
-  width: F64,         // that the stem swells to
-  widths: List<F64>,  // at each point of the stem
-  last_fork: Int,     // Branches leave from the outside of the spiral, up to this point.
-  first_mark: Int,    // The room's mark for the stem's first piece. The others follow it.
+  width: F64,      // that the stem swells to
+  last_fork: Int,  // Branches leave from the outside of the spiral, up to this point.
   eye: Eye,
 }
 
@@ -30,11 +38,20 @@ pub data Eye { kept: F64, full: F64 }
 // place that was looked at, each outlet that a free place was tried from, and any copying.
 pub type Plant {
   pub readonly vine: Vine,
-  pub readonly shoots: List<Shoot>,  // one for each of the vine's curls
+  pub readonly shoots: List<Shoot>,  // one for each of the vine's stems
   pub readonly room: Room,
   pub readonly work: Int = 0,
 }
   claim @shoots.size == @vine.stems.size
+
+pub fn Plant.curls(self) -> List<Curl> {
+  @shoots.filter_map(shoot => if shoot.form is :curl(curl) { copy curl } else { none })
+}
+
+pub fn Plant.curl(self, number: Int) -> Curl {
+  :curl(curl) = @shoots[number].form else panic("this stem is a curl")
+  curl
+}
 
 pub table Stunted | message: LogLine {
   root_in_text    | "the root is inside a blocked area"
@@ -115,7 +132,7 @@ pub fn Plant.spread(edit self, page: Page, edit buds: Buds, probe: Probe?, edit 
   for search in later { buds.push(search) }
 }
 
-// The plant without this curl and all that grows from it. Earlier curls keep their numbers.
+// The plant without this stem and all that grows from it. Earlier stems keep their numbers.
 pub fn Plant.cut_back(self, page: Page, cut: Int) -> Plant {
   var rest = Plant { vine: Vine(@vine.ground), shoots: [], room: Room(page) }
   var new_numbers = Map<Int, Int>()
@@ -124,7 +141,12 @@ pub fn Plant.cut_back(self, page: Page, cut: Int) -> Plant {
     var fork = @vine.stems[i].fork
     if edit fork is some(place) { place.parent = new_numbers.get(place.parent) else continue }
     new_numbers[i] = rest.shoots.size
-    if not rest.add_stem(page, shoot.arc, fork, shoot.width) { panic("a stem that fit still fits") }
+    is_added = match shoot.form {
+      :curl(curl) => rest.add_stem(page, curl.arc, fork, curl.width)
+      :runner(runner) => rest.add_runner(page, runner, fork)
+    }
+
+    if not is_added { panic("a stem that fit still fits") }
   }
 
   rest.work = work_per_mark * rest.room.next_mark()
@@ -156,7 +178,7 @@ const most_misses = 8
 // Adds a curl in the nearest free spot that a stem can reach, if there is one.
 fn Plant.add_curl(edit self, page: Page, search: Search, edit rng: random.Rng) -> Bool {
   around = if search.parent is some(parent) {
-    @shoots[parent].spot
+    @curl(parent).spot
   } else {
     Spot { center: page.root_position(), radius: 0.0 }
   }
@@ -213,15 +235,36 @@ fn root_outlets(page: Page) -> List<Outlet> {
 }
 
 fn Plant.outlets_of(self, parent: Int) -> List<Outlet> {
-  turn = @vine.stems[parent].turn.opposite()
+  match @shoots[parent].form {
+    :curl(curl) =>
+      @outlets_on(parent, Span { first: 0, last: curl.last_fork + 2, turn: curl.arc.start.turn })
+    :runner(runner) => runner.bends.flat_map(bend => @outlets_on(parent, bend))
+  }
+}
+
+// They keep off the span's ends, where it's hard to see which way the stem bends.
+fn Plant.outlets_on(self, parent: Int, span: Span) -> List<Outlet> {
   var outlets = List<Outlet>()
-  for point in 2..=@shoots[parent].last_fork {
+  for point in span.first + 2..=span.last - 2 {
     fork = Fork { parent, point }
     (at, heading) = @course_at(fork)
-    outlets.push(Outlet { start: Start { at, heading, turn }, fork })
+    outlets.push(Outlet { start: Start { at, heading, turn: span.turn.opposite() }, fork })
   }
 
   outlets
+}
+
+// Every place within `distance` of a point where a runner could leave the vine.
+pub fn Plant.launches_near(self, page: Page, point: Vec, distance: F64) -> List<Launch> {
+  List
+    .filled_by(@shoots.size, parent => parent)
+    .flat_map(parent => @outlets_of(parent))
+    .filter(outlet => (outlet.start.at - point).length() < distance)
+    .map(outlet => Launch {
+      start: outlet.start,
+      fork: outlet.fork,
+      parting: @parting_from(page, outlet.fork),
+    })
 }
 
 // The position and heading of a stem, at any point but its first and last.
@@ -249,7 +292,7 @@ fn Plant.join(edit self, page: Page, outlets: [Outlet], spot: Spot) -> Bool {
 }
 
 fn Plant.has_clear_way(self, page: Page, arc: Approach, fork: Fork?, width: F64) -> Bool {
-  parting = if fork is some(place) { @marks_parted_from(page, place) } else { room.no_marks }
+  parting = @parting_from(page, fork)
 
   // Most arcs are blocked, and their middle usually shows it at little cost.
   if not @room.is_clear(Segment.dot(arc.middle()), width / 2.0, parting) { return false }
@@ -269,8 +312,10 @@ pub fn Plant.marks_around(self, place: Fork) -> MarkRange {
 }
 
 // The room's marks that a branch needn't keep its gap from: its parent's stem, from just before the
-// fork to the tip. Past the fork the two bend apart, so a branch can't come back to the inner turn.
-fn Plant.marks_parted_from(self, page: Page, fork: Fork) -> MarkRange {
+// fork to the end of that bend, which on a curl is the tip. That far the two bend apart, so a
+// branch can't come back to the inner turn.
+fn Plant.parting_from(self, page: Page, place: Fork?) -> MarkRange {
+  fork = place else return room.no_marks
   shoot = @shoots[fork.parent]
   points = @vine.stems[fork.parent].line.points
   at = plane.from_point(points[fork.point])
@@ -281,7 +326,12 @@ fn Plant.marks_parted_from(self, page: Page, fork: Fork) -> MarkRange {
     first -= 1
   }
 
-  MarkRange { first: shoot.first_mark + first, last: shoot.first_mark + shoot.widths.size - 2 }
+  last = match shoot.form {
+    :curl(_) => points.size - 1
+    :runner(runner) => runner.bend_at(fork.point).last
+  }
+
+  MarkRange { first: shoot.first_mark + first, last: shoot.first_mark + last - 1 }
 }
 
 // The room's marks for a curl that ends in a flower: its stem's pieces, and then its eye.
@@ -316,13 +366,7 @@ fn Plant.add_stem(edit self, page: Page, arc: Approach, fork: Fork?, width: F64)
   line = Line(points.map(plane.to_point))
   if not @vine.add(Stem { kind: :curl, line, turn: arc.start.turn, fork }) { return false }
 
-  // A branch starts no thicker than its parent is there, and swells to its own width.
-  first_width = if fork is some(place) {
-    min(@shoots[place.parent].widths[place.point], width)
-  } else {
-    width
-  }
-
+  first_width = @first_width(fork, width)
   swelling = List.filled_by(
     lead_in.size,
     i => first_width + (width - first_width) * F64(i) / F64(lead_in.size - 1),
@@ -333,10 +377,7 @@ fn Plant.add_stem(edit self, page: Page, arc: Approach, fork: Fork?, width: F64)
 
   last_fork = lead_in.size
     + (F64(spiral.size) * scroll.outer_turns / turns).to_int_clamped(0, spiral.size - 2)
-  first_mark = @room.next_mark()
-  for i, piece in plane.segments(points) {
-    @room.mark(piece, max(widths[i], widths[i + 1]) / 2.0 + page.gap)
-  }
+  first_mark = @room.mark_stem(points, widths, page.gap)
 
   // The eye is in the spot, so it's clear of all that came before. This keeps later stems off it.
   eye = eye_of(arc.spot, turns, page.gap + width / 2.0)
@@ -344,6 +385,24 @@ fn Plant.add_stem(edit self, page: Page, arc: Approach, fork: Fork?, width: F64)
     @room.mark(Segment.dot(arc.spot.center), eye.kept + plane.rounding + page.gap)
   }
 
-  @shoots.push(Shoot { spot: arc.spot, arc, width, widths, last_fork, first_mark, eye })
+  curl = Curl { spot: arc.spot, arc, width, last_fork, eye }
+  @shoots.push(Shoot { form: :curl(curl), widths, first_mark })
   true
+}
+
+// For a runner that was found to be clear, with its ending.
+pub fn Plant.add_runner(edit self, page: Page, runner: Runner, fork: Fork?) -> Bool {
+  line = Line(runner.points.map(plane.to_point))
+  if not @vine.add(Stem { kind: :runner, line, turn: runner.bends[0].turn, fork }) { return false }
+
+  widths = runner.widths(@first_width(fork, runner.width))
+  first_mark = @room.mark_stem(runner.points, widths, page.gap)
+  runner.mark_ending(edit @room, page.gap)
+  @shoots.push(Shoot { form: :runner(runner), widths, first_mark })
+  true
+}
+
+// A branch starts no thicker than its parent is there, and swells to its own width.
+fn Plant.first_width(self, fork: Fork?, width: F64) -> F64 {
+  if fork is some(place) { min(@shoots[place.parent].widths[place.point], width) } else { width }
 }

@@ -11,14 +11,15 @@ const column = `"blocked": [{"rect": [32, 30, 36, 76]}]`
 test "the vine goes all the way around a column of text" {
   plant = grown(page_with(column), each(1..=4))
   for (x, y) in [(18.0, 18.0), (82.0, 18.0), (82.0, 70.0), (82.0, 122.0), (18.0, 70.0)] {
-    expect plant.shoots.any(shoot => (shoot.spot.center - vec2(x, y)).length() < 18.0)
+    expect plant.curls().any(curl => (curl.spot.center - vec2(x, y)).length() < 18.0)
   }
 }
 
 test "curls are as large as their spots allow, within the page's sizes" {
   plant = grown(page_with(column + `, "largest_curl": 24, "smallest_curl": 8`))
-  sizes = plant.shoots.map(
-    shoot => 2.0 * shoot.spot.radius + (shoot.widths.max() else panic("no widths"))
+  sizes = List.filled_by(
+    plant.shoots.size,
+    i => 2.0 * plant.curl(i).spot.radius + (plant.shoots[i].widths.max() else panic("no widths")),
   )
   expect sizes.all(size => 7.999 <= size <= 24.001)
   expect sizes.any(size => size > 20.0) and sizes.any(size => size < 10.0)
@@ -26,10 +27,10 @@ test "curls are as large as their spots allow, within the page's sizes" {
 
 test "curls keep room for leaves between them" {
   plant = grown(page_with(column + `, "curl_gap": 5`))
-  for i, shoot in plant.shoots {
-    for curl in plant.vine.stems[..i] {
-      expect curl.line.points.all(
-        point => (plane.from_point(point) - shoot.spot.center).length() > shoot.spot.radius + 5.0
+  for i, curl in plant.curls() {
+    for stem in plant.vine.stems[..i] {
+      expect stem.line.points.all(
+        point => (plane.from_point(point) - curl.spot.center).length() > curl.spot.radius + 5.0
       )
     }
   }
@@ -61,7 +62,7 @@ test "a page that's partly walled off is little more work than an empty one" {
 
 test "a stem gets through a gate that's too narrow for a curl" {
   wall = `"blocked": [{"rect": [0, 70, 44, 4]}, {"rect": [56, 70, 44, 4]}]`
-  expect grown(page_with(wall), each(1..=4)).shoots.any(shoot => shoot.spot.center.y < 40.0)
+  expect grown(page_with(wall), each(1..=4)).curls().any(curl => curl.spot.center.y < 40.0)
 }
 
 fn Plant.grows_from(self, curl: Int, ancestor: Int) -> Bool {
@@ -77,7 +78,7 @@ test "cutting back takes off one curl and all that grows from it, and leaves the
     expect rest.vine.stems.map(curl => copy curl.line)
       == kept.map(i => copy plant.vine.stems[i].line)
     expect rest.shoots.map(shoot => copy shoot.widths) == kept.map(i => copy plant.shoots[i].widths)
-    expect rest.room.holds_disc(plant.shoots[cut].spot.center, 1.0)
+    expect rest.room.holds_disc(plant.curl(cut).spot.center, 1.0)
   }
 }
 
@@ -85,14 +86,14 @@ test "a probe grows a few small curls, and the vine goes on from their buds" {
   layout = page_with(`"blocked": []`)
   var plant = grown(layout).cut_back(layout, 0), buds = Buds(none, 6.0), rng = random.new(1)
   plant.spread(layout, edit buds, Probe { generations: 1, radius: 6.0 }, edit rng)
-  expect plant.shoots.size > 1 and plant.shoots.all(shoot => shoot.spot.radius < 6.0)
+  expect plant.shoots.size > 1 and plant.curls().all(curl => curl.spot.radius < 6.0)
   expect not buds.are_on(0)
   for i in 1..plant.shoots.size {
     expect buds.are_on(i) and plant.vine.stems[i].fork?.parent == 0
   }
 
   plant.spread(layout, edit buds, none, edit rng)
-  expect plant.shoots.any(shoot => shoot.spot.radius > 12.0) and not buds.are_on(1)
+  expect plant.curls().any(curl => curl.spot.radius > 12.0) and not buds.are_on(1)
 }
 
 test "a root with nowhere to go is reported" {

@@ -5,7 +5,7 @@ import ./line { Line }
 import ./page { LeafKind, Page }
 import ./plane { Segment, Vec, direction }
 import ./ribbon
-import ./room { Room }
+import ./room { MarkRange, Room, no_marks }
 import ./shape { Figure, Shape }
 import ./vine { Fork, Stalk }
 
@@ -14,6 +14,7 @@ pub data Leaf { stalk: List<Vec>, stalk_width: F64, blade: Figure }
 
 // Each is tried in this order, and is a share of the leaf's full length.
 const sizes = [1.0, 0.86, 0.74, 0.63, 0.53]
+const runner_sizes = [0.74, 0.63, 0.53, 0.44, 0.36, 0.28, 0.2]
 const stalks = [0.15, 0.4, 0.75]
 
 // Angles from the stem's heading, in radians. Leaves lean the way that their stem grows.
@@ -21,7 +22,7 @@ const stalk_angle = 0.55
 const leaf_angles = [0.95, 0.6, 1.35]
 
 // `probe` is a few points of the outline, which rule out most places at little cost.
-data Kind { shape: Shape, probe: Shape, color: Text, length: F64, uses: Int = 0 }
+pub data Kind { shape: Shape, probe: Shape, color: Text, length: F64, uses: Int = 0 }
 
 // One side of one point of a stem. `side` is 1 for the right as the stem grows, and -1 for the
 // left.
@@ -33,6 +34,17 @@ pub fn fill(page: Page, edit plant: Plant, edit room: Room, edit rng: random.Rng
   claim plant.vine.stalks.size == (old plant.vine.stalks).size + result.size
 
   var leaves = List<Leaf>()
+  for parent, shoot in copy plant.shoots {
+    if shoot.form is :runner(runner) and runner.ending is :leaf(leaf) {
+      fork = Fork { parent, point: runner.points.size - 1 }
+      if not plant.add_stalk(Stalk { line: Line(leaf.stalk.map(plane.to_point)), fork }) {
+        panic("a runner's last leaf has had its room kept")
+      }
+
+      leaves.push(leaf)
+    }
+  }
+
   var kinds = kinds_of(page)
   var sites = sites_of(plant, page.leaf_length / 12.0)
   for size in sizes {
@@ -58,7 +70,7 @@ pub fn fill(page: Page, edit plant: Plant, edit room: Room, edit rng: random.Rng
 
 // The slenderest kind has the page's leaf length. Broader ones are shorter, so that they weigh
 // about the same in the picture, and stand a chance of fitting.
-fn kinds_of(page: Page) -> List<Kind> {
+pub fn kinds_of(page: Page) -> List<Kind> {
   least_area = page.leaves.map(choice => choice.leaf_shape().area()).min() else return []
   page.leaves.map(choice => {
     shape = choice.leaf_shape()
@@ -120,9 +132,9 @@ fn fit_leaf(
       color: kind.color,
     }
 
-    in_proportion = (length / 16.0).clamp(ribbon.thinnest, 0.35 * page.stem_width)
-    leaf = Leaf { stalk, stalk_width: min(in_proportion, site.stem_width), blade }
-    if has_room(leaf, site, plant, room) and parts_for_good(page, leaf, site.place, plant) {
+    leaf = Leaf { stalk, stalk_width: stalk_width(page, length, site.stem_width), blade }
+    if leaf.has_room(room, plant.marks_around(site.place), no_marks)
+        and parts_for_good(page, leaf, site.place, plant) {
       return leaf
     }
   }
@@ -130,13 +142,36 @@ fn fit_leaf(
   none
 }
 
-fn has_room(leaf: Leaf, site: Site, plant: Plant, room: Room) -> Bool {
-  blade = leaf.blade.shape
-  own_stem = plant.marks_around(site.place)
-  plane.segments(leaf.stalk).all(piece => room.is_clear(piece, leaf.stalk_width / 2.0, own_stem))
-    and blade.footprint().all(piece => room.is_clear(piece, 0.0))
+// The leaves that a runner could end in, which point straight on from its tip. The largest are
+// first.
+pub fn for_tip(page: Page, kinds: [Kind], tip: Vec, heading: Vec, stem_width: F64) -> List<Leaf> {
+  runner_sizes.flat_map(size => kinds.map(kind => {
+    length = kind.length_on_runner(page, size)
+    base = tip + heading * (0.15 * length + page.gap + stem_width)
+    Leaf {
+      stalk: [tip, tip.mix(base, 0.5), base],
+      stalk_width: stalk_width(page, length, stem_width),
+      blade: Figure { shape: kind.shape.placed(base, heading * length), color: kind.color },
+    }
+  }))
+}
+
+// Rounding mustn't take the smallest below a fifth of `leaf_length`.
+fn Kind.length_on_runner(self, page: Page, size: F64) -> F64 {
+  max(size * @length, page.leaf_length / 5.0 + plane.rounding)
+}
+
+fn stalk_width(page: Page, leaf_length: F64, stem_width: F64) -> F64 {
+  min((leaf_length / 16.0).clamp(ribbon.thinnest, 0.35 * page.stem_width), stem_width)
+}
+
+// The stalk is let off the marks of `own_stem`, and the blade those that are `unused`.
+pub fn Leaf.has_room(self, room: Room, own_stem: MarkRange, unused: MarkRange) -> Bool {
+  blade = @blade.shape
+  plane.segments(@stalk).all(piece => room.is_clear(piece, @stalk_width / 2.0, own_stem))
+    and blade.footprint().all(piece => room.is_clear(piece, 0.0, unused))
     // Clear lines could still go all the way around something.
-    and not plane.surrounds(blade.outline, site.at)
+    and not plane.surrounds(blade.outline, @stalk[0])
     and not room.has_block_inside(blade.outline)
 }
 
@@ -158,7 +193,7 @@ fn parts_for_good(page: Page, leaf: Leaf, fork: Fork, plant: Plant) -> Bool {
   true
 }
 
-fn mark_leaf(edit room: Room, leaf: Leaf, gap: F64) {
+pub fn mark_leaf(edit room: Room, leaf: Leaf, gap: F64) {
   for piece in plane.segments(leaf.stalk) { room.mark(piece, leaf.stalk_width / 2.0 + gap) }
   for piece in leaf.blade.shape.footprint() { room.mark(piece, gap) }
 }

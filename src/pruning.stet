@@ -1,4 +1,5 @@
-// Where the vine stops short of an open margin, cuts it back and lets it try again.
+// Where the vine stops short of an open margin, cuts it back and lets it try again. This comes
+// before any runners, so every stem is a curl.
 import random
 import ./growth { Buds, Plant, Probe }
 import ./page { Page }
@@ -37,7 +38,7 @@ pub fn fill_out(page: Page, edit plant: Plant, edit rng: random.Rng) {
 fn bare_share(dead_ends: [DeadEnd]) -> F64 { dead_ends.sum(end => end.bare_share) }
 
 // One large curl counts for more than the small ones that would cover the same room.
-fn boldness(plant: Plant) -> F64 { plant.shoots.sum(shoot => shoot.spot.radius.powi(3)) }
+fn boldness(plant: Plant) -> F64 { plant.curls().sum(curl => curl.spot.radius.powi(3)) }
 
 // One that was given up has no list of dead ends.
 data Trial { plant: Plant, dead_ends: List<DeadEnd>? }
@@ -64,7 +65,7 @@ fn try_again(
 
   // The curl that takes its place is more often small, which leaves room to get past it.
   smallest = page.smallest_curl / 2.0
-  largest = min(1.2 * plant.shoots[cut].spot.radius, page.widest_curl() / 2.0)
+  largest = min(1.2 * plant.curl(cut).spot.radius, page.widest_curl() / 2.0)
   radius = smallest * (largest / smallest).pow(rng.float().powi(2))
   var regrown = plant.cut_back(page, cut), buds = Buds(plant.vine.stems[cut].fork?.parent, radius)
   regrown.spread(page, edit buds, Probe { generations, radius: largest }, edit rng)

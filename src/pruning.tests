@@ -18,9 +18,9 @@ test "a vine that has filled all that's open to it is left alone" {
 test "the vine finds its way through a narrow gate, and keeps its large curls" {
   set_time_limit(120s)
   page = page_with(`"blocked": [{"rect": [0, 70, 46, 4]}, {"rect": [54, 70, 46, 4]}]`)
-  shoots = filled_out(page, each(1..=20)).1.shoots
-  expect shoots.any(shoot => shoot.spot.center.y < 70.0 and shoot.spot.radius > 14.0)
-  expect shoots.any(shoot => shoot.spot.center.y > 70.0 and shoot.spot.radius > 14.0)
+  curls = filled_out(page, each(1..=20)).1.curls()
+  expect curls.any(curl => curl.spot.center.y < 70.0 and curl.spot.radius > 14.0)
+  expect curls.any(curl => curl.spot.center.y > 70.0 and curl.spot.radius > 14.0)
 }
 
 test "where no try can get through, it gives up with a vine that's no barer" {

@@ -62,6 +62,13 @@ pub fn Room.mark(edit self, segment: Segment, reach: F64) {
   @marks.push(Mark { segment, reach })
 }
 
+// Marks each piece of a stem, and returns the number of the first.
+pub fn Room.mark_stem(edit self, points: [Vec], widths: [F64], gap: F64) -> Int {
+  first = @marks.size
+  for i, piece in plane.segments(points) { @mark(piece, max(widths[i], widths[i + 1]) / 2.0 + gap) }
+  first
+}
+
 // Whether the segment, widened by `radius` all around, is inside the border and out of every
 // mark's reach. `except` is for the stem that it grows from. Only the outline of a blocked area is
 // marked, which is enough for whatever is joined to the vine.

@@ -1,7 +1,7 @@
 // Finds all of the margins that lies open to the root, and which parts of that a vine leaves bare.
 import vectors { vec2 }
 import ./grid { Grid }
-import ./growth { Plant, Shoot }
+import ./growth { Curl, Plant }
 import ./page { Page }
 import ./plane { Segment }
 import ./room { Room }
@@ -73,8 +73,8 @@ pub fn Survey.dead_ends(self, plant: Plant) -> List<DeadEnd> {
 // For each cell, the nearest curl that's within `reach` of it.
 fn nearest_curls(grid: Grid, plant: Plant, reach: F64) -> List<Int?> {
   var curls = List<Int?>.filled(grid.size(), none), distances = List.filled(grid.size(), reach)
-  for curl, shoot in plant.shoots {
-    for disc in discs_on(shoot) {
+  for curl in 0..plant.shoots.size {
+    for disc in discs_on(plant.curl(curl)) {
       corner = vec2(1.0, 1.0) * (disc.radius + reach)
       (left, top) = grid.locate(disc.center - corner)
       (right, bottom) = grid.locate(disc.center + corner)
@@ -94,7 +94,7 @@ fn nearest_curls(grid: Grid, plant: Plant, reach: F64) -> List<Int?> {
 }
 
 // Roughly what a curl covers: points along its arc, and the part of its spot that the spiral fills.
-fn discs_on(shoot: Shoot) -> List<Spot> {
-  shoot.arc.points().chunks(4).map(points => Spot { center: points[0], radius: 0.0 })
-    + [Spot { ..shoot.spot, radius: 0.8 * shoot.spot.radius }]
+fn discs_on(curl: Curl) -> List<Spot> {
+  curl.arc.points().chunks(4).map(points => Spot { center: points[0], radius: 0.0 })
+    + [Spot { ..curl.spot, radius: 0.8 * curl.spot.radius }]
 }

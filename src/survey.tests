@@ -8,7 +8,7 @@ fn dead_ends_among(blocks: Str) -> List<(plane.Vec, F64)> {
   ends = Survey(page_with("\"blocked\": [{blocks}]")).dead_ends(plant)
   ends
     .filter(end => end.bare_share > 0.01)
-    .map(end => (plant.shoots[end.curl].spot.center, end.bare_share))
+    .map(end => (plant.curl(end.curl).spot.center, end.bare_share))
 }
 
 test "room that's walled off makes no dead end, however thin the wall" {

@@ -85,7 +85,7 @@ fn Ways.explore(edit self, root: Int) {
 // Roughly what the plant covers: points all along its stems, and the middle of each spiral.
 pub fn Ways.cover_of(self, plant: Plant) -> List<Spot> {
   plant.vine.stems.flat_map(stem => @dots_along(stem.line.points.map(plane.from_point)))
-    + plant.shoots.map(shoot => Spot { ..shoot.spot, radius: 0.6 * shoot.spot.radius })
+    + plant.curls().map(curl => Spot { ..curl.spot, radius: 0.6 * curl.spot.radius })
 }
 
 pub fn Ways.dots_along(self, points: [Vec]) -> List<Spot> {
