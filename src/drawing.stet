@@ -2,13 +2,15 @@
 import random
 import ./exact { Point }
 import ./flowers
-import ./growth
+import ./growth { Plant }
 import ./leaves
 import ./page { Page }
 import ./pruning
 import ./ribbon { is_centered_on }
+import ./sending
 import ./shape { Figure }
 import ./vine { Vine }
+import ./ways { Ways }
 
 // `stems` and `stalks` are outlines.
 pub type Drawing {
@@ -34,6 +36,26 @@ pub fn design(page: Page, seed: Int) -> Drawing uses nothing {
   var rng = random.new(seed)
   var plant = growth.grow(page, edit rng)
   pruning.fill_out(page, edit plant, edit rng)
+  if not page.runners { return finish(page, plant, edit rng) }
+
+  // A leaf may reach where no curl does, so it takes the finished drawing to show what's bare. Both
+  // drawings are finished from the same numbers, so they're the same if no runner can be sent.
+  var plain_rng = copy rng, runner_rng = copy rng
+  plain = finish(page, plant, edit plain_rng)
+  ways = Ways(page)
+  cover = ways.cover_of(plant) + plain.leaves.flat_map(leaf => ways.dots_along(leaf.shape.outline))
+  if ways.longest_route(cover, 0.0) is none { return plain }
+
+  sending.send_runners(page, ways, edit plant, edit runner_rng)
+  finish(page, plant, edit rng)
+}
+
+// Adds the flowers and the leaves.
+fn finish(page: Page, take plant: Plant, edit rng: random.Rng) -> Drawing {
+  require plant.vine.stalks.is_empty()
+  claim result.vine.ground == old plant.vine.ground
+  claim result.stems.size == (old plant.vine.stems).size
+
   var room = copy plant.room
   blooms = flowers.bloom(page, plant, edit room, edit rng)
   foliage = leaves.fill(page, edit plant, edit room, edit rng)

@@ -55,3 +55,9 @@ pub fn Route.locate(self, point: Vec, guess: Int) -> Int {
 
   at
 }
+
+// Whether a line comes this near to the route's first bare place.
+pub fn Route.is_served_by(self, line: [Vec], distance: F64) -> Bool {
+  bare = @stations[@first_bare].at
+  line.any(point => (point - bare).length() < distance)
+}

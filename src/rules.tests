@@ -24,18 +24,31 @@ pub fn check_page(layout: Page, seed: Int) -> Sheet {
   check_stems(layout, drawn)
   check_leaves(layout, drawn)
   check_blooms(layout, drawn)
+  check_endings(layout, drawn)
   drawn
 }
 
 // How much of the room outside the border and the text's gap is farther than `reach` from all
 // that's drawn.
 pub fn bare_share(layout: Page, drawn: Sheet, reach: F64) -> F64 {
-  step = reach / 5.0
+  far = layout.border
+  whole = Area { left: far, top: far, right: layout.width - far, bottom: layout.height - far }
+  bare_share_in(whole, layout, drawn, reach, reach / 5.0)
+}
+
+pub data Area { left: F64, top: F64, right: F64, bottom: F64 }
+
+pub fn Area.holds(self, point: Xy) -> Bool {
+  @left <= point.x <= @right and @top <= point.y <= @bottom
+}
+
+// The same for one part of the page, as measured at places that are at most `step` apart.
+pub fn bare_share_in(area: Area, layout: Page, drawn: Sheet, reach: F64, step: F64) -> F64 {
   texts = layout.blocked.map(text_in)
   traces = drawn.traces()
   var room = 0, bare = 0
-  for x in places_along(layout.width, layout.border, step) {
-    for y in places_along(layout.height, layout.border, step) {
+  for x in places_along(area.left, area.right, step) {
+    for y in places_along(area.top, area.bottom, step) {
       dot = trace_of([Xy { x, y }, Xy { x, y }], false)
       if texts.all(((text, radius)) => dot.keeps_gap(text, radius + layout.text_gap)) {
         room += 1
@@ -47,11 +60,11 @@ pub fn bare_share(layout: Page, drawn: Sheet, reach: F64) -> F64 {
   F64(bare) / F64(room)
 }
 
-// The middles of equal parts of a side, less its borders, that are at most `step` long.
-fn places_along(side: F64, border: F64, step: F64) -> List<F64> {
-  length = side - 2.0 * border
+// The middles of equal parts of a side that are at most `step` long.
+fn places_along(from: F64, to: F64, step: F64) -> List<F64> {
+  length = to - from
   count = (length / step).ceil().to_int() else panic("a side has a length")
-  List.filled_by(count, i => border + (F64(i) + 0.5) * length / F64(count))
+  List.filled_by(count, i => from + (F64(i) + 0.5) * length / F64(count))
 }
 
 // A page is refused only for a reason that the ruler can see too.
@@ -138,8 +151,8 @@ fn text_in(block: Block) -> (Trace, F64) {
   }
 }
 
-// The first stem starts at the root. Each other stem or stalk grows from one earlier curl, and
-// keeps the gap from all the rest.
+// The first stem starts at the root. Each other stem or stalk grows from one earlier curl or
+// runner, and keeps the gap from all the rest.
 fn check_stems(layout: Page, drawn: Sheet) {
   stems = drawn.stems
   root = Xy { x: layout.root.0, y: layout.root.1 }
@@ -149,33 +162,40 @@ fn check_stems(layout: Page, drawn: Sheet) {
     expect stem.widths.all(width => 0.0 < width <= layout.stem_width + rounding)
   }
 
-  turns = stems[..drawn.curl_count()].map(turn_of)
+  for stem in stems[..drawn.stem_count()] {
+    if layout.runners and stem.is_runner() { check_runner(stem) } else { check_curl(stem) }
+  }
+
   for i in 1..stems.size {
     near = List
       .filled_by(i, j => j)
       .filter(j => not stems[j].outline.keeps_gap(stems[i].outline, layout.gap - 2.0 * rounding))
-    expect near.size == 1 and near[0] < turns.size
+    expect near.size == 1 and near[0] < drawn.stem_count()
     parent = stems[near[0]]
     fork = parent.middle.find_where(point => point.distance(stems[i].middle[0]) <= rounding)
       else panic("a stem doesn't start on its parent")
     expect meets_only_at_fork(stems[i], parent, fork)
 
-    // A curl leaves its parent smoothly, and turns against it.
-    if i < turns.size {
+    // A curl or a runner leaves its parent smoothly, and turns against it.
+    if i < drawn.stem_count() {
       expect bend(parent.middle[fork - 1], parent.middle[fork], stems[i].middle[1]).abs() <= 15.0
-      expect turns[i] != turns[near[0]]
+      expect stems[i].bends()[0] * parent.bends()[min(fork, parent.middle.size - 2) - 1] < 0.0
     }
   }
 }
 
-// Whether a curl is clockwise. It has to bend that way all along, with no corner, and wind at least
-// once around.
-fn turn_of(curl: Stem) -> Bool {
-  middle = curl.middle
-  bends = List.filled_by(middle.size - 2, i => bend(middle[i], middle[i + 1], middle[i + 2]))
+// A curl has to bend one way all along, with no corner, and wind at least once around.
+fn check_curl(curl: Stem) {
+  bends = curl.bends()
   expect bends.all(degrees => degrees > 0.0) or bends.all(degrees => degrees < 0.0)
   expect bends.all(degrees => degrees.abs() < 30.0) and bends.sum().abs() > 360.0
-  bends[0] > 0.0
+}
+
+// A runner has no corner, and none of its bends comes near to a full turn.
+fn check_runner(runner: Stem) {
+  bends = runner.bends()
+  expect bends.all(degrees => degrees.abs() < 10.0)
+  expect bends.chunks_by(degrees => degrees > 0.0).all(arc => arc.sum().abs() < 225.0)
 }
 
 // The two overlap in one stretch of each, which holds the fork.
@@ -199,7 +219,7 @@ fn check_leaves(layout: Page, drawn: Sheet) {
   gap = layout.gap - 2.0 * rounding
   stems = drawn.outlines()
   for i, leaf in drawn.leaves {
-    stalk = drawn.curl_count() + i
+    stalk = drawn.stem_count() + i
     base = leaf.parts[0].points[0]
     end = drawn.stems[stalk].middle.last() else panic("a stalk has points")
     expect stems[stalk].holds(base) and end.distance(base) <= rounding
@@ -209,19 +229,40 @@ fn check_leaves(layout: Page, drawn: Sheet) {
   }
 }
 
-// Each curl ends under one flower or berry, which keeps the gap from all but that curl's stem.
+// Each curl ends under one flower or berry, and a runner may end under a berry. That keeps the gap
+// from all but its own stem.
 fn check_blooms(layout: Page, drawn: Sheet) {
-  expect drawn.blooms.size == if layout.flowers.is_empty() { 0 } else { drawn.curl_count() }
+  owners = List
+    .filled_by(drawn.stem_count(), i => i)
+    .filter(i => not drawn.stems[i].is_runner() or has_berry(drawn.stems[i], drawn))
+  expect drawn.blooms.size == if layout.flowers.is_empty() { 0 } else { owners.size }
   stems = drawn.outlines()
-  for i, bloom in drawn.blooms {
-    tip = drawn.stems[i].middle.last() else panic("a stem has points")
+  for number, bloom in drawn.blooms {
+    i = owners[number]
+    tip = drawn.stems[i].tip()
     expect stems[i].points[stems[i].points.size / 2 - 3].distance(bloom.center) < bloom.radius
     expect bloom.parts.any(part => not part.keeps_gap(trace_of([tip, tip], false), rounding))
 
     expect keep_gap(bloom.parts, stems[..i], layout.gap)
     expect keep_gap(bloom.parts, stems[i + 1..], layout.gap)
     for leaf in drawn.leaves { expect keep_gap(bloom.parts, leaf.parts, layout.gap) }
-    for other in drawn.blooms[..i] { expect keep_gap(bloom.parts, other.parts, layout.gap) }
+    for other in drawn.blooms[..number] { expect keep_gap(bloom.parts, other.parts, layout.gap) }
+  }
+}
+
+fn has_berry(runner: Stem, drawn: Sheet) -> Bool {
+  drawn.blooms.any(bloom => bloom.parts.size == 1 and bloom.parts[0].holds(runner.tip()))
+}
+
+// A runner ends in just one of a curl, a leaf and a berry, or tapers if the page has neither of
+// those.
+fn check_endings(layout: Page, drawn: Sheet) {
+  is_bare_page = layout.leaves.is_empty() and layout.flowers.is_empty()
+  for runner in drawn.runners() {
+    at_tip = drawn.stems.filter(stem => stem.middle[0].distance(runner.tip()) <= rounding)
+    expect drawn.runners().all(other => other.middle[0].distance(runner.tip()) > rounding)
+    is_pointed = is_bare_page and runner.widths[runner.widths.size - 1] < 0.012
+    expect at_tip.size + [has_berry(runner, drawn), is_pointed].count(it_is => it_is) == 1
   }
 }
 

@@ -1,8 +1,8 @@
 // Reads an SVG back into the parts of a vine, knowing only the order that they're drawn in.
-import ./ruler { Trace, Xy, polygon_of, trace_of }
+import ./ruler { Trace, Xy, bend, polygon_of, trace_of }
 
-// The curls' stems come first, in the order of their blooms. The stalks follow, in the order of
-// their leaves.
+// The curls and runners come first, in the order of their blooms. The stalks follow, in the order
+// of their leaves.
 pub data Sheet { stems: List<Stem>, leaves: List<Leaf>, blooms: List<Bloom> }
 
 // `middle` runs between the outline's two edges. `widths` measures the stem across at each point of
@@ -23,7 +23,40 @@ pub fn read(picture: Str) -> Sheet {
   }
 }
 
-pub fn Sheet.curl_count(self) -> Int { @stems.size - @leaves.size }
+// How many are curls or runners.
+pub fn Sheet.stem_count(self) -> Int { @stems.size - @leaves.size }
+
+pub fn Sheet.curl_count(self) -> Int { @stem_count() - @runners().size }
+
+pub fn Sheet.runners(self) -> List<Stem> {
+  @stems[..@stem_count()].filter(stem => stem.is_runner())
+}
+
+// How many degrees it turns at each point of its middle, from the second. Clockwise is over 0.
+pub fn Stem.bends(self) -> List<F64> {
+  List.filled_by(@middle.size - 2, i => bend(@middle[i], @middle[i + 1], @middle[i + 2]))
+}
+
+pub fn Stem.is_runner(self) -> Bool {
+  bends = @bends()
+  bends.any(degrees => degrees > 0.0) and bends.any(degrees => degrees < 0.0)
+}
+
+// Its middle, cut wherever it changes from bending one way to the other.
+pub fn Stem.arcs(self) -> List<List<Xy>> {
+  bends = @bends()
+  var arcs = List<List<Xy>>(), first = 0
+  for i in 1..bends.size {
+    if (bends[i] > 0.0) != (bends[i - 1] > 0.0) {
+      arcs.push(@middle[first..=i])
+      first = i
+    }
+  }
+
+  arcs + [copy @middle[first..]]
+}
+
+pub fn Stem.tip(self) -> Xy { @middle[@middle.size - 1] }
 
 pub fn Sheet.outlines(self) -> List<Trace> { @stems.map(stem => copy stem.outline) }
 

@@ -1,0 +1,73 @@
+// What runners fill, and how they look, as measured on the picture.
+import ./drawing
+import ./picture
+import ./rules { Area, bare_share_in, check_page }
+import ./ruler { Xy }
+import ./sheet { Sheet }
+
+fn a4_with(members: Str) -> Page {
+  page.read(`{"width": 210, "height": 297, "runners": true, ` + members + "}")
+}
+
+// Each margin of an A4 page is given by its left, top, right and bottom.
+fn areas(sides: [(F64, F64, F64, F64)]) -> List<Area> {
+  sides.map(((left, top, right, bottom)) => Area { left, top, right, bottom })
+}
+
+// The vine keeps every rule, and each margin is at most 5% bare. The narrow ones are straight.
+fn check_margins(layout: Page, seed: Int, narrow: [Area], wide: [Area]) -> Sheet {
+  drawn = check_page(layout, seed)
+  for area in narrow {
+    expect bare_share_in(area, layout, drawn, 10.0, 1.5) <= 0.05
+    check_waves(area, drawn)
+  }
+
+  for area in wide { expect bare_share_in(area, layout, drawn, 10.0, 3.0) <= 0.05 }
+  drawn
+}
+
+fn length_of(line: [Xy]) -> F64 {
+  List.filled_by(line.size - 1, i => line[i].distance(line[i + 1])).sum()
+}
+
+// Between a runner's first and last bends, each is 6 to 25 mm long. Away from the margin's ends,
+// each two together swing across a third of the room.
+fn check_waves(area: Area, drawn: Sheet) {
+  is_upright = area.bottom - area.top > area.right - area.left
+  (room, straight) = if is_upright {
+    (area.right - area.left, Area { ..area, top: area.top + 12.0, bottom: area.bottom - 12.0 })
+  } else {
+    (area.bottom - area.top, Area { ..area, left: area.left + 12.0, right: area.right - 12.0 })
+  }
+
+  for runner in drawn.runners() {
+    arcs = runner.arcs()
+    for i in 1..arcs.size - 1 {
+      if arcs[i].all(point => area.holds(point)) { expect 6.0 <= length_of(arcs[i]) <= 25.0 }
+      both = arcs[i - 1] + arcs[i]
+      if both.all(point => straight.holds(point)) {
+        across = both.map(point => if is_upright { point.x } else { point.y }).sorted()
+        expect across[across.size - 1] - across[0] >= room / 3.0
+      }
+    }
+  }
+}
+
+const book = `"root": [190, 280], "blocked": [{"rect": [18, 20, 147, 220]}]`
+
+test "runners fill a book page's head and inner edge, and the wide margins keep their curls" {
+  set_time_limit(120s)
+  narrow = areas([(8.0, 8.0, 165.0, 17.5), (8.0, 8.0, 15.5, 240.0)])
+  wide = areas([(167.5, 8.0, 202.0, 289.0), (8.0, 242.5, 202.0, 289.0)])
+  drawn = check_margins(a4_with(book), each(1..=3), narrow, wide)
+  expect drawn.curl_count() < 35 and drawn.blooms.count(bloom => bloom.radius > 6.0) >= 6
+}
+
+test "a page that curls fill gets the same pictures with runners as without" (seed: u32) {
+  set_time_limit(120s)
+  layout = a4_with(`"root": [14, 283], "blocked": [{"rect": [40, 40, 130, 207]}]`)
+  pictures = [layout, Page { ..layout, runners: false }].map(
+    given => picture.svg(given, drawing.design(given, seed), :color, false)
+  )
+  expect pictures[0] == pictures[1]
+}
