@@ -13,20 +13,25 @@ import ./vine { Fork, Stalk }
 pub data Leaf { stalk: List<Vec>, stalk_width: F64, blade: Figure }
 
 // Each is tried in this order, and is a share of the leaf's full length.
-const sizes = [1.0, 0.86, 0.74, 0.63, 0.53]
-const runner_sizes = [0.74, 0.63, 0.53, 0.44, 0.36, 0.28, 0.2]
+const sizes: List<F64> = [1.0, 0.86, 0.74, 0.63, 0.53]
 const stalks = [0.15, 0.4, 0.75]
+
+// Only a runner's leaves go on to these sizes.
+const small_sizes: List<F64> = [0.44, 0.36, 0.28, 0.2]
 
 // Angles from the stem's heading, in radians. Leaves lean the way that their stem grows.
 const stalk_angle = 0.55
-const leaf_angles = [0.95, 0.6, 1.35]
+const leaf_angles: List<F64> = [0.95, 0.6, 1.35]
+
+// In a narrow margin, a leaf may have to lie along its stem.
+const runner_leaf_angles: List<F64> = [0.95, 0.6, 1.35, 0.3]
 
 // `probe` is a few points of the outline, which rule out most places at little cost.
 pub data Kind { shape: Shape, probe: Shape, color: Text, length: F64, uses: Int = 0 }
 
 // One side of one point of a stem. `side` is 1 for the right as the stem grows, and -1 for the
 // left.
-data Site { place: Fork, at: Vec, heading: Vec, side: F64, stem_width: F64 }
+data Site { place: Fork, at: Vec, heading: Vec, side: F64, stem_width: F64, is_on_runner: Bool }
 
 // Adds each leaf's stalk to the vine, and returns the leaves in the same order.
 pub fn fill(page: Page, edit plant: Plant, edit room: Room, edit rng: random.Rng) -> List<Leaf> {
@@ -47,14 +52,20 @@ pub fn fill(page: Page, edit plant: Plant, edit room: Room, edit rng: random.Rng
 
   var kinds = kinds_of(page)
   var sites = sites_of(plant, page.leaf_length / 12.0)
-  for size in sizes {
+  for i, size in sizes + small_sizes {
+    if i == sizes.size { sites.retain(site => site.is_on_runner) }
     for stalk in stalks {
       stalk_length = stalk * size * page.leaf_length + page.gap + page.stem_width
       rng.shuffle(edit sites)
       for site in sites {
         edit kind = kinds[next_kind(kinds, edit rng) else return leaves]
-        leaf =
-          fit_leaf(page, plant, room, site, kind, size * kind.length, stalk_length) else continue
+        length = if site.is_on_runner {
+          kind.length_on_runner(page, size)
+        } else {
+          size * kind.length
+        }
+
+        leaf = fit_leaf(page, plant, room, site, kind, length, stalk_length) else continue
         stalk_line = Line(leaf.stalk.map(plane.to_point))
         if not plant.add_stalk(Stalk { line: stalk_line, fork: site.place }) { continue }
 
@@ -98,7 +109,10 @@ fn sites_of(plant: Plant, spacing: F64) -> List<Site> {
 
       last = at
       stem_width = plant.shoots[parent].widths[point]
-      for side in [1.0, -1.0] { sites.push(Site { place, at, heading, side, stem_width }) }
+      is_on_runner = stem.kind is :runner
+      for side in [1.0, -1.0] {
+        sites.push(Site { place, at, heading, side, stem_width, is_on_runner })
+      }
     }
   }
 
@@ -114,7 +128,7 @@ fn fit_leaf(
   length: F64,
   stalk_length: F64,
 ) -> Leaf? {
-  for angle in leaf_angles {
+  for angle in (if site.is_on_runner { runner_leaf_angles } else { leaf_angles }) {
     start_heading = site.heading.rotate(direction(site.side * stalk_angle))
     heading = site.heading.rotate(direction(site.side * angle))
     elbow = site.at + start_heading * (stalk_length / 2.0)
@@ -145,7 +159,7 @@ fn fit_leaf(
 // The leaves that a runner could end in, which point straight on from its tip. The largest are
 // first.
 pub fn for_tip(page: Page, kinds: [Kind], tip: Vec, heading: Vec, stem_width: F64) -> List<Leaf> {
-  runner_sizes.flat_map(size => kinds.map(kind => {
+  (sizes[2..] + small_sizes).flat_map(size => kinds.map(kind => {
     length = kind.length_on_runner(page, size)
     base = tip + heading * (0.15 * length + page.gap + stem_width)
     Leaf {

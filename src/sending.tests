@@ -2,7 +2,7 @@
 import ./drawing
 import ./picture
 import ./rules { Area, bare_share_in, check_page }
-import ./ruler { Xy }
+import ./ruler { Xy, bend }
 import ./sheet { Sheet }
 
 fn a4_with(members: Str) -> Page {
@@ -20,6 +20,7 @@ fn check_margins(layout: Page, seed: Int, narrow: [Area], wide: [Area]) -> Sheet
   for area in narrow {
     expect bare_share_in(area, layout, drawn, 10.0, 1.5) <= 0.05
     check_waves(area, drawn)
+    check_leafiness(area, drawn)
   }
 
   for area in wide { expect bare_share_in(area, layout, drawn, 10.0, 3.0) <= 0.05 }
@@ -53,6 +54,22 @@ fn check_waves(area: Area, drawn: Sheet) {
   }
 }
 
+// A runner has a leaf for each 15 mm of the margin that it runs along, and some on each side.
+fn check_leafiness(area: Area, drawn: Sheet) {
+  for runner in drawn.runners() {
+    inside = runner.arcs().filter(arc => arc.all(point => area.holds(point)))
+    length = inside.sum(arc => length_of(arc))
+    sides = drawn.stems[drawn.stem_count()..].filter_map(stalk => {
+      fork = try runner.middle.find_where(point => point.distance(stalk.middle[0]) < 0.002)
+      if not area.holds(runner.middle[fork]) { return none }
+      bend(runner.middle[fork - 1], runner.middle[fork], stalk.middle[1]) > 0.0
+    })
+
+    expect F64(sides.size) >= (length / 15.0).floor()
+    expect length < 30.0 or (sides.has(true) and sides.has(false))
+  }
+}
+
 const book = `"root": [190, 280], "blocked": [{"rect": [18, 20, 147, 220]}]`
 
 test "runners fill a book page's head and inner edge, and the wide margins keep their curls" {
@@ -70,4 +87,16 @@ test "a page that curls fill gets the same pictures with runners as without" (se
     given => picture.svg(given, drawing.design(given, seed), :color, false)
   )
   expect pictures[0] == pictures[1]
+}
+
+test "in 5 mm of room, a runner's leaves shrink as far as a fifth of their length" {
+  set_time_limit(120s)
+  layout = a4_with(`"root": [190, 280], "blocked": [{"rect": [15.5, 0, 200, 260]}]`)
+  drawn = check_margins(layout, each(1..=3), areas([(8.0, 8.0, 13.0, 260.0)]), [])
+  lengths = drawn.leaves.map(leaf => {
+    outline = leaf.parts[0].points
+    outline.map(point => point.distance(outline[0])).max() else panic("a leaf has points")
+  })
+
+  expect lengths.all(length => length >= 2.2) and lengths.any(length => length < 2.5)
 }
