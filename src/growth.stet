@@ -88,13 +88,20 @@ pub type Buds { searches: Heap<Search> }
 
 // Begins around one curl, or around the root, with spots of up to this radius.
 pub fn Buds.new(parent: Int?, radius: F64) -> Buds {
-  var buds = Buds { searches: Heap() }
-  buds.add(parent, radius, 0)
+  var buds = Buds.empty()
+  buds.add(parent, none, radius, 0)
   buds
 }
 
-fn Buds.add(edit self, parent: Int?, radius: F64, generation: Int) {
-  for range in Range.all { @push(Search { parent, range, radius, generation }) }
+pub fn Buds.empty() -> Buds { Buds { searches: Heap() } }
+
+// Adds the searches from some points of a runner, for curls of any size.
+pub fn Buds.add_on(edit self, page: Page, runner: Int, points: Span) {
+  @add(runner, points, page.widest_curl() / 2.0, 0)
+}
+
+fn Buds.add(edit self, parent: Int?, span: Span?, radius: F64, generation: Int) {
+  for range in Range.all { @push(Search { parent, span, range, radius, generation }) }
 }
 
 fn Buds.push(edit self, search: Search) { @searches.push(search, Search.comes_before) }
@@ -122,7 +129,7 @@ pub fn Plant.spread(edit self, page: Page, edit buds: Buds, probe: Probe?, edit 
         radius = min(radius, limit.radius)
       }
 
-      buds.add(@shoots.size - 1, max(radius, page.smallest_curl / 2.0), search.generation + 1)
+      buds.add(@shoots.size - 1, none, max(radius, page.smallest_curl / 2.0), search.generation + 1)
       buds.push(search)
     } else if search.radius > page.smallest_curl / 2.0 {
       buds.push(Search { ..search, radius: max(search.radius * 0.94, page.smallest_curl / 2.0) })
@@ -162,9 +169,9 @@ table Range | nearest: F64 | farthest: F64 | step: F64 | appeal: F64 {
   far       | 0.8          | 5.0           | 0.3       | 0.55
 }
 
-// A search around a curl, or around the root, for a spot of one size. `generation` is 0 where the
-// buds began, 1 for a curl that grew from there, and so on.
-data Search { parent: Int?, range: Range, radius: F64, generation: Int }
+// A search around a curl, a span of a runner or the root, for a spot of one size. `generation` is 0
+// where the buds began, 1 for a curl that grew from there, and so on.
+data Search { parent: Int?, span: Span?, range: Range, radius: F64, generation: Int }
 
 fn Search.comes_before(self, other: Search) -> Bool {
   @radius * @range.appeal > other.radius * other.range.appeal
@@ -177,13 +184,14 @@ const most_misses = 8
 
 // Adds a curl in the nearest free spot that a stem can reach, if there is one.
 fn Plant.add_curl(edit self, page: Page, search: Search, edit rng: random.Rng) -> Bool {
-  around = if search.parent is some(parent) {
-    @curl(parent).spot
-  } else {
-    Spot { center: page.root_position(), radius: 0.0 }
+  (around, outlets) = match (search.parent, search.span) {
+    (none, _) => (Spot { center: page.root_position(), radius: 0.0 }, root_outlets(page))
+    (some(parent), none) => (@curl(parent).spot, @outlets_of(parent))
+    (some(parent), some(span)) => {
+      (middle, _) = @course_at(Fork { parent, point: span.middle() })
+      (Spot { center: middle, radius: 0.0 }, @outlets_on(parent, span))
+    }
   }
-
-  outlets = if search.parent is some(parent) { @outlets_of(parent) } else { root_outlets(page) }
 
   // A spiral falls away from its spot's rim, so a child can sit a little inside that.
   extra_gap = max(page.curl_gap - page.gap, 0.0)
@@ -237,15 +245,14 @@ fn root_outlets(page: Page) -> List<Outlet> {
 fn Plant.outlets_of(self, parent: Int) -> List<Outlet> {
   match @shoots[parent].form {
     :curl(curl) =>
-      @outlets_on(parent, Span { first: 0, last: curl.last_fork + 2, turn: curl.arc.start.turn })
-    :runner(runner) => runner.bends.flat_map(bend => @outlets_on(parent, bend))
+      @outlets_on(parent, Span { first: 2, last: curl.last_fork, turn: curl.arc.start.turn })
+    :runner(runner) => runner.bends.flat_map(bend => @outlets_on(parent, bend.inside()))
   }
 }
 
-// They keep off the span's ends, where it's hard to see which way the stem bends.
 fn Plant.outlets_on(self, parent: Int, span: Span) -> List<Outlet> {
   var outlets = List<Outlet>()
-  for point in span.first + 2..=span.last - 2 {
+  for point in span.first..=span.last {
     fork = Fork { parent, point }
     (at, heading) = @course_at(fork)
     outlets.push(Outlet { start: Start { at, heading, turn: span.turn.opposite() }, fork })
@@ -267,12 +274,12 @@ pub fn Plant.launches_near(self, page: Page, point: Vec, distance: F64) -> List<
     })
 }
 
-// The position and heading of a stem, at any point but its first and last.
+// The position and heading of a stem, at any point but its first.
 pub fn Plant.course_at(self, place: Fork) -> (Vec, Vec) {
   points = @vine.stems[place.parent].line.points
   at = plane.from_point(points[place.point])
   before = (at - plane.from_point(points[place.point - 1])).normalize_or_zero()
-  after = (plane.from_point(points[place.point + 1]) - at).normalize_or_zero()
+  after = (plane.from_point(points[min(place.point + 1, points.size - 1)]) - at).normalize_or_zero()
   (at, (before + after).normalize_or_zero())
 }
 

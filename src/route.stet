@@ -1,5 +1,5 @@
 // The center line of a margin, which a runner waves along.
-import ./plane { Vec }
+import ./plane { Segment, Vec }
 import ./room { Room }
 
 // `heading` has a length of 1, and `half_room` is the distance to the nearest text or border.
@@ -7,7 +7,10 @@ pub data Station { at: Vec, heading: Vec, half_room: F64 }
 
 // The stations are about a fifth of the page's `runner_room` apart. They begin a little way back
 // inside the vine, leave it at the one numbered `departure`, and come to bare room at `first_bare`.
-pub data Route { stations: List<Station>, departure: Int, first_bare: Int }
+pub data Route { stations: List<Station>, departure: Int, first_bare: Int, turnoffs: List<Turnoff> }
+
+// The mouth of another way, beside a station. `side` is 1 for the right, and -1 for the left.
+pub data Turnoff { station: Int, side: F64 }
 
 // Turns a path from cell to cell into a smooth line, midway between the margin's sides. `room` has
 // just the text and the border.
@@ -43,6 +46,28 @@ fn heading_at(path: [Vec], i: Int) -> Vec {
   (path[min(i + 2, path.size - 1)] - path[max(i - 2, 0)]).normalize_or_zero()
 }
 
+// The middle of each stretch of a narrow margin where there's a clear way out to one side.
+pub fn turnoffs_along(stations: [Station], room: Room, runner_room: F64) -> List<Turnoff> {
+  var turnoffs = List<Turnoff>()
+  for side in [1.0, -1.0] {
+    var first = 0
+    for i, station in stations {
+      to = station.at + station.heading.perpendicular() * (side * (station.half_room + runner_room))
+      is_open = station.half_room < 1.4 * runner_room
+        and room.is_clear(Segment { from: station.at, to }, 0.2 * runner_room)
+      if is_open { continue }
+
+      if first < i {
+        turnoffs.push(Turnoff { station: (first + i - 1) / 2, side })
+      }
+
+      first = i + 1
+    }
+  }
+
+  turnoffs
+}
+
 // The station that's nearest to a point, of those around the one numbered `guess`.
 pub fn Route.locate(self, point: Vec, guess: Int) -> Int {
   var at = guess
@@ -60,4 +85,15 @@ pub fn Route.locate(self, point: Vec, guess: Int) -> Int {
 pub fn Route.is_served_by(self, line: [Vec], distance: F64) -> Bool {
   bare = @stations[@first_bare].at
   line.any(point => (point - bare).length() < distance)
+}
+
+// Whether the way has opened out for curls of this size, at a station or just ahead. A corner or a
+// crossing that would barely hold one doesn't count, or the curl would plug it.
+pub fn Route.opens_at(self, station: Int, curl: F64) -> Bool {
+  here = @stations[station].at
+  rest = @stations[station..]
+  ahead = rest[..rest.find_where(next => (next.at - here).length() > 2.0 * curl) else rest.size]
+  (near, far) = (ahead[..ahead.size / 3], ahead[ahead.size / 3..])
+  near.any(next => next.half_room >= 0.7 * curl)
+    or (ahead.size < rest.size and far.all(next => next.half_room >= 0.55 * curl))
 }

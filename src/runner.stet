@@ -11,7 +11,12 @@ import ./wave { Wave }
 // The points of a stem, from `first` to `last`, between which it turns one way.
 pub data Span { first: Int, last: Int, turn: Turn }
 
-pub type Ending = point | berry(radius: F64) | leaf(Leaf)
+pub fn Span.middle(self) -> Int { (@first + @last) / 2 }
+
+// Branches keep off the ends of a bend, where it's hard to see which way the stem turns.
+pub fn Span.inside(self) -> Span { Span { ..self, first: @first + 2, last: @last - 2 } }
+
+pub type Ending = curl | point | berry(radius: F64) | leaf(Leaf)
 
 // `points` is the center line, and `width` is the stem's at its thickest.
 pub data Runner { points: List<Vec>, bends: List<Span>, width: F64, ending: Ending }
@@ -28,7 +33,12 @@ pub fn Runner.bend_at(self, point: Int) -> Span {
 
 // It swells over its first bend, and tapers over its last few pieces.
 pub fn Runner.widths(self, first_width: F64) -> List<F64> {
-  tip_width = if @ending is :point { ribbon.thinnest } else { tip_share * @width }
+  tip_width = match @ending {
+    :curl => @width
+    :point => ribbon.thinnest
+    :berry(_) | :leaf(_) => tip_share * @width
+  }
+
   last = @points.size - 1
   tapering = min(12, last - @bends[0].last)
   List.filled_by(@points.size, i => {
@@ -41,7 +51,7 @@ const tip_share = 0.6
 
 pub fn Runner.mark_ending(self, edit room: Room, gap: F64) {
   match @ending {
-    :point => {}
+    :curl | :point => {}
     :berry(radius) => room.mark(Segment.dot(@tip()), radius + plane.rounding + gap)
     :leaf(leaf) => leaves.mark_leaf(edit room, leaf, gap)
   }
@@ -102,6 +112,13 @@ fn Draft.up_to(self, last: Int, take ending: Ending) -> Runner {
     width: @whole.width,
     ending,
   }
+}
+
+// The end of each bend but its first, where a curl could take over.
+pub fn Draft.joints(self) -> List<Vec> { @whole.bends[1..].map(bend => @whole.points[bend.last]) }
+
+pub fn Draft.leading_to_curl(self, joint: Int) -> Runner {
+  @up_to(@whole.bends[joint + 1].last, :curl)
 }
 
 // The longest runner that has room for a leaf or a berry, whichever the page has. It keeps enough

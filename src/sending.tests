@@ -100,3 +100,29 @@ test "in 5 mm of room, a runner's leaves shrink as far as a fifth of their lengt
 
   expect lengths.all(length => length >= 2.2) and lengths.any(length => length < 2.5)
 }
+
+test "runners fill the gutter between two columns" {
+  set_time_limit(120s)
+  columns = `"blocked": [{"rect": [19, 18, 75, 220]}, {"rect": [106, 18, 75, 220]}]`
+  narrow = areas([(8.0, 8.0, 181.0, 15.5), (8.0, 8.0, 16.5, 238.0), (96.5, 15.5, 103.5, 238.0)])
+  wide = areas([(183.5, 8.0, 202.0, 289.0), (8.0, 240.5, 202.0, 289.0)])
+  _ = check_margins(a4_with(`"root": [190, 280], ` + columns), each(1..=3), narrow, wide)
+}
+
+fn flowers_in(area: Area, drawn: Sheet, least_radius: F64) -> Int {
+  drawn.blooms.count(bloom => area.holds(bloom.center) and bloom.radius >= least_radius)
+}
+
+test "where the way opens out again, curls grow from the runner and fill that room" {
+  set_time_limit(120s)
+  texts = `"blocked": [{"rect": [16, 16, 150, 90]}, {"rect": [16, 135, 178, 110]}]`
+  narrow = areas([
+    (8.0, 8.0, 166.0, 13.5),
+    (8.0, 8.0, 13.5, 106.0),
+    (8.0, 135.0, 13.5, 245.0),
+    (196.5, 135.0, 202.0, 245.0),
+  ])
+  wide = areas([(168.5, 8.0, 202.0, 108.5), (8.0, 108.5, 202.0, 132.5), (8.0, 247.5, 202.0, 289.0)])
+  drawn = check_margins(a4_with(`"root": [190, 280], ` + texts), each(1..=3), narrow, wide)
+  expect wide.all(area => flowers_in(area, drawn, 4.0) >= 2)
+}

@@ -72,8 +72,8 @@ pub fn follow(
   var search = Search {
     route,
     unit,
-    shortest: unit * (F64(route.stations.size) / 15.0).clamp(0.5, 1.3),
-    longest: 2.4 * max(page.smallest_curl, 2.0 * unit),
+    shortest: unit * (F64(route.stations.size) / 15.0).clamp(0.5, 1.5),
+    longest: 2.25 * max(page.smallest_curl, 2.0 * unit),
     waiting: List.filled(route.stations.size / stations_per_stage + 1, List<Step>()),
     kept: [],
   }
@@ -163,7 +163,7 @@ fn Search.branch_out(
       there = @route.stations[reached]
       if (end.at - there.at).length() > 2.0 * there.half_room + 0.2 * @unit { continue }
 
-      total = cost + @awkwardness(bend, end, station, reached)
+      total = cost + @awkwardness(bend, end, station, reached) + @hindrance(bend, station, reached)
       @waiting[stage].push(Step { launch, before, bend, end, station: reached, cost: total })
     }
   }
@@ -194,6 +194,17 @@ fn Search.awkwardness(self, bend: Bend, end: Start, from: Int, to: Int) -> F64 {
     + (angle - easy_angle).powi(2)
     + (bend.length() / @easy_length(beside)).ln().powi(2)
   squares * bend.length() / @unit
+}
+
+// A branch can only leave from the outside of a bend, so one should swing out just before a
+// turnoff.
+fn Search.hindrance(self, bend: Bend, from: Int, to: Int) -> F64 {
+  @route.turnoffs.sum(turnoff => {
+    fork = turnoff.station - 2
+    if not (from < fork <= to) { return 0.0 }
+    swell = -bend.sign() * turnoff.side * (pi * F64(fork - from) / F64(to - from)).sin()
+    6.0 * (1.0 - max(swell, 0.0))
+  })
 }
 
 // How far a point is to the right of the center line, as a share of the room on that side.

@@ -141,8 +141,10 @@ fn Ways.route_to(self, goal: Int, departure: Int, first_bare: Int) -> Route {
 
   path.reverse()
   points = path.map(place => @grid.middle(@places[place].cell))
+  stations = route.stations_along(points, @room, @grid.step, @most_clearance())
   Route {
-    stations: route.stations_along(points, @room, @grid.step, @most_clearance()),
+    turnoffs: route.turnoffs_along(stations, @room, @runner_room),
+    stations,
     departure: path.count(place => place < departure),
     first_bare: path.count(place => place < first_bare),
   }

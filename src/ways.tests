@@ -43,3 +43,14 @@ test "a station is located from a guess on either side" {
   wanted = route.first_bare + 20
   expect route.locate(route.stations[wanted].at + vec2(2.0, 0.0), wanted + each(-9, 0, 9)) == wanted
 }
+
+test "a route knows where another way turns off it, and to which side" {
+  ways = Ways(
+    page_with(
+      `"blocked": [{"rect": [19, 0, 99, 60]}, {"rect": [19, 70, 99, 99]}, {"rect": [40, 0, 99, 99]}]`
+    )
+  )
+  route = ways.longest_route([], 5.0) else panic("there's no route")
+  expect route.turnoffs.map(turnoff => turnoff.side) == [1.0]
+  expect (route.stations[route.turnoffs[0].station].at.y - 65.0).abs() <= 1.0
+}
