@@ -35,7 +35,7 @@ pub fn design(page: Page, seed: Int) -> Drawing uses nothing {
 
   var rng = random.new(seed)
   var plant = growth.grow(page, edit rng)
-  pruning.fill_out(page, edit plant, edit rng)
+  if plant.vine.stems.size > 0 { pruning.fill_out(page, edit plant, edit rng) }
   if not page.runners { return finish(page, plant, edit rng) }
 
   // A leaf may reach where no curl does, so it takes the finished drawing to show what's bare. Both
@@ -44,7 +44,7 @@ pub fn design(page: Page, seed: Int) -> Drawing uses nothing {
   plain = finish(page, plant, edit plain_rng)
   ways = Ways(page)
   cover = ways.cover_of(plant) + plain.leaves.flat_map(leaf => ways.dots_along(leaf.shape.outline))
-  if ways.longest_route(cover, 0.0) is none { return plain }
+  if plain.stems.size > 0 and ways.longest_route(cover, 0.0) is none { return plain }
 
   sending.send_runners(page, ways, edit plant, edit runner_rng)
   finish(page, plant, edit rng)

@@ -57,6 +57,7 @@ pub table Stunted | message: LogLine {
   root_in_text    | "the root is inside a blocked area"
   root_crowded    | "the root is off the page, in its border, or too near a blocked area"
   no_room         | "there's no room for a curl near the root"
+  no_runner_room  | "there's no room for a curl or for 10 mm of runner near the root"
 }
 
 // The page, to the nearest micrometer.
@@ -68,9 +69,12 @@ pub fn ground_of(page: Page) -> Ground {
   }
 }
 
+// The curls that can be reached from the root. There may be none, if runners are still to come.
 pub fn grow(page: Page, edit rng: random.Rng) -> Plant {
   claim if succeeds { result.vine.ground == ground_of(page) }
-  claim if succeeds { result.vine.stems.size > 0 and result.vine.stalks.is_empty() }
+  claim if succeeds {
+    (result.vine.stems.size > 0 or page.runners) and result.vine.stalks.is_empty()
+  }
 
   root = page.root_position()
   var plant = Plant { vine: Vine(ground_of(page)), shoots: [], room: Room(page) }
@@ -79,7 +83,7 @@ pub fn grow(page: Page, edit rng: random.Rng) -> Plant {
 
   var buds = Buds(none, page.widest_curl() / 2.0)
   plant.spread(page, edit buds, none, edit rng)
-  if plant.shoots.is_empty() { fail Stunted.no_room }
+  if plant.shoots.is_empty() and not page.runners { fail Stunted.no_room }
   plant
 }
 
@@ -261,17 +265,38 @@ fn Plant.outlets_on(self, parent: Int, span: Span) -> List<Outlet> {
   outlets
 }
 
-// Every place within `distance` of a point where a runner could leave the vine.
+// Every place within `distance` of a point where a runner could leave the vine, or the root.
 pub fn Plant.launches_near(self, page: Page, point: Vec, distance: F64) -> List<Launch> {
-  List
-    .filled_by(@shoots.size, parent => parent)
-    .flat_map(parent => @outlets_of(parent))
-    .filter(outlet => (outlet.start.at - point).length() < distance)
-    .map(outlet => Launch {
-      start: outlet.start,
-      fork: outlet.fork,
-      parting: @parting_from(page, outlet.fork),
-    })
+  at_root = @root_launches(page).filter(launch => (launch.start.at - point).length() < distance)
+  at_root
+    + List
+      .filled_by(@shoots.size, parent => parent)
+      .flat_map(parent => @outlets_of(parent))
+      .filter(outlet => (outlet.start.at - point).length() < distance)
+      .map(outlet => Launch {
+        start: outlet.start,
+        fork: outlet.fork,
+        parting: @parting_from(page, outlet.fork),
+      })
+}
+
+// The first runner may set off any way, and a second straight back from it.
+fn Plant.root_launches(self, page: Page) -> List<Launch> {
+  first = @shoots.first() else return root_outlets(page)
+    .map(outlet => Launch { start: outlet.start, fork: none, parting: room.no_marks })
+
+  :runner(runner) = first.form else return []
+  if @vine.stems.count(stem => stem.fork is none) > 1 { return [] }
+
+  at = page.root_position()
+  heading = (at - runner.points[1]).normalize_or_zero()
+  near = runner.points.find_where(point => (point - at).length() > page.gap + runner.width)
+  parting = MarkRange {
+    first: first.first_mark,
+    last: first.first_mark + (near else runner.points.size - 1) - 1,
+  }
+
+  Turn.all.map(turn => Launch { start: Start { at, heading, turn }, fork: none, parting })
 }
 
 // The position and heading of a stem, at any point but its first.

@@ -167,3 +167,27 @@ test "wherever the disk fills up, both pictures are saved or neither is" with sc
     if eighths == 8 and spare == 0 { expect exit_code == 0 }
   })
 }
+
+test "runners let a vine start in a narrow margin, but not where there's no room at all"
+    with scenarios {
+  set_time_limit(120s)
+  ring = `{"width": 210, "height": 297, "root": [10.5, 148], "blocked": [{"rect": [15.5, 15.5, 179, 266]}], "runners": `
+  with_tool(() => {
+    write_file("off", ring + "false}")
+    write_file("on", ring + "true}")
+    write_file("yes", ring + `"yes"}`)
+    write_file(
+      "tiny",
+      `{"width": 18, "height": 18, "root": [9, 9], "blocked": [], "runners": true}`,
+    )
+    expect run_command("off --outline o --color c")
+      == refusal(1, "there's no room for a curl near the root")
+    expect run_command("tiny --outline o --color c")
+      == refusal(1, "there's no room for a curl or for 10 mm of runner near the root")
+    expect run_command("yes --outline o --color c")
+      == refusal(2, `in the page file, "runners": must be true or false`)
+    expect read_file("o") is none and read_file("c") is none
+    expect run_command("on --outline o --color c") == CommandResult {}
+    expect paths_in(saved("o")).size > 100 and paths_in(saved("o")) == paths_in(saved("c"))
+  })
+}

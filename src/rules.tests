@@ -72,7 +72,10 @@ pub fn check_refusal(layout: Page, reason: Stunted) {
   match reason {
     :root_in_text => expect not is_root_clear_of_text(layout, 0.0)
     :root_crowded => expect not has_room_at_root(layout, layout.stem_width / 2.0)
-    :no_room => expect not has_room_at_root(layout, 1.5 * layout.smallest_curl)
+    :no_room | :no_runner_room => {
+      expect not has_room_at_root(layout, 1.5 * layout.smallest_curl)
+      expect layout.runners == (reason is :no_runner_room)
+    }
   }
 }
 
@@ -176,8 +179,12 @@ fn check_stems(layout: Page, drawn: Sheet) {
       else panic("a stem doesn't start on its parent")
     expect meets_only_at_fork(stems[i], parent, fork)
 
-    // A curl or a runner leaves its parent smoothly, and turns against it.
-    if i < drawn.stem_count() {
+    // A curl or a runner leaves its parent smoothly, and turns against it. Or it's a second runner
+    // from the root, in line with the first.
+    if fork == 0 {
+      expect near[0] == 0 and parent.is_runner() and stems[i].is_runner() and i < drawn.stem_count()
+      expect bend(parent.middle[1], root, stems[i].middle[1]).abs() <= 15.0
+    } else if i < drawn.stem_count() {
       expect bend(parent.middle[fork - 1], parent.middle[fork], stems[i].middle[1]).abs() <= 15.0
       expect stems[i].bends()[0] * parent.bends()[min(fork, parent.middle.size - 2) - 1] < 0.0
     }

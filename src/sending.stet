@@ -1,29 +1,71 @@
 // Sends runners along the routes to the room that the curls leave bare.
 import math { tau }
 import random
-import ./growth { Buds, Plant, Probe }
+import ./growth { Buds, Plant, Probe, Stunted }
 import ./page { Page }
-import ./plane { Vec, direction }
+import ./plane { Segment, Vec, direction }
 import ./route { Route }
 import ./runner { Draft, Span }
 import ./vine { Fork }
-import ./wave
+import ./wave { Launch }
 import ./ways { Ways }
 
 pub fn send_runners(page: Page, ways: Ways, edit plant: Plant, edit rng: random.Rng) {
   claim plant.vine.ground == old plant.vine.ground and plant.vine.stalks == old plant.vine.stalks
+  claim if succeeds { plant.vine.stems.size > 0 }
 
-  // Leaves will cover some of what the stems don't.
-  slack = page.leaf_length / 2.0
-  while ways.longest_route(ways.cover_of(plant), slack) is some(route) {
-    if not send(page, route, edit plant, edit rng) { break }
+  while ways.longest_route(ways.cover_of(plant), slack(page, plant)) is some(route) {
+    launches = two_way_launches(page, plant, launches_for(page, plant, route))
+    if not send(page, route, launches, edit plant, edit rng) { break }
   }
+
+  if plant.vine.stems.is_empty() or is_stub(plant) { fail Stunted.no_runner_room }
+}
+
+// Whether there's no curl, and less than 10 mm of runner.
+fn is_stub(plant: Plant) -> Bool {
+  plant.curls().is_empty()
+    and plant.shoots.sum(shoot => if shoot.form is :runner(runner) { runner.length() } else { 0.0 })
+      < 10.0
+}
+
+// Leaves will cover some of what the stems don't. To a stub, any room at all is worth reaching.
+fn slack(page: Page, plant: Plant) -> F64 {
+  if is_stub(plant) { -F64.infinity() } else { page.leaf_length / 2.0 }
+}
+
+fn launches_for(page: Page, plant: Plant, route: Route) -> List<Launch> {
+  plant.launches_near(page, route.stations[route.departure].at, 5.0 * page.runner_room())
+}
+
+// The first runner leaves room behind it for a second, if it can.
+fn two_way_launches(page: Page, plant: Plant, launches: [Launch]) -> List<Launch> {
+  if not plant.shoots.is_empty() { return launches }
+  two_way = launches.filter(
+    launch => [1.0, -1.0].all(
+      way => has_way_ahead(page, plant, launch.start.at, launch.start.heading * way)
+    )
+  )
+  if two_way.is_empty() { launches } else { two_way }
+}
+
+// Whether a runner that sets off like this could bend to one side or the other.
+fn has_way_ahead(page: Page, plant: Plant, at: Vec, heading: Vec) -> Bool {
+  [0.3, -0.3].any(angle => {
+    to = at + heading.rotate(direction(angle)) * page.runner_room()
+    plant.room.is_clear(Segment { from: at, to }, 0.25 * page.stem_width)
+  })
 }
 
 // Sends one runner, and grows curls from it wherever there's room. Returns false, and changes
 // nothing, if no runner gets as far as the bare room.
-fn send(page: Page, route: Route, edit plant: Plant, edit rng: random.Rng) -> Bool {
-  launches = plant.launches_near(page, route.stations[route.departure].at, 5.0 * page.runner_room())
+fn send(
+  page: Page,
+  route: Route,
+  launches: [Launch],
+  edit plant: Plant,
+  edit rng: random.Rng,
+) -> Bool {
   found = wave.follow(page, plant.room, route, launches, 6, edit rng) else return false
   draft = Draft(page, plant.room, found)
   number = plant.shoots.size

@@ -126,3 +126,46 @@ test "where the way opens out again, curls grow from the runner and fill that ro
   drawn = check_margins(a4_with(`"root": [190, 280], ` + texts), each(1..=3), narrow, wide)
   expect wide.all(area => flowers_in(area, drawn, 4.0) >= 2)
 }
+
+// A ring of margins with this much room, and a root in it.
+fn check_ring(room: F64, x: F64, y: F64, seed: Int) -> Sheet {
+  inset = 10.5 + room
+  text = "[{inset}, {inset}, {210.0 - 2.0 * inset}, {297.0 - 2.0 * inset}]"
+  sides = areas([
+    (8.0, 8.0, 8.0 + room, 289.0),
+    (202.0 - room, 8.0, 202.0, 289.0),
+    (8.0, 8.0, 202.0, 8.0 + room),
+    (8.0, 289.0 - room, 202.0, 289.0),
+  ])
+  check_margins(
+    a4_with("\"root\": [{x}, {y}], \"blocked\": [\{\"rect\": {text}}]"),
+    seed,
+    sides,
+    [],
+  )
+}
+
+test "from a root in a narrow margin, two runners set off back to back, with no curl at all" {
+  set_time_limit(120s)
+  drawn = check_ring(5.0, each(10.5, 8.61, 12.39), 148.0, each(1..=2))
+  expect drawn.curl_count() == 0 and drawn.stem_count() == 2
+  for runner in drawn.runners() {
+    expect runner.middle[0] == drawn.stems[0].middle[0] and length_of(runner.middle) > 400.0
+  }
+}
+
+// The page's only room is 5 mm across and this long, and the root is this far along it.
+fn pocket(length: F64, root: F64) -> Page {
+  page.read(
+    "\{\"width\": {16.0 + length}, \"height\": 21, \"root\": [{8.0 + root}, 10.5], \"blocked\": [], \"runners\": true}"
+  )
+}
+
+test "a root needs room for 10 mm of runner" {
+  seed = each(1..=4)
+  for layout in [pocket(25.0, 1.0), pocket(40.0, 20.0)] {
+    expect check_page(layout, seed).runners().sum(runner => length_of(runner.middle)) >= 9.99
+  }
+
+  expect check_page(pocket(7.0, 1.0), seed) fails :no_runner_room
+}

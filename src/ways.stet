@@ -102,7 +102,7 @@ pub fn Ways.dots_along(self, points: [Vec]) -> List<Spot> {
 // that the curls miss is a small share of it.
 fn Ways.is_bare(self, place: Place, distance: F64, slack: F64) -> Bool {
   is_narrow = place.narrow_for > 0.75 * @reach
-  distance > if is_narrow { @reach - @least_clearance() } else { @reach + slack }
+  distance > @reach + if is_narrow { min(slack, -@least_clearance()) } else { slack }
 }
 
 // The longest way that leaves the cover and passes bare room. It goes on to the end of that margin,
