@@ -166,6 +166,13 @@ pub fn Plant.cut_back(self, page: Page, cut: Int) -> Plant {
 
 const work_per_mark = 20
 
+pub fn Plant.add_work(edit self, work: Int) { @work += work }
+
+// Whether a stem that starts here is the curl that a runner leads into.
+pub fn Plant.takes_over_from_runner(self, fork: Fork) -> Bool {
+  fork.point == @vine.stems[fork.parent].line.points.size - 1
+}
+
 // How far from its parent a spot may be, in its own radii, and how much that's liked. A long stem
 // gets past a narrow place, but leaves a hole, so it has to reach a much better spot.
 table Range | nearest: F64 | farthest: F64 | step: F64 | appeal: F64 {

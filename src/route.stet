@@ -1,4 +1,5 @@
 // The center line of a margin, which a runner waves along.
+import ./page { Page }
 import ./plane { Segment, Vec }
 import ./room { Room }
 
@@ -7,7 +8,17 @@ pub data Station { at: Vec, heading: Vec, half_room: F64 }
 
 // The stations are about a fifth of the page's `runner_room` apart. They begin a little way back
 // inside the vine, leave it at the one numbered `departure`, and come to bare room at `first_bare`.
-pub data Route { stations: List<Station>, departure: Int, first_bare: Int, turnoffs: List<Turnoff> }
+pub data Route {
+  errand: Errand,
+  stations: List<Station>,
+  departure: Int,
+  first_bare: Int,
+  turnoffs: List<Turnoff>,
+}
+
+// What a route is for, which stays the same when the vine is cut back. These are the numbers of two
+// places in ways.stet: the first that's bare, and the last.
+pub data Errand { bare: Int, goal: Int }
 
 // The mouth of another way, beside a station. `side` is 1 for the right, and -1 for the left.
 pub data Turnoff { station: Int, side: F64 }
@@ -66,6 +77,11 @@ pub fn turnoffs_along(stations: [Station], room: Room, runner_room: F64) -> List
   }
 
   turnoffs
+}
+
+// Whether it leaves the vine at the root, or just beside it.
+pub fn Route.is_at_root(self, page: Page) -> Bool {
+  (@stations[@departure].at - page.root_position()).length() < 2.0 * page.runner_room()
 }
 
 // The station that's nearest to a point, of those around the one numbered `guess`.

@@ -4,22 +4,97 @@ import random
 import ./growth { Buds, Plant, Probe, Stunted }
 import ./page { Page }
 import ./plane { Segment, Vec, direction }
-import ./route { Route }
+import ./route { Errand, Route }
 import ./runner { Draft, Span }
 import ./vine { Fork }
 import ./wave { Launch }
 import ./ways { Ways }
 
+// Some ways can't be got into by any try. This much work takes about a second.
+const most_work = 20_000_000
+
+// Where the vine is in a runner's way, it's cut back to let the runner go first. That try is kept
+// if it leaves less bare.
 pub fn send_runners(page: Page, ways: Ways, edit plant: Plant, edit rng: random.Rng) {
-  claim plant.vine.ground == old plant.vine.ground and plant.vine.stalks == old plant.vine.stalks
+  require plant.vine.stalks.is_empty()
+  claim plant.vine.ground == old plant.vine.ground and plant.vine.stalks.is_empty()
   claim if succeeds { plant.vine.stems.size > 0 }
 
-  while ways.longest_route(ways.cover_of(plant), slack(page, plant)) is some(route) {
-    launches = two_way_launches(page, plant, launches_for(page, plant, route))
-    if not send(page, route, launches, edit plant, edit rng) { break }
+  var blocked = send_all(page, ways, edit plant, edit rng), work = 0
+  while work < most_work {
+    errand = rng.choice(blocked) else break
+    var trial = cut_for(page, plant, ways.route_for(errand, ways.cover_of(plant)), edit rng)
+    route = ways.route_for(errand, ways.cover_of(trial))
+    trial.add_work(2 * ways.work())
+    launches = if trial.shoots.is_empty() {
+      one_way_out(page, trial, edit rng)
+    } else {
+      launches_for(page, trial, route)
+    }
+
+    if send(page, route, launches, edit trial, edit rng) {
+      left = send_all(page, ways, edit trial, edit rng)
+      if bare_count(page, ways, trial) < bare_count(page, ways, plant) {
+        (plant, blocked) = (copy trial, left)
+      }
+    }
+
+    work += trial.work
   }
 
   if plant.vine.stems.is_empty() or is_stub(plant) { fail Stunted.no_runner_room }
+}
+
+// Sends every runner that can get past the vine as it is. Returns the errands of those that can't.
+fn send_all(page: Page, ways: Ways, edit plant: Plant, edit rng: random.Rng) -> List<Errand> {
+  var blocked = List<Errand>()
+  while ways.longest_route(ways.cover_of(plant), slack(page, plant), blocked) is some(route) {
+    plant.add_work(ways.work())
+    launches = two_way_launches(page, plant, launches_for(page, plant, route))
+    if doubles_back(page, plant, route) or not send(page, route, launches, edit plant, edit rng) {
+      blocked.push(route.errand)
+    }
+  }
+
+  blocked
+}
+
+// A curl can be reached from a root that's just inside a narrow margin. A runner from there would
+// have to squeeze back along that curl's stem, where it couldn't wave.
+fn doubles_back(page: Page, plant: Plant, route: Route) -> Bool {
+  departure = route.stations[route.departure]
+  plant.vine.stems.first()?.kind == :curl
+    and departure.half_room < page.smallest_curl / 2.0
+    and route.is_at_root(page)
+}
+
+fn bare_count(page: Page, ways: Ways, plant: Plant) -> Int {
+  ways.bare_count(ways.cover_of(plant), slack(page, plant))
+}
+
+// The plant without one of the stems that are near where the route leaves it.
+fn cut_for(page: Page, plant: Plant, route: Route, edit rng: random.Rng) -> Plant {
+  departure = route.stations[route.departure].at
+  nearness = launches_for(page, plant, route).filter_map(
+    launch => ((try launch.fork).parent, (launch.start.at - departure).length() * rng.float())
+  )
+  var cut = nearness.min_by(((_, distance)) => distance)?.0 else 0
+  while plant.vine.stems.get(cut)?.fork is some(fork)
+      and (plant.takes_over_from_runner(fork) or rng.chance(0.25)) {
+    cut = fork.parent
+  }
+
+  // Two runners from the root have to find their heading together.
+  rest = plant.cut_back(page, cut)
+  is_from_root = plant.vine.stems.get(cut)?.fork is none and route.is_at_root(page)
+  if is_from_root { rest.cut_back(page, 0) } else { rest }
+}
+
+// A heading that the search wouldn't choose may be the one that lets the vine go both ways.
+fn one_way_out(page: Page, plant: Plant, edit rng: random.Rng) -> List<Launch> {
+  launches = plant.launches_near(page, page.root_position(), page.runner_room())
+    .filter(launch => has_way_ahead(page, plant, launch.start.at, launch.start.heading))
+  rng.sample(launches, min(launches.size, 3))
 }
 
 // Whether there's no curl, and less than 10 mm of runner.
@@ -66,6 +141,7 @@ fn send(
   edit plant: Plant,
   edit rng: random.Rng,
 ) -> Bool {
+  plant.add_work(wave.work(route, launches))
   found = wave.follow(page, plant.room, route, launches, 6, edit rng) else return false
   draft = Draft(page, plant.room, found)
   number = plant.shoots.size

@@ -161,11 +161,33 @@ fn pocket(length: F64, root: F64) -> Page {
   )
 }
 
-test "a root needs room for 10 mm of runner" {
+test "a root needs room for 10 mm of runner, on one side of it or on both together" {
   seed = each(1..=4)
-  for layout in [pocket(25.0, 1.0), pocket(40.0, 20.0)] {
+  for layout in [pocket(13.0, 1.0), pocket(15.0, 7.5), pocket(24.0, 12.0)] {
     expect check_page(layout, seed).runners().sum(runner => length_of(runner.middle)) >= 9.99
   }
 
   expect check_page(pocket(7.0, 1.0), seed) fails :no_runner_room
+}
+
+test "from deep in a corner, the vine runs along both narrow margins" {
+  set_time_limit(120s)
+  layout = a4_with(`"root": [8.7, 288.3], "blocked": [{"rect": [15.5, 0, 200, 281.5]}]`)
+  _ = check_margins(
+    layout,
+    each(1..=4),
+    areas([(8.0, 8.0, 13.0, 289.0), (8.0, 284.0, 202.0, 289.0)]),
+    [],
+  )
+}
+
+test "from just inside a narrow margin, the vine runs up it as well as out to the wide one" {
+  set_time_limit(120s)
+  layout = a4_with(`"root": [11, 252], "blocked": [{"rect": [16.5, 0, 200, 260]}]`)
+  _ = check_margins(
+    layout,
+    each(1..=4),
+    areas([(8.0, 8.0, 14.0, 260.0)]),
+    areas([(8.0, 262.5, 202.0, 289.0)]),
+  )
 }

@@ -113,6 +113,11 @@ pub fn follow(
   Wave { fork: launches[last.launch].fork, bends: bends.reversed(), width }
 }
 
+// About what `follow` takes at most, in the units of a plant's `work`.
+pub fn work(route: Route, launches: [Launch]) -> Int {
+  1000 * route.stations.size + 400 * launches.size
+}
+
 fn Bend.is_clear(self, room: Room, width: F64, parting: MarkRange) -> Bool {
   room.is_clear(Segment.dot(@middle()), width / 2.0, parting)
     and room.is_clear(Segment.dot(@end().at), width / 2.0)

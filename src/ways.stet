@@ -5,7 +5,7 @@ import ./growth { Plant }
 import ./page { Page }
 import ./plane { Segment, Vec }
 import ./room { Room }
-import ./route { Route }
+import ./route { Errand, Route }
 import ./scroll { Spot }
 
 // `room` has just the text and the border. A place is bare if it's farther than `reach` from the
@@ -105,47 +105,74 @@ fn Ways.is_bare(self, place: Place, distance: F64, slack: F64) -> Bool {
   distance > @reach + if is_narrow { min(slack, -@least_clearance()) } else { slack }
 }
 
+pub fn Ways.bare_count(self, cover: [Spot], slack: F64) -> Int {
+  distances = @grid.distances(cover)
+  @places.count(place => @is_bare(place, distances[place.cell], slack))
+}
+
 // The longest way that leaves the cover and passes bare room. It goes on to the end of that margin,
-// or to where a way from the other side meets it.
-pub fn Ways.longest_route(self, cover: [Spot], slack: F64) -> Route? {
+// or to where a way from the other side meets it. None goes where an errand is already `blocked`.
+pub fn Ways.longest_route(self, cover: [Spot], slack: F64, blocked: [Errand] = []) -> Route? {
   distances = @grid.distances(cover)
 
   // For each place, the last one on the way there that the vine touches, and the first bare one
   // since.
   var departures = List.filled(@places.size, 0), first_bare = List<Int?>.filled(@places.size, none)
-  var goal: Int? = none, longest = 0.0
+  var longest = 0.0, best: Errand? = none
   for i, place in @places {
     distance = distances[place.cell]
-    if distance < @runner_room / 2.0 {
+    if @is_touched(distance) {
       departures[i] = i
       continue
     }
 
     departures[i] = departures[place.from]
-    first_bare[i] = first_bare[place.from]
-    if first_bare[i] is none and @is_bare(place, distance, slack) { first_bare[i] = i }
+    bare = first_bare[place.from] else if @is_bare(place, distance, slack) { i } else { continue }
+    first_bare[i] = bare
     length = place.length - @places[departures[i]].length
-    if first_bare[i] is not none and length > longest { (goal, longest) = (i, length) }
+    if length > longest and not blocked.any(errand => @are_near(errand.bare, bare)) {
+      (longest, best) = (length, Errand { bare, goal: i })
+    }
   }
 
-  end = try goal
-  @route_to(end, departures[end], try first_bare[end])
+  @route_among(distances, try best)
 }
 
-fn Ways.route_to(self, goal: Int, departure: Int, first_bare: Int) -> Route {
-  var path: List<Int> = [goal], at = goal
+fn Ways.is_touched(self, distance: F64) -> Bool { distance < @runner_room / 2.0 }
+
+fn Ways.are_near(self, place: Int, other: Int) -> Bool {
+  (@position(place) - @position(other)).length() < @runner_room
+}
+
+fn Ways.position(self, place: Int) -> Vec { @grid.middle(@places[place].cell) }
+
+pub fn Ways.route_for(self, errand: Errand, cover: [Spot]) -> Route {
+  @route_among(@grid.distances(cover), errand)
+}
+
+fn Ways.route_among(self, distances: [F64], errand: Errand) -> Route {
+  var departure = errand.bare
+  while departure > 0 and not @is_touched(distances[@places[departure].cell]) {
+    departure = @places[departure].from
+  }
+
+  var path: List<Int> = [errand.goal], at = errand.goal
   while at > 0 and @places[at].length > @places[departure].length - 2.0 * @reach {
     at = @places[at].from
     path.push(at)
   }
 
   path.reverse()
-  points = path.map(place => @grid.middle(@places[place].cell))
-  stations = route.stations_along(points, @room, @grid.step, @most_clearance())
+  stations =
+    route.stations_along(path.map(place => @position(place)), @room, @grid.step, @most_clearance())
   Route {
+    errand,
     turnoffs: route.turnoffs_along(stations, @room, @runner_room),
     stations,
     departure: path.count(place => place < departure),
-    first_bare: path.count(place => place < first_bare),
+    first_bare: path.count(place => place < errand.bare),
   }
 }
+
+// About what it takes to find one route, in the units of a plant's `work`.
+pub fn Ways.work(self) -> Int { @grid.size() }
