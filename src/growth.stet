@@ -284,6 +284,7 @@ pub fn Plant.launches_near(self, page: Page, point: Vec, distance: F64) -> List<
         start: outlet.start,
         fork: outlet.fork,
         parting: @parting_from(page, outlet.fork),
+        is_mid_bend: true,
       })
 }
 
@@ -303,7 +304,12 @@ fn Plant.root_launches(self, page: Page) -> List<Launch> {
     last: first.first_mark + (near else runner.points.size - 1) - 1,
   }
 
-  Turn.all.map(turn => Launch { start: Start { at, heading, turn }, fork: none, parting })
+  Turn.all.map(turn => Launch {
+    start: Start { at, heading, turn },
+    fork: none,
+    parting,
+    is_mid_bend: turn != runner.bends[0].turn,
+  })
 }
 
 // The position and heading of a stem, at any point but its first.

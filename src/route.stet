@@ -76,12 +76,30 @@ pub fn turnoffs_along(stations: [Station], room: Room, runner_room: F64) -> List
     }
   }
 
-  turnoffs
+  // At a crossing, the runner swings out to one side and then to the other.
+  turnoffs.map(turnoff => {
+    is_crossing = turnoffs.any(
+      other => other.side != turnoff.side and (other.station - turnoff.station).abs() < 6
+    )
+    shift = if not is_crossing { 0 } else if turnoff.side > 0.0 { -4 } else { 3 }
+    Turnoff { ..turnoff, station: turnoff.station + shift }
+  })
 }
 
 // Whether it leaves the vine at the root, or just beside it.
 pub fn Route.is_at_root(self, page: Page) -> Bool {
   (@stations[@departure].at - page.root_position()).length() < 2.0 * page.runner_room()
+}
+
+// Whether there's no corner, turnoff, opening or end within a few stations.
+pub fn Route.is_straight_at(self, station: Int) -> Bool {
+  here = @stations[station]
+  ahead = @stations.get(station + 8) else return false
+  behind = @stations[max(station - 3, 0)]
+  [behind, ahead].all(
+    other => other.heading.dot(here.heading) > 0.97
+      and (other.half_room / here.half_room).ln().abs() < 0.2
+  ) and not @turnoffs.any(turnoff => -3 <= turnoff.station - station <= 8)
 }
 
 // The station that's nearest to a point, of those around the one numbered `guess`.

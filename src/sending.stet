@@ -86,7 +86,8 @@ fn cut_for(page: Page, plant: Plant, route: Route, edit rng: random.Rng) -> Plan
 
   // Two runners from the root have to find their heading together.
   rest = plant.cut_back(page, cut)
-  is_from_root = plant.vine.stems.get(cut)?.fork is none and route.is_at_root(page)
+  is_from_root =
+    plant.vine.stems.get(cut)?.fork is none and (route.is_at_root(page) or rng.chance(0.3))
   if is_from_root { rest.cut_back(page, 0) } else { rest }
 }
 
@@ -141,8 +142,10 @@ fn send(
   edit plant: Plant,
   edit rng: random.Rng,
 ) -> Bool {
-  plant.add_work(wave.work(route, launches))
-  found = wave.follow(page, plant.room, route, launches, 6, edit rng) else return false
+  var work = 0
+  searched = wave.follow(page, plant.room, route, launches, edit work, edit rng)
+  plant.add_work(work)
+  found = searched else return false
   draft = Draft(page, plant.room, found)
   number = plant.shoots.size
   var buds = Buds.empty()

@@ -31,7 +31,7 @@ fn length_of(line: [Xy]) -> F64 {
   List.filled_by(line.size - 1, i => line[i].distance(line[i + 1])).sum()
 }
 
-// Between a runner's first and last bends, each is 6 to 25 mm long. Away from the margin's ends,
+// Away from the margin's ends, each bend between a runner's first and last is 6 to 25 mm long, and
 // each two together swing across a third of the room.
 fn check_waves(area: Area, drawn: Sheet) {
   is_upright = area.bottom - area.top > area.right - area.left
@@ -44,7 +44,7 @@ fn check_waves(area: Area, drawn: Sheet) {
   for runner in drawn.runners() {
     arcs = runner.arcs()
     for i in 1..arcs.size - 1 {
-      if arcs[i].all(point => area.holds(point)) { expect 6.0 <= length_of(arcs[i]) <= 25.0 }
+      if arcs[i].all(point => straight.holds(point)) { expect 6.0 <= length_of(arcs[i]) <= 25.0 }
       both = arcs[i - 1] + arcs[i]
       if both.all(point => straight.holds(point)) {
         across = both.map(point => if is_upright { point.x } else { point.y }).sorted()
@@ -190,4 +190,23 @@ test "from just inside a narrow margin, the vine runs up it as well as out to th
     areas([(8.0, 8.0, 14.0, 260.0)]),
     areas([(8.0, 262.5, 202.0, 289.0)]),
   )
+}
+
+test "a runner gets around a corner that's just past the root" {
+  set_time_limit(120s)
+  _ = check_ring(5.0, each(18.0, 24.0), 288.23, each(1..=3))
+}
+
+test "where two gutters cross, the vine takes all four ways" {
+  set_time_limit(120s)
+  quarters =
+    [(0, 0), (110, 0), (0, 155), (110, 155)].map(((x, y)) => "\{\"rect\": [{x}, {y}, 100, 145]}")
+  layout = a4_with("\"root\": [105, {each(170, 280)}], \"blocked\": [{quarters.join(", ")}]")
+  gutters = areas([
+    (102.5, 8.0, 107.5, 145.0),
+    (102.5, 155.0, 107.5, 289.0),
+    (8.0, 147.5, 100.0, 152.5),
+    (110.0, 147.5, 202.0, 152.5),
+  ])
+  _ = check_margins(layout, each(1..=3), gutters, [])
 }

@@ -36,8 +36,9 @@ pub fn Bend.end(self) -> Start {
 
 pub fn Bend.points(self) -> List<Vec> { scroll.arc_points(@start, @center(), @radius, @sweep) }
 
-// Where a runner could set off. Its first bend needn't keep the gap from the `parting` marks.
-pub data Launch { start: Start, fork: Fork?, parting: MarkRange }
+// Where a runner could set off. Its first bend needn't keep the gap from the `parting` marks. If it
+// sets off in the middle of another stem's bend, that first bend may be short.
+pub data Launch { start: Start, fork: Fork?, parting: MarkRange, is_mid_bend: Bool = false }
 
 // `width` is the stem's. There are at least two bends.
 pub data Wave { fork: Fork?, bends: List<Bend>, width: F64 }
@@ -49,8 +50,8 @@ data Step { launch: Int, before: Int?, bend: Bend, end: Start, station: Int, cos
 // `waiting` has the steps that end near each few stations, whose way may not be clear.
 data Search {
   route: read Route,
+  launches: [Launch],
   unit: F64,  // the page's `runner_room`
-  shortest: F64,
   longest: F64,
   waiting: List<List<Step>>,
   kept: List<Step>,
@@ -58,21 +59,26 @@ data Search {
 
 const stations_per_stage = 2
 
-// Goes as far along the route as it can. `breadth` is how many steps are kept at each stage.
+const kept_per_stage = 6
+
+// Most first bends are blocked, so where there are few launches, each is tried many times.
+const first_tries = 150
+
+// Goes as far along the route as it can, and adds what that took to `work`, in a plant's units.
 pub fn follow(
   page: Page,
   room: Room,
   route: Route,
   launches: [Launch],
-  breadth: Int,
+  edit work: Int,
   edit rng: random.Rng,
 ) -> Wave? {
   unit = page.runner_room()
   width = min(0.6 * page.stem_width, unit / 6.0)
   var search = Search {
     route,
+    launches,
     unit,
-    shortest: unit * (F64(route.stations.size) / 15.0).clamp(0.5, 1.5),
     longest: 2.25 * max(page.smallest_curl, 2.0 * unit),
     waiting: List.filled(route.stations.size / stations_per_stage + 1, List<Step>()),
     kept: [],
@@ -81,7 +87,9 @@ pub fn follow(
   for i, launch in launches {
     station = route.stations.find_min_by(station => (station.at - launch.start.at).length_squared())
       else return none
-    search.branch_out(i, none, launch.start, station, launch.fork is none, edit rng)
+    for _ in 0..(first_tries / launches.size).clamp(1, 20) {
+      search.branch_out(i, none, station, edit rng)
+    }
   }
 
   for stage in 0..search.waiting.size {
@@ -89,20 +97,26 @@ pub fn follow(
     steps.sort_by(step => step.cost)
     first = search.kept.size
     for step in steps {
-      if search.kept.size - first == breadth { break }
+      if search.kept.size - first == kept_per_stage { break }
       if search.kept[first..].any(other => step.is_like(other, unit)) { continue }
 
       parting = if step.before is none { launches[step.launch].parting } else { no_marks }
       if not step.bend.is_clear(room, width, parting) { continue }
 
       search.kept.push(step)
-      search.branch_out(step.launch, search.kept.size - 1, step.end, step.station, false, edit rng)
+      search.branch_out(step.launch, search.kept.size - 1, step.station, edit rng)
     }
+
+    work += 8 * steps.size
   }
 
+  work += 200 * (search.kept.size + max(launches.size, first_tries))
+
   // A little more length isn't worth a cramped last bend.
-  var last = try search.kept
-    .filter(step => step.before is not none)
+  ends = search.kept.filter(step => step.before is not none)
+  farthest = try ends.map(step => step.station).max()
+  var last = try ends
+    .filter(step => step.station >= farthest - 8)
     .min_by(step => step.cost - 0.4 * F64(step.station))
   var bends: List<Bend> = [last.bend]
   while last.before is some(before) {
@@ -111,11 +125,6 @@ pub fn follow(
   }
 
   Wave { fork: launches[last.launch].fork, bends: bends.reversed(), width }
-}
-
-// About what `follow` takes at most, in the units of a plant's `work`.
-pub fn work(route: Route, launches: [Launch]) -> Int {
-  1000 * route.stations.size + 400 * launches.size
 }
 
 fn Bend.is_clear(self, room: Room, width: F64, parting: MarkRange) -> Bool {
@@ -132,29 +141,34 @@ fn Step.is_like(self, other: Step, unit: F64) -> Bool {
     and @end.heading.dot(other.end.heading) > 0.98
 }
 
-const lengths_tried = 6
+const lengths_tried = 7
 const sweeps_tried = 14
 
 // A flatter bend would look ruled, and a longer one would begin to be a spiral.
 const least_sweep = 0.25
 const most_sweep = 1.2 * pi
 
-fn Search.branch_out(
-  edit self,
-  launch: Int,
-  before: Int?,
-  start: Start,
-  station: Int,
-  is_at_root: Bool,
-  edit rng: random.Rng,
-) {
+// Tries bends from the end of a step that was kept, or else from the launch.
+fn Search.branch_out(edit self, launch: Int, before: Int?, station: Int, edit rng: random.Rng) {
+  (start, cost) = if before is some(step) {
+    (@kept[step].end, @kept[step].cost)
+  } else {
+    (@launches[launch].start, 0.0)
+  }
+
   // Two runners' first bends may join into one at the root.
+  is_at_root = before is none and @launches[launch].fork is none
   longest =
     min(@longest / if is_at_root { 2.0 } else { 1.0 }, 1.9 * @easy_length(@route.stations[station]))
+
+  // A short bend is a last resort for getting around a corner, unless it's only the rest of one.
+  is_mid_bend = before is none and @launches[launch].is_mid_bend
+  full = 1.5 * @unit
+  shortest = if is_mid_bend or not @route.is_straight_at(station) { 0.5 * @unit } else { full }
+  short_cost = if is_mid_bend { 1.0 } else { 30.0 }
   widest = if before is none { scroll.widest_sweep } else { most_sweep }
-  cost = if before is some(step) { @kept[step].cost } else { 0.0 }
   for i in 0..lengths_tried {
-    length = between(@shortest, max(longest, @shortest), i, lengths_tried, edit rng)
+    length = between(shortest, max(longest, full), i, lengths_tried, edit rng)
     for j in 0..sweeps_tried {
       sweep = between(least_sweep, widest, j, sweeps_tried, edit rng)
       if length / sweep < 0.45 * @unit { break }
@@ -168,7 +182,10 @@ fn Search.branch_out(
       there = @route.stations[reached]
       if (end.at - there.at).length() > 2.0 * there.half_room + 0.2 * @unit { continue }
 
-      total = cost + @awkwardness(bend, end, station, reached) + @hindrance(bend, station, reached)
+      total = cost
+        + @awkwardness(bend, end, station, reached)
+        + @hindrance(bend, station, reached)
+        + if length < full { short_cost } else { 0.0 }
       @waiting[stage].push(Step { launch, before, bend, end, station: reached, cost: total })
     }
   }
