@@ -104,6 +104,10 @@ pub fn Buds.add_on(edit self, page: Page, runner: Int, points: Span) {
   @add(runner, points, page.widest_curl() / 2.0, 0)
 }
 
+pub fn Buds.add_all(edit self, other: Buds) {
+  for search in other.searches.unordered() { @push(search) }
+}
+
 fn Buds.add(edit self, parent: Int?, span: Span?, radius: F64, generation: Int) {
   for range in Range.all { @push(Search { parent, span, range, radius, generation }) }
 }
@@ -274,18 +278,22 @@ fn Plant.outlets_on(self, parent: Int, span: Span) -> List<Outlet> {
 
 // Every place within `distance` of a point where a runner could leave the vine, or the root.
 pub fn Plant.launches_near(self, page: Page, point: Vec, distance: F64) -> List<Launch> {
-  at_root = @root_launches(page).filter(launch => (launch.start.at - point).length() < distance)
-  at_root
-    + List
-      .filled_by(@shoots.size, parent => parent)
-      .flat_map(parent => @outlets_of(parent))
-      .filter(outlet => (outlet.start.at - point).length() < distance)
-      .map(outlet => Launch {
-        start: outlet.start,
-        fork: outlet.fork,
-        parting: @parting_from(page, outlet.fork),
-        is_mid_bend: true,
-      })
+  // A branch that's too near the root would leave no gap for a second runner from there.
+  branches = List
+    .filled_by(@shoots.size, parent => parent)
+    .flat_map(parent => @outlets_of(parent))
+    .filter(outlet => (outlet.start.at - point).length() < distance)
+    .filter(
+      outlet => (outlet.start.at - page.root_position()).length() > page.gap + page.runner_width()
+    )
+    .map(outlet => Launch {
+      start: outlet.start,
+      fork: outlet.fork,
+      parting: @parting_from(page, outlet.fork),
+      is_mid_bend: true,
+    })
+
+  branches + @root_launches(page).filter(launch => (launch.start.at - point).length() < distance)
 }
 
 // The first runner may set off any way, and a second straight back from it.

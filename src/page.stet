@@ -109,6 +109,9 @@ pub fn Page.runner_room(self) -> F64 {
   max(needed, floor)
 }
 
+// About as thick as a small curl's stem.
+pub fn Page.runner_width(self) -> F64 { min(0.6 * @stem_width, @runner_room() / 6.0) }
+
 // The pen line lies outside the shape that it outlines, so it's kept thinner than any gap.
 pub fn Page.pen_width(self) -> F64 {
   min(@stem_width / 7.0, min(@gap, min(@text_gap, @border)) / 4.0)

@@ -6,6 +6,9 @@ import ./room { Room }
 // `heading` has a length of 1, and `half_room` is the distance to the nearest text or border.
 pub data Station { at: Vec, heading: Vec, half_room: F64 }
 
+// How far a point is to the right of the center line.
+pub fn Station.offset(self, point: Vec) -> F64 { @heading.cross(point - @at) }
+
 // The stations are about a fifth of the page's `runner_room` apart. They begin a little way back
 // inside the vine, leave it at the one numbered `departure`, and come to bare room at `first_bare`.
 pub data Route {

@@ -10,53 +10,103 @@ import ./vine { Fork }
 import ./wave { Launch }
 import ./ways { Ways }
 
-// Some ways can't be got into by any try. This much work takes about a second.
-const most_work = 20_000_000
+// At first a runner has to look its best, and then any will do. Each is tried until this much work
+// has gone into cutting back, since some ways can't be got into at all. It all takes under a
+// second.
+table Standard | most_work: F64 {
+  strict       | 7e6
+  lenient      | 14e6
+}
 
-// Where the vine is in a runner's way, it's cut back to let the runner go first. That try is kept
-// if it leaves less bare.
 pub fn send_runners(page: Page, ways: Ways, edit plant: Plant, edit rng: random.Rng) {
   require plant.vine.stalks.is_empty()
   claim plant.vine.ground == old plant.vine.ground and plant.vine.stalks.is_empty()
   claim if succeeds { plant.vine.stems.size > 0 }
 
-  var blocked = send_all(page, ways, edit plant, edit rng), work = 0
-  while work < most_work {
-    errand = rng.choice(blocked) else break
-    var trial = cut_for(page, plant, ways.route_for(errand, ways.cover_of(plant)), edit rng)
-    route = ways.route_for(errand, ways.cover_of(trial))
-    trial.add_work(2 * ways.work())
-    launches = if trial.shoots.is_empty() {
-      one_way_out(page, trial, edit rng)
-    } else {
-      launches_for(page, trial, route)
+  // A larger page has more ways to get into, and one with no curls yet has spent no time on them.
+  a4_sheets = max(page.width * page.height / (210.0 * 297.0), 1.0)
+  allowance = a4_sheets * if plant.shoots.is_empty() { 2.0 } else { 1.0 }
+  var work = 0
+  for standard in Standard.all {
+    var job = Job { plant, standard }
+    job.finish(page, ways, edit rng)
+    while F64(work) < allowance * standard.most_work {
+      errand = rng.choice(job.blocked) else break
+      var trial = Job { plant: cut_for(page, ways, job.plant, errand, edit rng), standard }
+      is_started = trial.start_with(errand, job.blocked_near(errand, ways), page, ways, edit rng)
+      if is_started { trial.finish(page, ways, edit rng) }
+      work += trial.plant.work
+      if is_started and trial.bare_count(page, ways) < job.bare_count(page, ways) { job = trial }
     }
 
-    if send(page, route, launches, edit trial, edit rng) {
-      left = send_all(page, ways, edit trial, edit rng)
-      if bare_count(page, ways, trial) < bare_count(page, ways, plant) {
-        (plant, blocked) = (copy trial, left)
-      }
-    }
-
-    work += trial.work
+    plant = job.plant
+    if job.blocked.is_empty() { break }
   }
 
   if plant.vine.stems.is_empty() or is_stub(plant) { fail Stunted.no_runner_room }
 }
 
-// Sends every runner that can get past the vine as it is. Returns the errands of those that can't.
-fn send_all(page: Page, ways: Ways, edit plant: Plant, edit rng: random.Rng) -> List<Errand> {
-  var blocked = List<Errand>()
-  while ways.longest_route(ways.cover_of(plant), slack(page, plant), blocked) is some(route) {
-    plant.add_work(ways.work())
-    launches = two_way_launches(page, plant, launches_for(page, plant, route))
-    if doubles_back(page, plant, route) or not send(page, route, launches, edit plant, edit rng) {
-      blocked.push(route.errand)
-    }
+// A plant that runners are being sent from. `buds` are for the curls that are still to grow from
+// those, and `blocked` has the errands of any that couldn't get past the vine.
+data Job { plant: Plant, standard: Standard, buds: Buds = Buds.empty(), blocked: List<Errand> = [] }
+
+// Sends every runner that can get past the vine as it is. Those into narrow margins go before the
+// curls, which might block their way.
+fn Job.finish(edit self, page: Page, ways: Ways, edit rng: random.Rng) {
+  loop {
+    while @send_next(page, ways, true, edit rng) {}
+    @plant.spread(page, edit @buds, none, edit rng)
+    if not @send_next(page, ways, false, edit rng) { return }
+  }
+}
+
+// On a plant that's been cut back, sends the runner that was blocked. Returns false if it's blocked
+// again, or as many of its neighbors are. That's usual, so it's found out before any curls grow.
+fn Job.start_with(
+  edit self,
+  errand: Errand,
+  were_blocked: Int,
+  page: Page,
+  ways: Ways,
+  edit rng: random.Rng,
+) -> Bool {
+  route = ways.route_for(errand, ways.cover_of(@plant))
+  @plant.add_work(2 * ways.work())
+  launches = launches_for(page, @plant, route)
+  chosen = if @plant.shoots.is_empty() {
+    few_ways_out(page, @plant, launches, edit rng)
+  } else {
+    launches
   }
 
-  blocked
+  if not @send(page, route, chosen, edit rng) { return false }
+
+  while @send_next(page, ways, true, edit rng) {
+    if @blocked_near(errand, ways) >= were_blocked { return false }
+  }
+
+  true
+}
+
+fn Job.blocked_near(self, errand: Errand, ways: Ways) -> Int {
+  @blocked.count(other => ways.are_near(errand, other))
+}
+
+// Returns false if there's no route left to try.
+fn Job.send_next(
+  edit self,
+  page: Page,
+  ways: Ways,
+  only_narrow: Bool,
+  edit rng: random.Rng,
+) -> Bool {
+  @plant.add_work(ways.work())
+  route = ways.longest_route(ways.cover_of(@plant), slack(page, @plant), @blocked, only_narrow)
+    else return false
+  launches = two_way_launches(page, @plant, launches_for(page, @plant, route))
+  is_refused = @standard is :strict and doubles_back(page, @plant, route)
+  if is_refused or not @send(page, route, launches, edit rng) { @blocked.push(route.errand) }
+  true
 }
 
 // A curl can be reached from a root that's just inside a narrow margin. A runner from there would
@@ -68,12 +118,13 @@ fn doubles_back(page: Page, plant: Plant, route: Route) -> Bool {
     and route.is_at_root(page)
 }
 
-fn bare_count(page: Page, ways: Ways, plant: Plant) -> Int {
-  ways.bare_count(ways.cover_of(plant), slack(page, plant))
+fn Job.bare_count(self, page: Page, ways: Ways) -> Int {
+  ways.bare_count(ways.cover_of(@plant), slack(page, @plant))
 }
 
-// The plant without one of the stems that are near where the route leaves it.
-fn cut_for(page: Page, plant: Plant, route: Route, edit rng: random.Rng) -> Plant {
+// The plant without one of the stems that are near where the errand's route leaves it.
+fn cut_for(page: Page, ways: Ways, plant: Plant, errand: Errand, edit rng: random.Rng) -> Plant {
+  route = ways.route_for(errand, ways.cover_of(plant))
   departure = route.stations[route.departure].at
   nearness = launches_for(page, plant, route).filter_map(
     launch => ((try launch.fork).parent, (launch.start.at - departure).length() * rng.float())
@@ -92,10 +143,21 @@ fn cut_for(page: Page, plant: Plant, route: Route, edit rng: random.Rng) -> Plan
 }
 
 // A heading that the search wouldn't choose may be the one that lets the vine go both ways.
-fn one_way_out(page: Page, plant: Plant, edit rng: random.Rng) -> List<Launch> {
-  launches = plant.launches_near(page, page.root_position(), page.runner_room())
-    .filter(launch => has_way_ahead(page, plant, launch.start.at, launch.start.heading))
-  rng.sample(launches, min(launches.size, 3))
+fn few_ways_out(
+  page: Page,
+  plant: Plant,
+  launches: [Launch],
+  edit rng: random.Rng,
+) -> List<Launch> {
+  open = if rng.chance(0.3) {
+    two_way_launches(page, plant, launches)
+  } else {
+    launches.filter(
+      launch => has_way_ahead(page, plant, launch.start.at, launch.start.heading * 0.5)
+    )
+  }
+
+  rng.sample(open, min(open.size, 1 + rng.below(6)))
 }
 
 // Whether there's no curl, and less than 10 mm of runner.
@@ -125,38 +187,33 @@ fn two_way_launches(page: Page, plant: Plant, launches: [Launch]) -> List<Launch
   if two_way.is_empty() { launches } else { two_way }
 }
 
-// Whether a runner that sets off like this could bend to one side or the other.
+// Whether a runner that sets off like this could bend to one side or the other, for the length of
+// `heading` in runner rooms.
 fn has_way_ahead(page: Page, plant: Plant, at: Vec, heading: Vec) -> Bool {
   [0.3, -0.3].any(angle => {
     to = at + heading.rotate(direction(angle)) * page.runner_room()
-    plant.room.is_clear(Segment { from: at, to }, 0.25 * page.stem_width)
+    plant.room.is_clear(Segment { from: at, to }, page.runner_width() / 2.0)
   })
 }
 
-// Sends one runner, and grows curls from it wherever there's room. Returns false, and changes
-// nothing, if no runner gets as far as the bare room.
-fn send(
-  page: Page,
-  route: Route,
-  launches: [Launch],
-  edit plant: Plant,
-  edit rng: random.Rng,
-) -> Bool {
+// Sends one runner, with buds wherever there's room beside it. Returns false, and adds nothing, if
+// no runner gets as far as the bare room.
+fn Job.send(edit self, page: Page, route: Route, launches: [Launch], edit rng: random.Rng) -> Bool {
   var work = 0
-  searched = wave.follow(page, plant.room, route, launches, edit work, edit rng)
-  plant.add_work(work)
+  searched = wave.follow(page, @plant.room, route, launches, edit work, edit rng)
+  @plant.add_work(work)
   found = searched else return false
-  draft = Draft(page, plant.room, found)
-  number = plant.shoots.size
-  var buds = Buds.empty()
-  if not lead_to_curl(page, route, draft, found.fork, edit plant, edit buds, edit rng) {
+  if @standard is :strict and found.looks_ruled(page, route) { return false }
+
+  draft = Draft(page, @plant.room, found)
+  number = @plant.shoots.size
+  if not lead_to_curl(page, route, draft, found.fork, edit @plant, edit @buds, edit rng) {
     runner = draft.finished(page, edit rng) else return false
     if not route.is_served_by(runner.points, page.runner_room()) { return false }
-    if not plant.add_runner(page, runner, found.fork) { return false }
+    if not @plant.add_runner(page, runner, found.fork) { return false }
   }
 
-  bud_along(page, plant, number, edit buds)
-  plant.spread(page, edit buds, none, edit rng)
+  bud_along(page, @plant, number, edit @buds)
   true
 }
 
@@ -184,12 +241,16 @@ fn lead_to_curl(
     if not trial.add_runner(page, runner, fork) { return false }
 
     tip = runner.points.size - 1
-    buds.add_on(page, number, Span { ..runner.bend_at(tip), first: tip })
-    trial.spread(page, edit buds, Probe { generations: 0, radius: 0.0 }, edit rng)
+    var new_buds = Buds.empty()
+    new_buds.add_on(page, number, Span { ..runner.bend_at(tip), first: tip })
+    trial.spread(page, edit new_buds, Probe { generations: 0, radius: 0.0 }, edit rng)
     if trial.shoots.size > number + 1 {
       plant = trial
+      buds.add_all(new_buds)
       return true
     }
+
+    plant.add_work(trial.work - plant.work)
   }
 
   false

@@ -201,7 +201,7 @@ test "where two gutters cross, the vine takes all four ways" {
   set_time_limit(120s)
   quarters =
     [(0, 0), (110, 0), (0, 155), (110, 155)].map(((x, y)) => "\{\"rect\": [{x}, {y}, 100, 145]}")
-  layout = a4_with("\"root\": [105, {each(170, 280)}], \"blocked\": [{quarters.join(", ")}]")
+  layout = a4_with("\"root\": [105, {each(150, 160, 280)}], \"blocked\": [{quarters.join(", ")}]")
   gutters = areas([
     (102.5, 8.0, 107.5, 145.0),
     (102.5, 155.0, 107.5, 289.0),

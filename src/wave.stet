@@ -74,7 +74,7 @@ pub fn follow(
   edit rng: random.Rng,
 ) -> Wave? {
   unit = page.runner_room()
-  width = min(0.6 * page.stem_width, unit / 6.0)
+  width = page.runner_width()
   var search = Search {
     route,
     launches,
@@ -127,6 +127,23 @@ pub fn follow(
   Wave { fork: launches[last.launch].fork, bends: bends.reversed(), width }
 }
 
+// Whether two bends in a row swing across less than about a third of a straight, narrow margin.
+pub fn Wave.looks_ruled(self, page: Page, route: Route) -> Bool {
+  var station = route.departure
+  for i in 1..@bends.size {
+    station = route.locate(@bends[i].start.at, station)
+    half_room = route.stations[station].half_room
+    if not route.is_straight_at(station) or half_room > 0.6 * page.smallest_curl { continue }
+
+    offsets = (@bends[i - 1].points() + @bends[i].points())
+      .map(point => route.stations[route.locate(point, station)].offset(point))
+      .sorted()
+    if offsets[offsets.size - 1] - offsets[0] < 0.7 * half_room { return true }
+  }
+
+  false
+}
+
 fn Bend.is_clear(self, room: Room, width: F64, parting: MarkRange) -> Bool {
   room.is_clear(Segment.dot(@middle()), width / 2.0, parting)
     and room.is_clear(Segment.dot(@end().at), width / 2.0)
@@ -161,17 +178,19 @@ fn Search.branch_out(edit self, launch: Int, before: Int?, station: Int, edit rn
   longest =
     min(@longest / if is_at_root { 2.0 } else { 1.0 }, 1.9 * @easy_length(@route.stations[station]))
 
-  // A short bend is a last resort for getting around a corner, unless it's only the rest of one.
+  // A short bend is a last resort for getting around a corner, unless it's only the rest of one. So
+  // is a tight one for getting out of a fork.
   is_mid_bend = before is none and @launches[launch].is_mid_bend
   full = 1.5 * @unit
-  shortest = if is_mid_bend or not @route.is_straight_at(station) { 0.5 * @unit } else { full }
+  shortest = if is_mid_bend or not @route.is_straight_at(station) { 0.4 * @unit } else { full }
   short_cost = if is_mid_bend { 1.0 } else { 30.0 }
   widest = if before is none { scroll.widest_sweep } else { most_sweep }
   for i in 0..lengths_tried {
     length = between(shortest, max(longest, full), i, lengths_tried, edit rng)
     for j in 0..sweeps_tried {
       sweep = between(least_sweep, widest, j, sweeps_tried, edit rng)
-      if length / sweep < 0.45 * @unit { break }
+      is_tight = length / sweep < 0.45 * @unit
+      if is_tight and (not is_mid_bend or length / sweep < 0.28 * @unit) { break }
 
       bend = Bend { start, radius: length / sweep, sweep }
       end = bend.end()
@@ -185,7 +204,7 @@ fn Search.branch_out(edit self, launch: Int, before: Int?, station: Int, edit rn
       total = cost
         + @awkwardness(bend, end, station, reached)
         + @hindrance(bend, station, reached)
-        + if length < full { short_cost } else { 0.0 }
+        + if is_tight { 10.0 } else if length < full { short_cost } else { 0.0 }
       @waiting[stage].push(Step { launch, before, bend, end, station: reached, cost: total })
     }
   }
@@ -231,5 +250,5 @@ fn Search.hindrance(self, bend: Bend, from: Int, to: Int) -> F64 {
 
 // How far a point is to the right of the center line, as a share of the room on that side.
 fn Search.offset(self, point: Vec, station: Station) -> F64 {
-  station.heading.cross(point - station.at) / max(station.half_room, 0.4 * @unit)
+  station.offset(point) / max(station.half_room, 0.4 * @unit)
 }

@@ -98,11 +98,12 @@ pub fn Ways.dots_along(self, points: [Vec]) -> List<Spot> {
   })
 }
 
+fn Ways.is_narrow(self, place: Place) -> Bool { place.narrow_for > 0.75 * @reach }
+
 // A narrow margin is bare if its very edge is. A wide one is let off by `slack`, since a corner
 // that the curls miss is a small share of it.
 fn Ways.is_bare(self, place: Place, distance: F64, slack: F64) -> Bool {
-  is_narrow = place.narrow_for > 0.75 * @reach
-  distance > @reach + if is_narrow { min(slack, -@least_clearance()) } else { slack }
+  distance > @reach + if @is_narrow(place) { min(slack, -@least_clearance()) } else { slack }
 }
 
 pub fn Ways.bare_count(self, cover: [Spot], slack: F64) -> Int {
@@ -112,7 +113,13 @@ pub fn Ways.bare_count(self, cover: [Spot], slack: F64) -> Int {
 
 // The longest way that leaves the cover and passes bare room. It goes on to the end of that margin,
 // or to where a way from the other side meets it. None goes where an errand is already `blocked`.
-pub fn Ways.longest_route(self, cover: [Spot], slack: F64, blocked: [Errand] = []) -> Route? {
+pub fn Ways.longest_route(
+  self,
+  cover: [Spot],
+  slack: F64,
+  blocked: [Errand] = [],
+  only_narrow: Bool = false,
+) -> Route? {
   distances = @grid.distances(cover)
 
   // For each place, the last one on the way there that the vine touches, and the first bare one
@@ -130,7 +137,8 @@ pub fn Ways.longest_route(self, cover: [Spot], slack: F64, blocked: [Errand] = [
     bare = first_bare[place.from] else if @is_bare(place, distance, slack) { i } else { continue }
     first_bare[i] = bare
     length = place.length - @places[departures[i]].length
-    if length > longest and not blocked.any(errand => @are_near(errand.bare, bare)) {
+    if only_narrow and not @is_narrow(@places[bare]) { continue }
+    if length > longest and not blocked.any(errand => @distance(errand.bare, bare) < @runner_room) {
       (longest, best) = (length, Errand { bare, goal: i })
     }
   }
@@ -140,8 +148,13 @@ pub fn Ways.longest_route(self, cover: [Spot], slack: F64, blocked: [Errand] = [
 
 fn Ways.is_touched(self, distance: F64) -> Bool { distance < @runner_room / 2.0 }
 
-fn Ways.are_near(self, place: Int, other: Int) -> Bool {
-  (@position(place) - @position(other)).length() < @runner_room
+// Whether two errands set off from about the same part of the vine.
+pub fn Ways.are_near(self, errand: Errand, other: Errand) -> Bool {
+  @distance(errand.bare, other.bare) < 3.0 * @reach
+}
+
+fn Ways.distance(self, place: Int, other: Int) -> F64 {
+  (@position(place) - @position(other)).length()
 }
 
 fn Ways.position(self, place: Int) -> Vec { @grid.middle(@places[place].cell) }
