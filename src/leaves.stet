@@ -24,7 +24,7 @@ const stalk_angle = 0.55
 const leaf_angles: List<F64> = [0.95, 0.6, 1.35]
 
 // In a narrow margin, a leaf may have to lie along its stem.
-const runner_leaf_angles: List<F64> = [0.95, 0.6, 1.35, 0.3]
+const runner_leaf_angles: List<F64> = [0.95, 0.6, 1.35, 0.3, 0.05]
 
 // `probe` is a few points of the outline, which rule out most places at little cost.
 pub data Kind { shape: Shape, probe: Shape, color: Text, length: F64, uses: Int = 0 }
@@ -55,16 +55,17 @@ pub fn fill(page: Page, edit plant: Plant, edit room: Room, edit rng: random.Rng
   for i, size in sizes + small_sizes {
     if i == sizes.size { sites.retain(site => site.is_on_runner) }
     for stalk in stalks {
-      stalk_length = stalk * size * page.leaf_length + page.gap + page.stem_width
       rng.shuffle(edit sites)
       for site in sites {
-        edit kind = kinds[next_kind(kinds, edit rng) else return leaves]
+        edit kind = kinds[next_kind(kinds, size, edit rng) else return leaves]
         length = if site.is_on_runner {
           kind.length_on_runner(page, size)
         } else {
           size * kind.length
         }
 
+        thickest = if site.is_on_runner { site.stem_width } else { page.stem_width }
+        stalk_length = stalk * size * page.leaf_length + page.gap + thickest
         leaf = fit_leaf(page, plant, room, site, kind, length, stalk_length) else continue
         stalk_line = Line(leaf.stalk.map(plane.to_point))
         if not plant.add_stalk(Stalk { line: stalk_line, fork: site.place }) { continue }
@@ -92,9 +93,10 @@ pub fn kinds_of(page: Page) -> List<Kind> {
 }
 
 // Usually the kind that's been used least, since the one that fits most easily would take over.
-fn next_kind(kinds: [Kind], edit rng: random.Rng) -> Int? {
+// The smallest sizes are a runner's last chance of a leaf, so there any kind will do.
+fn next_kind(kinds: [Kind], size: F64, edit rng: random.Rng) -> Int? {
   rarest = try kinds.find_min_by(kind => kind.uses)
-  if rng.chance(0.75) { rarest } else { rng.below(kinds.size) }
+  if size > 0.3 and rng.chance(0.75) { rarest } else { rng.below(kinds.size) }
 }
 
 // Both sides of every stem, at points that are at least `spacing` apart.

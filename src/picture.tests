@@ -201,3 +201,26 @@ test "without runners, a page gets the picture that it always did" {
   color = svg(layout, drawing.design(layout, kept.seed), :color, false)
   expect codec.hex(sha256.sha256(color)).starts_with(kept.digest)
 }
+
+test "the rules hold with runners, on a page of any size" (seed: u32) {
+  set_time_limit(120s)
+  layout = Page { ..page.read(random_page.source(seed)), runners: true }
+  _ = check_page(layout, seed) catch reason { check_refusal(layout, reason) }
+}
+
+test "the rules hold for runners in narrow margins, whatever the sizes" (seed: u32) {
+  set_time_limit(120s)
+  layout = random_page.with_narrow_margins(seed)
+  _ = check_page(layout, seed) catch reason { check_refusal(layout, reason) }
+}
+
+test "most of those pages grow runners, so the rules are really tried on them" {
+  set_time_limit(120s)
+  var grown = 0
+  for seed in 0..20 {
+    design = drawing.design(random_page.with_narrow_margins(seed), seed) catch _ { continue }
+    if design.vine.stems.any(stem => stem.kind is :runner) { grown += 1 }
+  }
+
+  expect grown > 10
+}

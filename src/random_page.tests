@@ -1,5 +1,6 @@
 // Makes page files of many sizes, with the root anywhere and every kind of block, leaf and flower.
 import random
+import ./page { Block, Page }
 
 // The last few are hard cases: a figure of eight, a crescent that misses its own axis, a sprig that
 // is mostly veins, and a leaf with specks beside it.
@@ -82,4 +83,24 @@ pub fn source(seed: Int) -> Text {
     "\"flowers\": [{flowers.join(", ")}]",
   ]
   "\{{members.join(", ")}}"
+}
+
+// The same page with runners, and with two columns of text that leave about the room for one on
+// most sides. The root is in the left margin.
+pub fn with_narrow_margins(seed: Int) -> Page {
+  given = Page { ..page.read(source(seed)), runners: true }
+  var rng = random.new(seed)
+  var dice = Dice { rng, scale: given.runner_room() }
+  rooms = List.filled_by(5, _ => dice.length(0.8, 4.0))
+  edge = given.border + given.text_gap
+  column = max(given.width - rooms[0] - rooms[1] - rooms[2] - 2.0 * edge, 1.0) / 2.0
+  (left, top) = (edge + rooms[0], edge + rooms[3])
+  width = max(column - given.text_gap, 0.1)
+  height = max(given.height - top - rooms[4] - edge, 0.1)
+  texts: List<Block> = [
+    :rect(left, top, width, height),
+    :rect(left + width + 2.0 * given.text_gap + rooms[1], top, width, height),
+  ]
+  root = (given.border + rooms[0] * dice.between(0.3, 0.7), given.root.1)
+  Page { ..given, root, blocked: texts + given.blocked.first_items(dice.rng.below(2)) }
 }

@@ -94,6 +94,15 @@ pub fn Route.is_at_root(self, page: Page) -> Bool {
   (@stations[@departure].at - page.root_position()).length() < 2.0 * page.runner_room()
 }
 
+// Whether it passes more room than the largest curl leaves, before its first bare place. That room
+// is for curls.
+pub fn Route.crosses_wide_room(self, page: Page) -> Bool {
+  wide = @stations[@departure..@first_bare].count(
+    station => station.half_room > 0.55 * page.smallest_curl
+  )
+  F64(wide) * page.runner_room() / 5.0 > page.widest_curl() + page.smallest_curl
+}
+
 // Whether there's no corner, turnoff, opening or end within a few stations.
 pub fn Route.is_straight_at(self, station: Int) -> Bool {
   here = @stations[station]

@@ -24,15 +24,15 @@ pub fn send_runners(page: Page, ways: Ways, edit plant: Plant, edit rng: random.
   claim if succeeds { plant.vine.stems.size > 0 }
 
   // A larger page has more ways to get into, and one with no curls yet has spent no time on them.
-  a4_sheets = max(page.width * page.height / (210.0 * 297.0), 1.0)
-  allowance = a4_sheets * if plant.shoots.is_empty() { 2.0 } else { 1.0 }
+  area = page.width * page.height / max(page.runner_room() / 5.0, 1.0).powi(2)
+  allowance = max(area / (210.0 * 297.0), 1.0) * if plant.shoots.is_empty() { 2.0 } else { 1.0 }
   var work = 0
   for standard in Standard.all {
     var job = Job { plant, standard }
     job.finish(page, ways, edit rng)
     while F64(work) < allowance * standard.most_work {
       errand = rng.choice(job.blocked) else break
-      var trial = Job { plant: cut_for(page, ways, job.plant, errand, edit rng), standard }
+      var trial = job.cut_for(errand, page, ways, edit rng)
       is_started = trial.start_with(errand, job.blocked_near(errand, ways), page, ways, edit rng)
       if is_started { trial.finish(page, ways, edit rng) }
       work += trial.plant.work
@@ -72,6 +72,8 @@ fn Job.start_with(
 ) -> Bool {
   route = ways.route_for(errand, ways.cover_of(@plant))
   @plant.add_work(2 * ways.work())
+  if route.crosses_wide_room(page) { return false }
+
   launches = launches_for(page, @plant, route)
   chosen = if @plant.shoots.is_empty() {
     few_ways_out(page, @plant, launches, edit rng)
@@ -122,24 +124,29 @@ fn Job.bare_count(self, page: Page, ways: Ways) -> Int {
   ways.bare_count(ways.cover_of(@plant), slack(page, @plant))
 }
 
-// The plant without one of the stems that are near where the errand's route leaves it.
-fn cut_for(page: Page, ways: Ways, plant: Plant, errand: Errand, edit rng: random.Rng) -> Plant {
-  route = ways.route_for(errand, ways.cover_of(plant))
+// Starts over without one of the stems that are near where the errand's route leaves the vine.
+fn Job.cut_for(self, errand: Errand, page: Page, ways: Ways, edit rng: random.Rng) -> Job {
+  route = ways.route_for(errand, ways.cover_of(@plant))
   departure = route.stations[route.departure].at
-  nearness = launches_for(page, plant, route).filter_map(
+  nearness = launches_for(page, @plant, route).filter_map(
     launch => ((try launch.fork).parent, (launch.start.at - departure).length() * rng.float())
   )
   var cut = nearness.min_by(((_, distance)) => distance)?.0 else 0
-  while plant.vine.stems.get(cut)?.fork is some(fork)
-      and (plant.takes_over_from_runner(fork) or rng.chance(0.25)) {
+  while @plant.vine.stems.get(cut)?.fork is some(fork)
+      and (@plant.takes_over_from_runner(fork) or rng.chance(0.25)) {
     cut = fork.parent
   }
 
-  // Two runners from the root have to find their heading together.
-  rest = plant.cut_back(page, cut)
-  is_from_root =
-    plant.vine.stems.get(cut)?.fork is none and (route.is_at_root(page) or rng.chance(0.3))
-  if is_from_root { rest.cut_back(page, 0) } else { rest }
+  rest = @plant.cut_back(page, cut)
+  fork = @plant.vine.stems.get(cut)?.fork else {
+    // Two runners from the root have to find their heading together.
+    cuts_both = route.is_at_root(page) or rng.chance(0.3)
+    return Job { plant: if cuts_both { rest.cut_back(page, 0) } else { rest }, standard: @standard }
+  }
+
+  var job = Job { plant: rest, standard: @standard }
+  job.bud_on(fork.parent, page)
+  job
 }
 
 // A heading that the search wouldn't choose may be the one that lets the vine go both ways.
@@ -213,7 +220,7 @@ fn Job.send(edit self, page: Page, route: Route, launches: [Launch], edit rng: r
     if not @plant.add_runner(page, runner, found.fork) { return false }
   }
 
-  bud_along(page, @plant, number, edit @buds)
+  @bud_on(number, page)
   true
 }
 
@@ -257,11 +264,13 @@ fn lead_to_curl(
 }
 
 // Most of a runner's bends have no room beside them, and a search from each would be slow.
-fn bud_along(page: Page, plant: Plant, number: Int, edit buds: Buds) {
-  :runner(runner) = plant.shoots[number].form else panic("this stem is a runner")
-  for bend in runner.bends {
-    if has_spot_near(page, plant, runner.points[bend.middle()]) {
-      buds.add_on(page, number, bend.inside())
+fn Job.bud_on(edit self, stem: Int, page: Page) {
+  match @plant.shoots[stem].form {
+    :curl(_) => @buds.add_all(Buds(stem, page.widest_curl() / 2.0))
+    :runner(runner) => for bend in runner.bends {
+      if has_spot_near(page, @plant, runner.points[bend.middle()]) {
+        @buds.add_on(page, stem, bend.inside())
+      }
     }
   }
 }

@@ -70,13 +70,13 @@ fn check_leafiness(area: Area, drawn: Sheet) {
   }
 }
 
-const book = `"root": [190, 280], "blocked": [{"rect": [18, 20, 147, 220]}]`
+const book_page = `"root": [190, 280], "blocked": [{"rect": [18, 20, 147, 220]}]`
 
 test "runners fill a book page's head and inner edge, and the wide margins keep their curls" {
   set_time_limit(120s)
   narrow = areas([(8.0, 8.0, 165.0, 17.5), (8.0, 8.0, 15.5, 240.0)])
   wide = areas([(167.5, 8.0, 202.0, 289.0), (8.0, 242.5, 202.0, 289.0)])
-  drawn = check_margins(a4_with(book), each(1..=3), narrow, wide)
+  drawn = check_margins(a4_with(book_page), each(1..=3), narrow, wide)
   expect drawn.curl_count() < 35 and drawn.blooms.count(bloom => bloom.radius > 6.0) >= 6
 }
 
@@ -209,4 +209,113 @@ test "where two gutters cross, the vine takes all four ways" {
     (110.0, 147.5, 202.0, 152.5),
   ])
   _ = check_margins(layout, each(1..=3), gutters, [])
+}
+
+type Percent = Int where 0 <= it <= 100
+
+fn between(low: F64, high: F64, share: Percent) -> F64 { low + (high - low) * F64(share) / 100.0 }
+
+// From 5 to 40 mm, and usually too narrow for a curl.
+fn room_of(wider_by: Percent) -> F64 { 5.0 + 35.0 * between(0.0, 1.0, wider_by).powi(4) }
+
+type Lane = left | gutter | right | head | foot
+
+// Two columns of text on an A4 page, with a root anywhere in one of its five margins.
+data Book { wider_by: [Percent; 5], split: Percent, lane: Lane, across: Percent, down: Percent }
+
+fn Book.lanes(self) -> List<Area> {
+  [left, gutter, right, head, foot] = @wider_by.map(room_of) else panic("five margins")
+  x = between(8.0 + left + 25.0, 202.0 - right - 25.0 - gutter, @split)
+  areas([
+    (8.0, 8.0, 8.0 + left, 289.0),
+    (x, 8.0, x + gutter, 289.0),
+    (202.0 - right, 8.0, 202.0, 289.0),
+    (8.0, 8.0, 202.0, 8.0 + head),
+    (8.0, 289.0 - foot, 202.0, 289.0),
+  ])
+}
+
+test "each margin and gutter with 5 mm of room is filled, from any root" (book: Book, seed: u32) {
+  set_time_limit(120s)
+  [left, gutter, right, head, foot] = book.lanes() else panic("five margins")
+  columns = [(left.right, gutter.left), (gutter.right, right.left)]
+  texts = columns.map(
+    ((
+      from,
+      to,
+    )) => "\{\"rect\": [{from + 2.5}, {head.bottom + 2.5}, {to - from - 5.0}, {foot.top - head.bottom - 5.0}]}"
+  )
+  lane = book.lanes()[Int(book.lane)]
+  x = between(lane.left + 0.61, lane.right - 0.61, book.across)
+  y = between(lane.top + 0.61, lane.bottom - 0.61, book.down)
+
+  // Each is measured between the margins that cross it.
+  upright = [left, gutter, right].map(area => Area { ..area, top: head.bottom, bottom: foot.top })
+  level = columns.flat_map(((from, to)) => [head, foot].map(area => Area {
+    ..area,
+    left: from,
+    right: to,
+  }))
+
+  margins = upright + level
+  narrow = upright.filter(area => area.right - area.left < 10.0)
+    + level.filter(area => area.bottom - area.top < 10.0 and area.right - area.left > 25.0)
+  _ = check_margins(
+    a4_with("\"root\": [{x}, {y}], \"blocked\": [{texts.join(", ")}]"),
+    seed,
+    narrow,
+    margins,
+  )
+}
+
+// A ring that has 5 mm of room, between a round text and a frame of small ones.
+fn round_margin() -> Text {
+  frame = List.filled_by(72, i => {
+    at = direction(F64(i) * tau / 72.0) * 90.0
+    "\{\"circle\": [{105.0 + at.x}, {148.0 + at.y}, 9.9]}"
+  })
+
+  "\{\"circle\": [105, 148, 70]}, {frame.join(", ")}"
+}
+
+test "a runner follows round text all the way, and stays out of what's walled off" {
+  set_time_limit(120s)
+  drawn = check_page(a4_with("\"root\": [180, 148], \"blocked\": [{round_margin()}]"), each(1..=3))
+  middles = drawn.runners().flat_map(runner => copy runner.middle)
+  expect middles.all(point => point.distance(Xy { x: 105.0, y: 148.0 }) < 78.0)
+  for degrees in 0..360 by 5 {
+    at = direction(F64(degrees).to_radians()) * 75.0
+    expect middles.any(point => point.distance(Xy { x: 105.0 + at.x, y: 148.0 + at.y }) < 8.0)
+  }
+}
+
+test "a runner follows a slanted gutter to the room beyond it" (slant: Percent, seed: u32) {
+  set_time_limit(120s)
+  shift = between(0.0, 130.0, slant)
+  across = 10.01 * (1.0 + (shift / 200.0).powi(2)).sqrt()
+  blocks = [(0.0, 30.0), (210.0, 30.0 + across)].map(
+    ((edge, x)) => "\{\"polygon\": [[{edge}, 40], [{x + shift}, 40], [{x}, 240], [{edge}, 240]]}"
+  )
+  beyond = Area { left: 8.0, top: 8.0, right: 202.0, bottom: 37.5 }
+  gutter = Area { ..beyond, top: 40.0, bottom: 240.0 }
+  layout = a4_with("\"root\": [190, 280], \"blocked\": [{blocks.join(", ")}]")
+  expect flowers_in(beyond, check_margins(layout, seed, [], [gutter, beyond]), 4.0) >= 3
+}
+
+test "a runner ends in what the page has, or else tapers to a point" {
+  (members, has_leaves, has_berries) = each(
+    (`"flowers": []`, true, false),
+    (`"leaves": []`, false, true),
+    (`"leaves": [], "flowers": []`, false, false),
+  )
+  drawn = check_page(
+    page.read(
+      `{"width": 120, "height": 22, "root": [60, 11], "blocked": [], "runners": true, `
+        + members
+        + "}"
+    ),
+    1,
+  )
+  expect drawn.runners().size == 2
+  expect (drawn.leaves.size > 0, drawn.blooms.size) == (has_leaves, if has_berries { 2 } else { 0 })
 }

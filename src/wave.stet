@@ -45,7 +45,7 @@ pub data Wave { fork: Fork?, bends: List<Bend>, width: F64 }
 
 // A bend, and the way there. `before` is the number of a step that was kept, or none for a first
 // bend.
-data Step { launch: Int, before: Int?, bend: Bend, end: Start, station: Int, cost: F64 }
+data Step { launch: Int, before: Int?, bend: Bend, end: Start, station: Int, swing: F64, cost: F64 }
 
 // `waiting` has the steps that end near each few stations, whose way may not be clear.
 data Search {
@@ -182,7 +182,8 @@ fn Search.branch_out(edit self, launch: Int, before: Int?, station: Int, edit rn
   // is a tight one for getting out of a fork.
   is_mid_bend = before is none and @launches[launch].is_mid_bend
   full = 1.5 * @unit
-  shortest = if is_mid_bend or not @route.is_straight_at(station) { 0.4 * @unit } else { full }
+  is_straight = @route.is_straight_at(station)
+  shortest = if is_mid_bend or not is_straight { 0.4 * @unit } else { full }
   short_cost = if is_mid_bend { 1.0 } else { 30.0 }
   widest = if before is none { scroll.widest_sweep } else { most_sweep }
   for i in 0..lengths_tried {
@@ -201,11 +202,15 @@ fn Search.branch_out(edit self, launch: Int, before: Int?, station: Int, edit rn
       there = @route.stations[reached]
       if (end.at - there.at).length() > 2.0 * there.half_room + 0.2 * @unit { continue }
 
+      beside = @route.stations[@route.locate(bend.middle(), (station + reached) / 2)]
+      swing = -bend.sign() * @offset(bend.middle(), beside)
+      is_flat = is_straight and before is some(step) and @kept[step].swing + swing < least_swings
       total = cost
-        + @awkwardness(bend, end, station, reached)
+        + @awkwardness(bend, end, swing, beside, there)
+        + (if is_flat { 10.0 } else { 0.0 })
         + @hindrance(bend, station, reached)
         + if is_tight { 10.0 } else if length < full { short_cost } else { 0.0 }
-      @waiting[stage].push(Step { launch, before, bend, end, station: reached, cost: total })
+      @waiting[stage].push(Step { launch, before, bend, end, station: reached, swing, cost: total })
     }
   }
 }
@@ -222,11 +227,19 @@ fn Search.easy_length(self, station: Station) -> F64 { 2.4 * station.half_room +
 const easy_angle = 0.55
 const easy_swing = 0.48
 
-// How far a bend is from the easiest, weighted by its length.
-fn Search.awkwardness(self, bend: Bend, end: Start, from: Int, to: Int) -> F64 {
-  middle = bend.middle()
-  (beside, there) = (@route.stations[@route.locate(middle, (from + to) / 2)], @route.stations[to])
-  swing = -bend.sign() * @offset(middle, beside)
+// Two bends in a row should swing this far between them, which is 40% of the room.
+const least_swings = 0.8
+
+// How far a bend is from the easiest, weighted by its length. It passes one station, and ends at
+// another.
+fn Search.awkwardness(
+  self,
+  bend: Bend,
+  end: Start,
+  swing: F64,
+  beside: Station,
+  there: Station,
+) -> F64 {
   angle = bend.sign() * there.heading.cross(end.heading).atan2(there.heading.dot(end.heading))
 
   // Too little swing is worst, since it looks ruled.
