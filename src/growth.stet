@@ -416,8 +416,6 @@ fn Plant.add_stem(edit self, page: Page, arc: Approach, fork: Fork?, width: F64)
   lead_in = arc.points()
   spiral = arc.spiral(turns)
   points = lead_in + spiral
-  line = Line(points.map(plane.to_point))
-  if not @vine.add(Stem { kind: :curl, line, turn: arc.start.turn, fork }) { return false }
 
   first_width = @first_width(fork, width)
   swelling = List.filled_by(
@@ -427,6 +425,12 @@ fn Plant.add_stem(edit self, page: Page, arc: Approach, fork: Fork?, width: F64)
   tapering =
     List.filled_by(spiral.size, i => width * (1.0 - 0.55 * (F64(i + 1) / F64(spiral.size)).powi(2)))
   widths = swelling + tapering
+
+  // Without runners this isn't asked, since those pages have to keep the pictures that they had.
+  if page.runners and @comes_back(page, fork, lead_in, widths) { return false }
+
+  line = Line(points.map(plane.to_point))
+  if not @vine.add(Stem { kind: :curl, line, turn: arc.start.turn, fork }) { return false }
 
   last_fork = lead_in.size
     + (F64(spiral.size) * scroll.outer_turns / turns).to_int_clamped(0, spiral.size - 2)
@@ -445,14 +449,38 @@ fn Plant.add_stem(edit self, page: Page, arc: Approach, fork: Fork?, width: F64)
 
 // For a runner that was found to be clear, with its ending.
 pub fn Plant.add_runner(edit self, page: Page, runner: Runner, fork: Fork?) -> Bool {
+  widths = runner.widths(@first_width(fork, runner.width))
+  if @comes_back(page, fork, runner.points[..=runner.bends[0].last], widths) { return false }
+
   line = Line(runner.points.map(plane.to_point))
   if not @vine.add(Stem { kind: :runner, line, turn: runner.bends[0].turn, fork }) { return false }
 
-  widths = runner.widths(@first_width(fork, runner.width))
   first_mark = @room.mark_stem(runner.points, widths, page.gap)
   runner.mark_ending(edit @room, page.gap)
   @shoots.push(Shoot { form: :runner(runner), widths, first_mark })
   true
+}
+
+// Whether a branch's first arc touches its parent a second time, behind the fork. Where the gap is
+// about as wide as a curl, it's let off that much of its parent.
+fn Plant.comes_back(self, page: Page, place: Fork?, arc: [Vec], widths: [F64]) -> Bool {
+  fork = place else return false
+  parent = @shoots[fork.parent]
+  points = @vine.stems[fork.parent].line.points
+  pieces = plane.segments(arc)
+  var has_parted = false
+  for i in reverse @parting_from(page, fork).first - parent.first_mark..fork.point {
+    behind = Segment { from: plane.from_point(points[i]), to: plane.from_point(points[i + 1]) }
+    touches = any j in 0..pieces.size {
+      across = max(widths[j], widths[j + 1]) + max(parent.widths[i], parent.widths[i + 1])
+      pieces[j].distance(behind) < across / 2.0 + plane.rounding
+    }
+
+    if touches and has_parted { return true }
+    has_parted = has_parted or not touches
+  }
+
+  false
 }
 
 // A branch starts no thicker than its parent is there, and swells to its own width.

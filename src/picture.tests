@@ -214,6 +214,10 @@ test "the rules hold for runners in narrow margins, whatever the sizes" (seed: u
   _ = check_page(layout, seed) catch reason { check_refusal(layout, reason) }
 }
 
+test "with a gap as wide as a curl, a branch doesn't come back to the start of its parent" {
+  _ = check_page(random_page.with_narrow_margins(15), 15)
+}
+
 test "most of those pages grow runners, so the rules are really tried on them" {
   set_time_limit(120s)
   var grown = 0
