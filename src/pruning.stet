@@ -19,6 +19,7 @@ pub fn fill_out(page: Page, edit plant: Plant, edit rng: random.Rng) {
   claim plant.vine.stems.size > 0 and plant.vine.stalks.is_empty()
 
   margins = Survey(page)
+  first_work = plant.work
   var dead_ends = margins.dead_ends(plant), work = 0
   while work < most_work {
     worth_a_try = dead_ends.filter(end => end.bare_share > tolerated_share)
@@ -33,6 +34,9 @@ pub fn fill_out(page: Page, edit plant: Plant, edit rng: random.Rng) {
       dead_ends = left
     }
   }
+
+  // The plant's work takes in every try, kept or not.
+  plant.add_work(first_work + work - plant.work)
 }
 
 fn bare_share(dead_ends: [DeadEnd]) -> F64 { dead_ends.sum(end => end.bare_share) }

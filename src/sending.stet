@@ -3,11 +3,13 @@ import math { tau }
 import random
 import ./growth { Buds, Plant, Probe, Stunted }
 import ./page { Page }
-import ./plane { Segment, Vec, direction }
+import ./plane { Vec, direction }
+import ./room
 import ./route { Errand, Route }
 import ./runner { Draft, Span }
-import ./vine { Fork }
-import ./wave { Launch }
+import ./scroll { Start }
+import ./vine { Fork, Turn }
+import ./wave { Bend, Launch }
 import ./ways { Ways }
 
 // At first a runner has to look its best, and then any will do. Each is tried until this much work
@@ -18,14 +20,18 @@ table Standard | most_work: F64 {
   lenient      | 14e6
 }
 
+// About the most work that an A4 page's curls take.
+const slowest_curls = 14e6
+
 pub fn send_runners(page: Page, ways: Ways, edit plant: Plant, edit rng: random.Rng) {
   require plant.vine.stalks.is_empty()
   claim plant.vine.ground == old plant.vine.ground and plant.vine.stalks.is_empty()
   claim if succeeds { plant.vine.stems.size > 0 }
 
-  // A larger page has more ways to get into, and one with no curls yet has spent no time on them.
+  // A larger page has more ways to get into, and one whose curls were quick has time to spare.
   area = page.width * page.height / max(page.runner_room() / 5.0, 1.0).powi(2)
-  allowance = max(area / (210.0 * 297.0), 1.0) * if plant.shoots.is_empty() { 2.0 } else { 1.0 }
+  spare = max(1.0 - F64(plant.work) / slowest_curls, 0.0)
+  allowance = max(area / (210.0 * 297.0), 1.0) * (1.0 + 1.4 * spare)
   var work = 0
   for standard in Standard.all {
     var job = Job { plant, standard }
@@ -124,44 +130,55 @@ fn Job.bare_count(self, page: Page, ways: Ways) -> Int {
   ways.bare_count(ways.cover_of(@plant), slack(page, @plant))
 }
 
-// Starts over without one of the stems that are near where the errand's route leaves the vine.
+// Starts over without a stem or two, from near where the errand's route leaves the vine. It may
+// take two where runners have met head on.
 fn Job.cut_for(self, errand: Errand, page: Page, ways: Ways, edit rng: random.Rng) -> Job {
   route = ways.route_for(errand, ways.cover_of(@plant))
-  departure = route.stations[route.departure].at
-  nearness = launches_for(page, @plant, route).filter_map(
-    launch => ((try launch.fork).parent, (launch.start.at - departure).length() * rng.float())
-  )
-  var cut = nearness.min_by(((_, distance)) => distance)?.0 else 0
-  while @plant.vine.stems.get(cut)?.fork is some(fork)
-      and (@plant.takes_over_from_runner(fork) or rng.chance(0.25)) {
-    cut = fork.parent
-  }
-
+  (cut, fork) = choose_cut(page, @plant, route, edit rng)
   rest = @plant.cut_back(page, cut)
-  fork = @plant.vine.stems.get(cut)?.fork else {
+  (plant, parent): (Plant, Int?) = if fork is none and (route.is_at_root(page) or rng.chance(0.3)) {
     // Two runners from the root have to find their heading together.
-    cuts_both = route.is_at_root(page) or rng.chance(0.3)
-    return Job { plant: if cuts_both { rest.cut_back(page, 0) } else { rest }, standard: @standard }
+    (rest.cut_back(page, 0), none)
+  } else if rng.chance(0.3) {
+    (second, second_fork) = choose_cut(page, rest, route, edit rng)
+    (rest.cut_back(page, second), second_fork?.parent)
+  } else {
+    (rest, fork?.parent)
   }
 
-  var job = Job { plant: rest, standard: @standard }
-  job.bud_on(fork.parent, page)
+  var job = Job { plant, standard: @standard }
+  if parent is some(stem) { job.bud_on(stem, page) }
   job
 }
 
-// A heading that the search wouldn't choose may be the one that lets the vine go both ways.
+// A stem that's likely to be in the way, or one that it grows from, and that stem's fork. A runner
+// goes with the curl that it leads into, since it has no other ending.
+fn choose_cut(page: Page, plant: Plant, route: Route, edit rng: random.Rng) -> (Int, Fork?) {
+  departure = route.stations[route.departure].at
+  nearness = launches_for(page, plant, route).filter_map(
+    launch => ((try launch.fork).parent, (launch.start.at - departure).length() * rng.float())
+  )
+  var cut = nearness.min_by(((_, distance)) => distance)?.0 else 0
+  while plant.vine.stems.get(cut)?.fork is some(fork)
+      and (plant.takes_over_from_runner(fork) or rng.chance(0.25)) {
+    cut = fork.parent
+  }
+
+  (cut, plant.vine.stems.get(cut)?.fork)
+}
+
+// At a corner or a junction, a heading that the search wouldn't choose may be the one that lets the
+// vine go every way.
 fn few_ways_out(
   page: Page,
   plant: Plant,
   launches: [Launch],
   edit rng: random.Rng,
 ) -> List<Launch> {
-  open = if rng.chance(0.3) {
+  open = if rng.chance(0.5) {
     two_way_launches(page, plant, launches)
   } else {
-    launches.filter(
-      launch => has_way_ahead(page, plant, launch.start.at, launch.start.heading * 0.5)
-    )
+    launches.filter(launch => can_bend(page, plant, launch.start, 0.45))
   }
 
   rng.sample(open, min(open.size, 1 + rng.below(6)))
@@ -186,21 +203,20 @@ fn launches_for(page: Page, plant: Plant, route: Route) -> List<Launch> {
 // The first runner leaves room behind it for a second, if it can.
 fn two_way_launches(page: Page, plant: Plant, launches: [Launch]) -> List<Launch> {
   if not plant.shoots.is_empty() { return launches }
-  two_way = launches.filter(
-    launch => [1.0, -1.0].all(
-      way => has_way_ahead(page, plant, launch.start.at, launch.start.heading * way)
-    )
-  )
+
+  two_way = launches.filter(launch => {
+    behind = Turn.all.map(turn => Start { ..launch.start, heading: -launch.start.heading, turn })
+    can_bend(page, plant, launch.start, 1.0)
+      and behind.any(start => can_bend(page, plant, start, 1.0))
+  })
+
   if two_way.is_empty() { launches } else { two_way }
 }
 
-// Whether a runner that sets off like this could bend to one side or the other, for the length of
-// `heading` in runner rooms.
-fn has_way_ahead(page: Page, plant: Plant, at: Vec, heading: Vec) -> Bool {
-  [0.3, -0.3].any(angle => {
-    to = at + heading.rotate(direction(angle)) * page.runner_room()
-    plant.room.is_clear(Segment { from: at, to }, page.runner_width() / 2.0)
-  })
+// Whether there's room to begin a bend whose radius is this share of the page's `runner_room`.
+fn can_bend(page: Page, plant: Plant, start: Start, share: F64) -> Bool {
+  bend = Bend { start, radius: share * page.runner_room(), sweep: 0.8 }
+  bend.is_clear(plant.room, page.runner_width(), room.no_marks)
 }
 
 // Sends one runner, with buds wherever there's room beside it. Returns false, and adds nothing, if

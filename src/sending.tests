@@ -319,3 +319,17 @@ test "a runner ends in what the page has, or else tapers to a point" {
   expect drawn.runners().size == 2
   expect (drawn.leaves.size > 0, drawn.blooms.size) == (has_leaves, if has_berries { 2 } else { 0 })
 }
+
+test "a runner serves every gap between widely spaced lines" {
+  set_time_limit(120s)
+  tops = List.filled_by(8, i => 15.0 * F64(i))
+  lines = tops.map(top => "\{\"rect\": [15.5, {top + 15.5}, 200, 4]}")
+    + [`{"rect": [0, 124, 210, 200]}`, `{"rect": [80, 0, 210, 200]}`]
+  gaps = areas(tops[..7].map(top => (15.5, top + 22.0, 77.5, top + 28.0)))
+  _ = check_margins(
+    a4_with("\"root\": [10.5, 10.5], \"blocked\": [{lines.join(", ")}]"),
+    each(1..=3),
+    gaps,
+    [],
+  )
+}

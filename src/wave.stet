@@ -144,7 +144,7 @@ pub fn Wave.looks_ruled(self, page: Page, route: Route) -> Bool {
   false
 }
 
-fn Bend.is_clear(self, room: Room, width: F64, parting: MarkRange) -> Bool {
+pub fn Bend.is_clear(self, room: Room, width: F64, parting: MarkRange) -> Bool {
   room.is_clear(Segment.dot(@middle()), width / 2.0, parting)
     and room.is_clear(Segment.dot(@end().at), width / 2.0)
     and plane.segments(@points()).all(piece => room.is_clear(piece, width / 2.0, parting))
@@ -257,7 +257,7 @@ fn Search.hindrance(self, bend: Bend, from: Int, to: Int) -> F64 {
     fork = turnoff.station - 2
     if not (from < fork <= to) { return 0.0 }
     swell = -bend.sign() * turnoff.side * (pi * F64(fork - from) / F64(to - from)).sin()
-    6.0 * (1.0 - max(swell, 0.0))
+    if swell > 0.0 { 6.0 * (1.0 - swell) } else { 40.0 }
   })
 }
 
