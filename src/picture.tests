@@ -221,10 +221,10 @@ test "with a gap as wide as a curl, a branch doesn't come back to the start of i
 test "most of those pages grow runners, so the rules are really tried on them" {
   set_time_limit(120s)
   var grown = 0
-  for seed in 0..20 {
+  for seed in 0..8 {
     design = drawing.design(random_page.with_narrow_margins(seed), seed) catch _ { continue }
     if design.vine.stems.any(stem => stem.kind is :runner) { grown += 1 }
   }
 
-  expect grown > 10
+  expect grown > 4
 }

@@ -333,3 +333,11 @@ test "a runner serves every gap between widely spaced lines" {
     [],
   )
 }
+
+test "the end of a short margin isn't left bare behind the root" {
+  set_time_limit(120s)
+  layout = a4_with(
+    `"root": [22, 145.25], "blocked": [{"rect": [0, 0, 77, 135.5]}, {"rect": [0, 155, 77, 150]}, {"rect": [125, 0, 90, 297]}]`
+  )
+  _ = check_margins(layout, each(1..=3), [], areas([(8.0, 138.0, 77.0, 152.5)]))
+}

@@ -100,10 +100,19 @@ pub fn Ways.dots_along(self, points: [Vec]) -> List<Spot> {
 
 fn Ways.is_narrow(self, place: Place) -> Bool { place.narrow_for > 0.75 * @reach }
 
-// A narrow margin is bare if its very edge is. A wide one is let off by `slack`, since a corner
-// that the curls miss is a small share of it.
+// A narrow margin is bare if its very edge is. A wide one is let off by `slack`, which is for
+// leaves that are still to come. They lean away from the root, so they can't be counted on behind
+// it.
 fn Ways.is_bare(self, place: Place, distance: F64, slack: F64) -> Bool {
-  distance > @reach + if @is_narrow(place) { min(slack, -@least_clearance()) } else { slack }
+  most_slack = if @is_narrow(place) {
+    -@least_clearance()
+  } else if place.length < 2.0 * @reach {
+    0.0
+  } else {
+    slack
+  }
+
+  distance > @reach + min(slack, most_slack)
 }
 
 pub fn Ways.bare_count(self, cover: [Spot], slack: F64) -> Int {
