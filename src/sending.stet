@@ -13,7 +13,7 @@ import ./wave { Bend, Launch }
 import ./ways { Ways }
 
 // At first a runner has to look its best, and then any will do. Each is tried until this much work
-// has gone into cutting back, since some ways can't be got into at all. It all takes under a
+// has gone into cutting back, since some ways can't be got into at all. That takes about a
 // second.
 table Standard | most_work: F64 {
   strict       | 7e6
@@ -23,6 +23,8 @@ table Standard | most_work: F64 {
 // About the most work that an A4 page's curls take.
 const slowest_curls = 14e6
 
+// Where the vine is in a runner's way, it's cut back to let the runner go first. That try is kept
+// if it leaves less bare.
 pub fn send_runners(page: Page, ways: Ways, edit plant: Plant, edit rng: random.Rng) {
   require plant.vine.stalks.is_empty()
   claim plant.vine.ground == old plant.vine.ground and plant.vine.stalks.is_empty()
@@ -59,11 +61,17 @@ data Job { plant: Plant, standard: Standard, buds: Buds = Buds.empty(), blocked:
 // Sends every runner that can get past the vine as it is. Those into narrow margins go before the
 // curls, which might block their way.
 fn Job.finish(edit self, page: Page, ways: Ways, edit rng: random.Rng) {
+  claim @plant.vine.ground == old @plant.vine.ground
+    and @plant.vine.stalks == old @plant.vine.stalks
+
   loop {
     while @send_next(page, ways, true, edit rng) {}
     @plant.spread(page, edit @buds, none, edit rng)
-    if not @send_next(page, ways, false, edit rng) { return }
+    if not @send_next(page, ways, false, edit rng) { break }
   }
+
+  // The vine may have got there since by another way.
+  @blocked = ways.still_bare(@blocked, ways.cover_of(@plant), slack(page, @plant))
 }
 
 // On a plant that's been cut back, sends the runner that was blocked. Returns false if it's blocked
@@ -76,6 +84,9 @@ fn Job.start_with(
   ways: Ways,
   edit rng: random.Rng,
 ) -> Bool {
+  claim @plant.vine.ground == old @plant.vine.ground
+    and @plant.vine.stalks == old @plant.vine.stalks
+
   route = ways.route_for(errand, ways.cover_of(@plant))
   @plant.add_work(2 * ways.work())
   if route.crosses_wide_room(page) { return false }
@@ -108,6 +119,9 @@ fn Job.send_next(
   only_narrow: Bool,
   edit rng: random.Rng,
 ) -> Bool {
+  claim @plant.vine.ground == old @plant.vine.ground
+    and @plant.vine.stalks == old @plant.vine.stalks
+
   @plant.add_work(ways.work())
   route = ways.longest_route(ways.cover_of(@plant), slack(page, @plant), @blocked, only_narrow)
     else return false
@@ -133,6 +147,8 @@ fn Job.bare_count(self, page: Page, ways: Ways) -> Int {
 // Starts over without a stem or two, from near where the errand's route leaves the vine. It may
 // take two where runners have met head on.
 fn Job.cut_for(self, errand: Errand, page: Page, ways: Ways, edit rng: random.Rng) -> Job {
+  claim result.plant.vine.ground == @plant.vine.ground and result.plant.vine.stalks.is_empty()
+
   route = ways.route_for(errand, ways.cover_of(@plant))
   (cut, fork) = choose_cut(page, @plant, route, edit rng)
   rest = @plant.cut_back(page, cut)
@@ -222,6 +238,9 @@ fn can_bend(page: Page, plant: Plant, start: Start, share: F64) -> Bool {
 // Sends one runner, with buds wherever there's room beside it. Returns false, and adds nothing, if
 // no runner gets as far as the bare room.
 fn Job.send(edit self, page: Page, route: Route, launches: [Launch], edit rng: random.Rng) -> Bool {
+  claim @plant.vine.ground == old @plant.vine.ground
+    and @plant.vine.stalks == old @plant.vine.stalks
+
   var work = 0
   searched = wave.follow(page, @plant.room, route, launches, edit work, edit rng)
   @plant.add_work(work)

@@ -120,6 +120,19 @@ pub fn Ways.bare_count(self, cover: [Spot], slack: F64) -> Int {
   @places.count(place => @is_bare(place, distances[place.cell], slack))
 }
 
+// Those of the errands that have bare room anywhere along them.
+pub fn Ways.still_bare(self, errands: [Errand], cover: [Spot], slack: F64) -> List<Errand> {
+  distances = @grid.distances(cover)
+  errands.filter(errand => {
+    var at = errand.goal
+    while at > errand.bare and not @is_bare(@places[at], distances[@places[at].cell], slack) {
+      at = @places[at].from
+    }
+
+    @is_bare(@places[at], distances[@places[at].cell], slack)
+  })
+}
+
 // The longest way that leaves the cover and passes bare room. It goes on to the end of that margin,
 // or to where a way from the other side meets it. None goes where an errand is already `blocked`.
 pub fn Ways.longest_route(

@@ -54,3 +54,12 @@ test "a route knows where another way turns off it, and to which side" {
   expect route.turnoffs.map(turnoff => turnoff.side) == [1.0]
   expect (route.stations[route.turnoffs[0].station].at.y - 65.0).abs() <= 1.0
 }
+
+test "an errand is done only when all of it is covered" {
+  ways = Ways(page_with(`"blocked": [{"rect": [20, 0, 99, 140]}]`))
+  errand = (ways.longest_route([], 5.0) else panic("there's no route")).errand
+  ends = [126.0, 12.0].map(y => Spot { center: vec2(14.0, y), radius: 10.0 })
+  middle = Spot { center: vec2(14.0, 70.0), radius: 50.0 }
+  expect ways.still_bare([errand], ends, 5.0) == [errand]
+  expect ways.still_bare([errand], ends + [middle], 5.0).is_empty()
+}
