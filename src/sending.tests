@@ -341,3 +341,16 @@ test "the end of a short margin isn't left bare behind the root" {
   )
   _ = check_margins(layout, each(1..=3), [], areas([(8.0, 138.0, 77.0, 152.5)]))
 }
+
+const columns_example: [u8] = embed "../examples/columns.json"
+
+test "runners scale down with the other sizes, and keep out of the wide margins" {
+  set_time_limit(120s)
+  layout = page.read(columns_example)
+  drawn = check_page(layout, each(1..=3))
+  for area in areas([(6.0, 6.0, 9.5, 164.0), (62.5, 6.0, 66.0, 164.0), (6.0, 6.0, 117.5, 10.5)]) {
+    expect bare_share_in(area, layout, drawn, 7.0, 1.0) <= 0.05
+  }
+
+  expect drawn.runners().all(runner => runner.tip().y < 166.0)
+}

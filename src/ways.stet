@@ -10,7 +10,14 @@ import ./scroll { Spot }
 
 // `room` has just the text and the border. A place is bare if it's farther than `reach` from the
 // vine. The first place is the root, and each other comes after the one that it's reached from.
-pub type Ways { grid: Grid, room: Room, runner_room: F64, reach: F64, places: List<Place> }
+pub type Ways {
+  grid: Grid,
+  room: Room,
+  runner_room: F64,
+  reach: F64,
+  places: List<Place>,
+  is_root_cramped: Bool = false,  // whether its margin is under two curls wide
+}
 
 // `length` is how far the way has come from the root, and `narrow_for` how far since it last had
 // room for a curl.
@@ -30,6 +37,10 @@ pub fn Ways.new(page: Page) -> Ways {
   }
 
   ways.explore(ways.grid.cell_at(page.root_position()))
+  ways.is_root_cramped = ways.places.all(
+    place => not ways.is_by_root(place)
+      or ways.room.clearance(ways.grid.middle(place.cell), ways.reach) < ways.reach
+  )
   ways
 }
 
@@ -98,15 +109,17 @@ pub fn Ways.dots_along(self, points: [Vec]) -> List<Spot> {
   })
 }
 
+fn Ways.is_by_root(self, place: Place) -> Bool { place.length < 2.0 * @reach }
+
 fn Ways.is_narrow(self, place: Place) -> Bool { place.narrow_for > 0.75 * @reach }
 
 // A narrow margin is bare if its very edge is. A wide one is let off by `slack`, which is for
-// leaves that are still to come. They lean away from the root, so they can't be counted on behind
-// it.
+// leaves that are still to come. They lean away from the root, and leave room behind it that
+// matters to a small margin.
 fn Ways.is_bare(self, place: Place, distance: F64, slack: F64) -> Bool {
   most_slack = if @is_narrow(place) {
     -@least_clearance()
-  } else if place.length < 2.0 * @reach {
+  } else if @is_root_cramped and @is_by_root(place) {
     0.0
   } else {
     slack
