@@ -1,7 +1,11 @@
 # Notes
 
 ## Open questions about the spec
-None.
+1. May one rare fault be mended without runners too? Where `gap` and `stem_width` together are about
+   as wide as a curl, a branch can touch the start of its parent. With runners it's prevented. Without,
+   I left it, since those pages have to keep exactly today's pictures.
+2. Should a root in a margin that's too narrow for a runner be refused? With 3 mm of room, about 20 mm
+   of runner fits around the root, so I took it that there's "room for 10 mm": it gets a sprig.
 
 ## Rules that must always hold
 1. Stems never cross each other, and no stem crosses itself.
@@ -39,7 +43,13 @@ None.
 - A runner has no spiral and no corner, bends left and right by turns, and has leaves on both sides.
   It leads into a curl, or ends in a leaf or berry, or tapers to a point if the page has neither.
 - A runner, or a curl that leaves one, first bends against the way that its parent bends at the fork.
-- A root with room for neither a curl nor 10 mm of runner is refused.
+- A root with room for neither a curl nor 10 mm of runner is refused. Two runners from the root count
+  together, and the 10 mm doesn't scale with the other sizes.
+- Runners go around a block of text from both sides, and end where they meet.
+- A runner passes a corner or a crossing that would barely hold a curl, and leads into curls where
+  the room is about a tenth wider than `smallest_curl` for some way. It may cross a little of a wide
+  margin to get to a narrow one, and curls that are in its way may be grown again differently.
+- A runner ends in a berry only if the page has flowers, whose colors it takes.
 - The vine tries again only where it leaves over 2% of the open room bare, with room there for a
   curl. It won't give up large curls to fill a small place, and it stops after a fixed amount of work.
 - Smaller curls have thinner stems, and one that's too small for a flower ends in a berry.
@@ -52,9 +62,9 @@ None.
 - A vein may be drawn apart from its leaf's outline. Nothing else then comes between it and the
   leaf's base.
 - A branch or a stalk needn't keep `gap` from its own parent near the fork, but once it has left the
-  parent it doesn't touch it again. A branch may also start within `gap` of its parent's inner turn,
+  parent it doesn't touch it again (see question 1). A branch may also start within `gap` of its parent's inner turn,
   but not of its parent's flower or berry.
-- The turns of one spiral needn't keep `gap` from each other.
+- The turns of one spiral, or the neighboring bends of one runner, needn't keep `gap` from each other.
 - `leaf_length` is measured on a leaf's outline. A vein that goes past the tip adds to it.
 - Gaps are measured to a shape's edge. The pen line around it takes up to a quarter of a gap.
 - If either picture can't be written, neither file changes. A color picture that goes to a pipe or a

@@ -2,17 +2,20 @@
 
 `vine` fills the margins of a written page with a vine of branching spirals. It finds roomy spots
 for curls, joins each to an earlier one by a stem that leaves smoothly and winds the other way, ends
-the curls in flowers, and tucks leaves into what's left. It saves one SVG in outline for tracing and
-one in color. Both print at the page's true size.
+the curls in flowers, and tucks leaves into what's left. If you ask, it also sends leafy runners down
+the margins that are too narrow for a curl. It saves one SVG in outline for tracing and one in
+color. Both print at the page's true size.
 
     stet build -o vine
     ./vine examples/psalm.json --outline outline.svg --color color.svg
     ./vine examples/letter.json --outline outline.svg --color color.svg --seed 7 --guides
+    ./vine examples/columns.json --outline outline.svg --color color.svg
 
 `--seed` grows another vine on the same page. `--guides` also draws the blocked areas in pale blue,
 to line the tracing up with the writing. With the default curls, an A4 page takes about a second, or
 up to two if part of it can't be filled, and each square meter of margin about 25 seconds. A wide
-range of curls is much slower: an empty A2 page with curls from 2 to 400 mm takes 45 seconds.
+range of curls is much slower: an empty A2 page with curls from 2 to 400 mm takes 45 seconds. With
+runners, an A4 page takes up to about three seconds.
 
 The exit code is 1 if no vine can start at the root, 2 for a mistake in the command or the page
 file, and 3 if a picture can't be saved. A run that's refused changes no file and leaves no new one.
@@ -25,7 +28,7 @@ quarter of `border`, `text_gap` and `gap`, so a small one thins it: 0.1 gives a 
 ## How much gets filled
 A margin's room is what's outside the border and the text's gap, and a place there is bare if it's
 farther than `smallest_curl` from everything drawn. Where the vine stops short of an open margin, it's
-cut back and tries again. If that doesn't help, the run still exits with 0.
+cut back and tries again. If that doesn't help, the run still exits with 0. With curls alone:
 
 - With the default sizes and gaps, a straight A4 margin with 12 mm of room or more is at most 5%
   bare, from any root that isn't refused and on any seed.
@@ -36,6 +39,34 @@ cut back and tries again. If that doesn't help, the run still exits with 0.
   `largest_curl`. **A wider `gap`** can stunt it, so raise `largest_curl` with it. A `gap` or
   `curl_gap` that's wider than `smallest_curl` also leaves bare places between the curls.
 - A stem passes a short gate that's too narrow for a curl, but not a long or crooked one.
+
+## Runners
+With `"runners": true`, a waving stem goes wherever curls would leave a margin or a gutter bare. It
+has leaves on both sides, as small as a fifth of `leaf_length`. Where the way opens out it leads into
+curls, and otherwise it ends in a leaf or a berry, or in a point if the page has neither. The root
+may then be in a narrow margin. A page that curls fill gets the same pictures as without runners.
+
+With the default sizes and gaps, on A4:
+
+- Each margin or gutter with 5 mm of room or more, that's joined to the root by a way that wide, is
+  at most 5% bare.
+- In a straight narrow margin, a runner changes its bend every 6 to 25 mm, swings across at least a
+  third of the room, and averages a leaf for each 15 mm or less.
+
+With other sizes, the 5 mm becomes `stem_width` + 2 × `gap` + a fifth of `leaf_length`, or half of
+`smallest_curl` if that's less, and the waves scale with it and with the margin. In
+examples/columns.json that's 3.3 mm, and runners fill a 3.5 mm gutter on A5. These limits remain:
+
+- That least room is never under 1 mm, `gap`, a sixth of `smallest_curl`, or 1/250 of the page's
+  longer side.
+- **A margin with under four fifths of the least room** (4 mm by default) stays bare, and a root in
+  it gets only a short sprig. Between that and the least room, it may go either way.
+- Within a bend or two of a corner, a fork or the root, a bend may be shorter or flatter.
+- Where the vine is in a runner's way, it's cut back and tries again, for a fixed amount of work. On
+  a page with many narrow junctions that can run out, and leave a gutter bare. It's rare, and another
+  seed is the remedy.
+- Leaves that are too large for the margin even at a fifth of `leaf_length` are left out. If there
+  are no flowers either, a runner has nothing to end in, and isn't sent.
 
 ## The page file
 It's JSON. Lengths are in millimeters, from the top left corner.
@@ -62,7 +93,8 @@ overlap or run off the page. The first four members are needed, and these are op
 |-|-|-|
 | `leaves` | ivy and laurel | The kinds of leaf. `[]` for none |
 | `flowers` | a red and a blue | The kinds of flower. `[]` for bare spirals |
-| `largest_curl`, `smallest_curl` | 38, 10 | How wide a curl may be. For a narrow margin, lower the smallest |
+| `runners` | `false` | Whether to send runners where curls don't fit |
+| `largest_curl`, `smallest_curl` | 38, 10 | How wide a curl may be. For curls in a narrow margin, lower the smallest |
 | `stem_width` | 1.2 | The thickest stem |
 | `leaf_length` | 11 | The longest leaf |
 | `border` | 8 | Left bare along the paper's edge |
@@ -77,21 +109,24 @@ size and any way up. Begin the outline where it's attached: the point farthest f
 tip. Any further subpaths are drawn on it as veins.
 
 ## What's proved, and what's tested
-Each stem and each leaf's stalk has a center line of short straight pieces, in whole micrometers. A
-search proposes them, and each is checked as it's added and passed over if it fails. It's proved
+Each curl, runner and leaf's stalk has a center line of short straight pieces, in whole micrometers.
+A search proposes them, and each is checked as it's added and passed over if it fails. It's proved
 that whatever passes that check (src/vine.stet) keeps these rules:
 
 - Leaving aside the point that each starts from, no center line crosses or touches itself or another.
   So a branch or a stalk never comes back to its parent's center line, unless at the root itself.
 - Every point of a center line is on the page, and outside the outline of every blocked area. The
   root alone could be on an outline.
-- The first curl starts at the root. Every other has one parent, an earlier curl, starts on it within
-  15 degrees of its heading, and bends the opposite way all along. Every stalk starts on a curl.
+- The first stem starts at the root. If it's a runner, one more runner may start there, within 15
+  degrees of straight back. Every other curl or runner has one parent, an earlier one, starts on it
+  within 15 degrees of its heading, and first bends against the way that it bends there. Every stalk
+  starts on a curl or a runner.
+- A curl bends one way all along. A runner bends both ways, and nowhere by more than 15 degrees.
 
 These are proved too:
 
 - The drawing has one outline for each of those center lines, centered on it, and no other stems or
-  stalks. It has at least one curl, and as many leaves as stalks (src/drawing.stet).
+  stalks. It has at least one stem, and as many leaves as stalks (src/drawing.stet).
 - Both pictures are made from that one drawing, which is of the page that was read, and depends on
   nothing but the page and the seed. Each file is saved from its own picture (src/main.stet).
 - A picture is saved only after the system has said that its file isn't the page file, and nothing
@@ -110,7 +145,8 @@ that a page which has room gets a vine. All of that is only tested:
   - a stem or stalk has a width all along, of at most `stem_width`;
   - at its full width, a stem or stalk never crosses itself, lies on its parent only in one stretch
     at the fork, and keeps `gap` from the other stems and stalks, apart from its own branches;
-  - each curl leaves its parent smoothly, and turns against it;
+  - each curl or runner leaves its parent smoothly, and turns against it;
+  - a runner has no spiral, and ends in a curl, a leaf, a berry or a point;
   - a leaf is on the end of its stalk, and keeps `gap` from the rest of the vine;
   - each curl ends under a flower or berry, which keeps `gap` from the rest of the vine;
   - a page is refused only if its root is in the text or has little room.
@@ -119,7 +155,11 @@ that a page which has room gets a vine. All of that is only tested:
 - That the vine fills the margins, and that large curls have large flowers. The bare share is
   measured on the SVG (src/drawing.tests), over many seeds, and on generated margins, roots and gaps.
   The search is random, so "any seed" rests on those tests.
-- That an A4 page which can't be filled is still quick.
+- That runners fill narrow margins and the room beyond them, and their bends, swing and leaves. Each
+  margin is measured by itself on the SVG (src/sending.tests), also on generated pages of two columns
+  and on round and slanted text.
+- That a page without runners keeps its pictures (on three pages), and so does one that curls fill.
+- That an A4 page which can't be filled is still quick, and so is one with runners.
 - That a refused run leaves every file as it was, and no new one, whatever the two names.
 - That both pictures are saved whole, that neither file changes if one can't be written, and that a
   link to the page file is seen to be the page file.
