@@ -43,8 +43,9 @@ pub fn Grid.beside(self, cell: Int, offset: (Int, Int)) -> Int? {
   if 0 <= column < @columns and 0 <= row < @rows { row * @columns + column } else { none }
 }
 
-// How far each cell's middle is from the nearest disc, to within a fraction of a cell. A sweep down
-// the page and one back up hand each disc on from cell to cell.
+// How far each cell's middle is from the nearest disc. A sweep down the page and one back up hand
+// each disc on from cell to cell. One disc can hide another that's centered beside it, so a
+// distance may be too long by about a cell's diagonal.
 pub fn Grid.distances(self, discs: [Spot]) -> List<F64> {
   var nearest = Nearest {
     discs: List<Int?>.filled(@size(), none),

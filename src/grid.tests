@@ -1,7 +1,7 @@
 import random
 import ./helpers { page_with }
 
-test "the sweeps give about the same distances as trying every disc" (seed: u32) {
+fn check_distances(seed: Int) {
   var rng = random.new(seed)
   grid = Grid(page_with(`"blocked": []`), 2.0)
   discs = List.filled_by(1 + rng.below(12), _ => Spot {
@@ -13,9 +13,15 @@ test "the sweeps give about the same distances as trying every disc" (seed: u32)
     exact = discs.map(disc => (grid.middle(cell) - disc.center).length() - disc.radius).min()
       else panic("there are discs")
     expect exact <= distance
-    expect exact > 15.0 or distance < exact + grid.step
+    expect exact > 15.0 or distance < exact + 1.42 * grid.step
   }
 }
+
+test "the sweeps give about the same distances as trying every disc" (seed: u32) {
+  check_distances(seed)
+}
+
+test "they do where one disc hides another, too" { check_distances(110) }
 
 test "with no discs, every cell is out of reach" {
   expect Grid(page_with(`"blocked": []`), 2.0).distances([]).all(distance => distance > 1e9)
