@@ -1,11 +1,11 @@
 # Notes
 
 ## Open questions about the spec
-1. May one rare fault be mended without runners too? Where `gap` and `stem_width` together are about
-   as wide as a curl, a branch can touch the start of its parent. With runners it's prevented. Without,
-   I left it, since those pages have to keep exactly today's pictures.
-2. Should a root in a margin that's too narrow for a runner be refused? With 3 mm of room, about 20 mm
-   of runner fits around the root, so I took it that there's "room for 10 mm": it gets a sprig.
+1. What should happen when `pen_width` is too wide for the page's gaps? The vine has to stay the same,
+   so such a line would run into the text or off the page, or join a leaf or flower to its neighbor
+   (rules 2, 5 and 8). I kept those rules: the line is thinned to the widest that's safe, and the run
+   says so. With the default `gap` that's 0.533 mm, so a 0.3 and a 0.5 are drawn as given. Would you
+   rather have such a page refused, or drawn with the full line anyway?
 
 ## Rules that must always hold
 1. Stems never cross each other, and no stem crosses itself.
@@ -27,6 +27,11 @@
     choose.
 12. With runners, a narrow margin that lies open to my root gets its vine, and so does the room beyond
     it, within the limits in README.md.
+13. The outline and the color picture are drawn with the same pen.
+14. A change of pen keeps the vine that I chose: the same page and seed give the same stems, leaves
+    and flowers with any `pen_width` as with none.
+15. A page without `pen_width` keeps the pictures that it had before there was one, unless a branch
+    in them touched its parent a second time.
 
 ## Other rules
 - The program chooses which way the vine sets off from the root.
@@ -44,7 +49,7 @@
   It leads into a curl, or ends in a leaf or berry, or tapers to a point if the page has neither.
 - A runner, or a curl that leaves one, first bends against the way that its parent bends at the fork.
 - A root with room for neither a curl nor 10 mm of runner is refused. Two runners from the root count
-  together, and the 10 mm doesn't scale with the other sizes.
+  together, and the 10 mm doesn't scale with the other sizes. So a root in a 3 mm margin gets a sprig.
 - Runners go around a block of text from both sides, and end where they meet.
 - A runner passes a corner or a crossing that would barely hold a curl, and leads into curls where
   the room is about a tenth wider than `smallest_curl` for some way. It may cross a little of a wide
@@ -62,11 +67,14 @@
 - A vein may be drawn apart from its leaf's outline. Nothing else then comes between it and the
   leaf's base.
 - A branch or a stalk needn't keep `gap` from its own parent near the fork, but once it has left the
-  parent it doesn't touch it again (see question 1). A branch may also start within `gap` of its parent's inner turn,
-  but not of its parent's flower or berry.
+  parent it doesn't touch it again, with runners or without. A branch may also start within `gap` of
+  its parent's inner turn, but not of its parent's flower or berry.
 - The turns of one spiral, or the neighboring bends of one runner, needn't keep `gap` from each other.
 - `leaf_length` is measured on a leaf's outline. A vein that goes past the tip adds to it.
-- Gaps are measured to a shape's edge. The pen line around it takes up to a quarter of a gap.
+- Gaps are measured to a shape's edge, and the pen line takes up part of them: all of its width beside
+  a stem or stalk, and half beside a leaf, petal or berry. Without `pen_width`, that's at most a
+  quarter of a gap.
+- A `pen_width` of `null` is the same as none.
 - If either picture can't be written, neither file changes. A color picture that goes to a pipe or a
   device is sent before the outline.
 - If `--outline` and `--color` name the same new file, it's there for a moment before the run is
