@@ -44,7 +44,7 @@
 - A curl's stem reaches its spot by one circular arc, at most a few times as long as the curl is
   wide. So it passes a short narrow place, but a long or crooked one takes a runner.
 - Runners go only where curls would leave the margin bare. A page that curls fill gets the same
-  pictures with runners as without.
+  pictures with runners as without, within the limits in README.md.
 - A runner has no spiral and no corner, bends left and right by turns, and has leaves on both sides.
   It leads into a curl, or ends in a leaf or berry, or tapers to a point if the page has neither.
 - A runner, or a curl that leaves one, first bends against the way that its parent bends at the fork.
@@ -69,6 +69,8 @@
 - A branch or a stalk needn't keep `gap` from its own parent near the fork, but once it has left the
   parent it doesn't touch it again, with runners or without. A branch may also start within `gap` of
   its parent's inner turn, but not of its parent's flower or berry.
+- Without runners, a vine in which a branch would touch its parent again, or miss it by a hair, is
+  grown afresh from the same seed, so all of it may change. Any other vine is left as it is.
 - The turns of one spiral, or the neighboring bends of one runner, needn't keep `gap` from each other.
 - `leaf_length` is measured on a leaf's outline. A vein that goes past the tip adds to it.
 - Gaps are measured to a shape's edge, and the pen line takes up part of them: all of its width beside

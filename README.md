@@ -44,7 +44,8 @@ cut back and tries again. If that doesn't help, the run still exits with 0. With
 With `"runners": true`, a waving stem goes wherever curls would leave a margin or a gutter bare. It
 has leaves on both sides, as small as a fifth of `leaf_length`. Where the way opens out it leads into
 curls, and otherwise it ends in a leaf or a berry, or in a point if the page has neither. The root
-may then be in a narrow margin. A page that curls fill gets the same pictures as without runners.
+may then be in a narrow margin. A page that curls fill gets the same pictures as without runners,
+but for a few where `gap` and `stem_width` together are about as wide as a curl.
 
 With the default sizes and gaps, on A4:
 
@@ -158,7 +159,7 @@ that a page which has room gets a vine. All of that is only tested:
 - That runners fill narrow margins and the room beyond them, and their bends, swing and leaves. Each
   margin is measured by itself on the SVG (src/sending.tests), also on generated pages of two columns
   and on round and slanted text.
-- That a page without runners keeps its pictures (on three pages), and so does one that curls fill.
+- That a page without runners keeps its pictures (on five pages), and so does one that curls fill.
 - That an A4 page which can't be filled is still quick, and so is one with runners.
 - That a refused run leaves every file as it was, and no new one, whatever the two names.
 - That both pictures are saved whole, that neither file changes if one can't be written, and that a

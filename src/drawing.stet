@@ -33,9 +33,15 @@ pub fn design(page: Page, seed: Int) -> Drawing uses nothing {
     result.vine.ground == growth.ground_of(page) and result.stems.size > 0
   }
 
+  // Passing over one curl changes all that come after it, even if it would have been cut back. So a
+  // page without runners keeps the vine that it has always had, unless the fault is still in that.
   var rng = random.new(seed)
-  var plant = growth.grow(page, edit rng)
-  if plant.vine.stems.size > 0 { pruning.fill_out(page, edit plant, edit rng) }
+  var plant = grow_curls(page, edit rng, is_wary: page.runners)
+  if plant.has_curl_that_comes_back(page) {
+    rng = random.new(seed)
+    plant = grow_curls(page, edit rng, is_wary: true)
+  }
+
   if not page.runners { return finish(page, plant, edit rng) }
 
   // A leaf may reach where no curl does, so it takes the finished drawing to show what's bare. Both
@@ -48,6 +54,17 @@ pub fn design(page: Page, seed: Int) -> Drawing uses nothing {
 
   sending.send_runners(page, ways, edit plant, edit runner_rng)
   finish(page, plant, edit rng)
+}
+
+fn grow_curls(page: Page, edit rng: random.Rng, is_wary: Bool) -> Plant {
+  claim if succeeds { result.vine.ground == growth.ground_of(page) }
+  claim if succeeds {
+    (result.vine.stems.size > 0 or page.runners) and result.vine.stalks.is_empty()
+  }
+
+  var plant = growth.grow(page, edit rng, is_wary)
+  if plant.vine.stems.size > 0 { pruning.fill_out(page, edit plant, edit rng) }
+  plant
 }
 
 // Adds the flowers and the leaves.

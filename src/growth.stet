@@ -41,6 +41,7 @@ pub type Plant {
   pub readonly shoots: List<Shoot>,  // one for each of the vine's stems
   pub readonly room: Room,
   pub readonly work: Int = 0,
+  is_wary: Bool,  // whether it passes over a curl that would touch its parent a second time
 }
   claim @shoots.size == @vine.stems.size
 
@@ -70,14 +71,14 @@ pub fn ground_of(page: Page) -> Ground {
 }
 
 // The curls that can be reached from the root. There may be none, if runners are still to come.
-pub fn grow(page: Page, edit rng: random.Rng) -> Plant {
+pub fn grow(page: Page, edit rng: random.Rng, is_wary: Bool = true) -> Plant {
   claim if succeeds { result.vine.ground == ground_of(page) }
   claim if succeeds {
     (result.vine.stems.size > 0 or page.runners) and result.vine.stalks.is_empty()
   }
 
   root = page.root_position()
-  var plant = Plant { vine: Vine(ground_of(page)), shoots: [], room: Room(page) }
+  var plant = Plant { vine: Vine(ground_of(page)), shoots: [], room: Room(page), is_wary }
   if plant.room.is_blocked(root) { fail Stunted.root_in_text }
   if not plant.room.holds_disc(root, page.stem_width / 2.0) { fail Stunted.root_crowded }
 
@@ -149,7 +150,7 @@ pub fn Plant.spread(edit self, page: Page, edit buds: Buds, probe: Probe?, edit 
 
 // The plant without this stem and all that grows from it. Earlier stems keep their numbers.
 pub fn Plant.cut_back(self, page: Page, cut: Int) -> Plant {
-  var rest = Plant { vine: Vine(@vine.ground), shoots: [], room: Room(page) }
+  var rest = Plant { vine: Vine(@vine.ground), shoots: [], room: Room(page), is_wary: @is_wary }
   var new_numbers = Map<Int, Int>()
   for i, shoot in @shoots {
     if i == cut { continue }
@@ -426,8 +427,7 @@ fn Plant.add_stem(edit self, page: Page, arc: Approach, fork: Fork?, width: F64)
     List.filled_by(spiral.size, i => width * (1.0 - 0.55 * (F64(i + 1) / F64(spiral.size)).powi(2)))
   widths = swelling + tapering
 
-  // Without runners this isn't asked, since those pages have to keep the pictures that they had.
-  if page.runners and @comes_back(page, fork, lead_in, widths) { return false }
+  if @is_wary and @comes_back(page, fork, lead_in, widths) { return false }
 
   line = Line(points.map(plane.to_point))
   if not @vine.add(Stem { kind: :curl, line, turn: arc.start.turn, fork }) { return false }
@@ -459,6 +459,14 @@ pub fn Plant.add_runner(edit self, page: Page, runner: Runner, fork: Fork?) -> B
   runner.mark_ending(edit @room, page.gap)
   @shoots.push(Shoot { form: :runner(runner), widths, first_mark })
   true
+}
+
+// Whether any curl touches its parent a second time.
+pub fn Plant.has_curl_that_comes_back(self, page: Page) -> Bool {
+  any i, shoot in @shoots {
+    shoot.form is :curl(curl)
+      and @comes_back(page, @vine.stems[i].fork, curl.arc.points(), shoot.widths)
+  }
 }
 
 // Whether a branch's first arc touches its parent a second time, behind the fork. Where the gap is

@@ -187,11 +187,15 @@ test "most of those pages grow a vine, so the rules are really tried on them" {
   expect grown > 10
 }
 
-// How each color picture's SHA-256 began, before there were runners.
+// How each color picture's SHA-256 began, before there were runners. On the last two pages, a
+// branch comes back to its parent only in a try that isn't kept, which is no reason to change the
+// vine.
 table Kept | members: Str | seed: Int | digest: Str {
   book     | `"width": 210, "height": 297, "root": [190, 280], "blocked": [{"rect": [18, 20, 147, 220]}]` | 1 | "3f685c878036eee7"
   cut_off  | `"width": 210, "height": 297, "root": [190, 280], "blocked": [{"rect": [16, 16, 150, 90]}, {"rect": [16, 135, 178, 110]}]` | 2 | "ef488e9e7887f9db"
   column   | `"width": 100, "height": 140, "root": [14, 126], "blocked": [{"rect": [32, 30, 36, 76]}]` | 7 | "19448bcee9092e8e"
+  thick    | `"width": 35, "height": 35, "root": [7, 17], "border": 1, "blocked": [], "leaves": [], "gap": 0.4, "stem_width": 5.6, "smallest_curl": 7, "largest_curl": 26` | 1 | "3ab8ca210ad72a8b"
+  sparse   | `"width": 98, "height": 98, "root": [11, 49], "border": 1, "blocked": [], "leaves": [], "flowers": [], "gap": 9.9, "stem_width": 1.6, "smallest_curl": 11, "largest_curl": 33` | 1 | "e93404fa5fe1630c"
 }
 
 test "without runners, a page gets the picture that it always did" {
@@ -215,7 +219,29 @@ test "the rules hold for runners in narrow margins, whatever the sizes" (seed: u
 }
 
 test "with a gap as wide as a curl, a branch doesn't come back to the start of its parent" {
-  _ = check_page(random_page.with_narrow_margins(15), 15)
+  _ = check_page(Page { ..random_page.with_narrow_margins(15), runners: each(true, false) }, 15)
+}
+
+const bare_spirals = `"border": 1, "blocked": [], "leaves": [], "flowers": []`
+
+test "without runners, a vine whose branch came back to its parent is grown again" {
+  sizes = each(
+    `"width": 26, "height": 26, "root": [8, 13], "gap": 6.8, "stem_width": 0.9, "smallest_curl": 6, "largest_curl": 24`,
+    `"width": 46, "height": 46, "root": [7, 23], "gap": 1.9, "stem_width": 6.6, "smallest_curl": 7, "largest_curl": 16`,
+    `"width": 120, "height": 120, "root": [16, 60], "gap": 14.4, "stem_width": 4.4, "smallest_curl": 14, "largest_curl": 41`,
+  )
+  expect check_page(page.read("\{{sizes}, {bare_spirals}}"), 1).stems.size > 1
+}
+
+test "the rules hold without runners, for gaps and stems about as wide as a curl" (
+  gap: Tenths,
+  stem_width: Tenths,
+  seed: u32,
+) {
+  set_time_limit(120s)
+  square = `"width": 46, "height": 46, "root": [9, 23], "smallest_curl": 7, "largest_curl": 22`
+  widths = "\"gap\": {F64(gap) / 10.0}, \"stem_width\": {F64(stem_width) / 10.0}"
+  _ = check_page(page.read("\{{square}, {widths}, {bare_spirals}}"), seed)
 }
 
 test "most of those pages grow runners, so the rules are really tried on them" {
