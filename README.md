@@ -22,8 +22,13 @@ file, and 3 if a picture can't be saved. A run that's refused changes no file an
 A kill, a power cut or a disk fault between replacing the two files can leave a new outline beside
 the old color picture. Running the command again mends that.
 
-The pen line is a seventh of `stem_width`, which makes it 0.17 mm by default. It's also at most a
-quarter of `border`, `text_gap` and `gap`, so a small one thins it: 0.1 gives a 0.025 mm line.
+## The pen
+`pen_width`, from 0.1 to 2 mm, is the width of the line around every stem, stalk, leaf, petal and
+berry, in both pictures. Veins are three fifths of it. A change of pen keeps the vine as it is.
+
+If it's left out, the line is a seventh of `stem_width`, which makes it 0.17 mm by default. It's then
+also at most a quarter of `border`, `text_gap` and `gap`, so a small one thins it: 0.1 gives a
+0.025 mm line. The guides always have this width.
 
 ## How much gets filled
 A margin's room is what's outside the border and the text's gap, and a place there is bare if it's
@@ -97,6 +102,7 @@ overlap or run off the page. The first four members are needed, and these are op
 | `runners` | `false` | Whether to send runners where curls don't fit |
 | `largest_curl`, `smallest_curl` | 38, 10 | How wide a curl may be. For curls in a narrow margin, lower the smallest |
 | `stem_width` | 1.2 | The thickest stem |
+| `pen_width` | 0.17, as above | The line around each shape, from 0.1 to 2 |
 | `leaf_length` | 11 | The longest leaf |
 | `border` | 8 | Left bare along the paper's edge |
 | `text_gap` | 2.5 | Left bare around each blocked area |
@@ -160,6 +166,7 @@ that a page which has room gets a vine. All of that is only tested:
   margin is measured by itself on the SVG (src/sending.tests), also on generated pages of two columns
   and on round and slanted text.
 - That a page without runners keeps its pictures (on five pages), and so does one that curls fill.
+- That both pictures show the chosen pen, and that a change of pen keeps the vine.
 - That an A4 page which can't be filled is still quick, and so is one with runners.
 - That a refused run leaves every file as it was, and no new one, whatever the two names.
 - That both pictures are saved whole, that neither file changes if one can't be written, and that a

@@ -192,7 +192,7 @@ pub fn Leaf.has_room(self, room: Room, own_stem: MarkRange, unused: MarkRange) -
 }
 
 // A stalk is let off the gap to its own stem, which can curl back onto it in the tight end of a
-// spiral. So wherever their pen lines would touch, the stem has to be still drawing away.
+// spiral. So wherever their default pen lines would touch, the stem has to be still drawing away.
 fn parts_for_good(page: Page, leaf: Leaf, fork: Fork, plant: Plant) -> Bool {
   points = plant.vine.stems[fork.parent].line.points
   widths = plant.shoots[fork.parent].widths
@@ -201,7 +201,7 @@ fn parts_for_good(page: Page, leaf: Leaf, fork: Fork, plant: Plant) -> Bool {
   for i in fork.point + 1..min(fork.point + growth.parting_pieces, points.size - 1) {
     piece = Segment { from: plane.from_point(points[i]), to: plane.from_point(points[i + 1]) }
     distance = stalk.map(part => part.distance(piece)).min() else panic("a stalk has pieces")
-    touching = (widths[i] + leaf.stalk_width) / 2.0 + 2.0 * page.pen_width()
+    touching = (widths[i] + leaf.stalk_width) / 2.0 + 2.0 * page.default_pen()
     if distance < touching and distance <= last_distance { return false }
     last_distance = distance
   }

@@ -1,5 +1,6 @@
 // These tests run the real main on a simulated machine.
 import server/scenarios { CommandResult, main_host, read_file, run_command, write_file }
+import ./sheet
 
 const card =
   `{"width": 70, "height": 60, "root": [12, 48], "blocked": [{"rect": [35, 30, 25, 20]}]}`
@@ -189,5 +190,57 @@ test "runners let a vine start in a narrow margin, but not where there's no room
     expect read_file("o") is none and read_file("c") is none
     expect run_command("on --outline o --color c") == CommandResult {}
     expect paths_in(saved("o")).size > 100 and paths_in(saved("o")) == paths_in(saved("c"))
+  })
+}
+
+const a5 =
+  `"width": 148, "height": 210, "root": [14, 196], "blocked": [{"rect": [40, 40, 76, 100]}]`
+
+// Each layer that has lines, with its own width and then that of any veins in it.
+fn pens_in(svg: Str) -> Text {
+  svg.split_text("<g id='")
+    .list()[1..]
+    .filter_map(layer => {
+      var widths = sheet.attributes_in(layer, "stroke-width")
+      widths.dedup()
+      if widths.is_empty() { none } else { "{layer.cut('\'').0} {widths.join(" ")}" }
+    })
+    .join(", ")
+}
+
+// A stem is filled after it's outlined, which hides half of that stroke.
+table PenCase | members: Str              | options: Str                  | stroke: Str | line: Str | vein: Str {
+  left_out    | a5                        | ""                            | "0.343"     | "0.171"   | "0.103"
+  fine        | a5 + `, "pen_width": 0.2` | ""                            | "0.400"     | "0.200"   | "0.120"
+  finest      | a5 + `, "stem_width": 0.5, "pen_width": 0.1` | "--seed 7" | "0.200"     | "0.100"   | "0.060"
+  liner       | a5 + `, "pen_width": 0.5` | ""                            | "1.000"     | "0.500"   | "0.300"
+  guided      | `"width": 210, "height": 297, "root": [14, 283], "blocked": [{"rect": [40, 40, 130, 207]}], "gap": 2, "pen_width": 0.5` | "--guides" | "1.000" | "0.500" | "0.300"
+  runners     | `"width": 210, "height": 297, "root": [190, 280], "blocked": [{"rect": [18, 20, 147, 220]}], "runners": true, "gap": 1.2, "pen_width": 0.3` | "" | "0.600" | "0.300" | "0.180"
+  widest      | `"width": 420, "height": 594, "root": [40, 554], "blocked": [{"rect": [110, 110, 200, 340]}], "border": 20, "text_gap": 10, "gap": 8, "curl_gap": 14, "stem_width": 6, "leaf_length": 40, "smallest_curl": 40, "largest_curl": 110, "pen_width": 2` | "" | "4.000" | "2.000" | "1.200"
+}
+
+test "both pictures show the chosen pen, with veins of three fifths, and the guides keep theirs"
+    with scenarios {
+  set_time_limit(120s)
+  pen = each(PenCase.all)
+  with_tool(() => {
+    write_file("page.json", `{` + pen.members + "}")
+    expect run_command("page.json --outline o --color c {pen.options}") == CommandResult {}
+    guides = if pen is :guided { "guides 0.171, " } else { "" }
+    widths = "{pen.line} {pen.vein}"
+    for name in ["o", "c"] {
+      expect pens_in(saved(name))
+        == "{guides}stem-outlines {pen.stroke}, leaves {widths}, flowers {widths}"
+    }
+  })
+}
+
+test "a pen that's out of range, or is text, is refused by name" with scenarios {
+  (pen, reason) = each(("0.09", "from 0.1 to 2"), ("2.01", "from 0.1 to 2"), (`"fine"`, "a number"))
+  with_tool(() => {
+    write_file("page.json", "\{{a5}, \"pen_width\": {pen}}")
+    expect run_command("page.json --outline o --color c")
+      == refusal(2, `in the page file, "pen_width": must be ` + reason)
+    expect read_file("o") is none and read_file("c") is none
   })
 }

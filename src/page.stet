@@ -10,6 +10,7 @@ import ./shape { Shape }
 pub type Position = F64 where -10_000.0 <= it <= 10_000.0, "must be from -10000 to 10000"
 pub type Length = F64 where 0.1 <= it <= 10_000.0, "must be from 0.1 to 10000"
 pub type CurlSize = F64 where 2.0 <= it <= 10_000.0, "must be from 2 to 10000"
+pub type PenWidth = F64 where 0.1 <= it <= 2.0, "must be from 0.1 to 2"
 
 pub type Color = Text where is_hex_color(it), "must be a color such as #3f7a4a"
 
@@ -69,6 +70,7 @@ pub data Page {
   largest_curl: CurlSize = 38.0,  // across
   smallest_curl: CurlSize = 10.0,
   stem_width: Length = 1.2,  // at its thickest
+  pen_width: PenWidth? = none,
   stem_color: Color = "#8a6a35",
   paper_color: Color? = none,
   leaf_length: Length = 11.0,  // of the largest leaves
@@ -112,10 +114,14 @@ pub fn Page.runner_room(self) -> F64 {
 // About as thick as a small curl's stem.
 pub fn Page.runner_width(self) -> F64 { min(0.6 * @stem_width, @runner_room() / 6.0) }
 
-// The pen line lies outside the shape that it outlines, so it's kept thinner than any gap.
-pub fn Page.pen_width(self) -> F64 {
+// The width of the line when none is chosen. It lies outside the shape that it outlines, so it's
+// kept thinner than any gap. The vine is grown for this one, so that a change of pen can't move it.
+pub fn Page.default_pen(self) -> F64 {
   min(@stem_width / 7.0, min(@gap, min(@text_gap, @border)) / 4.0)
 }
+
+// The width of the line in both pictures.
+pub fn Page.pen(self) -> F64 { @pen_width else @default_pen() }
 
 pub fn Page.block_outlines(self) -> List<List<Vec>> { @blocked.map(block => block.outline()) }
 

@@ -52,3 +52,12 @@ test "runners are off unless they're asked for, by true and nothing else" {
   wrong = each(`"yes"`, `"true"`, "1", "0", "null", "[]")
   expect refusal(`"blocked": [], "runners": ` + wrong).contains("runners")
 }
+
+test "a pen is a number from 0.1 to 2, or is left out" {
+  expect page_with(`"blocked": []`).pen_width is none
+  expect page_with(`"blocked": [], "pen_width": null`).pen_width is none
+  expect page_with(`"blocked": [], "pen_width": 0.1`).pen_width == 0.1
+  expect page_with(`"blocked": [], "pen_width": 2`).pen_width == 2.0
+  wrong = each("0.09", "2.01", "0", "-0.5", "1e999", `"0.5"`, `"fine"`, `"NaN"`, "true", "[]")
+  expect refusal(`"blocked": [], "pen_width": ` + wrong).contains("pen_width")
+}

@@ -30,7 +30,7 @@ pub fn svg(page: Page, drawing: Drawing, style: Style, shows_guides: Bool) -> Te
   stems = (drawing.stems + drawing.stalks).map(outline => polygon(outline.map(plane.from_point)))
   picture: Html = """
     <svg xmlns='http://www.w3.org/2000/svg' width='{width}mm' height='{height}mm' viewBox='0 0 {width} {height}' stroke-linejoin='round' stroke-linecap='round'>
-    {paper}{guides}<g id='stem-outlines' fill='none' stroke='{style.pen}' stroke-width='{number(2.0 * page.pen_width())}'>
+    {paper}{guides}<g id='stem-outlines' fill='none' stroke='{style.pen}' stroke-width='{number(2.0 * page.pen())}'>
     {stems}</g>
     <g id='stems' fill='{style.fill(page.stem_color)}'>
     {stems}</g>
@@ -48,18 +48,18 @@ fn layer(name: Literal, figures: [Figure], page: Page, style: Style) -> Html {
     )
     for vein in figure.shape.veins {
       paths.push(
-        "<path d='{path_through(vein)}' fill='none' stroke-width='{number(0.6 * page.pen_width())}'/>\n"
+        "<path d='{path_through(vein)}' fill='none' stroke-width='{number(0.6 * page.pen())}'/>\n"
       )
     }
   }
 
-  "<g id='{name}' stroke='{style.pen}' stroke-width='{number(page.pen_width())}'>\n{paths}</g>\n"
+  "<g id='{name}' stroke='{style.pen}' stroke-width='{number(page.pen())}'>\n{paths}</g>\n"
 }
 
 // The blocked areas in pale blue, for lining the tracing up with the writing.
 fn guides_of(page: Page) -> Html {
   blocks = page.block_outlines().map(outline => polygon(outline))
-  "<g id='guides' fill='none' stroke='#8fbfe0' stroke-width='{number(page.pen_width())}'>\n{blocks}</g>\n"
+  "<g id='guides' fill='none' stroke='#8fbfe0' stroke-width='{number(page.default_pen())}'>\n{blocks}</g>\n"
 }
 
 fn polygon(outline: [Vec]) -> Html { "<path d='{path_through(outline)}Z'/>\n" }

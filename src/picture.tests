@@ -3,6 +3,7 @@ import codec
 import random
 import sha256
 import ./growth
+import ./helpers
 import ./random_page
 import ./ruler { Xy, corners_at }
 import ./rules { check_page, check_refusal }
@@ -253,4 +254,41 @@ test "most of those pages grow runners, so the rules are really tried on them" {
   }
 
   expect grown > 4
+}
+
+type PenHundredths = Int where 10 <= it <= 200
+
+// The color picture's paths and their colors.
+fn vine_on(layout: Page, seed: Int) -> List<Text> {
+  color = svg(layout, drawing.design(layout, seed), :color, false)
+  sheet.attributes_in(color, "d") + sheet.attributes_in(color, "fill")
+}
+
+test "a change of pen keeps the vine, and the rules hold with any pen" (
+  pen: PenHundredths,
+  has_runners: Bool,
+  seed: u32,
+) {
+  set_time_limit(120s)
+  plain = if has_runners {
+    random_page.with_narrow_margins(seed)
+  } else {
+    page.read(random_page.source(seed))
+  }
+
+  inked = Page { ..plain, pen_width: F64(pen) / 100.0 }
+  _ = check_page(inked, seed) catch reason {
+    check_refusal(inked, reason)
+    return
+  }
+
+  expect vine_on(inked, seed) == vine_on(plain, seed)
+}
+
+// The pen's line is allowed for where a stalk leaves the tight end of a spiral.
+test "a change of pen keeps the leaves in bare spirals" {
+  plain = helpers.page_with(
+    `"blocked": [{"rect": [40, 0, 70, 140]}], "flowers": [], "leaves": [{"shape": "laurel"}], "leaf_length": 6, "gap": 0.3`
+  )
+  expect vine_on(Page { ..plain, pen_width: each(0.1, 0.2, 0.5, 2.0) }, 1) == vine_on(plain, 1)
 }

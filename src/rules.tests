@@ -110,8 +110,8 @@ fn check_center_lines(proved: Vine, drawn: Sheet) {
   }
 }
 
-// The paths are in the page's millimeters, and the half of a pen line that's outside its shape
-// takes up to a quarter of any gap.
+// The paths are in the page's millimeters, and both pictures have the same pen. Unless one was
+// chosen, the half of a line that's outside its shape takes up to a quarter of any gap.
 fn check_frame(layout: Page, pictures: [Text]) {
   least_gap = min(layout.gap, min(layout.text_gap, layout.border))
   for svg in pictures {
@@ -119,7 +119,9 @@ fn check_frame(layout: Page, pictures: [Text]) {
     expect attributes_in(svg, "transform").is_empty()
     expect attributes_in(svg, "stroke-linejoin") == ["round"]
     widths = attributes_in(svg, "stroke-width").map(sheet.number)
-    expect widths.all(width => 0.0 < width / 2.0 <= least_gap / 4.0 + rounding)
+    expect widths == attributes_in(pictures[0], "stroke-width").map(sheet.number)
+    most = layout.pen_width else (least_gap / 4.0)
+    expect widths.all(width => 0.0 < width / 2.0 <= most + rounding)
   }
 }
 
