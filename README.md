@@ -26,9 +26,20 @@ the old color picture. Running the command again mends that.
 `pen_width`, from 0.1 to 2 mm, is the width of the line around every stem, stalk, leaf, petal and
 berry, in both pictures. Veins are three fifths of it. A change of pen keeps the vine as it is.
 
-If it's left out, the line is a seventh of `stem_width`, which makes it 0.17 mm by default. It's then
-also at most a quarter of `border`, `text_gap` and `gap`, so a small one thins it: 0.1 gives a
-0.025 mm line. The guides always have this width.
+So the vine makes no room for a wide pen, and **a pen that's too wide for the gaps is thinned.** The
+run says so, names the gap to widen, and still exits with 0. The line is at most:
+
+- `border`, so that it stays on the page;
+- `text_gap`, if anything is blocked, so that it stays out of the text;
+- two thirds of `gap`, if there are leaves or flowers, so that none is joined to its neighbor. That's
+  0.533 mm by default, and a 1 mm pen needs a `gap` of 1.5.
+
+With a pen of over half of `gap`, the lines of two stems or stalks may run together where they pass
+closest. With any pen, so may those of a branch and its parent, or of a spiral's turns.
+
+If `pen_width` is left out, the line is a seventh of `stem_width`, which makes it 0.17 mm by default.
+It's then also at most a quarter of `border`, `text_gap` and `gap`, so a small one thins it: 0.1
+gives a 0.025 mm line. The guides always have this width.
 
 ## How much gets filled
 A margin's room is what's outside the border and the text's gap, and a place there is bare if it's
@@ -149,6 +160,7 @@ that a page which has room gets a vine. All of that is only tested:
   block, gaps, curl sizes, stem width, leaves and flowers. They check that:
   - the stems and stalks have the proved center lines, and both pictures have the same paths;
   - nothing is in the border, or within `text_gap` of a blocked area;
+  - no pen line is off the page or in the text, or joins a leaf or flower to its neighbor;
   - a stem or stalk has a width all along, of at most `stem_width`;
   - at its full width, a stem or stalk never crosses itself, lies on its parent only in one stretch
     at the fork, and keeps `gap` from the other stems and stalks, apart from its own branches;

@@ -88,6 +88,18 @@ fn run(options: Options) {
   save_both(options, outline, color) catch io.Error(e) {
     fail Failure { exit_code: 3, message: "{e}" }
   }
+
+  warn_of_thinned_pen(layout)
+}
+
+// The pictures give widths to a micrometer, so anything less doesn't show.
+fn warn_of_thinned_pen(layout: page.Page) {
+  chosen = layout.pen_width else return
+  drawn = layout.pen().to_fixed(3)
+  if drawn == chosen.to_fixed(3) { return }
+
+  (_, member) = layout.widest_pen()
+  io.print_error("vine: pen_width is too wide for this {member}, so the line is {drawn} mm")
 }
 
 fn save_both(options: Options, outline: Str, color: Str) {

@@ -244,3 +244,26 @@ test "a pen that's out of range, or is text, is refused by name" with scenarios 
     expect read_file("o") is none and read_file("c") is none
   })
 }
+
+// `limit` is the member that thins the line, if any does.
+table WidePen | members: Str                                       | line: Str                    | limit: Str {
+  usual_gap   | `"blocked": [], "pen_width": 1`                    | "0.533"                      | "gap"
+  leaves_only | `"blocked": [], "flowers": [], "pen_width": 1`     | "0.533"                      | "gap"
+  no_leaves   | `"blocked": [], "leaves": [], "pen_width": 1`      | "0.533"                      | "gap"
+  stems_only  | `"blocked": [], "leaves": [], "flowers": [], "pen_width": 2` | "2.000"            | ""
+  just_fits   | `"blocked": [], "gap": 0.3, "border": 0.2, "pen_width": 0.2` | "0.200"            | ""
+  near_edge   | `"blocked": [], "border": 0.4, "pen_width": 0.5`   | "0.400"                      | "border"
+  near_text   | `"blocked": [{"circle": [50, 30, 9]}], "text_gap": 0.3, "pen_width": 2` | "0.300" | "text_gap"
+  no_text     | `"blocked": [], "text_gap": 0.3, "pen_width": 0.5` | "0.500"                      | ""
+}
+
+test "a pen is thinned only as far as the gaps call for, and the run says so" with scenarios {
+  pen = each(WidePen.all)
+  warning = "vine: pen_width is too wide for this {pen.limit}, so the line is {pen.line} mm\n"
+  with_tool(() => {
+    write_file("page.json", `{"width": 70, "height": 60, "root": [12, 48], ` + pen.members + "}")
+    expect run_command("page.json --outline o --color c")
+      == CommandResult { stderr: if pen.limit.is_empty() { "" } else { warning } }
+    for name in ["o", "c"] { expect pens_in(saved(name)).contains("leaves {pen.line}") }
+  })
+}

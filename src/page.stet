@@ -120,8 +120,21 @@ pub fn Page.default_pen(self) -> F64 {
   min(@stem_width / 7.0, min(@gap, min(@text_gap, @border)) / 4.0)
 }
 
-// The width of the line in both pictures.
-pub fn Page.pen(self) -> F64 { @pen_width else @default_pen() }
+// The width of the line in both pictures. The vine makes no room for a chosen pen, so one that's
+// too wide for the gaps is thinned.
+pub fn Page.pen(self) -> F64 {
+  if @pen_width is some(chosen) { min(chosen, @widest_pen().0) } else { @default_pen() }
+}
+
+// The widest line that stays on the page and out of the text, and joins no leaf or flower to its
+// neighbor, with the member that sets it. All of a stem's line is outside the stem, and half of a
+// leaf's or a flower's is.
+pub fn Page.widest_pen(self) -> (F64, Literal) {
+  var limits: List<(F64, Literal)> = [(@border, "border")]
+  if not @blocked.is_empty() { limits.push((@text_gap, "text_gap")) }
+  if not (@leaves.is_empty() and @flowers.is_empty()) { limits.push((@gap / 1.5, "gap")) }
+  limits.min_by(limit => limit.0) else panic("the border is one")
+}
 
 pub fn Page.block_outlines(self) -> List<List<Vec>> { @blocked.map(block => block.outline()) }
 

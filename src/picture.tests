@@ -292,3 +292,9 @@ test "a change of pen keeps the leaves in bare spirals" {
   )
   expect vine_on(Page { ..plain, pen_width: each(0.1, 0.2, 0.5, 2.0) }, 1) == vine_on(plain, 1)
 }
+
+test "the widest pen stays on the page, out of the text and off the leaves, however small a gap" {
+  narrow = each(`"border": 0.1, "gap": 3`, `"text_gap": 0.1, "gap": 3`, `"gap": 0.1`, `"gap": 0.8`)
+  text = `"blocked": [{"rect": [32, 30, 70, 76]}], "pen_width": 2, `
+  expect check_page(helpers.page_with(text + narrow), 1).leaves.size > 3
+}

@@ -21,6 +21,7 @@ pub fn check_page(layout: Page, seed: Int) -> Sheet {
   check_center_lines(design.vine, drawn)
   check_frame(layout, [outline, color])
   check_margins(layout, drawn)
+  check_ink(layout, outline, drawn)
   check_stems(layout, drawn)
   check_leaves(layout, drawn)
   check_blooms(layout, drawn)
@@ -135,6 +136,26 @@ fn check_margins(layout: Page, drawn: Sheet) {
     for (text, radius) in texts {
       expect trace.keeps_gap(text, radius + layout.text_gap - rounding)
     }
+  }
+}
+
+// No pen line is off the page or in the text, and a leaf's or a flower's lies on no other line but
+// those of its own stalk or stem. How far a stroke reaches is read from the picture.
+fn check_ink(layout: Page, svg: Str, drawn: Sheet) {
+  texts = layout.blocked.map(text_in)
+  stem_reach = sheet.stroke_of_layer(svg, "stem-outlines") / 2.0
+  leaf_reach = sheet.stroke_of_layer(svg, "leaves") / 2.0
+  expect sheet.stroke_of_layer(svg, "flowers") / 2.0 == leaf_reach
+  for i, trace in drawn.traces() {
+    reach = (if i < drawn.stems.size { stem_reach } else { leaf_reach }) - 2.0 * rounding
+    expect min(trace.low.x, trace.low.y) >= reach
+    expect trace.high.x <= layout.width - reach and trace.high.y <= layout.height - reach
+    for (text, radius) in texts { expect trace.keeps_gap(text, radius + reach) }
+  }
+
+  // The other checks find that leaves and flowers keep `gap`, so two lines have to fit in that.
+  if not (drawn.leaves.is_empty() and drawn.blooms.is_empty()) {
+    expect leaf_reach + max(stem_reach, leaf_reach) <= layout.gap + rounding
   }
 }
 

@@ -75,6 +75,10 @@ pub fn paths_in_layer(picture: Str, name: Str) -> List<Text> {
   attributes_in(picture.split_text("<g id='{name}'").list()[1].cut_text("</g>").0, "d")
 }
 
+pub fn stroke_of_layer(picture: Str, name: Str) -> F64 {
+  number(attributes_in(picture.split_text("<g id='{name}'").list()[1], "stroke-width")[0])
+}
+
 pub fn number(word: Str) -> F64 { word.to_float() else panic("not a number") }
 
 fn layer_in(picture: Str, name: Str) -> List<Trace> {
