@@ -27,7 +27,8 @@ the old color picture. Running the command again mends that.
 berry, in both pictures. Veins are three fifths of it. A change of pen keeps the vine as it is.
 
 So the vine makes no room for a wide pen, and **a pen that's too wide for the gaps is thinned.** The
-run says so, names the gap to widen, and still exits with 0. The line is at most:
+run says so, names the gap that limits it, and still exits with 0. Widening that gap grows another
+vine. The line is at most:
 
 - `border`, so that it stays on the page;
 - `text_gap`, if anything is blocked, so that it stays out of the text;
