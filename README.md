@@ -137,24 +137,28 @@ that whatever passes that check (src/vine.stet) keeps these rules:
 - Every point of a center line is on the page, and outside the outline of every blocked area. The
   root alone could be on an outline.
 - The first stem starts at the root. If it's a runner, one more runner may start there, within 15
-  degrees of straight back. Every other curl or runner has one parent, an earlier one, starts on it
-  within 15 degrees of its heading, and first bends against the way that it bends there. Every stalk
-  starts on a curl or a runner.
-- A curl bends one way all along. A runner bends both ways, and nowhere by more than 15 degrees.
+  degrees of straight back.
+- Every other curl or runner starts on an earlier one, its parent. It sets off within 15 degrees of
+  the parent's heading, and first bends the opposite way from the parent at that fork.
+- Every stalk starts on a curl or a runner.
+- A curl bends one way all along. That it's a smooth spiral is only tested.
+- A runner bends both ways, and has no corner: it turns at most 15 degrees from one piece to the next.
 
 These are proved too:
 
-- The drawing has one outline for each of those center lines, centered on it, and no other stems or
-  stalks. It has at least one stem, and as many leaves as stalks (src/drawing.stet).
+- The drawing, which is the list of shapes to be drawn, has one stem or stalk centered on each of
+  those center lines, and no others. It has at least one stem, and as many leaves as stalks
+  (src/drawing.stet).
 - Both pictures are made from that one drawing, which is of the page that was read, and depends on
-  nothing but the page and the seed. Each file is saved from its own picture (src/main.stet).
+  nothing but the page and the seed. Neither picture is saved in the other's file (src/main.stet).
 - A picture is saved only after the system has said that its file isn't the page file, and nothing
   else is written. Nothing is removed but a picture that this run has saved. Another program could
   still move a file in between.
 
 The proofs stop at center lines. They start from the root, page size and outlines in micrometers,
-and end before the SVG's text. They say nothing of widths, gaps, or where leaves and flowers lie, nor
-that a page which has room gets a vine. All of that is only tested:
+and end before the SVG's text. They say nothing of widths, gaps or the pen, so the lines that you see
+can touch where center lines don't (see "The pen"). Nor do they say where leaves and flowers lie, or
+that a page which has room gets a vine. These things are only tested:
 
 - The pictures themselves. Tests read the SVG back and measure it with separate geometry
   (src/rules.tests), on crowded pages and on generated ones that vary in their size, root, kinds of
@@ -166,6 +170,7 @@ that a page which has room gets a vine. All of that is only tested:
   - at its full width, a stem or stalk never crosses itself, lies on its parent only in one stretch
     at the fork, and keeps `gap` from the other stems and stalks, apart from its own branches;
   - each curl or runner leaves its parent smoothly, and turns against it;
+  - a curl has no corner, and winds at least once around;
   - a runner has no spiral, and ends in a curl, a leaf, a berry or a point;
   - a leaf is on the end of its stalk, and keeps `gap` from the rest of the vine;
   - each curl ends under a flower or berry, which keeps `gap` from the rest of the vine;
@@ -178,7 +183,8 @@ that a page which has room gets a vine. All of that is only tested:
 - That runners fill narrow margins and the room beyond them, and their bends, swing and leaves. Each
   margin is measured by itself on the SVG (src/sending.tests), also on generated pages of two columns
   and on round and slanted text.
-- That a page without runners keeps its pictures (on five pages), and so does one that curls fill.
+- That a page without runners gets the pictures that earlier versions gave it (on five pages).
+- That runners don't change a page that curls fill (on one page, with the default sizes).
 - That both pictures show the chosen pen, and that a change of pen keeps the vine.
 - That an A4 page which can't be filled is still quick, and so is one with runners.
 - That a refused run leaves every file as it was, and no new one, whatever the two names.
