@@ -354,3 +354,17 @@ test "runners scale down with the other sizes, and keep out of the wide margins"
 
   expect drawn.runners().all(runner => runner.tip().y < 166.0)
 }
+
+fn color_picture(layout: Page, seed: Int) -> Text {
+  picture.svg(layout, drawing.design(layout, seed), :color, false)
+}
+
+test "a sliver in the corner behind the root is no reason to change the pictures" {
+  set_time_limit(120s)
+  layout = a4_with(
+    `"root": [14, 283], "blocked": [{"rect": [40, 40, 130, 207]}], "smallest_curl": 5, "leaf_length": 5`
+  )
+  seed = each(12, 3)
+  is_same = color_picture(layout, seed) == color_picture(Page { ..layout, runners: false }, seed)
+  expect is_same
+}
