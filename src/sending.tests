@@ -3,7 +3,7 @@ import ./drawing
 import ./picture
 import ./rules { Area, bare_share_in, check_page }
 import ./ruler { Xy, bend }
-import ./sheet { Sheet }
+import ./sheet { Sheet, Stem }
 
 fn a4_with(members: Str) -> Page {
   page.read(`{"width": 210, "height": 297, "runners": true, ` + members + "}")
@@ -367,4 +367,54 @@ test "a sliver in the corner behind the root is no reason to change the pictures
   seed = each(12, 3)
   is_same = color_picture(layout, seed) == color_picture(Page { ..layout, runners: false }, seed)
   expect is_same
+}
+
+// A small page whose margins all have room for large curls. The sizes are drawn as how far they
+// are from the finest, which leave the most pockets.
+data Roomy { curl: Percent, leaf: Percent, closer_by: Percent, root: (Percent, Percent) }
+
+fn Roomy.page(self) -> Page {
+  Page {
+    ..a4_with(`"root": [0, 0], "blocked": [{"rect": [45, 0, 80, 65]}]`),
+    width: 110.0,
+    height: 110.0,
+    root: (between(9.0, 30.0, @root.0), between(101.0, 60.0, @root.1)),
+    smallest_curl: between(3.0, 10.0, @curl),
+    leaf_length: between(4.0, 11.0, @leaf),
+    curl_gap: between(12.0, 2.0, @closer_by),
+  }
+}
+
+// The part of the room that's within `reach` of the box around a stem.
+fn area_around(stem: Stem, layout: Page, reach: F64) -> Area {
+  Area {
+    left: max(stem.outline.low.x - reach, layout.border),
+    top: max(stem.outline.low.y - reach, layout.border),
+    right: min(stem.outline.high.x + reach, layout.width - layout.border),
+    bottom: min(stem.outline.high.y + reach, layout.height - layout.border),
+  }
+}
+
+test "in wide margins, runners keep every curl, and change the pictures only where they were bare" (
+  roomy: Roomy,
+  seed: u32,
+) {
+  set_time_limit(120s)
+  layout = roomy.page()
+  plain = sheet.read(color_picture(Page { ..layout, runners: false }, seed))
+  drawn = check_page(layout, seed)
+  lost_curls = plain.stems[..plain.stem_count()].count(curl => not drawn.stems.has(curl))
+  expect lost_curls == 0
+
+  reach = layout.smallest_curl
+  for runner in drawn.runners() {
+    expect bare_share_in(area_around(runner, layout, reach), layout, plain, reach, 1.0) > 0.0
+  }
+
+  // A leaf comes or goes only with a new stem, or to make way for one.
+  added = drawn.stems[plain.stem_count()..drawn.stem_count()]
+  far = 2.0 * layout.leaf_length + layout.gap + layout.stem_width
+  changed = plain.leaves.filter(leaf => not drawn.leaves.has(leaf))
+    + drawn.leaves.filter(leaf => not plain.leaves.has(leaf))
+  expect changed.count(leaf => added.all(stem => stem.outline.keeps_gap(leaf.parts[0], far))) == 0
 }
