@@ -26,7 +26,7 @@
 11. A runner never crosses or rejoins the vine, and never enters my text or border, whatever sizes I
     choose.
 12. With runners, a narrow margin that lies open to my root gets its vine, and so does the room beyond
-    it, within the limits in README.md.
+    it, within the limits in README.md. Runners go only where curls would leave it bare.
 13. The outline and the color picture are drawn with the same pen.
 14. A change of pen keeps the vine that I chose: the same page and seed give the same stems, leaves
     and flowers with any `pen_width` as with none.
@@ -43,8 +43,9 @@
 - A polygon that crosses itself blocks all that it winds around.
 - A curl's stem reaches its spot by one circular arc, at most a few times as long as the curl is
   wide. So it passes a short narrow place, but a long or crooked one takes a runner.
-- Runners go only where curls would leave the margin bare. A page that curls fill gets the same
-  pictures with runners as without, within the limits in README.md.
+- In a wide margin, a bare pocket or corner gets a runner only if over 2% of the room within
+  `largest_curl` of it is bare, and no curl is given up for it. A sliver stays bare.
+- A curl that stays when runners are turned on keeps its leaves, but for any in a new stem's way.
 - A runner has no spiral and no corner, bends left and right by turns, and has leaves on both sides.
   It leads into a curl, or ends in a leaf or berry, or tapers to a point if the page has neither.
 - A runner, or a curl that leaves one, first bends against the way that its parent bends at the fork.

@@ -3,7 +3,7 @@ import random
 import ./exact { Point }
 import ./flowers
 import ./growth { Plant }
-import ./leaves
+import ./leaves { Foliage }
 import ./page { Page }
 import ./pruning
 import ./ribbon { is_centered_on }
@@ -19,6 +19,7 @@ pub type Drawing {
   pub readonly stalks: List<List<Point>>,
   pub readonly leaves: List<Figure>,
   pub readonly flowers: List<Figure>,
+  foliage: Foliage,
 }
   // The outlines are of the vine's own stems and stalks, with none added and none left out.
   claim @stems.size == @vine.stems.size
@@ -42,18 +43,18 @@ pub fn design(page: Page, seed: Int) -> Drawing uses nothing {
     plant = grow_curls(page, edit rng, is_wary: true)
   }
 
-  if not page.runners { return finish(page, plant, edit rng) }
+  plain = finish(page, plant, none, rng)
+  if not page.runners { return plain }
 
-  // A leaf may reach where no curl does, so it takes the finished drawing to show what's bare. Both
-  // drawings are finished from the same numbers, so they're the same if no runner can be sent.
-  var plain_rng = copy rng, runner_rng = copy rng
-  plain = finish(page, plant, edit plain_rng)
-  ways = Ways(page)
-  cover = ways.cover_of(plant) + plain.leaves.flat_map(leaf => ways.dots_along(leaf.shape.outline))
-  if plain.stems.size > 0 and ways.longest_route(cover, 0.0) is none { return plain }
-
+  // Each drawing is finished from the same numbers, so that the same curls get the same flowers.
+  var ways = Ways(page), runner_rng = copy rng
+  ways.excuse(page, plant, plain.leaves, 0.05)
   sending.send_runners(page, ways, edit plant, edit runner_rng)
-  finish(page, plant, edit rng)
+  reached = finish(page, plant, plain, rng)
+
+  ways.excuse(page, plant, reached.leaves, 0.02)
+  sending.fill_pockets(page, ways, edit plant, edit runner_rng)
+  finish(page, plant, reached, rng)
 }
 
 fn grow_curls(page: Page, edit rng: random.Rng, is_wary: Bool) -> Plant {
@@ -67,15 +68,16 @@ fn grow_curls(page: Page, edit rng: random.Rng, is_wary: Bool) -> Plant {
   plant
 }
 
-// Adds the flowers and the leaves.
-fn finish(page: Page, take plant: Plant, edit rng: random.Rng) -> Drawing {
+// Adds the flowers and the leaves. A stem that was in an earlier drawing keeps its leaves from
+// that.
+fn finish(page: Page, take plant: Plant, earlier: read Drawing?, numbers: random.Rng) -> Drawing {
   require plant.vine.stalks.is_empty()
   claim result.vine.ground == old plant.vine.ground
   claim result.stems.size == (old plant.vine.stems).size
 
-  var room = copy plant.room
+  var room = copy plant.room, rng = copy numbers
   blooms = flowers.bloom(page, plant, edit room, edit rng)
-  foliage = leaves.fill(page, edit plant, edit room, edit rng)
+  foliage = leaves.fill(page, edit plant, edit room, earlier?.foliage, edit rng)
 
   stems = List.filled_by(
     plant.vine.stems.size,
@@ -87,5 +89,12 @@ fn finish(page: Page, take plant: Plant, edit rng: random.Rng) -> Drawing {
   })
 
   blades = foliage.map(leaf => leaf.blade)
-  Drawing { vine: plant.vine, stems, stalks, leaves: blades, flowers: blooms }
+  Drawing {
+    vine: plant.vine,
+    stems,
+    stalks,
+    leaves: blades,
+    flowers: blooms,
+    foliage: Foliage { vine: plant.vine, leaves: foliage },
+  }
 }

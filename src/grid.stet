@@ -43,6 +43,29 @@ pub fn Grid.beside(self, cell: Int, offset: (Int, Int)) -> Int? {
   if 0 <= column < @columns and 0 <= row < @rows { row * @columns + column } else { none }
 }
 
+// For each cell, how many of these cells are within `distance` of it both across and down.
+pub fn Grid.counts_around(self, cells: [Int], distance: F64) -> List<Int> {
+  // Each sum is of the cells above and to the left of a corner.
+  across = @columns + 1
+  var sums = List.filled(across * (@rows + 1), 0)
+  for cell in cells {
+    sums[(cell / @columns + 1) * across + cell % @columns + 1] += 1
+  }
+
+  for corner in across + 1..sums.size {
+    if corner % across == 0 { continue }
+    sums[corner] += sums[corner - 1] + sums[corner - across] - sums[corner - across - 1]
+  }
+
+  steps = (distance / @step).to_int_clamped(0, 1000)
+  List.filled_by(@size(), cell => {
+    (column, row) = (cell % @columns, cell / @columns)
+    (left, right) = (max(column - steps, 0), min(column + steps + 1, @columns))
+    (top, bottom) = (max(row - steps, 0) * across, min(row + steps + 1, @rows) * across)
+    sums[bottom + right] - sums[bottom + left] - sums[top + right] + sums[top + left]
+  })
+}
+
 // How far each cell's middle is from the nearest disc. A sweep down the page and one back up hand
 // each disc on from cell to cell. One disc can hide another that's centered beside it, so a
 // distance may be too long by about a cell's diagonal.

@@ -26,3 +26,14 @@ test "they do where one disc hides another, too" { check_distances(110) }
 test "with no discs, every cell is out of reach" {
   expect Grid(page_with(`"blocked": []`), 2.0).distances([]).all(distance => distance > 1e9)
 }
+
+test "the cells around each one are counted as if by hand" (seed: u32) {
+  var rng = random.new(seed)
+  grid = Grid(page_with(`"blocked": []`), 10.0)
+  cells = List.filled_by(rng.below(40), _ => rng.below(grid.size()))
+  distance = 5.0 + 10.0 * F64(rng.below(16))
+  for cell, count in grid.counts_around(cells, distance) {
+    offsets = cells.map(other => grid.middle(other) - grid.middle(cell))
+    expect count == offsets.count(offset => max(offset.x.abs(), offset.y.abs()) < distance)
+  }
+}

@@ -7,7 +7,7 @@ import ./plane { Segment, Vec, direction }
 import ./ribbon
 import ./room { MarkRange, Room, no_marks }
 import ./shape { Figure, Shape }
-import ./vine { Fork, Stalk }
+import ./vine { Fork, Stalk, Vine }
 
 // The stalk's center line runs from a point of a stem to the base of the blade.
 pub data Leaf { stalk: List<Vec>, stalk_width: F64, blade: Figure }
@@ -33,8 +33,18 @@ pub data Kind { shape: Shape, probe: Shape, color: Text, length: F64, uses: Int 
 // left.
 data Site { place: Fork, at: Vec, heading: Vec, side: F64, stem_width: F64, is_on_runner: Bool }
 
-// Adds each leaf's stalk to the vine, and returns the leaves in the same order.
-pub fn fill(page: Page, edit plant: Plant, edit room: Room, edit rng: random.Rng) -> List<Leaf> {
+// A vine's leaves, in the order of its stalks.
+pub data Foliage { vine: Vine, leaves: List<Leaf> }
+
+// Adds each leaf's stalk to the vine, and returns the leaves in the same order. A stem that's had
+// its leaves `earlier` keeps those that still have room, and gets no others.
+pub fn fill(
+  page: Page,
+  edit plant: Plant,
+  edit room: Room,
+  earlier: read Foliage?,
+  edit rng: random.Rng,
+) -> List<Leaf> {
   claim plant.vine.ground == old plant.vine.ground and plant.vine.stems == old plant.vine.stems
   claim plant.vine.stalks.size == (old plant.vine.stalks).size + result.size
 
@@ -52,6 +62,20 @@ pub fn fill(page: Page, edit plant: Plant, edit room: Room, edit rng: random.Rng
 
   var kinds = kinds_of(page)
   var sites = sites_of(plant, page.leaf_length / 12.0)
+  if earlier is some(foliage) {
+    numbers =
+      foliage.vine.stems.map(stem => plant.vine.stems.find_where(now => now.line == stem.line))
+    sites.retain(site => not numbers.has(site.place.parent))
+    for i, leaf in foliage.leaves {
+      was = foliage.vine.stalks[i].fork
+      fork = Fork { ..was, parent: numbers[was.parent] else continue }
+      if leaf.has_room(room, plant.marks_around(fork), no_marks)
+          and attach(page, leaf, fork, edit plant, edit room) {
+        leaves.push(leaf)
+      }
+    }
+  }
+
   for i, size in sizes + small_sizes {
     if i == sizes.size { sites.retain(site => site.is_on_runner) }
     for stalk in stalks {
@@ -67,10 +91,8 @@ pub fn fill(page: Page, edit plant: Plant, edit room: Room, edit rng: random.Rng
         thickest = if site.is_on_runner { site.stem_width } else { page.stem_width }
         stalk_length = stalk * size * page.leaf_length + page.gap + thickest
         leaf = fit_leaf(page, plant, room, site, kind, length, stalk_length) else continue
-        stalk_line = Line(leaf.stalk.map(plane.to_point))
-        if not plant.add_stalk(Stalk { line: stalk_line, fork: site.place }) { continue }
+        if not attach(page, leaf, site.place, edit plant, edit room) { continue }
 
-        mark_leaf(edit room, leaf, page.gap)
         leaves.push(leaf)
         kind.uses += 1
       }
@@ -78,6 +100,16 @@ pub fn fill(page: Page, edit plant: Plant, edit room: Room, edit rng: random.Rng
   }
 
   leaves
+}
+
+// Returns false, and changes nothing, if the vine refuses the stalk.
+fn attach(page: Page, leaf: Leaf, fork: Fork, edit plant: Plant, edit room: Room) -> Bool {
+  claim plant.vine.ground == old plant.vine.ground and plant.vine.stems == old plant.vine.stems
+  claim plant.vine.stalks.size == (old plant.vine.stalks).size + if result { 1 } else { 0 }
+
+  is_added = plant.add_stalk(Stalk { line: Line(leaf.stalk.map(plane.to_point)), fork })
+  if is_added { mark_leaf(edit room, leaf, page.gap) }
+  is_added
 }
 
 // The slenderest kind has the page's leaf length. Broader ones are shorter, so that they weigh

@@ -6,7 +6,7 @@ fn in_leaf(members: Str) -> (Plant, List<Leaf>) {
   var rng = random.new(1)
   var plant = growth.grow(page, edit rng)
   var room = copy plant.room
-  leaves = fill(page, edit plant, edit room, edit rng)
+  leaves = fill(page, edit plant, edit room, none, edit rng)
   (plant, leaves)
 }
 

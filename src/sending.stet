@@ -36,7 +36,7 @@ pub fn send_runners(page: Page, ways: Ways, edit plant: Plant, edit rng: random.
   allowance = max(area / (210.0 * 297.0), 1.0) * (1.0 + 1.4 * spare)
   var work = 0
   for standard in Standard.all {
-    var job = Job { plant, standard }
+    var job = Job { plant, standard, wide_slack: deepest_pocket(page) }
     job.finish(page, ways, edit rng)
     while F64(work) < allowance * standard.most_work {
       errand = rng.choice(job.blocked) else break
@@ -44,7 +44,7 @@ pub fn send_runners(page: Page, ways: Ways, edit plant: Plant, edit rng: random.
       is_started = trial.start_with(errand, job.blocked_near(errand, ways), page, ways, edit rng)
       if is_started { trial.finish(page, ways, edit rng) }
       work += trial.plant.work
-      if is_started and trial.bare_count(page, ways) < job.bare_count(page, ways) { job = trial }
+      if is_started and trial.bare_count(ways) < job.bare_count(ways) { job = trial }
     }
 
     plant = job.plant
@@ -54,9 +54,30 @@ pub fn send_runners(page: Page, ways: Ways, edit plant: Plant, edit rng: random.
   if plant.vine.stems.is_empty() or is_stub(plant) { fail Stunted.no_runner_room }
 }
 
+// How much farther than `smallest_curl` from the stems a pocket between curls may reach. It's no
+// sign that the vine has stopped short, since no curl would fit there with its gap.
+fn deepest_pocket(page: Page) -> F64 {
+  max(page.leaf_length / 2.0, max(page.curl_gap, page.gap) + page.smallest_curl / 5.0)
+}
+
+// Sends runners into the pockets that the leaves have left bare, without cutting back.
+pub fn fill_pockets(page: Page, ways: Ways, edit plant: Plant, edit rng: random.Rng) {
+  claim plant.vine.ground == old plant.vine.ground and plant.vine.stalks == old plant.vine.stalks
+
+  var job = Job { plant, standard: :lenient, wide_slack: page.leaf_length / 2.0 }
+  job.finish(page, ways, edit rng)
+  plant = job.plant
+}
+
 // A plant that runners are being sent from. `buds` are for the curls that are still to grow from
 // those, and `blocked` has the errands of any that couldn't get past the vine.
-data Job { plant: Plant, standard: Standard, buds: Buds = Buds.empty(), blocked: List<Errand> = [] }
+data Job {
+  plant: Plant,
+  standard: Standard,
+  wide_slack: F64,
+  buds: Buds = Buds.empty(),
+  blocked: List<Errand> = [],
+}
 
 // Sends every runner that can get past the vine as it is. Those into narrow margins go before the
 // curls, which might block their way.
@@ -70,8 +91,9 @@ fn Job.finish(edit self, page: Page, ways: Ways, edit rng: random.Rng) {
     if not @send_next(page, ways, false, edit rng) { break }
   }
 
-  // The vine may have got there since by another way.
-  @blocked = ways.still_bare(@blocked, ways.cover_of(@plant), slack(page, @plant))
+  // The vine may have got there since by another way. A pocket isn't worth losing a curl for.
+  @blocked = ways.still_bare(@blocked, ways.cover_of(@plant), @slack())
+    .filter(errand => not ways.is_for_pocket(errand, @slack()))
 }
 
 // On a plant that's been cut back, sends the runner that was blocked. Returns false if it's blocked
@@ -123,8 +145,8 @@ fn Job.send_next(
     and @plant.vine.stalks == old @plant.vine.stalks
 
   @plant.add_work(ways.work())
-  route = ways.longest_route(ways.cover_of(@plant), slack(page, @plant), @blocked, only_narrow)
-    else return false
+  route =
+    ways.longest_route(ways.cover_of(@plant), @slack(), @blocked, only_narrow) else return false
   launches = two_way_launches(page, @plant, launches_for(page, @plant, route))
   is_refused = @standard is :strict and doubles_back(page, @plant, route)
   if is_refused or not @send(page, route, launches, edit rng) { @blocked.push(route.errand) }
@@ -140,9 +162,7 @@ fn doubles_back(page: Page, plant: Plant, route: Route) -> Bool {
     and route.is_at_root(page)
 }
 
-fn Job.bare_count(self, page: Page, ways: Ways) -> Int {
-  ways.bare_count(ways.cover_of(@plant), slack(page, @plant))
-}
+fn Job.bare_count(self, ways: Ways) -> Int { ways.bare_count(ways.cover_of(@plant), @slack()) }
 
 // Starts over without a stem or two, from near where the errand's route leaves the vine. It may
 // take two where runners have met head on.
@@ -162,7 +182,7 @@ fn Job.cut_for(self, errand: Errand, page: Page, ways: Ways, edit rng: random.Rn
     (rest, fork?.parent)
   }
 
-  var job = Job { plant, standard: @standard }
+  var job = Job { plant, standard: @standard, wide_slack: @wide_slack }
   if parent is some(stem) { job.bud_on(stem, page) }
   job
 }
@@ -207,9 +227,9 @@ fn is_stub(plant: Plant) -> Bool {
       < 10.0
 }
 
-// Leaves will cover some of what the stems don't. To a stub, any room at all is worth reaching.
-fn slack(page: Page, plant: Plant) -> F64 {
-  if is_stub(plant) { -F64.infinity() } else { page.leaf_length / 2.0 }
+// To a stub, any room at all is worth reaching.
+fn Job.slack(self) -> F64 {
+  if is_stub(@plant) { -F64.infinity() } else { @wide_slack }
 }
 
 fn launches_for(page: Page, plant: Plant, route: Route) -> List<Launch> {

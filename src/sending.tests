@@ -418,3 +418,13 @@ test "in wide margins, runners keep every curl, and change the pictures only whe
     + drawn.leaves.filter(leaf => not plain.leaves.has(leaf))
   expect changed.count(leaf => added.all(stem => stem.outline.keeps_gap(leaf.parts[0], far))) == 0
 }
+
+test "from a root at the edge of a wide margin, the corner beside it isn't taken for a narrow one" {
+  set_time_limit(120s)
+  (root, smallest_curl, leaf_length, curl_gap, seed) =
+    each(((13.13, 101.0), 5.01, 7.1, 3.0, 65), ((9.0, 98.71), 3.62, 4.0, 6.72, 281))
+  roomy = Roomy { curl: 0, leaf: 0, closer_by: 0, root: (0, 0) }.page()
+  layout = Page { ..roomy, root, smallest_curl, leaf_length, curl_gap }
+  is_same = color_picture(layout, seed) == color_picture(Page { ..layout, runners: false }, seed)
+  expect is_same
+}

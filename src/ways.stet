@@ -7,6 +7,7 @@ import ./plane { Segment, Vec }
 import ./room { Room }
 import ./route { Errand, Route }
 import ./scroll { Spot }
+import ./shape { Figure }
 
 // `room` has just the text and the border. A place is bare if it's farther than `reach` from the
 // vine. The first place is the root, and each other comes after the one that it's reached from.
@@ -20,8 +21,15 @@ pub type Ways {
 }
 
 // `length` is how far the way has come from the root, and `narrow_for` how far since it last had
-// room for a curl.
-data Place { cell: Int, from: Int, cost: F64, length: F64, narrow_for: F64 }
+// room for a curl. It needs no runner while the vine is no farther away than `excused_to`.
+data Place {
+  cell: Int,
+  from: Int,
+  cost: F64,
+  length: F64,
+  narrow_for: F64,
+  excused_to: F64 = -F64.infinity(),
+}
 
 fn Place.is_cheaper(self, other: Place) -> Bool { @cost < other.cost }
 
@@ -91,6 +99,16 @@ fn Ways.explore(edit self, root: Int) {
 
     @places.push(place)
   }
+
+  // From a root at the edge of a wide margin, a short way may keep to that edge.
+  roomy = @places
+    .filter(place => @is_by_root(place) and place.narrow_for == 0.0)
+    .map(place => @grid.middle(place.cell))
+  for i in 0..@places.size {
+    if @is_by_root(@places[i]) and roomy.any(at => (at - @position(i)).length() < @reach) {
+      @places[i].narrow_for = 0.0
+    }
+  }
 }
 
 // Roughly what the plant covers: points all along its stems, and the middle of each spiral.
@@ -99,7 +117,7 @@ pub fn Ways.cover_of(self, plant: Plant) -> List<Spot> {
     + plant.curls().map(curl => Spot { ..curl.spot, radius: 0.6 * curl.spot.radius })
 }
 
-pub fn Ways.dots_along(self, points: [Vec]) -> List<Spot> {
+fn Ways.dots_along(self, points: [Vec]) -> List<Spot> {
   plane.segments(points).flat_map(piece => {
     count = ((piece.to - piece.from).length() / @grid.step).to_int_clamped(0, 2000) + 1
     List.filled_by(count, i => Spot {
@@ -125,7 +143,35 @@ fn Ways.is_bare(self, place: Place, distance: F64, slack: F64) -> Bool {
     slack
   }
 
-  distance > @reach + min(slack, most_slack)
+  distance > max(@reach + min(slack, most_slack), place.excused_to)
+}
+
+// A leaf may reach where no stem does, so it takes a finished drawing to show what needs a runner.
+// This excuses what the drawing covers. In a wide margin it excuses slivers too, wherever no more
+// than `share` of the room within a large curl's width is bare.
+pub fn Ways.excuse(edit self, page: Page, plant: Plant, leaves: [Figure], share: F64) {
+  cover = @cover_of(plant)
+  to_stems = @grid.distances(cover)
+  to_drawing = @grid.distances(cover + leaves.flat_map(leaf => @dots_along(leaf.shape.outline)))
+  for edit place in @places { place.excused_to = -F64.infinity() }
+
+  // The cover has no width, and a sweep may find a distance that's too long by a cell's diagonal.
+  error = 1.5 * @grid.step
+  is_bare =
+    @places.map(place => @is_bare(place, to_drawing[place.cell], page.stem_width / 2.0 + error))
+  cells = @places.map(place => place.cell)
+  var bare_cells = List<Int>()
+  for i, cell in cells {
+    if is_bare[i] { bare_cells.push(cell) }
+  }
+
+  room_around = @grid.counts_around(cells, page.widest_curl())
+  bare_around = @grid.counts_around(bare_cells, page.widest_curl())
+  for i, cell in cells {
+    is_sliver =
+      not @is_narrow(@places[i]) and F64(bare_around[cell]) <= share * F64(room_around[cell])
+    if is_sliver or not is_bare[i] { @places[i].excused_to = to_stems[cell] + error }
+  }
 }
 
 pub fn Ways.bare_count(self, cover: [Spot], slack: F64) -> Int {
@@ -172,6 +218,7 @@ pub fn Ways.longest_route(
     bare = first_bare[place.from] else if @is_bare(place, distance, slack) { i } else { continue }
     first_bare[i] = bare
     length = place.length - @places[departures[i]].length
+    if distance <= place.excused_to and not @is_narrow(place) { continue }
     if only_narrow and not @is_narrow(@places[bare]) { continue }
     if length > longest and not blocked.any(errand => @distance(errand.bare, bare) < @runner_room) {
       (longest, best) = (length, Errand { bare, goal: i })
@@ -182,6 +229,21 @@ pub fn Ways.longest_route(
 }
 
 fn Ways.is_touched(self, distance: F64) -> Bool { distance < @runner_room / 2.0 }
+
+// Whether an errand is only to a pocket or a corner of a wide margin. It ends soon after its first
+// bare place, and has come from the open.
+pub fn Ways.is_for_pocket(self, errand: Errand, slack: F64) -> Bool {
+  (bare, goal) = (@places[errand.bare], @places[errand.goal])
+  if @is_narrow(goal) or (@is_root_cramped and @is_by_root(bare)) { return false }
+
+  var before = errand.bare
+  while before > 0 and @places[before].length > bare.length - @reach {
+    before = @places[before].from
+  }
+
+  goal.length - bare.length < @reach + slack
+    and @room.clearance(@position(before), @reach) >= 0.75 * @reach
+}
 
 // Whether two errands set off from about the same part of the vine.
 pub fn Ways.are_near(self, errand: Errand, other: Errand) -> Bool {
