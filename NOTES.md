@@ -44,7 +44,8 @@
 - A curl's stem reaches its spot by one circular arc, at most a few times as long as the curl is
   wide. So it passes a short narrow place, but a long or crooked one takes a runner.
 - In a wide margin, a bare pocket or corner gets a runner only if over 2% of the room within
-  `largest_curl` of it is bare, and no curl is given up for it. A sliver stays bare.
+  `largest_curl` of it is bare, and no curl is given up for it. A sliver stays bare. Such pockets
+  get their runners last, the longest first, for a fixed amount of work.
 - A curl that stays when runners are turned on keeps its leaves, but for any in a new stem's way.
 - A runner has no spiral and no corner, bends left and right by turns, and has leaves on both sides.
   It leads into a curl, or ends in a leaf or berry, or tapers to a point if the page has neither.

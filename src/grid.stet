@@ -67,22 +67,31 @@ pub fn Grid.counts_around(self, cells: [Int], distance: F64) -> List<Int> {
 }
 
 // How far each cell's middle is from the nearest disc. A sweep down the page and one back up hand
-// each disc on from cell to cell. One disc can hide another that's centered beside it, so a
-// distance may be too long by about a cell's diagonal.
-pub fn Grid.distances(self, discs: [Spot]) -> List<F64> {
+// each disc on from cell to cell, until it's out of `sight`. One disc can hide another that's
+// centered beside it, so a distance may be too long by about a cell's diagonal.
+pub fn Grid.distances(self, discs: [Spot], sight: F64 = F64.infinity()) -> List<F64> {
   var nearest = Nearest {
-    discs: List<Int?>.filled(@size(), none),
+    discs: List.filled(@size(), -1),
     distances: List.filled(@size(), F64.infinity()),
   }
 
-  for i, disc in discs { nearest.offer(self, @cell_at(disc.center), discs, i) }
+  for i, disc in discs { nearest.offer(self, @locate(disc.center), discs, i) }
 
   for way in [1, -1] {
-    for i in 0..@size() {
-      cell = if way == 1 { i } else { @size() - 1 - i }
-      disc = nearest.discs[cell] else continue
-      for offset in [(way, 0), (-1, way), (0, way), (1, way)] {
-        if @beside(cell, offset) is some(next) { nearest.offer(self, next, discs, disc) }
+    for down in 0..@rows {
+      for across in 0..@columns {
+        (column, row) = if way == 1 {
+          (across, down)
+        } else {
+          (@columns - 1 - across, @rows - 1 - down)
+        }
+
+        cell = row * @columns + column
+        if not (nearest.distances[cell] < sight) { continue }
+
+        for (right, below) in [(way, 0), (-1, way), (0, way), (1, way)] {
+          nearest.offer(self, (column + right, row + below), discs, nearest.discs[cell])
+        }
       }
     }
   }
@@ -90,12 +99,47 @@ pub fn Grid.distances(self, discs: [Spot]) -> List<F64> {
   nearest.distances
 }
 
-data Nearest { discs: List<Int?>, distances: List<F64> }
+// Brings `distances` down to those from some more discs, and returns how many cells that took. Only
+// the cells within `sight` of the box around the discs are swept.
+pub fn Grid.lower(self, edit distances: List<F64>, discs: [Spot], sight: F64) -> Int {
+  first = discs.first() else return 0
+  var low = first.center, high = first.center
+  for disc in discs {
+    corner = vec2(1.0, 1.0) * (disc.radius + sight)
+    (low, high) = (low.min(disc.center - corner), high.max(disc.center + corner))
+  }
 
-fn Nearest.offer(edit self, grid: Grid, cell: Int, discs: [Spot], disc: Int) {
+  ((left, top), (right, bottom)) = (@locate(low), @locate(high))
+  part = Grid {
+    first_middle: @middle(top * @columns + left),
+    step: @step,
+    columns: right - left + 1,
+    rows: bottom - top + 1,
+  }
+
+  near = part.distances(discs, sight)
+  for row in 0..part.rows {
+    for column in 0..part.columns {
+      cell = (top + row) * @columns + left + column
+      distances[cell] = min(distances[cell], near[row * part.columns + column])
+    }
+  }
+
+  part.size()
+}
+
+// A cell that no disc has reached has -1.
+data Nearest { discs: List<Int>, distances: List<F64> }
+
+inline fn Nearest.offer(edit self, grid: Grid, place: (Int, Int), discs: [Spot], disc: Int) {
+  (column, row) = place
+  if not (0 <= column < grid.columns and 0 <= row < grid.rows) { return }
+
+  cell = row * grid.columns + column
   if @discs[cell] == disc { return }
 
-  distance = (grid.middle(cell) - discs[disc].center).length() - discs[disc].radius
+  middle = grid.first_middle + vec2(F64(column), F64(row)) * grid.step
+  distance = (middle - discs[disc].center).length() - discs[disc].radius
   if distance < @distances[cell] {
     @discs[cell] = disc
     @distances[cell] = distance

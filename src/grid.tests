@@ -37,3 +37,23 @@ test "the cells around each one are counted as if by hand" (seed: u32) {
     expect count == offsets.count(offset => max(offset.x.abs(), offset.y.abs()) < distance)
   }
 }
+
+test "adding discs a few at a time gives the same distances, as far as they're in sight" (
+  seed: u32,
+) {
+  var rng = random.new(seed)
+  grid = Grid(page_with(`"blocked": []`), 2.0)
+  discs = List.filled_by(1 + rng.below(12), _ => Spot {
+    center: vec2(rng.float() * 100.0, rng.float() * 140.0),
+    radius: rng.float() * 5.0,
+  })
+
+  var distances = grid.distances([])
+  for few in discs.chunks(1 + rng.below(3)) { _ = grid.lower(edit distances, few, 15.0) }
+  for cell, distance in distances {
+    exact = discs.map(disc => (grid.middle(cell) - disc.center).length() - disc.radius).min()
+      else panic("there are discs")
+    expect exact <= distance + 1e-9
+    expect exact > 12.0 or distance < exact + 1.42 * grid.step
+  }
+}

@@ -111,6 +111,12 @@ pub fn Page.runner_room(self) -> F64 {
   max(needed, floor)
 }
 
+// How much farther than `smallest_curl` from the stems a pocket between curls may reach. It's no
+// sign that the vine has stopped short, since no curl would fit there with its gap.
+pub fn Page.deepest_pocket(self) -> F64 {
+  max(@leaf_length / 2.0, max(@curl_gap, @gap) + @smallest_curl / 5.0)
+}
+
 // About as thick as a small curl's stem.
 pub fn Page.runner_width(self) -> F64 { min(0.6 * @stem_width, @runner_room() / 6.0) }
 

@@ -10,7 +10,7 @@ import ./runner { Draft, Span }
 import ./scroll { Start }
 import ./vine { Fork, Turn }
 import ./wave { Bend, Launch }
-import ./ways { Ways }
+import ./ways { Cover, Ways }
 
 // At first a runner has to look its best, and then any will do. Each is tried until this much work
 // has gone into cutting back, since some ways can't be got into at all. That takes about a
@@ -23,6 +23,9 @@ table Standard | most_work: F64 {
 // About the most work that an A4 page's curls take.
 const slowest_curls = 14e6
 
+// About a second's work, for an A4 page's pockets.
+const pocket_work = 15e6
+
 // Where the vine is in a runner's way, it's cut back to let the runner go first. That try is kept
 // if it leaves less bare.
 pub fn send_runners(page: Page, ways: Ways, edit plant: Plant, edit rng: random.Rng) {
@@ -31,12 +34,17 @@ pub fn send_runners(page: Page, ways: Ways, edit plant: Plant, edit rng: random.
   claim if succeeds { plant.vine.stems.size > 0 }
 
   // A larger page has more ways to get into, and one whose curls were quick has time to spare.
-  area = page.width * page.height / max(page.runner_room() / 5.0, 1.0).powi(2)
   spare = max(1.0 - F64(plant.work) / slowest_curls, 0.0)
-  allowance = max(area / (210.0 * 297.0), 1.0) * (1.0 + 1.4 * spare)
+  allowance = a4_pages(page) * (1.0 + 1.4 * spare)
   var work = 0
   for standard in Standard.all {
-    var job = Job { plant, standard, wide_slack: deepest_pocket(page) }
+    var job = Job {
+      plant,
+      standard,
+      wide_slack: page.deepest_pocket(),
+      cover: ways.cover_of(plant),
+    }
+
     job.finish(page, ways, edit rng)
     while F64(work) < allowance * standard.most_work {
       errand = rng.choice(job.blocked) else break
@@ -54,27 +62,39 @@ pub fn send_runners(page: Page, ways: Ways, edit plant: Plant, edit rng: random.
   if plant.vine.stems.is_empty() or is_stub(plant) { fail Stunted.no_runner_room }
 }
 
-// How much farther than `smallest_curl` from the stems a pocket between curls may reach. It's no
-// sign that the vine has stopped short, since no curl would fit there with its gap.
-fn deepest_pocket(page: Page) -> F64 {
-  max(page.leaf_length / 2.0, max(page.curl_gap, page.gap) + page.smallest_curl / 5.0)
+// How many A4 pages it's as large as, for the size of its runners. It's at least 1.
+fn a4_pages(page: Page) -> F64 {
+  area = page.width * page.height / max(page.runner_room() / 5.0, 1.0).powi(2)
+  max(area / (210.0 * 297.0), 1.0)
 }
 
-// Sends runners into the pockets that the leaves have left bare, without cutting back.
+// Sends runners into the pockets that the leaves have left bare. It cuts nothing back, and looks
+// for no curls, which have had their chance there. There may be hundreds, so the time is limited.
 pub fn fill_pockets(page: Page, ways: Ways, edit plant: Plant, edit rng: random.Rng) {
   claim plant.vine.ground == old plant.vine.ground and plant.vine.stalks == old plant.vine.stalks
 
-  var job = Job { plant, standard: :lenient, wide_slack: page.leaf_length / 2.0 }
-  job.finish(page, ways, edit rng)
+  var job = Job {
+    plant,
+    standard: :lenient,
+    wide_slack: page.leaf_length / 2.0,
+    wants_curls: false,
+    cover: ways.cover_of(plant),
+  }
+
+  most_work = F64(plant.work) + pocket_work * a4_pages(page)
+  while F64(job.plant.work) < most_work and job.send_next(page, ways, false, edit rng) {}
   plant = job.plant
 }
 
 // A plant that runners are being sent from. `buds` are for the curls that are still to grow from
-// those, and `blocked` has the errands of any that couldn't get past the vine.
+// those, and `blocked` has the errands of any that couldn't get past the vine. In a wide margin,
+// `wide_slack` is left to the leaves.
 data Job {
   plant: Plant,
   standard: Standard,
   wide_slack: F64,
+  cover: Cover,
+  wants_curls: Bool = true,
   buds: Buds = Buds.empty(),
   blocked: List<Errand> = [],
 }
@@ -88,11 +108,12 @@ fn Job.finish(edit self, page: Page, ways: Ways, edit rng: random.Rng) {
   loop {
     while @send_next(page, ways, true, edit rng) {}
     @plant.spread(page, edit @buds, none, edit rng)
+    @look(ways)
     if not @send_next(page, ways, false, edit rng) { break }
   }
 
   // The vine may have got there since by another way. A pocket isn't worth losing a curl for.
-  @blocked = ways.still_bare(@blocked, ways.cover_of(@plant), @slack())
+  @blocked = ways.still_bare(@blocked, @cover, @slack())
     .filter(errand => not ways.is_for_pocket(errand, @slack()))
 }
 
@@ -109,8 +130,8 @@ fn Job.start_with(
   claim @plant.vine.ground == old @plant.vine.ground
     and @plant.vine.stalks == old @plant.vine.stalks
 
-  route = ways.route_for(errand, ways.cover_of(@plant))
-  @plant.add_work(2 * ways.work())
+  route = ways.route_for(errand, @cover)
+  @plant.add_work(2 * ways.work(route))
   if route.crosses_wide_room(page) { return false }
 
   launches = launches_for(page, @plant, route)
@@ -120,13 +141,20 @@ fn Job.start_with(
     launches
   }
 
-  if not @send(page, route, chosen, edit rng) { return false }
+  if not @send(page, ways, route, chosen, edit rng) { return false }
 
   while @send_next(page, ways, true, edit rng) {
     if @blocked_near(errand, ways) >= were_blocked { return false }
   }
 
   true
+}
+
+// Brings the cover up to date with the plant.
+fn Job.look(edit self, ways: Ways) {
+  claim @plant.vine == old @plant.vine
+
+  @plant.add_work(ways.catch_up(edit @cover, @plant))
 }
 
 fn Job.blocked_near(self, errand: Errand, ways: Ways) -> Int {
@@ -144,12 +172,11 @@ fn Job.send_next(
   claim @plant.vine.ground == old @plant.vine.ground
     and @plant.vine.stalks == old @plant.vine.stalks
 
-  @plant.add_work(ways.work())
-  route =
-    ways.longest_route(ways.cover_of(@plant), @slack(), @blocked, only_narrow) else return false
+  route = ways.longest_route(@cover, @slack(), @blocked, only_narrow) else return false
+  @plant.add_work(ways.work(route))
   launches = two_way_launches(page, @plant, launches_for(page, @plant, route))
   is_refused = @standard is :strict and doubles_back(page, @plant, route)
-  if is_refused or not @send(page, route, launches, edit rng) { @blocked.push(route.errand) }
+  if is_refused or not @send(page, ways, route, launches, edit rng) { @blocked.push(route.errand) }
   true
 }
 
@@ -162,14 +189,14 @@ fn doubles_back(page: Page, plant: Plant, route: Route) -> Bool {
     and route.is_at_root(page)
 }
 
-fn Job.bare_count(self, ways: Ways) -> Int { ways.bare_count(ways.cover_of(@plant), @slack()) }
+fn Job.bare_count(self, ways: Ways) -> Int { ways.bare_count(@cover, @slack()) }
 
 // Starts over without a stem or two, from near where the errand's route leaves the vine. It may
 // take two where runners have met head on.
 fn Job.cut_for(self, errand: Errand, page: Page, ways: Ways, edit rng: random.Rng) -> Job {
   claim result.plant.vine.ground == @plant.vine.ground and result.plant.vine.stalks.is_empty()
 
-  route = ways.route_for(errand, ways.cover_of(@plant))
+  route = ways.route_for(errand, @cover)
   (cut, fork) = choose_cut(page, @plant, route, edit rng)
   rest = @plant.cut_back(page, cut)
   (plant, parent): (Plant, Int?) = if fork is none and (route.is_at_root(page) or rng.chance(0.3)) {
@@ -182,7 +209,8 @@ fn Job.cut_for(self, errand: Errand, page: Page, ways: Ways, edit rng: random.Rn
     (rest, fork?.parent)
   }
 
-  var job = Job { plant, standard: @standard, wide_slack: @wide_slack }
+  var job = Job { plant, standard: @standard, wide_slack: @wide_slack, cover: ways.no_cover() }
+  job.look(ways)
   if parent is some(stem) { job.bud_on(stem, page) }
   job
 }
@@ -257,7 +285,14 @@ fn can_bend(page: Page, plant: Plant, start: Start, share: F64) -> Bool {
 
 // Sends one runner, with buds wherever there's room beside it. Returns false, and adds nothing, if
 // no runner gets as far as the bare room.
-fn Job.send(edit self, page: Page, route: Route, launches: [Launch], edit rng: random.Rng) -> Bool {
+fn Job.send(
+  edit self,
+  page: Page,
+  ways: Ways,
+  route: Route,
+  launches: [Launch],
+  edit rng: random.Rng,
+) -> Bool {
   claim @plant.vine.ground == old @plant.vine.ground
     and @plant.vine.stalks == old @plant.vine.stalks
 
@@ -269,12 +304,15 @@ fn Job.send(edit self, page: Page, route: Route, launches: [Launch], edit rng: r
 
   draft = Draft(page, @plant.room, found)
   number = @plant.shoots.size
-  if not lead_to_curl(page, route, draft, found.fork, edit @plant, edit @buds, edit rng) {
+  has_curl =
+    @wants_curls and lead_to_curl(page, route, draft, found.fork, edit @plant, edit @buds, edit rng)
+  if not has_curl {
     runner = draft.finished(page, edit rng) else return false
     if not route.is_served_by(runner.points, page.runner_room()) { return false }
     if not @plant.add_runner(page, runner, found.fork) { return false }
   }
 
+  @look(ways)
   @bud_on(number, page)
   true
 }

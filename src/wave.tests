@@ -6,7 +6,8 @@ import ./ways { Ways }
 // From the root at (14, 126), along the longest way that the blocks leave.
 fn wave_among(blocks: Str, seed: Int) -> Wave {
   page = page_with("\"blocked\": [{blocks}]")
-  route = Ways(page).longest_route([], 0.0) else panic("there's no route")
+  ways = Ways(page)
+  route = ways.longest_route(ways.no_cover(), 0.0) else panic("there's no route")
   launches = List.filled_by(72, i => Launch {
     start: Start {
       at: page.root_position(),

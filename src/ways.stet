@@ -16,6 +16,7 @@ pub type Ways {
   room: Room,
   runner_room: F64,
   reach: F64,
+  sight: F64,  // Whatever is this far from the vine is bare, so it doesn't matter how far.
   places: List<Place>,
   is_root_cramped: Bool = false,  // whether its margin is under two curls wide
 }
@@ -36,11 +37,13 @@ fn Place.is_cheaper(self, other: Place) -> Bool { @cost < other.cost }
 // For a page whose root is clear of the text and the border.
 pub fn Ways.new(page: Page) -> Ways {
   runner_room = page.runner_room()
+  reach = max(page.smallest_curl, 2.0 * runner_room)
   var ways = Ways {
     grid: Grid(page, runner_room / 5.0),
     room: Room(page),
     runner_room,
-    reach: max(page.smallest_curl, 2.0 * runner_room),
+    reach,
+    sight: 1.5 * reach + page.stem_width + page.deepest_pocket(),
     places: [],
   }
 
@@ -111,10 +114,32 @@ fn Ways.explore(edit self, root: Int) {
   }
 }
 
-// Roughly what the plant covers: points all along its stems, and the middle of each spiral.
-pub fn Ways.cover_of(self, plant: Plant) -> List<Spot> {
-  plant.vine.stems.flat_map(stem => @dots_along(stem.line.points.map(plane.from_point)))
-    + plant.curls().map(curl => Spot { ..curl.spot, radius: 0.6 * curl.spot.radius })
+// How far each cell is from a plant's first few `stems`. Beyond the ways' `sight`, it may be less.
+pub data Cover { distances: List<F64>, stems: Int = 0 }
+
+pub fn Ways.no_cover(self) -> Cover {
+  Cover { distances: List.filled(@grid.size(), F64.infinity()) }
+}
+
+// Adds the stems that the plant has grown since, and returns the work that took. Roughly, each
+// covers the points all along it, and the middle of its spiral.
+pub fn Ways.catch_up(self, edit cover: Cover, plant: Plant) -> Int {
+  var discs = List<Spot>()
+  for i in cover.stems..plant.shoots.size {
+    discs.append(@dots_along(plant.vine.stems[i].line.points.map(plane.from_point)))
+    if plant.shoots[i].form is :curl(curl) {
+      discs.push(Spot { ..curl.spot, radius: 0.6 * curl.spot.radius })
+    }
+  }
+
+  cover.stems = plant.shoots.size
+  @grid.lower(edit cover.distances, discs, @sight) / 4 + discs.size
+}
+
+pub fn Ways.cover_of(self, plant: Plant) -> Cover {
+  var cover = @no_cover()
+  _ = @catch_up(edit cover, plant)
+  cover
 }
 
 fn Ways.dots_along(self, points: [Vec]) -> List<Spot> {
@@ -150,9 +175,9 @@ fn Ways.is_bare(self, place: Place, distance: F64, slack: F64) -> Bool {
 // This excuses what the drawing covers. In a wide margin it excuses slivers too, wherever no more
 // than `share` of the room within a large curl's width is bare.
 pub fn Ways.excuse(edit self, page: Page, plant: Plant, leaves: [Figure], share: F64) {
-  cover = @cover_of(plant)
-  to_stems = @grid.distances(cover)
-  to_drawing = @grid.distances(cover + leaves.flat_map(leaf => @dots_along(leaf.shape.outline)))
+  to_stems = @cover_of(plant).distances
+  var to_drawing = copy to_stems
+  _ = @grid.lower(edit to_drawing, leaves.flat_map(leaf => @dots_along(leaf.shape.outline)), @sight)
   for edit place in @places { place.excused_to = -F64.infinity() }
 
   // The cover has no width, and a sweep may find a distance that's too long by a cell's diagonal.
@@ -174,14 +199,14 @@ pub fn Ways.excuse(edit self, page: Page, plant: Plant, leaves: [Figure], share:
   }
 }
 
-pub fn Ways.bare_count(self, cover: [Spot], slack: F64) -> Int {
-  distances = @grid.distances(cover)
+pub fn Ways.bare_count(self, cover: Cover, slack: F64) -> Int {
+  distances = cover.distances
   @places.count(place => @is_bare(place, distances[place.cell], slack))
 }
 
 // Those of the errands that have bare room anywhere along them.
-pub fn Ways.still_bare(self, errands: [Errand], cover: [Spot], slack: F64) -> List<Errand> {
-  distances = @grid.distances(cover)
+pub fn Ways.still_bare(self, errands: [Errand], cover: Cover, slack: F64) -> List<Errand> {
+  distances = cover.distances
   errands.filter(errand => {
     var at = errand.goal
     while at > errand.bare and not @is_bare(@places[at], distances[@places[at].cell], slack) {
@@ -196,12 +221,12 @@ pub fn Ways.still_bare(self, errands: [Errand], cover: [Spot], slack: F64) -> Li
 // or to where a way from the other side meets it. None goes where an errand is already `blocked`.
 pub fn Ways.longest_route(
   self,
-  cover: [Spot],
+  cover: Cover,
   slack: F64,
   blocked: [Errand] = [],
   only_narrow: Bool = false,
 ) -> Route? {
-  distances = @grid.distances(cover)
+  distances = cover.distances
 
   // For each place, the last one on the way there that the vine touches, and the first bare one
   // since.
@@ -225,7 +250,7 @@ pub fn Ways.longest_route(
     }
   }
 
-  @route_among(distances, try best)
+  @route_for(try best, cover)
 }
 
 fn Ways.is_touched(self, distance: F64) -> Bool { distance < @runner_room / 2.0 }
@@ -256,11 +281,8 @@ fn Ways.distance(self, place: Int, other: Int) -> F64 {
 
 fn Ways.position(self, place: Int) -> Vec { @grid.middle(@places[place].cell) }
 
-pub fn Ways.route_for(self, errand: Errand, cover: [Spot]) -> Route {
-  @route_among(@grid.distances(cover), errand)
-}
-
-fn Ways.route_among(self, distances: [F64], errand: Errand) -> Route {
+pub fn Ways.route_for(self, errand: Errand, cover: Cover) -> Route {
+  distances = cover.distances
   var departure = errand.bare
   while departure > 0 and not @is_touched(distances[@places[departure].cell]) {
     departure = @places[departure].from
@@ -284,5 +306,5 @@ fn Ways.route_among(self, distances: [F64], errand: Errand) -> Route {
   }
 }
 
-// About what it takes to find one route, in the units of a plant's `work`.
-pub fn Ways.work(self) -> Int { @grid.size() }
+// About what it takes to find a route, in the units of a plant's `work`.
+pub fn Ways.work(self, route: Route) -> Int { @grid.size() / 6 + 60 * route.stations.size }
