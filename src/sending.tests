@@ -428,3 +428,32 @@ test "from a root at the edge of a wide margin, the corner beside it isn't taken
   is_same = color_picture(layout, seed) == color_picture(Page { ..layout, runners: false }, seed)
   expect is_same
 }
+
+// A page with this much room all round its text, and its root halfway down the left margin.
+fn ringed(sizes: Str, width: F64, height: F64, room: F64) -> Page {
+  inset = 10.5 + room
+  Page {
+    ..a4_with(`"root": [0, 0], "blocked": [], ` + sizes),
+    width,
+    height,
+    root: (8.0 + room / 2.0, height / 2.0),
+    blocked: [:rect(inset, inset, width - 2.0 * inset, height - 2.0 * inset)],
+  }
+}
+
+fn check_filled(layout: Page, seed: Int) {
+  expect rules.bare_share(layout, check_page(layout, seed), layout.smallest_curl) <= 0.05
+}
+
+test "with a wide gap, a margin that just holds a curl is filled all the way round" {
+  set_time_limit(120s)
+  small = `"smallest_curl": 4, "gap": 2.5`
+  (sizes, room, seed) = each(
+    (small, 6.0, 1),
+    (small, 5.0, 2),
+    (small, 7.0, 3),
+    (`"gap": 4`, 11.0, 8),
+    (`"gap": 4`, 11.5, 1),
+  )
+  check_filled(ringed(sizes, 148.0, 210.0, room), seed)
+}
