@@ -457,3 +457,31 @@ test "with a wide gap, a margin that just holds a curl is filled all the way rou
   )
   check_filled(ringed(sizes, 148.0, 210.0, room), seed)
 }
+
+// The gap is from a quarter to two thirds of the smallest curl. The room is from that gap, or half
+// a curl, up to two and a half curls, and is often about one curl.
+data Spaced {
+  curl: Percent,
+  narrower_by: Percent,
+  room: Percent,
+  is_tighter: Bool,
+  root: (Percent, Percent),
+}
+
+fn Spaced.page(self) -> Page {
+  curl = between(4.0, 10.0, @curl)
+  gap = curl * between(0.67, 0.25, @narrower_by)
+  room = between(1.15 * curl, if @is_tighter { max(gap, curl / 2.0) } else { 2.5 * curl }, @room)
+  Page {
+    ..ringed("\"smallest_curl\": {curl}, \"gap\": {gap}", 100.0, 120.0, room),
+    root: (between(8.61, 7.39 + room, @root.0), between(60.0, 8.61, @root.1)),
+  }
+}
+
+test "whatever the gap, a margin with the least room or more is filled, from any root" (
+  spaced: Spaced,
+  seed: u32,
+) {
+  set_time_limit(120s)
+  check_filled(spaced.page(), seed)
+}
