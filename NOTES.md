@@ -54,7 +54,9 @@
   together, and the 10 mm doesn't scale with the other sizes. So a root in a 3 mm margin gets a sprig.
 - Runners go around a block of text from both sides, and end where they meet.
 - A runner passes a corner or a crossing that would barely hold a curl, and leads into curls where
-  the room is about a tenth wider than `smallest_curl` for some way. It may cross a little of a wide
+  the room is about a tenth wider than `smallest_curl` for some way. With a wide `gap`, the room has
+  to be 3.6 times that too, since a smaller curl couldn't branch. With one of over a quarter of
+  `largest_curl`, curls only grow from a runner's sides. A runner may cross a little of a wide
   margin to get to a narrow one, and curls that are in its way may be grown again differently.
 - A runner ends in a berry only if the page has flowers, whose colors it takes.
 - The vine tries again only where it leaves over 2% of the open room bare, with room there for a

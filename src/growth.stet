@@ -279,14 +279,10 @@ fn Plant.outlets_on(self, parent: Int, span: Span) -> List<Outlet> {
 
 // Every place within `distance` of a point where a runner could leave the vine, or the root.
 pub fn Plant.launches_near(self, page: Page, point: Vec, distance: F64) -> List<Launch> {
-  // A branch that's too near the root would leave no gap for a second runner from there.
   branches = List
     .filled_by(@shoots.size, parent => parent)
     .flat_map(parent => @outlets_of(parent))
     .filter(outlet => (outlet.start.at - point).length() < distance)
-    .filter(
-      outlet => (outlet.start.at - page.root_position()).length() > page.gap + page.runner_width()
-    )
     .map(outlet => Launch {
       start: outlet.start,
       fork: outlet.fork,

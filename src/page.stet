@@ -102,6 +102,13 @@ pub fn Page.widest_curl(self) -> F64 {
   max(min(@largest_curl, min(@width, @height) - 2.0 * @border), @smallest_curl)
 }
 
+// The smallest curl that the vine can be counted on to grow past. A branch has to start outside the
+// gap around its parent's flower, so a curl that's small for that gap plugs its margin.
+pub fn Page.branching_curl(self) -> F64 { max(@smallest_curl, 3.3 * @gap) }
+
+// Otherwise even the largest curls may stop the vine, however much room they have.
+pub fn Page.do_curls_spread(self) -> Bool { @gap <= @widest_curl() / 4.0 }
+
 // The narrowest margin that's sure to get a runner, which is the scale of a runner's waves too. It
 // holds a stem beside the smallest leaf, or is half a curl if that's less. The floors keep the
 // waves clear of the gap and of rounding, and the search in proportion to the curls and the page.

@@ -61,13 +61,18 @@ fn heading_at(path: [Vec], i: Int) -> Vec {
 }
 
 // The middle of each stretch of a narrow margin where there's a clear way out to one side.
-pub fn turnoffs_along(stations: [Station], room: Room, runner_room: F64) -> List<Turnoff> {
+pub fn turnoffs_along(
+  stations: [Station],
+  room: Room,
+  runner_room: F64,
+  curl_room: F64,
+) -> List<Turnoff> {
   var turnoffs = List<Turnoff>()
   for side in [1.0, -1.0] {
     var first = 0
     for i, station in stations {
       to = station.at + station.heading.perpendicular() * (side * (station.half_room + runner_room))
-      is_open = station.half_room < 1.4 * runner_room
+      is_open = station.half_room < 0.7 * curl_room
         and room.is_clear(Segment { from: station.at, to }, 0.2 * runner_room)
       if is_open { continue }
 
@@ -97,8 +102,10 @@ pub fn Route.is_at_root(self, page: Page) -> Bool {
 // Whether it passes more room than the largest curl leaves, before its first bare place. That room
 // is for curls.
 pub fn Route.crosses_wide_room(self, page: Page) -> Bool {
+  if not page.do_curls_spread() { return false }
+
   wide = @stations[@departure..@first_bare].count(
-    station => station.half_room > 0.55 * page.smallest_curl
+    station => station.half_room > 0.55 * page.branching_curl()
   )
   F64(wide) * page.runner_room() / 5.0 > page.widest_curl() + page.smallest_curl
 }

@@ -134,7 +134,7 @@ fn Job.start_with(
   @plant.add_work(2 * ways.work(route))
   if route.crosses_wide_room(page) { return false }
 
-  launches = launches_for(page, @plant, route)
+  launches = @launches(page, route)
   chosen = if @plant.shoots.is_empty() {
     few_ways_out(page, @plant, launches, edit rng)
   } else {
@@ -174,10 +174,20 @@ fn Job.send_next(
 
   route = ways.longest_route(@cover, @slack(), @blocked, only_narrow) else return false
   @plant.add_work(ways.work(route))
-  launches = two_way_launches(page, @plant, launches_for(page, @plant, route))
+  launches = two_way_launches(page, @plant, @launches(page, route))
   is_refused = @standard is :strict and doubles_back(page, @plant, route)
   if is_refused or not @send(page, ways, route, launches, edit rng) { @blocked.push(route.errand) }
   true
+}
+
+// A branch that's too near the root leaves no gap for a second runner from there. But with a wide
+// gap, it may be the only way out of a corner.
+fn Job.launches(self, page: Page, route: Route) -> List<Launch> {
+  launches_for(page, @plant, route).filter(
+    launch => @standard is :lenient
+      or launch.fork is none
+      or (launch.start.at - page.root_position()).length() > page.gap + page.runner_width()
+  )
 }
 
 // A curl can be reached from a root that's just inside a narrow margin. A runner from there would
@@ -328,11 +338,13 @@ fn lead_to_curl(
   edit buds: Buds,
   edit rng: random.Rng,
 ) -> Bool {
+  if not page.do_curls_spread() { return false }
+
   number = plant.shoots.size
   var station = route.departure
   for joint, at in draft.joints() {
     station = route.locate(at, station)
-    if not route.opens_at(station, page.smallest_curl) { continue }
+    if not route.opens_at(station, page.branching_curl()) { continue }
 
     runner = draft.leading_to_curl(joint)
     if not route.is_served_by(runner.points, page.runner_room()) { continue }
@@ -356,7 +368,8 @@ fn lead_to_curl(
   false
 }
 
-// Most of a runner's bends have no room beside them, and a search from each would be slow.
+// Most of a runner's bends have no room beside them, and a search from each would be slow. A curl
+// that can't branch would only plug a turnoff.
 fn Job.bud_on(edit self, stem: Int, page: Page) {
   match @plant.shoots[stem].form {
     :curl(_) => @buds.add_all(Buds(stem, page.widest_curl() / 2.0))
@@ -369,7 +382,7 @@ fn Job.bud_on(edit self, stem: Int, page: Page) {
 }
 
 fn has_spot_near(page: Page, plant: Plant, at: Vec) -> Bool {
-  radius = page.smallest_curl / 2.0
+  radius = min(page.branching_curl(), page.widest_curl()) / 2.0
   any i in 0..48 {
     distance = page.curl_gap + radius * F64(1 + i % 2) + page.stem_width
     plant.room.holds_disc(at + direction(F64(i) * tau / 48.0) * distance, radius)

@@ -1,5 +1,6 @@
 // What runners fill, and how they look, as measured on the picture.
 import ./drawing
+import ./page { Block }
 import ./picture
 import ./rules { Area, bare_share_in, check_page }
 import ./ruler { Xy, bend }
@@ -484,4 +485,19 @@ test "whatever the gap, a margin with the least room or more is filled, from any
 ) {
   set_time_limit(120s)
   check_filled(spaced.page(), seed)
+}
+
+test "with a wide gap, the vine gets out of a corner both ways, and into a gutter" {
+  set_time_limit(120s)
+  ring = ringed(`"smallest_curl": 4, "gap": 2.5`, 100.0, 120.0, 5.8)
+  blocked: List<Block> = each(
+    [:rect(16.3, 16.3, 200.0, 200.0)],
+    [:rect(16.3, 16.3, 28.3, 87.4), :rect(55.4, 16.3, 28.3, 87.4)],
+  )
+  check_filled(Page { ..ring, blocked, root: (8.61, 8.61) }, each(1..=3))
+}
+
+test "where the gap is too wide for any curl to branch, runners go round a wide margin" {
+  set_time_limit(120s)
+  check_filled(ringed(`"gap": 4, "largest_curl": 10`, 100.0, 120.0, each(14.0, 20.0)), 1)
 }

@@ -16,7 +16,8 @@ pub type Ways {
   room: Room,
   runner_room: F64,
   reach: F64,
-  sight: F64,  // Whatever is this far from the vine is bare, so it doesn't matter how far.
+  curl_room: F64,  // It takes a runner to get through less.
+  sight: F64,      // Whatever is this far from the vine is bare, so it doesn't matter how far.
   places: List<Place>,
   is_root_cramped: Bool = false,  // whether its margin is under two curls wide
 }
@@ -44,6 +45,7 @@ pub fn Ways.new(page: Page) -> Ways {
     runner_room,
     reach,
     sight: 1.5 * reach + page.stem_width + page.deepest_pocket(),
+    curl_room: max(reach, page.branching_curl()),
     places: [],
   }
 
@@ -59,7 +61,7 @@ pub fn Ways.new(page: Page) -> Ways {
 fn Ways.least_clearance(self) -> F64 { (@runner_room - 1.02 * @grid.step) / 2.0 }
 
 // More clearance than this makes no difference to a runner.
-fn Ways.most_clearance(self) -> F64 { 0.75 * @reach }
+fn Ways.most_clearance(self) -> F64 { 0.75 * @curl_room }
 
 const neighbors = [(1, 0), (0, 1), (-1, 0), (0, -1), (1, 1), (-1, 1), (-1, -1), (1, -1)]
 
@@ -299,7 +301,7 @@ pub fn Ways.route_for(self, errand: Errand, cover: Cover) -> Route {
     route.stations_along(path.map(place => @position(place)), @room, @grid.step, @most_clearance())
   Route {
     errand,
-    turnoffs: route.turnoffs_along(stations, @room, @runner_room),
+    turnoffs: route.turnoffs_along(stations, @room, @runner_room, @curl_room),
     stations,
     departure: path.count(place => place < departure),
     first_bare: path.count(place => place < errand.bare),
