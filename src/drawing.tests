@@ -128,3 +128,12 @@ test "a narrow margin that opens on a wide one is filled too, wherever the root 
   root = each("[14, 100]", "[14, 192]", "[150, 283]")
   check_full(a4 + `"blocked": [{"rect": [22.5, 0, 200, 200]}], "root": ` + root, each(1..=4))
 }
+
+const water_lily = "M0 0 L-30 -4 C-30 -45 40 -45 40 0 C40 45 -30 45 -30 4 Z"
+
+test "a leaf whose lobes reach back past its base grows where it has room" {
+  set_time_limit(120s)
+  open = `"width": 148, "height": 210, "root": [14, 196], "blocked": [], "curl_gap": 25`
+  layout = page_of(open + ", \"leaves\": [\{\"shape\": \"{water_lily}\"}]")
+  expect check_page(layout, each(1..=3)).leaves.size >= 30
+}

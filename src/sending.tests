@@ -501,3 +501,15 @@ test "where the gap is too wide for any curl to branch, runners go round a wide 
   set_time_limit(120s)
   check_filled(ringed(`"gap": 4, "largest_curl": 10`, 100.0, 120.0, each(14.0, 20.0)), 1)
 }
+
+// A runner goes up 5 mm of room, with this one kind of leaf.
+fn check_leafy_runner(shape: Str, seed: Int) {
+  margin = `"root": [105, 280], "blocked": [{"rect": [15.5, 0, 200, 250]}]`
+  layout = a4_with(margin + ", \"leaves\": [\{\"shape\": \"{shape}\"}]")
+  _ = check_margins(layout, seed, areas([(8.0, 8.0, 13.0, 250.0)]), [])
+}
+
+test "a runner has its leaves when they're arrowheads" {
+  set_time_limit(120s)
+  check_leafy_runner("M0 0 L-30 -14 Q20 -25 60 0 Q20 25 -30 14 Z", each(1..=3))
+}
