@@ -137,3 +137,26 @@ test "a leaf whose lobes reach back past its base grows where it has room" {
   layout = page_of(open + ", \"leaves\": [\{\"shape\": \"{water_lily}\"}]")
   expect check_page(layout, each(1..=3)).leaves.size >= 30
 }
+
+// A kite that's 100 long from its base, whose two lobes reach back by up to 90.
+data Lobed { shorter_by: Percent, breadth: Percent }
+
+fn Lobed.reach_back(self) -> F64 { between(90.0, 0.0, @shorter_by) }
+
+// Its outline goes by way of the base, or else starts between the lobes' ends.
+fn Lobed.leaves_grown(self, is_notched: Bool, seed: Int) -> Int {
+  (back, side) = (-@reach_back(), between(20.0, 70.0, @breadth))
+  (start, length) = if is_notched { (0.0, 6.0) } else { (back, 6.0 * (100.0 - back) / 100.0) }
+  shape = "M{start} 0 L{back} -10 L0 {-side} L100 0 L0 {side} L{back} 10 Z"
+  open = `"width": 110, "height": 110, "root": [14, 96], "blocked": [], "curl_gap": 20`
+  leaves = "\"leaf_length\": {length}, \"leaves\": [\{\"shape\": \"{shape}\"}]"
+  check_page(page_of("{open}, {leaves}"), seed).leaves.size
+}
+
+test "a leaf grows about as often with a notch as one of its size does without" (
+  lobed: Lobed,
+  seed: u32,
+) {
+  set_time_limit(120s)
+  expect 3 * lobed.leaves_grown(true, seed) >= 2 * lobed.leaves_grown(false, seed)
+}

@@ -513,3 +513,9 @@ test "a runner has its leaves when they're arrowheads" {
   set_time_limit(120s)
   check_leafy_runner("M0 0 L-30 -14 Q20 -25 60 0 Q20 25 -30 14 Z", each(1..=3))
 }
+
+test "a runner has its leaves however far back their lobes reach" (shorter_by: Percent, seed: u32) {
+  set_time_limit(120s)
+  back = between(-90.0, 0.0, shorter_by)
+  check_leafy_runner("M0 0 L{back} -20 Q30 -40 100 0 Q30 40 {back} 20 Z", seed)
+}
