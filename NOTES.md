@@ -13,8 +13,8 @@
 3. Every curl and runner starts at my root, or has exactly one parent and turns against it. Only
    the first stem starts at the root, or two runners back to back.
 4. A stem leaves its parent smoothly, and the whole vine hangs together from my root.
-5. A spot that no stem can reach gets leaves or stays bare. Nothing floats there, and no leaf lies on
-   anything else.
+5. A spot that no stem can reach gets leaves or stays bare. Nothing floats there. A leaf of any
+   shape hangs on its own stalk, and lies on nothing else.
 6. The outline that I trace and the color picture show the same vine, and I get it again whenever I
    give the same page and seed.
 7. My page file is never overwritten.
@@ -68,6 +68,8 @@
   smaller if it has to be, to let a branch start beside it.
 - Leaves shrink to about half their length to fit, and on a runner to a fifth of `leaf_length`. Broad
   kinds are shorter than slender ones, and the kinds are used about equally where they fit.
+- A leaf whose lobes reach back past its base gets a longer stalk, which runs straight between them.
+  It may touch that stalk, and may be turned over to fit.
 - A vein may be drawn apart from its leaf's outline. Nothing else then comes between it and the
   leaf's base.
 - A branch or a stalk needn't keep `gap` from its own parent near the fork, but once it has left the
@@ -76,7 +78,8 @@
 - Without runners, a vine in which a branch would touch its parent again, or miss it by a hair, is
   grown afresh from the same seed, so all of it may change. Any other vine is left as it is.
 - The turns of one spiral, or the neighboring bends of one runner, needn't keep `gap` from each other.
-- `leaf_length` is measured on a leaf's outline. A vein that goes past the tip adds to it.
+- `leaf_length` is measured on a leaf's outline, from its base to its tip. A vein that goes past the
+  tip adds to it, and so do lobes behind the base.
 - Gaps are measured to a shape's edge, and the pen line takes up part of them: all of its width beside
   a stem or stalk, and half beside a leaf, petal or berry. Without `pen_width`, that's at most a
   quarter of a gap.

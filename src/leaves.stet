@@ -26,8 +26,10 @@ const leaf_angles: List<F64> = [0.95, 0.6, 1.35]
 // In a narrow margin, a leaf may have to lie along its stem.
 const runner_leaf_angles: List<F64> = [0.95, 0.6, 1.35, 0.3, 0.05]
 
-// `probe` is a few points of the outline, which rule out most places at little cost.
-pub data Kind { shape: Shape, probe: Shape, color: Text, length: F64, uses: Int = 0 }
+// `probe` is a few points of the outline, which rule out most places at little cost. Lobes that
+// reach back past the base would lie on the stem, so the stalk runs straight on between them for
+// `neck`, which is a share of the leaf's length.
+pub data Kind { shape: Shape, probe: Shape, color: Text, length: F64, neck: F64, uses: Int = 0 }
 
 // One side of one point of a stem. `side` is 1 for the right as the stem grows, and -1 for the
 // left.
@@ -120,7 +122,10 @@ pub fn kinds_of(page: Page) -> List<Kind> {
     shape = choice.leaf_shape()
     samples = List.filled_by(6, i => shape.outline[i * shape.outline.size / 6])
     length = page.leaf_length * (least_area / shape.area()).pow(0.4)
-    Kind { shape, probe: Shape { outline: samples, veins: [] }, color: choice.color, length }
+
+    // The shortest stalk allows for lobes like ivy's.
+    neck = max(shape.overhang() - stalks[0], 0.0)
+    Kind { shape, probe: Shape { outline: samples, veins: [] }, color: choice.color, length, neck }
   })
 }
 
@@ -162,28 +167,39 @@ fn fit_leaf(
   length: F64,
   stalk_length: F64,
 ) -> Leaf? {
+  // A leaf with a lobe on one side may only fit with that turned away from the stem.
+  is_left = site.side < 0.0
+  mirrorings: List<Bool> = if kind.neck > 0.0 { [is_left, not is_left] } else { [is_left] }
   for angle in (if site.is_on_runner { runner_leaf_angles } else { leaf_angles }) {
     start_heading = site.heading.rotate(direction(site.side * stalk_angle))
     heading = site.heading.rotate(direction(site.side * angle))
     elbow = site.at + start_heading * (stalk_length / 2.0)
-    base = elbow + heading * (stalk_length / 2.0)
-    probe = kind.probe.placed(base, heading * length, site.side < 0.0)
-    if not probe.outline.all(point => room.is_clear(Segment.dot(point), 0.0)) { continue }
+    neck = elbow + heading * (stalk_length / 2.0)
+    base = neck + heading * (kind.neck * length)
+    for is_mirrored in mirrorings {
+      probe = kind.probe.placed(base, heading * length, is_mirrored)
+      if not probe.outline.all(point => room.is_clear(Segment.dot(point), 0.0)) { continue }
 
-    stalk = List.filled_by(7, i => {
-      t = F64(i) / 6.0
-      site.at.mix(elbow, t).mix(elbow.mix(base, t), t)
-    })
+      curve = List.filled_by(6, i => {
+        t = F64(i) / 6.0
+        site.at.mix(elbow, t).mix(elbow.mix(neck, t), t)
+      })
 
-    blade = Figure {
-      shape: kind.shape.placed(base, heading * length, site.side < 0.0),
-      color: kind.color,
-    }
+      blade = Figure {
+        shape: kind.shape.placed(base, heading * length, is_mirrored),
+        color: kind.color,
+      }
 
-    leaf = Leaf { stalk, stalk_width: stalk_width(page, length, site.stem_width), blade }
-    if leaf.has_room(room, plant.marks_around(site.place), no_marks)
-        and parts_for_good(page, leaf, site.place, plant) {
-      return leaf
+      leaf = Leaf {
+        stalk: curve + [base],
+        stalk_width: stalk_width(page, length, site.stem_width),
+        blade,
+      }
+
+      if leaf.has_room(room, plant.marks_around(site.place), no_marks)
+          and parts_for_good(page, leaf, site.place, plant) {
+        return leaf
+      }
     }
   }
 
@@ -195,7 +211,7 @@ fn fit_leaf(
 pub fn for_tip(page: Page, kinds: [Kind], tip: Vec, heading: Vec, stem_width: F64) -> List<Leaf> {
   (sizes[2..] + small_sizes).flat_map(size => kinds.map(kind => {
     length = kind.length_on_runner(page, size)
-    base = tip + heading * (0.15 * length + page.gap + stem_width)
+    base = tip + heading * ((stalks[0] + kind.neck) * length + page.gap + stem_width)
     Leaf {
       stalk: [tip, tip.mix(base, 0.5), base],
       stalk_width: stalk_width(page, length, stem_width),

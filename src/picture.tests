@@ -219,6 +219,26 @@ test "the rules hold for runners in narrow margins, whatever the sizes" (seed: u
   _ = check_page(layout, seed) catch reason { check_refusal(layout, reason) }
 }
 
+// A water lily, an arrowhead, one with a single lobe, and one whose vein points back.
+const lobed_shapes = [
+  "M0 0 L-30 -4 C-30 -45 40 -45 40 0 C40 45 -30 45 -30 4 Z",
+  "M0 0 L-30 -14 Q20 -25 60 0 Q20 25 -30 14 Z",
+  "M0 0 L-40 -20 L60 0 L10 10 Z",
+  "M0 0 L5 -3 L10 0 L5 3 Z M0 0 L-12 4",
+]
+
+test "the rules hold for leaves that reach back past their base" (has_runners: Bool, seed: u32) {
+  set_time_limit(120s)
+  given = if has_runners {
+    random_page.with_narrow_margins(seed)
+  } else {
+    page.read(random_page.source(seed))
+  }
+
+  layout = Page { ..given, leaves: lobed_shapes[..].map(shape => page.LeafKind { shape }) }
+  _ = check_page(layout, seed) catch reason { check_refusal(layout, reason) }
+}
+
 test "with a gap as wide as a curl, a branch doesn't come back to the start of its parent" {
   _ = check_page(Page { ..random_page.with_narrow_margins(15), runners: each(true, false) }, 15)
 }

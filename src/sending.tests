@@ -514,6 +514,11 @@ test "a runner has its leaves when they're arrowheads" {
   check_leafy_runner("M0 0 L-30 -14 Q20 -25 60 0 Q20 25 -30 14 Z", each(1..=3))
 }
 
+test "and when they have one lobe, on either side" {
+  set_time_limit(120s)
+  check_leafy_runner(each("M0 0 L-40 -20 L60 0 L10 10 Z", "M0 0 L-40 20 L60 0 L10 -10 Z"), 3)
+}
+
 test "a runner has its leaves however far back their lobes reach" (shorter_by: Percent, seed: u32) {
   set_time_limit(120s)
   back = between(-90.0, 0.0, shorter_by)

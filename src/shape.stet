@@ -72,6 +72,11 @@ pub fn Shape.reach(self) -> F64 {
   points.map(point => (point - points[0]).length()).max() else panic("an outline has points")
 }
 
+// How far a shape from `read` reaches back past its base, as a share of its length.
+pub fn Shape.overhang(self) -> F64 {
+  @footprint().map(line => -line.to.x).max() else panic("an outline has sides")
+}
+
 // The lines that the shape needs room for. They tie each vein to the base, or one that's drawn
 // apart from the outline could land wholly inside something else without crossing it.
 pub fn Shape.footprint(self) -> List<Segment> {
