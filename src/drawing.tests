@@ -160,3 +160,18 @@ test "a leaf grows about as often with a notch as one of its size does without" 
   set_time_limit(120s)
   expect 3 * lobed.leaves_grown(true, seed) >= 2 * lobed.leaves_grown(false, seed)
 }
+
+// With curls alone, in a left margin with this much room, the stems come within 15 mm of both ends.
+fn check_both_ways(room: F64, smallest_curl: F64, root: (F64, F64), seed: Int) {
+  text = "\"blocked\": [\{\"rect\": [{10.5 + room}, 0, 200, 297]}]"
+  layout =
+    page_of(a4 + "\"root\": [{root.0}, {root.1}], {text}, \"smallest_curl\": {smallest_curl}")
+  outlines = check_page(layout, seed).outlines()
+  expect outlines.any(outline => outline.low.y <= 8.0 + 15.0)
+  expect outlines.any(outline => outline.high.y >= 289.0 - 15.0)
+}
+
+test "in 5 mm of room, small curls run both ways from the middle" {
+  set_time_limit(120s)
+  check_both_ways(5.0, each(3.0, 2.0), (10.5, 148.0), each(1, 3, 5, 7))
+}
