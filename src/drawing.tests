@@ -175,3 +175,25 @@ test "in 5 mm of room, small curls run both ways from the middle" {
   set_time_limit(120s)
   check_both_ways(5.0, each(3.0, 2.0), (10.5, 148.0), each(1, 3, 5, 7))
 }
+
+// README.md's advice. The room is from 5 to 12 mm and often near 5, and the root is on the center
+// line, which is hardest, or anywhere to one side of it.
+data Advised {
+  wider_by: Percent,
+  smaller_by: Percent,
+  aside: Percent,
+  is_toward_text: Bool,
+  along: Percent,
+}
+
+test "with curls 2 or 3 mm smaller than a narrow margin, the vine reaches both of its ends" (
+  advised: Advised,
+  seed: u32,
+) {
+  set_time_limit(120s)
+  room = 5.0 + 7.0 * between(0.0, 1.0, advised.wider_by).powi(3)
+  aside = between(0.0, 1.0, advised.aside).powi(3) * (room / 2.0 - 0.61)
+  x = 8.0 + room / 2.0 + if advised.is_toward_text { aside } else { -aside }
+  smallest_curl = room - between(2.0, 3.0, advised.smaller_by)
+  check_both_ways(room, smallest_curl, (x, between(148.0, 8.61, advised.along)), seed)
+}
