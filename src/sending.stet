@@ -72,6 +72,7 @@ fn a4_pages(page: Page) -> F64 {
 // for no curls, which have had their chance there. There may be hundreds, so the time is limited.
 pub fn fill_pockets(page: Page, ways: Ways, edit plant: Plant, edit rng: random.Rng) {
   claim plant.vine.ground == old plant.vine.ground and plant.vine.stalks == old plant.vine.stalks
+  claim plant.vine.stems.size >= (old plant.vine.stems).size
 
   var job = Job {
     plant,
@@ -171,6 +172,7 @@ fn Job.send_next(
 ) -> Bool {
   claim @plant.vine.ground == old @plant.vine.ground
     and @plant.vine.stalks == old @plant.vine.stalks
+  claim @plant.vine.stems.size >= (old @plant.vine.stems).size
 
   route = ways.longest_route(@cover, @slack(), @blocked, only_narrow) else return false
   @plant.add_work(ways.work(route))
@@ -305,6 +307,7 @@ fn Job.send(
 ) -> Bool {
   claim @plant.vine.ground == old @plant.vine.ground
     and @plant.vine.stalks == old @plant.vine.stalks
+  claim @plant.vine.stems.size >= (old @plant.vine.stems).size
 
   var work = 0
   searched = wave.follow(page, @plant.room, route, launches, edit work, edit rng)
