@@ -30,8 +30,8 @@
 13. The outline and the color picture are drawn with the same pen.
 14. A change of pen keeps the vine that I chose: the same page and seed give the same stems, leaves
     and flowers with any `pen_width` as with none.
-15. A page without `pen_width` keeps the pictures that it had before there was one, unless a branch
-    in them touched its parent a second time.
+15. A page without runners, with built-in leaves, that's at most 2% bare keeps the pictures that
+    earlier versions gave it, unless a branch in them touched its parent a second time.
 
 ## Other rules
 - The program chooses which way the vine sets off from the root.
@@ -61,6 +61,8 @@
 - A runner ends in a berry only if the page has flowers, whose colors it takes.
 - The vine tries again only where it leaves over 2% of the open room bare, with room there for a
   curl. It won't give up large curls to fill a small place, and it stops after a fixed amount of work.
+  If it still stops short beside a root in a narrow margin, and the picture is over 2% bare, it starts
+  afresh from small first curls, for as much work again.
 - Smaller curls have thinner stems, and one that's too small for a flower ends in a berry.
 - A flower covers the end of its own stem. If its petals would miss that, one is turned toward it, or
   else the heart is drawn larger. One over 12 mm wide has two rings of petals.

@@ -50,8 +50,10 @@ cut back and tries again. If that doesn't help, the run still exits with 0. With
 - With the default sizes and gaps, a straight A4 margin with 12 mm of room or more is at most 5%
   bare, from any root that isn't refused and on any seed.
 - **With less than 12 mm,** the vine may run only one way from a root near the margin's center line,
-  and leave half of it bare. Lower `smallest_curl` to 2 or 3 mm less than the room, or put the root at
-  the margin's edge or end.
+  and leave half of it bare. Put the root at the margin's edge or end, or lower `smallest_curl` to 2
+  or 3 mm less than the room. In 5 mm or more, the vine then comes within 15 mm of both ends.
+- **With less than 5 mm,** smaller curls may not help, since a branch can't get back past the root. Use
+  runners, with a `smallest_curl` of 2 or 3.
 - With the default stem, the vine spreads over an empty page for any `gap` up to a quarter of
   `largest_curl`. **A wider `gap`** can stunt it, so raise `largest_curl` with it. A `gap` or
   `curl_gap` that's wider than `smallest_curl` also leaves bare places between the curls.

@@ -5,6 +5,7 @@ import ./flowers
 import ./growth { Plant }
 import ./leaves { Foliage }
 import ./page { Page }
+import ./plane { Vec }
 import ./pruning
 import ./ribbon { is_centered_on }
 import ./sending
@@ -28,6 +29,12 @@ pub type Drawing {
     and every i, stalk in @vine.stalks { is_centered_on(@stalks[i], stalk.line) }
   claim @leaves.size == @stalks.size
 
+// Of its stems, stalks and leaves.
+fn Drawing.outlines(self) -> List<List<Vec>> {
+  (@stems + @stalks).map(outline => outline.map(plane.from_point))
+    + @leaves.map(leaf => copy leaf.shape.outline)
+}
+
 // It uses no port, so nothing but the page and the seed can affect the design.
 pub fn design(page: Page, seed: Int) -> Drawing uses nothing {
   claim if succeeds {
@@ -43,18 +50,23 @@ pub fn design(page: Page, seed: Int) -> Drawing uses nothing {
     plant = grow_curls(page, edit rng, is_wary: true)
   }
 
-  plain = finish(page, plant, none, rng)
+  // Each drawing is finished from the same numbers, so that the same curls get the same flowers.
+  numbers = copy rng
+  var plain = finish(page, plant, none, numbers)
+  if plain.stems.size > 0 and pruning.start_again(page, edit plant, plain.outlines(), edit rng) {
+    plain = finish(page, plant, none, numbers)
+  }
+
   if not page.runners { return plain }
 
-  // Each drawing is finished from the same numbers, so that the same curls get the same flowers.
-  var ways = Ways(page), runner_rng = copy rng
+  var ways = Ways(page)
   ways.excuse(page, plant, plain.leaves, 0.05)
-  sending.send_runners(page, ways, edit plant, edit runner_rng)
-  reached = finish(page, plant, plain, rng)
+  sending.send_runners(page, ways, edit plant, edit rng)
+  reached = finish(page, plant, plain, numbers)
 
   ways.excuse(page, plant, reached.leaves, 0.02)
-  sending.fill_pockets(page, ways, edit plant, edit runner_rng)
-  finish(page, plant, reached, rng)
+  sending.fill_pockets(page, ways, edit plant, edit rng)
+  finish(page, plant, reached, numbers)
 }
 
 fn grow_curls(page: Page, edit rng: random.Rng, is_wary: Bool) -> Plant {

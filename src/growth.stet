@@ -45,6 +45,14 @@ pub type Plant {
 }
   claim @shoots.size == @vine.stems.size
 
+// One with no stem yet.
+pub fn Plant.new(page: Page, is_wary: Bool) -> Plant {
+  claim result.vine.ground == ground_of(page)
+  claim result.vine.stems.is_empty() and result.vine.stalks.is_empty()
+
+  Plant { vine: Vine(ground_of(page)), shoots: [], room: Room(page), is_wary }
+}
+
 pub fn Plant.curls(self) -> List<Curl> {
   @shoots.filter_map(shoot => if shoot.form is :curl(curl) { copy curl } else { none })
 }
@@ -78,7 +86,7 @@ pub fn grow(page: Page, edit rng: random.Rng, is_wary: Bool = true) -> Plant {
   }
 
   root = page.root_position()
-  var plant = Plant { vine: Vine(ground_of(page)), shoots: [], room: Room(page), is_wary }
+  var plant = Plant(page, is_wary)
   if plant.room.is_blocked(root) { fail Stunted.root_in_text }
   if not plant.room.holds_disc(root, page.stem_width / 2.0) { fail Stunted.root_crowded }
 
@@ -95,6 +103,21 @@ pub type Buds { searches: Heap<Search> }
 pub fn Buds.new(parent: Int?, radius: F64) -> Buds {
   var buds = Buds.empty()
   buds.add(parent, none, radius, 0)
+  buds
+}
+
+// Begins right beside the root, with an arc that needn't be the most graceful one.
+pub fn Buds.by_chance(radius: F64) -> Buds {
+  var buds = Buds.empty()
+  buds.push(Search {
+    parent: none,
+    span: none,
+    range: :near,
+    radius,
+    generation: 0,
+    is_by_chance: true,
+  })
+
   buds
 }
 
@@ -186,8 +209,16 @@ table Range | nearest: F64 | farthest: F64 | step: F64 | appeal: F64 {
 }
 
 // A search around a curl, a span of a runner or the root, for a spot of one size. `generation` is 0
-// where the buds began, 1 for a curl that grew from there, and so on.
-data Search { parent: Int?, span: Span?, range: Range, radius: F64, generation: Int }
+// where the buds began, 1 for a curl that grew from there, and so on. One that
+// `is_by_chance` has only a few ways out of the root to choose from.
+data Search {
+  parent: Int?,
+  span: Span?,
+  range: Range,
+  radius: F64,
+  generation: Int,
+  is_by_chance: Bool = false,
+}
 
 fn Search.comes_before(self, other: Search) -> Bool {
   @radius * @range.appeal > other.radius * other.range.appeal
@@ -201,7 +232,13 @@ const most_misses = 8
 // Adds a curl in the nearest free spot that a stem can reach, if there is one.
 fn Plant.add_curl(edit self, page: Page, search: Search, edit rng: random.Rng) -> Bool {
   (around, outlets) = match (search.parent, search.span) {
-    (none, _) => (Spot { center: page.root_position(), radius: 0.0 }, root_outlets(page))
+    (none, _) => {
+      every_way = root_outlets(page)
+      (
+        Spot { center: page.root_position(), radius: 0.0 },
+        if search.is_by_chance { rng.sample(every_way, 8) } else { every_way },
+      )
+    }
     (some(parent), none) => (@curl(parent).spot, @outlets_of(parent))
     (some(parent), some(span)) => {
       (middle, _) = @course_at(Fork { parent, point: span.middle() })

@@ -188,15 +188,17 @@ test "most of those pages grow a vine, so the rules are really tried on them" {
   expect grown > 10
 }
 
-// How each color picture's SHA-256 began, before there were runners. On the last two pages, a
-// branch comes back to its parent only in a try that isn't kept, which is no reason to change the
-// vine.
+// How each color picture's SHA-256 began in earlier versions. On `thick` and `sparse`, a branch
+// comes back to its parent only in a try that isn't kept, which is no reason to change the vine. On
+// `leafy`, the curls stop short by the root, but leaves cover that room.
 table Kept | members: Str | seed: Int | digest: Str {
   book     | `"width": 210, "height": 297, "root": [190, 280], "blocked": [{"rect": [18, 20, 147, 220]}]` | 1 | "3f685c878036eee7"
   cut_off  | `"width": 210, "height": 297, "root": [190, 280], "blocked": [{"rect": [16, 16, 150, 90]}, {"rect": [16, 135, 178, 110]}]` | 2 | "ef488e9e7887f9db"
   column   | `"width": 100, "height": 140, "root": [14, 126], "blocked": [{"rect": [32, 30, 36, 76]}]` | 7 | "19448bcee9092e8e"
   thick    | `"width": 35, "height": 35, "root": [7, 17], "border": 1, "blocked": [], "leaves": [], "gap": 0.4, "stem_width": 5.6, "smallest_curl": 7, "largest_curl": 26` | 1 | "3ab8ca210ad72a8b"
   sparse   | `"width": 98, "height": 98, "root": [11, 49], "border": 1, "blocked": [], "leaves": [], "flowers": [], "gap": 9.9, "stem_width": 1.6, "smallest_curl": 11, "largest_curl": 33` | 1 | "e93404fa5fe1630c"
+  leafy    | `"width": 60, "height": 110, "root": [17, 50], "blocked": [{"rect": [28.5, 0, 200, 297]}], "smallest_curl": 4, "largest_curl": 8, "curl_gap": 6` | 1 | "a1cceb69d8ee5918"
+  stock    | `"width": 100, "height": 140, "root": [14, 126], "blocked": [], "leaves": [{"shape": "laurel"}, {"shape": "ivy"}, {"shape": "heart"}, {"shape": "oak"}, {"shape": "round"}, {"shape": "pointed"}, {"shape": "slender"}]` | 1 | "9a4e21f32ced5741"
 }
 
 test "without runners, a page gets the picture that it always did" {

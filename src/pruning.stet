@@ -3,6 +3,7 @@
 import random
 import ./growth { Buds, Plant, Probe }
 import ./page { Page }
+import ./plane { Vec }
 import ./survey { DeadEnd, Survey }
 
 // A dead end that leaves no more than this share bare is left for the leaves.
@@ -12,7 +13,6 @@ const tolerated_share = 0.02
 // enough for over a hundred tries in a narrow margin.
 const most_work = 10_000_000
 
-// A try is kept only if it leaves less bare, by enough to be worth any large curls that it loses.
 pub fn fill_out(page: Page, edit plant: Plant, edit rng: random.Rng) {
   require plant.vine.stems.size > 0 and plant.vine.stalks.is_empty()
   claim plant.vine.ground == old plant.vine.ground
@@ -28,8 +28,7 @@ pub fn fill_out(page: Page, edit plant: Plant, edit rng: random.Rng) {
     trial = try_again(page, plant, end.curl, margins, hoped_share, edit rng)
     work += trial.plant.work + margins.work()
     left = trial.dead_ends else continue
-    gain = bare_share(dead_ends) - bare_share(left)
-    if gain > 0.0 and boldness(trial.plant) > (1.0 - 3.0 * gain) * boldness(plant) {
+    if is_better(trial.plant, left, plant, dead_ends) {
       plant = trial.plant
       dead_ends = left
     }
@@ -37,6 +36,65 @@ pub fn fill_out(page: Page, edit plant: Plant, edit rng: random.Rng) {
 
   // The plant's work takes in every try, kept or not.
   plant.add_work(first_work + work - plant.work)
+}
+
+// In a narrow margin, only one first curl in thirty may let a branch back past the root, and
+// `fill_out` has no time for that many. If the vine still stops there, this tries small first curls
+// alone, which is quick. Returns whether it found a better vine. One whose `outlines` leave no more
+// than the tolerated share bare is kept as it is.
+pub fn start_again(
+  page: Page,
+  edit plant: Plant,
+  outlines: [List<Vec>],
+  edit rng: random.Rng,
+) -> Bool {
+  require plant.vine.stems.size > 0 and plant.vine.stalks.is_empty()
+  require plant.vine.ground == growth.ground_of(page)
+  claim plant.vine.ground == old plant.vine.ground
+  claim plant.vine.stems.size > 0 and plant.vine.stalks.is_empty()
+
+  radius = min(page.branching_curl(), page.widest_curl()) / 2.0
+  if plant.curl(0).spot.radius > 2.2 * radius { return false }
+
+  margins = Survey(page)
+  var dead_ends = margins.dead_ends(plant)
+  if not stops_by_root(page, plant, dead_ends)
+      or margins.share_left_by(plant, outlines) <= tolerated_share {
+    return false
+  }
+
+  first_work = plant.work
+  unplanted = Plant(page, is_wary: true)
+  var work = 0, is_changed = false
+  while work < most_work and stops_by_root(page, plant, dead_ends) {
+    trial = try_start(page, unplanted, radius, margins, edit rng)
+    work += trial.plant.work + margins.work() / 20  // The rest is for copying the empty page.
+    left = trial.dead_ends else continue
+    if is_better(trial.plant, left, plant, dead_ends) {
+      plant = trial.plant
+      dead_ends = left
+      is_changed = true
+    }
+  }
+
+  plant.add_work(first_work + work - plant.work)
+  if is_changed { fill_out(page, edit plant, edit rng) }
+  is_changed
+}
+
+// Whether the vine stops short within a few small curls of the root.
+fn stops_by_root(page: Page, plant: Plant, dead_ends: [DeadEnd]) -> Bool {
+  dead_ends.any(
+    end => end.bare_share > tolerated_share
+      and (plant.curl(end.curl).spot.center - page.root_position()).length()
+        < 8.0 * page.branching_curl()
+  )
+}
+
+// A try is kept only if it leaves less bare, by enough to be worth any large curls that it loses.
+fn is_better(trial: Plant, left: [DeadEnd], plant: Plant, dead_ends: [DeadEnd]) -> Bool {
+  gain = bare_share(dead_ends) - bare_share(left)
+  gain > 0.0 and boldness(trial) > (1.0 - 3.0 * gain) * boldness(plant)
 }
 
 fn bare_share(dead_ends: [DeadEnd]) -> F64 { dead_ends.sum(end => end.bare_share) }
@@ -81,4 +139,30 @@ fn try_again(
   regrown.spread(page, edit buds, none, edit rng)
   dead_ends = margins.dead_ends(regrown)
   Trial { plant: regrown, dead_ends }
+}
+
+// Gives up unless a first curl of about this radius gets two branches, and both of those go on.
+fn try_start(
+  page: Page,
+  take plant: Plant,
+  radius: F64,
+  margins: Survey,
+  edit rng: random.Rng,
+) -> Trial {
+  claim result.plant.vine.ground == old plant.vine.ground
+    and result.plant.vine.stalks == old plant.vine.stalks
+  claim if result.dead_ends is not none { result.plant.vine.stems.size > 0 }
+
+  var buds = Buds.by_chance(min(radius * (1.0 + 0.45 * rng.float()), page.widest_curl() / 2.0))
+  plant.spread(page, edit buds, Probe { generations: 1, radius }, edit rng)
+  if plant.shoots.size < 3 { return Trial { plant, dead_ends: none } }
+
+  plant.spread(page, edit buds, Probe { generations: 2, radius }, edit rng)
+  plant.add_work(margins.work())
+  stopped = margins.dead_ends(plant).filter(end => not buds.are_on(end.curl))
+  if stops_by_root(page, plant, stopped) { return Trial { plant, dead_ends: none } }
+
+  plant.spread(page, edit buds, none, edit rng)
+  dead_ends = margins.dead_ends(plant)
+  Trial { plant, dead_ends }
 }

@@ -524,3 +524,11 @@ test "a runner has its leaves however far back their lobes reach" (shorter_by: P
   back = between(-90.0, 0.0, shorter_by)
   check_leafy_runner("M0 0 L{back} -20 Q30 -40 100 0 Q30 40 {back} 20 Z", seed)
 }
+
+test "runners fill 4 mm of room, where small curls can only run one way" {
+  set_time_limit(120s)
+  check_filled(
+    a4_with(`"root": [10, 148], "blocked": [{"rect": [14.5, 0, 200, 297]}], "smallest_curl": 2`),
+    each(1..=2),
+  )
+}

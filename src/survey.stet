@@ -3,7 +3,7 @@ import vectors { vec2 }
 import ./grid { Grid }
 import ./growth { Curl, Plant }
 import ./page { Page }
-import ./plane { Segment }
+import ./plane { Segment, Vec }
 import ./room { Room }
 import ./scroll { Spot }
 
@@ -68,6 +68,13 @@ pub fn Survey.dead_ends(self, plant: Plant) -> List<DeadEnd> {
   ends =
     List.filled_by(count, curl => DeadEnd { curl, bare_share: F64(bare[curl]) / F64(@places.size) })
   ends.filter(end => has_room[end.curl])
+}
+
+// How much of the open margins is surely bare, in a drawing of the plant that has these outlines.
+pub fn Survey.share_left_by(self, plant: Plant, outlines: [List<Vec>]) -> F64 {
+  dots = outlines.flat_map(outline => outline.map(center => Spot { center, radius: 0.0 }))
+  distances = @grid.distances(dots + plant.curls().map(curl => curl.spot))
+  F64(@places.count(place => distances[place.cell] > @reach + 1.5 * @grid.step)) / F64(@places.size)
 }
 
 // For each cell, the nearest curl that's within `reach` of it.
