@@ -101,13 +101,13 @@ data Job {
 }
 
 // Sends every runner that can get past the vine as it is. Those into narrow margins go before the
-// curls, which might block their way.
+// curls, which might block their way. Where curls don't spread, they all do.
 fn Job.finish(edit self, page: Page, ways: Ways, edit rng: random.Rng) {
   claim @plant.vine.ground == old @plant.vine.ground
     and @plant.vine.stalks == old @plant.vine.stalks
 
   loop {
-    while @send_next(page, ways, true, edit rng) {}
+    while @send_next(page, ways, page.do_curls_spread(), edit rng) {}
     @plant.spread(page, edit @buds, none, edit rng)
     @look(ways)
     if not @send_next(page, ways, false, edit rng) { break }

@@ -502,6 +502,13 @@ test "where the gap is too wide for any curl to branch, runners go round a wide 
   check_filled(ringed(`"gap": 4, "largest_curl": 10`, 100.0, 120.0, each(14.0, 20.0)), 1)
 }
 
+test "there, they go ahead of the curls, which would wall them in" {
+  set_time_limit(120s)
+  open =
+    a4_with(`"root": [14, 106], "blocked": [], "gap": 3, "smallest_curl": 4, "largest_curl": 8`)
+  check_filled(Page { ..open, width: 100.0, height: 120.0 }, each(1..=2))
+}
+
 // A runner goes up 5 mm of room, with this one kind of leaf.
 fn check_leafy_runner(shape: Str, seed: Int) {
   margin = `"root": [105, 280], "blocked": [{"rect": [15.5, 0, 200, 250]}]`
