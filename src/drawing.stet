@@ -87,6 +87,11 @@ fn finish(page: Page, take plant: Plant, earlier: read Drawing?, numbers: random
   claim result.vine.ground == old plant.vine.ground
   claim result.stems.size == (old plant.vine.stems).size
 
+  if earlier is some(same)
+      and (same.vine.ground, same.vine.stems) == (plant.vine.ground, plant.vine.stems) {
+    return same
+  }
+
   var room = copy plant.room, rng = copy numbers
   blooms = flowers.bloom(page, plant, edit room, edit rng)
   foliage = leaves.fill(page, edit plant, edit room, earlier?.foliage, edit rng)
