@@ -15,7 +15,8 @@ color. Both print at the page's true size.
 to line the tracing up with the writing. With the default curls, an A4 page takes about a second, or
 up to two if part of it can't be filled, and each square meter of margin about 25 seconds. A wide
 range of curls is much slower: an empty A2 page with curls from 2 to 400 mm takes 45 seconds. With
-runners, an A4 page takes up to about three seconds.
+runners, an A4 page takes up to about three seconds, or four with very small curls. Where a wide `gap`
+leaves them most of an empty page to fill, it can take 10 to 25.
 
 The exit code is 1 if no vine can start at the root, 2 for a mistake in the command or the page
 file, and 3 if a picture can't be saved. A run that's refused changes no file and leaves no new one.
@@ -64,7 +65,9 @@ With `"runners": true`, a waving stem goes wherever curls would leave a margin o
 has leaves on both sides, as small as a fifth of `leaf_length`. Where the way opens out it leads into
 curls, and otherwise it ends in a leaf or a berry, or in a point if the page has neither. The root
 may then be in a narrow margin. A page that curls fill gets the same pictures as without runners,
-but for a few where `gap` and `stem_width` together are about as wide as a curl.
+but for a few where `gap` and `stem_width` together are about as wide as a curl. A bare sliver in a
+wide margin gets no runner. A curl is given up only to let a runner into a margin, and the curls that
+stay keep their leaves, but for any in a new stem's way.
 
 With the default sizes and gaps, on A4:
 
@@ -75,7 +78,9 @@ With the default sizes and gaps, on A4:
 
 With other sizes, the 5 mm becomes `stem_width` + 2 × `gap` + a fifth of `leaf_length`, or half of
 `smallest_curl` if that's less, and the waves scale with it and with the margin. In
-examples/columns.json that's 3.3 mm, and runners fill a 3.5 mm gutter on A5. These limits remain:
+examples/columns.json that's 3.3 mm, and runners fill a 3.5 mm gutter on A5. With a wide `gap`, a
+small curl would plug its margin, so a runner goes on until the room is about 3.6 times `gap`. These
+limits remain:
 
 - That least room is never under 1 mm, `gap`, a sixth of `smallest_curl`, or 1/250 of the page's
   longer side.
@@ -85,6 +90,10 @@ examples/columns.json that's 3.3 mm, and runners fill a 3.5 mm gutter on A5. The
 - Where the vine is in a runner's way, it's cut back and tries again, for a fixed amount of work. On
   a page with many narrow junctions that can run out, and leave a gutter bare. It's rare, and another
   seed is the remedy.
+- The pockets that a wide `curl_gap` leaves between curls get runners last, for about a second on A4.
+  If there are very many, some stay bare.
+- With a `gap` of over a quarter of `largest_curl`, runners have the wide margins to fill too. On a
+  nearly empty page they can leave a quarter of it bare, so raise `largest_curl`.
 - Leaves that are too large for the margin even at a fifth of `leaf_length` are left out. If there
   are no flowers either, a runner has nothing to end in, and isn't sent.
 
@@ -127,7 +136,8 @@ overlap or run off the page. The first four members are needed, and these are op
 A leaf's `shape` or a flower's `petal` is `laurel`, `ivy`, `heart`, `oak`, `round`, `pointed` or
 `slender`, or your own as SVG path data (a path's `d`, without the arc command `A`). Draw it at any
 size and any way up. Begin the outline where it's attached: the point farthest from there is its
-tip. Any further subpaths are drawn on it as veins.
+tip. Any further subpaths are drawn on it as veins. A leaf's lobes may reach back past its base, as a
+water lily's do: its stalk is then longer, and runs between them.
 
 ## What's proved, and what's tested
 Each curl, runner and leaf's stalk has a center line of short straight pieces, in whole micrometers.
@@ -182,13 +192,17 @@ that a page which has room gets a vine. These things are only tested:
 - That the vine fills the margins, and that large curls have large flowers. The bare share is
   measured on the SVG (src/drawing.tests), over many seeds, and on generated margins, roots and gaps.
   The search is random, so "any seed" rests on those tests.
+- That small curls reach both ends of a margin with 5 to 12 mm of room, from generated roots.
+- That a leaf with lobes behind its base grows about as often as one without, and on runners too.
 - That runners fill narrow margins and the room beyond them, and their bends, swing and leaves. Each
   margin is measured by itself on the SVG (src/sending.tests), also on generated pages of two columns
-  and on round and slanted text.
-- That a page without runners gets the pictures that earlier versions gave it (on five pages).
-- That runners don't change a page that curls fill (on one page, with the default sizes).
+  and on round and slanted text, and with generated gaps of up to two thirds of `smallest_curl`.
+- That a page without runners gets the pictures that earlier versions gave it (on seven pages).
+- That runners don't change a page that curls fill (on a few pages). On generated pages with wide
+  margins, they keep every curl, go only to what was bare, and change no leaf away from a new stem.
 - That both pictures show the chosen pen, and that a change of pen keeps the vine.
-- That an A4 page which can't be filled is still quick, and so is one with runners.
+- That an A4 page which can't be filled is still quick, and so is one with runners and curls of
+  any size from 3 mm.
 - That a refused run leaves every file as it was, and no new one, whatever the two names.
 - That both pictures are saved whole, that neither file changes if one can't be written, and that a
   link to the page file is seen to be the page file.
