@@ -35,6 +35,11 @@ fn Drawing.outlines(self) -> List<List<Vec>> {
     + @leaves.map(leaf => copy leaf.shape.outline)
 }
 
+// How much of a wide margin has to be bare around a place, for the vine to have stopped short of
+// it, or else for it to get a runner as a pocket.
+const stopped_share = 0.05
+const pocket_share = 0.02
+
 // It uses no port, so nothing but the page and the seed can affect the design.
 pub fn design(page: Page, seed: Int) -> Drawing uses nothing {
   claim if succeeds {
@@ -60,11 +65,11 @@ pub fn design(page: Page, seed: Int) -> Drawing uses nothing {
   if not page.runners { return plain }
 
   var ways = Ways(page)
-  ways.excuse(page, plant, plain.leaves, 0.05)
+  ways.excuse(page, plant, plain.leaves, stopped_share)
   sending.send_runners(page, ways, edit plant, edit rng)
   reached = finish(page, plant, plain, numbers)
 
-  ways.excuse(page, plant, reached.leaves, 0.02)
+  ways.excuse(page, plant, reached.leaves, pocket_share)
   sending.fill_pockets(page, ways, edit plant, edit rng)
   finish(page, plant, reached, numbers)
 }

@@ -209,8 +209,8 @@ table Range | nearest: F64 | farthest: F64 | step: F64 | appeal: F64 {
 }
 
 // A search around a curl, a span of a runner or the root, for a spot of one size. `generation` is 0
-// where the buds began, 1 for a curl that grew from there, and so on. One that
-// `is_by_chance` has only a few ways out of the root to choose from.
+// where the buds began, 1 for a curl that grew from there, and so on. One that `is_by_chance`
+// has only a few ways out of the root to choose from.
 data Search {
   parent: Int?,
   span: Span?,

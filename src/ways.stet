@@ -116,7 +116,8 @@ fn Ways.explore(edit self, root: Int) {
   }
 }
 
-// How far each cell is from a plant's first few `stems`. Beyond the ways' `sight`, it may be less.
+// How far each cell is from a plant's first few `stems`. A distance that's beyond the ways'
+// `sight` may be too long.
 pub data Cover { distances: List<F64>, stems: Int = 0 }
 
 pub fn Ways.no_cover(self) -> Cover {
