@@ -15,8 +15,9 @@ color. Both print at the page's true size.
 to line the tracing up with the writing. With the default curls, an A4 page takes about a second, or
 up to two if part of it can't be filled, and each square meter of margin about 25 seconds. A wide
 range of curls is much slower: an empty A2 page with curls from 2 to 400 mm takes 45 seconds. With
-runners, an A4 page takes up to about three seconds, or four with very small curls. Where a wide `gap`
-leaves them most of an empty page to fill, it can take 10 to 25.
+runners, an A4 page takes up to about three seconds, or seven if it has very small curls, many gutters
+and a wide `curl_gap`. Where a wide `gap` leaves runners most of an empty page to fill, it can take 10
+to 25.
 
 The exit code is 1 if no vine can start at the root, 2 for a mistake in the command or the page
 file, and 3 if a picture can't be saved. A run that's refused changes no file and leaves no new one.

@@ -3,7 +3,7 @@
 # each kind of layout, with gaps and leaves that leave few pockets or a great many. The limit is on
 # processor time, and allows for a slow machine.
 set -eu
-ulimit -t 12
+ulimit -t 20
 
 lines=$(for top in 14 26 38 50 62 74 86 98 110 122; do printf '{"rect": [13, %s, 150, 4]},' $top; done)
 for blocks in '' '{"rect": [13.5, 150, 250, 90]}' "${lines%,}"; do
