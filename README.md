@@ -60,6 +60,15 @@ cut back and tries again. If that doesn't help, the run still exits with 0. With
   `largest_curl`. **A wider `gap`** can stunt it, so raise `largest_curl` with it. A `gap` or
   `curl_gap` that's wider than `smallest_curl` also leaves bare places between the curls.
 - A stem passes a short gate that's too narrow for a curl, but not a long or crooked one.
+- A root in a narrow margin, at about a stem's reach from a wide one, may be refused on some seeds and
+  not on others.
+
+Leaves and flowers have limits too:
+
+- A thick stem or small curls can leave only berries, since a curl that's too small for a flower ends in
+  one.
+- A long `leaf_length` can leave no leaves.
+- One slender kind of leaf shrinks the others, since broad kinds are drawn shorter than the slenderest.
 
 ## Runners
 With `"runners": true`, a waving stem goes wherever curls would leave a margin or a gutter bare. It
@@ -87,10 +96,13 @@ limits remain:
   longer side.
 - **A margin with under four fifths of the least room** (4 mm by default) stays bare, and a root in
   it gets only a short sprig. Between that and the least room, it may go either way.
-- Within a bend or two of a corner, a fork or the root, a bend may be shorter or flatter.
-- Where the vine is in a runner's way, it's cut back and tries again, for a fixed amount of work. On
-  a page with many narrow junctions that can run out, and leave a gutter bare. It's rare, and another
-  seed is the remedy.
+- Within a bend or two of a corner, a fork or the root, a bend may be shorter or flatter. Rarely, a
+  runner swings a little less than a third of its room elsewhere too.
+- Where the vine is in a runner's way, it's cut back and tries again, for a fixed amount of work. At
+  narrow junctions that can run out, and **leave a gutter or a margin bare. Another seed is the
+  remedy.** It happened in 1 of 3,420 runs on A4 pages of two columns, with margins and gutters of 5 to
+  12 mm. But some pages are prone to it. That one, whose root is beside a crossing of 5 mm gutters, did it
+  on 42 of 60 seeds, and one where 5 mm margins meet at two T junctions did it on 7 of 60.
 - The pockets that a wide `curl_gap` leaves between curls get runners last, for about a second on A4.
   If there are very many, some stay bare.
 - With a `gap` of over a quarter of `largest_curl`, runners have the wide margins to fill too. On a
