@@ -1,4 +1,6 @@
 // These tests run the real main on a simulated machine.
+import codec
+import sha256
 import server/scenarios { CommandResult, main_host, read_file, run_command, write_file }
 import ./sheet
 
@@ -265,5 +267,51 @@ test "a pen is thinned only as far as the gaps call for, and the run says so" wi
     expect run_command("page.json --outline o --color c")
       == CommandResult { stderr: if pen.limit.is_empty() { "" } else { warning } }
     for name in ["o", "c"] { expect pens_in(saved(name)).contains("leaves {pen.line}") }
+  })
+}
+
+const a5_sheet = `"width": 148, "height": 210, "root": [14, 196]`
+
+// How each picture's SHA-256 begins.
+table Sample | members: Str                         | outline: Str       | color: Str         | warning: Str {
+  on_paper   | a5_sheet + `, "blocked": [{"circle": [74, 70, 32]}, {"polygon": [[40, 115], [108, 115], [74, 165]]}], "paper_color": "#fbf5e6", "stem_color": "#563", "flowers": [{"petal": "M0 0 Q-12-12 0-30 Q12-12 0 0", "petals": 8, "color": "#dcae3e"}]` | "59e500964bd32fb6" | "dc618ef8df289c8b" | ""
+  spirals    | a5 + `, "leaves": [], "flowers": []` | "6f77a6c701e40329" | "641587336c6ca04f" | ""
+  wide_pen   | a5 + `, "pen_width": 1`              | "73a53204169c84b5" | "1b4f21f558e9fd36" | "vine: pen_width is too wide for this gap, so the line is 0.533 mm\n"
+}
+
+fn digest_of(name: Str) -> Text { codec.hex(sha256.sha256(saved(name))).first_bytes(16) }
+
+test "a page file gets the pictures that it always did, with the paper in the color one alone"
+    with scenarios {
+  set_time_limit(120s)
+  sample = each(Sample.all)
+  with_tool(() => {
+    write_file("page.json", `{` + sample.members + "}")
+    expect run_command("page.json --outline o --color c")
+      == CommandResult { stderr: sample.warning }
+    expect digest_of("o") == sample.outline and digest_of("c") == sample.color
+    expect not saved("o").contains("id='paper'")
+    expect saved("c").contains("id='paper'") == (sample is :on_paper)
+  })
+}
+
+table Mistake | members: Str                        | color: Str          | exit_code: u8                      | message: Str {
+  in_border   | a5.replace("[14, 196]", "[4, 196]") | "color.svg"         | 1                                  | "the root is off the page, in its border, or too near a blocked area"
+  misspelled  | a5 + `, "leaf_lenght": 9`           | "color.svg"         | 2                                  | "in the page file, line 1: leaf_lenght isn't allowed here. Did you mean leaf_length?"
+  arc         | a5 + `, "leaves": [{"shape": "ivy"}, {"shape": "M0 0 A10 10 0 0 1 20 0 Z"}]` | "color.svg" | 2 | `in the page file, "leaves[1].shape": expected one of the commands M, L, H, V, C, S, Q, T and Z, on line 1, column 6`
+  over_page   | a5                                  | "./page.json"       | 2                                  | "--color would overwrite the page file"
+  no_folder   | a5                                  | "missing/color.svg" | 3                                  | `"missing/color.svg": no such file or folder`
+}
+
+test "a run that's refused says why, leaves the page file as it was, and makes no file"
+    with scenarios {
+  set_time_limit(120s)
+  mistake = each(Mistake.all)
+  with_tool(() => {
+    write_file("page.json", `{` + mistake.members + "}")
+    before = main_host().edit_disk(disk => copy disk.files)
+    expect run_command("page.json --outline outline.svg --color {mistake.color}")
+      == refusal(mistake.exit_code, mistake.message)
+    expect main_host().edit_disk(disk => copy disk.files) == before
   })
 }
