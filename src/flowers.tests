@@ -3,7 +3,7 @@ import ./helpers { page_with }
 fn in_bloom(members: Str) -> (Plant, List<Figure>) {
   page = page_with(`"blocked": [{"rect": [50, 0, 50, 100]}], ` + members)
   var rng = random.new(1)
-  plant = growth.grow(page, edit rng)
+  plant = growth.grow(page, edit rng, is_wary: true)
   var room = copy plant.room
   figures = bloom(page, plant, edit room, edit rng)
   (plant, figures)

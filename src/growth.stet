@@ -3,6 +3,7 @@
 import math { tau }
 import random
 import vectors { vec2 }
+import ./buds { Buds, Search }
 import ./line { Line }
 import ./page { Page }
 import ./plane { Segment, Vec, direction }
@@ -79,7 +80,7 @@ pub fn ground_of(page: Page) -> Ground {
 }
 
 // The curls that can be reached from the root. There may be none, if runners are still to come.
-pub fn grow(page: Page, edit rng: random.Rng, is_wary: Bool = true) -> Plant {
+pub fn grow(page: Page, edit rng: random.Rng, is_wary: Bool) -> Plant {
   claim if succeeds { result.vine.ground == ground_of(page) }
   claim if succeeds {
     (result.vine.stems.size > 0 or page.runners) and result.vine.stalks.is_empty()
@@ -90,57 +91,10 @@ pub fn grow(page: Page, edit rng: random.Rng, is_wary: Bool = true) -> Plant {
   if plant.room.is_blocked(root) { fail Stunted.root_in_text }
   if not plant.room.holds_disc(root, page.stem_width / 2.0) { fail Stunted.root_crowded }
 
-  var buds = Buds(none, page.widest_curl() / 2.0)
+  var buds = Buds(:root, page.widest_curl() / 2.0)
   plant.spread(page, edit buds, none, edit rng)
   if plant.shoots.is_empty() and not page.runners { fail Stunted.no_room }
   plant
-}
-
-// The searches that are still to be made.
-pub type Buds { searches: Heap<Search> }
-
-// Begins around one curl, or around the root, with spots of up to this radius.
-pub fn Buds.new(parent: Int?, radius: F64) -> Buds {
-  var buds = Buds.empty()
-  buds.add(parent, none, radius, 0)
-  buds
-}
-
-// Begins right beside the root, with an arc that needn't be the most graceful one.
-pub fn Buds.by_chance(radius: F64) -> Buds {
-  var buds = Buds.empty()
-  buds.push(Search {
-    parent: none,
-    span: none,
-    range: :near,
-    radius,
-    generation: 0,
-    is_by_chance: true,
-  })
-
-  buds
-}
-
-pub fn Buds.empty() -> Buds { Buds { searches: Heap() } }
-
-// Adds the searches from some points of a runner, for curls of any size.
-pub fn Buds.add_on(edit self, page: Page, runner: Int, points: Span) {
-  @add(runner, points, page.widest_curl() / 2.0, 0)
-}
-
-pub fn Buds.add_all(edit self, other: Buds) {
-  for search in other.searches.unordered() { @push(search) }
-}
-
-fn Buds.add(edit self, parent: Int?, span: Span?, radius: F64, generation: Int) {
-  for range in Range.all { @push(Search { parent, span, range, radius, generation }) }
-}
-
-fn Buds.push(edit self, search: Search) { @searches.push(search, Search.comes_before) }
-
-// Whether this curl may yet branch.
-pub fn Buds.are_on(self, curl: Int) -> Bool {
-  @searches.unordered().any(search => search.parent == curl)
 }
 
 // A little growth, to see where it leads. Only this many generations of new curls branch, and to
@@ -150,18 +104,22 @@ pub data Probe { generations: Int, radius: F64 }
 // Adds curls until no more fit, or until the probe is done.
 pub fn Plant.spread(edit self, page: Page, edit buds: Buds, probe: Probe?, edit rng: random.Rng) {
   var later = List<Search>()
-  while buds.searches.pop(Search.comes_before) is some(search) {
-    if search.parent is none and not @shoots.is_empty() { continue }
+  while buds.pop() is some(search) {
+    if search.origin.is_root() and not @shoots.is_empty() { continue }
     if probe is some(limit) and search.generation > limit.generations {
       later.push(search)
-    } else if @add_curl(page, search, edit rng) {
+    } else if @find_curl(page, search, edit rng) {
       // Not every curl aims as high, or an open page would fill with equal ones.
       var radius = page.widest_curl() * (1.0 - 0.25 * rng.float()) / 2.0
       if probe is some(limit) and search.generation < limit.generations {
         radius = min(radius, limit.radius)
       }
 
-      buds.add(@shoots.size - 1, none, max(radius, page.smallest_curl / 2.0), search.generation + 1)
+      buds.add(
+        :curl(@shoots.size - 1),
+        max(radius, page.smallest_curl / 2.0),
+        search.generation + 1,
+      )
       buds.push(search)
     } else if search.radius > page.smallest_curl / 2.0 {
       buds.push(Search { ..search, radius: max(search.radius * 0.94, page.smallest_curl / 2.0) })
@@ -181,7 +139,7 @@ pub fn Plant.cut_back(self, page: Page, cut: Int) -> Plant {
     if edit fork is some(place) { place.parent = new_numbers.get(place.parent) else continue }
     new_numbers[i] = rest.shoots.size
     is_added = match shoot.form {
-      :curl(curl) => rest.add_stem(page, curl.arc, fork, curl.width)
+      :curl(curl) => rest.add_curl(page, curl.arc, fork, curl.width)
       :runner(runner) => rest.add_runner(page, runner, fork)
     }
 
@@ -201,46 +159,19 @@ pub fn Plant.takes_over_from_runner(self, fork: Fork) -> Bool {
   fork.point == @vine.stems[fork.parent].line.points.size - 1
 }
 
-// How far from its parent a spot may be, in its own radii, and how much that's liked. A long stem
-// gets past a narrow place, but leaves a hole, so it has to reach a much better spot.
-table Range | nearest: F64 | farthest: F64 | step: F64 | appeal: F64 {
-  near      | 0.0          | 0.7           | 0.1       | 1.0
-  far       | 0.8          | 5.0           | 0.3       | 0.55
-}
-
-// A search around a curl, a span of a runner or the root, for a spot of one size. `generation` is 0
-// where the buds began, 1 for a curl that grew from there, and so on. One that `is_by_chance`
-// has only a few ways out of the root to choose from.
-data Search {
-  parent: Int?,
-  span: Span?,
-  range: Range,
-  radius: F64,
-  generation: Int,
-  is_by_chance: Bool = false,
-}
-
-fn Search.comes_before(self, other: Search) -> Bool {
-  @radius * @range.appeal > other.radius * other.range.appeal
-}
-
 // A place where a stem could set off.
 data Outlet { start: Start, fork: Fork? }
 
 const most_misses = 8
 
 // Adds a curl in the nearest free spot that a stem can reach, if there is one.
-fn Plant.add_curl(edit self, page: Page, search: Search, edit rng: random.Rng) -> Bool {
-  (around, outlets) = match (search.parent, search.span) {
-    (none, _) => {
-      every_way = root_outlets(page)
-      (
-        Spot { center: page.root_position(), radius: 0.0 },
-        if search.is_by_chance { rng.sample(every_way, 8) } else { every_way },
-      )
-    }
-    (some(parent), none) => (@curl(parent).spot, @outlets_of(parent))
-    (some(parent), some(span)) => {
+fn Plant.find_curl(edit self, page: Page, search: Search, edit rng: random.Rng) -> Bool {
+  at_root = Spot { center: page.root_position(), radius: 0.0 }
+  (around, outlets) = match search.origin {
+    :root => (at_root, root_outlets(page))
+    :root_by_chance => (at_root, rng.sample(root_outlets(page), 8))
+    :curl(parent) => (@curl(parent).spot, @outlets_of(parent))
+    :runner(parent, span) => {
       (middle, _) = @course_at(Fork { parent, point: span.middle() })
       (Spot { center: middle, radius: 0.0 }, @outlets_on(parent, span))
     }
@@ -250,11 +181,11 @@ fn Plant.add_curl(edit self, page: Page, search: Search, edit rng: random.Rng) -
   extra_gap = max(page.curl_gap - page.gap, 0.0)
   touching = 0.8 * around.radius
     + search.radius
-    + if search.parent is none { 0.0 } else { page.gap + extra_gap }
+    + if search.origin.is_root() { 0.0 } else { page.gap + extra_gap }
 
   // There may be thousands of free spots beyond a wall, so a few on each ring stand for the rest.
   // All are tried before giving up: for the smallest curl, and before a root is refused.
-  is_thorough = search.parent is none or search.radius <= page.smallest_curl / 2.0
+  is_thorough = search.origin.is_root() or search.radius <= page.smallest_curl / 2.0
   var slack = search.range.nearest
   while slack <= search.range.farthest {
     distance = touching + slack * (search.radius + 0.2 * around.radius)
@@ -372,7 +303,7 @@ fn Plant.join(edit self, page: Page, outlets: [Outlet], spot: Spot) -> Bool {
     outlets.filter_map(outlet => (try scroll.approach(outlet.start, center_line), outlet.fork))
   ways.sort_by(((arc, _)) => (arc.radius / (1.7 * spot.radius)).ln().abs())
   for (arc, fork) in ways {
-    if @has_clear_way(page, arc, fork, width) and @add_stem(page, arc, fork, width) { return true }
+    if @has_clear_way(page, arc, fork, width) and @add_curl(page, arc, fork, width) { return true }
   }
 
   false
@@ -445,7 +376,7 @@ fn eye_of(spot: Spot, turns: F64, branch_clearance: F64) -> Eye {
 // This share of its spot's radius just covers the end of the stem.
 const smallest_berry = 0.15
 
-fn Plant.add_stem(edit self, page: Page, arc: Approach, fork: Fork?, width: F64) -> Bool {
+fn Plant.add_curl(edit self, page: Page, arc: Approach, fork: Fork?, width: F64) -> Bool {
   turns = turns_for(page, arc.spot.radius / width)
   lead_in = arc.points()
   spiral = arc.spiral(turns)

@@ -3,7 +3,7 @@ import ./helpers { line_through, page_with }
 
 fn grown(page: Page, seed: Int = 1) -> Plant {
   var rng = random.new(seed)
-  grow(page, edit rng)
+  grow(page, edit rng, is_wary: true)
 }
 
 const column = `"blocked": [{"rect": [32, 30, 36, 76]}]`
@@ -84,7 +84,7 @@ test "cutting back takes off one curl and all that grows from it, and leaves the
 
 test "a probe grows a few small curls, and the vine goes on from their buds" {
   layout = page_with(`"blocked": []`)
-  var plant = grown(layout).cut_back(layout, 0), buds = Buds(none, 6.0), rng = random.new(1)
+  var plant = grown(layout).cut_back(layout, 0), buds = Buds(:root, 6.0), rng = random.new(1)
   plant.spread(layout, edit buds, Probe { generations: 1, radius: 6.0 }, edit rng)
   expect plant.shoots.size > 1 and plant.curls().all(curl => curl.spot.radius < 6.0)
   expect not buds.are_on(0)

@@ -4,7 +4,7 @@ import ./helpers { page_with }
 fn in_leaf(members: Str) -> (Plant, List<Leaf>) {
   page = page_with(members)
   var rng = random.new(1)
-  var plant = growth.grow(page, edit rng)
+  var plant = growth.grow(page, edit rng, is_wary: true)
   var room = copy plant.room
   leaves = fill(page, edit plant, edit room, none, edit rng)
   (plant, leaves)

@@ -181,7 +181,10 @@ test "most of those pages grow a vine, so the rules are really tried on them" {
   var grown = 0
   for seed in 0..20 {
     var rng = random.new(seed)
-    plant = growth.grow(page.read(random_page.source(seed)), edit rng) catch _ { continue }
+    plant = growth.grow(page.read(random_page.source(seed)), edit rng, is_wary: true) catch _ {
+      continue
+    }
+
     if plant.shoots.size >= 3 { grown += 1 }
   }
 

@@ -1,7 +1,8 @@
 // Where the vine stops short of an open margin, cuts it back and lets it try again. This comes
 // before any runners, so every stem is a curl.
 import random
-import ./growth { Buds, Plant, Probe }
+import ./buds { Buds, Origin }
+import ./growth { Plant, Probe }
 import ./page { Page }
 import ./plane { Vec }
 import ./survey { DeadEnd, Survey }
@@ -129,7 +130,8 @@ fn try_again(
   smallest = page.smallest_curl / 2.0
   largest = min(1.2 * plant.curl(cut).spot.radius, page.widest_curl() / 2.0)
   radius = smallest * (largest / smallest).pow(rng.float().powi(2))
-  var regrown = plant.cut_back(page, cut), buds = Buds(plant.vine.stems[cut].fork?.parent, radius)
+  origin: Origin = if plant.vine.stems[cut].fork is some(fork) { :curl(fork.parent) } else { :root }
+  var regrown = plant.cut_back(page, cut), buds = Buds(origin, radius)
   regrown.spread(page, edit buds, Probe { generations, radius: largest }, edit rng)
   if regrown.shoots.is_empty() { return Trial { plant: regrown, dead_ends: none } }
 
@@ -153,7 +155,8 @@ fn try_start(
     and result.plant.vine.stalks == old plant.vine.stalks
   claim if result.dead_ends is not none { result.plant.vine.stems.size > 0 }
 
-  var buds = Buds.by_chance(min(radius * (1.0 + 0.45 * rng.float()), page.widest_curl() / 2.0))
+  first_radius = min(radius * (1.0 + 0.45 * rng.float()), page.widest_curl() / 2.0)
+  var buds = Buds(:root_by_chance, first_radius)
   plant.spread(page, edit buds, Probe { generations: 1, radius }, edit rng)
   if plant.shoots.size < 3 { return Trial { plant, dead_ends: none } }
 

@@ -3,7 +3,7 @@ import ./helpers { page_with }
 // The plant before and after.
 fn filled_out(page: Page, seed: Int) -> (Plant, Plant) {
   var rng = random.new(seed)
-  first = growth.grow(page, edit rng)
+  first = growth.grow(page, edit rng, is_wary: true)
   var plant = copy first
   fill_out(page, edit plant, edit rng)
   (first, plant)

@@ -1,7 +1,8 @@
 // Sends runners along the routes to the room that the curls leave bare.
 import math { tau }
 import random
-import ./growth { Buds, Plant, Probe, Stunted }
+import ./buds { Buds }
+import ./growth { Plant, Probe, Stunted }
 import ./page { Page }
 import ./plane { Vec, direction }
 import ./room
@@ -356,8 +357,8 @@ fn lead_to_curl(
     if not trial.add_runner(page, runner, fork) { return false }
 
     tip = runner.points.size - 1
-    var new_buds = Buds.empty()
-    new_buds.add_on(page, number, Span { ..runner.bend_at(tip), first: tip })
+    at_tip = Span { ..runner.bend_at(tip), first: tip }
+    var new_buds = Buds(:runner(number, at_tip), page.widest_curl() / 2.0)
     trial.spread(page, edit new_buds, Probe { generations: 0, radius: 0.0 }, edit rng)
     if trial.shoots.size > number + 1 {
       plant = trial
@@ -374,11 +375,12 @@ fn lead_to_curl(
 // Most of a runner's bends have no room beside them, and a search from each would be slow. A curl
 // that can't branch would only plug a turnoff.
 fn Job.bud_on(edit self, stem: Int, page: Page) {
+  radius = page.widest_curl() / 2.0
   match @plant.shoots[stem].form {
-    :curl(_) => @buds.add_all(Buds(stem, page.widest_curl() / 2.0))
+    :curl(_) => @buds.add(:curl(stem), radius)
     :runner(runner) => for bend in runner.bends {
       if has_spot_near(page, @plant, runner.points[bend.middle()]) {
-        @buds.add_on(page, stem, bend.inside())
+        @buds.add(:runner(stem, bend.inside()), radius)
       }
     }
   }
