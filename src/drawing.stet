@@ -2,10 +2,12 @@
 import random
 import ./exact { Point }
 import ./flowers
-import ./growth { Plant }
+import ./growth
 import ./leaves { Foliage }
 import ./page { Page }
+import ./parting
 import ./plane { Vec }
+import ./plant { Plant, ground_of }
 import ./pruning
 import ./ribbon { is_centered_on }
 import ./sending
@@ -43,14 +45,14 @@ const pocket_share = 0.02
 // It uses no port, so nothing but the page and the seed can affect the design.
 pub fn design(page: Page, seed: Int) -> Drawing uses nothing {
   claim if succeeds {
-    result.vine.ground == growth.ground_of(page) and result.stems.size > 0
+    result.vine.ground == ground_of(page) and result.stems.size > 0
   }
 
   // Passing over one curl changes all that come after it, even if it would have been cut back. So a
   // page without runners keeps the vine that it has always had, unless the fault is still in that.
   var rng = random.new(seed)
   var plant = grow_curls(page, edit rng, is_wary: page.runners)
-  if plant.has_curl_that_comes_back(page) {
+  if parting.has_curl_that_comes_back(page, plant) {
     rng = random.new(seed)
     plant = grow_curls(page, edit rng, is_wary: true)
   }
@@ -75,7 +77,7 @@ pub fn design(page: Page, seed: Int) -> Drawing uses nothing {
 }
 
 fn grow_curls(page: Page, edit rng: random.Rng, is_wary: Bool) -> Plant {
-  claim if succeeds { result.vine.ground == growth.ground_of(page) }
+  claim if succeeds { result.vine.ground == ground_of(page) }
   claim if succeeds {
     (result.vine.stems.size > 0 or page.runners) and result.vine.stalks.is_empty()
   }

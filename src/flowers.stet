@@ -2,9 +2,10 @@
 // that runners end in.
 import math { tau }
 import random
-import ./growth { Curl, Plant }
+import ./curl { Curl }
 import ./page { Flower, Page }
 import ./plane { Segment, Vec, direction }
+import ./plant { Plant }
 import ./room { MarkRange, Room }
 import ./shape { Figure, Shape }
 

@@ -1,3 +1,4 @@
+import ./growth
 import ./helpers { page_with }
 
 fn in_bloom(members: Str) -> (Plant, List<Figure>) {

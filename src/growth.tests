@@ -1,10 +1,5 @@
 import vectors { vec2 }
-import ./helpers { line_through, page_with }
-
-fn grown(page: Page, seed: Int = 1) -> Plant {
-  var rng = random.new(seed)
-  grow(page, edit rng, is_wary: true)
-}
+import ./helpers { grown, page_with }
 
 const column = `"blocked": [{"rect": [32, 30, 36, 76]}]`
 
@@ -65,34 +60,17 @@ test "a stem gets through a gate that's too narrow for a curl" {
   expect grown(page_with(wall), each(1..=4)).curls().any(curl => curl.spot.center.y < 40.0)
 }
 
-fn Plant.grows_from(self, curl: Int, ancestor: Int) -> Bool {
-  curl == ancestor or (@vine.stems[curl].fork is some(fork) and @grows_from(fork.parent, ancestor))
-}
-
-test "cutting back takes off one curl and all that grows from it, and leaves the rest as it was" {
-  layout = page_with(column)
-  plant = grown(layout)
-  for cut in 0..plant.shoots.size {
-    kept = List.filled_by(plant.shoots.size, i => i).filter(i => not plant.grows_from(i, cut))
-    rest = plant.cut_back(layout, cut)
-    expect rest.vine.stems.map(curl => copy curl.line)
-      == kept.map(i => copy plant.vine.stems[i].line)
-    expect rest.shoots.map(shoot => copy shoot.widths) == kept.map(i => copy plant.shoots[i].widths)
-    expect rest.room.holds_disc(plant.curl(cut).spot.center, 1.0)
-  }
-}
-
 test "a probe grows a few small curls, and the vine goes on from their buds" {
   layout = page_with(`"blocked": []`)
   var plant = grown(layout).cut_back(layout, 0), buds = Buds(:root, 6.0), rng = random.new(1)
-  plant.spread(layout, edit buds, Probe { generations: 1, radius: 6.0 }, edit rng)
+  spread(layout, edit plant, edit buds, Probe { generations: 1, radius: 6.0 }, edit rng)
   expect plant.shoots.size > 1 and plant.curls().all(curl => curl.spot.radius < 6.0)
   expect not buds.are_on(0)
   for i in 1..plant.shoots.size {
     expect buds.are_on(i) and plant.vine.stems[i].fork?.parent == 0
   }
 
-  plant.spread(layout, edit buds, none, edit rng)
+  spread(layout, edit plant, edit buds, none, edit rng)
   expect plant.curls().any(curl => curl.spot.radius > 12.0) and not buds.are_on(1)
 }
 
@@ -101,13 +79,4 @@ test "a root with nowhere to go is reported" {
   expect grown(page_with(`"blocked": [{"rect": [16, 0, 50, 140]}]`)) fails :root_crowded
   expect grown(page_with(`"blocked": [], "border": 15`)) fails :root_crowded
   expect grown(page_with(`"blocked": [{"rect": [18, 0, 90, 140]}]`)) fails :no_room
-}
-
-test "the vine is held to the page's own root, size and blocks" {
-  ground = ground_of(page_with(`"blocked": [{"rect": [32, 30, 36.5, 76]}]`))
-  expect (ground.root.x, ground.root.y) == (14_000, 126_000)
-  expect (ground.far_corner.x, ground.far_corner.y) == (100_000, 140_000)
-  corners = [(32_000, 30_000), (68_500, 30_000), (68_500, 106_000), (32_000, 106_000)]
-  expect ground.blocks.size == 1
-  expect ground.blocks[0].points == line_through(corners + [corners[0]]).points
 }

@@ -1,10 +1,19 @@
+import random
 import ./exact { Point }
+import ./growth
 import ./line { Line }
 import ./page { Page }
+import ./plant { Plant }
 
 pub fn line_through(points: [(Int, Int)]) -> Line { Line(points.map(((x, y)) => Point { x, y })) }
 
 // A page of 100 by 140 mm with its root at the lower left, and these members of the page file.
 pub fn page_with(members: Str) -> Page {
   page.read(`{"width": 100, "height": 140, "root": [14, 126], ` + members + "}")
+}
+
+// The first curls that a page gets, before any are cut back.
+pub fn grown(page: Page, seed: Int = 1) -> Plant {
+  var rng = random.new(seed)
+  growth.grow(page, edit rng, is_wary: true)
 }

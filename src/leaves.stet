@@ -1,9 +1,10 @@
 // Tucks leaves into the pockets that the curls have left, the largest leaves first.
 import random
-import ./growth { Plant }
 import ./line { Line }
 import ./page { LeafKind, Page }
+import ./parting
 import ./plane { Segment, Vec, direction }
+import ./plant { Plant }
 import ./ribbon
 import ./room { MarkRange, Room, no_marks }
 import ./shape { Figure, Shape }
@@ -71,7 +72,7 @@ pub fn fill(
     for i, leaf in foliage.leaves {
       was = foliage.vine.stalks[i].fork
       fork = Fork { ..was, parent: numbers[was.parent] else continue }
-      if leaf.has_room(room, plant.marks_around(fork), no_marks)
+      if leaf.has_room(room, parting.marks_for_stalk(plant, fork), no_marks)
           and attach(page, leaf, fork, edit plant, edit room) {
         leaves.push(leaf)
       }
@@ -196,7 +197,7 @@ fn fit_leaf(
         blade,
       }
 
-      if leaf.has_room(room, plant.marks_around(site.place), no_marks)
+      if leaf.has_room(room, parting.marks_for_stalk(plant, site.place), no_marks)
           and parts_for_good(page, leaf, site.place, plant) {
         return leaf
       }
@@ -246,7 +247,7 @@ fn parts_for_good(page: Page, leaf: Leaf, fork: Fork, plant: Plant) -> Bool {
   widths = plant.shoots[fork.parent].widths
   stalk = plane.segments(leaf.stalk)
   var last_distance = 0.0
-  for i in fork.point + 1..min(fork.point + growth.parting_pieces, points.size - 1) {
+  for i in fork.point + 1..min(fork.point + parting.pieces_to_part, points.size - 1) {
     piece = Segment { from: plane.from_point(points[i]), to: plane.from_point(points[i + 1]) }
     distance = stalk.map(part => part.distance(piece)).min() else panic("a stalk has pieces")
     touching = (widths[i] + leaf.stalk_width) / 2.0 + 2.0 * page.default_pen()

@@ -1,4 +1,5 @@
 import vectors { vec2 }
+import ./growth
 import ./helpers { page_with }
 
 fn in_leaf(members: Str) -> (Plant, List<Leaf>) {

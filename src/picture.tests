@@ -1,8 +1,6 @@
 // The pages that the rules are checked on.
 import codec
-import random
 import sha256
-import ./growth
 import ./helpers
 import ./random_page
 import ./ruler { Xy, corners_at }
@@ -180,10 +178,7 @@ test "most of those pages grow a vine, so the rules are really tried on them" {
   set_time_limit(120s)
   var grown = 0
   for seed in 0..20 {
-    var rng = random.new(seed)
-    plant = growth.grow(page.read(random_page.source(seed)), edit rng, is_wary: true) catch _ {
-      continue
-    }
+    plant = helpers.grown(page.read(random_page.source(seed)), seed) catch _ { continue }
 
     if plant.shoots.size >= 3 { grown += 1 }
   }

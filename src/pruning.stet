@@ -2,9 +2,10 @@
 // before any runners, so every stem is a curl.
 import random
 import ./buds { Buds, Origin }
-import ./growth { Plant, Probe }
+import ./growth { Probe }
 import ./page { Page }
 import ./plane { Vec }
+import ./plant { Plant, ground_of }
 import ./survey { DeadEnd, Survey }
 
 // A dead end that leaves no more than this share bare is left for the leaves.
@@ -50,7 +51,7 @@ pub fn start_again(
   edit rng: random.Rng,
 ) -> Bool {
   require plant.vine.stems.size > 0 and plant.vine.stalks.is_empty()
-  require plant.vine.ground == growth.ground_of(page)
+  require plant.vine.ground == ground_of(page)
   claim plant.vine.ground == old plant.vine.ground
   claim plant.vine.stems.size > 0 and plant.vine.stalks.is_empty()
 
@@ -132,13 +133,13 @@ fn try_again(
   radius = smallest * (largest / smallest).pow(rng.float().powi(2))
   origin: Origin = if plant.vine.stems[cut].fork is some(fork) { :curl(fork.parent) } else { :root }
   var regrown = plant.cut_back(page, cut), buds = Buds(origin, radius)
-  regrown.spread(page, edit buds, Probe { generations, radius: largest }, edit rng)
+  growth.spread(page, edit regrown, edit buds, Probe { generations, radius: largest }, edit rng)
   if regrown.shoots.is_empty() { return Trial { plant: regrown, dead_ends: none } }
 
   stopped = margins.dead_ends(regrown).filter(end => not buds.are_on(end.curl))
   if bare_share(stopped) > hoped_share { return Trial { plant: regrown, dead_ends: none } }
 
-  regrown.spread(page, edit buds, none, edit rng)
+  growth.spread(page, edit regrown, edit buds, none, edit rng)
   dead_ends = margins.dead_ends(regrown)
   Trial { plant: regrown, dead_ends }
 }
@@ -157,15 +158,15 @@ fn try_start(
 
   first_radius = min(radius * (1.0 + 0.45 * rng.float()), page.widest_curl() / 2.0)
   var buds = Buds(:root_by_chance, first_radius)
-  plant.spread(page, edit buds, Probe { generations: 1, radius }, edit rng)
+  growth.spread(page, edit plant, edit buds, Probe { generations: 1, radius }, edit rng)
   if plant.shoots.size < 3 { return Trial { plant, dead_ends: none } }
 
-  plant.spread(page, edit buds, Probe { generations: 2, radius }, edit rng)
+  growth.spread(page, edit plant, edit buds, Probe { generations: 2, radius }, edit rng)
   plant.add_work(margins.work())
   stopped = margins.dead_ends(plant).filter(end => not buds.are_on(end.curl))
   if stops_by_root(page, plant, stopped) { return Trial { plant, dead_ends: none } }
 
-  plant.spread(page, edit buds, none, edit rng)
+  growth.spread(page, edit plant, edit buds, none, edit rng)
   dead_ends = margins.dead_ends(plant)
   Trial { plant, dead_ends }
 }

@@ -2,9 +2,10 @@
 import math { tau }
 import random
 import ./buds { Buds }
-import ./growth { Plant, Probe, Stunted }
+import ./growth { Probe, Stunted }
 import ./page { Page }
 import ./plane { Vec, direction }
+import ./plant { Plant }
 import ./room
 import ./route { Errand, Route }
 import ./runner { Draft, Span }
@@ -109,7 +110,7 @@ fn Job.finish(edit self, page: Page, ways: Ways, edit rng: random.Rng) {
 
   loop {
     while @send_next(page, ways, page.do_curls_spread(), edit rng) {}
-    @plant.spread(page, edit @buds, none, edit rng)
+    growth.spread(page, edit @plant, edit @buds, none, edit rng)
     @look(ways)
     if not @send_next(page, ways, false, edit rng) { break }
   }
@@ -274,7 +275,7 @@ fn Job.slack(self) -> F64 {
 }
 
 fn launches_for(page: Page, plant: Plant, route: Route) -> List<Launch> {
-  plant.launches_near(page, route.stations[route.departure].at, 5.0 * page.runner_room())
+  growth.launches_near(page, plant, route.stations[route.departure].at, 5.0 * page.runner_room())
 }
 
 // The first runner leaves room behind it for a second, if it can.
@@ -359,7 +360,7 @@ fn lead_to_curl(
     tip = runner.points.size - 1
     at_tip = Span { ..runner.bend_at(tip), first: tip }
     var new_buds = Buds(:runner(number, at_tip), page.widest_curl() / 2.0)
-    trial.spread(page, edit new_buds, Probe { generations: 0, radius: 0.0 }, edit rng)
+    growth.spread(page, edit trial, edit new_buds, Probe { generations: 0, radius: 0.0 }, edit rng)
     if trial.shoots.size > number + 1 {
       plant = trial
       buds.add_all(new_buds)

@@ -1,9 +1,10 @@
 // Finds all of the margins that lies open to the root, and which parts of that a vine leaves bare.
 import vectors { vec2 }
+import ./curl { Curl }
 import ./grid { Grid }
-import ./growth { Curl, Plant }
 import ./page { Page }
 import ./plane { Segment, Vec }
+import ./plant { Plant }
 import ./room { Room }
 import ./scroll { Spot }
 

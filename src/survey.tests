@@ -1,10 +1,8 @@
-import random
-import ./helpers { page_with }
+import ./helpers { grown, page_with }
 
 // The vine is grown below a wall at y = 70, and then surveyed among these other blocks.
 fn dead_ends_among(blocks: Str) -> List<(plane.Vec, F64)> {
-  var rng = random.new(1)
-  plant = growth.grow(page_with(`"blocked": [{"rect": [0, 0, 100, 70]}]`), edit rng, is_wary: true)
+  plant = grown(page_with(`"blocked": [{"rect": [0, 0, 100, 70]}]`))
   ends = Survey(page_with("\"blocked\": [{blocks}]")).dead_ends(plant)
   ends
     .filter(end => end.bare_share > 0.01)

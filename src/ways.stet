@@ -1,9 +1,9 @@
 // Finds the ways from the root that are wide enough for a runner, and which of them lead to bare
 // room. They make a tree, which keeps to the middle of each margin and prefers the wide ones.
 import ./grid { Grid }
-import ./growth { Plant }
 import ./page { Page }
 import ./plane { Segment, Vec }
+import ./plant { Plant }
 import ./room { Room }
 import ./route { Errand, Route }
 import ./scroll { Spot }

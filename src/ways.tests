@@ -1,11 +1,9 @@
-import random
 import vectors { vec2 }
-import ./helpers { page_with }
+import ./helpers { grown, page_with }
 
 // The vine is grown below a wall at y = 70, and the route is then found among these other blocks.
 fn route_among(blocks: Str) -> Route? {
-  var rng = random.new(1)
-  plant = growth.grow(page_with(`"blocked": [{"rect": [0, 0, 100, 70]}]`), edit rng, is_wary: true)
+  plant = grown(page_with(`"blocked": [{"rect": [0, 0, 100, 70]}]`))
   ways = Ways(page_with("\"blocked\": [{blocks}]"))
   ways.longest_route(ways.cover_of(plant), 5.0)
 }
