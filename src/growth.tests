@@ -1,5 +1,6 @@
 import vectors { vec2 }
 import ./helpers { grown, page_with }
+import ./plane
 
 const column = `"blocked": [{"rect": [32, 30, 36, 76]}]`
 

@@ -3,15 +3,14 @@ import math { tau }
 import random
 import ./buds { Buds }
 import ./growth { Probe, Stunted }
+import ./launching
 import ./page { Page }
 import ./plane { Vec, direction }
 import ./plant { Plant }
-import ./room
 import ./route { Errand, Route }
 import ./runner { Draft, Span }
-import ./scroll { Start }
-import ./vine { Fork, Turn }
-import ./wave { Bend, Launch }
+import ./vine { Fork }
+import ./wave { Launch }
 import ./ways { Cover, Ways }
 
 // At first a runner has to look its best, and then any will do. Each is tried until this much work
@@ -139,7 +138,7 @@ fn Job.start_with(
 
   launches = @launches(page, route)
   chosen = if @plant.shoots.is_empty() {
-    few_ways_out(page, @plant, launches, edit rng)
+    launching.few_ways_out(page, @plant, launches, edit rng)
   } else {
     launches
   }
@@ -178,7 +177,7 @@ fn Job.send_next(
 
   route = ways.longest_route(@cover, @slack(), @blocked, only_narrow) else return false
   @plant.add_work(ways.work(route))
-  launches = two_way_launches(page, @plant, @launches(page, route))
+  launches = launching.two_way(page, @plant, @launches(page, route))
   is_refused = @standard is :strict and doubles_back(page, @plant, route)
   if is_refused or not @send(page, ways, route, launches, edit rng) { @blocked.push(route.errand) }
   true
@@ -187,7 +186,7 @@ fn Job.send_next(
 // A branch that's too near the root leaves no gap for a second runner from there. But with a wide
 // gap, it may be the only way out of a corner.
 fn Job.launches(self, page: Page, route: Route) -> List<Launch> {
-  launches_for(page, @plant, route).filter(
+  launching.for_route(page, @plant, route).filter(
     launch => @standard is :lenient
       or launch.fork is none
       or (launch.start.at - page.root_position()).length() > page.gap + page.runner_width()
@@ -233,7 +232,7 @@ fn Job.cut_for(self, errand: Errand, page: Page, ways: Ways, edit rng: random.Rn
 // goes with the curl that it leads into, since it has no other ending.
 fn choose_cut(page: Page, plant: Plant, route: Route, edit rng: random.Rng) -> (Int, Fork?) {
   departure = route.stations[route.departure].at
-  nearness = launches_for(page, plant, route).filter_map(
+  nearness = launching.for_route(page, plant, route).filter_map(
     launch => ((try launch.fork).parent, (launch.start.at - departure).length() * rng.float())
   )
   var cut = nearness.min_by(((_, distance)) => distance)?.0 else 0
@@ -243,23 +242,6 @@ fn choose_cut(page: Page, plant: Plant, route: Route, edit rng: random.Rng) -> (
   }
 
   (cut, plant.vine.stems.get(cut)?.fork)
-}
-
-// At a corner or a junction, a heading that the search wouldn't choose may be the one that lets the
-// vine go every way.
-fn few_ways_out(
-  page: Page,
-  plant: Plant,
-  launches: [Launch],
-  edit rng: random.Rng,
-) -> List<Launch> {
-  open = if rng.chance(0.5) {
-    two_way_launches(page, plant, launches)
-  } else {
-    launches.filter(launch => can_bend(page, plant, launch.start, 0.45))
-  }
-
-  rng.sample(open, min(open.size, 1 + rng.below(6)))
 }
 
 // Whether there's no curl, and less than 10 mm of runner.
@@ -272,29 +254,6 @@ fn is_stub(plant: Plant) -> Bool {
 // To a stub, any room at all is worth reaching.
 fn Job.slack(self) -> F64 {
   if is_stub(@plant) { -F64.infinity() } else { @wide_slack }
-}
-
-fn launches_for(page: Page, plant: Plant, route: Route) -> List<Launch> {
-  growth.launches_near(page, plant, route.stations[route.departure].at, 5.0 * page.runner_room())
-}
-
-// The first runner leaves room behind it for a second, if it can.
-fn two_way_launches(page: Page, plant: Plant, launches: [Launch]) -> List<Launch> {
-  if not plant.shoots.is_empty() { return launches }
-
-  two_way = launches.filter(launch => {
-    behind = Turn.all.map(turn => Start { ..launch.start, heading: -launch.start.heading, turn })
-    can_bend(page, plant, launch.start, 1.0)
-      and behind.any(start => can_bend(page, plant, start, 1.0))
-  })
-
-  if two_way.is_empty() { launches } else { two_way }
-}
-
-// Whether there's room to begin a bend whose radius is this share of the page's `runner_room`.
-fn can_bend(page: Page, plant: Plant, start: Start, share: F64) -> Bool {
-  bend = Bend { start, radius: share * page.runner_room(), sweep: 0.8 }
-  bend.is_clear(plant.room, page.runner_width(), room.no_marks)
 }
 
 // Sends one runner, with buds wherever there's room beside it. Returns false, and adds nothing, if
