@@ -48,8 +48,38 @@ pub fn design(page: Page, seed: Int) -> Drawing uses nothing {
     result.vine.ground == ground_of(page) and result.stems.size > 0
   }
 
-  // Passing over one curl changes all that come after it, even if it would have been cut back. So a
-  // page without runners keeps the vine that it has always had, unless the fault is still in that.
+  var sketch = Sketch.of_curls(page, seed)
+  sketch.start_again_if_stuck(page)
+  if page.runners {
+    var ways = Ways(page)
+    sketch.reach_bare_margins(page, edit ways)
+    sketch.fill_pockets(page, edit ways)
+  }
+
+  sketch.drawing
+}
+
+// The design between two stages. Leaves reach where stems don't, so each stage looks at the
+// `drawing` to see what's bare, changes the `plant`, and draws it again. The plant grows by `rng`,
+// and each drawing starts from the same `drawing_rng`, so that the same curls get the same flowers.
+data Sketch { plant: Plant, drawing: Drawing, rng: random.Rng, drawing_rng: random.Rng }
+
+// The plant is on this page and has no leaves of its own, and the drawing has all of its stems.
+spec fn Sketch.is_of(self, page: Page) -> Bool {
+  @plant.vine.ground == ground_of(page)
+    and @plant.vine.stalks.is_empty()
+    and @drawing.vine.ground == ground_of(page)
+    and @drawing.stems.size == @plant.vine.stems.size
+}
+
+// Passing over a curl that would come back to its parent changes all that come after it, even if it
+// would have been cut back. So a page without runners is grown unwarily, to keep the vine that it
+// has always had, and again only if the fault is still in that.
+fn Sketch.of_curls(page: Page, seed: Int) -> Sketch {
+  claim if succeeds {
+    result.is_of(page) and (result.plant.vine.stems.size > 0 or page.runners)
+  }
+
   var rng = random.new(seed)
   var plant = grow_curls(page, edit rng, is_wary: page.runners)
   if parting.has_curl_that_comes_back(page, plant) {
@@ -57,23 +87,8 @@ pub fn design(page: Page, seed: Int) -> Drawing uses nothing {
     plant = grow_curls(page, edit rng, is_wary: true)
   }
 
-  // Each drawing is finished from the same numbers, so that the same curls get the same flowers.
-  numbers = copy rng
-  var plain = finish(page, plant, none, numbers)
-  if plain.stems.size > 0 and pruning.start_again(page, edit plant, plain.outlines(), edit rng) {
-    plain = finish(page, plant, none, numbers)
-  }
-
-  if not page.runners { return plain }
-
-  var ways = Ways(page)
-  ways.excuse(page, plant, plain.leaves, stopped_share)
-  sending.send_runners(page, ways, edit plant, edit rng)
-  reached = finish(page, plant, plain, numbers)
-
-  ways.excuse(page, plant, reached.leaves, pocket_share)
-  sending.fill_pockets(page, ways, edit plant, edit rng)
-  finish(page, plant, reached, numbers)
+  drawing = draw(page, plant, none, rng)
+  Sketch { plant, drawing, rng, drawing_rng: rng }
 }
 
 fn grow_curls(page: Page, edit rng: random.Rng, is_wary: Bool) -> Plant {
@@ -87,21 +102,55 @@ fn grow_curls(page: Page, edit rng: random.Rng, is_wary: Bool) -> Plant {
   plant
 }
 
-// Adds the flowers and the leaves. A stem that was in an earlier drawing keeps its leaves from
-// that.
-fn finish(page: Page, take plant: Plant, earlier: read Drawing?, numbers: random.Rng) -> Drawing {
+// A vine that's stuck beside its root is replaced, and none of its leaves are kept.
+fn Sketch.start_again_if_stuck(edit self, page: Page) {
+  proved require @is_of(page)
+  claim @is_of(page) and (@plant.vine.stems.size > 0) == ((old @plant.vine.stems).size > 0)
+
+  if @plant.vine.stems.is_empty() { return }
+  if pruning.start_again(page, edit @plant, @drawing.outlines(), edit @rng) {
+    @drawing = draw(page, @plant, none, @drawing_rng)
+  }
+}
+
+fn Sketch.reach_bare_margins(edit self, page: Page, edit ways: Ways) {
+  proved require @is_of(page)
+  claim if succeeds { @is_of(page) and @plant.vine.stems.size > 0 }
+
+  ways.excuse(page, @plant, @drawing.leaves, stopped_share)
+  sending.send_runners(page, ways, edit @plant, edit @rng)
+  @redraw(page)
+}
+
+fn Sketch.fill_pockets(edit self, page: Page, edit ways: Ways) {
+  proved require @is_of(page)
+  claim @is_of(page) and @plant.vine.stems.size >= (old @plant.vine.stems).size
+
+  ways.excuse(page, @plant, @drawing.leaves, pocket_share)
+  sending.fill_pockets(page, ways, edit @plant, edit @rng)
+  @redraw(page)
+}
+
+// Draws the plant if its stems have changed. Those that stay keep their leaves.
+fn Sketch.redraw(edit self, page: Page) {
+  proved require @drawing.vine.ground == @plant.vine.ground and @plant.vine.stalks.is_empty()
+  claim @plant.vine == old @plant.vine
+  claim @drawing.vine.ground == @plant.vine.ground and @drawing.stems.size == @plant.vine.stems.size
+
+  if @drawing.vine.stems != @plant.vine.stems {
+    @drawing = draw(page, @plant, @drawing.foliage, @drawing_rng)
+  }
+}
+
+// Adds the flowers and the leaves, and outlines the stems and stalks.
+fn draw(page: Page, take plant: Plant, earlier: read Foliage?, first_rng: random.Rng) -> Drawing {
   require plant.vine.stalks.is_empty()
   claim result.vine.ground == old plant.vine.ground
   claim result.stems.size == (old plant.vine.stems).size
 
-  if earlier is some(same)
-      and (same.vine.ground, same.vine.stems) == (plant.vine.ground, plant.vine.stems) {
-    return same
-  }
-
-  var room = copy plant.room, rng = copy numbers
+  var room = copy plant.room, rng = copy first_rng
   blooms = flowers.bloom(page, plant, edit room, edit rng)
-  foliage = leaves.fill(page, edit plant, edit room, earlier?.foliage, edit rng)
+  foliage = leaves.fill(page, edit plant, edit room, earlier, edit rng)
 
   stems = List.filled_by(
     plant.vine.stems.size,

@@ -54,6 +54,7 @@ pub fn start_again(
   require plant.vine.ground == ground_of(page)
   claim plant.vine.ground == old plant.vine.ground
   claim plant.vine.stems.size > 0 and plant.vine.stalks.is_empty()
+  claim result or plant.vine.stems == old plant.vine.stems
 
   radius = min(page.branching_curl(), page.widest_curl()) / 2.0
   if plant.curl(0).spot.radius > 2.2 * radius { return false }
