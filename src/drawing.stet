@@ -8,6 +8,7 @@ import ./page { Page }
 import ./parting
 import ./plane { Vec }
 import ./plant { Plant, ground_of }
+import ./pockets
 import ./pruning
 import ./ribbon { is_centered_on }
 import ./sending
@@ -127,7 +128,7 @@ fn Sketch.fill_pockets(edit self, page: Page, edit ways: Ways) {
   claim @is_of(page) and @plant.vine.stems.size >= (old @plant.vine.stems).size
 
   ways.excuse(page, @plant, @drawing.leaves, pocket_share)
-  sending.fill_pockets(page, ways, edit @plant, edit @rng)
+  pockets.fill(page, ways, edit @plant, edit @rng)
   @redraw(page)
 }
 

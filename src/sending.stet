@@ -1,14 +1,16 @@
-// Sends runners along the routes to the room that the curls leave bare.
+// Sends runners along the routes to the margins that the curls leave bare, and grows curls from
+// them.
 import math { tau }
 import random
 import ./buds { Buds }
-import ./growth { Probe, Stunted }
+import ./growth { Stunted }
 import ./launching
+import ./laying
 import ./page { Page }
 import ./plane { Vec, direction }
 import ./plant { Plant }
 import ./route { Errand, Route }
-import ./runner { Draft, Span }
+import ./runner { Draft }
 import ./vine { Fork }
 import ./wave { Launch }
 import ./ways { Cover, Ways }
@@ -24,9 +26,6 @@ table Standard | most_work: F64 {
 // About the most work that an A4 page's curls take.
 const slowest_curls = 14e6
 
-// About a second's work, for an A4 page's pockets.
-const pocket_work = 15e6
-
 // Where the vine is in a runner's way, it's cut back to let the runner go first. That try is kept
 // if it leaves less bare.
 pub fn send_runners(page: Page, ways: Ways, edit plant: Plant, edit rng: random.Rng) {
@@ -39,21 +38,15 @@ pub fn send_runners(page: Page, ways: Ways, edit plant: Plant, edit rng: random.
   allowance = a4_pages(page) * (1.0 + 1.4 * spare)
   var work = 0
   for standard in Standard.all {
-    var job = Job {
-      plant,
-      standard,
-      wide_slack: page.deepest_pocket(),
-      cover: ways.cover_of(plant),
-    }
-
-    job.finish(page, ways, edit rng)
+    var job = Job { plant, standard, cover: ways.cover_of(plant) }
+    job.send_all(page, ways, edit rng)
     while F64(work) < allowance * standard.most_work {
       errand = rng.choice(job.blocked) else break
       var trial = job.cut_for(errand, page, ways, edit rng)
       is_started = trial.start_with(errand, job.blocked_near(errand, ways), page, ways, edit rng)
-      if is_started { trial.finish(page, ways, edit rng) }
+      if is_started { trial.send_all(page, ways, edit rng) }
       work += trial.plant.work
-      if is_started and trial.bare_count(ways) < job.bare_count(ways) { job = trial }
+      if is_started and trial.bare_count(page, ways) < job.bare_count(page, ways) { job = trial }
     }
 
     plant = job.plant
@@ -64,59 +57,37 @@ pub fn send_runners(page: Page, ways: Ways, edit plant: Plant, edit rng: random.
 }
 
 // How many A4 pages it's as large as, for the size of its runners. It's at least 1.
-fn a4_pages(page: Page) -> F64 {
+pub fn a4_pages(page: Page) -> F64 {
   area = page.width * page.height / max(page.runner_room() / 5.0, 1.0).powi(2)
   max(area / (210.0 * 297.0), 1.0)
 }
 
-// Sends runners into the pockets that the leaves have left bare. It cuts nothing back, and looks
-// for no curls, which have had their chance there. There may be hundreds, so the time is limited.
-pub fn fill_pockets(page: Page, ways: Ways, edit plant: Plant, edit rng: random.Rng) {
-  claim plant.vine.ground == old plant.vine.ground and plant.vine.stalks == old plant.vine.stalks
-  claim plant.vine.stems.size >= (old plant.vine.stems).size
-
-  var job = Job {
-    plant,
-    standard: :lenient,
-    wide_slack: page.leaf_length / 2.0,
-    wants_curls: false,
-    cover: ways.cover_of(plant),
-  }
-
-  most_work = F64(plant.work) + pocket_work * a4_pages(page)
-  while F64(job.plant.work) < most_work and job.send_next(page, ways, false, edit rng) {}
-  plant = job.plant
-}
-
 // A plant that runners are being sent from. `buds` are for the curls that are still to grow from
-// those, and `blocked` has the errands of any that couldn't get past the vine. In a wide margin,
-// `wide_slack` is left to the leaves.
+// those, and `blocked` has the errands of any that couldn't get past the vine.
 data Job {
   plant: Plant,
   standard: Standard,
-  wide_slack: F64,
   cover: Cover,
-  wants_curls: Bool = true,
   buds: Buds = Buds.empty(),
   blocked: List<Errand> = [],
 }
 
 // Sends every runner that can get past the vine as it is. Those into narrow margins go before the
 // curls, which might block their way. Where curls don't spread, they all do.
-fn Job.finish(edit self, page: Page, ways: Ways, edit rng: random.Rng) {
+fn Job.send_all(edit self, page: Page, ways: Ways, edit rng: random.Rng) {
   claim @plant.vine.ground == old @plant.vine.ground
     and @plant.vine.stalks == old @plant.vine.stalks
 
   loop {
     while @send_next(page, ways, page.do_curls_spread(), edit rng) {}
     growth.spread(page, edit @plant, edit @buds, none, edit rng)
-    @look(ways)
+    @update_cover(ways)
     if not @send_next(page, ways, false, edit rng) { break }
   }
 
   // The vine may have got there since by another way. A pocket isn't worth losing a curl for.
-  @blocked = ways.still_bare(@blocked, @cover, @slack())
-    .filter(errand => not ways.is_for_pocket(errand, @slack()))
+  @blocked = ways.still_bare(@blocked, @cover, @slack(page))
+    .filter(errand => not ways.is_for_pocket(errand, @slack(page)))
 }
 
 // On a plant that's been cut back, sends the runner that was blocked. Returns false if it's blocked
@@ -152,8 +123,7 @@ fn Job.start_with(
   true
 }
 
-// Brings the cover up to date with the plant.
-fn Job.look(edit self, ways: Ways) {
+fn Job.update_cover(edit self, ways: Ways) {
   claim @plant.vine == old @plant.vine
 
   @plant.add_work(ways.catch_up(edit @cover, @plant))
@@ -175,7 +145,7 @@ fn Job.send_next(
     and @plant.vine.stalks == old @plant.vine.stalks
   claim @plant.vine.stems.size >= (old @plant.vine.stems).size
 
-  route = ways.longest_route(@cover, @slack(), @blocked, only_narrow) else return false
+  route = ways.longest_route(@cover, @slack(page), @blocked, only_narrow) else return false
   @plant.add_work(ways.work(route))
   launches = launching.two_way(page, @plant, @launches(page, route))
   is_refused = @standard is :strict and doubles_back(page, @plant, route)
@@ -202,7 +172,7 @@ fn doubles_back(page: Page, plant: Plant, route: Route) -> Bool {
     and route.is_at_root(page)
 }
 
-fn Job.bare_count(self, ways: Ways) -> Int { ways.bare_count(@cover, @slack()) }
+fn Job.bare_count(self, page: Page, ways: Ways) -> Int { ways.bare_count(@cover, @slack(page)) }
 
 // Starts over without a stem or two, from near where the errand's route leaves the vine. It may
 // take two where runners have met head on.
@@ -222,8 +192,8 @@ fn Job.cut_for(self, errand: Errand, page: Page, ways: Ways, edit rng: random.Rn
     (rest, fork?.parent)
   }
 
-  var job = Job { plant, standard: @standard, wide_slack: @wide_slack, cover: ways.no_cover() }
-  job.look(ways)
+  var job = Job { plant, standard: @standard, cover: ways.no_cover() }
+  job.update_cover(ways)
   if parent is some(stem) { job.bud_on(stem, page) }
   job
 }
@@ -252,8 +222,8 @@ fn is_stub(plant: Plant) -> Bool {
 }
 
 // To a stub, any room at all is worth reaching.
-fn Job.slack(self) -> F64 {
-  if is_stub(@plant) { -F64.infinity() } else { @wide_slack }
+fn Job.slack(self, page: Page) -> F64 {
+  if is_stub(@plant) { -F64.infinity() } else { page.deepest_pocket() }
 }
 
 // Sends one runner, with buds wherever there's room beside it. Returns false, and adds nothing, if
@@ -270,66 +240,21 @@ fn Job.send(
     and @plant.vine.stalks == old @plant.vine.stalks
   claim @plant.vine.stems.size >= (old @plant.vine.stems).size
 
-  var work = 0
-  searched = wave.follow(page, @plant.room, route, launches, edit work, edit rng)
-  @plant.add_work(work)
-  found = searched else return false
+  found = laying.find_wave(page, edit @plant, route, launches, edit rng) else return false
   if @standard is :strict and found.looks_ruled(page, route) { return false }
 
   draft = Draft(page, @plant.room, found)
   number = @plant.shoots.size
-  has_curl =
-    @wants_curls and lead_to_curl(page, route, draft, found.fork, edit @plant, edit @buds, edit rng)
-  if not has_curl {
-    runner = draft.finished(page, edit rng) else return false
-    if not route.is_served_by(runner.points, page.runner_room()) { return false }
-    if not @plant.add_runner(page, runner, found.fork) { return false }
+  has_curl = page.do_curls_spread()
+    and laying.add_with_curl(page, edit @plant, route, draft, found.fork, edit @buds, edit rng)
+  if not (has_curl
+      or laying.add_with_ending(page, edit @plant, route, draft, found.fork, edit rng)) {
+    return false
   }
 
-  @look(ways)
+  @update_cover(ways)
   @bud_on(number, page)
   true
-}
-
-// Adds the runner as far as the first place where the way opens out and a curl can take over, and
-// that curl. Returns false, and changes nothing, if there's no such place.
-fn lead_to_curl(
-  page: Page,
-  route: Route,
-  draft: Draft,
-  fork: Fork?,
-  edit plant: Plant,
-  edit buds: Buds,
-  edit rng: random.Rng,
-) -> Bool {
-  if not page.do_curls_spread() { return false }
-
-  number = plant.shoots.size
-  var station = route.departure
-  for joint, at in draft.joints() {
-    station = route.locate(at, station)
-    if not route.opens_at(station, page.branching_curl()) { continue }
-
-    runner = draft.leading_to_curl(joint)
-    if not route.is_served_by(runner.points, page.runner_room()) { continue }
-
-    var trial = copy plant
-    if not trial.add_runner(page, runner, fork) { return false }
-
-    tip = runner.points.size - 1
-    at_tip = Span { ..runner.bend_at(tip), first: tip }
-    var new_buds = Buds(:runner(number, at_tip), page.widest_curl() / 2.0)
-    growth.spread(page, edit trial, edit new_buds, Probe { generations: 0, radius: 0.0 }, edit rng)
-    if trial.shoots.size > number + 1 {
-      plant = trial
-      buds.add_all(new_buds)
-      return true
-    }
-
-    plant.add_work(trial.work - plant.work)
-  }
-
-  false
 }
 
 // Most of a runner's bends have no room beside them, and a search from each would be slow. A curl
