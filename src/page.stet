@@ -106,7 +106,8 @@ pub fn Page.widest_curl(self) -> F64 {
 // gap around its parent's flower, so a curl that's small for that gap plugs its margin.
 pub fn Page.branching_curl(self) -> F64 { max(@smallest_curl, 3.3 * @gap) }
 
-// Otherwise even the largest curls may stop the vine, however much room they have.
+// Whether curls alone can be counted on to fill a wide margin. With a wider gap, even the largest
+// may stop the vine, however much room they have.
 pub fn Page.do_curls_spread(self) -> Bool { @gap <= @widest_curl() / 4.0 }
 
 // The narrowest margin that's sure to get a runner, which is the scale of a runner's waves too. It

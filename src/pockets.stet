@@ -21,7 +21,7 @@ pub fn fill(page: Page, ways: Ways, edit plant: Plant, edit rng: random.Rng) {
   var cover = ways.cover_of(plant), blocked = List<Errand>()
   most_work = F64(plant.work) + pocket_work * sending.a4_pages(page)
   while F64(plant.work) < most_work {
-    route = ways.longest_route(cover, page.leaf_length / 2.0, blocked) else break
+    route = ways.longest_route(cover, :usual(page.leaf_length / 2.0), blocked) else break
     plant.add_work(ways.work(route))
     if send(page, edit plant, route, edit rng) {
       plant.add_work(ways.catch_up(edit cover, plant))

@@ -99,11 +99,8 @@ pub fn Route.is_at_root(self, page: Page) -> Bool {
   (@stations[@departure].at - page.root_position()).length() < 2.0 * page.runner_room()
 }
 
-// Whether it passes more room than the largest curl leaves, before its first bare place. That room
-// is for curls.
+// Whether it passes more room than the largest curl leaves, before its first bare place.
 pub fn Route.crosses_wide_room(self, page: Page) -> Bool {
-  if not page.do_curls_spread() { return false }
-
   wide = @stations[@departure..@first_bare].count(
     station => station.half_room > 0.55 * page.branching_curl()
   )

@@ -13,7 +13,7 @@ import ./route { Errand, Route }
 import ./runner { Draft }
 import ./vine { Fork }
 import ./wave { Launch }
-import ./ways { Cover, Ways }
+import ./ways { Cover, Demand, Scope, Ways }
 
 // At first a runner has to look its best, and then any will do. Each is tried until this much work
 // has gone into cutting back, since some ways can't be got into at all. That takes about a
@@ -21,6 +21,14 @@ import ./ways { Cover, Ways }
 table Standard | most_work: F64 {
   strict       | 7e6
   lenient      | 14e6
+}
+
+// What's to fill the wide margins. That's usually left to the curls, and then only the runners into
+// narrow margins go ahead of them. Where curls don't spread they'd wall the runners in, so every
+// runner goes first, and curls grow only from its sides.
+table Plan   | ahead_of_curls: Scope | leads_into_curls: Bool | may_cross_wide_room: Bool {
+  by_curls   | :narrow_margins       | true                   | false
+  by_runners | :any_margin           | false                  | true
 }
 
 // About the most work that an A4 page's curls take.
@@ -36,9 +44,10 @@ pub fn send_runners(page: Page, ways: Ways, edit plant: Plant, edit rng: random.
   // A larger page has more ways to get into, and one whose curls were quick has time to spare.
   spare = max(1.0 - F64(plant.work) / slowest_curls, 0.0)
   allowance = a4_pages(page) * (1.0 + 1.4 * spare)
+  plan: Plan = if page.do_curls_spread() { :by_curls } else { :by_runners }
   var work = 0
   for standard in Standard.all {
-    var job = Job { plant, standard, cover: ways.cover_of(plant) }
+    var job = Job { plant, plan, standard, cover: ways.cover_of(plant) }
     job.send_all(page, ways, edit rng)
     while F64(work) < allowance * standard.most_work {
       errand = rng.choice(job.blocked) else break
@@ -66,28 +75,29 @@ pub fn a4_pages(page: Page) -> F64 {
 // those, and `blocked` has the errands of any that couldn't get past the vine.
 data Job {
   plant: Plant,
+  plan: Plan,
   standard: Standard,
   cover: Cover,
   buds: Buds = Buds.empty(),
   blocked: List<Errand> = [],
 }
 
-// Sends every runner that can get past the vine as it is. Those into narrow margins go before the
-// curls, which might block their way. Where curls don't spread, they all do.
+// Sends every runner that can get past the vine as it is. Some go before the curls, which might
+// block their way.
 fn Job.send_all(edit self, page: Page, ways: Ways, edit rng: random.Rng) {
   claim @plant.vine.ground == old @plant.vine.ground
     and @plant.vine.stalks == old @plant.vine.stalks
 
   loop {
-    while @send_next(page, ways, page.do_curls_spread(), edit rng) {}
+    while @send_next(page, ways, @plan.ahead_of_curls, edit rng) {}
     growth.spread(page, edit @plant, edit @buds, none, edit rng)
     @update_cover(ways)
-    if not @send_next(page, ways, false, edit rng) { break }
+    if not @send_next(page, ways, :any_margin, edit rng) { break }
   }
 
   // The vine may have got there since by another way. A pocket isn't worth losing a curl for.
-  @blocked = ways.still_bare(@blocked, @cover, @slack(page))
-    .filter(errand => not ways.is_for_pocket(errand, @slack(page)))
+  @blocked = ways.still_bare(@blocked, @cover, @demand(page))
+    .filter(errand => not ways.is_for_pocket(errand, @demand(page)))
 }
 
 // On a plant that's been cut back, sends the runner that was blocked. Returns false if it's blocked
@@ -105,7 +115,7 @@ fn Job.start_with(
 
   route = ways.route_for(errand, @cover)
   @plant.add_work(2 * ways.work(route))
-  if route.crosses_wide_room(page) { return false }
+  if not @plan.may_cross_wide_room and route.crosses_wide_room(page) { return false }
 
   launches = @launches(page, route)
   chosen = if @plant.shoots.is_empty() {
@@ -116,7 +126,7 @@ fn Job.start_with(
 
   if not @send(page, ways, route, chosen, edit rng) { return false }
 
-  while @send_next(page, ways, true, edit rng) {
+  while @send_next(page, ways, :narrow_margins, edit rng) {
     if @blocked_near(errand, ways) >= were_blocked { return false }
   }
 
@@ -134,18 +144,12 @@ fn Job.blocked_near(self, errand: Errand, ways: Ways) -> Int {
 }
 
 // Returns false if there's no route left to try.
-fn Job.send_next(
-  edit self,
-  page: Page,
-  ways: Ways,
-  only_narrow: Bool,
-  edit rng: random.Rng,
-) -> Bool {
+fn Job.send_next(edit self, page: Page, ways: Ways, scope: Scope, edit rng: random.Rng) -> Bool {
   claim @plant.vine.ground == old @plant.vine.ground
     and @plant.vine.stalks == old @plant.vine.stalks
   claim @plant.vine.stems.size >= (old @plant.vine.stems).size
 
-  route = ways.longest_route(@cover, @slack(page), @blocked, only_narrow) else return false
+  route = ways.longest_route(@cover, @demand(page), @blocked, scope) else return false
   @plant.add_work(ways.work(route))
   launches = launching.two_way(page, @plant, @launches(page, route))
   is_refused = @standard is :strict and doubles_back(page, @plant, route)
@@ -172,7 +176,7 @@ fn doubles_back(page: Page, plant: Plant, route: Route) -> Bool {
     and route.is_at_root(page)
 }
 
-fn Job.bare_count(self, page: Page, ways: Ways) -> Int { ways.bare_count(@cover, @slack(page)) }
+fn Job.bare_count(self, page: Page, ways: Ways) -> Int { ways.bare_count(@cover, @demand(page)) }
 
 // Starts over without a stem or two, from near where the errand's route leaves the vine. It may
 // take two where runners have met head on.
@@ -192,7 +196,7 @@ fn Job.cut_for(self, errand: Errand, page: Page, ways: Ways, edit rng: random.Rn
     (rest, fork?.parent)
   }
 
-  var job = Job { plant, standard: @standard, cover: ways.no_cover() }
+  var job = Job { plant, plan: @plan, standard: @standard, cover: ways.no_cover() }
   job.update_cover(ways)
   if parent is some(stem) { job.bud_on(stem, page) }
   job
@@ -222,8 +226,8 @@ fn is_stub(plant: Plant) -> Bool {
 }
 
 // To a stub, any room at all is worth reaching.
-fn Job.slack(self, page: Page) -> F64 {
-  if is_stub(@plant) { -F64.infinity() } else { page.deepest_pocket() }
+fn Job.demand(self, page: Page) -> Demand {
+  if is_stub(@plant) { :all_room } else { :usual(page.deepest_pocket()) }
 }
 
 // Sends one runner, with buds wherever there's room beside it. Returns false, and adds nothing, if
@@ -245,12 +249,10 @@ fn Job.send(
 
   draft = Draft(page, @plant.room, found)
   number = @plant.shoots.size
-  has_curl = page.do_curls_spread()
-    and laying.add_with_curl(page, edit @plant, route, draft, found.fork, edit @buds, edit rng)
-  if not (has_curl
-      or laying.add_with_ending(page, edit @plant, route, draft, found.fork, edit rng)) {
-    return false
-  }
+  is_added = (@plan.leads_into_curls
+      and laying.add_with_curl(page, edit @plant, route, draft, found.fork, edit @buds, edit rng))
+    or laying.add_with_ending(page, edit @plant, route, draft, found.fork, edit rng)
+  if not is_added { return false }
 
   @update_cover(ways)
   @bud_on(number, page)

@@ -7,7 +7,7 @@ import ./ways { Ways }
 fn wave_among(blocks: Str, seed: Int) -> Wave {
   page = page_with("\"blocked\": [{blocks}]")
   ways = Ways(page)
-  route = ways.longest_route(ways.no_cover(), 0.0) else panic("there's no route")
+  route = ways.longest_route(ways.no_cover(), :usual(0.0)) else panic("there's no route")
   launches = List.filled_by(72, i => Launch {
     start: Start {
       at: page.root_position(),

@@ -23,17 +23,20 @@ pub type Ways {
 }
 
 // `length` is how far the way has come from the root, and `narrow_for` how far since it last had
-// room for a curl. It needs no runner while the vine is no farther away than `excused_to`.
+// room for a curl. If it's been excused, it needs no runner while the vine is no farther away
+// than `excused_to`.
 data Place {
   cell: Int,
   from: Int,
   cost: F64,
   length: F64,
   narrow_for: F64,
-  excused_to: F64 = -F64.infinity(),
+  excused_to: F64? = none,
 }
 
 fn Place.is_cheaper(self, other: Place) -> Bool { @cost < other.cost }
+
+fn Place.is_excused(self, distance: F64) -> Bool { @excused_to is some(most) and distance <= most }
 
 // For a page whose root is clear of the text and the border.
 pub fn Ways.new(page: Page) -> Ways {
@@ -159,10 +162,16 @@ fn Ways.is_by_root(self, place: Place) -> Bool { place.length < 2.0 * @reach }
 
 fn Ways.is_narrow(self, place: Place) -> Bool { place.narrow_for > 0.75 * @reach }
 
-// A narrow margin is bare if its very edge is. A wide one is let off by `slack`, which is for
-// leaves that are still to come. They lean away from the root, and leave room behind it that
-// matters to a small margin.
-fn Ways.is_bare(self, place: Place, distance: F64, slack: F64) -> Bool {
+// What counts as bare, of the room that isn't excused. Usually a wide margin is let off by `slack`,
+// which is for leaves that are still to come. With `all_room` it all counts, however near the vine.
+pub type Demand = usual(slack: F64) | all_room
+
+// A narrow margin is bare if its very edge is. Leaves lean away from the root, and leave room
+// behind it that matters to a small margin, so there's no slack there.
+fn Ways.is_bare(self, place: Place, distance: F64, demand: Demand) -> Bool {
+  if place.is_excused(distance) { return false }
+  :usual(slack) = demand else return true
+
   most_slack = if @is_narrow(place) {
     -@least_clearance()
   } else if @is_root_cramped and @is_by_root(place) {
@@ -171,7 +180,7 @@ fn Ways.is_bare(self, place: Place, distance: F64, slack: F64) -> Bool {
     slack
   }
 
-  distance > max(@reach + min(slack, most_slack), place.excused_to)
+  distance > @reach + min(slack, most_slack)
 }
 
 // A leaf may reach where no stem does, so it takes a finished drawing to show what needs a runner.
@@ -181,12 +190,12 @@ pub fn Ways.excuse(edit self, page: Page, plant: Plant, leaves: [Figure], share:
   to_stems = @cover_of(plant).distances
   var to_drawing = copy to_stems
   _ = @grid.lower(edit to_drawing, leaves.flat_map(leaf => @dots_along(leaf.shape.outline)), @sight)
-  for edit place in @places { place.excused_to = -F64.infinity() }
+  for edit place in @places { place.excused_to = none }
 
   // The cover has no width, and a sweep may find a distance that's too long by a cell's diagonal.
   error = 1.5 * @grid.step
-  is_bare =
-    @places.map(place => @is_bare(place, to_drawing[place.cell], page.stem_width / 2.0 + error))
+  demand = Demand.usual(page.stem_width / 2.0 + error)
+  is_bare = @places.map(place => @is_bare(place, to_drawing[place.cell], demand))
   cells = @places.map(place => place.cell)
   var bare_cells = List<Int>()
   for i, cell in cells {
@@ -202,32 +211,35 @@ pub fn Ways.excuse(edit self, page: Page, plant: Plant, leaves: [Figure], share:
   }
 }
 
-pub fn Ways.bare_count(self, cover: Cover, slack: F64) -> Int {
+pub fn Ways.bare_count(self, cover: Cover, demand: Demand) -> Int {
   distances = cover.distances
-  @places.count(place => @is_bare(place, distances[place.cell], slack))
+  @places.count(place => @is_bare(place, distances[place.cell], demand))
 }
 
 // Those of the errands that have bare room anywhere along them.
-pub fn Ways.still_bare(self, errands: [Errand], cover: Cover, slack: F64) -> List<Errand> {
+pub fn Ways.still_bare(self, errands: [Errand], cover: Cover, demand: Demand) -> List<Errand> {
   distances = cover.distances
   errands.filter(errand => {
     var at = errand.goal
-    while at > errand.bare and not @is_bare(@places[at], distances[@places[at].cell], slack) {
+    while at > errand.bare and not @is_bare(@places[at], distances[@places[at].cell], demand) {
       at = @places[at].from
     }
 
-    @is_bare(@places[at], distances[@places[at].cell], slack)
+    @is_bare(@places[at], distances[@places[at].cell], demand)
   })
 }
+
+// Where a route's first bare place may be.
+pub type Scope = narrow_margins | any_margin
 
 // The longest way that leaves the cover and passes bare room. It goes on to the end of that margin,
 // or to where a way from the other side meets it. None goes where an errand is already `blocked`.
 pub fn Ways.longest_route(
   self,
   cover: Cover,
-  slack: F64,
+  demand: Demand,
   blocked: [Errand] = [],
-  only_narrow: Bool = false,
+  scope: Scope = :any_margin,
 ) -> Route? {
   distances = cover.distances
 
@@ -243,11 +255,11 @@ pub fn Ways.longest_route(
     }
 
     departures[i] = departures[place.from]
-    bare = first_bare[place.from] else if @is_bare(place, distance, slack) { i } else { continue }
+    bare = first_bare[place.from] else if @is_bare(place, distance, demand) { i } else { continue }
     first_bare[i] = bare
     length = place.length - @places[departures[i]].length
-    if distance <= place.excused_to and not @is_narrow(place) { continue }
-    if only_narrow and not @is_narrow(@places[bare]) { continue }
+    if place.is_excused(distance) and not @is_narrow(place) { continue }
+    if scope is :narrow_margins and not @is_narrow(@places[bare]) { continue }
     if length > longest and not blocked.any(errand => @distance(errand.bare, bare) < @runner_room) {
       (longest, best) = (length, Errand { bare, goal: i })
     }
@@ -260,7 +272,8 @@ fn Ways.is_touched(self, distance: F64) -> Bool { distance < @runner_room / 2.0 
 
 // Whether an errand is only to a pocket or a corner of a wide margin. It ends soon after its first
 // bare place, and has come from the open.
-pub fn Ways.is_for_pocket(self, errand: Errand, slack: F64) -> Bool {
+pub fn Ways.is_for_pocket(self, errand: Errand, demand: Demand) -> Bool {
+  :usual(slack) = demand else return false
   (bare, goal) = (@places[errand.bare], @places[errand.goal])
   if @is_narrow(goal) or (@is_root_cramped and @is_by_root(bare)) { return false }
 

@@ -5,7 +5,7 @@ import ./helpers { grown, page_with }
 fn route_among(blocks: Str) -> Route? {
   plant = grown(page_with(`"blocked": [{"rect": [0, 0, 100, 70]}]`))
   ways = Ways(page_with("\"blocked\": [{blocks}]"))
-  ways.longest_route(ways.cover_of(plant), 5.0)
+  ways.longest_route(ways.cover_of(plant), :usual(5.0))
 }
 
 // A slot that runs up from the vine to the border, with this much room on the right of `left`.
@@ -31,7 +31,7 @@ test "a route runs up the middle of a 5 mm slot, wherever the cells fall in it" 
 
 test "around a ring, the route goes halfway" {
   ways = Ways(page_with(`"blocked": [{"rect": [20, 20, 60, 100]}]`))
-  route = ways.longest_route(ways.no_cover(), 5.0) else panic("there's no route")
+  route = ways.longest_route(ways.no_cover(), :usual(5.0)) else panic("there's no route")
   expect route.departure == 0
   expect (route.stations[route.stations.size - 1].at - vec2(86.0, 14.0)).length() < 9.0
 }
@@ -48,17 +48,21 @@ test "a route knows where another way turns off it, and to which side" {
       `"blocked": [{"rect": [19, 0, 99, 60]}, {"rect": [19, 70, 99, 99]}, {"rect": [40, 0, 99, 99]}]`
     )
   )
-  route = ways.longest_route(ways.no_cover(), 5.0) else panic("there's no route")
+  route = ways.longest_route(ways.no_cover(), :usual(5.0)) else panic("there's no route")
   expect route.turnoffs.map(turnoff => turnoff.side) == [1.0]
   expect (route.stations[route.turnoffs[0].station].at.y - 65.0).abs() <= 1.0
 }
 
 test "an errand is done only when all of it is covered" {
   ways = Ways(page_with(`"blocked": [{"rect": [20, 0, 99, 140]}]`))
-  errand = (ways.longest_route(ways.no_cover(), 5.0) else panic("there's no route")).errand
+  errand = (ways.longest_route(ways.no_cover(), :usual(5.0)) else panic("there's no route")).errand
   ends = [126.0, 12.0].map(y => Spot { center: vec2(14.0, y), radius: 10.0 })
   middle = Spot { center: vec2(14.0, 70.0), radius: 50.0 }
-  expect ways.still_bare([errand], Cover { distances: ways.grid.distances(ends) }, 5.0) == [errand]
-  expect ways.still_bare([errand], Cover { distances: ways.grid.distances(ends + [middle]) }, 5.0)
-    .is_empty()
+  expect ways.still_bare([errand], Cover { distances: ways.grid.distances(ends) }, :usual(5.0))
+    == [errand]
+  expect ways.still_bare(
+    [errand],
+    Cover { distances: ways.grid.distances(ends + [middle]) },
+    :usual(5.0),
+  ).is_empty()
 }
