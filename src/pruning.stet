@@ -21,23 +21,7 @@ pub fn fill_out(page: Page, edit plant: Plant, edit rng: random.Rng) {
   claim plant.vine.stems.size > 0 and plant.vine.stalks.is_empty()
 
   margins = Survey(page)
-  first_work = plant.work
-  var dead_ends = margins.dead_ends(plant), work = 0
-  while work < most_work {
-    worth_a_try = dead_ends.filter(end => end.bare_share > tolerated_share)
-    end = rng.choice(worth_a_try) else break
-    hoped_share = bare_share(dead_ends) - end.bare_share / 2.0
-    trial = try_again(page, plant, end.curl, margins, hoped_share, edit rng)
-    work += trial.plant.work + margins.work()
-    left = trial.dead_ends else continue
-    if is_better(trial.plant, left, plant, dead_ends) {
-      plant = trial.plant
-      dead_ends = left
-    }
-  }
-
-  // The plant's work takes in every try, kept or not.
-  plant.add_work(first_work + work - plant.work)
+  _ = keep_best(page, edit plant, margins, margins.dead_ends(plant), :cut_back, edit rng)
 }
 
 // In a narrow margin, only one first curl in thirty may let a branch back past the root, and
@@ -60,18 +44,59 @@ pub fn start_again(
   if plant.curl(0).spot.radius > 2.2 * radius { return false }
 
   margins = Survey(page)
-  var dead_ends = margins.dead_ends(plant)
+  dead_ends = margins.dead_ends(plant)
   if not stops_by_root(page, plant, dead_ends)
       or margins.share_left_by(plant, outlines) <= tolerated_share {
     return false
   }
 
+  afresh = Retry.afresh(Plant(page, is_wary: true), radius)
+  is_changed = keep_best(page, edit plant, margins, dead_ends, afresh, edit rng)
+  if is_changed { fill_out(page, edit plant, edit rng) }
+  is_changed
+}
+
+// How to try for a better vine: from one of its dead ends, or on an `unplanted` page, from a first
+// curl of about this radius.
+type Retry = cut_back | afresh(unplanted: Plant, radius: F64)
+
+spec fn Retry.suits(self, plant: Plant) -> Bool {
+  if self is :afresh(unplanted, _) {
+    unplanted.vine.ground == plant.vine.ground and unplanted.vine.stalks.is_empty()
+  }
+}
+
+// Tries until there's nothing left to try for, or the work is used up. Returns whether it found a
+// better vine.
+fn keep_best(
+  page: Page,
+  edit plant: Plant,
+  margins: Survey,
+  take dead_ends: List<DeadEnd>,
+  retry: Retry,
+  edit rng: random.Rng,
+) -> Bool {
+  proved require plant.vine.stems.size > 0 and plant.vine.stalks.is_empty() and retry.suits(plant)
+  claim plant.vine.ground == old plant.vine.ground
+  claim plant.vine.stems.size > 0 and plant.vine.stalks.is_empty()
+  claim result or plant.vine.stems == old plant.vine.stems
+
   first_work = plant.work
-  unplanted = Plant(page, is_wary: true)
   var work = 0, is_changed = false
-  while work < most_work and stops_by_root(page, plant, dead_ends) {
-    trial = try_start(page, unplanted, radius, margins, edit rng)
-    work += trial.plant.work + margins.work() / 20  // The rest is for copying the empty page.
+  while work < most_work {
+    (trial, overhead) = match retry {
+      :cut_back => {
+        end = rng.choice(dead_ends.filter(end => end.bare_share > tolerated_share)) else break
+        hoped_share = bare_share(dead_ends) - end.bare_share / 2.0
+        (try_again(page, plant, end.curl, margins, hoped_share, edit rng), margins.work())
+      }
+      :afresh(unplanted, radius) => {
+        if not stops_by_root(page, plant, dead_ends) { break }
+        (try_start(page, unplanted, radius, margins, edit rng), margins.work() / 20)
+      }
+    }
+
+    work += trial.plant.work + overhead
     left = trial.dead_ends else continue
     if is_better(trial.plant, left, plant, dead_ends) {
       plant = trial.plant
@@ -80,8 +105,8 @@ pub fn start_again(
     }
   }
 
+  // The plant's work takes in every try, kept or not.
   plant.add_work(first_work + work - plant.work)
-  if is_changed { fill_out(page, edit plant, edit rng) }
   is_changed
 }
 
