@@ -17,9 +17,9 @@ pub fn find_wave(
   launches: [Launch],
   edit rng: random.Rng,
 ) -> Wave? {
-  var work = 0
-  found = wave.follow(page, plant.room, route, launches, edit work, edit rng)
-  plant.add_work(work)
+  var spent = 0
+  found = wave.follow(page, plant.room, route, launches, edit spent, edit rng)
+  plant.add_work(spent)
   found
 }
 

@@ -10,6 +10,7 @@ import ./room { MarkRange, Room }
 import ./runner { Runner }
 import ./scroll { Approach }
 import ./vine { Fork, Ground, Stalk, Stem, Vine }
+import ./work
 
 // What drawing and growing need to know of a stem, beside its center line.
 pub data Shoot {
@@ -25,8 +26,7 @@ pub fn Shoot.marks(self) -> MarkRange {
   MarkRange { first: @first_mark, last: @first_mark + @widths.size - 1 }
 }
 
-// `work` stands for the time that it took to grow, and is the same on any machine. It counts each
-// place that was looked at, each outlet that a free place was tried from, and any copying.
+// `work` is what it took to grow, by the costs in work.stet.
 pub type Plant {
   pub readonly vine: Vine,
   pub readonly shoots: List<Shoot>,  // one for each of the vine's stems
@@ -130,10 +130,8 @@ pub fn Plant.cut_back(self, page: Page, cut: Int) -> Plant {
     if not is_added { panic("a stem that fit still fits") }
   }
 
-  rest.work = work_per_mark * rest.room.next_mark()
+  rest.work = work.of_replanting(rest.room.next_mark())
   rest
 }
 
-const work_per_mark = 20
-
-pub fn Plant.add_work(edit self, work: Int) { @work += work }
+pub fn Plant.add_work(edit self, more: Int) { @work += more }

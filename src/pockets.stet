@@ -7,11 +7,8 @@ import ./page { Page }
 import ./plant { Plant }
 import ./route { Errand, Route }
 import ./runner { Draft }
-import ./sending
 import ./ways { Ways }
-
-// About a second's work, for an A4 page's pockets.
-const pocket_work = 15e6
+import ./work
 
 // There may be hundreds, so the longest go first and the time is limited.
 pub fn fill(page: Page, ways: Ways, edit plant: Plant, edit rng: random.Rng) {
@@ -19,10 +16,10 @@ pub fn fill(page: Page, ways: Ways, edit plant: Plant, edit rng: random.Rng) {
   claim plant.vine.stems.size >= (old plant.vine.stems).size
 
   var cover = ways.cover_of(plant), blocked = List<Errand>()
-  most_work = F64(plant.work) + pocket_work * sending.a4_pages(page)
+  most_work = F64(plant.work) + work.for_pockets(page)
   while F64(plant.work) < most_work {
     route = ways.longest_route(cover, :usual(page.leaf_length / 2.0), blocked) else break
-    plant.add_work(ways.work(route))
+    plant.add_work(work.of_routing(ways.cell_count(), route.stations.size))
     if send(page, edit plant, route, edit rng) {
       plant.add_work(ways.catch_up(edit cover, plant))
     } else {

@@ -7,13 +7,10 @@ import ./page { Page }
 import ./plane { Vec }
 import ./plant { Plant, ground_of }
 import ./survey { DeadEnd, Survey }
+import ./work
 
 // A dead end that leaves no more than this share bare is left for the leaves.
 const tolerated_share = 0.02
-
-// Some open room can't be filled by any try. This much work takes about half a second, and is
-// enough for over a hundred tries in a narrow margin.
-const most_work = 10_000_000
 
 pub fn fill_out(page: Page, edit plant: Plant, edit rng: random.Rng) {
   require plant.vine.stems.size > 0 and plant.vine.stalks.is_empty()
@@ -82,21 +79,22 @@ fn keep_best(
   claim result or plant.vine.stems == old plant.vine.stems
 
   first_work = plant.work
-  var work = 0, is_changed = false
-  while work < most_work {
+  cells = margins.cell_count()
+  var spent = 0, is_changed = false
+  while spent < work.for_pruning {
     (trial, overhead) = match retry {
       :cut_back => {
         end = rng.choice(dead_ends.filter(end => end.bare_share > tolerated_share)) else break
         hoped_share = bare_share(dead_ends) - end.bare_share / 2.0
-        (try_again(page, plant, end.curl, margins, hoped_share, edit rng), margins.work())
+        (try_again(page, plant, end.curl, margins, hoped_share, edit rng), work.of_surveying(cells))
       }
       :afresh(unplanted, radius) => {
         if not stops_by_root(page, plant, dead_ends) { break }
-        (try_start(page, unplanted, radius, margins, edit rng), margins.work() / 20)
+        (try_start(page, unplanted, radius, margins, edit rng), work.of_clearing(cells))
       }
     }
 
-    work += trial.plant.work + overhead
+    spent += trial.plant.work + overhead
     left = trial.dead_ends else continue
     if is_better(trial.plant, left, plant, dead_ends) {
       plant = trial.plant
@@ -106,7 +104,7 @@ fn keep_best(
   }
 
   // The plant's work takes in every try, kept or not.
-  plant.add_work(first_work + work - plant.work)
+  plant.add_work(first_work + spent - plant.work)
   is_changed
 }
 
@@ -188,7 +186,7 @@ fn try_start(
   if plant.shoots.size < 3 { return Trial { plant, dead_ends: none } }
 
   growth.spread(page, edit plant, edit buds, Probe { generations: 2, radius }, edit rng)
-  plant.add_work(margins.work())
+  plant.add_work(work.of_surveying(margins.cell_count()))
   stopped = margins.dead_ends(plant).filter(end => not buds.are_on(end.curl))
   if stops_by_root(page, plant, stopped) { return Trial { plant, dead_ends: none } }
 

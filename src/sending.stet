@@ -14,13 +14,12 @@ import ./runner { Draft }
 import ./vine { Fork }
 import ./wave { Launch }
 import ./ways { Cover, Demand, Scope, Ways }
+import ./work
 
-// At first a runner has to look its best, and then any will do. Each is tried until this much work
-// has gone into cutting back, since some ways can't be got into at all. That takes about a
-// second.
+// At first a runner has to look its best, and then any will do.
 table Standard | most_work: F64 {
-  strict       | 7e6
-  lenient      | 14e6
+  strict       | work.for_strict_runners
+  lenient      | work.for_lenient_runners
 }
 
 // What's to fill the wide margins. That's usually left to the curls, and then only the runners into
@@ -31,9 +30,6 @@ table Plan   | ahead_of_curls: Scope | leads_into_curls: Bool | may_cross_wide_r
   by_runners | :any_margin           | false                  | true
 }
 
-// About the most work that an A4 page's curls take.
-const slowest_curls = 14e6
-
 // Where the vine is in a runner's way, it's cut back to let the runner go first. That try is kept
 // if it leaves less bare.
 pub fn send_runners(page: Page, ways: Ways, edit plant: Plant, edit rng: random.Rng) {
@@ -41,20 +37,18 @@ pub fn send_runners(page: Page, ways: Ways, edit plant: Plant, edit rng: random.
   claim plant.vine.ground == old plant.vine.ground and plant.vine.stalks.is_empty()
   claim if succeeds { plant.vine.stems.size > 0 }
 
-  // A larger page has more ways to get into, and one whose curls were quick has time to spare.
-  spare = max(1.0 - F64(plant.work) / slowest_curls, 0.0)
-  allowance = a4_pages(page) * (1.0 + 1.4 * spare)
+  allowance = work.runner_allowance(page, plant.work)
   plan: Plan = if page.do_curls_spread() { :by_curls } else { :by_runners }
-  var work = 0
+  var spent = 0
   for standard in Standard.all {
     var job = Job { plant, plan, standard, cover: ways.cover_of(plant) }
     job.send_all(page, ways, edit rng)
-    while F64(work) < allowance * standard.most_work {
+    while F64(spent) < allowance * standard.most_work {
       errand = rng.choice(job.blocked) else break
       var trial = job.cut_for(errand, page, ways, edit rng)
       is_started = trial.start_with(errand, job.blocked_near(errand, ways), page, ways, edit rng)
       if is_started { trial.send_all(page, ways, edit rng) }
-      work += trial.plant.work
+      spent += trial.plant.work
       if is_started and trial.bare_count(page, ways) < job.bare_count(page, ways) { job = trial }
     }
 
@@ -63,12 +57,6 @@ pub fn send_runners(page: Page, ways: Ways, edit plant: Plant, edit rng: random.
   }
 
   if plant.vine.stems.is_empty() or is_stub(plant) { fail Stunted.no_runner_room }
-}
-
-// How many A4 pages it's as large as, for the size of its runners. It's at least 1.
-pub fn a4_pages(page: Page) -> F64 {
-  area = page.width * page.height / max(page.runner_room() / 5.0, 1.0).powi(2)
-  max(area / (210.0 * 297.0), 1.0)
 }
 
 // A plant that runners are being sent from. `buds` are for the curls that are still to grow from
@@ -114,7 +102,7 @@ fn Job.start_with(
     and @plant.vine.stalks == old @plant.vine.stalks
 
   route = ways.route_for(errand, @cover)
-  @plant.add_work(2 * ways.work(route))
+  @plant.add_work(work.of_rerouting(ways.cell_count(), route.stations.size))
   if not @plan.may_cross_wide_room and route.crosses_wide_room(page) { return false }
 
   launches = @launches(page, route)
@@ -150,7 +138,7 @@ fn Job.send_next(edit self, page: Page, ways: Ways, scope: Scope, edit rng: rand
   claim @plant.vine.stems.size >= (old @plant.vine.stems).size
 
   route = ways.longest_route(@cover, @demand(page), @blocked, scope) else return false
-  @plant.add_work(ways.work(route))
+  @plant.add_work(work.of_routing(ways.cell_count(), route.stations.size))
   launches = launching.two_way(page, @plant, @launches(page, route))
   is_refused = @standard is :strict and doubles_back(page, @plant, route)
   if is_refused or not @send(page, ways, route, launches, edit rng) { @blocked.push(route.errand) }

@@ -10,6 +10,7 @@ import ./plant { Plant }
 import ./ribbon
 import ./scroll { Approach, Spot }
 import ./vine { Fork }
+import ./work
 
 const most_misses = 8
 
@@ -40,12 +41,12 @@ pub fn fill_nearest(page: Page, edit plant: Plant, search: Search, edit rng: ran
     distance = touching + slack * (search.radius + 0.2 * around.radius)
     var misses = 0
     for center in ring(around.center, distance, search.radius, edit rng) {
-      plant.add_work(1)
+      plant.add_work(work.of_looking)
       is_free = plant.room.holds_disc(center, search.radius)
         and plant.room.has_elbow_room(center, search.radius, extra_gap)
       if not is_free { continue }
 
-      plant.add_work(outlets.size)
+      plant.add_work(work.of_joining(outlets.size))
       if join(page, edit plant, outlets, Spot { center, radius: search.radius }) { return true }
       misses += 1
       if misses == most_misses and not is_thorough { break }

@@ -42,8 +42,7 @@ pub fn Survey.new(page: Page) -> Survey {
   Survey { grid, places, reach: page.smallest_curl }
 }
 
-// About what it takes to find the dead ends once, in the units of a plant's `work`.
-pub fn Survey.work(self) -> Int { @grid.size() / 4 }
+pub fn Survey.cell_count(self) -> Int { @grid.size() }
 
 // A curl that the vine stops at, though there's room for another beyond it. `bare_share` is how
 // much of the open margins is bare that way.

@@ -9,6 +9,7 @@ import ./room { MarkRange, Room, no_marks }
 import ./route { Route, Station }
 import ./scroll { Start }
 import ./vine { Fork }
+import ./work
 
 pub data Bend { start: Start, radius: F64, sweep: F64 }
 
@@ -64,13 +65,13 @@ const kept_per_stage = 6
 // Most first bends are blocked, so where there are few launches, each is tried many times.
 const first_tries = 150
 
-// Goes as far along the route as it can, and adds what that took to `work`, in a plant's units.
+// Goes as far along the route as it can, and adds the work that took to `spent`.
 pub fn follow(
   page: Page,
   room: Room,
   route: Route,
   launches: [Launch],
-  edit work: Int,
+  edit spent: Int,
   edit rng: random.Rng,
 ) -> Wave? {
   unit = page.runner_room()
@@ -92,6 +93,7 @@ pub fn follow(
     }
   }
 
+  var sorted_steps = 0
   for stage in 0..search.waiting.size {
     var steps = replace(edit search.waiting[stage], [])
     steps.sort_by(step => step.cost)
@@ -107,10 +109,10 @@ pub fn follow(
       search.branch_out(step.launch, search.kept.size - 1, step.station, edit rng)
     }
 
-    work += 8 * steps.size
+    sorted_steps += steps.size
   }
 
-  work += 200 * (search.kept.size + max(launches.size, first_tries))
+  spent += work.of_waving(sorted_steps, search.kept.size + max(launches.size, first_tries))
 
   // A little more length isn't worth a cramped last bend.
   ends = search.kept.filter(step => step.before is not none)

@@ -18,8 +18,8 @@ fn wave_among(blocks: Str, seed: Int) -> Wave {
     parting: no_marks,
   })
 
-  var rng = random.new(seed), work = 0
-  follow(page, Room(page), route, launches, edit work, edit rng) else panic("there's no wave")
+  var rng = random.new(seed), spent = 0
+  follow(page, Room(page), route, launches, edit spent, edit rng) else panic("there's no wave")
 }
 
 fn Wave.tip(self) -> Vec { @bends[@bends.size - 1].end().at }

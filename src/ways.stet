@@ -8,6 +8,7 @@ import ./room { Room }
 import ./route { Errand, Route }
 import ./scroll { Spot }
 import ./shape { Figure }
+import ./work
 
 // `room` has just the text and the border. A place is bare if it's farther than `reach` from the
 // vine. The first place is the root, and each other comes after the one that it's reached from.
@@ -139,7 +140,8 @@ pub fn Ways.catch_up(self, edit cover: Cover, plant: Plant) -> Int {
   }
 
   cover.stems = plant.shoots.size
-  @grid.lower(edit cover.distances, discs, @sight) / 4 + discs.size
+  swept_cells = @grid.lower(edit cover.distances, discs, @sight)
+  work.of_covering(swept_cells, discs.size)
 }
 
 pub fn Ways.cover_of(self, plant: Plant) -> Cover {
@@ -322,5 +324,4 @@ pub fn Ways.route_for(self, errand: Errand, cover: Cover) -> Route {
   }
 }
 
-// About what it takes to find a route, in the units of a plant's `work`.
-pub fn Ways.work(self, route: Route) -> Int { @grid.size() / 6 + 60 * route.stations.size }
+pub fn Ways.cell_count(self) -> Int { @grid.size() }
