@@ -1,5 +1,6 @@
 // The finished design as plain shapes. Both pictures are made from one Drawing.
 import random
+import ./bare
 import ./exact { Point }
 import ./flowers
 import ./growth
@@ -37,11 +38,6 @@ fn Drawing.outlines(self) -> List<List<Vec>> {
   (@stems + @stalks).map(outline => outline.map(plane.from_point))
     + @leaves.map(leaf => copy leaf.shape.outline)
 }
-
-// How much of a wide margin has to be bare around a place, for the vine to have stopped short of
-// it, or else for it to get a runner as a pocket.
-const stopped_share = 0.05
-const pocket_share = 0.02
 
 // It uses no port, so nothing but the page and the seed can affect the design.
 pub fn design(page: Page, seed: Int) -> Drawing uses nothing {
@@ -118,7 +114,7 @@ fn Sketch.reach_bare_margins(edit self, page: Page, edit ways: Ways) {
   proved require @is_of(page)
   claim if succeeds { @is_of(page) and @plant.vine.stems.size > 0 }
 
-  ways.excuse(page, @plant, @drawing.leaves, stopped_share)
+  ways.excuse(page, @plant, @drawing.leaves, bare.stopped_share)
   sending.send_runners(page, ways, edit @plant, edit @rng)
   @redraw(page)
 }
@@ -127,7 +123,7 @@ fn Sketch.fill_pockets(edit self, page: Page, edit ways: Ways) {
   proved require @is_of(page)
   claim @is_of(page) and @plant.vine.stems.size >= (old @plant.vine.stems).size
 
-  ways.excuse(page, @plant, @drawing.leaves, pocket_share)
+  ways.excuse(page, @plant, @drawing.leaves, bare.pocket_share)
   pockets.fill(page, ways, edit @plant, edit @rng)
   @redraw(page)
 }

@@ -1,6 +1,7 @@
 // Where the vine stops short of an open margin, cuts it back and lets it try again. This comes
 // before any runners, so every stem is a curl.
 import random
+import ./bare { tolerated_share }
 import ./buds { Buds, Origin }
 import ./growth { Probe }
 import ./page { Page }
@@ -8,9 +9,6 @@ import ./plane { Vec }
 import ./plant { Plant, ground_of }
 import ./survey { DeadEnd, Survey }
 import ./work
-
-// A dead end that leaves no more than this share bare is left for the leaves.
-const tolerated_share = 0.02
 
 pub fn fill_out(page: Page, edit plant: Plant, edit rng: random.Rng) {
   require plant.vine.stems.size > 0 and plant.vine.stalks.is_empty()

@@ -20,7 +20,7 @@ pub data Route {
 }
 
 // What a route is for, which stays the same when the vine is cut back. These are the numbers of two
-// places in ways.stet: the first that's bare, and the last.
+// waypoints in ways.stet: the first that's bare, and the last.
 pub data Errand { bare: Int, goal: Int }
 
 // The mouth of another way, beside a station. `side` is 1 for the right, and -1 for the left.

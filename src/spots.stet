@@ -1,6 +1,7 @@
 // Looks for a free spot for one curl, and for an arc that joins it to the vine.
 import math { tau }
 import random
+import ./bare { Extent }
 import ./buds { Search }
 import ./outlet { Outlet, outlets_of, outlets_on, root_outlets }
 import ./page { Page }
@@ -29,7 +30,7 @@ pub fn fill_nearest(page: Page, edit plant: Plant, search: Search, edit rng: ran
 
   // A spiral falls away from its spot's rim, so a child can sit a little inside that.
   extra_gap = max(page.curl_gap - page.gap, 0.0)
-  touching = 0.8 * around.radius
+  touching = Extent.outer_turn.share_of_radius * around.radius
     + search.radius
     + if search.origin.is_root() { 0.0 } else { page.gap + extra_gap }
 
