@@ -1,5 +1,6 @@
-// The vine's stems and stalks, and the rules that they keep. The searches in growth.stet and
-// leaves.stet only propose them: this module decides, so the searches are free to change.
+// The vine's stems and stalks, and the rules that they keep. The searches for curls (spots.stet),
+// runners (wave.stet) and leaves (leaves.stet) only propose them: this module decides, so no change
+// to a search can break a rule.
 import ./exact { Piece, Point }
 import ./line { Line, never_touch, never_touches_itself }
 import ./winding { lies_outside }
