@@ -1,43 +1,28 @@
 // How much of the margins the vine fills, as measured on its picture.
+import ./helpers { Percent, between }
+import ./margins { check_filled }
 import ./page
-import ./ruler { corners_at, trace_of }
-import ./rules { bare_share, check_page }
-import ./sheet { Leaf, Sheet }
+import ./rules { check_page }
 
 fn page_of(members: Str) -> Page { page.read(`{` + members + "}") }
 
 const a4 = `"width": 210, "height": 297, `
 
-// The vine keeps every rule, and at most 5% of the room is farther than `smallest_curl` from it.
-fn check_full(members: Str, seed: Int) {
-  layout = page_of(members)
-  expect bare_share(layout, check_page(layout, seed), layout.smallest_curl) <= 0.05
-}
-
-test "the bare share is of the room outside the border and the text's gap" {
-  layout = page_of(
-    `"width": 100, "height": 116, "root": [14, 14], "blocked": [{"rect": [22.5, 0, 99, 200]}]`
-  )
-  line = trace_of(corners_at([(8, 38), (20, 38)]), false)
-  drawn = Sheet { stems: [], leaves: [Leaf { parts: [line] }], blooms: [] }
-  expect bare_share(layout, drawn, 10.0) == 0.8
-}
-
 test "with a gap of a quarter of the largest curl, the vine fills an empty page" {
   set_time_limit(120s)
-  check_full(a4 + `"root": [105, 148], "blocked": [], "gap": 4, "largest_curl": 16`, each(1..=10))
+  check_filled(
+    page_of(a4 + `"root": [105, 148], "blocked": [], "gap": 4, "largest_curl": 16`),
+    each(1..=10),
+  )
 }
 
 test "with a wide gap, the vine climbs both sides of the text" {
   set_time_limit(120s)
   text = `"width": 148, "height": 210, "root": [14, 196], "blocked": [{"rect": [40, 40, 76, 100]}]`
-  check_full(text + `, "gap": 3, "largest_curl": 16`, each(1..=20))
+  check_filled(page_of(text + `, "gap": 3, "largest_curl": 16`), each(1..=20))
 }
 
-type Percent = Int where 0 <= it <= 100
 type LargestCurl = Int where 10 <= it <= 60
-
-fn between(low: F64, high: F64, share: Percent) -> F64 { low + (high - low) * F64(share) / 100.0 }
 
 // The page has room for about 20 of the largest curls. The gap is drawn as how far it falls short
 // of a quarter of one, so that it's often wide.
@@ -68,24 +53,30 @@ test "the vine fills an empty page for any gap up to a quarter of the largest cu
   seed: u32,
 ) {
   set_time_limit(120s)
-  check_full(empty.members(), seed)
+  check_filled(page_of(empty.members()), seed)
 }
 
 test "a gap of a quarter of the default curls, or of very large ones, fills an empty page too" {
   set_time_limit(120s)
   large = `"width": 2200, "height": 2200, "largest_curl": 400, "smallest_curl": 300, "gap": 100`
   sizes = each(a4 + `"gap": 9.5`, large + `, "leaves": []`)
-  check_full(sizes + `, "root": [105, 148], "blocked": []`, each(1..=3))
+  check_filled(page_of(sizes + `, "root": [105, 148], "blocked": []`), each(1..=3))
 }
 
 test "from the middle of a narrow margin, the vine runs both ways" {
   set_time_limit(120s)
-  check_full(a4 + `"root": [14, 148], "blocked": [{"rect": [22.5, 0, 200, 297]}]`, each(1..=20))
+  check_filled(
+    page_of(a4 + `"root": [14, 148], "blocked": [{"rect": [22.5, 0, 200, 297]}]`),
+    each(1..=20),
+  )
 }
 
 test "from the center of a foot margin, the vine runs both ways" {
   set_time_limit(120s)
-  check_full(a4 + `"root": [105, 282], "blocked": [{"rect": [0, 0, 210, 272]}]`, each(1..=20))
+  check_filled(
+    page_of(a4 + `"root": [105, 282], "blocked": [{"rect": [0, 0, 210, 272]}]`),
+    each(1..=20),
+  )
 }
 
 type Edge = left | right | head | foot
@@ -110,7 +101,7 @@ fn Margin.members(self) -> Text {
 
 test "a straight margin is filled from any root" (margin: Margin, seed: u32) {
   set_time_limit(120s)
-  check_full(margin.members(), seed)
+  check_filled(page_of(margin.members()), seed)
 }
 
 // The first curl is hardest to get past from here.
@@ -120,13 +111,16 @@ test "the narrowest margin is filled from anywhere on its center line" (
   seed: u32,
 ) {
   set_time_limit(120s)
-  check_full(Margin { edge, wider_by: 0, across: 50, along }.members(), seed)
+  check_filled(page_of(Margin { edge, wider_by: 0, across: 50, along }.members()), seed)
 }
 
 test "a narrow margin that opens on a wide one is filled too, wherever the root is" {
   set_time_limit(120s)
   root = each("[14, 100]", "[14, 192]", "[150, 283]")
-  check_full(a4 + `"blocked": [{"rect": [22.5, 0, 200, 200]}], "root": ` + root, each(1..=4))
+  check_filled(
+    page_of(a4 + `"blocked": [{"rect": [22.5, 0, 200, 200]}], "root": ` + root),
+    each(1..=4),
+  )
 }
 
 const water_lily = "M0 0 L-30 -4 C-30 -45 40 -45 40 0 C40 45 -30 45 -30 4 Z"

@@ -1,8 +1,10 @@
 import random
+import ./drawing
 import ./exact { Point }
 import ./growth
 import ./line { Line }
 import ./page { Page }
+import ./picture
 import ./plant { Plant }
 
 pub fn line_through(points: [(Int, Int)]) -> Line { Line(points.map(((x, y)) => Point { x, y })) }
@@ -16,4 +18,15 @@ pub fn page_with(members: Str) -> Page {
 pub fn grown(page: Page, seed: Int = 1) -> Plant {
   var rng = random.new(seed)
   growth.grow(page, edit rng, is_wary: true)
+}
+
+pub fn color_picture(layout: Page, seed: Int) -> Text {
+  picture.svg(layout, drawing.design(layout, seed), :color, false)
+}
+
+// For generated lengths.
+pub type Percent = Int where 0 <= it <= 100
+
+pub fn between(low: F64, high: F64, share: Percent) -> F64 {
+  low + (high - low) * F64(share) / 100.0
 }

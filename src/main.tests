@@ -2,7 +2,7 @@
 import codec
 import sha256
 import server/scenarios { CommandResult, main_host, read_file, run_command, write_file }
-import ./sheet
+import ./sheet { attributes_in }
 
 const card =
   `{"width": 70, "height": 60, "root": [12, 48], "blocked": [{"rect": [35, 30, 25, 20]}]}`
@@ -13,11 +13,6 @@ fn with_tool(scene: fn()) {
 
 fn saved(name: Str) -> Text { read_file(name) else panic("{name} wasn't saved") }
 
-// The `d` attribute of each path.
-fn paths_in(svg: Str) -> List<Text> {
-  svg.split_text(" d='").list()[1..].map(rest => "{rest.cut('\'').0}")
-}
-
 fn refusal(exit_code: u8, message: Str) -> CommandResult {
   CommandResult { exit_code, stderr: "vine: {message}\n" }
 }
@@ -25,7 +20,8 @@ fn refusal(exit_code: u8, message: Str) -> CommandResult {
 test "both pictures show the same vine, at the page's true size" with scenarios {
   with_tool(() => {
     expect run_command("card --outline o --color c") == CommandResult {}
-    expect paths_in(saved("o")).size > 4 and paths_in(saved("o")) == paths_in(saved("c"))
+    expect attributes_in(saved("o"), "d").size > 4
+      and attributes_in(saved("o"), "d") == attributes_in(saved("c"), "d")
     expect saved("o").contains("width='70mm' height='60mm' viewBox='0 0 70 60'")
     expect saved("c").contains("#8a6a35")
     for color in saved("o").split('#').list()[1..] {
@@ -47,7 +43,7 @@ test "a seed always gives the same vine, and another seed another" with scenario
 test "guides show the blocked areas" with scenarios {
   with_tool(() => {
     expect run_command("card --outline o --color c --guides") == CommandResult {}
-    expect paths_in(saved("o"))[0]
+    expect attributes_in(saved("o"), "d")[0]
       == "M35.000,30.000 60.000,30.000 60.000,50.000 35.000,50.000 35.000,30.000Z"
   })
 }
@@ -191,7 +187,8 @@ test "runners let a vine start in a narrow margin, but not where there's no room
       == refusal(2, `in the page file, "runners": must be true or false`)
     expect read_file("o") is none and read_file("c") is none
     expect run_command("on --outline o --color c") == CommandResult {}
-    expect paths_in(saved("o")).size > 100 and paths_in(saved("o")) == paths_in(saved("c"))
+    expect attributes_in(saved("o"), "d").size > 100
+      and attributes_in(saved("o"), "d") == attributes_in(saved("c"), "d")
   })
 }
 
@@ -203,7 +200,7 @@ fn pens_in(svg: Str) -> Text {
   svg.split_text("<g id='")
     .list()[1..]
     .filter_map(layer => {
-      var widths = sheet.attributes_in(layer, "stroke-width")
+      var widths = attributes_in(layer, "stroke-width")
       widths.dedup()
       if widths.is_empty() { none } else { "{layer.cut('\'').0} {widths.join(" ")}" }
     })

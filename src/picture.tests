@@ -4,7 +4,7 @@ import sha256
 import ./helpers
 import ./random_page
 import ./ruler { Xy, corners_at }
-import ./rules { check_page, check_refusal }
+import ./rules { check_page, check_page_or_refusal, check_refusal }
 import ./sheet { Sheet }
 
 // The page is 90 mm square, and has its root at (10, 80). Returns how many paths the stems have.
@@ -170,15 +170,15 @@ test "the rules hold on crowded pages, which stay full and have large flowers" {
 
 test "the rules hold on a page of any size, with any root, blocks and shapes" (seed: u32) {
   set_time_limit(120s)
-  layout = page.read(random_page.source(seed))
-  _ = check_page(layout, seed) catch reason { check_refusal(layout, reason) }
+  layout = random_page.of(seed)
+  check_page_or_refusal(layout, seed)
 }
 
 test "most of those pages grow a vine, so the rules are really tried on them" {
   set_time_limit(120s)
   var grown = 0
   for seed in 0..20 {
-    plant = helpers.grown(page.read(random_page.source(seed)), seed) catch _ { continue }
+    plant = helpers.grown(random_page.of(seed), seed) catch _ { continue }
 
     if plant.shoots.size >= 3 { grown += 1 }
   }
@@ -203,20 +203,20 @@ test "without runners, a page gets the picture that it always did" {
   set_time_limit(120s)
   kept = each(Kept.all)
   layout = page.read(`{` + kept.members + "}")
-  color = svg(layout, drawing.design(layout, kept.seed), :color, false)
+  color = helpers.color_picture(layout, kept.seed)
   expect codec.hex(sha256.sha256(color)).starts_with(kept.digest)
 }
 
 test "the rules hold with runners, on a page of any size" (seed: u32) {
   set_time_limit(120s)
-  layout = Page { ..page.read(random_page.source(seed)), runners: true }
-  _ = check_page(layout, seed) catch reason { check_refusal(layout, reason) }
+  layout = Page { ..random_page.of(seed), runners: true }
+  check_page_or_refusal(layout, seed)
 }
 
 test "the rules hold for runners in narrow margins, whatever the sizes" (seed: u32) {
   set_time_limit(120s)
   layout = random_page.with_narrow_margins(seed)
-  _ = check_page(layout, seed) catch reason { check_refusal(layout, reason) }
+  check_page_or_refusal(layout, seed)
 }
 
 // A water lily, an arrowhead, one with a single lobe, and one whose vein points back.
@@ -229,14 +229,9 @@ const lobed_shapes = [
 
 test "the rules hold for leaves that reach back past their base" (has_runners: Bool, seed: u32) {
   set_time_limit(120s)
-  given = if has_runners {
-    random_page.with_narrow_margins(seed)
-  } else {
-    page.read(random_page.source(seed))
-  }
-
+  given = random_page.of_either_kind(seed, has_runners)
   layout = Page { ..given, leaves: lobed_shapes[..].map(shape => page.LeafKind { shape }) }
-  _ = check_page(layout, seed) catch reason { check_refusal(layout, reason) }
+  check_page_or_refusal(layout, seed)
 }
 
 test "with a gap as wide as a curl, a branch doesn't come back to the start of its parent" {
@@ -280,7 +275,7 @@ type PenHundredths = Int where 10 <= it <= 200
 
 // The color picture's paths and their colors.
 fn vine_on(layout: Page, seed: Int) -> List<Text> {
-  color = svg(layout, drawing.design(layout, seed), :color, false)
+  color = helpers.color_picture(layout, seed)
   sheet.attributes_in(color, "d") + sheet.attributes_in(color, "fill")
 }
 
@@ -290,12 +285,7 @@ test "a change of pen keeps the vine, and the rules hold with any pen" (
   seed: u32,
 ) {
   set_time_limit(120s)
-  plain = if has_runners {
-    random_page.with_narrow_margins(seed)
-  } else {
-    page.read(random_page.source(seed))
-  }
-
+  plain = random_page.of_either_kind(seed, has_runners)
   inked = Page { ..plain, pen_width: F64(pen) / 100.0 }
   _ = check_page(inked, seed) catch reason {
     check_refusal(inked, reason)

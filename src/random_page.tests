@@ -85,10 +85,12 @@ pub fn source(seed: Int) -> Text {
   "\{{members.join(", ")}}"
 }
 
+pub fn of(seed: Int) -> Page { page.read(source(seed)) }
+
 // The same page with runners, and with two columns of text that leave about the room for one on
 // most sides. The root is in the left margin.
 pub fn with_narrow_margins(seed: Int) -> Page {
-  given = Page { ..page.read(source(seed)), runners: true }
+  given = Page { ..of(seed), runners: true }
   var rng = random.new(seed)
   var dice = Dice { rng, scale: given.runner_room() }
   rooms = List.filled_by(5, _ => dice.length(0.8, 4.0))
@@ -103,4 +105,8 @@ pub fn with_narrow_margins(seed: Int) -> Page {
   ]
   root = (given.border + rooms[0] * dice.between(0.3, 0.7), given.root.1)
   Page { ..given, root, blocked: texts + given.blocked.first_items(dice.rng.below(2)) }
+}
+
+pub fn of_either_kind(seed: Int, has_runners: Bool) -> Page {
+  if has_runners { with_narrow_margins(seed) } else { of(seed) }
 }

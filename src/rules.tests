@@ -20,13 +20,18 @@ pub fn check_page(layout: Page, seed: Int) -> Sheet {
   check_paths(outline, color, drawn)
   check_center_lines(design.vine, drawn)
   check_frame(layout, [outline, color])
-  check_margins(layout, drawn)
+  check_border_and_text(layout, drawn)
   check_ink(layout, outline, drawn)
   check_stems(layout, drawn)
   check_leaves(layout, drawn)
   check_blooms(layout, drawn)
   check_endings(layout, drawn)
   drawn
+}
+
+// For a page that may be refused.
+pub fn check_page_or_refusal(layout: Page, seed: Int) {
+  _ = check_page(layout, seed) catch reason { check_refusal(layout, reason) }
 }
 
 // How much of the room outside the border and the text's gap is farther than `reach` from all
@@ -127,7 +132,7 @@ fn check_frame(layout: Page, pictures: [Text]) {
 }
 
 // Nothing is in the border, in the text, or within `text_gap` of it.
-fn check_margins(layout: Page, drawn: Sheet) {
+fn check_border_and_text(layout: Page, drawn: Sheet) {
   texts = layout.blocked.map(text_in)
   border = layout.border - rounding
   for trace in drawn.traces() {

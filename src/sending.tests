@@ -1,74 +1,13 @@
 // What runners fill, and how they look, as measured on the picture.
-import ./drawing
+import ./helpers { Percent, between, color_picture }
+import ./margins { areas, check_filled, check_margins, length_of }
 import ./page { Block }
-import ./picture
 import ./rules { Area, bare_share_in, check_page }
-import ./ruler { Xy, bend }
+import ./ruler { Xy }
 import ./sheet { Sheet, Stem }
 
 fn a4_with(members: Str) -> Page {
   page.read(`{"width": 210, "height": 297, "runners": true, ` + members + "}")
-}
-
-// Each margin of an A4 page is given by its left, top, right and bottom.
-fn areas(sides: [(F64, F64, F64, F64)]) -> List<Area> {
-  sides.map(((left, top, right, bottom)) => Area { left, top, right, bottom })
-}
-
-// The vine keeps every rule, and each margin is at most 5% bare. The narrow ones are straight.
-fn check_margins(layout: Page, seed: Int, narrow: [Area], wide: [Area]) -> Sheet {
-  drawn = check_page(layout, seed)
-  for area in narrow {
-    expect bare_share_in(area, layout, drawn, 10.0, 1.5) <= 0.05
-    check_waves(area, drawn)
-    check_leafiness(area, drawn)
-  }
-
-  for area in wide { expect bare_share_in(area, layout, drawn, 10.0, 3.0) <= 0.05 }
-  drawn
-}
-
-fn length_of(line: [Xy]) -> F64 {
-  List.filled_by(line.size - 1, i => line[i].distance(line[i + 1])).sum()
-}
-
-// Away from the margin's ends, each bend between a runner's first and last is 6 to 25 mm long, and
-// each two together swing across a third of the room.
-fn check_waves(area: Area, drawn: Sheet) {
-  is_upright = area.bottom - area.top > area.right - area.left
-  (room, straight) = if is_upright {
-    (area.right - area.left, Area { ..area, top: area.top + 12.0, bottom: area.bottom - 12.0 })
-  } else {
-    (area.bottom - area.top, Area { ..area, left: area.left + 12.0, right: area.right - 12.0 })
-  }
-
-  for runner in drawn.runners() {
-    arcs = runner.arcs()
-    for i in 1..arcs.size - 1 {
-      if arcs[i].all(point => straight.holds(point)) { expect 6.0 <= length_of(arcs[i]) <= 25.0 }
-      both = arcs[i - 1] + arcs[i]
-      if both.all(point => straight.holds(point)) {
-        across = both.map(point => if is_upright { point.x } else { point.y }).sorted()
-        expect across[across.size - 1] - across[0] >= room / 3.0
-      }
-    }
-  }
-}
-
-// A runner has a leaf for each 15 mm of the margin that it runs along, and some on each side.
-fn check_leafiness(area: Area, drawn: Sheet) {
-  for runner in drawn.runners() {
-    inside = runner.arcs().filter(arc => arc.all(point => area.holds(point)))
-    length = inside.sum(arc => length_of(arc))
-    sides = drawn.stems[drawn.stem_count()..].filter_map(stalk => {
-      fork = try runner.middle.find_where(point => point.distance(stalk.middle[0]) < 0.002)
-      if not area.holds(runner.middle[fork]) { return none }
-      bend(runner.middle[fork - 1], runner.middle[fork], stalk.middle[1]) > 0.0
-    })
-
-    expect F64(sides.size) >= (length / 15.0).floor()
-    expect length < 30.0 or (sides.has(true) and sides.has(false))
-  }
 }
 
 const book_page = `"root": [190, 280], "blocked": [{"rect": [18, 20, 147, 220]}]`
@@ -84,10 +23,7 @@ test "runners fill a book page's head and inner edge, and the wide margins keep 
 test "a page that curls fill gets the same pictures with runners as without" (seed: u32) {
   set_time_limit(120s)
   layout = a4_with(`"root": [14, 283], "blocked": [{"rect": [40, 40, 130, 207]}]`)
-  pictures = [layout, Page { ..layout, runners: false }].map(
-    given => picture.svg(given, drawing.design(given, seed), :color, false)
-  )
-  expect pictures[0] == pictures[1]
+  expect color_picture(layout, seed) == color_picture(Page { ..layout, runners: false }, seed)
 }
 
 test "in 5 mm of room, a runner's leaves shrink as far as a fifth of their length" {
@@ -211,10 +147,6 @@ test "where two gutters cross, the vine takes all four ways" {
   ])
   _ = check_margins(layout, each(1..=3), gutters, [])
 }
-
-type Percent = Int where 0 <= it <= 100
-
-fn between(low: F64, high: F64, share: Percent) -> F64 { low + (high - low) * F64(share) / 100.0 }
 
 // From 5 to 40 mm, and usually too narrow for a curl.
 fn room_of(wider_by: Percent) -> F64 { 5.0 + 35.0 * between(0.0, 1.0, wider_by).powi(4) }
@@ -356,10 +288,6 @@ test "runners scale down with the other sizes, and keep out of the wide margins"
   expect drawn.runners().all(runner => runner.tip().y < 166.0)
 }
 
-fn color_picture(layout: Page, seed: Int) -> Text {
-  picture.svg(layout, drawing.design(layout, seed), :color, false)
-}
-
 test "a sliver in the corner behind the root is no reason to change the pictures" {
   set_time_limit(120s)
   layout = a4_with(
@@ -440,10 +368,6 @@ fn ringed(sizes: Str, width: F64, height: F64, room: F64) -> Page {
     root: (8.0 + room / 2.0, height / 2.0),
     blocked: [:rect(inset, inset, width - 2.0 * inset, height - 2.0 * inset)],
   }
-}
-
-fn check_filled(layout: Page, seed: Int) {
-  expect rules.bare_share(layout, check_page(layout, seed), layout.smallest_curl) <= 0.05
 }
 
 test "with a wide gap, a margin that just holds a curl is filled all the way round" {
