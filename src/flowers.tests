@@ -1,8 +1,8 @@
 import ./growth
-import ./helpers { page_with }
+import ./helpers { small_page }
 
-fn in_bloom(members: Str) -> (Plant, List<Figure>) {
-  page = page_with(`"blocked": [{"rect": [50, 0, 50, 100]}], ` + members)
+fn in_bloom(flowers: [Flower]) -> (Plant, List<Figure>) {
+  page = Page { ..small_page, blocked: [:rect(50, 0, 50, 100)], flowers }
   var rng = random.new(1)
   plant = growth.grow(page, edit rng, is_wary: true)
   var room = copy plant.room
@@ -12,7 +12,7 @@ fn in_bloom(members: Str) -> (Plant, List<Figure>) {
 
 test "each curl ends under one flower or berry, which covers no other stem" {
   (plant, figures) =
-    in_bloom(`"flowers": [{"petal": "round", "petals": 5, "color": "#f00", "heart_color": "#ff0"}]`)
+    in_bloom([Flower { petal: "round", petals: 5, color: "#f00", heart_color: "#ff0" }])
   expect figures.any(figure => figure.color == "#ff0")
   for i, curl in plant.vine.stems {
     points = curl.line.points.map(plane.from_point)
@@ -29,4 +29,4 @@ test "a flower has the petals that were asked for" {
   expect colors.join("") == "#f00".repeat(7) + "#ff0"
 }
 
-test "with no flowers the curls are bare" { expect in_bloom(`"flowers": []`).1.is_empty() }
+test "with no flowers the curls are bare" { expect in_bloom([]).1.is_empty() }

@@ -1,9 +1,9 @@
 import random
-import ./helpers { page_with }
+import ./helpers { small_page }
 
 fn check_distances(seed: Int) {
   var rng = random.new(seed)
-  grid = Grid(page_with(`"blocked": []`), 2.0)
+  grid = Grid(small_page, 2.0)
   discs = List.filled_by(1 + rng.below(12), _ => Spot {
     center: vec2(rng.float() * 100.0, rng.float() * 140.0),
     radius: if rng.chance(0.5) { 0.0 } else { rng.float() * 15.0 },
@@ -24,12 +24,12 @@ test "the sweeps give about the same distances as trying every disc" (seed: u32)
 test "they do where one disc hides another, too" { check_distances(110) }
 
 test "with no discs, every cell is out of reach" {
-  expect Grid(page_with(`"blocked": []`), 2.0).distances([]).all(distance => distance > 1e9)
+  expect Grid(small_page, 2.0).distances([]).all(distance => distance > 1e9)
 }
 
 test "the cells around each one are counted as if by hand" (seed: u32) {
   var rng = random.new(seed)
-  grid = Grid(page_with(`"blocked": []`), 10.0)
+  grid = Grid(small_page, 10.0)
   cells = List.filled_by(rng.below(40), _ => rng.below(grid.size()))
   distance = 5.0 + 10.0 * F64(rng.below(16))
   for cell, count in grid.counts_around(cells, distance) {
@@ -42,7 +42,7 @@ test "adding discs a few at a time gives the same distances, as far as they're i
   seed: u32,
 ) {
   var rng = random.new(seed)
-  grid = Grid(page_with(`"blocked": []`), 2.0)
+  grid = Grid(small_page, 2.0)
   discs = List.filled_by(1 + rng.below(12), _ => Spot {
     center: vec2(rng.float() * 100.0, rng.float() * 140.0),
     radius: rng.float() * 5.0,

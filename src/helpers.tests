@@ -9,6 +9,10 @@ import ./plant { Plant }
 
 pub fn line_through(points: [(Int, Int)]) -> Line { Line(points.map(((x, y)) => Point { x, y })) }
 
+// Tests make their pages from these, as in `Page { ..a4, gap: 2 }`.
+pub const small_page = Page { width: 100, height: 140, root: (14, 126), blocked: [] }
+pub const a4 = Page { width: 210, height: 297, root: (14, 283), blocked: [] }
+
 // A page of 100 by 140 mm with its root at the lower left, and these members of the page file.
 pub fn page_with(members: Str) -> Page {
   page.read(`{"width": 100, "height": 140, "root": [14, 126], ` + members + "}")

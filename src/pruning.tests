@@ -1,4 +1,5 @@
-import ./helpers { page_with }
+import ./helpers { small_page }
+import ./page { Block }
 
 // The plant before and after.
 fn filled_out(page: Page, seed: Int) -> (Plant, Plant) {
@@ -10,14 +11,14 @@ fn filled_out(page: Page, seed: Int) -> (Plant, Plant) {
 }
 
 test "a vine that has filled all that's open to it is left alone" {
-  blocks = each("", `{"rect": [32, 30, 36, 76]}`, `{"rect": [0, 70, 100, 0.1]}`)
-  (first, plant) = filled_out(page_with("\"blocked\": [{blocks}]"), each(1..=3))
+  blocked: List<Block> = each([], [:rect(32, 30, 36, 76)], [:rect(0, 70, 100, 0.1)])
+  (first, plant) = filled_out(Page { ..small_page, blocked }, each(1..=3))
   expect plant.vine.stems == first.vine.stems
 }
 
 test "the vine finds its way through a narrow gate, and keeps its large curls" {
   set_time_limit(120s)
-  page = page_with(`"blocked": [{"rect": [0, 70, 46, 4]}, {"rect": [54, 70, 46, 4]}]`)
+  page = Page { ..small_page, blocked: [:rect(0, 70, 46, 4), :rect(54, 70, 46, 4)] }
   curls = filled_out(page, each(1..=20)).1.curls()
   expect curls.any(curl => curl.spot.center.y < 70.0 and curl.spot.radius > 14.0)
   expect curls.any(curl => curl.spot.center.y > 70.0 and curl.spot.radius > 14.0)
@@ -25,7 +26,7 @@ test "the vine finds its way through a narrow gate, and keeps its large curls" {
 
 test "where no try can get through, it gives up with a vine that's no barer" {
   set_time_limit(120s)
-  page = page_with(`"blocked": [{"rect": [0, 30, 46, 60]}, {"rect": [54, 30, 46, 60]}]`)
+  page = Page { ..small_page, blocked: [:rect(0, 30, 46, 60), :rect(54, 30, 46, 60)] }
   (first, plant) = filled_out(page, each(1..=3))
   margins = Survey(page)
   expect 0.1 < bare_share(margins.dead_ends(plant)) <= bare_share(margins.dead_ends(first))

@@ -1,8 +1,8 @@
 import random
-import ./helpers { page_with }
+import ./helpers { small_page }
 
 test "a disc keeps the text's gap and the border" {
-  room = Room(page_with(`"blocked": [{"rect": [40, 40, 30, 60]}], "text_gap": 2, "border": 10`))
+  room = Room(Page { ..small_page, blocked: [:rect(40, 40, 30, 60)], text_gap: 2, border: 10 })
   expect room.holds_disc(vec2(24.0, 70.0), 14.0)
   expect not room.holds_disc(vec2(24.1, 70.0), 14.0)
   expect not room.holds_disc(vec2(23.9, 70.0), 14.0)
@@ -10,7 +10,7 @@ test "a disc keeps the text's gap and the border" {
 }
 
 test "a stem may be let off the marks that it grows from, and no others" {
-  var room = Room(page_with(`"blocked": []`))
+  var room = Room(small_page)
   at = Segment.dot(vec2(50.0, 50.0))
   room.mark(at, 1.0)
   expect not room.is_clear(at, 1.0) and room.is_clear(at, 1.0, MarkRange { first: 0, last: 0 })
@@ -19,7 +19,7 @@ test "a stem may be let off the marks that it grows from, and no others" {
 }
 
 test "the cells give the same answers as trying every mark" (seed: u32) {
-  var rng = random.new(seed), room = Room(page_with(`"blocked": [], "border": 1`))
+  var rng = random.new(seed), room = Room(Page { ..small_page, border: 1 })
   var marks = List<Mark>()
   for _ in 0..12 {
     from = vec2(rng.float() * 140.0 - 20.0, rng.float() * 180.0 - 20.0)
@@ -43,7 +43,7 @@ test "counting from the middle gives each number once" {
 }
 
 test "a point's clearance is the largest disc that's clear there" (x: u8, y: u8) {
-  room = Room(page_with(`"blocked": [{"rect": [40, 40, 30, 60]}, {"circle": [20, 20, 4]}]`))
+  room = Room(Page { ..small_page, blocked: [:rect(40, 40, 30, 60), :circle(20, 20, 4)] })
   at = vec2(F64(x) * 0.4, F64(y) * 0.55)
   radius = room.clearance(at, 12.0)
   expect radius <= 0.001 or room.is_clear(Segment.dot(at), radius - 0.001)

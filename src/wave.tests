@@ -1,11 +1,12 @@
 import vectors { vec2 }
-import ./helpers { page_with }
+import ./helpers { small_page }
+import ./page { Block }
 import ./vine { Turn }
 import ./ways { Ways }
 
 // From the root at (14, 126), along the longest way that the blocks leave.
-fn wave_among(blocks: Str, seed: Int) -> Wave {
-  page = page_with("\"blocked\": [{blocks}]")
+fn wave_among(blocked: [Block], seed: Int) -> Wave {
+  page = Page { ..small_page, blocked }
   ways = Ways(page)
   route = ways.longest_route(ways.no_cover(), :usual(0.0)) else panic("there's no route")
   launches = List.filled_by(72, i => Launch {
@@ -35,10 +36,8 @@ test "a bend's points run from its start to where the next sets off" {
 
 test "a wave swings evenly up a straight margin" (seed: u32) {
   room = each(5.0, 8.0, 11.0)
-  wave = wave_among(
-    "\{\"rect\": [0, 0, {11.5 - room / 2.0}, 140]}, \{\"rect\": [{16.5 + room / 2.0}, 0, 99, 140]}",
-    seed,
-  )
+  wave =
+    wave_among([:rect(0, 0, 11.5 - room / 2.0, 140), :rect(16.5 + room / 2.0, 0, 99, 140)], seed)
   expect wave.tip().y < 15.0
   for i in 1..wave.bends.size - 1 {
     (before, bend) = (wave.bends[i - 1], wave.bends[i])
@@ -48,7 +47,7 @@ test "a wave swings evenly up a straight margin" (seed: u32) {
 }
 
 test "a wave turns back around the end of a thin wall" (seed: u32) {
-  walls = `{"rect": [0, 0, 9, 140]}, {"rect": [19, 15.5, 0.1, 140]}, {"rect": [29.1, 0, 99, 140]}`
+  walls: List<Block> = [:rect(0, 0, 9, 140), :rect(19, 15.5, 0.1, 140), :rect(29.1, 0, 99, 140)]
   tip = wave_among(walls, seed).tip()
   expect tip.x > 21.0 and tip.y > 125.0
 }

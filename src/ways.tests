@@ -1,20 +1,22 @@
 import vectors { vec2 }
-import ./helpers { grown, page_with }
+import ./helpers { grown, small_page }
+import ./page { Block }
 
 // The vine is grown below a wall at y = 70, and the route is then found among these other blocks.
-fn route_among(blocks: Str) -> Route? {
-  plant = grown(page_with(`"blocked": [{"rect": [0, 0, 100, 70]}]`))
-  ways = Ways(page_with("\"blocked\": [{blocks}]"))
+fn route_among(blocked: [Block]) -> Route? {
+  plant = grown(Page { ..small_page, blocked: [:rect(0, 0, 100, 70)] })
+  ways = Ways(Page { ..small_page, blocked })
   ways.longest_route(ways.cover_of(plant), :usual(5.0))
 }
 
 // A slot that runs up from the vine to the border, with this much room on the right of `left`.
-fn slot(left: F64, room: F64) -> Text {
-  "\{\"rect\": [0, 0, {left - 2.5}, 70]}, \{\"rect\": [{left + room + 2.5}, 0, 99, 70]}"
+fn slot(left: F64, room: F64) -> List<Block> {
+  [:rect(0, 0, left - 2.5, 70), :rect(left + room + 2.5, 0, 99, 70)]
 }
 
 test "no route leads to room that's walled off, or down a slit" {
-  expect route_among(each(`{"rect": [0, 70, 100, 0.1]}`, slot(50.0, 3.5))) is none
+  blocked: List<Block> = each([:rect(0, 70, 100, 0.1)], slot(50.0, 3.5))
+  expect route_among(blocked) is none
 }
 
 test "a route runs up the middle of a 5 mm slot, wherever the cells fall in it" {
@@ -30,7 +32,7 @@ test "a route runs up the middle of a 5 mm slot, wherever the cells fall in it" 
 }
 
 test "around a ring, the route goes halfway" {
-  ways = Ways(page_with(`"blocked": [{"rect": [20, 20, 60, 100]}]`))
+  ways = Ways(Page { ..small_page, blocked: [:rect(20, 20, 60, 100)] })
   route = ways.longest_route(ways.no_cover(), :usual(5.0)) else panic("there's no route")
   expect route.departure == 0
   expect (route.stations[route.stations.size - 1].at - vec2(86.0, 14.0)).length() < 9.0
@@ -43,18 +45,18 @@ test "a station is located from a guess on either side" {
 }
 
 test "a route knows where another way turns off it, and to which side" {
-  ways = Ways(
-    page_with(
-      `"blocked": [{"rect": [19, 0, 99, 60]}, {"rect": [19, 70, 99, 99]}, {"rect": [40, 0, 99, 99]}]`
-    )
-  )
+  ways = Ways(Page {
+    ..small_page,
+    blocked: [:rect(19, 0, 99, 60), :rect(19, 70, 99, 99), :rect(40, 0, 99, 99)],
+  })
+
   route = ways.longest_route(ways.no_cover(), :usual(5.0)) else panic("there's no route")
   expect route.turnoffs.map(turnoff => turnoff.side) == [1.0]
   expect (route.stations[route.turnoffs[0].station].at.y - 65.0).abs() <= 1.0
 }
 
 test "an errand is done only when all of it is covered" {
-  ways = Ways(page_with(`"blocked": [{"rect": [20, 0, 99, 140]}]`))
+  ways = Ways(Page { ..small_page, blocked: [:rect(20, 0, 99, 140)] })
   errand = (ways.longest_route(ways.no_cover(), :usual(5.0)) else panic("there's no route")).errand
   ends = [126.0, 12.0].map(y => Spot { center: vec2(14.0, y), radius: 10.0 })
   middle = Spot { center: vec2(14.0, 70.0), radius: 50.0 }
