@@ -13,6 +13,9 @@ pub fn line_through(points: [(Int, Int)]) -> Line { Line(points.map(((x, y)) => 
 pub const small_page = Page { width: 100, height: 140, root: (14, 126), blocked: [] }
 pub const a4 = Page { width: 210, height: 297, root: (14, 283), blocked: [] }
 
+// For the tests of reading one. Each part is one or more of its members.
+pub fn page_file(parts: [Str]) -> Text { "\{{parts.join(", ")}}" }
+
 // A page of 100 by 140 mm with its root at the lower left, and these members of the page file.
 pub fn page_with(members: Str) -> Page {
   page.read(`{"width": 100, "height": 140, "root": [14, 126], ` + members + "}")

@@ -2,10 +2,15 @@
 import codec
 import sha256
 import server/scenarios { CommandResult, main_host, read_file, run_command, write_file }
+import ./helpers { page_file }
 import ./sheet { attributes_in }
 
-const card =
-  `{"width": 70, "height": 60, "root": [12, 48], "blocked": [{"rect": [35, 30, 25, 20]}]}`
+const card_sheet = `"width": 70, "height": 60, "root": [12, 48]`
+const card_text = `"blocked": [{"rect": [35, 30, 25, 20]}]`
+const card = page_file([card_sheet, card_text])
+
+const a5_sheet = `"width": 148, "height": 210, "root": [14, 196]`
+const a5_text = `"blocked": [{"rect": [40, 40, 76, 100]}]`
 
 fn with_tool(scene: fn()) {
   scenarios.run(main, autostart: false, files: [("card", card)], scene)
@@ -102,8 +107,8 @@ test "a root inside the text is refused, and nothing is saved" with scenarios {
 
 test "each kind of failure has its exit code" with scenarios {
   with_tool(() => {
-    write_file("inside", card.replace("[12, 48]", "[40, 40]"))
-    write_file("flat", card.replace("\"height\": 60", "\"height\": 0"))
+    write_file("inside", page_file([`"width": 70, "height": 60, "root": [40, 40]`, card_text]))
+    write_file("flat", page_file([`"width": 70, "height": 0, "root": [12, 48]`, card_text]))
     expect run_command("inside --outline o --color c")
       == refusal(1, "the root is inside a blocked area")
     expect run_command("flat --outline o --color c")
@@ -170,11 +175,11 @@ test "wherever the disk fills up, both pictures are saved or neither is" with sc
 test "runners let a vine start in a narrow margin, but not where there's no room at all"
     with scenarios {
   set_time_limit(120s)
-  ring = `{"width": 210, "height": 297, "root": [10.5, 148], "blocked": [{"rect": [15.5, 15.5, 179, 266]}], "runners": `
+  ring = `"width": 210, "height": 297, "root": [10.5, 148], "blocked": [{"rect": [15.5, 15.5, 179, 266]}]`
   with_tool(() => {
-    write_file("off", ring + "false}")
-    write_file("on", ring + "true}")
-    write_file("yes", ring + `"yes"}`)
+    write_file("off", page_file([ring, `"runners": false`]))
+    write_file("on", page_file([ring, `"runners": true`]))
+    write_file("yes", page_file([ring, `"runners": "yes"`]))
     write_file(
       "tiny",
       `{"width": 18, "height": 18, "root": [9, 9], "blocked": [], "runners": true}`,
@@ -192,9 +197,6 @@ test "runners let a vine start in a narrow margin, but not where there's no room
   })
 }
 
-const a5 =
-  `"width": 148, "height": 210, "root": [14, 196], "blocked": [{"rect": [40, 40, 76, 100]}]`
-
 // Each layer that has lines, with its own width and then that of any veins in it.
 fn pens_in(svg: Str) -> Text {
   svg.split_text("<g id='")
@@ -208,14 +210,14 @@ fn pens_in(svg: Str) -> Text {
 }
 
 // A stem is filled after it's outlined, which hides half of that stroke.
-table PenCase | members: Str              | options: Str                  | stroke: Str | line: Str | vein: Str {
-  left_out    | a5                        | ""                            | "0.343"     | "0.171"   | "0.103"
-  fine        | a5 + `, "pen_width": 0.2` | ""                            | "0.400"     | "0.200"   | "0.120"
-  finest      | a5 + `, "stem_width": 0.5, "pen_width": 0.1` | "--seed 7" | "0.200"     | "0.100"   | "0.060"
-  liner       | a5 + `, "pen_width": 0.5` | ""                            | "1.000"     | "0.500"   | "0.300"
-  guided      | `"width": 210, "height": 297, "root": [14, 283], "blocked": [{"rect": [40, 40, 130, 207]}], "gap": 2, "pen_width": 0.5` | "--guides" | "1.000" | "0.500" | "0.300"
-  runners     | `"width": 210, "height": 297, "root": [190, 280], "blocked": [{"rect": [18, 20, 147, 220]}], "runners": true, "gap": 1.2, "pen_width": 0.3` | "" | "0.600" | "0.300" | "0.180"
-  widest      | `"width": 420, "height": 594, "root": [40, 554], "blocked": [{"rect": [110, 110, 200, 340]}], "border": 20, "text_gap": 10, "gap": 8, "curl_gap": 14, "stem_width": 6, "leaf_length": 40, "smallest_curl": 40, "largest_curl": 110, "pen_width": 2` | "" | "4.000" | "2.000" | "1.200"
+table PenCase | file: Text                                         | options: Str                  | stroke: Str | line: Str | vein: Str {
+  left_out    | page_file([a5_sheet, a5_text])                     | ""                            | "0.343"     | "0.171"   | "0.103"
+  fine        | page_file([a5_sheet, a5_text, `"pen_width": 0.2`]) | ""                            | "0.400"     | "0.200"   | "0.120"
+  finest      | page_file([a5_sheet, a5_text, `"stem_width": 0.5, "pen_width": 0.1`]) | "--seed 7" | "0.200"     | "0.100"   | "0.060"
+  liner       | page_file([a5_sheet, a5_text, `"pen_width": 0.5`]) | ""                            | "1.000"     | "0.500"   | "0.300"
+  guided      | `{"width": 210, "height": 297, "root": [14, 283], "blocked": [{"rect": [40, 40, 130, 207]}], "gap": 2, "pen_width": 0.5}` | "--guides" | "1.000" | "0.500" | "0.300"
+  runners     | `{"width": 210, "height": 297, "root": [190, 280], "blocked": [{"rect": [18, 20, 147, 220]}], "runners": true, "gap": 1.2, "pen_width": 0.3}` | "" | "0.600" | "0.300" | "0.180"
+  widest      | `{"width": 420, "height": 594, "root": [40, 554], "blocked": [{"rect": [110, 110, 200, 340]}], "border": 20, "text_gap": 10, "gap": 8, "curl_gap": 14, "stem_width": 6, "leaf_length": 40, "smallest_curl": 40, "largest_curl": 110, "pen_width": 2}` | "" | "4.000" | "2.000" | "1.200"
 }
 
 test "both pictures show the chosen pen, with veins of three fifths, and the guides keep theirs"
@@ -223,7 +225,7 @@ test "both pictures show the chosen pen, with veins of three fifths, and the gui
   set_time_limit(120s)
   pen = each(PenCase.all)
   with_tool(() => {
-    write_file("page.json", `{` + pen.members + "}")
+    write_file("page.json", pen.file)
     expect run_command("page.json --outline o --color c {pen.options}") == CommandResult {}
     guides = if pen is :guided { "guides 0.171, " } else { "" }
     widths = "{pen.line} {pen.vein}"
@@ -237,7 +239,7 @@ test "both pictures show the chosen pen, with veins of three fifths, and the gui
 test "a pen that's out of range, or is text, is refused by name" with scenarios {
   (pen, reason) = each(("0.09", "from 0.1 to 2"), ("2.01", "from 0.1 to 2"), (`"fine"`, "a number"))
   with_tool(() => {
-    write_file("page.json", "\{{a5}, \"pen_width\": {pen}}")
+    write_file("page.json", page_file([a5_sheet, a5_text, "\"pen_width\": {pen}"]))
     expect run_command("page.json --outline o --color c")
       == refusal(2, `in the page file, "pen_width": must be ` + reason)
     expect read_file("o") is none and read_file("c") is none
@@ -260,20 +262,18 @@ test "a pen is thinned only as far as the gaps call for, and the run says so" wi
   pen = each(WidePen.all)
   warning = "vine: pen_width is too wide for this {pen.limit}, so the line is {pen.line} mm\n"
   with_tool(() => {
-    write_file("page.json", `{"width": 70, "height": 60, "root": [12, 48], ` + pen.members + "}")
+    write_file("page.json", page_file([card_sheet, pen.members]))
     expect run_command("page.json --outline o --color c")
       == CommandResult { stderr: if pen.limit.is_empty() { "" } else { warning } }
     for name in ["o", "c"] { expect pens_in(saved(name)).contains("leaves {pen.line}") }
   })
 }
 
-const a5_sheet = `"width": 148, "height": 210, "root": [14, 196]`
-
 // How each picture's SHA-256 begins.
-table Sample | members: Str                         | outline: Str       | color: Str         | warning: Str {
-  on_paper   | a5_sheet + `, "blocked": [{"circle": [74, 70, 32]}, {"polygon": [[40, 115], [108, 115], [74, 165]]}], "paper_color": "#fbf5e6", "stem_color": "#563", "flowers": [{"petal": "M0 0 Q-12-12 0-30 Q12-12 0 0", "petals": 8, "color": "#dcae3e"}]` | "59e500964bd32fb6" | "dc618ef8df289c8b" | ""
-  spirals    | a5 + `, "leaves": [], "flowers": []` | "6f77a6c701e40329" | "641587336c6ca04f" | ""
-  wide_pen   | a5 + `, "pen_width": 1`              | "73a53204169c84b5" | "1b4f21f558e9fd36" | "vine: pen_width is too wide for this gap, so the line is 0.533 mm\n"
+table Sample | file: Text                                       | outline: Str                    | color: Str         | warning: Str {
+  on_paper   | page_file([a5_sheet, `"blocked": [{"circle": [74, 70, 32]}, {"polygon": [[40, 115], [108, 115], [74, 165]]}], "paper_color": "#fbf5e6", "stem_color": "#563", "flowers": [{"petal": "M0 0 Q-12-12 0-30 Q12-12 0 0", "petals": 8, "color": "#dcae3e"}]`]) | "59e500964bd32fb6" | "dc618ef8df289c8b" | ""
+  spirals    | page_file([a5_sheet, a5_text, `"leaves": [], "flowers": []`]) | "6f77a6c701e40329" | "641587336c6ca04f" | ""
+  wide_pen   | page_file([a5_sheet, a5_text, `"pen_width": 1`]) | "73a53204169c84b5"              | "1b4f21f558e9fd36" | "vine: pen_width is too wide for this gap, so the line is 0.533 mm\n"
 }
 
 fn digest_of(name: Str) -> Text { codec.hex(sha256.sha256(saved(name))).first_bytes(16) }
@@ -283,7 +283,7 @@ test "a page file gets the pictures that it always did, with the paper in the co
   set_time_limit(120s)
   sample = each(Sample.all)
   with_tool(() => {
-    write_file("page.json", `{` + sample.members + "}")
+    write_file("page.json", sample.file)
     expect run_command("page.json --outline o --color c")
       == CommandResult { stderr: sample.warning }
     expect digest_of("o") == sample.outline and digest_of("c") == sample.color
@@ -292,12 +292,12 @@ test "a page file gets the pictures that it always did, with the paper in the co
   })
 }
 
-table Mistake | members: Str                        | color: Str          | exit_code: u8                      | message: Str {
-  in_border   | a5.replace("[14, 196]", "[4, 196]") | "color.svg"         | 1                                  | "the root is off the page, in its border, or too near a blocked area"
-  misspelled  | a5 + `, "leaf_lenght": 9`           | "color.svg"         | 2                                  | "in the page file, line 1: leaf_lenght isn't allowed here. Did you mean leaf_length?"
-  arc         | a5 + `, "leaves": [{"shape": "ivy"}, {"shape": "M0 0 A10 10 0 0 1 20 0 Z"}]` | "color.svg" | 2 | `in the page file, "leaves[1].shape": expected one of the commands M, L, H, V, C, S, Q, T and Z, on line 1, column 6`
-  over_page   | a5                                  | "./page.json"       | 2                                  | "--color would overwrite the page file"
-  no_folder   | a5                                  | "missing/color.svg" | 3                                  | `"missing/color.svg": no such file or folder`
+table Mistake | file: Text                                         | color: Str                     | exit_code: u8                     | message: Str {
+  in_border   | page_file([`"width": 148, "height": 210, "root": [4, 196]`, a5_text]) | "color.svg" | 1                                 | "the root is off the page, in its border, or too near a blocked area"
+  misspelled  | page_file([a5_sheet, a5_text, `"leaf_lenght": 9`]) | "color.svg"                    | 2                                 | "in the page file, line 1: leaf_lenght isn't allowed here. Did you mean leaf_length?"
+  arc         | page_file([a5_sheet, a5_text, `"leaves": [{"shape": "ivy"}, {"shape": "M0 0 A10 10 0 0 1 20 0 Z"}]`]) | "color.svg" | 2 | `in the page file, "leaves[1].shape": expected one of the commands M, L, H, V, C, S, Q, T and Z, on line 1, column 6`
+  over_page   | page_file([a5_sheet, a5_text])                     | "./page.json"                  | 2                                 | "--color would overwrite the page file"
+  no_folder   | page_file([a5_sheet, a5_text])                     | "missing/color.svg"            | 3                                 | `"missing/color.svg": no such file or folder`
 }
 
 test "a run that's refused says why, leaves the page file as it was, and makes no file"
@@ -305,7 +305,7 @@ test "a run that's refused says why, leaves the page file as it was, and makes n
   set_time_limit(120s)
   mistake = each(Mistake.all)
   with_tool(() => {
-    write_file("page.json", `{` + mistake.members + "}")
+    write_file("page.json", mistake.file)
     before = main_host().edit_disk(disk => copy disk.files)
     expect run_command("page.json --outline outline.svg --color {mistake.color}")
       == refusal(mistake.exit_code, mistake.message)

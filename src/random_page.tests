@@ -1,5 +1,6 @@
 // Makes page files of many sizes, with the root anywhere and every kind of block, leaf and flower.
 import random
+import ./helpers { page_file }
 import ./page { Block, Page }
 
 // The last few are hard cases: a figure of eight, a crescent that misses its own axis, a sprig that
@@ -82,7 +83,7 @@ pub fn source(seed: Int) -> Text {
     "\"leaves\": [{leaves.join(", ")}]",
     "\"flowers\": [{flowers.join(", ")}]",
   ]
-  "\{{members.join(", ")}}"
+  page_file(members.map(member => member[..]))
 }
 
 pub fn of(seed: Int) -> Page { page.read(source(seed)) }
