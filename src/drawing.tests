@@ -1,25 +1,18 @@
 // How much of the margins the vine fills, as measured on its picture.
-import ./helpers { Percent, between }
+import ./helpers { Percent, a4, a5, between }
 import ./margins { check_filled }
-import ./page
+import ./page { LeafKind }
 import ./rules { check_page }
-
-fn page_of(members: Str) -> Page { page.read(`{` + members + "}") }
-
-const a4 = `"width": 210, "height": 297, `
 
 test "with a gap of a quarter of the largest curl, the vine fills an empty page" {
   set_time_limit(120s)
-  check_filled(
-    page_of(a4 + `"root": [105, 148], "blocked": [], "gap": 4, "largest_curl": 16`),
-    each(1..=10),
-  )
+  check_filled(Page { ..a4, root: (105, 148), gap: 4, largest_curl: 16 }, each(1..=10))
 }
 
 test "with a wide gap, the vine climbs both sides of the text" {
   set_time_limit(120s)
-  text = `"width": 148, "height": 210, "root": [14, 196], "blocked": [{"rect": [40, 40, 76, 100]}]`
-  check_filled(page_of(text + `, "gap": 3, "largest_curl": 16`), each(1..=20))
+  layout = Page { ..a5, blocked: [:rect(40, 40, 76, 100)], gap: 3, largest_curl: 16 }
+  check_filled(layout, each(1..=20))
 }
 
 type LargestCurl = Int where 10 <= it <= 60
@@ -33,19 +26,19 @@ data EmptyPage {
   root: (Percent, Percent),
 }
 
-fn EmptyPage.members(self) -> Text {
+fn EmptyPage.page(self) -> Page {
   largest = F64(@largest_curl)
   side = 16.0 + 5.5 * largest
-  lengths = [
-    ("width", side),
-    ("height", side),
-    ("largest_curl", largest),
-    ("smallest_curl", between(largest, max(largest / 2.0, 10.0), @smaller_by)),
-    ("gap", between(largest / 4.0, 0.8, @narrower_by)),
-  ]
-  root = "[{between(8.7, side - 8.7, @root.0)}, {between(8.7, side - 8.7, @root.1)}]"
-  lengths.map(((name, length)) => "\"{name}\": {length}, ").join("")
-    + "\"root\": {root}, \"blocked\": [], \"leaves\": []"
+  Page {
+    width: side,
+    height: side,
+    root: (between(8.7, side - 8.7, @root.0), between(8.7, side - 8.7, @root.1)),
+    blocked: [],
+    largest_curl: largest,
+    smallest_curl: between(largest, max(largest / 2.0, 10.0), @smaller_by),
+    gap: between(largest / 4.0, 0.8, @narrower_by),
+    leaves: [],
+  }
 }
 
 test "the vine fills an empty page for any gap up to a quarter of the largest curl" (
@@ -53,30 +46,33 @@ test "the vine fills an empty page for any gap up to a quarter of the largest cu
   seed: u32,
 ) {
   set_time_limit(120s)
-  check_filled(page_of(empty.members()), seed)
+  check_filled(empty.page(), seed)
 }
 
 test "a gap of a quarter of the default curls, or of very large ones, fills an empty page too" {
   set_time_limit(120s)
-  large = `"width": 2200, "height": 2200, "largest_curl": 400, "smallest_curl": 300, "gap": 100`
-  sizes = each(a4 + `"gap": 9.5`, large + `, "leaves": []`)
-  check_filled(page_of(sizes + `, "root": [105, 148], "blocked": []`), each(1..=3))
+  usual = Page { ..a4, root: (105, 148), gap: 9.5 }
+  large = Page {
+    ..usual,
+    width: 2200,
+    height: 2200,
+    largest_curl: 400,
+    smallest_curl: 300,
+    gap: 100,
+    leaves: [],
+  }
+
+  check_filled(each(usual, large), each(1..=3))
 }
 
 test "from the middle of a narrow margin, the vine runs both ways" {
   set_time_limit(120s)
-  check_filled(
-    page_of(a4 + `"root": [14, 148], "blocked": [{"rect": [22.5, 0, 200, 297]}]`),
-    each(1..=20),
-  )
+  check_filled(Page { ..a4, root: (14, 148), blocked: [:rect(22.5, 0, 200, 297)] }, each(1..=20))
 }
 
 test "from the center of a foot margin, the vine runs both ways" {
   set_time_limit(120s)
-  check_filled(
-    page_of(a4 + `"root": [105, 282], "blocked": [{"rect": [0, 0, 210, 272]}]`),
-    each(1..=20),
-  )
+  check_filled(Page { ..a4, root: (105, 282), blocked: [:rect(0, 0, 210, 272)] }, each(1..=20))
 }
 
 type Edge = left | right | head | foot
@@ -84,7 +80,7 @@ type Edge = left | right | head | foot
 // A straight margin of an A4 page, with 12 to 60 mm of room, and a root anywhere in it.
 data Margin { edge: Edge, wider_by: Percent, across: Percent, along: Percent }
 
-fn Margin.members(self) -> Text {
+fn Margin.page(self) -> Page {
   room = 12.0 + between(0.0, 1.0, @wider_by).powi(3) * 48.0
   to_text = 8.0 + room + 2.5
   across = between(8.61, 7.39 + room, @across)
@@ -96,12 +92,12 @@ fn Margin.members(self) -> Text {
     :foot => (along, 297.0 - across, 0.0, -to_text)
   }
 
-  a4 + "\"root\": [{x}, {y}], \"blocked\": [\{\"rect\": [{left}, {top}, 210, 297]}]"
+  Page { ..a4, root: (x, y), blocked: [:rect(left, top, 210, 297)] }
 }
 
 test "a straight margin is filled from any root" (margin: Margin, seed: u32) {
   set_time_limit(120s)
-  check_filled(page_of(margin.members()), seed)
+  check_filled(margin.page(), seed)
 }
 
 // The first curl is hardest to get past from here.
@@ -111,24 +107,20 @@ test "the narrowest margin is filled from anywhere on its center line" (
   seed: u32,
 ) {
   set_time_limit(120s)
-  check_filled(page_of(Margin { edge, wider_by: 0, across: 50, along }.members()), seed)
+  check_filled(Margin { edge, wider_by: 0, across: 50, along }.page(), seed)
 }
 
 test "a narrow margin that opens on a wide one is filled too, wherever the root is" {
   set_time_limit(120s)
-  root = each("[14, 100]", "[14, 192]", "[150, 283]")
-  check_filled(
-    page_of(a4 + `"blocked": [{"rect": [22.5, 0, 200, 200]}], "root": ` + root),
-    each(1..=4),
-  )
+  root = each((14.0, 100.0), (14.0, 192.0), (150.0, 283.0))
+  check_filled(Page { ..a4, root, blocked: [:rect(22.5, 0, 200, 200)] }, each(1..=4))
 }
 
 const water_lily = "M0 0 L-30 -4 C-30 -45 40 -45 40 0 C40 45 -30 45 -30 4 Z"
 
 test "a leaf whose lobes reach back past its base grows where it has room" {
   set_time_limit(120s)
-  open = `"width": 148, "height": 210, "root": [14, 196], "blocked": [], "curl_gap": 25`
-  layout = page_of(open + ", \"leaves\": [\{\"shape\": \"{water_lily}\"}]")
+  layout = Page { ..a5, curl_gap: 25, leaves: [LeafKind { shape: water_lily }] }
   expect check_page(layout, each(1..=3)).leaves.size >= 30
 }
 
@@ -142,9 +134,17 @@ fn Lobed.leaves_grown(self, is_notched: Bool, seed: Int) -> Int {
   (back, side) = (-@reach_back(), between(20.0, 70.0, @breadth))
   (start, length) = if is_notched { (0.0, 6.0) } else { (back, 6.0 * (100.0 - back) / 100.0) }
   shape = "M{start} 0 L{back} -10 L0 {-side} L100 0 L0 {side} L{back} 10 Z"
-  open = `"width": 110, "height": 110, "root": [14, 96], "blocked": [], "curl_gap": 20`
-  leaves = "\"leaf_length\": {length}, \"leaves\": [\{\"shape\": \"{shape}\"}]"
-  check_page(page_of("{open}, {leaves}"), seed).leaves.size
+  layout = Page {
+    width: 110,
+    height: 110,
+    root: (14, 96),
+    blocked: [],
+    curl_gap: 20,
+    leaf_length: length,
+    leaves: [LeafKind { shape }],
+  }
+
+  check_page(layout, seed).leaves.size
 }
 
 test "a leaf grows about as often with a notch as one of its size does without" (
@@ -157,9 +157,7 @@ test "a leaf grows about as often with a notch as one of its size does without" 
 
 // With curls alone, in a left margin with this much room, the stems come within 15 mm of both ends.
 fn check_both_ways(room: F64, smallest_curl: F64, root: (F64, F64), seed: Int) {
-  text = "\"blocked\": [\{\"rect\": [{10.5 + room}, 0, 200, 297]}]"
-  layout =
-    page_of(a4 + "\"root\": [{root.0}, {root.1}], {text}, \"smallest_curl\": {smallest_curl}")
+  layout = Page { ..a4, root, blocked: [:rect(10.5 + room, 0, 200, 297)], smallest_curl }
   outlines = check_page(layout, seed).outlines()
   expect outlines.any(outline => outline.low.y <= 8.0 + 15.0)
   expect outlines.any(outline => outline.high.y >= 289.0 - 15.0)

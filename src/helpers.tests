@@ -12,6 +12,8 @@ pub fn line_through(points: [(Int, Int)]) -> Line { Line(points.map(((x, y)) => 
 // Tests make their pages from these, as in `Page { ..a4, gap: 2 }`.
 pub const small_page = Page { width: 100, height: 140, root: (14, 126), blocked: [] }
 pub const a4 = Page { width: 210, height: 297, root: (14, 283), blocked: [] }
+pub const a4_with_runners = Page { ..a4, runners: true }
+pub const a5 = Page { width: 148, height: 210, root: (14, 196), blocked: [] }
 
 // For the tests of reading one. Each part is one or more of its members.
 pub fn page_file(parts: [Str]) -> Text { "\{{parts.join(", ")}}" }

@@ -1,34 +1,29 @@
 // What runners fill, and how they look, as measured on the picture.
-import ./helpers { Percent, between, color_picture }
+import ./helpers { Percent, a4_with_runners, a5, between, color_picture }
 import ./margins { areas, check_filled, check_margins, length_of }
-import ./page { Block }
+import ./page { Block, LeafKind }
 import ./rules { Area, bare_share_in, check_page }
 import ./ruler { Xy }
 import ./sheet { Sheet, Stem }
-
-fn a4_with(members: Str) -> Page {
-  page.read(`{"width": 210, "height": 297, "runners": true, ` + members + "}")
-}
-
-const book_page = `"root": [190, 280], "blocked": [{"rect": [18, 20, 147, 220]}]`
 
 test "runners fill a book page's head and inner edge, and the wide margins keep their curls" {
   set_time_limit(120s)
   narrow = areas([(8.0, 8.0, 165.0, 17.5), (8.0, 8.0, 15.5, 240.0)])
   wide = areas([(167.5, 8.0, 202.0, 289.0), (8.0, 242.5, 202.0, 289.0)])
-  drawn = check_margins(a4_with(book_page), each(1..=3), narrow, wide)
+  layout = Page { ..a4_with_runners, root: (190, 280), blocked: [:rect(18, 20, 147, 220)] }
+  drawn = check_margins(layout, each(1..=3), narrow, wide)
   expect drawn.curl_count() < 35 and drawn.blooms.count(bloom => bloom.radius > 6.0) >= 6
 }
 
 test "a page that curls fill gets the same pictures with runners as without" (seed: u32) {
   set_time_limit(120s)
-  layout = a4_with(`"root": [14, 283], "blocked": [{"rect": [40, 40, 130, 207]}]`)
+  layout = Page { ..a4_with_runners, blocked: [:rect(40, 40, 130, 207)] }
   expect color_picture(layout, seed) == color_picture(Page { ..layout, runners: false }, seed)
 }
 
 test "in 5 mm of room, a runner's leaves shrink as far as a fifth of their length" {
   set_time_limit(120s)
-  layout = a4_with(`"root": [190, 280], "blocked": [{"rect": [15.5, 0, 200, 260]}]`)
+  layout = Page { ..a4_with_runners, root: (190, 280), blocked: [:rect(15.5, 0, 200, 260)] }
   drawn = check_margins(layout, each(1..=3), areas([(8.0, 8.0, 13.0, 260.0)]), [])
   lengths = drawn.leaves.map(leaf => {
     outline = leaf.parts[0].points
@@ -40,10 +35,15 @@ test "in 5 mm of room, a runner's leaves shrink as far as a fifth of their lengt
 
 test "runners fill the gutter between two columns" {
   set_time_limit(120s)
-  columns = `"blocked": [{"rect": [19, 18, 75, 220]}, {"rect": [106, 18, 75, 220]}]`
+  layout = Page {
+    ..a4_with_runners,
+    root: (190, 280),
+    blocked: [:rect(19, 18, 75, 220), :rect(106, 18, 75, 220)],
+  }
+
   narrow = areas([(8.0, 8.0, 181.0, 15.5), (8.0, 8.0, 16.5, 238.0), (96.5, 15.5, 103.5, 238.0)])
   wide = areas([(183.5, 8.0, 202.0, 289.0), (8.0, 240.5, 202.0, 289.0)])
-  _ = check_margins(a4_with(`"root": [190, 280], ` + columns), each(1..=3), narrow, wide)
+  _ = check_margins(layout, each(1..=3), narrow, wide)
 }
 
 fn flowers_in(area: Area, drawn: Sheet, least_radius: F64) -> Int {
@@ -52,7 +52,12 @@ fn flowers_in(area: Area, drawn: Sheet, least_radius: F64) -> Int {
 
 test "where the way opens out again, curls grow from the runner and fill that room" {
   set_time_limit(120s)
-  texts = `"blocked": [{"rect": [16, 16, 150, 90]}, {"rect": [16, 135, 178, 110]}]`
+  layout = Page {
+    ..a4_with_runners,
+    root: (190, 280),
+    blocked: [:rect(16, 16, 150, 90), :rect(16, 135, 178, 110)],
+  }
+
   narrow = areas([
     (8.0, 8.0, 166.0, 13.5),
     (8.0, 8.0, 13.5, 106.0),
@@ -60,26 +65,21 @@ test "where the way opens out again, curls grow from the runner and fill that ro
     (196.5, 135.0, 202.0, 245.0),
   ])
   wide = areas([(168.5, 8.0, 202.0, 108.5), (8.0, 108.5, 202.0, 132.5), (8.0, 247.5, 202.0, 289.0)])
-  drawn = check_margins(a4_with(`"root": [190, 280], ` + texts), each(1..=3), narrow, wide)
+  drawn = check_margins(layout, each(1..=3), narrow, wide)
   expect wide.all(area => flowers_in(area, drawn, 4.0) >= 2)
 }
 
 // A ring of margins with this much room, and a root in it.
 fn check_ring(room: F64, x: F64, y: F64, seed: Int) -> Sheet {
   inset = 10.5 + room
-  text = "[{inset}, {inset}, {210.0 - 2.0 * inset}, {297.0 - 2.0 * inset}]"
+  text = Block.rect(inset, inset, 210.0 - 2.0 * inset, 297.0 - 2.0 * inset)
   sides = areas([
     (8.0, 8.0, 8.0 + room, 289.0),
     (202.0 - room, 8.0, 202.0, 289.0),
     (8.0, 8.0, 202.0, 8.0 + room),
     (8.0, 289.0 - room, 202.0, 289.0),
   ])
-  check_margins(
-    a4_with("\"root\": [{x}, {y}], \"blocked\": [\{\"rect\": {text}}]"),
-    seed,
-    sides,
-    [],
-  )
+  check_margins(Page { ..a4_with_runners, root: (x, y), blocked: [text] }, seed, sides, [])
 }
 
 test "from a root in a narrow margin, two runners set off back to back, with no curl at all" {
@@ -93,9 +93,7 @@ test "from a root in a narrow margin, two runners set off back to back, with no 
 
 // The page's only room is 5 mm across and this long, and the root is this far along it.
 fn pocket(length: F64, root: F64) -> Page {
-  page.read(
-    "\{\"width\": {16.0 + length}, \"height\": 21, \"root\": [{8.0 + root}, 10.5], \"blocked\": [], \"runners\": true}"
-  )
+  Page { width: 16.0 + length, height: 21, root: (8.0 + root, 10.5), blocked: [], runners: true }
 }
 
 test "a root needs room for 10 mm of runner, on one side of it or on both together" {
@@ -109,7 +107,7 @@ test "a root needs room for 10 mm of runner, on one side of it or on both togeth
 
 test "from deep in a corner, the vine runs along both narrow margins" {
   set_time_limit(120s)
-  layout = a4_with(`"root": [8.7, 288.3], "blocked": [{"rect": [15.5, 0, 200, 281.5]}]`)
+  layout = Page { ..a4_with_runners, root: (8.7, 288.3), blocked: [:rect(15.5, 0, 200, 281.5)] }
   _ = check_margins(
     layout,
     each(1..=4),
@@ -120,7 +118,7 @@ test "from deep in a corner, the vine runs along both narrow margins" {
 
 test "from just inside a narrow margin, the vine runs up it as well as out to the wide one" {
   set_time_limit(120s)
-  layout = a4_with(`"root": [11, 252], "blocked": [{"rect": [16.5, 0, 200, 260]}]`)
+  layout = Page { ..a4_with_runners, root: (11, 252), blocked: [:rect(16.5, 0, 200, 260)] }
   _ = check_margins(
     layout,
     each(1..=4),
@@ -136,9 +134,9 @@ test "a runner gets around a corner that's just past the root" {
 
 test "where two gutters cross, the vine takes all four ways" {
   set_time_limit(120s)
-  quarters =
-    [(0, 0), (110, 0), (0, 155), (110, 155)].map(((x, y)) => "\{\"rect\": [{x}, {y}, 100, 145]}")
-  layout = a4_with("\"root\": [105, {each(150, 160, 280)}], \"blocked\": [{quarters.join(", ")}]")
+  corners = [(0.0, 0.0), (110.0, 0.0), (0.0, 155.0), (110.0, 155.0)]
+  quarters = corners.map(((x, y)) => Block.rect(x, y, 100, 145))
+  layout = Page { ..a4_with_runners, root: (105, each(150.0, 160.0, 280.0)), blocked: quarters }
   gutters = areas([
     (102.5, 8.0, 107.5, 145.0),
     (102.5, 155.0, 107.5, 289.0),
@@ -172,12 +170,8 @@ test "each margin and gutter with 5 mm of room is filled, from any root" (book: 
   set_time_limit(120s)
   [left, gutter, right, head, foot] = book.lanes() else panic("five margins")
   columns = [(left.right, gutter.left), (gutter.right, right.left)]
-  texts = columns.map(
-    ((
-      from,
-      to,
-    )) => "\{\"rect\": [{from + 2.5}, {head.bottom + 2.5}, {to - from - 5.0}, {foot.top - head.bottom - 5.0}]}"
-  )
+  (top, height) = (head.bottom + 2.5, foot.top - head.bottom - 5.0)
+  texts = columns.map(((from, to)) => Block.rect(from + 2.5, top, to - from - 5.0, height))
   lane = book.lanes()[Int(book.lane)]
   x = between(lane.left + 0.61, lane.right - 0.61, book.across)
   y = between(lane.top + 0.61, lane.bottom - 0.61, book.down)
@@ -193,27 +187,23 @@ test "each margin and gutter with 5 mm of room is filled, from any root" (book: 
   margins = upright + level
   narrow = upright.filter(area => area.right - area.left < 10.0)
     + level.filter(area => area.bottom - area.top < 10.0 and area.right - area.left > 25.0)
-  _ = check_margins(
-    a4_with("\"root\": [{x}, {y}], \"blocked\": [{texts.join(", ")}]"),
-    seed,
-    narrow,
-    margins,
-  )
+  layout = Page { ..a4_with_runners, root: (x, y), blocked: texts }
+  _ = check_margins(layout, seed, narrow, margins)
 }
 
 // A ring that has 5 mm of room, between a round text and a frame of small ones.
-fn round_margin() -> Text {
+fn round_margin() -> Page {
   frame = List.filled_by(72, i => {
     at = direction(F64(i) * tau / 72.0) * 90.0
-    "\{\"circle\": [{105.0 + at.x}, {148.0 + at.y}, 9.9]}"
+    Block.circle(105.0 + at.x, 148.0 + at.y, 9.9)
   })
 
-  "\{\"circle\": [105, 148, 70]}, {frame.join(", ")}"
+  Page { ..a4_with_runners, root: (180, 148), blocked: [Block.circle(105, 148, 70)] + frame }
 }
 
 test "a runner follows round text all the way, and stays out of what's walled off" {
   set_time_limit(120s)
-  drawn = check_page(a4_with("\"root\": [180, 148], \"blocked\": [{round_margin()}]"), each(1..=3))
+  drawn = check_page(round_margin(), each(1..=3))
   middles = drawn.runners().flat_map(runner => copy runner.middle)
   expect middles.all(point => point.distance(Xy { x: 105.0, y: 148.0 }) < 78.0)
   for degrees in 0..360 by 5 {
@@ -226,29 +216,26 @@ test "a runner follows a slanted gutter to the room beyond it" (slant: Percent, 
   set_time_limit(120s)
   shift = between(0.0, 130.0, slant)
   across = 10.01 * (1.0 + (shift / 200.0).powi(2)).sqrt()
-  blocks = [(0.0, 30.0), (210.0, 30.0 + across)].map(
-    ((edge, x)) => "\{\"polygon\": [[{edge}, 40], [{x + shift}, 40], [{x}, 240], [{edge}, 240]]}"
-  )
+  blocked = [(0.0, 30.0), (210.0, 30.0 + across)].map(((edge, x)) => Block.polygon([
+    (edge, 40),
+    (x + shift, 40),
+    (x, 240),
+    (edge, 240),
+  ]))
   beyond = Area { left: 8.0, top: 8.0, right: 202.0, bottom: 37.5 }
   gutter = Area { ..beyond, top: 40.0, bottom: 240.0 }
-  layout = a4_with("\"root\": [190, 280], \"blocked\": [{blocks.join(", ")}]")
+  layout = Page { ..a4_with_runners, root: (190, 280), blocked }
   expect flowers_in(beyond, check_margins(layout, seed, [], [gutter, beyond]), 4.0) >= 3
 }
 
 test "a runner ends in what the page has, or else tapers to a point" {
-  (members, has_leaves, has_berries) = each(
-    (`"flowers": []`, true, false),
-    (`"leaves": []`, false, true),
-    (`"leaves": [], "flowers": []`, false, false),
+  strip = Page { width: 120, height: 22, root: (60, 11), blocked: [], runners: true }
+  (layout, has_leaves, has_berries) = each(
+    (Page { ..strip, flowers: [] }, true, false),
+    (Page { ..strip, leaves: [] }, false, true),
+    (Page { ..strip, leaves: [], flowers: [] }, false, false),
   )
-  drawn = check_page(
-    page.read(
-      `{"width": 120, "height": 22, "root": [60, 11], "blocked": [], "runners": true, `
-        + members
-        + "}"
-    ),
-    1,
-  )
+  drawn = check_page(layout, 1)
   expect drawn.runners().size == 2
   expect (drawn.leaves.size > 0, drawn.blooms.size) == (has_leaves, if has_berries { 2 } else { 0 })
 }
@@ -256,22 +243,20 @@ test "a runner ends in what the page has, or else tapers to a point" {
 test "a runner serves every gap between widely spaced lines" {
   set_time_limit(120s)
   tops = List.filled_by(8, i => 15.0 * F64(i))
-  lines = tops.map(top => "\{\"rect\": [15.5, {top + 15.5}, 200, 4]}")
-    + [`{"rect": [0, 124, 210, 200]}`, `{"rect": [80, 0, 210, 200]}`]
+  lines = tops.map(top => Block.rect(15.5, top + 15.5, 200, 4))
+  blocked = lines + [Block.rect(0, 124, 210, 200), Block.rect(80, 0, 210, 200)]
   gaps = areas(tops[..7].map(top => (15.5, top + 22.0, 77.5, top + 28.0)))
-  _ = check_margins(
-    a4_with("\"root\": [10.5, 10.5], \"blocked\": [{lines.join(", ")}]"),
-    each(1..=3),
-    gaps,
-    [],
-  )
+  _ = check_margins(Page { ..a4_with_runners, root: (10.5, 10.5), blocked }, each(1..=3), gaps, [])
 }
 
 test "the end of a short margin isn't left bare behind the root" {
   set_time_limit(120s)
-  layout = a4_with(
-    `"root": [22, 145.25], "blocked": [{"rect": [0, 0, 77, 135.5]}, {"rect": [0, 155, 77, 150]}, {"rect": [125, 0, 90, 297]}]`
-  )
+  layout = Page {
+    ..a4_with_runners,
+    root: (22, 145.25),
+    blocked: [:rect(0, 0, 77, 135.5), :rect(0, 155, 77, 150), :rect(125, 0, 90, 297)],
+  }
+
   _ = check_margins(layout, each(1..=3), [], areas([(8.0, 138.0, 77.0, 152.5)]))
 }
 
@@ -290,9 +275,13 @@ test "runners scale down with the other sizes, and keep out of the wide margins"
 
 test "a sliver in the corner behind the root is no reason to change the pictures" {
   set_time_limit(120s)
-  layout = a4_with(
-    `"root": [14, 283], "blocked": [{"rect": [40, 40, 130, 207]}], "smallest_curl": 5, "leaf_length": 5`
-  )
+  layout = Page {
+    ..a4_with_runners,
+    blocked: [:rect(40, 40, 130, 207)],
+    smallest_curl: 5,
+    leaf_length: 5,
+  }
+
   seed = each(12, 3)
   is_same = color_picture(layout, seed) == color_picture(Page { ..layout, runners: false }, seed)
   expect is_same
@@ -304,10 +293,11 @@ data Roomy { curl: Percent, leaf: Percent, closer_by: Percent, root: (Percent, P
 
 fn Roomy.page(self) -> Page {
   Page {
-    ..a4_with(`"root": [0, 0], "blocked": [{"rect": [45, 0, 80, 65]}]`),
-    width: 110.0,
-    height: 110.0,
+    width: 110,
+    height: 110,
     root: (between(9.0, 30.0, @root.0), between(101.0, 60.0, @root.1)),
+    blocked: [:rect(45, 0, 80, 65)],
+    runners: true,
     smallest_curl: between(3.0, 10.0, @curl),
     leaf_length: between(4.0, 11.0, @leaf),
     curl_gap: between(12.0, 2.0, @closer_by),
@@ -358,29 +348,25 @@ test "from a root at the edge of a wide margin, the corner beside it isn't taken
   expect is_same
 }
 
-// A page with this much room all round its text, and its root halfway down the left margin.
-fn ringed(sizes: Str, width: F64, height: F64, room: F64) -> Page {
+const postcard = Page { width: 100, height: 120, root: (14, 106), blocked: [], runners: true }
+
+// The page with this much room all round its text, and its root halfway down the left margin.
+fn ringed(layout: Page, room: F64) -> Page {
   inset = 10.5 + room
   Page {
-    ..a4_with(`"root": [0, 0], "blocked": [], ` + sizes),
-    width,
-    height,
-    root: (8.0 + room / 2.0, height / 2.0),
-    blocked: [:rect(inset, inset, width - 2.0 * inset, height - 2.0 * inset)],
+    ..layout,
+    root: (8.0 + room / 2.0, layout.height / 2.0),
+    blocked: [:rect(inset, inset, layout.width - 2.0 * inset, layout.height - 2.0 * inset)],
   }
 }
 
 test "with a wide gap, a margin that just holds a curl is filled all the way round" {
   set_time_limit(120s)
-  small = `"smallest_curl": 4, "gap": 2.5`
-  (sizes, room, seed) = each(
-    (small, 6.0, 1),
-    (small, 5.0, 2),
-    (small, 7.0, 3),
-    (`"gap": 4`, 11.0, 8),
-    (`"gap": 4`, 11.5, 1),
-  )
-  check_filled(ringed(sizes, 148.0, 210.0, room), seed)
+  usual = Page { ..a5, runners: true, gap: 4 }
+  small = Page { ..usual, smallest_curl: 4, gap: 2.5 }
+  (layout, room, seed) =
+    each((small, 6.0, 1), (small, 5.0, 2), (small, 7.0, 3), (usual, 11.0, 8), (usual, 11.5, 1))
+  check_filled(ringed(layout, room), seed)
 }
 
 // The gap is from a quarter to two thirds of the smallest curl. The room is from that gap, or half
@@ -398,7 +384,7 @@ fn Spaced.page(self) -> Page {
   gap = curl * between(0.67, 0.25, @narrower_by)
   room = between(1.15 * curl, if @is_tighter { max(gap, curl / 2.0) } else { 2.5 * curl }, @room)
   Page {
-    ..ringed("\"smallest_curl\": {curl}, \"gap\": {gap}", 100.0, 120.0, room),
+    ..ringed(Page { ..postcard, smallest_curl: curl, gap }, room),
     root: (between(8.61, 7.39 + room, @root.0), between(60.0, 8.61, @root.1)),
   }
 }
@@ -413,7 +399,7 @@ test "whatever the gap, a margin with the least room or more is filled, from any
 
 test "with a wide gap, the vine gets out of a corner both ways, and into a gutter" {
   set_time_limit(120s)
-  ring = ringed(`"smallest_curl": 4, "gap": 2.5`, 100.0, 120.0, 5.8)
+  ring = ringed(Page { ..postcard, smallest_curl: 4, gap: 2.5 }, 5.8)
   blocked: List<Block> = each(
     [:rect(16.3, 16.3, 200.0, 200.0)],
     [:rect(16.3, 16.3, 28.3, 87.4), :rect(55.4, 16.3, 28.3, 87.4)],
@@ -423,20 +409,23 @@ test "with a wide gap, the vine gets out of a corner both ways, and into a gutte
 
 test "where the gap is too wide for any curl to branch, runners go round a wide margin" {
   set_time_limit(120s)
-  check_filled(ringed(`"gap": 4, "largest_curl": 10`, 100.0, 120.0, each(14.0, 20.0)), 1)
+  check_filled(ringed(Page { ..postcard, gap: 4, largest_curl: 10 }, each(14.0, 20.0)), 1)
 }
 
 test "there, they go ahead of the curls, which would wall them in" {
   set_time_limit(120s)
-  open =
-    a4_with(`"root": [14, 106], "blocked": [], "gap": 3, "smallest_curl": 4, "largest_curl": 8`)
-  check_filled(Page { ..open, width: 100.0, height: 120.0 }, each(1..=2))
+  check_filled(Page { ..postcard, gap: 3, smallest_curl: 4, largest_curl: 8 }, each(1..=2))
 }
 
 // A runner goes up 5 mm of room, with this one kind of leaf.
 fn check_leafy_runner(shape: Str, seed: Int) {
-  margin = `"root": [105, 280], "blocked": [{"rect": [15.5, 0, 200, 250]}]`
-  layout = a4_with(margin + ", \"leaves\": [\{\"shape\": \"{shape}\"}]")
+  layout = Page {
+    ..a4_with_runners,
+    root: (105, 280),
+    blocked: [:rect(15.5, 0, 200, 250)],
+    leaves: [LeafKind { shape }],
+  }
+
   _ = check_margins(layout, seed, areas([(8.0, 8.0, 13.0, 250.0)]), [])
 }
 
@@ -459,7 +448,12 @@ test "a runner has its leaves however far back their lobes reach" (shorter_by: P
 test "runners fill 4 mm of room, where small curls can only run one way" {
   set_time_limit(120s)
   check_filled(
-    a4_with(`"root": [10, 148], "blocked": [{"rect": [14.5, 0, 200, 297]}], "smallest_curl": 2`),
+    Page {
+      ..a4_with_runners,
+      root: (10, 148),
+      blocked: [:rect(14.5, 0, 200, 297)],
+      smallest_curl: 2,
+    },
     each(1..=2),
   )
 }
