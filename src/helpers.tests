@@ -18,11 +18,6 @@ pub const a5 = Page { width: 148, height: 210, root: (14, 196), blocked: [] }
 // For the tests of reading one. Each part is one or more of its members.
 pub fn page_file(parts: [Str]) -> Text { "\{{parts.join(", ")}}" }
 
-// A page of 100 by 140 mm with its root at the lower left, and these members of the page file.
-pub fn page_with(members: Str) -> Page {
-  page.read(`{"width": 100, "height": 140, "root": [14, 126], ` + members + "}")
-}
-
 // The first curls that a page gets, before any are cut back.
 pub fn grown(page: Page, seed: Int = 1) -> Plant {
   var rng = random.new(seed)
