@@ -21,6 +21,6 @@ test "pieces are apart exactly when they have no point in common" {
   }
 }
 
-test "the answer is the same in either order, at any size" (a: Piece, b: Piece) {
+test "two pieces are apart in either order or in neither, at any size" (a: Piece, b: Piece) {
   expect are_apart(a, b) == are_apart(b, a)
 }

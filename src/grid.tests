@@ -21,7 +21,9 @@ test "the sweeps give about the same distances as trying every disc" (seed: u32)
   check_distances(seed)
 }
 
-test "they do where one disc hides another, too" { check_distances(110) }
+test "the sweeps give about the right distances where one disc hides another" {
+  check_distances(110)
+}
 
 test "with no discs, every cell is out of reach" {
   expect Grid(small_page, 2.0).distances([]).all(distance => distance > 1e9)

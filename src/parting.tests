@@ -1,8 +1,8 @@
 // Once a branch or a stalk has left its parent, it doesn't touch it again.
 import ./helpers { Tenths, notched }
 import ./page { Page }
-import ./rules { check_page }
 import ./random_page
+import ./rules { check_page }
 
 test "a stalk in the tight end of a bare spiral doesn't lie on it a second time" {
   layout = Page {

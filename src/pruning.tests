@@ -24,7 +24,7 @@ test "the vine finds its way through a narrow gate, and keeps its large curls" {
   expect curls.any(curl => curl.spot.center.y > 70.0 and curl.spot.radius > 14.0)
 }
 
-test "where no try can get through, it gives up with a vine that's no barer" {
+test "where no try can get through, pruning gives up with a vine that's no barer" {
   set_time_limit(120s)
   page = Page { ..small_page, blocked: [:rect(0, 30, 46, 60), :rect(54, 30, 46, 60)] }
   (first, plant) = filled_out(page, each(1..=3))

@@ -31,14 +31,14 @@ test "a runner stops short to leave room for its berry" {
     and runner.tip().x + radius <= 58.9
 }
 
-test "with no flowers, it ends in a leaf" {
+test "with no flowers, a runner ends in a leaf" {
   runner = finished_on(Page { ..walled, flowers: [] }, each(1..=4))
   :leaf(leaf) = runner.ending else panic("it has no leaf")
   expect leaf.stalk[0] == runner.tip() and runner.tip().x > 52.0
   expect leaf.blade.shape.outline.all(point => runner.tip().x < point.x <= 58.9)
 }
 
-test "with neither, it tapers to a point" {
+test "with no leaves or flowers, a runner tapers to a point" {
   runner = finished_on(Page { ..walled, flowers: [], leaves: [] }, 1)
   widths = runner.widths(0.4)
   expect runner.ending is :point and (runner.length() - 40.0).abs() < 0.1

@@ -14,7 +14,7 @@ test "room that's walled off makes no dead end, however thin the wall" {
   expect dead_ends_among([:rect(0, 70, 100, 0.1)]).is_empty()
 }
 
-test "nor does a slot that's too narrow for a curl" {
+test "a slot that's too narrow for a curl makes no dead end" {
   expect dead_ends_among([:rect(0, 0, 44, 70), :rect(56, 0, 44, 70)]).is_empty()
 }
 

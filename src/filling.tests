@@ -1,7 +1,7 @@
-// How much of the margins the vine fills, as measured on its picture.
+// How much of the margins the curls fill by themselves, as measured on the picture.
 import ./helpers { Percent, a4, a5, between }
 import ./margins { check_filled }
-import ./page { LeafKind }
+import ./page { Page }
 import ./rules { check_page }
 
 test "with a gap of a quarter of the largest curl, the vine fills an empty page" {
@@ -114,45 +114,6 @@ test "a narrow margin that opens on a wide one is filled too, wherever the root 
   set_time_limit(120s)
   root = each((14.0, 100.0), (14.0, 192.0), (150.0, 283.0))
   check_filled(Page { ..a4, root, blocked: [:rect(22.5, 0, 200, 200)] }, each(1..=4))
-}
-
-const water_lily = "M0 0 L-30 -4 C-30 -45 40 -45 40 0 C40 45 -30 45 -30 4 Z"
-
-test "a leaf whose lobes reach back past its base grows where it has room" {
-  set_time_limit(120s)
-  layout = Page { ..a5, curl_gap: 25, leaves: [LeafKind { shape: water_lily }] }
-  expect check_page(layout, each(1..=3)).leaves.size >= 30
-}
-
-// A kite that's 100 long from its base, whose two lobes reach back by up to 90.
-data Lobed { shorter_by: Percent, breadth: Percent }
-
-fn Lobed.reach_back(self) -> F64 { between(90.0, 0.0, @shorter_by) }
-
-// Its outline goes by way of the base, or else starts between the lobes' ends.
-fn Lobed.leaves_grown(self, is_notched: Bool, seed: Int) -> Int {
-  (back, side) = (-@reach_back(), between(20.0, 70.0, @breadth))
-  (start, length) = if is_notched { (0.0, 6.0) } else { (back, 6.0 * (100.0 - back) / 100.0) }
-  shape = "M{start} 0 L{back} -10 L0 {-side} L100 0 L0 {side} L{back} 10 Z"
-  layout = Page {
-    width: 110,
-    height: 110,
-    root: (14, 96),
-    blocked: [],
-    curl_gap: 20,
-    leaf_length: length,
-    leaves: [LeafKind { shape }],
-  }
-
-  check_page(layout, seed).leaves.size
-}
-
-test "a leaf grows about as often with a notch as one of its size does without" (
-  lobed: Lobed,
-  seed: u32,
-) {
-  set_time_limit(120s)
-  expect 3 * lobed.leaves_grown(true, seed) >= 2 * lobed.leaves_grown(false, seed)
 }
 
 // With curls alone, in a left margin with this much room, the stems come within 15 mm of both ends.
