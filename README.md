@@ -1,53 +1,95 @@
 # Scrolling Vine Margins
 
-`vine` fills the margins of a written page with a vine of branching spirals. It finds roomy spots
-for curls, joins each to an earlier one by a stem that leaves smoothly and winds the other way, ends
-the curls in flowers, and tucks leaves into what's left. If you ask, it also sends leafy runners down
-the margins that are too narrow for a curl. It saves one SVG in outline for tracing and one in
-color. Both print at the page's true size.
+`vine` is for a calligrapher who has finished a page and wants a vine around the text. You tell it
+where the writing is and where the vine starts. It finds roomy spots for curls, joins each to an earlier
+one by a stem that leaves smoothly and winds the other way, ends the curls in flowers, and tucks leaves
+into what's left. If you ask, it also sends leafy runners down the margins that are too narrow for a curl.
 
-    stet build -o vine
-    ./vine examples/psalm.json --outline outline.svg --color color.svg
-    ./vine examples/letter.json --outline outline.svg --color color.svg --seed 7 --guides
-    ./vine examples/columns.json --outline outline.svg --color color.svg
+## A first page
+Build the command, describe your page in a file, and draw it. This is an A5 page with one block of text,
+and a vine that starts near the bottom left corner.
 
-`--seed` grows another vine on the same page. `--guides` also draws the blocked areas in pale blue,
-to line the tracing up with the writing. With the default curls, an A4 page takes about a second, or
-up to two if part of it can't be filled, and each square meter of margin about 25 seconds. A wide
-range of curls is much slower: an empty A2 page with curls from 2 to 400 mm takes 45 seconds. With
-runners, an A4 page takes up to about three seconds, or seven if it has very small curls, many gutters
-and a wide `curl_gap`. Where a wide `gap` leaves runners most of an empty page to fill, it can take 10
-to 25.
+```sh
+stet build -o vine
+cat > page.json <<'PAGE'
+{"width": 148, "height": 210, "root": [14, 196], "blocked": [{"rect": [40, 40, 76, 100]}]}
+PAGE
+./vine page.json --outline outline.svg --color color.svg
+```
+
+That saves two pictures of the same vine: outline.svg for tracing, and color.svg in color. Both print
+at the page's true size.
+
+`--seed` grows another vine on the same page. `--guides` also draws the blocked areas in pale blue, to
+line the tracing up with the writing. There are more pages to try in examples/, and columns.json has
+runners.
+
+```sh
+./vine examples/psalm.json --outline outline.svg --color color.svg
+./vine examples/letter.json --outline outline.svg --color color.svg --seed 7 --guides
+./vine examples/columns.json --outline outline.svg --color color.svg
+```
 
 The exit code is 1 if no vine can start at the root, 2 for a mistake in the command or the page
 file, and 3 if a picture can't be saved. A run that's refused changes no file and leaves no new one.
-A kill, a power cut or a disk fault between replacing the two files can leave a new outline beside
-the old color picture. Running the command again mends that.
 
-## The pen
-`pen_width`, from 0.1 to 2 mm, is the width of the line around every stem, stalk, leaf, petal and
-berry, in both pictures. Veins are three fifths of it. A change of pen keeps the vine as it is.
+## The page file
+A page file is JSON. Lengths are in millimeters, and positions are measured from the top left corner.
+`root` is where the vine starts, and `blocked` lists the areas that it has to keep out of.
 
-So the vine makes no room for a wide pen, and **a pen that's too wide for the gaps is thinned.** The
-run says so, names the gap that limits it, and still exits with 0. Widening that gap grows another
-vine. The line is at most:
+```json
+{
+  "width": 148,
+  "height": 210,
+  "root": [14, 196],
+  "blocked": [
+    {"rect": [40, 40, 76, 100]},
+    {"circle": [78, 160, 12]},
+    {"polygon": [[28, 30], [60, 30], [28, 70]]}
+  ],
+  "leaves": [{"shape": "ivy"}, {"shape": "M0 0 Q-12-12 0-30 Q12-12 0 0 M0 0 V-20", "color": "#dcae3e"}],
+  "flowers": [{"petal": "round", "petals": 5, "color": "#c8473f", "heart_color": "#e9b93c"}]
+}
+```
 
-- `border`, so that it stays on the page;
-- `text_gap`, if anything is blocked, so that it stays out of the text;
-- two thirds of `gap`, if there are leaves or flowers, so that none is joined to its neighbor. That's
-  0.533 mm by default, and a 1 mm pen needs a `gap` of 1.5.
+A rect is its left, top, width and height, and a circle is its center and radius. Blocked areas may
+overlap or run off the page. The first four members are needed, and these are optional:
 
-With a pen of over half of `gap`, the lines of two stems or stalks may run together where they pass
-closest. With any pen, so may those of a branch and its parent, or of a spiral's turns.
+| Member | Default | Meaning |
+|-|-|-|
+| `leaves` | ivy and laurel | The kinds of leaf. `[]` for none |
+| `flowers` | a red and a blue | The kinds of flower. `[]` for bare spirals |
+| `runners` | `false` | Whether to send runners where curls don't fit |
+| `largest_curl`, `smallest_curl` | 38, 10 | How wide a curl may be. For curls in a narrow margin, lower the smallest |
+| `stem_width` | 1.2 | The thickest stem |
+| `pen_width` | 0.17 (see "The pen") | The line around each shape, from 0.1 to 2 |
+| `leaf_length` | 11 | The longest leaf |
+| `border` | 8 | Left bare along the paper's edge |
+| `text_gap` | 2.5 | Left bare around each blocked area |
+| `gap` | 0.8 | Left bare between stems, leaves and flowers |
+| `curl_gap` | 3.5 | Left for leaves between curls |
+| `stem_color`, `paper_color` | brown, none | As `#rgb` or `#rrggbb` |
 
-If `pen_width` is left out, the line is a seventh of `stem_width`, which makes it 0.17 mm by default.
-It's then also at most a quarter of `border`, `text_gap` and `gap`, so a small one thins it: 0.1
-gives a 0.025 mm line. The guides always have this width.
+A leaf's `shape` or a flower's `petal` is `laurel`, `ivy`, `heart`, `oak`, `round`, `pointed` or
+`slender`, or your own as SVG path data (a path's `d`, without the arc command `A`). Draw it at any
+size and any way up. Begin the outline where it's attached: the point farthest from there is its
+tip. Any further subpaths are drawn on it as veins. A leaf's lobes may reach back past its base, as a
+water lily's do: its stalk is then longer, and runs between them.
+
+Some sizes and shapes cost you leaves or flowers, with no warning:
+
+- A thick stem or small curls can leave only berries, since a curl that's too small for a flower ends in
+  one.
+- A long `leaf_length` can leave no leaves.
+- One slender kind of leaf shrinks the others, since broad kinds are drawn shorter than the slenderest.
 
 ## How much gets filled
 A margin's room is what's outside the border and the text's gap, and a place there is bare if it's
 farther than `smallest_curl` from everything drawn. Where the vine stops short of an open margin, it's
-cut back and tries again. If that doesn't help, the run still exits with 0. With curls alone:
+cut back and tries again. If that doesn't help, the run still exits with 0.
+
+If a narrow margin stays bare, lower `smallest_curl` or turn on runners. With curls alone, these are
+the limits:
 
 - With the default sizes and gaps, a straight A4 margin with 12 mm of room or more is at most 5%
   bare, from any root that isn't refused and on any seed.
@@ -63,13 +105,6 @@ cut back and tries again. If that doesn't help, the run still exits with 0. With
 - A root in a narrow margin, at about a stem's reach from a wide one, may be refused on some seeds and
   not on others.
 
-Leaves and flowers have limits too:
-
-- A thick stem or small curls can leave only berries, since a curl that's too small for a flower ends in
-  one.
-- A long `leaf_length` can leave no leaves.
-- One slender kind of leaf shrinks the others, since broad kinds are drawn shorter than the slenderest.
-
 ## Runners
 With `"runners": true`, a waving stem goes wherever curls would leave a margin or a gutter bare. It
 has leaves on both sides, as small as a fifth of `leaf_length`. Where the way opens out it leads into
@@ -79,7 +114,7 @@ but for a few where `gap` and `stem_width` together are about as wide as a curl.
 wide margin gets no runner. A curl is given up only to let a runner into a margin, and the curls that
 stay keep their leaves, but for any in a new stem's way.
 
-With the default sizes and gaps, on A4:
+With the default sizes and gaps, you can expect this on A4:
 
 - Each margin or gutter with 5 mm of room or more, that's joined to the root by a way that wide, is
   at most 5% bare.
@@ -110,47 +145,38 @@ limits remain:
 - Leaves that are too large for the margin even at a fifth of `leaf_length` are left out. If there
   are no flowers either, a runner has nothing to end in, and isn't sent.
 
-## The page file
-It's JSON. Lengths are in millimeters, from the top left corner.
+## The pen
+`pen_width`, from 0.1 to 2 mm, is the width of the line around every stem, stalk, leaf, petal and
+berry, in both pictures. Veins are three fifths of it. A change of pen keeps the vine as it is.
 
-```json
-{
-  "width": 148,
-  "height": 210,
-  "root": [14, 196],
-  "blocked": [
-    {"rect": [40, 40, 76, 100]},
-    {"circle": [78, 160, 12]},
-    {"polygon": [[28, 30], [60, 30], [28, 70]]}
-  ],
-  "leaves": [{"shape": "ivy"}, {"shape": "M0 0 Q-12-12 0-30 Q12-12 0 0 M0 0 V-20", "color": "#dcae3e"}],
-  "flowers": [{"petal": "round", "petals": 5, "color": "#c8473f", "heart_color": "#e9b93c"}]
-}
-```
+So the vine makes no room for a wide pen, and **a pen that's too wide for the gaps is thinned.** The
+run says so, names the gap that limits it, and still exits with 0. Widening that gap grows another
+vine. The line is at most:
 
-A rect is its left, top, width and height, and a circle is its center and radius. Blocked areas may
-overlap or run off the page. The first four members are needed, and these are optional:
+- `border`, so that it stays on the page;
+- `text_gap`, if anything is blocked, so that it stays out of the text;
+- two thirds of `gap`, if there are leaves or flowers, so that none is joined to its neighbor. That's
+  0.533 mm by default, and a 1 mm pen needs a `gap` of 1.5.
 
-| Member | Default | Meaning |
-|-|-|-|
-| `leaves` | ivy and laurel | The kinds of leaf. `[]` for none |
-| `flowers` | a red and a blue | The kinds of flower. `[]` for bare spirals |
-| `runners` | `false` | Whether to send runners where curls don't fit |
-| `largest_curl`, `smallest_curl` | 38, 10 | How wide a curl may be. For curls in a narrow margin, lower the smallest |
-| `stem_width` | 1.2 | The thickest stem |
-| `pen_width` | 0.17, as above | The line around each shape, from 0.1 to 2 |
-| `leaf_length` | 11 | The longest leaf |
-| `border` | 8 | Left bare along the paper's edge |
-| `text_gap` | 2.5 | Left bare around each blocked area |
-| `gap` | 0.8 | Left bare between stems, leaves and flowers |
-| `curl_gap` | 3.5 | Left for leaves between curls |
-| `stem_color`, `paper_color` | brown, none | As `#rgb` or `#rrggbb` |
+With a pen of over half of `gap`, the lines of two stems or stalks may run together where they pass
+closest. With any pen, so may those of a branch and its parent, or of a spiral's turns.
 
-A leaf's `shape` or a flower's `petal` is `laurel`, `ivy`, `heart`, `oak`, `round`, `pointed` or
-`slender`, or your own as SVG path data (a path's `d`, without the arc command `A`). Draw it at any
-size and any way up. Begin the outline where it's attached: the point farthest from there is its
-tip. Any further subpaths are drawn on it as veins. A leaf's lobes may reach back past its base, as a
-water lily's do: its stalk is then longer, and runs between them.
+If `pen_width` is left out, the line is a seventh of `stem_width`, which makes it 0.17 mm by default.
+It's then also at most a quarter of `border`, `text_gap` and `gap`, so a small one thins it: 0.1
+gives a 0.025 mm line. The guides always have this width.
+
+## How long it takes
+With the default curls, an A4 page takes about a second, or up to two if part of it can't be filled.
+Each square meter of margin takes about 25 seconds. A wide range of curls is much slower: an empty A2
+page with curls from 2 to 400 mm takes 45 seconds.
+
+With runners, an A4 page takes up to about three seconds, or seven if it has very small curls, many
+gutters and a wide `curl_gap`. Where a wide `gap` leaves runners most of an empty page to fill, it can
+take 10 to 25 seconds.
+
+## If a run is cut short
+A kill, a power cut or a disk fault between replacing the two files can leave a new outline beside
+the old color picture. Running the command again mends that.
 
 ## What's proved, and what's tested
 Each curl, runner and leaf's stalk has a center line of short straight pieces, in whole micrometers.
@@ -203,14 +229,14 @@ that a page which has room gets a vine. These things are only tested:
 
   A flower's gap is measured exactly. The others may be short by up to 0.003 mm, which is rounding.
 - That the vine fills the margins, and that large curls have large flowers. The bare share is
-  measured on the SVG (src/drawing.tests), over many seeds, and on generated margins, roots and gaps.
+  measured on the SVG (src/filling.tests), over many seeds, and on generated margins, roots and gaps.
   The search is random, so "any seed" rests on those tests.
 - That small curls reach both ends of a margin with 5 to 12 mm of room, from generated roots.
 - That a leaf with lobes behind its base grows about as often as one without, and on runners too.
 - That runners fill narrow margins and the room beyond them, and their bends, swing and leaves. Each
-  margin is measured by itself on the SVG (src/sending.tests), also on generated pages of two columns
+  margin is measured by itself on the SVG (src/margins.tests), also on generated pages of two columns
   and on round and slanted text, and with generated gaps of up to two thirds of `smallest_curl`.
-- That a page without runners gets the pictures that earlier versions gave it (on seven pages).
+- That a page gets the pictures that earlier versions gave it (on 19 pages, six of them with runners).
 - That runners don't change a page that curls fill (on a few pages). On generated pages with wide
   margins, they keep every curl, go only to what was bare, and change no leaf away from a new stem.
 - That both pictures show the chosen pen, and that a change of pen keeps the vine.
@@ -220,3 +246,21 @@ that a page which has room gets a vine. These things are only tested:
 - That both pictures are saved whole, that neither file changes if one can't be written, and that a
   link to the page file is seen to be the page file.
 - Reading the page file and the shapes, and turning the blocked areas into outlines.
+
+## Finding your way in the code
+Start at `design` in src/drawing.stet, which lists the stages of the work. These modules are in src/:
+
+| Job | Modules |
+|-|-|
+| Read the page, and save the pictures | main, page, shape, path_data, picture |
+| Decide what may be added to the vine (proved) | vine, line, winding, exact |
+| Hold the growing plant, and the room that's left | plant, parting, outlet, room, plane |
+| Grow the curls | growth, buds, spots, curl, scroll |
+| Grow them again where they stop short | pruning, survey, grid |
+| Send runners | sending, pockets, ways, route, launching, laying, wave, runner |
+| Add the flowers, the leaves and the outlines | flowers, leaves, ribbon |
+| Say what's bare, and how long to search | bare, work |
+
+The numbers in bare.stet and work.stet decide which vine a page gets, so changing one changes the
+pictures. A module's own tests are beside it, and those that measure whole pictures are named for their
+subject, such as pen.tests. .ci/run runs all of the proofs and tests.
