@@ -30,7 +30,7 @@ pub fn start_again(
   edit rng: random.Rng,
 ) -> Bool {
   require plant.vine.stems.size > 0 and plant.vine.stalks.is_empty()
-  require plant.vine.ground == ground_of(page)
+  proved require plant.vine.ground == ground_of(page)
   claim plant.vine.ground == old plant.vine.ground
   claim plant.vine.stems.size > 0 and plant.vine.stalks.is_empty()
   claim result or plant.vine.stems == old plant.vine.stems
